@@ -1,0 +1,312 @@
+// Sets of grid cells. A district has billions of cells, so a set is kept as runs along the grid's
+// rows, and its cost grows with its outline and not with its area.
+
+// x counts columns to the east, and y counts rows to the north.
+pub data Cell { x: Int, y: Int }
+
+// The cells of row y from column `start` up to, but not including, column `end`.
+pub data Run { y: Int, start: Int, end: Int } where start < end
+
+pub spec fn Run.has(self, x: Int, y: Int) -> Bool { y == @y and @start <= x < @end }
+
+pub spec fn covers(runs: [Run], x: Int, y: Int) -> Bool {
+  any run in runs { run.has(x, y) }
+}
+
+// Whether this run comes first, with a gap between them if they share a row.
+fn Run.precedes(self, other: Run) -> Bool { @y < other.y or (@y == other.y and @end < other.start) }
+
+// Whether this run comes first, though they may touch.
+fn Run.ends_before(self, other: Run) -> Bool {
+  @y < other.y or (@y == other.y and @end <= other.start)
+}
+
+fn Run.starts_before(self, other: Run) -> Bool {
+  @y < other.y or (@y == other.y and @start < other.start)
+}
+
+spec fn is_in_order(runs: [Run]) -> Bool {
+  every j in 0..runs.size {
+    every i in 0..j { runs[i].precedes(runs[j]) }
+  }
+}
+
+// The first and last columns and rows of a rectangle.
+type Bounds { west: Int, east: Int, south: Int, north: Int }
+
+spec fn Bounds.encloses(self, run: Run) -> Bool {
+  @west <= run.start and run.end - 1 <= @east and @south <= run.y <= @north
+}
+
+fn Bounds.around(runs: [Run]) -> Bounds {
+  claim every run in runs { result.encloses(run) }
+
+  var west = Int.max_value(), east = Int.min_value()
+  var south = Int.max_value(), north = Int.min_value()
+  for at, run in runs {
+    invariant every i in 0..at { Bounds { west, east, south, north }.encloses(runs[i]) }
+
+    west = min(west, run.start)
+    east = max(east, run.end - 1)
+    south = min(south, run.y)
+    north = max(north, run.y)
+  }
+
+  Bounds { west, east, south, north }
+}
+
+pub type Region { pub readonly runs: List<Run>, bounds: Bounds }
+  // No cell is in two runs, and a set of cells has only one spelling.
+  claim is_in_order(@runs)
+  claim every run in @runs { @bounds.encloses(run) }
+
+fn Region.of_ordered(take runs: List<Run>) -> Region {
+  proved require is_in_order(runs)
+  claim result.runs == old runs
+
+  bounds = Bounds.around(runs)
+  Region { runs, bounds }
+}
+
+pub fn Region.empty() -> Region {
+  claim result.runs.size == 0
+
+  Region.of_ordered([])
+}
+
+// The runs may overlap, and be in any order.
+pub fn Region.of(take runs: List<Run>) -> Region {
+  claim every x: Int, y: Int { result.has(x, y) == covers(old runs, x, y) }
+
+  runs.sort_with((a, b) => a.starts_before(b))
+  prove every x: Int, y: Int { covers(runs, x, y) == covers(old runs, x, y) }
+
+  var merged = List<Run>()
+  for at, run in runs {
+    invariant is_in_order(merged)
+    invariant if at < runs.size and merged.last() is some(last) { not runs[at].starts_before(last) }
+    invariant every x: Int, y: Int { covers(merged, x, y) == covers(runs[..at], x, y) }
+
+    merge_run(edit merged, run)
+    proof covers_one_more(runs, at)
+  }
+
+  Region.of_ordered(merged)
+}
+
+// Adds a run that may touch or overlap the last one.
+fn merge_run(edit out: List<Run>, run: Run) {
+  proved require is_in_order(out)
+  proved require if out.last() is some(last) { not run.starts_before(last) }
+  claim is_in_order(out)
+  claim out.last() is some(last) and not run.starts_before(last)
+  claim every x: Int, y: Int {
+    covers(out, x, y) == (covers(old out, x, y) or run.has(x, y))
+  }
+
+  if out.last() is some(last) and not last.precedes(run) {
+    proof covers_one_more(out, out.size - 1)
+    out.truncate(out.size - 1)
+    add_run(edit out, Run { ..last, end: max(last.end, run.end) })
+  } else {
+    add_run(edit out, run)
+  }
+}
+
+pub spec fn Region.has(self, x: Int, y: Int) -> Bool { covers(@runs, x, y) }
+
+pub fn Region.is_empty(self) -> Bool { @runs.is_empty() }
+
+pub fn Region.cell_count(self) -> Int { @runs.sum(run => run.end - run.start) }
+
+// Returns one of the region's own cells, about halfway up it.
+pub fn Region.middle(self) -> Cell {
+  require not @is_empty()
+  claim @has(result.x, result.y)
+
+  run = @runs[@runs.size / 2]
+  Cell { x: run.start + (run.end - run.start) / 2, y: run.y }
+}
+
+// A quick test, which may return false for regions that share no cell.
+fn Region.is_far_from(self, other: Region) -> Bool {
+  claim if result {
+    every x: Int, y: Int { not (@has(x, y) and other.has(x, y)) }
+  }
+
+  (a, b) = (@bounds, other.bounds)
+  a.east < b.west or b.east < a.west or a.north < b.south or b.north < a.south
+}
+
+spec fn is_place_of(target: Run, runs: [Run], place: Int) -> Bool {
+  0 <= place <= runs.size and every i in 0..runs.size { runs[i].ends_before(target) == (i < place) }
+}
+
+// Returns the position of the first run that doesn't end before `target`. The stride doubles, so
+// that a small region is compared with a large one without reading all of it.
+fn skip_to(runs: [Run], first: Int, target: Run) -> Int {
+  proved require is_in_order(runs) and 0 <= first <= runs.size
+  proved require every i in 0..first { runs[i].ends_before(target) }
+  claim is_place_of(target, runs, result)
+
+  var at = first, stride = 1
+  while at < runs.size and runs[at].ends_before(target) {
+    invariant stride >= 1 and 0 <= at <= runs.size
+    invariant every i in 0..at { runs[i].ends_before(target) }
+
+    if stride < runs.size - at and runs[at + stride].ends_before(target) {
+      at += stride
+      stride *= 2
+    } else {
+      at += 1
+      stride = 1
+    }
+  }
+
+  at
+}
+
+// Whether the runs all end at column x of row y, or earlier.
+spec fn all_end_by(runs: [Run], x: Int, y: Int) -> Bool {
+  every run in runs { run.y < y or (run.y == y and run.end <= x) }
+}
+
+fn add_run(edit out: List<Run>, run: Run) {
+  proved require is_in_order(out) and all_end_by(out, run.start - 1, run.y)
+  claim is_in_order(out) and all_end_by(out, run.end, run.y)
+  claim out.last() == run
+  claim every x: Int, y: Int {
+    covers(out, x, y) == (covers(old out, x, y) or run.has(x, y))
+  }
+
+  out.push(run)
+}
+
+pub fn Region.intersection(self, other: Region) -> Region {
+  claim every x: Int, y: Int { result.has(x, y) == (@has(x, y) and other.has(x, y)) }
+
+  if @is_far_from(other) { return Region.empty() }
+  var common = List<Run>(), first = 0
+  for at, run in @runs {
+    invariant is_in_order(common) and 0 <= first <= other.runs.size
+    invariant if at < @runs.size { all_end_by(common, @runs[at].start - 1, @runs[at].y) }
+    invariant if at < @runs.size {
+      every i in 0..first { other.runs[i].ends_before(@runs[at]) }
+    }
+
+    invariant every x: Int, y: Int {
+      covers(common, x, y) == (covers(@runs[..at], x, y) and other.has(x, y))
+    }
+
+    first = skip_to(other.runs, first, run)
+    add_inside(edit common, run, other.runs, first)
+    proof covers_one_more(@runs, at)
+  }
+
+  Region.of_ordered(common)
+}
+
+// Adds the parts of `run` that `others` cover. `first` comes from skip_to.
+fn add_inside(edit out: List<Run>, run: Run, others: [Run], first: Int) {
+  proved require is_in_order(out) and all_end_by(out, run.start - 1, run.y)
+  proved require is_in_order(others) and is_place_of(run, others, first)
+  claim is_in_order(out) and all_end_by(out, run.end, run.y)
+  claim every x: Int, y: Int {
+    covers(out, x, y) == (covers(old out, x, y) or (run.has(x, y) and covers(others, x, y)))
+  }
+
+  var at = first
+  while at < others.size and not run.ends_before(others[at]) {
+    invariant first <= at <= others.size
+    invariant is_in_order(out) and all_end_by(out, run.end, run.y)
+    invariant if at < others.size {
+      all_end_by(out, others[at].start - 1, others[at].y) or all_end_by(out, run.start - 1, run.y)
+    }
+
+    invariant every x: Int, y: Int {
+      covers(out, x, y) == (covers(old out, x, y) or (run.has(x, y) and covers(others[..at], x, y)))
+    }
+
+    other = others[at]
+    add_run(edit out, Run {
+      y: run.y,
+      start: max(run.start, other.start),
+      end: min(run.end, other.end),
+    })
+
+    proof covers_one_more(others, at)
+    at += 1
+  }
+}
+
+pub fn Region.without(take self, other: Region) -> Region {
+  claim every x: Int, y: Int {
+    result.has(x, y) == ((old self).has(x, y) and not other.has(x, y))
+  }
+
+  if @is_far_from(other) { return self }
+  var kept = List<Run>(), first = 0
+  for at, run in @runs {
+    invariant is_in_order(kept) and 0 <= first <= other.runs.size
+    invariant if at < @runs.size { all_end_by(kept, @runs[at].start - 1, @runs[at].y) }
+    invariant if at < @runs.size {
+      every i in 0..first { other.runs[i].ends_before(@runs[at]) }
+    }
+
+    invariant every x: Int, y: Int {
+      covers(kept, x, y) == (covers(@runs[..at], x, y) and not other.has(x, y))
+    }
+
+    first = skip_to(other.runs, first, run)
+    add_outside(edit kept, run, other.runs, first)
+    proof covers_one_more(@runs, at)
+  }
+
+  Region.of_ordered(kept)
+}
+
+// Adds the parts of `run` that `others` don't cover. `first` comes from skip_to.
+fn add_outside(edit out: List<Run>, run: Run, others: [Run], first: Int) {
+  proved require is_in_order(out) and all_end_by(out, run.start - 1, run.y)
+  proved require is_in_order(others) and is_place_of(run, others, first)
+  claim is_in_order(out) and all_end_by(out, run.end, run.y)
+  claim every x: Int, y: Int {
+    covers(out, x, y) == (covers(old out, x, y) or (run.has(x, y) and not covers(others, x, y)))
+  }
+
+  var at = first, start = run.start
+  while at < others.size and not run.ends_before(others[at]) {
+    invariant first <= at <= others.size
+    invariant start == if at == first { run.start } else { others[at - 1].end }
+    invariant run.start <= start and (at == first or others[at - 1].y == run.y)
+    invariant is_in_order(out)
+      and all_end_by(out, run.end, run.y)
+      and all_end_by(out, start - 1, run.y)
+    invariant every x: Int, y: Int {
+      covers(out, x, y)
+        == (covers(old out, x, y) or (run.has(x, y) and x < start and not covers(others, x, y)))
+    }
+
+    other = others[at]
+    prove every x: Int {
+      if start <= x < other.end { covers(others, x, run.y) == (other.start <= x) }
+    }
+
+    if start < other.start { add_run(edit out, Run { y: run.y, start, end: other.start }) }
+    start = other.end
+    at += 1
+  }
+
+  prove every x: Int {
+    if start <= x < run.end { not covers(others, x, run.y) }
+  }
+
+  if start < run.end { add_run(edit out, Run { ..run, start }) }
+}
+
+pub proof fn covers_one_more(runs: [Run], at: Int) {
+  require 0 <= at < runs.size
+  claim every x: Int, y: Int {
+    covers(runs[..at + 1], x, y) == (covers(runs[..at], x, y) or runs[at].has(x, y))
+  }
+}

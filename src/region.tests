@@ -1,0 +1,23 @@
+import ./samples { Block, cells_in, joined, rectangle, region_of, set_of }
+
+test "regions act as plain sets of cells" (a: List<Block>, b: List<Block>) {
+  (left, right) = (region_of(a), region_of(b))
+  expect cells_in(left) == set_of(a)
+  expect left.cell_count() == set_of(a).size
+  expect cells_in(left.intersection(right)) == set_of(a).intersection(set_of(b))
+  expect cells_in(left.without(right)) == set_of(a).difference(set_of(b))
+}
+
+test "a region that's cut in two and joined again is unchanged" (a: List<Block>, b: List<Block>) {
+  (whole, cutter) = (region_of(a), region_of(b))
+  expect joined([whole.without(cutter), whole.intersection(cutter)]) == whole
+}
+
+test "a small region finds its place among many runs" {
+  comb = joined(List.filled_by(100, tooth => rectangle(tooth * 3, 0, 2, 4)))
+  x = each(0..100) * 3
+  expect rectangle(x, 2, 3, 2).intersection(comb) == rectangle(x, 2, 2, 2)
+  expect rectangle(x, 2, 3, 2).without(comb) == rectangle(x + 2, 2, 1, 2)
+}
+
+expect rectangle(-5, 10, 3, 5).middle() == Cell { x: -4, y: 12 }
