@@ -1,0 +1,118 @@
+// Divides watered fields among parcels. Where outlines overlap, the one that's listed first wins.
+import ./region { Region }
+
+// The part of a field that's in one parcel, or outside them all. `field` and `parcel` are
+// positions in the lists that were divided.
+pub data Piece { field: Size, parcel: Size?, cells: Region }
+
+pub spec fn any_has(outlines: [Region], x: Int, y: Int) -> Bool {
+  any outline in outlines { outline.has(x, y) }
+}
+
+// Whether `holder` is the first outline that has this cell, or is none and no outline has it.
+pub spec fn is_first_holder(holder: Size?, outlines: [Region], x: Int, y: Int) -> Bool {
+  at = holder else return not any_has(outlines, x, y)
+  at < outlines.size and outlines[at].has(x, y) and not any_has(outlines[..at], x, y)
+}
+
+pub spec fn times_counted(pieces: [Piece], x: Int, y: Int) -> Int {
+  pieces.count(piece => piece.cells.has(x, y))
+}
+
+pub fn divide(fields: [Region], parcels: [Region]) -> List<Piece> {
+  // Every watered cell is counted once, and no dry cell is counted.
+  claim every x: Int, y: Int {
+    times_counted(result, x, y) == if any_has(fields, x, y) { 1 } else { 0 }
+  }
+
+  // It goes to the first field and the first parcel that hold it.
+  claim every piece in result { is_labeled_rightly(piece, fields, parcels) }
+
+  var pieces = List<Piece>()
+  for field in 0..fields.size {
+    invariant every x: Int, y: Int {
+      times_counted(pieces, x, y) == if any_has(fields[..field], x, y) { 1 } else { 0 }
+    }
+
+    invariant every piece in pieces { is_labeled_rightly(piece, fields, parcels) }
+
+    uncounted = without_all(fields[field], fields[..field])
+    pieces.append(divide_field(field, uncounted, parcels))
+    proof any_has_one_more(fields, field)
+  }
+
+  pieces
+}
+
+pub spec fn is_labeled_rightly(piece: Piece, fields: [Region], parcels: [Region]) -> Bool {
+  every x: Int, y: Int {
+    if piece.cells.has(x, y) {
+      is_first_holder(piece.field, fields, x, y) and is_first_holder(piece.parcel, parcels, x, y)
+    }
+  }
+}
+
+fn without_all(cells: Region, others: [Region]) -> Region {
+  claim every x: Int, y: Int {
+    result.has(x, y) == (cells.has(x, y) and not any_has(others, x, y))
+  }
+
+  var rest = cells
+  for at, other in others {
+    invariant every x: Int, y: Int {
+      rest.has(x, y) == (cells.has(x, y) and not any_has(others[..at], x, y))
+    }
+
+    rest = rest.without(other)
+    proof any_has_one_more(others, at)
+  }
+
+  rest
+}
+
+fn divide_field(field: Size, cells: Region, parcels: [Region]) -> List<Piece> {
+  claim every x: Int, y: Int {
+    times_counted(result, x, y) == if cells.has(x, y) { 1 } else { 0 }
+  }
+
+  claim every piece in result { piece.field == field and is_cut_from(piece, cells, parcels) }
+
+  var pieces = List<Piece>(), rest = cells
+  for parcel, outline in parcels {
+    invariant every x: Int, y: Int {
+      rest.has(x, y) == (cells.has(x, y) and not any_has(parcels[..parcel], x, y))
+    }
+
+    invariant every x: Int, y: Int {
+      times_counted(pieces, x, y) == if cells.has(x, y) and not rest.has(x, y) { 1 } else { 0 }
+    }
+
+    invariant every piece in pieces { piece.field == field and is_cut_from(piece, cells, parcels) }
+
+    add_piece(edit pieces, Piece { field, parcel, cells: rest.intersection(outline) })
+    rest = rest.without(outline)
+    proof any_has_one_more(parcels, parcel)
+  }
+
+  add_piece(edit pieces, Piece { field, parcel: none, cells: rest })
+  pieces
+}
+
+spec fn is_cut_from(piece: Piece, cells: Region, parcels: [Region]) -> Bool {
+  every x: Int, y: Int {
+    if piece.cells.has(x, y) {
+      cells.has(x, y) and is_first_holder(piece.parcel, parcels, x, y)
+    }
+  }
+}
+
+fn add_piece(edit pieces: List<Piece>, take piece: Piece) {
+  if not piece.cells.is_empty() { pieces.push(piece) }
+}
+
+pub proof fn any_has_one_more(outlines: [Region], at: Int) {
+  require 0 <= at < outlines.size
+  claim every x: Int, y: Int {
+    any_has(outlines[..at + 1], x, y) == (any_has(outlines[..at], x, y) or outlines[at].has(x, y))
+  }
+}
