@@ -14,7 +14,9 @@ pub spec fn covers(runs: [Run], x: Int, y: Int) -> Bool {
 }
 
 // Whether this run comes first, with a gap between them if they share a row.
-fn Run.precedes(self, other: Run) -> Bool { @y < other.y or (@y == other.y and @end < other.start) }
+pub fn Run.precedes(self, other: Run) -> Bool {
+  @y < other.y or (@y == other.y and @end < other.start)
+}
 
 // Whether this run comes first, though they may touch.
 fn Run.ends_before(self, other: Run) -> Bool {
@@ -25,7 +27,7 @@ fn Run.starts_before(self, other: Run) -> Bool {
   @y < other.y or (@y == other.y and @start < other.start)
 }
 
-spec fn is_in_order(runs: [Run]) -> Bool {
+pub spec fn is_in_order(runs: [Run]) -> Bool {
   every j in 0..runs.size {
     every i in 0..j { runs[i].precedes(runs[j]) }
   }
@@ -60,7 +62,7 @@ pub type Region { pub readonly runs: List<Run>, bounds: Bounds }
   claim is_in_order(@runs)
   claim every run in @runs { @bounds.encloses(run) }
 
-fn Region.of_ordered(take runs: List<Run>) -> Region {
+pub fn Region.of_ordered(take runs: List<Run>) -> Region {
   proved require is_in_order(runs)
   claim result.runs == old runs
 

@@ -8,5 +8,6 @@ pub type Acres = Decimal(3)
 pub type Coordinate = Feet where -100_000_000 <= it <= 100_000_000
 pub type Radius = Feet where 0 < it <= 1_000_000
 pub type CellSide = Feet where 0.1 <= it <= 1000
+pub type MappingError = Feet where 0 <= it <= 1000
 
 pub const square_feet_per_acre = 43_560

@@ -1,0 +1,112 @@
+// Measures a region's width by sliding a stencil over it. A stencil is a region around cell (0, 0),
+// and it's placed "at" a cell by moving (0, 0) there.
+import ./region { Region, Run, covers, covers_one_more, is_in_order }
+import ./units { CellSide, Feet }
+
+// Returns a round stencil that's at least `diameter` across in every direction, measured between
+// cell centers. So it can't fit in a narrower strip, however that strip lies on the grid. To be
+// that wide, it has all four corners of each square of cell centers that the true disc enters.
+pub fn disc(diameter: Feet, side: CellSide) -> Region {
+  require diameter >= 0
+
+  // Measuring right across the disc, two cells at a step, avoids halving its diameter.
+  (across, step) = (diameter.units, 2 * side.units)
+  reach = across.ceil_div(step)
+  var rows = List<Run>()
+  for y in -reach..=reach {
+    rise = max(y.abs() - 1, 0) * step
+    half_width = ceil_sqrt(across * across - rise * rise).ceil_div(step)
+    rows.push(Run { y, start: -half_width, end: half_width + 1 })
+  }
+
+  Region.of(rows)
+}
+
+fn ceil_sqrt(square: Int) -> Int {
+  if square == 0 { 0 } else { (square - 1).isqrt() + 1 }
+}
+
+// Whether the stencil, placed at (x, y), lies wholly on the ground.
+pub spec fn fits(stencil: Region, ground: Region, x: Int, y: Int) -> Bool {
+  every row in stencil.runs { row_fits(row, ground, x, y) }
+}
+
+pub spec fn row_fits(row: Run, ground: Region, x: Int, y: Int) -> Bool {
+  every column in x + row.start..x + row.end { ground.has(column, y + row.y) }
+}
+
+// Returns the cells of the ground at which the stencil fits.
+pub fn places_for(stencil: Region, ground: Region) -> Region {
+  claim every x: Int, y: Int {
+    result.has(x, y) == (ground.has(x, y) and fits(stencil, ground, x, y))
+  }
+
+  var places = ground
+  for at, row in stencil.runs {
+    invariant every x: Int, y: Int {
+      places.has(x, y)
+        == (ground.has(x, y) and every i in 0..at { row_fits(stencil.runs[i], ground, x, y) })
+    }
+
+    places = places.intersection(places_for_row(row, ground))
+  }
+
+  places
+}
+
+spec fn fits_in_run(row: Run, run: Run, x: Int, y: Int) -> Bool {
+  run.y == y + row.y and run.start <= x + row.start and x + row.end <= run.end
+}
+
+fn places_for_row(row: Run, ground: Region) -> Region {
+  claim every x: Int, y: Int { result.has(x, y) == row_fits(row, ground, x, y) } by {
+    fits_in_one_run(row, ground, x, y)
+  }
+
+  var places = List<Run>()
+  for at, run in ground.runs {
+    invariant is_in_order(places)
+    invariant every place in places {
+      every j in at..ground.runs.size {
+        place.y + row.y < ground.runs[j].y
+          or (place.y + row.y == ground.runs[j].y and place.end + row.start < ground.runs[j].start)
+      }
+    }
+
+    invariant every x: Int, y: Int {
+      covers(places, x, y) == any i in 0..at { fits_in_run(row, ground.runs[i], x, y) }
+    }
+
+    (start, end) = (run.start - row.start, run.end - row.end + 1)
+    if start < end { places.push(Run { y: run.y - row.y, start, end }) }
+  }
+
+  Region.of_ordered(places)
+}
+
+// Runs have gaps between them, so a row of the stencil can't lie across two.
+proof fn fits_in_one_run(row: Run, ground: Region, x: Int, y: Int) {
+  claim row_fits(row, ground, x, y) == any run in ground.runs { fits_in_run(row, run, x, y) }
+
+  prove every run in ground.runs { not ground.has(run.end, run.y) }
+  prove if row_fits(row, ground, x, y) { ground.has(x + row.start, y + row.y) }
+}
+
+// Returns the cells of the ground that the stencil covers when it's put at each of the places.
+pub fn swept_by(stencil: Region, places: Region, ground: Region) -> Region {
+  claim every x: Int, y: Int {
+    if result.has(x, y) { ground.has(x, y) }
+  }
+
+  var missed = ground
+  for row in stencil.runs { missed = missed.without(sweep_row(row, places)) }
+  ground.without(missed)
+}
+
+fn sweep_row(row: Run, places: Region) -> Region {
+  Region.of(places.runs.map(run => Run {
+    y: run.y + row.y,
+    start: run.start + row.start,
+    end: run.end + row.end - 1,
+  }))
+}
