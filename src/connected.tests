@@ -1,4 +1,4 @@
-import ./samples { Block, cells_in, joined, rectangle, region_of, set_of }
+import ./samples { Block, cells_in, rectangle, region_of, set_of }
 
 fn flood(cells: Set<(Int, Int)>, start: (Int, Int)) -> Set<(Int, Int)> {
   var reached = Set<(Int, Int)>(), waiting: List<(Int, Int)> = [start]
@@ -15,7 +15,7 @@ test "each part is what a flood from it would reach" (blocks: List<Block>, holes
   found = parts(region_of(blocks).without(region_of(holes)))
   cells = set_of(blocks).difference(set_of(holes))
   expect found.sum(part => part.cell_count()) == cells.size
-  expect cells_in(joined(found)) == cells
+  expect cells_in(Region.union(found)) == cells
   for part in found {
     expect cells_in(part) == flood(cells, (part.middle().x, part.middle().y))
   }
@@ -23,5 +23,5 @@ test "each part is what a flood from it would reach" (blocks: List<Block>, holes
 
 test "squares that meet at a corner are separate" {
   squares = [rectangle(0, 0, 2, 2), rectangle(2, 2, 2, 2)]
-  expect parts(joined(squares)) == squares
+  expect parts(Region.union(squares)) == squares
 }

@@ -1,4 +1,4 @@
-import ./samples { cells_in, joined, rectangle }
+import ./samples { cells_in, rectangle }
 
 const foot_grid = Grid { side: 1 }
 
@@ -71,7 +71,7 @@ test "neighbors share out the cells along a slanted line" (south: HalfFeet, nort
   west = foot_grid.cells_of(polygon(line + [Spot { x: -20, y: 20 }, Spot { x: -20, y: -20 }]))
   east = foot_grid.cells_of(polygon(line + [Spot { x: 20, y: 20 }, Spot { x: 20, y: -20 }]))
   expect west.intersection(east).is_empty()
-  expect joined([west, east]) == rectangle(-10, -10, 20, 20)
+  expect Region.union([west, east]) == rectangle(-10, -10, 20, 20)
 }
 
 test "a hole is left out, and an island in it is put back" {

@@ -1,13 +1,9 @@
 // Divides watered fields among parcels. Where outlines overlap, the one that's listed first wins.
-import ./region { Region }
+import ./region { Region, any_has }
 
 // The part of a field that's in one parcel, or outside them all. `field` and `parcel` are
 // positions in the lists that were divided.
 pub data Piece { field: Size, parcel: Size?, cells: Region }
-
-pub spec fn any_has(outlines: [Region], x: Int, y: Int) -> Bool {
-  any outline in outlines { outline.has(x, y) }
-}
 
 // Whether `holder` is the first outline that has this cell, or is none and no outline has it.
 pub spec fn is_first_holder(holder: Size?, outlines: [Region], x: Int, y: Int) -> Bool {
@@ -110,7 +106,7 @@ fn add_piece(edit pieces: List<Piece>, take piece: Piece) {
   if not piece.cells.is_empty() { pieces.push(piece) }
 }
 
-pub proof fn any_has_one_more(outlines: [Region], at: Int) {
+proof fn any_has_one_more(outlines: [Region], at: Int) {
   require 0 <= at < outlines.size
   claim every x: Int, y: Int {
     any_has(outlines[..at + 1], x, y) == (any_has(outlines[..at], x, y) or outlines[at].has(x, y))

@@ -117,6 +117,16 @@ fn merge_run(edit out: List<Run>, run: Run) {
 
 pub spec fn Region.has(self, x: Int, y: Int) -> Bool { covers(@runs, x, y) }
 
+pub spec fn any_has(regions: [Region], x: Int, y: Int) -> Bool {
+  any part in regions { part.has(x, y) }
+}
+
+pub fn Region.union(regions: [Region]) -> Region {
+  claim every x: Int, y: Int { result.has(x, y) == any_has(regions, x, y) }
+
+  Region.of(regions.flat_map(part => part.runs))
+}
+
 pub fn Region.is_empty(self) -> Bool { @runs.is_empty() }
 
 pub fn Region.cell_count(self) -> Int { @runs.sum(run => run.end - run.start) }

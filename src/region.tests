@@ -1,4 +1,4 @@
-import ./samples { Block, cells_in, joined, rectangle, region_of, set_of }
+import ./samples { Block, cells_in, rectangle, region_of, set_of }
 
 test "regions act as plain sets of cells" (a: List<Block>, b: List<Block>) {
   (left, right) = (region_of(a), region_of(b))
@@ -10,11 +10,11 @@ test "regions act as plain sets of cells" (a: List<Block>, b: List<Block>) {
 
 test "a region that's cut in two and joined again is unchanged" (a: List<Block>, b: List<Block>) {
   (whole, cutter) = (region_of(a), region_of(b))
-  expect joined([whole.without(cutter), whole.intersection(cutter)]) == whole
+  expect Region.union([whole.without(cutter), whole.intersection(cutter)]) == whole
 }
 
 test "a small region finds its place among many runs" {
-  comb = joined(List.filled_by(100, tooth => rectangle(tooth * 3, 0, 2, 4)))
+  comb = Region.union(List.filled_by(100, tooth => rectangle(tooth * 3, 0, 2, 4)))
   x = each(0..100) * 3
   expect rectangle(x, 2, 3, 2).intersection(comb) == rectangle(x, 2, 2, 2)
   expect rectangle(x, 2, 3, 2).without(comb) == rectangle(x + 2, 2, 1, 2)

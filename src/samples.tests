@@ -6,14 +6,12 @@ pub type Side = Int where 1 <= it <= 12
 pub data Block { x: Corner, y: Corner, width: Side, height: Side }
 
 pub fn region_of(blocks: [Block]) -> Region {
-  joined(blocks.map(block => rectangle(block.x, block.y, block.width, block.height)))
+  Region.union(blocks.map(block => rectangle(block.x, block.y, block.width, block.height)))
 }
 
 pub fn rectangle(x: Int, y: Int, width: Int, height: Size) -> Region {
   Region.of(List.filled_by(height, row => Run { y: y + row, start: x, end: x + width }))
 }
-
-pub fn joined(regions: [Region]) -> Region { Region.of(regions.flat_map(part => part.runs)) }
 
 pub fn set_of(blocks: [Block]) -> Set<(Int, Int)> {
   var cells = Set<(Int, Int)>()

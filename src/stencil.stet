@@ -35,6 +35,15 @@ pub spec fn row_fits(row: Run, ground: Region, x: Int, y: Int) -> Bool {
   every column in x + row.start..x + row.end { ground.has(column, y + row.y) }
 }
 
+pub proof fn fits_in_more(stencil: Region, part: Region, whole: Region, x: Int, y: Int) {
+  require fits(stencil, part, x, y)
+  require every column: Int, row: Int {
+    if part.has(column, row) { whole.has(column, row) }
+  }
+
+  claim fits(stencil, whole, x, y)
+}
+
 // Returns the cells of the ground at which the stencil fits.
 pub fn places_for(stencil: Region, ground: Region) -> Region {
   claim every x: Int, y: Int {

@@ -1,0 +1,82 @@
+// Separates watered ground into patches that can be trusted and slivers that can't.
+import ./connected
+import ./region { Cell, Region }
+import ./stencil
+import ./units { CellSide, MappingError }
+
+// `width` is a disc that's as wide as the mapping error. `reach` has that error as its radius.
+pub data Gauge { width: Region, reach: Region }
+
+pub fn Gauge.new(error: MappingError, side: CellSide) -> Gauge {
+  Gauge { width: stencil.disc(error, side), reach: stencil.disc(error * 2, side) }
+}
+
+// Connected ground that's at least as wide as the mapping error at `inner_cell`.
+pub data Patch { cells: Region, inner_cell: Cell }
+
+// `wide` is all the patches together, and `thin` is the rest.
+pub data Sifted { patches: List<Patch>, wide: Region, thin: Region }
+
+pub spec fn Gauge.passes(self, patch: Patch) -> Bool {
+  stencil.fits(@width, patch.cells, patch.inner_cell.x, patch.inner_cell.y)
+}
+
+pub spec fn Gauge.finds_narrow(self, ground: Region) -> Bool {
+  every x: Int, y: Int { not stencil.fits(@width, ground, x, y) }
+}
+
+pub fn Gauge.sift(self, ground: Region) -> Sifted {
+  // Each watered cell is wide or thin, and never both.
+  claim every x: Int, y: Int {
+    if result.wide.has(x, y) { ground.has(x, y) }
+  }
+
+  claim every x: Int, y: Int {
+    result.thin.has(x, y) == (ground.has(x, y) and not result.wide.has(x, y))
+  }
+
+  // A wide cell is in a patch that has room for a disc as wide as the mapping error.
+  claim every x: Int, y: Int {
+    result.wide.has(x, y) == any patch in result.patches { patch.cells.has(x, y) }
+  }
+
+  claim every patch in result.patches { @passes(patch) }
+  claim if @finds_narrow(ground) { result.wide.is_empty() }
+
+  // Sweeping with the larger disc keeps a field's square corners, which the smaller one can't get
+  // into. It still cuts off a sliver that trails away from a field.
+  trimmed = stencil.swept_by(@reach, stencil.places_for(@width, ground), ground)
+  patches = @wide_parts(trimmed)
+  prove every patch in patches { not @finds_narrow(ground) } by {
+    stencil.fits_in_more(@width, patch.cells, ground, patch.inner_cell.x, patch.inner_cell.y)
+  }
+
+  prove if patches.size > 0 { @passes(patches[0]) and not @finds_narrow(ground) }
+
+  wide = Region.union(patches.map(patch => patch.cells))
+  prove if wide.runs.first() is some(run) { wide.has(run.start, run.y) and patches.size > 0 }
+  thin = ground.without(wide)
+  Sifted { patches, wide, thin }
+}
+
+fn Gauge.wide_parts(self, ground: Region) -> List<Patch> {
+  claim every patch in result { @passes(patch) }
+  claim every patch in result {
+    every x: Int, y: Int {
+      if patch.cells.has(x, y) { ground.has(x, y) }
+    }
+  }
+
+  var patches = List<Patch>()
+  for cells in connected.parts(ground) {
+    places = stencil.places_for(@width, cells)
+    if not places.is_empty() { patches.push(Patch { cells, inner_cell: places.middle() }) }
+  }
+
+  patches
+}
+
+// Returns the ground that's within the mapping error of an edge.
+pub fn Gauge.rim(self, ground: Region) -> Region {
+  ground.without(stencil.places_for(@reach, ground))
+}
