@@ -10,4 +10,7 @@ pub type Radius = Feet where 0 < it <= 1_000_000
 pub type CellSide = Feet where 0.1 <= it <= 1000
 pub type MappingError = Feet where 0 <= it <= 1000
 
+// An acreage on the assessment roll or in a transfer.
+pub type RecordedAcres = Acres where 0 <= it <= 1_000_000
+
 pub const square_feet_per_acre = 43_560
