@@ -3,6 +3,7 @@
 
 pub type Feet = Decimal(3)
 pub type Acres = Decimal(3)
+pub type Dollars = Decimal(2)
 
 // A distance east or north of the origin of a flat survey grid, such as a State Plane zone.
 pub type Coordinate = Feet where -100_000_000 <= it <= 100_000_000
@@ -12,5 +13,8 @@ pub type MappingError = Feet where 0 <= it <= 1000
 
 // An acreage on the assessment roll or in a transfer.
 pub type RecordedAcres = Acres where 0 <= it <= 1_000_000
+
+// The charge for one acre.
+pub type Rate = Dollars where 0 <= it <= 50_000
 
 pub const square_feet_per_acre = 43_560

@@ -1,0 +1,96 @@
+// Compares what a parcel waters with what it may water, and prices the difference.
+import ./grid { Grid }
+import ./region { Region }
+import ./slivers { Gauge, Sifted }
+import ./units { Acres, CellSide, Dollars, MappingError, Rate }
+
+// What the clerk states for a whole run.
+pub type Terms {
+  pub readonly grid: Grid,
+  pub readonly error: MappingError,
+  pub readonly gauge: Gauge,
+  pub readonly rate: Rate,
+}
+
+pub fn Terms.new(side: CellSide, error: MappingError, rate: Rate) -> Terms {
+  Terms { grid: Grid { side }, error, gauge: Gauge(error, side), rate }
+}
+
+// A parcel's watered ground is in `wide` patches and `thin` slivers. `margin` is the part of the
+// patches that's within the mapping error of an edge, and so might not be there at all.
+pub data Usage { wide: Acres, thin: Acres, margin: Acres } where wide >= 0, thin >= 0, margin >= 0
+
+pub type Finding =
+  | balanced
+  | unbilled(Acres)
+  | dry(Acres)
+  | thin_excess(Acres)
+  | thin_shortfall(Acres)
+
+pub data Account { right: Acres, usage: Usage, finding: Finding, charge: Dollars }
+pub data Assessment { sifted: Sifted, account: Account }
+
+pub fn assess(ground: Region, right: Acres, terms: Terms) -> Assessment {
+  require right >= 0
+
+  // Ground that's everywhere narrower than the mapping error is free, however much of it there is.
+  claim if terms.gauge.finds_narrow(ground) { result.account.charge == 0 }
+
+  sifted = terms.gauge.sift(ground)
+  account = settle(right, measure(sifted, terms.gauge, terms.grid), terms.rate)
+  Assessment { sifted, account }
+}
+
+fn measure(sifted: Sifted, gauge: Gauge, grid: Grid) -> Usage {
+  claim if sifted.wide.is_empty() { result.wide == 0 }
+
+  Usage {
+    wide: grid.acres(sifted.wide.cell_count()),
+    thin: grid.acres(sifted.thin.cell_count()),
+    margin: grid.acres(gauge.rim(sifted.wide).cell_count()),
+  }
+}
+
+fn settle(right: Acres, usage: Usage, rate: Rate) -> Account {
+  require right >= 0
+
+  // Only wide ground beyond the right is unbilled, and it always is once it's past the margin.
+  spec excess = usage.wide.units - right.units
+  claim result.finding.unbilled_acres().units
+    == if right == 0 or excess > usage.margin.units { excess } else { 0 }
+
+  // The charge is those acres at the rate, to the nearest cent.
+  claim -500
+    < result.charge.units * 1000 - result.finding.unbilled_acres().units * rate.units
+    <= 500
+
+  // Nobody pays for watering within their right, and the district never pays them.
+  claim if usage.wide <= right { result.charge == 0 } else { result.charge >= 0 }
+
+  finding = judge(right, usage)
+  charge = rate.mul(finding.unbilled_acres(), :half_up)
+    else panic("the limits on coordinates and rates keep every charge in range")
+  Account { right, usage, finding, charge }
+}
+
+// Slivers prove nothing either way, so they neither add to an excess nor count as dry.
+fn judge(right: Acres, usage: Usage) -> Finding {
+  excess = usage.wide - right
+  shortfall = right - usage.wide - usage.thin
+  if excess > 0 {
+    // With no right at all, the patches can't be a paid field whose edge was misdrawn.
+    if right == 0 or excess > usage.margin { :unbilled(excess) } else { :thin_excess(excess) }
+  } else if shortfall > 0 {
+    if shortfall > usage.margin { :dry(shortfall) } else { :thin_shortfall(shortfall) }
+  } else {
+    :balanced
+  }
+}
+
+pub fn Finding.unbilled_acres(self) -> Acres {
+  if self is :unbilled(acres) { acres } else { 0 }
+}
+
+pub fn Finding.dry_acres(self) -> Acres {
+  if self is :dry(acres) { acres } else { 0 }
+}

@@ -1,0 +1,42 @@
+import ./samples { rectangle }
+import ./shape { Circle, Point }
+import ./units { Radius }
+
+const foot_grid = Grid { side: 1 }
+
+fn account(right: Acres, ground: Region) -> Account {
+  assess(ground, right, Terms(side: foot_grid.side, error: 10, rate: 42.50)).account
+}
+
+fn pivot(radius: Radius) -> Region {
+  foot_grid.cells_of(:circle(Circle { center: Point { x: 0, y: 0 }, radius }))
+}
+
+test "each finding starts exactly where the last one ends" {
+  usage = Usage { wide: 30, thin: 0.5, margin: 1 }
+  expect judge(28.999, usage) == :unbilled(1.001)
+  expect judge(29, usage) == :thin_excess(1)
+  expect judge(29.999, usage) == :thin_excess(0.001)
+  expect judge(30, usage) == :balanced
+  expect judge(30.5, usage) == :balanced
+  expect judge(30.501, usage) == :thin_shortfall(0.001)
+  expect judge(31.5, usage) == :thin_shortfall(1)
+  expect judge(31.501, usage) == :dry(1.001)
+}
+
+test "a parcel with no right pays for a strip only if it's wider than the error" {
+  expect account(0, rectangle(0, 0, 3960, 10)).charge == 0
+  expect account(0, rectangle(0, 0, 3960, 11)).charge == 42.50
+}
+
+test "a paid pivot that's drawn too large or small by less than the error is forgiven" {
+  right = foot_grid.acres(pivot(400).cell_count())
+  expect account(right, pivot(409.9)).finding is :thin_excess(_)
+  expect account(right, pivot(390.1)).finding is :thin_shortfall(_)
+  expect account(right, pivot(412)).finding is :unbilled(_)
+  expect account(right, pivot(388)).finding is :dry(_)
+}
+
+expect account(0.001, Region.empty()).finding == :dry(0.001)
+expect account(0, Region.empty()).finding == :balanced
+expect settle(0, Usage { wide: 0.002, thin: 0, margin: 0 }, 42.50).charge == 0.09
