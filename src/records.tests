@@ -1,0 +1,57 @@
+import ./shape { Circle, Point }
+
+const circle_cell = `"CIRCLE (1 2, 3)"`
+
+fn parcel(name: Str, paid: RecordedAcres) -> Parcel {
+  Parcel { name, paid, outline: :circle(Circle { center: Point { x: 1, y: 2 }, radius: 3 }) }
+}
+
+fn parcel_problem(rows: Str) -> Text {
+  _ = read_parcels("parcel,paid_acres,outline\n{rows}") catch e { return "{e.line}: {e.message}" }
+  "accepted"
+}
+
+fn transfers(rows: Str) -> List<Transfer> {
+  read_transfers("from,to,acres,status\n{rows}", [parcel("A", 1), parcel("B", 2)])
+}
+
+fn transfer_problem(rows: Str) -> Text {
+  _ = transfers(rows) catch e { return "{e.line}: {e.message}" }
+  "accepted"
+}
+
+test "a spreadsheet's export is read" {
+  text = "\u{feff}WKT,Owner, Parcel ,PAID_ACRES\r\n{circle_cell},Ann, A 1 , 39.50000\r\n,,,\r\n"
+  expect read_parcels(text) == [parcel("A 1", 39.5)]
+}
+
+test "a file needs its headings, but no rows" {
+  expect read_fields("field,outline\n").is_empty()
+  expect read_fields("") fails Mistake { line: 1, message: "there's no column named field" }
+  expect read_transfers("from,to,acres\n", []) fails Mistake {
+    line: 1,
+    message: "there's no column named status",
+  }
+}
+
+test "a bad parcel is reported with its line and column" {
+  expect parcel_problem(" ,1,{circle_cell}") == "2: parcel: the name is blank"
+  expect parcel_problem("A,1,{circle_cell}\n\nA ,2,{circle_cell}")
+    == `4: parcel: "A" is already on line 2`
+  expect parcel_problem("A,1,CIRCLE (1)") == "2: outline: at character 10, expected a number"
+  expect parcel_problem("A,1,CIRCLE (1 2, 3)").ends_with("(a cell with commas needs double quotes)")
+  for acres in ["", "-1", "1.0001", "1000000.001", "forty"] {
+    expect parcel_problem("A,{acres},{circle_cell}")
+      == "2: paid_acres: expected 0 to 1000000 acres, with up to three decimal places"
+  }
+}
+
+test "a transfer names two known parcels and a status" {
+  expect transfers("B,A,1.25,Approved\nA,B,9,denied") == [
+    Transfer { giver: 1, receiver: 0, acres: 1.25, status: :approved },
+    Transfer { giver: 0, receiver: 1, acres: 9, status: :denied },
+  ]
+  expect transfer_problem("A,C,1,approved") == `2: to: there's no parcel named "C"`
+  expect transfer_problem("A,A,1,approved") == "2: to: a parcel can't transfer to itself"
+  expect transfer_problem("A,B,1,") == "2: status: expected approved, pending or denied"
+}
