@@ -1,0 +1,106 @@
+import ./records { Field, Parcel }
+import ./rights { Transfer }
+import ./samples { Block, set_of }
+import ./shape { Point, Polygon, Shape }
+import ./units { Feet, RecordedAcres }
+
+fn plot(x: Int, y: Int, width: Int, height: Int) -> Shape {
+  (right, top) = (x + width, y + height)
+  boundary = [point(x, y), point(right, y), point(right, top), point(x, top), point(x, y)]
+  :polygons([Polygon { boundary }])
+}
+
+fn point(x: Int, y: Int) -> Point { Point { x: Feet.units(x * 1000), y: Feet.units(y * 1000) } }
+
+fn district(parcels: [(RecordedAcres, Shape)], fields: [Shape]) -> District {
+  District {
+    parcels: parcels.map(((paid, outline)) => Parcel { name: "parcel", paid, outline }),
+    fields: fields.map(outline => Field { name: "field", outline }),
+    transfers: [],
+  }
+}
+
+const terms = Terms(side: 1, error: 10, rate: 100)
+
+// Two parcels of ten acres, side by side.
+const west = plot(0, 0, 660, 660)
+const east = plot(660, 0, 660, 660)
+
+fn findings(audit: Audit) -> List<billing.Finding> {
+  audit.accounts.map(account => account.finding)
+}
+
+test "a field that spills a little over a line costs the neighbor nothing" {
+  audit = run(district([(10, west), (0, east)], [plot(6, 0, 660, 660)]), terms)
+  expect findings(audit) == [:thin_shortfall(0.091), :balanced]
+  expect audit.shares[1].slivers == Spot { cell_count: 6 * 660, cell: Cell { x: 663, y: 330 } }
+  expect audit.patches.is_empty()
+}
+
+test "narrow fields side by side make one unbilled patch" {
+  audit =
+    run(district([(0, west)], [plot(0, 0, 6, 660), plot(6, 0, 6, 660), plot(99, 0, 6, 660)]), terms)
+  expect findings(audit) == [:unbilled(0.182)]
+  expect audit.patches.map(patch => (patch.fields, patch.spot.cell_count)) == [([0, 1], 12 * 660)]
+}
+
+test "a transfer settles a dry parcel and an unbilled one" {
+  before = district([(10, west), (0, east)], [east])
+  transfer = Transfer { giver: 0, receiver: 1, acres: 10, status: :approved }
+  expect findings(run(before, terms)) == [:dry(10), :unbilled(10)]
+  expect findings(run(District { ..before, transfers: [transfer] }, terms))
+    == [:balanced, :balanced]
+}
+
+test "ground that's drawn twice is charged once" {
+  audit = run(district([(0, west), (0, west)], [west, west]), terms)
+  expect audit.accounts.map(account => account.charge) == [1000, 0]
+}
+
+test "a gap between parcels is forgiven, even where it runs into a patch outside them" {
+  parcels: [(RecordedAcres, Shape)] = [(10, west), (10, plot(663, 0, 660, 660))]
+  audit = run(district(parcels, [plot(0, 0, 1323, 760)]), terms)
+  expect findings(audit) == [:balanced, :balanced]
+  expect audit.patches.map(patch => (patch.parcel, patch.spot.cell_count))
+    == [(none, 132_300 + 3 * 5)]
+  expect audit.shares[2].slivers?.cell_count == 3 * 655
+}
+
+expect run(district([], []), terms) == Audit {}
+
+type SmallError = Feet where 0 <= it <= 400
+
+// A cell of 66 feet is a tenth of an acre, so no acreage is rounded.
+test "the accounts hold each watered cell once" (
+  parcels: List<Block>,
+  fields: List<Block>,
+  error: SmallError,
+) {
+  audit = run(
+    district(parcels.map(block => (RecordedAcres(0), in_chains(block))), fields.map(in_chains)),
+    Terms(side: 66, error: error, rate: 100),
+  )
+
+  var uncounted = set_of(fields)
+  expect audit.shares.sum(share => share.cell_count) == uncounted.size
+  for parcel, account in audit.accounts {
+    own = uncounted.intersection(set_of([parcels[parcel]]))
+    uncounted = uncounted.difference(own)
+    expect (account.usage.wide + account.usage.thin).units == own.size * 100
+    expect account.charge.units == account.usage.wide.units * 10
+    expect listed_cells(audit, parcel) == own.size
+  }
+
+  expect listed_cells(audit, none) == uncounted.size
+}
+
+fn in_chains(block: Block) -> Shape {
+  plot(block.x * 66, block.y * 66, block.width * 66, block.height * 66)
+}
+
+// Counts a parcel's cells that are listed as unbilled or as forgiven.
+fn listed_cells(audit: Audit, parcel: Size?) -> Int {
+  unbilled = audit.patches.filter(patch => patch.parcel == parcel).map(patch => patch.spot)
+  forgiven = audit.shares.filter(share => share.parcel == parcel).filter_map(share => share.slivers)
+  (unbilled + forgiven).sum(spot => spot.cell_count)
+}
