@@ -1,0 +1,73 @@
+// These tests run the real main on a simulated machine that has the example district.
+import server/scenarios { CommandResult, run_command, write_file }
+
+const example_parcels: [u8] = embed "../example/parcels.csv"
+const example_fields: [u8] = embed "../example/fields.csv"
+const example_transfers: [u8] = embed "../example/transfers.csv"
+const example_report: Str = embed "../example/report.txt"
+
+const example = "parcels.csv fields.csv --transfers transfers.csv --error 10 --rate 42.50"
+
+fn with_example(scene: fn()) {
+  files: [(Str, [u8])] = [
+    ("parcels.csv", example_parcels),
+    ("fields.csv", example_fields),
+    ("transfers.csv", example_transfers),
+  ]
+  scenarios.run(main, autostart: false, files: files, scene)
+}
+
+fn refusal(code: u8, message: Str) -> CommandResult {
+  CommandResult { exit_code: code, stderr: "acres: {message}\n" }
+}
+
+// Whether the report has this line, however its columns are spaced.
+fn reports(arguments: Str, wanted: Str) -> Bool {
+  run_command(arguments).stdout.lines().any(line => line.words().list().join(" ") == wanted)
+}
+
+test "the example district's report" with scenarios {
+  with_example(() => {
+    expect run_command(example) == CommandResult { stdout: example_report }
+  })
+}
+
+test "the error, the rate, the grid and the transfers each change the bill" with scenarios {
+  with_example(() => {
+    expect reports("parcels.csv fields.csv --error 10 --rate 10", "Birch 21.000 $210.00")
+    expect reports("parcels.csv fields.csv --error 10 --rate 10", "Dogwood 8.960 $89.60")
+    expect reports("parcels.csv fields.csv --error 4 --rate 10", "Dogwood 9.233 $92.33")
+    expect reports("parcels.csv fields.csv --error 0 --rate 10 --cell 330", "Birch 20.000 $200.00")
+  })
+}
+
+test "with no fields, everything that's paid for is dry" with scenarios {
+  with_example(() => {
+    write_file("fields.csv", "field,outline\n")
+    expect reports(example, "Paid for but dry 184.660")
+    expect run_command(example).stdout.contains("CHARGES\nNone.\n")
+  })
+}
+
+test "bad records are refused, with no report" with scenarios {
+  with_example(() => {
+    write_file("transfers.csv", "from,to,acres,status\nBirch,Cedar,20.5,approved\n")
+    expect run_command(example)
+      == refusal(1, `approved transfers overdraw parcel "Birch" by 0.500 acres`)
+
+    write_file("fields.csv", "field,outline\nHay,SQUARE\n")
+    problem = "outline: at character 1, expected POLYGON, MULTIPOLYGON or CIRCLE"
+    expect run_command(example) == refusal(1, "fields.csv: line 2: {problem}")
+  })
+}
+
+test "a wrong command line is refused" with scenarios {
+  with_example(() => {
+    expect run_command("lost.csv fields.csv --error 1 --rate 1")
+      == refusal(2, "lost.csv: no such file or folder")
+    expect run_command("parcels.csv fields.csv --rate 1")
+      == refusal(2, "--error is needed (see --help)")
+    expect run_command("{example} --cell 0")
+      == refusal(2, "--cell must be 0.1 to 1000 (see --help)")
+  })
+}

@@ -1,0 +1,179 @@
+// Writes an audit as text for the clerk: totals, then findings, then the figures behind them.
+import unicode { Align }
+import ./audit { Audit, Spot }
+import ./billing { Terms }
+import ./records { District }
+import ./units { Acres, Dollars, Feet }
+
+pub data Report { district: District, audit: Audit, terms: Terms }
+
+pub fn Report.text(self) -> Text {
+  sections = [
+    @heading(),
+    @totals(),
+    @charges(),
+    @unbilled_patches(),
+    @dry_parcels(),
+    @thin_differences(),
+    @slivers(),
+    @accounts(),
+    @field_shares(),
+  ]
+  sections.join("\n")
+}
+
+fn Report.heading(self) -> Text {
+  approved = @district.transfers.count(transfer => transfer.status is :approved)
+  """
+    BILLED ACRES AND WATERED GROUND
+    Mapping error {feet(@terms.error)} ft, grid {feet(@terms.grid.side)} ft, {dollars(@terms.rate)} an acre.
+    {approved} of {@district.transfers.size.with_noun("transfer", "transfers")} approved. Areas are in acres.
+
+    """
+}
+
+fn Report.totals(self) -> Text {
+  (accounts, shares) = (@audit.accounts, @audit.shares)
+  outside = @audit.patches.filter(patch => patch.parcel is none)
+  rows: List<List<Text>> = [
+    ["Paid for", acres(@district.parcels.sum(parcel => parcel.paid))],
+    ["Watered", @area(shares.sum(share => share.cell_count))],
+    ["Forgiven as slivers", @area(shares.sum(share => share.slivers?.cell_count else 0))],
+    ["Paid for but dry", acres(accounts.sum(account => account.finding.dry_acres()))],
+    ["Unbilled outside parcels", @area(outside.sum(patch => patch.spot.cell_count))],
+    ["Unbilled in parcels", acres(accounts.sum(account => account.finding.unbilled_acres()))],
+    ["To charge", dollars(accounts.sum(account => account.charge))],
+  ]
+  unicode.format_table(rows, [:left, :right])
+}
+
+fn Report.charges(self) -> Text {
+  var rows = List<List<Text>>()
+  for parcel, account in @audit.accounts {
+    if account.finding is :unbilled(excess) {
+      rows.push([@parcel_name(parcel), acres(excess), dollars(account.charge)])
+    }
+  }
+
+  section("Charges", [:parcel, :unbilled, :charge], rows)
+}
+
+fn Report.unbilled_patches(self) -> Text {
+  var rows = List<List<Text>>()
+  for patch in @audit.patches {
+    has_right = patch.parcel is some(parcel) and @audit.accounts[parcel].right > 0
+    extent: Text = if has_right { "partly" } else { "no" }
+    fields = patch.fields.map(field => @district.fields[field].name).join(", ")
+    rows.push([@parcel_name(patch.parcel)] + @spot_cells(patch.spot) + [extent, fields])
+  }
+
+  section("Unbilled patches", [:parcel, :acres, :east, :north, :billed, :fields], rows)
+}
+
+fn Report.dry_parcels(self) -> Text {
+  var rows = List<List<Text>>()
+  for parcel, account in @audit.accounts {
+    if account.finding is :dry(shortfall) { rows.push([@parcel_name(parcel), acres(shortfall)]) }
+  }
+
+  section("Parcels paying for dry land", [:parcel, :dry], rows)
+}
+
+fn Report.thin_differences(self) -> Text {
+  var rows = List<List<Text>>()
+  for parcel, account in @audit.accounts {
+    difference = match account.finding {
+      :thin_excess(excess) => excess
+      :thin_shortfall(shortfall) => -shortfall
+      :balanced | :unbilled(_) | :dry(_) => continue
+    }
+
+    rows.push([@parcel_name(parcel), signed_acres(difference), acres(account.usage.margin)])
+  }
+
+  section("Differences too thin to trust", [:parcel, :over_right, :margin], rows)
+}
+
+fn Report.slivers(self) -> Text {
+  var rows = List<List<Text>>()
+  for share in @audit.shares {
+    spot = share.slivers else continue
+    rows.push([@district.fields[share.field].name, @parcel_name(share.parcel)] + @spot_cells(spot))
+  }
+
+  section("Slivers forgiven", [:field, :parcel, :acres, :east, :north], rows)
+}
+
+fn Report.accounts(self) -> Text {
+  var rows = List<List<Text>>()
+  for position, parcel in @district.parcels {
+    billing.Account { right, usage, .. } = @audit.accounts[position]
+    rows.push([
+      parcel.name,
+      acres(parcel.paid),
+      signed_acres(right - parcel.paid),
+      acres(right),
+      acres(usage.wide),
+      acres(usage.thin),
+    ])
+  }
+
+  section("All parcels", [:parcel, :paid, :transfers, :right, :patches, :slivers], rows)
+}
+
+fn Report.field_shares(self) -> Text {
+  var rows = List<List<Text>>()
+  for share in @audit.shares {
+    field = @district.fields[share.field].name
+    rows.push([field, @parcel_name(share.parcel), @area(share.cell_count)])
+  }
+
+  section("Fields divided among parcels", [:field, :parcel, :acres], rows)
+}
+
+table Column | title: Str   | align: Align {
+  parcel     | "Parcel"     | :left
+  field      | "Field"      | :left
+  fields     | "Fields"     | :left
+  billed     | "Billed"     | :left
+  acres      | "Acres"      | :right
+  east       | "East"       | :right
+  north      | "North"      | :right
+  paid       | "Paid"       | :right
+  transfers  | "Transfers"  | :right
+  right      | "Right"      | :right
+  patches    | "Patches"    | :right
+  slivers    | "Slivers"    | :right
+  unbilled   | "Unbilled"   | :right
+  dry        | "Dry"        | :right
+  over_right | "Over right" | :right
+  margin     | "Margin"     | :right
+  charge     | "Charge"     | :right
+}
+
+fn section(title: Str, columns: [Column], take rows: List<List<Text>>) -> Text {
+  if rows.is_empty() { return "{title.upper_ascii()}\nNone.\n" }
+  rows.insert(0, columns.map(column => Text(column.title)))
+  "{title.upper_ascii()}\n{unicode.format_table(rows, columns.map(column => column.align))}"
+}
+
+fn Report.parcel_name(self, parcel: Size?) -> Text {
+  if parcel is some(position) { @district.parcels[position].name } else { "(no parcel)" }
+}
+
+fn Report.spot_cells(self, spot: Spot) -> List<Text> {
+  grid = @terms.grid
+  [@area(spot.cell_count), feet(grid.center(spot.cell.x)), feet(grid.center(spot.cell.y))]
+}
+
+fn Report.area(self, cell_count: Int) -> Text { acres(@terms.grid.acres(cell_count)) }
+
+fn acres(amount: Acres) -> Text { amount.text().with_commas() }
+
+fn signed_acres(amount: Acres) -> Text {
+  if amount > 0 { "+{acres(amount)}" } else { acres(amount) }
+}
+
+fn dollars(amount: Dollars) -> Text { "${amount.text().with_commas()}" }
+
+fn feet(length: Feet) -> Text { length.text().without_trailing_zeros() }
