@@ -50,3 +50,7 @@ Alfalfa    Cedar         19.000
 Alfalfa    Dogwood        0.273
 New pivot  Dogwood        8.960
 New pivot  (no parcel)    2.579
+
+PARCELS THAT OVERLAP ON WATERED GROUND
+Counted in  Also in  Acres    East   North
+Birch       Cedar    1.000  3300.5  1336.5

@@ -1,13 +1,11 @@
 // Runs the whole comparison, from the clerk's records to the facts that the report prints.
 import ./billing { Account, Terms }
+import ./flaws { Flaws }
 import ./overlay { Piece }
 import ./records { District }
-import ./region { Cell, Region }
+import ./region { Region, Spot }
 import ./rights
 import ./slivers { Sifted }
-
-// Some watered ground, and one of its cells, by which the clerk can find it.
-pub data Spot { cell_count: Int, cell: Cell }
 
 // What a field waters in one parcel, or outside them all, and the part of that which is forgiven.
 pub data Share { field: Size, parcel: Size?, cell_count: Int, slivers: Spot? }
@@ -20,15 +18,21 @@ pub data Audit {
   accounts: List<Account> = [],
   shares: List<Share> = [],
   patches: List<UnbilledPatch> = [],
+  parcel_flaws: Flaws = Flaws {},
+  field_flaws: Flaws = Flaws {},
 }
 
 pub fn run(district: District, terms: Terms) -> Audit {
   acreages = rights.after_transfers(district.parcels.map(parcel => parcel.paid), district.transfers)
   parcels = district.parcels.map(parcel => terms.grid.cells_of(parcel.outline))
   fields = district.fields.map(field => terms.grid.cells_of(field.outline))
-  (inside, outside) = group_by_parcel(overlay.divide(fields, parcels), parcels.size)
+  divided = overlay.divide(fields, parcels)
+  var audit = Audit {
+    parcel_flaws: flaws.find(parcels, divided, piece => piece.parcel),
+    field_flaws: flaws.find(fields, divided, piece => piece.field),
+  }
 
-  var audit = Audit {}
+  (inside, outside) = group_by_parcel(divided, parcels.size)
   for parcel, pieces in inside {
     billing.Assessment { sifted, account } =
       billing.assess(ground_of(pieces), acreages[parcel], terms)
@@ -63,7 +67,7 @@ fn ground_of(pieces: [Piece]) -> Region { Region.union(pieces.map(piece => piece
 
 fn Audit.add_shares(edit self, pieces: [Piece], sifted: Sifted) {
   for Piece { field, parcel, cells } in pieces {
-    slivers = spot_of(cells.intersection(sifted.thin))
+    slivers = cells.intersection(sifted.thin).spot()
     @shares.push(Share { field, parcel, cell_count: cells.cell_count(), slivers })
   }
 }
@@ -78,13 +82,5 @@ fn Audit.add_patches(edit self, parcel: Size?, pieces: [Piece], sifted: Sifted) 
 
     spot = Spot { cell_count: patch.cells.cell_count(), cell: patch.inner_cell }
     @patches.push(UnbilledPatch { parcel, fields, spot })
-  }
-}
-
-fn spot_of(cells: Region) -> Spot? {
-  if cells.is_empty() {
-    none
-  } else {
-    Spot { cell_count: cells.cell_count(), cell: cells.middle() }
   }
 }

@@ -1,4 +1,5 @@
 import ./records { Field, Parcel }
+import ./region { Cell }
 import ./rights { Transfer }
 import ./samples { Block, set_of }
 import ./shape { Point, Polygon, Shape }

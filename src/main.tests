@@ -49,6 +49,18 @@ test "with no fields, everything that's paid for is dry" with scenarios {
   })
 }
 
+test "a field that's drawn twice, or in degrees, is pointed out" with scenarios {
+  with_example(() => {
+    pivot = `"CIRCLE (5100 2000, 400)"`
+    speck = `"CIRCLE (-119.5 46.2, 0.004)"`
+    write_file("fields.csv", "field,outline\nCorn,{pivot}\nCopy,{pivot}\nSpeck,{speck}\n")
+    expect reports(example, "Watered 11.539")
+    expect reports(example, "Corn Copy 11.539 5100.5 2000.5")
+    expect run_command(example).stdout
+      .ends_with("FIELDS TOO SMALL TO HOLD A GRID CELL\nName\nSpeck\n")
+  })
+}
+
 test "bad records are refused, with no report" with scenarios {
   with_example(() => {
     write_file("transfers.csv", "from,to,acres,status\nBirch,Cedar,20.5,approved\n")

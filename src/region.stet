@@ -140,6 +140,13 @@ pub fn Region.middle(self) -> Cell {
   Cell { x: run.start + (run.end - run.start) / 2, y: run.y }
 }
 
+// A region's size, and one of its cells, by which it can be found.
+pub data Spot { cell_count: Int, cell: Cell }
+
+pub fn Region.spot(self) -> Spot? {
+  if @is_empty() { none } else { Spot { cell_count: @cell_count(), cell: @middle() } }
+}
+
 // A quick test, which may return false for regions that share no cell.
 fn Region.is_far_from(self, other: Region) -> Bool {
   claim if result {

@@ -1,14 +1,16 @@
 // Writes an audit as text for the clerk: totals, then findings, then the figures behind them.
 import unicode { Align }
-import ./audit { Audit, Spot }
+import ./audit { Audit }
 import ./billing { Terms }
+import ./flaws { Flaws }
 import ./records { District }
+import ./region { Spot }
 import ./units { Acres, Dollars, Feet }
 
 pub data Report { district: District, audit: Audit, terms: Terms }
 
 pub fn Report.text(self) -> Text {
-  sections = [
+  var sections: List<Text> = [
     @heading(),
     @totals(),
     @charges(),
@@ -19,6 +21,10 @@ pub fn Report.text(self) -> Text {
     @accounts(),
     @field_shares(),
   ]
+  parcel_names = @district.parcels.map(parcel => parcel.name)
+  field_names = @district.fields.map(field => field.name)
+  sections.append(@flaw_sections("parcels", @audit.parcel_flaws, parcel_names))
+  sections.append(@flaw_sections("fields", @audit.field_flaws, field_names))
   sections.join("\n")
 }
 
@@ -131,10 +137,31 @@ fn Report.field_shares(self) -> Text {
   section("Fields divided among parcels", [:field, :parcel, :acres], rows)
 }
 
+// A sound map has none of these sections.
+fn Report.flaw_sections(self, kind: Str, found: Flaws, names: [Text]) -> List<Text> {
+  var sections = List<Text>()
+  if not found.overlaps.is_empty() {
+    rows =
+      found.overlaps.map(each => [names[each.winner], names[each.loser]] + @spot_cells(each.spot))
+    columns: List<Column> = [:winner, :loser, :acres, :east, :north]
+    sections.push(section("{kind} that overlap on watered ground", columns, rows))
+  }
+
+  if not found.empty.is_empty() {
+    rows: List<List<Text>> = found.empty.map(position => [names[position]])
+    sections.push(section("{kind} too small to hold a grid cell", [:outline], rows))
+  }
+
+  sections
+}
+
 table Column | title: Str   | align: Align {
   parcel     | "Parcel"     | :left
   field      | "Field"      | :left
   fields     | "Fields"     | :left
+  outline    | "Name"       | :left
+  winner     | "Counted in" | :left
+  loser      | "Also in"    | :left
   billed     | "Billed"     | :left
   acres      | "Acres"      | :right
   east       | "East"       | :right
