@@ -1,0 +1,43 @@
+#!/bin/sh
+# Runs the built program on a district of real size, and at the limits of its numbers.
+set -eu
+
+expect_line() {
+  tr -s ' ' < report | grep -qxF -- "$1" || { echo "expected '$1' in:"; head -n 20 report; exit 1; }
+}
+
+# 100 square miles of 40-acre parcels, which is 2.8 billion cells. Every other column pays nothing.
+awk 'BEGIN {
+  print "parcel,paid_acres,outline"
+  for (row = 0; row < 40; row++) for (column = 0; column < 40; column++) {
+    w = 2000000 + column * 1320; e = w + 1320; s = 700000 + row * 1320; n = s + 1320
+    printf "%d-%d,%d,", row, column, column % 2 * 40
+    printf "\"POLYGON ((%d %d, %d %d, %d %d, %d %d, %d %d))\"\n", w, s, e, s, e, n, w, n, w, s
+  }
+}' > parcels.csv
+
+# Each pivot waters 31.416 acres in each of four parcels.
+awk 'BEGIN {
+  print "field,outline"
+  for (row = 0; row < 20; row++) for (column = 0; column < 20; column++)
+    printf "%d-%d,\"CIRCLE (%d %d, 1320)\"\n", row, column, 2001320 + column * 2640, 701320 + row * 2640
+}' > fields.csv
+
+"$PROGRAM" parcels.csv fields.csv --error 10 --rate 10 > report
+expect_line 'Unbilled in parcels 25,132.800'
+expect_line 'Paid for but dry 6,867.200'
+expect_line 'To charge $251,328.00'
+
+# The largest outlines, acreage, error, cell and rate, all at once.
+world='"POLYGON ((-1e8 -1e8, 1e8 -1e8, 1e8 1e8, -1e8 1e8, -1e8 -1e8))"'
+printf 'parcel,paid_acres,outline\nAll,1000000,%s\n' "$world" > parcels.csv
+printf 'field,outline\nAll,%s\nCorner,"CIRCLE (1e8 1e8, 1e6)"\n' "$world" > fields.csv
+"$PROGRAM" parcels.csv fields.csv --error 1000 --cell 1000 --rate 50000 > report
+expect_line 'All 918,272,645,546.373 $45,913,632,277,318,650.00'
+
+# A report that can't be written is a failure.
+if [ -c /dev/full ]; then
+  code=0
+  "$PROGRAM" parcels.csv fields.csv --error 0 --cell 1000 --rate 1 > /dev/full 2> errors || code=$?
+  [ "$code" = 3 ]
+fi
