@@ -67,6 +67,11 @@ fn settle(right: Acres, usage: Usage, rate: Rate) -> Account {
   // Nobody pays for watering within their right, and the district never pays them.
   claim if usage.wide <= right { result.charge == 0 } else { result.charge >= 0 }
 
+  // Acreage is dry only if no water reaches it, even in slivers, and it's past the margin.
+  spec unwatered = right.units - usage.wide.units - usage.thin.units
+  claim result.finding.dry_acres().units
+    == if unwatered > usage.margin.units { unwatered } else { 0 }
+
   finding = judge(right, usage)
   charge = rate.mul(finding.unbilled_acres(), :half_up)
     else panic("the limits on coordinates and rates keep every charge in range")
