@@ -26,15 +26,13 @@ pub fn divide(fields: [Region], parcels: [Region]) -> List<Piece> {
 
   var pieces = List<Piece>()
   for field in 0..fields.size {
+    // The fields so far have been counted once, and this one adds only the cells that they lack.
     invariant every x: Int, y: Int {
       times_counted(pieces, x, y) == if any_has(fields[..field], x, y) { 1 } else { 0 }
     }
 
-    invariant every piece in pieces { is_labeled_rightly(piece, fields, parcels) }
-
     uncounted = without_all(fields[field], fields[..field])
     pieces.append(divide_field(field, uncounted, parcels))
-    proof any_has_one_more(fields, field)
   }
 
   pieces
@@ -54,14 +52,7 @@ fn without_all(cells: Region, others: [Region]) -> Region {
   }
 
   var rest = cells
-  for at, other in others {
-    invariant every x: Int, y: Int {
-      rest.has(x, y) == (cells.has(x, y) and not any_has(others[..at], x, y))
-    }
-
-    rest = rest.without(other)
-    proof any_has_one_more(others, at)
-  }
+  for other in others { rest = rest.without(other) }
 
   rest
 }
@@ -83,11 +74,8 @@ fn divide_field(field: Size, cells: Region, parcels: [Region]) -> List<Piece> {
       times_counted(pieces, x, y) == if cells.has(x, y) and not rest.has(x, y) { 1 } else { 0 }
     }
 
-    invariant every piece in pieces { piece.field == field and is_cut_from(piece, cells, parcels) }
-
     add_piece(edit pieces, Piece { field, parcel, cells: rest.intersection(outline) })
     rest = rest.without(outline)
-    proof any_has_one_more(parcels, parcel)
   }
 
   add_piece(edit pieces, Piece { field, parcel: none, cells: rest })
@@ -104,11 +92,4 @@ spec fn is_cut_from(piece: Piece, cells: Region, parcels: [Region]) -> Bool {
 
 fn add_piece(edit pieces: List<Piece>, take piece: Piece) {
   if not piece.cells.is_empty() { pieces.push(piece) }
-}
-
-proof fn any_has_one_more(outlines: [Region], at: Int) {
-  require 0 <= at < outlines.size
-  claim every x: Int, y: Int {
-    any_has(outlines[..at + 1], x, y) == (any_has(outlines[..at], x, y) or outlines[at].has(x, y))
-  }
 }

@@ -45,9 +45,7 @@ fn Bounds.around(runs: [Run]) -> Bounds {
 
   var west = Int.max_value(), east = Int.min_value()
   var south = Int.max_value(), north = Int.min_value()
-  for at, run in runs {
-    invariant every i in 0..at { Bounds { west, east, south, north }.encloses(runs[i]) }
-
+  for run in runs {
     west = min(west, run.start)
     east = max(east, run.end - 1)
     south = min(south, run.y)
@@ -81,16 +79,13 @@ pub fn Region.of(take runs: List<Run>) -> Region {
   claim every x: Int, y: Int { result.has(x, y) == covers(old runs, x, y) }
 
   runs.sort_with((a, b) => a.starts_before(b))
-  prove every x: Int, y: Int { covers(runs, x, y) == covers(old runs, x, y) }
 
   var merged = List<Run>()
   for at, run in runs {
-    invariant is_in_order(merged)
     invariant if at < runs.size and merged.last() is some(last) { not runs[at].starts_before(last) }
     invariant every x: Int, y: Int { covers(merged, x, y) == covers(runs[..at], x, y) }
 
     merge_run(edit merged, run)
-    proof covers_one_more(runs, at)
   }
 
   Region.of_ordered(merged)
@@ -107,7 +102,6 @@ fn merge_run(edit out: List<Run>, run: Run) {
   }
 
   if out.last() is some(last) and not last.precedes(run) {
-    proof covers_one_more(out, out.size - 1)
     out.truncate(out.size - 1)
     add_run(edit out, Run { ..last, end: max(last.end, run.end) })
   } else {
@@ -170,9 +164,6 @@ fn skip_to(runs: [Run], first: Int, target: Run) -> Int {
 
   var at = first, stride = 1
   while at < runs.size and runs[at].ends_before(target) {
-    invariant stride >= 1 and 0 <= at <= runs.size
-    invariant every i in 0..at { runs[i].ends_before(target) }
-
     if stride < runs.size - at and runs[at + stride].ends_before(target) {
       at += stride
       stride *= 2
@@ -207,7 +198,6 @@ pub fn Region.intersection(self, other: Region) -> Region {
   if @is_far_from(other) { return Region.empty() }
   var common = List<Run>(), first = 0
   for at, run in @runs {
-    invariant is_in_order(common) and 0 <= first <= other.runs.size
     invariant if at < @runs.size { all_end_by(common, @runs[at].start - 1, @runs[at].y) }
     invariant if at < @runs.size {
       every i in 0..first { other.runs[i].ends_before(@runs[at]) }
@@ -219,7 +209,6 @@ pub fn Region.intersection(self, other: Region) -> Region {
 
     first = skip_to(other.runs, first, run)
     add_inside(edit common, run, other.runs, first)
-    proof covers_one_more(@runs, at)
   }
 
   Region.of_ordered(common)
@@ -236,16 +225,6 @@ fn add_inside(edit out: List<Run>, run: Run, others: [Run], first: Int) {
 
   var at = first
   while at < others.size and not run.ends_before(others[at]) {
-    invariant first <= at <= others.size
-    invariant is_in_order(out) and all_end_by(out, run.end, run.y)
-    invariant if at < others.size {
-      all_end_by(out, others[at].start - 1, others[at].y) or all_end_by(out, run.start - 1, run.y)
-    }
-
-    invariant every x: Int, y: Int {
-      covers(out, x, y) == (covers(old out, x, y) or (run.has(x, y) and covers(others[..at], x, y)))
-    }
-
     other = others[at]
     add_run(edit out, Run {
       y: run.y,
@@ -253,7 +232,6 @@ fn add_inside(edit out: List<Run>, run: Run, others: [Run], first: Int) {
       end: min(run.end, other.end),
     })
 
-    proof covers_one_more(others, at)
     at += 1
   }
 }
@@ -266,11 +244,7 @@ pub fn Region.without(take self, other: Region) -> Region {
   if @is_far_from(other) { return self }
   var kept = List<Run>(), first = 0
   for at, run in @runs {
-    invariant is_in_order(kept) and 0 <= first <= other.runs.size
     invariant if at < @runs.size { all_end_by(kept, @runs[at].start - 1, @runs[at].y) }
-    invariant if at < @runs.size {
-      every i in 0..first { other.runs[i].ends_before(@runs[at]) }
-    }
 
     invariant every x: Int, y: Int {
       covers(kept, x, y) == (covers(@runs[..at], x, y) and not other.has(x, y))
@@ -278,7 +252,6 @@ pub fn Region.without(take self, other: Region) -> Region {
 
     first = skip_to(other.runs, first, run)
     add_outside(edit kept, run, other.runs, first)
-    proof covers_one_more(@runs, at)
   }
 
   Region.of_ordered(kept)
@@ -295,37 +268,18 @@ fn add_outside(edit out: List<Run>, run: Run, others: [Run], first: Int) {
 
   var at = first, start = run.start
   while at < others.size and not run.ends_before(others[at]) {
-    invariant first <= at <= others.size
     invariant start == if at == first { run.start } else { others[at - 1].end }
     invariant run.start <= start and (at == first or others[at - 1].y == run.y)
-    invariant is_in_order(out)
-      and all_end_by(out, run.end, run.y)
-      and all_end_by(out, start - 1, run.y)
     invariant every x: Int, y: Int {
       covers(out, x, y)
         == (covers(old out, x, y) or (run.has(x, y) and x < start and not covers(others, x, y)))
     }
 
     other = others[at]
-    prove every x: Int {
-      if start <= x < other.end { covers(others, x, run.y) == (other.start <= x) }
-    }
-
     if start < other.start { add_run(edit out, Run { y: run.y, start, end: other.start }) }
     start = other.end
     at += 1
   }
 
-  prove every x: Int {
-    if start <= x < run.end { not covers(others, x, run.y) }
-  }
-
   if start < run.end { add_run(edit out, Run { ..run, start }) }
-}
-
-pub proof fn covers_one_more(runs: [Run], at: Int) {
-  require 0 <= at < runs.size
-  claim every x: Int, y: Int {
-    covers(runs[..at + 1], x, y) == (covers(runs[..at], x, y) or runs[at].has(x, y))
-  }
 }

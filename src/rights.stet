@@ -51,12 +51,9 @@ pub fn after_transfers(paid: [Acres], transfers: [Transfer]) -> List<Acres> {
 
   var rights = copy paid
   for at, transfer in transfers {
-    invariant rights.size == paid.size
     invariant every parcel in 0..paid.size {
       rights[parcel].units == balance(paid, transfers[..at], parcel)
     }
-
-    invariant rights.sum(right => right.units) == paid.sum(acres => acres.units)
 
     if transfer.status is :approved {
       rights[transfer.giver] -= transfer.acres

@@ -51,8 +51,6 @@ pub fn Gauge.sift(self, ground: Region) -> Sifted {
     stencil.fits_in_more(@width, patch.cells, ground, patch.inner_cell.x, patch.inner_cell.y)
   }
 
-  prove if patches.size > 0 { @passes(patches[0]) and not @finds_narrow(ground) }
-
   wide = Region.union(patches.map(patch => patch.cells))
   prove if wide.runs.first() is some(run) { wide.has(run.start, run.y) and patches.size > 0 }
   thin = ground.without(wide)

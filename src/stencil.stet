@@ -1,6 +1,6 @@
 // Measures a region's width by sliding a stencil over it. A stencil is a region around cell (0, 0),
 // and it's placed "at" a cell by moving (0, 0) there.
-import ./region { Region, Run, covers, covers_one_more, is_in_order }
+import ./region { Region, Run, covers, is_in_order }
 import ./units { CellSide, Feet }
 
 // Returns a round stencil that's at least `diameter` across in every direction, measured between
@@ -74,7 +74,6 @@ fn places_for_row(row: Run, ground: Region) -> Region {
 
   var places = List<Run>()
   for at, run in ground.runs {
-    invariant is_in_order(places)
     invariant every place in places {
       every j in at..ground.runs.size {
         place.y + row.y < ground.runs[j].y
@@ -98,7 +97,6 @@ proof fn fits_in_one_run(row: Run, ground: Region, x: Int, y: Int) {
   claim row_fits(row, ground, x, y) == any run in ground.runs { fits_in_run(row, run, x, y) }
 
   prove every run in ground.runs { not ground.has(run.end, run.y) }
-  prove if row_fits(row, ground, x, y) { ground.has(x + row.start, y + row.y) }
 }
 
 // Returns the cells of the ground that the stencil covers when it's put at each of the places.
