@@ -2,7 +2,7 @@
 
 ## Open questions for the owner
 - **Who gets ground that two parcels claim?** For now, the parcel that's listed first, even if only the other one pays. The report lists each such overlap, so that the clerk can settle it.
-- **When is a difference in acreage too thin to trust?** The roll says how many acres a parcel pays for, but not which. For now, a difference is forgiven if it would fit in a rim, as wide as the mapping error, inside the edge of the parcel's watered ground. That's 1.2 acres of a square 40 at an error of 10 feet. A larger one counts in full.
+- **When is a difference in acreage too thin to trust?** The roll says how many acres a parcel pays for, but not which. For now, a difference is forgiven if it would fit in a rim, as wide as the mapping error, inside the edge of the parcel's watered ground. That's 1.2 acres of a square 40 at an error of 10 feet. A larger one counts in full. So a small unpaid patch beside a large paid field can be forgiven, since the same figures would come from a paid patch and a field drawn slightly too large.
 - **Who pays for watered ground outside every parcel?** For now, nobody. It's reported as unbilled, with no charge.
 - **What if approved transfers take more than a parcel has?** For now, the run is refused, since any bill would rest on a guess about which transfer is wrong.
 
@@ -12,4 +12,19 @@
 3. Transferred acreage leaves one parcel in exactly the amount that it reaches another.
 4. Only approved transfers move acreage, and no parcel is left with less than none.
 5. Nobody is charged for acres that they have a right to water, or that they don't water.
-6. Ground that's plainly watered and unpaid is always reported.
+6. Watered ground that isn't paid for is always reported, as unbilled or as too thin to trust.
+
+## Other rules
+- The grid's own doubt goes to the farmer: a strip up to four cells wider than the mapping error may still be forgiven. With an error of 0, nothing is.
+- Width is judged within each parcel, after joining fields that touch. Cells that meet only at a corner aren't joined, and a dry gap that holds no cell center isn't seen.
+- A patch keeps the connected ground that's within the mapping error of a place where the disc's center fits. So it keeps its square corners, and about half an error's length of a thin tail.
+- Slivers are listed together for each field in each parcel.
+- A parcel that waters beyond a partial right has all its patches listed, as "partly" billed.
+- Approved transfers take effect together, in no order. An overdrawn parcel ends the run with 1.
+- Every transfer, approved or not, has to name two different parcels that are on the roll.
+- Names are trimmed, are case-sensitive, and can't be blank or repeated within a file. Headings, statuses and the words in outlines may be in any case.
+- The first mistake in a file stops the run, and no report is printed.
+- A ring has to end at its first point. If it crosses itself, ground that it encloses an even number of times is outside.
+- A cell center on a polygon's west or south edge is inside, and one on its east or north edge is outside. One on a circle's edge is inside.
+- An outline that holds no cell center is listed at the end of the report, and covers nothing.
+- Coordinates are rounded to a thousandth of a foot. Each area is rounded by itself to a thousandth of an acre, so rows may not add up exactly to a total. A charge is the printed acreage at the rate, with half a cent rounded up, and charges do add up.
