@@ -51,8 +51,31 @@ fn measure(sifted: Sifted, gauge: Gauge, grid: Grid) -> Usage {
   }
 }
 
+// Whether the finding and the charge follow from the right and the usage.
+pub spec fn Account.is_settled_at(self, rate: Rate) -> Bool {
+  excess = @usage.wide.units - @right.units
+  shortfall = -excess - @usage.thin.units
+  margin = @usage.margin.units
+  is_found_rightly = match @finding {
+    :balanced => excess <= 0 and shortfall <= 0
+    :unbilled(acres) => acres.units == excess and excess > if @right == 0 { 0 } else { margin }
+    :thin_excess(acres) => acres.units == excess and 0 < excess <= margin and @right > 0
+    :dry(acres) => acres.units == shortfall and shortfall > margin
+    :thin_shortfall(acres) => acres.units == shortfall and 0 < shortfall <= margin
+  }
+
+  is_found_rightly
+    and -500 < @charge.units * 1000 - @finding.unbilled_acres().units * rate.units <= 500
+}
+
 fn settle(right: Acres, usage: Usage, rate: Rate) -> Account {
   require right >= 0
+  claim result.right == right and result.usage == usage and result.is_settled_at(rate)
+
+  // No excess goes unreported, however small it is.
+  claim if usage.wide > right {
+    result.finding is :unbilled(acres) | :thin_excess(acres) and acres == usage.wide - right
+  }
 
   // Only wide ground beyond the right is unbilled, and it always is once it's past the margin.
   spec excess = usage.wide.units - right.units
