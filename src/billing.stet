@@ -41,7 +41,17 @@ pub fn assess(ground: Region, right: Acres, terms: Terms) -> Assessment {
   Assessment { sifted, account }
 }
 
+// Whether each figure is the area of its own cells. The slivers are in neither `wide` nor `margin`.
+pub spec fn Usage.is_measured_from(self, sifted: Sifted, gauge: Gauge, grid: Grid) -> Bool {
+  @wide.units == grid.area(sifted.wide.cells().size)
+    and @thin.units == grid.area(sifted.thin.cells().size)
+    and any rim: Region {
+      gauge.is_rim_of(sifted.wide, rim) and @margin.units == grid.area(rim.cells().size)
+    }
+}
+
 fn measure(sifted: Sifted, gauge: Gauge, grid: Grid) -> Usage {
+  claim result.is_measured_from(sifted, gauge, grid)
   claim if sifted.wide.is_empty() { result.wide == 0 }
 
   Usage {

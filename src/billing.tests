@@ -29,6 +29,13 @@ test "a parcel with no right pays for a strip only if it's wider than the error"
   expect account(0, rectangle(0, 0, 3960, 11)).charge == 42.50
 }
 
+test "a sliver beside a wide field is measured apart, and adds nothing to the charge" {
+  (field, sliver) = (rectangle(0, 0, 660, 660), rectangle(661, 0, 9, 4840))
+  right: Acres = each(0, 5, 9.5, 10)
+  (alone, both) = (account(right, field), account(right, Region.union([field, sliver])))
+  expect both == Account { ..alone, usage: Usage { wide: 10, thin: 1, margin: 0.597 } }
+}
+
 test "a paid pivot that's drawn too large or small by less than the error is forgiven" {
   right = foot_grid.acres(pivot(400).cell_count())
   expect account(right, pivot(409.9)).finding is :thin_excess(_)

@@ -14,8 +14,14 @@ pub fn Grid.cells_of(self, shape: Shape) -> Region {
   }
 }
 
-// Rounds to the nearest thousandth of an acre.
+// The area of some cells, to the nearest thousandth of an acre, which is 43.56 square feet.
+pub spec fn Grid.area(self, cell_count: Int) -> Int {
+  (cell_count * @side.units * @side.units + 21_780_000) / 43_560_000
+}
+
 pub fn Grid.acres(self, cell_count: Int) -> Acres {
+  claim if cell_count >= 0 { result.units == @area(cell_count) }
+
   foot: Feet = 1
   acre: Acres = 1
   cell_area = @side.units * @side.units

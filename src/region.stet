@@ -123,7 +123,49 @@ pub fn Region.union(regions: [Region]) -> Region {
 
 pub fn Region.is_empty(self) -> Bool { @runs.is_empty() }
 
-pub fn Region.cell_count(self) -> Int { @runs.sum(run => run.end - run.start) }
+spec fn cells_along(run: Run, end: Int) -> [Cell] {
+  require run.start <= end <= run.end
+  decreases end - run.start
+  claim result.size == end - run.start
+  claim every cell: Cell {
+    result.count_of(cell) == Int(run.has(cell.x, cell.y) and cell.x < end)
+  }
+
+  if end == run.start { [] } else { cells_along(run, end - 1) + [Cell { x: end - 1, y: run.y }] }
+}
+
+spec fn cells_under(runs: [Run]) -> [Cell] {
+  claim result.size == runs.sum(run => run.end - run.start)
+  claim if is_in_order(runs) {
+    every cell: Cell { result.count_of(cell) == Int(covers(runs, cell.x, cell.y)) }
+  }
+
+  last = runs.last() else return []
+  cells_under(runs[..runs.size - 1]) + cells_along(last, last.end)
+}
+
+// Lists each of the region's cells once.
+pub spec fn Region.cells(self) -> [Cell] {
+  claim every cell: Cell { result.count_of(cell) == Int(@has(cell.x, cell.y)) }
+
+  cells_under(@runs)
+}
+
+pub fn Region.cell_count(self) -> Int {
+  claim result == @cells().size
+
+  @runs.sum(run => run.end - run.start)
+}
+
+pub proof fn counts_add_up(whole: Region, part: Region, rest: Region) {
+  require every x: Int, y: Int {
+    Int(whole.has(x, y)) == Int(part.has(x, y)) + Int(rest.has(x, y))
+  }
+
+  claim whole.cells().size == part.cells().size + rest.cells().size
+
+  prove is_permutation(whole.cells(), part.cells() + rest.cells())
+}
 
 // Returns one of the region's own cells, about halfway up it.
 pub fn Region.middle(self) -> Cell {

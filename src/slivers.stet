@@ -74,7 +74,15 @@ fn Gauge.wide_parts(self, ground: Region) -> List<Patch> {
   patches
 }
 
+pub spec fn Gauge.is_rim_of(self, ground: Region, rim: Region) -> Bool {
+  every x: Int, y: Int {
+    rim.has(x, y) == (ground.has(x, y) and not stencil.fits(@reach, ground, x, y))
+  }
+}
+
 // Returns the ground that's within the mapping error of an edge.
 pub fn Gauge.rim(self, ground: Region) -> Region {
+  claim @is_rim_of(ground, result)
+
   ground.without(stencil.places_for(@reach, ground))
 }
