@@ -11,8 +11,11 @@ pub type Terms {
   pub readonly gauge: Gauge,
   pub readonly rate: Rate,
 }
+  claim @gauge.error == @error and @gauge.grid == @grid
 
 pub fn Terms.new(side: CellSide, error: MappingError, rate: Rate) -> Terms {
+  claim result.grid.side == side and result.error == error and result.rate == rate
+
   Terms { grid: Grid { side }, error, gauge: Gauge(error, side), rate }
 }
 

@@ -1,14 +1,26 @@
 // Separates watered ground into patches that can be trusted and slivers that can't.
 import ./connected
+import ./grid { Grid }
 import ./region { Cell, Region }
 import ./stencil
 import ./units { CellSide, MappingError }
+import ./width { Strip }
 
 // `width` is a disc that's as wide as the mapping error. `reach` has that error as its radius.
-pub data Gauge { width: Region, reach: Region }
+pub type Gauge {
+  pub readonly error: MappingError,
+  pub readonly grid: Grid,
+  pub readonly width: Region,
+  pub readonly reach: Region,
+}
+  claim stencil.is_disc(@width, @error.units, @grid.side.units)
+  claim stencil.is_disc(@reach, 2 * @error.units, @grid.side.units)
 
 pub fn Gauge.new(error: MappingError, side: CellSide) -> Gauge {
-  Gauge { width: stencil.disc(error, side), reach: stencil.disc(error * 2, side) }
+  claim result.error == error and result.grid.side == side
+
+  (width, reach) = (stencil.disc(error, side), stencil.disc(error * 2, side))
+  Gauge { error, grid: Grid { side }, width, reach }
 }
 
 // Connected ground that's at least as wide as the mapping error at `inner_cell`.
@@ -23,6 +35,17 @@ pub spec fn Gauge.passes(self, patch: Patch) -> Bool {
 
 pub spec fn Gauge.finds_narrow(self, ground: Region) -> Bool {
   every x: Int, y: Int { not stencil.fits(@width, ground, x, y) }
+}
+
+// Ground that's in a strip narrower than the stated error, at any angle, is found to be narrow.
+pub proof fn strips_are_narrow(gauge: Gauge, strip: Strip, ground: Region) {
+  require strip.is_narrower_than(gauge.error.units), strip.holds(ground, gauge.grid)
+
+  claim gauge.finds_narrow(ground)
+
+  prove every x: Int, y: Int { not stencil.fits(gauge.width, ground, x, y) } by {
+    width.disc_misses_strip(gauge.width, gauge.error.units, gauge.grid, strip, ground, x, y)
+  }
 }
 
 pub fn Gauge.sift(self, ground: Region) -> Sifted {

@@ -3,26 +3,78 @@
 import ./region { Region, Run, covers, is_in_order }
 import ./units { CellSide, Feet }
 
+// Twice the distance from the stencil's center to the column or row that's next inside this one.
+pub spec fn inner_span(index: Int, side: Int) -> Int { 2 * side * max(max(index, -index) - 1, 0) }
+
+// Whether the cell is (0, 0), or a corner of a square of cell centers that the true disc enters.
+// Lengths are in thousandths of a foot.
+pub spec fn is_in_disc(diameter: Int, side: Int, x: Int, y: Int) -> Bool {
+  opaque
+  (across, up) = (inner_span(x, side), inner_span(y, side))
+  (x == 0 and y == 0) or across * across + up * up < diameter * diameter
+}
+
+pub spec fn is_disc(stencil: Region, diameter: Int, side: Int) -> Bool {
+  every x: Int, y: Int { stencil.has(x, y) == is_in_disc(diameter, side, x, y) }
+}
+
 // Returns a round stencil that's at least `diameter` across in every direction, measured between
 // cell centers. So it can't fit in a narrower strip, however that strip lies on the grid. To be
 // that wide, it has all four corners of each square of cell centers that the true disc enters.
 pub fn disc(diameter: Feet, side: CellSide) -> Region {
   require diameter >= 0
+  claim is_disc(result, diameter.units, side.units)
 
   // Measuring right across the disc, two cells at a step, avoids halving its diameter.
   (across, step) = (diameter.units, 2 * side.units)
   reach = across.ceil_div(step)
   var rows = List<Run>()
-  for y in -reach..=reach {
+  prove every x: Int, y: Int {
+    if is_in_disc(across, side.units, x, y) { -reach <= y <= reach }
+  }
+
+  for y in -reach..reach + 1 {
+    invariant every x: Int, row: Int {
+      covers(rows, x, row) == (row < y and is_in_disc(across, side.units, x, row))
+    }
+
     rise = max(y.abs() - 1, 0) * step
-    half_width = ceil_sqrt(across * across - rise * rise).ceil_div(step)
+    chord = ceil_sqrt(across * across - rise * rise)
+    half_width = chord.ceil_div(step)
+    prove rise == inner_span(y, side.units)
+    prove every x: Int {
+      (-half_width <= x <= half_width) == is_in_disc(across, side.units, x, y)
+    } by {
+      row_of_disc(across, side.units, chord, half_width, x, y)
+    }
+
     rows.push(Run { y, start: -half_width, end: half_width + 1 })
   }
 
   Region.of(rows)
 }
 
+proof fn row_of_disc(diameter: Int, side: Int, chord: Int, half_width: Int, x: Int, y: Int) {
+  require side > 0, inner_span(y, side) < diameter or y == 0
+  require is_ceil_sqrt(chord, diameter * diameter - inner_span(y, side) * inner_span(y, side))
+  require (half_width - 1) * 2 * side < chord <= half_width * 2 * side
+
+  claim (-half_width <= x <= half_width) == is_in_disc(diameter, side, x, y)
+
+  (across, up) = (inner_span(x, side), inner_span(y, side))
+  prove across >= 0 and up >= 0 and half_width >= 0
+  prove y == 0 or up * up < diameter * diameter
+  prove (across < chord) == (across * across + up * up < diameter * diameter)
+  prove x == 0 or (across < chord) == (-half_width <= x <= half_width)
+}
+
+spec fn is_ceil_sqrt(root: Int, square: Int) -> Bool {
+  root >= 0 and square <= root * root and (root == 0 or (root - 1) * (root - 1) < square)
+}
+
 fn ceil_sqrt(square: Int) -> Int {
+  claim is_ceil_sqrt(result, square)
+
   if square == 0 { 0 } else { (square - 1).isqrt() + 1 }
 }
 
@@ -33,6 +85,16 @@ pub spec fn fits(stencil: Region, ground: Region, x: Int, y: Int) -> Bool {
 
 pub spec fn row_fits(row: Run, ground: Region, x: Int, y: Int) -> Bool {
   every column in x + row.start..x + row.end { ground.has(column, y + row.y) }
+}
+
+pub proof fn fits_cell_by_cell(stencil: Region, ground: Region, x: Int, y: Int) {
+  claim fits(stencil, ground, x, y) == every east: Int, north: Int {
+    if stencil.has(east, north) { ground.has(x + east, y + north) }
+  }
+
+  prove every row in stencil.runs {
+    every column in x + row.start..x + row.end { stencil.has(column - x, row.y) }
+  }
 }
 
 pub proof fn fits_in_more(stencil: Region, part: Region, whole: Region, x: Int, y: Int) {
