@@ -1,6 +1,26 @@
 // Splits a region into its connected parts. Cells that meet only at a corner aren't connected.
 import graph
-import ./region { Region, Run }
+import ./region { Region, Run, any_has, covers, is_in_order }
+
+pub spec fn share_an_edge(x: Int, y: Int, u: Int, v: Int) -> Bool {
+  (y == v and (x == u + 1 or u == x + 1)) or (x == u and (y == v + 1 or v == y + 1))
+}
+
+// Whether no step from one cell of `whole` to the next leads out of `part`.
+pub spec fn is_detached(part: Region, whole: Region) -> Bool {
+  every x: Int, y: Int, u: Int, v: Int {
+    if whole.has(x, y) and whole.has(u, v) and share_an_edge(x, y, u, v) {
+      part.has(x, y) == part.has(u, v)
+    }
+  }
+}
+
+// Whether nothing that's detached in `whole` has only some of `part`.
+pub spec fn is_connected(part: Region, whole: Region) -> Bool {
+  every other: Region {
+    if is_detached(other, whole) { part.is_within(other) or part.avoids(other) }
+  }
+}
 
 // The parts are in the order of their first cells, from south to north and then west to east.
 pub fn parts(whole: Region) -> List<Region> {
@@ -10,23 +30,110 @@ pub fn parts(whole: Region) -> List<Region> {
     }
   }
 
+  claim every x: Int, y: Int {
+    if whole.has(x, y) { any_has(result, x, y) }
+  }
+
+  claim every part in result { is_detached(part, whole) and is_connected(part, whole) }
+  claim every j in 0..result.size {
+    every i in 0..j { result[i].avoids(result[j]) }
+  }
+
   labels = label_runs(whole.runs)
   var groups = Map<Size, List<Run>>()
   for at, run in whole.runs {
-    invariant every _, group in groups {
-      every member in group { whole.runs.has(member) }
+    invariant every i in 0..at { groups.has(labels[i]) }
+    invariant every label, group in groups {
+      every x: Int, y: Int {
+        covers(group, x, y) == has_label(whole.runs[..at], labels, label, x, y)
+      }
     }
 
     groups.get_or_insert(labels[at], []).push(run)
   }
 
-  groups.values().map(runs => Region.of(runs))
+  found = groups.values().map(runs => Region.of(runs))
+  prove every at, part in found {
+    part.is_within(whole) and is_detached(part, whole) and is_connected(part, whole)
+  } by {
+    label_makes_a_part(whole, labels, groups.entry_list()[at].key, part)
+  }
+
+  prove every j in 0..found.size {
+    every i in 0..j { found[i].avoids(found[j]) }
+  } by {
+    (first, second) = (groups.entry_list()[i].key, groups.entry_list()[j].key)
+    prove first != second
+    label_makes_a_part(whole, labels, first, found[i])
+    label_makes_a_part(whole, labels, second, found[j])
+  }
+
+  found
+}
+
+spec fn has_label(runs: [Run], labels: [Size], label: Size, x: Int, y: Int) -> Bool {
+  any i in 0..runs.size { runs[i].has(x, y) and labels.get(i) == label }
+}
+
+spec fn touches(below: Run, above: Run) -> Bool {
+  below.y + 1 == above.y and max(below.start, above.start) < min(below.end, above.end)
+}
+
+spec fn starts_in(part: Region, run: Run) -> Bool { part.has(run.start, run.y) }
+
+spec fn cuts_no_joint(part: Region, runs: [Run]) -> Bool {
+  every i in 0..runs.size {
+    every j in 0..runs.size {
+      if touches(runs[i], runs[j]) { starts_in(part, runs[i]) == starts_in(part, runs[j]) }
+    }
+  }
+}
+
+spec fn joins_all_that_touch(labels: [Size], runs: [Run]) -> Bool {
+  labels.size == runs.size and every i in 0..runs.size {
+    every j in 0..runs.size {
+      if touches(runs[i], runs[j]) { labels[i] == labels[j] }
+    }
+  }
+}
+
+// Each label is the position of a run that can't be cut off from the labeled one.
+spec fn joins_no_others(labels: [Size], runs: [Run]) -> Bool {
+  labels.size == runs.size and every part: Region {
+    if cuts_no_joint(part, runs) {
+      every i in 0..runs.size {
+        labels[i] < runs.size and starts_in(part, runs[i]) == starts_in(part, runs[labels[i]])
+      }
+    }
+  }
 }
 
 // Gives two runs the same label if a path through the region joins them.
 fn label_runs(runs: [Run]) -> List<Size> {
+  proved require is_in_order(runs)
+  claim joins_all_that_touch(result, runs)
+  claim joins_no_others(result, runs)
+
   var sets = graph.UnionFind.new(), lower = 0, upper = 0
   while upper < runs.size {
+    invariant 0 <= lower <= upper <= runs.size
+    invariant every i in 0..runs.size {
+      every j in 0..runs.size {
+        if (i < lower or j < upper) and touches(runs[i], runs[j]) {
+          sets.smallest_in_set(i) == sets.smallest_in_set(j)
+        }
+      }
+    }
+
+    invariant every i in 0..runs.size { 0 <= sets.smallest_in_set(i) < runs.size }
+    invariant every part: Region {
+      if cuts_no_joint(part, runs) {
+        every i in 0..runs.size {
+          starts_in(part, runs[i]) == starts_in(part, runs[sets.smallest_in_set(i)])
+        }
+      }
+    }
+
     (below, above) = (runs[lower], runs[upper])
     if below.y + 1 == above.y and below.start < above.end and above.start < below.end {
       _ = sets.union(lower, upper)
@@ -37,4 +144,76 @@ fn label_runs(runs: [Run]) -> List<Size> {
   }
 
   sets.labels(runs.size)
+}
+
+proof fn label_makes_a_part(whole: Region, labels: [Size], label: Size, part: Region) {
+  require joins_all_that_touch(labels, whole.runs), joins_no_others(labels, whole.runs)
+  require every x: Int, y: Int { part.has(x, y) == has_label(whole.runs, labels, label, x, y) }
+
+  claim part.is_within(whole)
+  claim is_detached(part, whole)
+  claim is_connected(part, whole)
+  claim every other: Size, x: Int, y: Int {
+    if part.has(x, y) and has_label(whole.runs, labels, other, x, y) { other == label }
+  }
+
+  prove every i, run in whole.runs {
+    every x: Int, y: Int {
+      if run.has(x, y) { part.has(x, y) == (labels[i] == label) }
+    }
+  }
+
+  prove every other: Region {
+    if is_detached(other, whole) { part.is_within(other) or part.avoids(other) }
+  } by {
+    takes_whole_runs(other, whole)
+    prove every x: Int, y: Int {
+      if part.has(x, y) {
+        label < whole.runs.size and other.has(x, y) == starts_in(other, whole.runs[label])
+      }
+    }
+  }
+}
+
+proof fn takes_whole_runs(part: Region, whole: Region) {
+  require is_detached(part, whole)
+
+  claim cuts_no_joint(part, whole.runs)
+  claim every run in whole.runs {
+    every x: Int, y: Int {
+      if run.has(x, y) { part.has(x, y) == starts_in(part, run) }
+    }
+  }
+
+  prove every run in whole.runs {
+    every x: Int, y: Int {
+      if run.has(x, y) { part.has(x, y) == starts_in(part, run) }
+    }
+  } by {
+    same_along_row(part, whole, run.start, x, y)
+  }
+
+  prove every below in whole.runs {
+    every above in whole.runs {
+      if touches(below, above) { starts_in(part, below) == starts_in(part, above) }
+    }
+  } by {
+    x = max(below.start, above.start)
+    prove below.has(x, below.y) and above.has(x, above.y)
+    prove whole.has(x, below.y) and whole.has(x, above.y)
+    prove part.has(x, below.y) == part.has(x, above.y)
+  }
+}
+
+proof fn same_along_row(part: Region, whole: Region, west: Int, east: Int, y: Int) {
+  require is_detached(part, whole), west <= east
+  require every x in west..east + 1 { whole.has(x, y) }
+  decreases east - west
+
+  claim part.has(west, y) == part.has(east, y)
+
+  if west < east {
+    prove whole.has(east - 1, y) and whole.has(east, y)
+    same_along_row(part, whole, west, east - 1, y)
+  }
 }

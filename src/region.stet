@@ -111,6 +111,16 @@ fn merge_run(edit out: List<Run>, run: Run) {
 
 pub spec fn Region.has(self, x: Int, y: Int) -> Bool { covers(@runs, x, y) }
 
+pub spec fn Region.is_within(self, other: Region) -> Bool {
+  every x: Int, y: Int {
+    if @has(x, y) { other.has(x, y) }
+  }
+}
+
+pub spec fn Region.avoids(self, other: Region) -> Bool {
+  every x: Int, y: Int { not (@has(x, y) and other.has(x, y)) }
+}
+
 pub spec fn any_has(regions: [Region], x: Int, y: Int) -> Bool {
   any part in regions { part.has(x, y) }
 }
