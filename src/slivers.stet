@@ -1,8 +1,10 @@
 // Separates watered ground into patches that can be trusted and slivers that can't.
-import ./connected
+part proofs/slivers
+
+import ./connected { is_connected, is_detached }
 import ./grid { Grid }
 import ./region { Cell, Region }
-import ./stencil
+import ./stencil { fits }
 import ./units { CellSide, MappingError }
 import ./width { Strip }
 
@@ -30,11 +32,11 @@ pub data Patch { cells: Region, inner_cell: Cell }
 pub data Sifted { patches: List<Patch>, wide: Region, thin: Region }
 
 pub spec fn Gauge.passes(self, patch: Patch) -> Bool {
-  stencil.fits(@width, patch.cells, patch.inner_cell.x, patch.inner_cell.y)
+  fits(@width, patch.cells, patch.inner_cell.x, patch.inner_cell.y)
 }
 
 pub spec fn Gauge.finds_narrow(self, ground: Region) -> Bool {
-  every x: Int, y: Int { not stencil.fits(@width, ground, x, y) }
+  every x: Int, y: Int { not fits(@width, ground, x, y) }
 }
 
 // Ground that's in a strip narrower than the stated error, at any angle, is found to be narrow.
@@ -43,12 +45,57 @@ pub proof fn strips_are_narrow(gauge: Gauge, strip: Strip, ground: Region) {
 
   claim gauge.finds_narrow(ground)
 
-  prove every x: Int, y: Int { not stencil.fits(gauge.width, ground, x, y) } by {
+  prove every x: Int, y: Int { not fits(gauge.width, ground, x, y) } by {
     width.disc_misses_strip(gauge.width, gauge.error.units, gauge.grid, strip, ground, x, y)
   }
 }
 
+// Whether `near` is the ground that's in reach of a place where the disc's center fits.
+pub spec fn Gauge.trims_to(self, ground: Region, near: Region) -> Bool {
+  every x: Int, y: Int {
+    near.has(x, y) == (ground.has(x, y) and @reaches(ground, x, y))
+  }
+}
+
+pub spec fn Gauge.reaches(self, ground: Region, x: Int, y: Int) -> Bool {
+  any u: Int, v: Int { fits(@width, ground, u, v) and @reach.has(x - u, y - v) }
+}
+
+// Whether `part` has each place where the disc's center fits, and all that `near` joins to one.
+pub spec fn Gauge.spreads_within(self, ground: Region, near: Region, part: Region) -> Bool {
+  is_detached(part, near) and every x: Int, y: Int {
+    if fits(@width, ground, x, y) { part.has(x, y) }
+  }
+}
+
+// Whether `wide` is the least such part. This leaves no choice about any cell.
+pub spec fn Gauge.spreads_to(self, ground: Region, near: Region, wide: Region) -> Bool {
+  @spreads_within(ground, near, wide) and every other: Region {
+    if @spreads_within(ground, near, other) { wide.is_within(other) }
+  }
+}
+
+pub spec fn Gauge.sifts_to(self, ground: Region, sifted: Sifted) -> Bool {
+  opaque
+  (any near: Region {
+    @trims_to(ground, near) and @spreads_to(ground, near, sifted.wide)
+  })
+    and (every x: Int, y: Int {
+      Int(ground.has(x, y)) == Int(sifted.wide.has(x, y)) + Int(sifted.thin.has(x, y))
+    })
+    and every x: Int, y: Int {
+      sifted.wide.has(x, y) == any patch in sifted.patches { patch.cells.has(x, y) }
+    }
+}
+
 pub fn Gauge.sift(self, ground: Region) -> Sifted {
+  claim @sifts_to(ground, result)
+
+  // Ground under a disc that fits is never forgiven.
+  claim every x: Int, y: Int {
+    if fits(@width, ground, x, y) { fits(@width, result.wide, x, y) }
+  }
+
   // Each watered cell is wide or thin, and never both.
   claim every x: Int, y: Int {
     if result.wide.has(x, y) { ground.has(x, y) }
@@ -66,9 +113,7 @@ pub fn Gauge.sift(self, ground: Region) -> Sifted {
   claim every patch in result.patches { @passes(patch) }
   claim if @finds_narrow(ground) { result.wide.is_empty() }
 
-  // Sweeping with the larger disc keeps a field's square corners, which the smaller one can't get
-  // into. It still cuts off a sliver that trails away from a field.
-  trimmed = stencil.swept_by(@reach, stencil.places_for(@width, ground), ground)
+  trimmed = @trim(ground)
   patches = @wide_parts(trimmed)
   prove every patch in patches { not @finds_narrow(ground) } by {
     stencil.fits_in_more(@width, patch.cells, ground, patch.inner_cell.x, patch.inner_cell.y)
@@ -76,11 +121,40 @@ pub fn Gauge.sift(self, ground: Region) -> Sifted {
 
   wide = Region.union(patches.map(patch => patch.cells))
   prove if wide.runs.first() is some(run) { wide.has(run.start, run.y) and patches.size > 0 }
+  proof patches_make_wide(self, ground, trimmed, patches, wide)
   thin = ground.without(wide)
   Sifted { patches, wide, thin }
 }
 
+// Sweeping with the larger disc keeps a field's square corners, which the smaller one can't get
+// into. It still cuts off a sliver that trails away from a field.
+fn Gauge.trim(self, ground: Region) -> Region {
+  claim @trims_to(ground, result)
+
+  places = stencil.places_for(@width, ground)
+  prove every x: Int, y: Int { places.has(x, y) == fits(@width, ground, x, y) } by {
+    center_is_ground(self, ground, x, y)
+  }
+
+  stencil.swept_by(@reach, places, ground)
+}
+
+spec fn Gauge.are_wide_parts(self, patches: [Patch], ground: Region) -> Bool {
+  (every patch in patches {
+    @passes(patch)
+      and patch.cells.is_within(ground)
+      and is_detached(patch.cells, ground)
+      and is_connected(patch.cells, ground)
+  })
+    and every x: Int, y: Int {
+      if fits(@width, ground, x, y) {
+        any patch in patches { patch.cells.has(x, y) }
+      }
+    }
+}
+
 fn Gauge.wide_parts(self, ground: Region) -> List<Patch> {
+  claim @are_wide_parts(result, ground)
   claim every patch in result { @passes(patch) }
   claim every patch in result {
     every x: Int, y: Int {
@@ -89,8 +163,28 @@ fn Gauge.wide_parts(self, ground: Region) -> List<Patch> {
   }
 
   var patches = List<Patch>()
-  for cells in connected.parts(ground) {
+  parts = connected.parts(ground)
+  prove every x: Int, y: Int {
+    if fits(@width, ground, x, y) { ground.has(x, y) }
+  } by {
+    center_is_ground(self, ground, x, y)
+  }
+
+  for at, cells in parts {
+    invariant every patch in patches { @passes(patch) and parts.has(patch.cells) }
+    invariant every x: Int, y: Int {
+      if fits(@width, ground, x, y) and region.any_has(parts[..at], x, y) {
+        any patch in patches { patch.cells.has(x, y) }
+      }
+    }
+
     places = stencil.places_for(@width, cells)
+    prove every x: Int, y: Int {
+      if fits(@width, ground, x, y) and cells.has(x, y) { places.has(x, y) }
+    } by {
+      width.disc_stays_in_part(@width, @error.units, @grid.side.units, cells, ground, x, y)
+    }
+
     if not places.is_empty() { patches.push(Patch { cells, inner_cell: places.middle() }) }
   }
 
@@ -99,7 +193,7 @@ fn Gauge.wide_parts(self, ground: Region) -> List<Patch> {
 
 pub spec fn Gauge.is_rim_of(self, ground: Region, rim: Region) -> Bool {
   every x: Int, y: Int {
-    rim.has(x, y) == (ground.has(x, y) and not stencil.fits(@reach, ground, x, y))
+    rim.has(x, y) == (ground.has(x, y) and not fits(@reach, ground, x, y))
   }
 }
 

@@ -161,18 +161,56 @@ proof fn fits_in_one_run(row: Run, ground: Region, x: Int, y: Int) {
   prove every run in ground.runs { not ground.has(run.end, run.y) }
 }
 
+// Whether the stencil covers this cell when it's put at one of the places.
+pub spec fn is_swept(stencil: Region, places: Region, x: Int, y: Int) -> Bool {
+  any u: Int, v: Int { places.has(u, v) and stencil.has(x - u, y - v) }
+}
+
+spec fn row_sweeps(row: Run, places: Region, x: Int, y: Int) -> Bool {
+  any run in places.runs {
+    y == run.y + row.y and run.start + row.start <= x < run.end + row.end - 1
+  }
+}
+
+proof fn sweeps_row_by_row(stencil: Region, places: Region, x: Int, y: Int) {
+  claim is_swept(stencil, places, x, y) == any row in stencil.runs { row_sweeps(row, places, x, y) }
+
+  prove every row in stencil.runs {
+    every run in places.runs {
+      if y == run.y + row.y and run.start + row.start <= x < run.end + row.end - 1 {
+        is_swept(stencil, places, x, y)
+      }
+    }
+  } by {
+    column = max(run.start, x - row.end + 1)
+    prove places.has(column, run.y) and stencil.has(x - column, y - run.y)
+  }
+}
+
 // Returns the cells of the ground that the stencil covers when it's put at each of the places.
 pub fn swept_by(stencil: Region, places: Region, ground: Region) -> Region {
   claim every x: Int, y: Int {
-    if result.has(x, y) { ground.has(x, y) }
+    result.has(x, y) == (ground.has(x, y) and is_swept(stencil, places, x, y))
+  } by {
+    sweeps_row_by_row(stencil, places, x, y)
   }
 
   var missed = ground
-  for row in stencil.runs { missed = missed.without(sweep_row(row, places)) }
+  for at, row in stencil.runs {
+    invariant every x: Int, y: Int {
+      missed.has(x, y)
+        == (ground.has(x, y) and every i in 0..at { not row_sweeps(stencil.runs[i], places, x, y) })
+    }
+
+    missed = missed.without(sweep_row(row, places))
+  }
+
   ground.without(missed)
 }
 
 fn sweep_row(row: Run, places: Region) -> Region {
+  claim every x: Int, y: Int { result.has(x, y) == row_sweeps(row, places, x, y) }
+
   Region.of(places.runs.map(run => Run {
     y: run.y + row.y,
     start: run.start + row.start,

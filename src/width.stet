@@ -1,5 +1,6 @@
 // Says in feet what the measuring disc measures. This module has only definitions and proofs, and
 // its lengths are in thousandths of a foot.
+import ./connected { is_detached }
 import ./grid { Grid }
 import ./region { Region }
 import ./stencil { fits, inner_span, is_disc, is_in_disc }
@@ -143,6 +144,82 @@ proof fn disc_is_small(diameter: Int, side: Int, x: Int, y: Int) {
   product_grows(high, high, up + 2 * side, up + 2 * side)
   prove 4 * x * side * x * side <= (across + 2 * side) * (across + 2 * side)
   prove 4 * y * side * y * side <= (up + 2 * side) * (up + 2 * side)
+}
+
+pub proof fn discs_nest(small: Region, large: Region, diameter: Int, side: Int) {
+  require is_disc(small, diameter, side), is_disc(large, 2 * diameter, side)
+
+  claim small.has(0, 0) and small.is_within(large)
+}
+
+// A disc is in one piece, so it can't lie partly on a detached part of the ground.
+pub proof fn disc_stays_in_part(
+  disc: Region,
+  diameter: Int,
+  side: Int,
+  part: Region,
+  whole: Region,
+  x: Int,
+  y: Int,
+) {
+  require is_disc(disc, diameter, side), side > 0
+  require fits(disc, whole, x, y), is_detached(part, whole), part.has(x, y)
+
+  claim fits(disc, part, x, y)
+
+  stencil.fits_cell_by_cell(disc, whole, x, y)
+  prove every east: Int, north: Int {
+    if disc.has(east, north) { part.has(x + east, y + north) }
+  } by {
+    walk_from_center(disc, diameter, side, part, whole, x, y, east, north)
+  }
+
+  stencil.fits_cell_by_cell(disc, part, x, y)
+}
+
+proof fn walk_from_center(
+  disc: Region,
+  diameter: Int,
+  side: Int,
+  part: Region,
+  whole: Region,
+  x: Int,
+  y: Int,
+  east: Int,
+  north: Int,
+) {
+  require is_disc(disc, diameter, side), side > 0, disc.has(east, north)
+  require fits(disc, whole, x, y), is_detached(part, whole), part.has(x, y)
+  decreases max(east, -east) + max(north, -north)
+
+  claim part.has(x + east, y + north)
+
+  if east != 0 or north != 0 {
+    (u, v) = if east != 0 { (inward(east), north) } else { (east, inward(north)) }
+    span_shrinks(east, side)
+    span_shrinks(north, side)
+    prove is_in_disc(diameter, side, east, north)
+    prove is_in_disc(diameter, side, u, v)
+    prove disc.has(u, v)
+    walk_from_center(disc, diameter, side, part, whole, x, y, u, v)
+    prove whole.has(x + east, y + north) and whole.has(x + u, y + v) by {
+      stencil.fits_cell_by_cell(disc, whole, x, y)
+    }
+  }
+}
+
+spec fn inward(index: Int) -> Int {
+  if index > 0 { index - 1 } else { index + 1 }
+}
+
+proof fn span_shrinks(index: Int, side: Int) {
+  require side > 0
+
+  spec near = inner_span(inward(index), side)
+  spec far = inner_span(index, side)
+  claim near * near <= far * far
+
+  product_grows(near, near, far, far)
 }
 
 // Whether `length` covers the first coordinate of a diameter that's drawn in the direction (a, b).

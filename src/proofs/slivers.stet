@@ -1,0 +1,67 @@
+// The lemmas behind the claims about patches and slivers.
+part of slivers
+
+proof fn center_is_ground(gauge: Gauge, ground: Region, x: Int, y: Int) {
+  claim if fits(gauge.width, ground, x, y) { ground.has(x, y) }
+
+  prove gauge.width.has(0, 0)
+
+  stencil.fits_cell_by_cell(gauge.width, ground, x, y)
+}
+
+proof fn trimming_keeps_disc(gauge: Gauge, ground: Region, near: Region, x: Int, y: Int) {
+  require gauge.trims_to(ground, near), fits(gauge.width, ground, x, y)
+
+  claim fits(gauge.width, near, x, y)
+
+  center_is_ground(gauge, ground, x, y)
+  width.discs_nest(gauge.width, gauge.reach, gauge.error.units, gauge.grid.side.units)
+  stencil.fits_cell_by_cell(gauge.width, ground, x, y)
+  prove every east: Int, north: Int {
+    if gauge.width.has(east, north) { near.has(x + east, y + north) }
+  } by {
+    prove gauge.reach.has(x + east - x, y + north - y)
+    prove gauge.reaches(ground, x + east, y + north)
+  }
+
+  stencil.fits_cell_by_cell(gauge.width, near, x, y)
+}
+
+proof fn patches_make_wide(
+  gauge: Gauge,
+  ground: Region,
+  near: Region,
+  patches: [Patch],
+  wide: Region,
+) {
+  require gauge.trims_to(ground, near), gauge.are_wide_parts(patches, near)
+  require every x: Int, y: Int {
+    wide.has(x, y) == any patch in patches { patch.cells.has(x, y) }
+  }
+
+  claim gauge.spreads_to(ground, near, wide)
+  claim every x: Int, y: Int {
+    if fits(gauge.width, ground, x, y) { fits(gauge.width, wide, x, y) }
+  }
+
+  prove is_detached(wide, near)
+  prove every x: Int, y: Int {
+    if fits(gauge.width, ground, x, y) { wide.has(x, y) and fits(gauge.width, wide, x, y) }
+  } by {
+    trimming_keeps_disc(gauge, ground, near, x, y)
+    width.disc_stays_in_part(
+      gauge.width, gauge.error.units, gauge.grid.side.units, wide, near, x, y,
+    )
+  }
+
+  prove every other: Region {
+    if gauge.spreads_within(ground, near, other) { wide.is_within(other) }
+  } by {
+    prove every patch in patches { patch.cells.is_within(other) } by {
+      Cell { x, y } = patch.inner_cell
+      center_is_ground(gauge, patch.cells, x, y)
+      stencil.fits_in_more(gauge.width, patch.cells, ground, x, y)
+      prove other.has(x, y)
+    }
+  }
+}
