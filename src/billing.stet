@@ -2,6 +2,7 @@
 import ./grid { Grid }
 import ./region { Region }
 import ./slivers { Gauge, Sifted }
+import ./stencil
 import ./units { Acres, CellSide, Dollars, MappingError, Rate }
 
 // What the clerk states for a whole run.
@@ -33,8 +34,24 @@ pub type Finding =
 pub data Account { right: Acres, usage: Usage, finding: Finding, charge: Dollars }
 pub data Assessment { sifted: Sifted, account: Account }
 
+// Whether the account comes from this ground and its own right, and from nothing else.
+pub spec fn Assessment.is_of(self, ground: Region, terms: Terms) -> Bool {
+  opaque
+  terms.gauge.sifts_to(ground, @sifted)
+    and @account.usage.is_measured_from(@sifted, terms.gauge, terms.grid)
+    and @account.is_settled_at(terms.rate)
+}
+
 pub fn assess(ground: Region, right: Acres, terms: Terms) -> Assessment {
   require right >= 0
+  claim result.account.right == right and result.is_of(ground, terms)
+
+  // Nobody is charged for more acres than their watered cells have beyond their right.
+  claim result.account.finding.unbilled_acres().units
+      <= max(terms.grid.area(ground.cells().size) - right.units, 0) by {
+    region.counts_add_up(ground, result.sifted.wide, result.sifted.thin)
+    prove result.account.usage.wide.units <= terms.grid.area(ground.cells().size)
+  }
 
   // Ground that's everywhere narrower than the mapping error is free, however much of it there is.
   claim if terms.gauge.finds_narrow(ground) { result.account.charge == 0 }
@@ -42,6 +59,39 @@ pub fn assess(ground: Region, right: Acres, terms: Terms) -> Assessment {
   sifted = terms.gauge.sift(ground)
   account = settle(right, measure(sifted, terms.gauge, terms.grid), terms.rate)
   Assessment { sifted, account }
+}
+
+// A separate sliver makes no difference to the charge, whatever else the parcel waters.
+pub proof fn sliver_costs_nothing(
+  terms: Terms,
+  sliver: Region,
+  rest: Region,
+  ground: Region,
+  of_rest: Assessment,
+  of_ground: Assessment,
+) {
+  require terms.gauge.finds_separate(sliver, rest, ground)
+  require of_rest.is_of(rest, terms), of_ground.is_of(ground, terms)
+  require of_rest.account.right == of_ground.account.right
+
+  claim of_ground.account.charge == of_rest.account.charge
+
+  (gauge, wide, same) = (terms.gauge, of_rest.sifted.wide, of_ground.sifted.wide)
+  slivers.sliver_is_forgiven(gauge, sliver, rest, ground, of_rest.sifted, of_ground.sifted)
+  region.counts_are_equal(wide, same)
+  prove every a: Region, b: Region {
+    if gauge.is_rim_of(wide, a) and gauge.is_rim_of(same, b) { a.cells().size == b.cells().size }
+  } by {
+    prove every x: Int, y: Int {
+      stencil.fits(gauge.reach, wide, x, y) == stencil.fits(gauge.reach, same, x, y)
+    }
+
+    region.counts_are_equal(a, b)
+  }
+
+  prove of_ground.account.usage.wide == of_rest.account.usage.wide
+  prove of_ground.account.usage.margin == of_rest.account.usage.margin
+  prove of_ground.account.finding.unbilled_acres() == of_rest.account.finding.unbilled_acres()
 }
 
 // Whether each figure is the area of its own cells. The slivers are in neither `wide` nor `margin`.

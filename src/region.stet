@@ -117,6 +117,10 @@ pub spec fn Region.is_within(self, other: Region) -> Bool {
   }
 }
 
+pub spec fn Region.is_same_as(self, other: Region) -> Bool {
+  @is_within(other) and other.is_within(self)
+}
+
 pub spec fn Region.avoids(self, other: Region) -> Bool {
   every x: Int, y: Int { not (@has(x, y) and other.has(x, y)) }
 }
@@ -175,6 +179,14 @@ pub proof fn counts_add_up(whole: Region, part: Region, rest: Region) {
   claim whole.cells().size == part.cells().size + rest.cells().size
 
   prove is_permutation(whole.cells(), part.cells() + rest.cells())
+}
+
+pub proof fn counts_are_equal(a: Region, b: Region) {
+  require a.is_same_as(b)
+
+  claim a.cells().size == b.cells().size
+
+  prove is_permutation(a.cells(), b.cells())
 }
 
 // Returns one of the region's own cells, about halfway up it.

@@ -70,7 +70,7 @@ pub spec fn Gauge.spreads_within(self, ground: Region, near: Region, part: Regio
 
 // Whether `wide` is the least such part. This leaves no choice about any cell.
 pub spec fn Gauge.spreads_to(self, ground: Region, near: Region, wide: Region) -> Bool {
-  @spreads_within(ground, near, wide) and every other: Region {
+  wide.is_within(near) and @spreads_within(ground, near, wide) and every other: Region {
     if @spreads_within(ground, near, other) { wide.is_within(other) }
   }
 }
@@ -86,6 +86,48 @@ pub spec fn Gauge.sifts_to(self, ground: Region, sifted: Sifted) -> Bool {
     and every x: Int, y: Int {
       sifted.wide.has(x, y) == any patch in sifted.patches { patch.cells.has(x, y) }
     }
+}
+
+// Whether the ground is `rest` and a narrow sliver, and no cell of one is next to a cell of the
+// other.
+pub spec fn Gauge.finds_separate(self, sliver: Region, rest: Region, ground: Region) -> Bool {
+  @finds_narrow(sliver) and is_detached(sliver, ground) and every x: Int, y: Int {
+    Int(ground.has(x, y)) == Int(rest.has(x, y)) + Int(sliver.has(x, y))
+  }
+}
+
+// A separate sliver is forgiven whole, and the patches are what they'd be without it.
+pub proof fn sliver_is_forgiven(
+  gauge: Gauge,
+  sliver: Region,
+  rest: Region,
+  ground: Region,
+  of_rest: Sifted,
+  of_ground: Sifted,
+) {
+  require gauge.finds_separate(sliver, rest, ground)
+  require gauge.sifts_to(rest, of_rest), gauge.sifts_to(ground, of_ground)
+
+  claim of_ground.wide.is_same_as(of_rest.wide)
+  claim sliver.is_within(of_ground.thin)
+
+  prove every x: Int, y: Int {
+    fits(gauge.width, ground, x, y) == fits(gauge.width, rest, x, y)
+  } by {
+    sliver_adds_no_place(gauge, sliver, rest, ground, x, y)
+  }
+
+  prove every near: Region, near_rest: Region {
+    if gauge.trims_to(ground, near)
+        and gauge.spreads_to(ground, near, of_ground.wide)
+        and gauge.trims_to(rest, near_rest)
+        and gauge.spreads_to(rest, near_rest, of_rest.wide) {
+      of_ground.wide.is_same_as(of_rest.wide)
+    }
+  } by {
+    sliver_adds_no_reach(gauge, rest, ground, near_rest, near)
+    sliver_adds_no_patch(gauge, sliver, rest, ground, near_rest, near, of_rest.wide, of_ground.wide)
+  }
 }
 
 pub fn Gauge.sift(self, ground: Region) -> Sifted {

@@ -65,3 +65,71 @@ proof fn patches_make_wide(
     }
   }
 }
+
+proof fn sliver_adds_no_place(
+  gauge: Gauge,
+  sliver: Region,
+  rest: Region,
+  ground: Region,
+  x: Int,
+  y: Int,
+) {
+  require gauge.finds_separate(sliver, rest, ground)
+
+  claim fits(gauge.width, ground, x, y) == fits(gauge.width, rest, x, y)
+
+  if fits(gauge.width, ground, x, y) {
+    center_is_ground(gauge, ground, x, y)
+    prove is_detached(rest, ground)
+    part = if sliver.has(x, y) { sliver } else { rest }
+    width.disc_stays_in_part(
+      gauge.width, gauge.error.units, gauge.grid.side.units, part, ground, x, y,
+    )
+  } else if fits(gauge.width, rest, x, y) {
+    stencil.fits_in_more(gauge.width, rest, ground, x, y)
+  }
+}
+
+proof fn sliver_adds_no_reach(
+  gauge: Gauge,
+  rest: Region,
+  ground: Region,
+  near_rest: Region,
+  near: Region,
+) {
+  require every x: Int, y: Int {
+    fits(gauge.width, ground, x, y) == fits(gauge.width, rest, x, y)
+  }
+
+  require gauge.trims_to(ground, near), gauge.trims_to(rest, near_rest), rest.is_within(ground)
+
+  claim every x: Int, y: Int { near_rest.has(x, y) == (near.has(x, y) and rest.has(x, y)) } by {
+    prove gauge.reaches(ground, x, y) == gauge.reaches(rest, x, y)
+  }
+}
+
+proof fn sliver_adds_no_patch(
+  gauge: Gauge,
+  sliver: Region,
+  rest: Region,
+  ground: Region,
+  near_rest: Region,
+  near: Region,
+  wide_rest: Region,
+  wide: Region,
+) {
+  require gauge.finds_separate(sliver, rest, ground), near.is_within(ground)
+  require every x: Int, y: Int {
+    fits(gauge.width, ground, x, y) == fits(gauge.width, rest, x, y)
+  }
+
+  require every x: Int, y: Int { near_rest.has(x, y) == (near.has(x, y) and rest.has(x, y)) }
+  require gauge.spreads_to(ground, near, wide), gauge.spreads_to(rest, near_rest, wide_rest)
+
+  claim wide.is_same_as(wide_rest)
+
+  prove is_detached(wide, near_rest)
+  prove is_detached(wide_rest, near)
+  prove gauge.spreads_within(rest, near_rest, wide)
+  prove gauge.spreads_within(ground, near, wide_rest)
+}
