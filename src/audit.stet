@@ -38,7 +38,7 @@ pub fn run(district: District, terms: Terms) -> Audit {
       billing.assess(ground_of(pieces), acreages[parcel], terms)
     audit.accounts.push(account)
     audit.add_shares(pieces, sifted)
-    if account.finding is :unbilled(_) { audit.add_patches(parcel, pieces, sifted) }
+    if has_unbilled_patches(account) { audit.add_patches(parcel, pieces, sifted) }
   }
 
   sifted = terms.gauge.sift(ground_of(outside))
@@ -47,6 +47,11 @@ pub fn run(district: District, terms: Terms) -> Audit {
 
   audit.shares.sort_by(share => share.field)
   audit
+}
+
+// With no right, even a patch whose area rounds to nothing is unpaid.
+pub fn has_unbilled_patches(account: Account) -> Bool {
+  account.right == 0 or account.finding is :unbilled(_)
 }
 
 // Returns each parcel's pieces, and then those outside every parcel.

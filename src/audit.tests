@@ -67,6 +67,12 @@ test "a gap between parcels is forgiven, even where it runs into a patch outside
   expect audit.shares[2].slivers?.cell_count == 3 * 655
 }
 
+test "an unpaid patch is listed even if its area rounds to nothing" {
+  audit = run(district([(0, west)], [plot(10, 10, 4, 4)]), Terms(side: 1, error: 2, rate: 100))
+  expect findings(audit) == [:balanced]
+  expect audit.patches.map(patch => (patch.parcel, patch.spot.cell_count)) == [(0, 16)]
+}
+
 expect run(district([], []), terms) == Audit {}
 
 type SmallError = Feet where 0 <= it <= 400
