@@ -1,9 +1,12 @@
 // Runs the whole comparison, from the clerk's records to the facts that the report prints.
-import ./billing { Account, Terms }
+part proofs/audit
+
+import ./billing { Account, Assessment, Terms }
 import ./flaws { Flaws }
-import ./overlay { Piece }
+import ./grid { Grid }
+import ./overlay { Piece, is_first_holder, times_counted }
 import ./records { District }
-import ./region { Region, Spot }
+import ./region { Region, Spot, any_has }
 import ./rights
 import ./slivers { Sifted }
 
@@ -22,7 +25,59 @@ pub data Audit {
   field_flaws: Flaws = Flaws {},
 }
 
+// Whether a field contains the cell's center, and `holder` is the first parcel that does, if any.
+pub spec fn is_watered_in(holder: Size?, district: District, grid: Grid, x: Int, y: Int) -> Bool {
+  opaque
+  (east, north) = (grid.middle(x), grid.middle(y))
+  district.fields.any(field => field.outline.contains(east, north))
+    and holder == district.parcels.find_where(parcel => parcel.outline.contains(east, north))
+}
+
+pub spec fn is_ground_of(holder: Size?, district: District, grid: Grid, ground: Region) -> Bool {
+  every x: Int, y: Int {
+    ground.has(x, y) == is_watered_in(holder, district, grid, x, y)
+  }
+}
+
+// Whether the account has the parcel's own right, and was assessed on its own watered ground.
+pub spec fn is_account_of(
+  parcel: Size,
+  district: District,
+  terms: Terms,
+  account: Account,
+) -> Bool {
+  opaque
+  parcel < district.parcels.size
+    and account.right.units == right_of(parcel, district)
+    and any ground: Region, assessment: Assessment {
+      is_ground_of(parcel, district, terms.grid, ground)
+        and assessment.is_of(ground, terms)
+        and assessment.account == account
+    }
+}
+
+pub spec fn right_of(parcel: Int, district: District) -> Int {
+  require 0 <= parcel < district.parcels.size
+
+  district.parcels[parcel].paid.units
+    + rights.received(district.transfers, parcel)
+    - rights.sent(district.transfers, parcel)
+}
+
 pub fn run(district: District, terms: Terms) -> Audit {
+  claim fails == any parcel in 0..district.parcels.size { right_of(parcel, district) < 0 }
+  claim if succeeds {
+    result.accounts.size == district.parcels.size and every parcel, account in result.accounts {
+      is_account_of(parcel, district, terms, account)
+    }
+  }
+
+  // Transfers make and lose no acreage.
+  claim if succeeds {
+    result.accounts.sum(account => account.right.units)
+      == district.parcels.sum(parcel => parcel.paid.units)
+  }
+
   acreages = rights.after_transfers(district.parcels.map(parcel => parcel.paid), district.transfers)
   parcels = district.parcels.map(parcel => terms.grid.cells_of(parcel.outline))
   fields = district.fields.map(field => terms.grid.cells_of(field.outline))
@@ -32,10 +87,20 @@ pub fn run(district: District, terms: Terms) -> Audit {
     field_flaws: flaws.find(fields, divided, piece => piece.field),
   }
 
+  spec all_pieces = divided
   (inside, outside) = group_by_parcel(divided, parcels.size)
   for parcel, pieces in inside {
-    billing.Assessment { sifted, account } =
-      billing.assess(ground_of(pieces), acreages[parcel], terms)
+    invariant audit.accounts.size == parcel
+    invariant every at, account in audit.accounts { is_account_of(at, district, terms, account) }
+    invariant audit.accounts.sum(account => account.right.units)
+      == acreages[..parcel].sum(right => right.units)
+
+    ground = ground_of(pieces)
+    proof group_covers_ground(district, terms.grid, fields, parcels, all_pieces, parcel, pieces)
+    prove is_ground_of(parcel, district, terms.grid, ground)
+    assessment = billing.assess(ground, acreages[parcel], terms)
+    Assessment { sifted, account } = assessment
+    prove is_account_of(parcel, district, terms, account)
     audit.accounts.push(account)
     audit.add_shares(pieces, sifted)
     if has_unbilled_patches(account) { audit.add_patches(parcel, pieces, sifted) }
@@ -54,13 +119,24 @@ pub fn has_unbilled_patches(account: Account) -> Bool {
   account.right == 0 or account.finding is :unbilled(_)
 }
 
+spec fn pieces_in(holder: Size?, pieces: [Piece]) -> [Piece] {
+  pieces.filter(piece => piece.parcel == holder)
+}
+
 // Returns each parcel's pieces, and then those outside every parcel.
 fn group_by_parcel(
   take pieces: List<Piece>,
   parcel_count: Size,
 ) -> (List<List<Piece>>, List<Piece>) {
+  claim result.0.size == parcel_count
+  claim every parcel, group in result.0 { group == pieces_in(parcel, old pieces) }
+  claim result.1 == pieces_in(none, old pieces)
+
   var inside = List.filled(parcel_count, List<Piece>()), outside = List<Piece>()
-  for piece in take pieces {
+  for at, piece in take pieces {
+    invariant every parcel, group in inside { group == pieces_in(parcel, (old pieces)[..at]) }
+    invariant outside == pieces_in(none, (old pieces)[..at])
+
     if piece.parcel is some(parcel) { inside[parcel].push(piece) } else { outside.push(piece) }
   }
 
@@ -68,7 +144,11 @@ fn group_by_parcel(
 }
 
 // Fields are joined before their width is judged, so that narrow ones side by side aren't forgiven.
-fn ground_of(pieces: [Piece]) -> Region { Region.union(pieces.map(piece => piece.cells)) }
+fn ground_of(pieces: [Piece]) -> Region {
+  claim every x: Int, y: Int { result.has(x, y) == (times_counted(pieces, x, y) > 0) }
+
+  Region.union(pieces.map(piece => piece.cells))
+}
 
 fn Audit.add_shares(edit self, pieces: [Piece], sifted: Sifted) {
   for Piece { field, parcel, cells } in pieces {

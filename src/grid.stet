@@ -10,8 +10,12 @@ pub data Grid { side: CellSide }
 // The middle of a column or a row, in thousandths of a foot.
 pub spec fn Grid.middle(self, index: Int) -> Int { @side.units * index + @side.units / 2 }
 
+pub spec fn Grid.lays_out(self, shape: Shape, cells: Region) -> Bool {
+  every x: Int, y: Int { cells.has(x, y) == shape.contains(@middle(x), @middle(y)) }
+}
+
 pub fn Grid.cells_of(self, shape: Shape) -> Region {
-  claim every x: Int, y: Int { result.has(x, y) == shape.contains(@middle(x), @middle(y)) }
+  claim @lays_out(shape, result)
 
   match shape {
     :polygons(polygons) => Region.union(polygons.map(polygon => @fill_polygon(polygon)))

@@ -1,0 +1,70 @@
+// The lemmas behind the claims about a whole audit.
+part of audit
+
+spec fn is_laid_out(district: District, grid: Grid, fields: [Region], parcels: [Region]) -> Bool {
+  fields.size == district.fields.size
+    and parcels.size == district.parcels.size
+    and (every at, cells in fields { grid.lays_out(district.fields[at].outline, cells) })
+    and every at, cells in parcels { grid.lays_out(district.parcels[at].outline, cells) }
+}
+
+proof fn group_covers_ground(
+  district: District,
+  grid: Grid,
+  fields: [Region],
+  parcels: [Region],
+  pieces: [Piece],
+  holder: Size?,
+  group: [Piece],
+) {
+  require is_laid_out(district, grid, fields, parcels), group == pieces_in(holder, pieces)
+  require every x: Int, y: Int { times_counted(pieces, x, y) == Int(any_has(fields, x, y)) }
+  require every piece in pieces { overlay.is_labeled_rightly(piece, fields, parcels) }
+
+  claim every x: Int, y: Int {
+    times_counted(group, x, y) == Int(is_watered_in(holder, district, grid, x, y))
+  } by {
+    group_has_own_cells(parcels, pieces, holder, x, y)
+    cells_follow_outlines(district, grid, fields, parcels, holder, x, y)
+  }
+}
+
+proof fn group_has_own_cells(parcels: [Region], pieces: [Piece], holder: Size?, x: Int, y: Int) {
+  require every piece in pieces {
+    if piece.cells.has(x, y) { is_first_holder(piece.parcel, parcels, x, y) }
+  }
+
+  claim times_counted(pieces_in(holder, pieces), x, y)
+    == if is_first_holder(holder, parcels, x, y) { times_counted(pieces, x, y) } else { 0 }
+
+  prove every piece in pieces {
+    if piece.cells.has(x, y) {
+      (piece.parcel == holder) == is_first_holder(holder, parcels, x, y)
+    }
+  }
+}
+
+proof fn cells_follow_outlines(
+  district: District,
+  grid: Grid,
+  fields: [Region],
+  parcels: [Region],
+  holder: Size?,
+  x: Int,
+  y: Int,
+) {
+  require is_laid_out(district, grid, fields, parcels)
+  require Int.min_value() <= x <= Int.max_value(), Int.min_value() <= y <= Int.max_value()
+
+  claim is_watered_in(holder, district, grid, x, y)
+    == (any_has(fields, x, y) and is_first_holder(holder, parcels, x, y))
+
+  (east, north) = (grid.middle(x), grid.middle(y))
+  prove every at, field in district.fields {
+    fields[at].has(x, y) == field.outline.contains(east, north)
+  }
+
+  prove every at, parcel in district.parcels {
+    parcels[at].has(x, y) == parcel.outline.contains(east, north)
+  }
+}
