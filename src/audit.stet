@@ -2,13 +2,15 @@
 part proofs/audit
 
 import ./billing { Account, Assessment, Terms }
+import ./connected { share_an_edge }
 import ./flaws { Flaws }
 import ./grid { Grid }
 import ./overlay { Piece, is_first_holder, times_counted }
-import ./records { District }
+import ./records { District, Field }
 import ./region { Region, Spot, any_has }
 import ./rights
 import ./slivers { Sifted }
+import ./width { Strip }
 
 // What a field waters in one parcel, or outside them all, and the part of that which is forgiven.
 pub data Share { field: Size, parcel: Size?, cell_count: Int, slivers: Spot? }
@@ -25,12 +27,15 @@ pub data Audit {
   field_flaws: Flaws = Flaws {},
 }
 
+pub spec fn is_watered(fields: [Field], grid: Grid, x: Int, y: Int) -> Bool {
+  fields.any(field => field.outline.contains(grid.middle(x), grid.middle(y)))
+}
+
 // Whether a field contains the cell's center, and `holder` is the first parcel that does, if any.
 pub spec fn is_watered_in(holder: Size?, district: District, grid: Grid, x: Int, y: Int) -> Bool {
   opaque
-  (east, north) = (grid.middle(x), grid.middle(y))
-  district.fields.any(field => field.outline.contains(east, north))
-    and holder == district.parcels.find_where(parcel => parcel.outline.contains(east, north))
+  first = district.parcels.find_where(each => each.outline.contains(grid.middle(x), grid.middle(y)))
+  holder == first and is_watered(district.fields, grid, x, y)
 }
 
 pub spec fn is_ground_of(holder: Size?, district: District, grid: Grid, ground: Region) -> Bool {
@@ -112,6 +117,50 @@ pub fn run(district: District, terms: Terms) -> Audit {
 
   audit.shares.sort_by(share => share.field)
   audit
+}
+
+// Whether the field's cells are all in the strip, and none is on or next to one of the others'.
+pub spec fn is_alone_in(strip: Strip, field: Field, others: [Field], grid: Grid) -> Bool {
+  every x: Int, y: Int {
+    if field.outline.contains(grid.middle(x), grid.middle(y)) {
+      strip.contains(grid.middle(x), grid.middle(y)) and every u: Int, v: Int {
+        if (u == x and v == y) or share_an_edge(x, y, u, v) { not is_watered(others, grid, u, v) }
+      }
+    }
+  }
+}
+
+// Adding a separate field that's narrower than the stated error changes no parcel's charge.
+pub proof fn narrow_field_costs_nothing(
+  terms: Terms,
+  before: District,
+  after: District,
+  field: Size,
+  strip: Strip,
+  parcel: Size,
+  was: Account,
+  now: Account,
+) {
+  require field < after.fields.size, before.fields == after.fields.without(field)
+  require before.parcels == after.parcels, before.transfers == after.transfers
+  require strip.is_narrower_than(terms.error.units)
+  require is_alone_in(strip, after.fields[field], before.fields, terms.grid)
+  require is_account_of(parcel, before, terms, was), is_account_of(parcel, after, terms, now)
+
+  claim now.charge == was.charge
+
+  prove every rest: Region, ground: Region, of_rest: Assessment, of_ground: Assessment {
+    if is_ground_of(parcel, before, terms.grid, rest)
+        and of_rest.is_of(rest, terms)
+        and is_ground_of(parcel, after, terms.grid, ground)
+        and of_ground.is_of(ground, terms)
+        and of_rest.account.right == of_ground.account.right {
+      of_ground.account.charge == of_rest.account.charge
+    }
+  } by {
+    field_adds_only_slivers(terms.gauge, before, after, field, strip, parcel, rest, ground)
+    billing.sliver_costs_nothing(terms, rest, ground, of_rest, of_ground)
+  }
 }
 
 // With no right, even a patch whose area rounds to nothing is unpaid.

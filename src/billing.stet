@@ -64,20 +64,19 @@ pub fn assess(ground: Region, right: Acres, terms: Terms) -> Assessment {
 // A separate sliver makes no difference to the charge, whatever else the parcel waters.
 pub proof fn sliver_costs_nothing(
   terms: Terms,
-  sliver: Region,
   rest: Region,
   ground: Region,
   of_rest: Assessment,
   of_ground: Assessment,
 ) {
-  require terms.gauge.finds_separate(sliver, rest, ground)
+  require terms.gauge.adds_only_slivers(rest, ground)
   require of_rest.is_of(rest, terms), of_ground.is_of(ground, terms)
   require of_rest.account.right == of_ground.account.right
 
   claim of_ground.account.charge == of_rest.account.charge
 
   (gauge, wide, same) = (terms.gauge, of_rest.sifted.wide, of_ground.sifted.wide)
-  slivers.sliver_is_forgiven(gauge, sliver, rest, ground, of_rest.sifted, of_ground.sifted)
+  slivers.sliver_is_forgiven(gauge, rest, ground, of_rest.sifted, of_ground.sifted)
   region.counts_are_equal(wide, same)
   prove every a: Region, b: Region {
     if gauge.is_rim_of(wide, a) and gauge.is_rim_of(same, b) { a.cells().size == b.cells().size }

@@ -46,7 +46,8 @@ pub proof fn strips_are_narrow(gauge: Gauge, strip: Strip, ground: Region) {
   claim gauge.finds_narrow(ground)
 
   prove every x: Int, y: Int { not fits(gauge.width, ground, x, y) } by {
-    width.disc_misses_strip(gauge.width, gauge.error.units, gauge.grid, strip, ground, x, y)
+    width.disc_overhangs_strip(gauge.width, gauge.error.units, gauge.grid, strip, x, y)
+    stencil.fits_cell_by_cell(gauge.width, ground, x, y)
   }
 }
 
@@ -88,33 +89,35 @@ pub spec fn Gauge.sifts_to(self, ground: Region, sifted: Sifted) -> Bool {
     }
 }
 
-// Whether the ground is `rest` and a narrow sliver, and no cell of one is next to a cell of the
-// other.
-pub spec fn Gauge.finds_separate(self, sliver: Region, rest: Region, ground: Region) -> Bool {
-  @finds_narrow(sliver) and is_detached(sliver, ground) and every x: Int, y: Int {
-    Int(ground.has(x, y)) == Int(rest.has(x, y)) + Int(sliver.has(x, y))
+// Whether all that the ground adds to `rest` is separate from it, and has no room for the disc.
+pub spec fn Gauge.adds_only_slivers(self, rest: Region, ground: Region) -> Bool {
+  rest.is_within(ground) and is_detached(rest, ground) and every x: Int, y: Int {
+    any u: Int, v: Int {
+      @width.has(u, v) and (rest.has(x + u, y + v) or not ground.has(x + u, y + v))
+    }
   }
 }
 
 // A separate sliver is forgiven whole, and the patches are what they'd be without it.
 pub proof fn sliver_is_forgiven(
   gauge: Gauge,
-  sliver: Region,
   rest: Region,
   ground: Region,
   of_rest: Sifted,
   of_ground: Sifted,
 ) {
-  require gauge.finds_separate(sliver, rest, ground)
+  require gauge.adds_only_slivers(rest, ground)
   require gauge.sifts_to(rest, of_rest), gauge.sifts_to(ground, of_ground)
 
   claim of_ground.wide.is_same_as(of_rest.wide)
-  claim sliver.is_within(of_ground.thin)
+  claim every x: Int, y: Int {
+    if ground.has(x, y) and not rest.has(x, y) { of_ground.thin.has(x, y) }
+  }
 
   prove every x: Int, y: Int {
     fits(gauge.width, ground, x, y) == fits(gauge.width, rest, x, y)
   } by {
-    sliver_adds_no_place(gauge, sliver, rest, ground, x, y)
+    sliver_adds_no_place(gauge, rest, ground, x, y)
   }
 
   prove every near: Region, near_rest: Region {
@@ -126,7 +129,7 @@ pub proof fn sliver_is_forgiven(
     }
   } by {
     sliver_adds_no_reach(gauge, rest, ground, near_rest, near)
-    sliver_adds_no_patch(gauge, sliver, rest, ground, near_rest, near, of_rest.wide, of_ground.wide)
+    sliver_adds_no_patch(gauge, rest, ground, near_rest, near, of_rest.wide, of_ground.wide)
   }
 }
 

@@ -21,20 +21,21 @@ pub spec fn Strip.holds(self, cells: Region, grid: Grid) -> Bool {
   }
 }
 
-// The disc is wide enough: it fits nowhere in a narrower strip.
-pub proof fn disc_misses_strip(
+// The disc is wide enough: wherever it's put, one of its cells is outside a narrower strip.
+pub proof fn disc_overhangs_strip(
   disc: Region,
   diameter: Int,
   grid: Grid,
   strip: Strip,
-  cells: Region,
   x: Int,
   y: Int,
 ) {
   require is_disc(disc, diameter, grid.side.units), 0 <= diameter <= Int.max_value()
-  require strip.is_narrower_than(diameter), strip.holds(cells, grid)
+  require strip.is_narrower_than(diameter)
 
-  claim not fits(disc, cells, x, y)
+  claim any u: Int, v: Int {
+    disc.has(u, v) and not strip.contains(grid.middle(x + u), grid.middle(y + v))
+  }
 
   // This cell and the one opposite it are at least a diameter apart, measured across the strip.
   side = grid.side.units
@@ -47,11 +48,8 @@ pub proof fn disc_misses_strip(
   east = if strip.east < 0 { -columns } else { columns }
   north = if strip.north < 0 { -rows } else { rows }
   prove disc.has(east, north) and disc.has(-east, -north)
-  if fits(disc, cells, x, y) {
-    stencil.fits_cell_by_cell(disc, cells, x, y)
-    prove cells.has(x + east, y + north) and cells.has(x - east, y - north)
-    prove strip.contains(grid.middle(x + east), grid.middle(y + north))
-    prove strip.contains(grid.middle(x - east), grid.middle(y - north))
+  if strip.contains(grid.middle(x + east), grid.middle(y + north))
+      and strip.contains(grid.middle(x - east), grid.middle(y - north)) {
     span = a * (2 * side * columns) + b * (2 * side * rows)
     prove 0 <= span <= strip.high - strip.low
     product_grows(span, span, strip.high - strip.low, strip.high - strip.low)
@@ -177,7 +175,7 @@ pub proof fn disc_stays_in_part(
   stencil.fits_cell_by_cell(disc, part, x, y)
 }
 
-proof fn walk_from_center(
+pub proof fn walk_from_center(
   disc: Region,
   diameter: Int,
   side: Int,
@@ -189,10 +187,10 @@ proof fn walk_from_center(
   north: Int,
 ) {
   require is_disc(disc, diameter, side), side > 0, disc.has(east, north)
-  require fits(disc, whole, x, y), is_detached(part, whole), part.has(x, y)
+  require fits(disc, whole, x, y), is_detached(part, whole)
   decreases max(east, -east) + max(north, -north)
 
-  claim part.has(x + east, y + north)
+  claim part.has(x + east, y + north) == part.has(x, y)
 
   if east != 0 or north != 0 {
     (u, v) = if east != 0 { (inward(east), north) } else { (east, inward(north)) }

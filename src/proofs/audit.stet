@@ -68,3 +68,48 @@ proof fn cells_follow_outlines(
     parcels[at].has(x, y) == parcel.outline.contains(east, north)
   }
 }
+
+proof fn field_adds_only_slivers(
+  gauge: slivers.Gauge,
+  before: District,
+  after: District,
+  field: Size,
+  strip: Strip,
+  parcel: Size,
+  rest: Region,
+  ground: Region,
+) {
+  require field < after.fields.size, before.fields == after.fields.without(field)
+  require before.parcels == after.parcels, strip.is_narrower_than(gauge.error.units)
+  require is_alone_in(strip, after.fields[field], before.fields, gauge.grid)
+  require is_ground_of(parcel, before, gauge.grid, rest)
+  require is_ground_of(parcel, after, gauge.grid, ground)
+
+  claim gauge.adds_only_slivers(rest, ground)
+
+  (grid, outline) = (gauge.grid, after.fields[field].outline)
+  prove every x: Int, y: Int {
+    rest.has(x, y) == (ground.has(x, y) and is_watered(before.fields, grid, x, y))
+      and rest.has(x, y)
+        == (ground.has(x, y) and not outline.contains(grid.middle(x), grid.middle(y)))
+  } by {
+    one_more_field(after.fields, field, grid, x, y)
+  }
+
+  prove connected.is_detached(rest, ground)
+  prove every x: Int, y: Int {
+    any u: Int, v: Int {
+      gauge.width.has(u, v) and (rest.has(x + u, y + v) or not ground.has(x + u, y + v))
+    }
+  } by {
+    width.disc_overhangs_strip(gauge.width, gauge.error.units, grid, strip, x, y)
+  }
+}
+
+proof fn one_more_field(fields: [Field], at: Size, grid: Grid, x: Int, y: Int) {
+  require at < fields.size
+
+  claim is_watered(fields, grid, x, y)
+    == (is_watered(fields.without(at), grid, x, y)
+      or fields[at].outline.contains(grid.middle(x), grid.middle(y)))
+}

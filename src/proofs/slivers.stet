@@ -66,25 +66,21 @@ proof fn patches_make_wide(
   }
 }
 
-proof fn sliver_adds_no_place(
-  gauge: Gauge,
-  sliver: Region,
-  rest: Region,
-  ground: Region,
-  x: Int,
-  y: Int,
-) {
-  require gauge.finds_separate(sliver, rest, ground)
+proof fn sliver_adds_no_place(gauge: Gauge, rest: Region, ground: Region, x: Int, y: Int) {
+  require gauge.adds_only_slivers(rest, ground)
 
   claim fits(gauge.width, ground, x, y) == fits(gauge.width, rest, x, y)
 
   if fits(gauge.width, ground, x, y) {
-    center_is_ground(gauge, ground, x, y)
-    prove is_detached(rest, ground)
-    part = if sliver.has(x, y) { sliver } else { rest }
-    width.disc_stays_in_part(
-      gauge.width, gauge.error.units, gauge.grid.side.units, part, ground, x, y,
-    )
+    (error, side) = (gauge.error.units, gauge.grid.side.units)
+    prove every u: Int, v: Int {
+      if gauge.width.has(u, v) { rest.has(x + u, y + v) == rest.has(x, y) }
+    } by {
+      width.walk_from_center(gauge.width, error, side, rest, ground, x, y, u, v)
+    }
+
+    stencil.fits_cell_by_cell(gauge.width, ground, x, y)
+    width.disc_stays_in_part(gauge.width, error, side, rest, ground, x, y)
   } else if fits(gauge.width, rest, x, y) {
     stencil.fits_in_more(gauge.width, rest, ground, x, y)
   }
@@ -110,7 +106,6 @@ proof fn sliver_adds_no_reach(
 
 proof fn sliver_adds_no_patch(
   gauge: Gauge,
-  sliver: Region,
   rest: Region,
   ground: Region,
   near_rest: Region,
@@ -118,7 +113,7 @@ proof fn sliver_adds_no_patch(
   wide_rest: Region,
   wide: Region,
 ) {
-  require gauge.finds_separate(sliver, rest, ground), near.is_within(ground)
+  require gauge.adds_only_slivers(rest, ground), near.is_within(ground)
   require every x: Int, y: Int {
     fits(gauge.width, ground, x, y) == fits(gauge.width, rest, x, y)
   }
