@@ -69,6 +69,39 @@ pub spec fn right_of(parcel: Int, district: District) -> Int {
     - rights.sent(district.transfers, parcel)
 }
 
+// How many cells an audit lists in one parcel, or outside them all.
+pub spec data Listed { watered: Int = 0, forgiven: Int = 0, unbilled: Int = 0 }
+
+pub spec fn Audit.listed_in(self, holder: Size?) -> Listed {
+  Listed {
+    watered: @shares.sum(share => if share.parcel == holder { share.cell_count } else { 0 }),
+    forgiven: @shares.sum(share => if share.parcel == holder {
+      share.slivers?.cell_count else 0
+    } else {
+      0
+    }),
+    unbilled: @patches.sum(patch => if patch.parcel == holder { patch.spot.cell_count } else { 0 }),
+  }
+}
+
+// Whether these are the holder's watered cells, its slivers, and its patches if they're unbilled.
+pub spec fn Listed.is_of(
+  self,
+  holder: Size?,
+  is_unbilled: Bool,
+  district: District,
+  terms: Terms,
+) -> Bool {
+  opaque
+  any ground: Region, sifted: Sifted {
+    is_ground_of(holder, district, terms.grid, ground)
+      and terms.gauge.sifts_to(ground, sifted)
+      and @watered == ground.size()
+      and @forgiven == sifted.thin.size()
+      and @unbilled == if is_unbilled { @watered - @forgiven } else { 0 }
+  }
+}
+
 pub fn run(district: District, terms: Terms) -> Audit {
   claim fails == any parcel in 0..district.parcels.size { right_of(parcel, district) < 0 }
   claim if succeeds {
@@ -81,6 +114,14 @@ pub fn run(district: District, terms: Terms) -> Audit {
   claim if succeeds {
     result.accounts.sum(account => account.right.units)
       == district.parcels.sum(parcel => parcel.paid.units)
+  }
+
+  // Each watered cell is listed once, and unbilled ground is all listed as patches or slivers.
+  claim if succeeds {
+    result.listed_in(none).is_of(none, true, district, terms)
+      and every parcel, account in result.accounts {
+        result.listed_in(parcel).is_of(parcel, has_unbilled_patches(account), district, terms)
+      }
   }
 
   acreages = rights.after_transfers(district.parcels.map(parcel => parcel.paid), district.transfers)
@@ -100,6 +141,14 @@ pub fn run(district: District, terms: Terms) -> Audit {
     invariant audit.accounts.sum(account => account.right.units)
       == acreages[..parcel].sum(right => right.units)
 
+    invariant every at, account in audit.accounts {
+      audit.listed_in(at).is_of(at, has_unbilled_patches(account), district, terms)
+    }
+
+    invariant every holder: Size? {
+      (holder is some(at) and at < parcel) or audit.listed_in(holder) == Listed {}
+    }
+
     ground = ground_of(pieces)
     proof group_covers_ground(district, terms.grid, fields, parcels, all_pieces, parcel, pieces)
     prove is_ground_of(parcel, district, terms.grid, ground)
@@ -107,15 +156,19 @@ pub fn run(district: District, terms: Terms) -> Audit {
     Assessment { sifted, account } = assessment
     prove is_account_of(parcel, district, terms, account)
     audit.accounts.push(account)
-    audit.add_shares(pieces, sifted)
-    if has_unbilled_patches(account) { audit.add_patches(parcel, pieces, sifted) }
+    audit.list(parcel, pieces, sifted, has_unbilled_patches(account))
+    prove audit.listed_in(parcel).is_of(parcel, has_unbilled_patches(account), district, terms)
   }
 
-  sifted = terms.gauge.sift(ground_of(outside))
-  audit.add_shares(outside, sifted)
-  audit.add_patches(none, outside, sifted)
+  ground = ground_of(outside)
+  proof group_covers_ground(district, terms.grid, fields, parcels, all_pieces, none, outside)
+  prove is_ground_of(none, district, terms.grid, ground)
+  audit.list(none, outside, terms.gauge.sift(ground), is_unbilled: true)
+  prove audit.listed_in(none).is_of(none, true, district, terms)
 
+  spec unsorted = audit
   audit.shares.sort_by(share => share.field)
+  prove every holder: Size? { audit.listed_in(holder) == unsorted.listed_in(holder) }
   audit
 }
 
@@ -199,15 +252,83 @@ fn ground_of(pieces: [Piece]) -> Region {
   Region.union(pieces.map(piece => piece.cells))
 }
 
-fn Audit.add_shares(edit self, pieces: [Piece], sifted: Sifted) {
-  for Piece { field, parcel, cells } in pieces {
-    slivers = cells.intersection(sifted.thin).spot()
-    @shares.push(Share { field, parcel, cell_count: cells.cell_count(), slivers })
+fn Audit.list(edit self, parcel: Size?, pieces: [Piece], sifted: Sifted, is_unbilled: Bool) {
+  claim @accounts == old @accounts
+  claim every other: Size? {
+    other == parcel or @listed_in(other) == (old self).listed_in(other)
+  }
+
+  claim every ground: Region {
+    if tile(pieces, ground)
+        and sifted.divides(ground)
+        and (old self).listed_in(parcel) == Listed {} {
+      (watered, forgiven) = (ground.size(), sifted.thin.size())
+      @listed_in(parcel)
+        == Listed { watered, forgiven, unbilled: if is_unbilled { watered - forgiven } else { 0 } }
+    }
+  } by {
+    sifted_counts_add_up(pieces, ground, sifted)
+  }
+
+  @add_shares(parcel, pieces, sifted)
+  if is_unbilled { @add_patches(parcel, pieces, sifted) }
+}
+
+fn Audit.add_shares(edit self, parcel: Size?, pieces: [Piece], sifted: Sifted) {
+  spec was = (old self).listed_in(parcel)
+  claim @accounts == old @accounts and @patches == old @patches
+  claim every other: Size? {
+    other == parcel or @listed_in(other) == (old self).listed_in(other)
+  }
+
+  claim @listed_in(parcel).watered == was.watered + pieces.sum(piece => piece.cells.size())
+  claim if cover_once(pieces, sifted.thin) {
+    @listed_in(parcel).forgiven == was.forgiven + sifted.thin.size()
+  }
+
+  spec var thin_parts: [Region] = []
+  for at, Piece { field, cells, .. } in pieces {
+    invariant every other: Size? {
+      other == parcel or @listed_in(other) == (old self).listed_in(other)
+    }
+
+    invariant @listed_in(parcel).watered
+      == was.watered + pieces[..at].sum(piece => piece.cells.size())
+    invariant @listed_in(parcel).forgiven == was.forgiven + thin_parts.sum(part => part.size())
+    invariant every x: Int, y: Int {
+      thin_parts.count(part => part.has(x, y))
+        == if sifted.thin.has(x, y) { times_counted(pieces[..at], x, y) } else { 0 }
+    }
+
+    thin = cells.intersection(sifted.thin)
+    spec thin_parts = thin_parts + [thin]
+    @shares.push(Share { field, parcel, cell_count: cells.cell_count(), slivers: thin.spot() })
+  }
+
+  prove if cover_once(pieces, sifted.thin) {
+    thin_parts.sum(part => part.size()) == sifted.thin.size()
+  } by {
+    region.counts_of_parts_add_up(sifted.thin, thin_parts)
   }
 }
 
 fn Audit.add_patches(edit self, parcel: Size?, pieces: [Piece], sifted: Sifted) {
-  for patch in sifted.patches {
+  spec was = (old self).listed_in(parcel).unbilled
+  claim @accounts == old @accounts and @shares == old @shares
+  claim every other: Size? {
+    other == parcel or @listed_in(other) == (old self).listed_in(other)
+  }
+
+  claim @listed_in(parcel).unbilled == was + sifted.patches.sum(each => each.cells.size())
+
+  for at, patch in sifted.patches {
+    invariant every other: Size? {
+      other == parcel or @listed_in(other) == (old self).listed_in(other)
+    }
+
+    invariant @listed_in(parcel).unbilled
+      == was + sifted.patches[..at].sum(each => each.cells.size())
+
     fields = pieces.filter_map(piece => if piece.cells.intersection(patch.cells).is_empty() {
       none
     } else {

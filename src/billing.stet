@@ -48,9 +48,9 @@ pub fn assess(ground: Region, right: Acres, terms: Terms) -> Assessment {
 
   // Nobody is charged for more acres than their watered cells have beyond their right.
   claim result.account.finding.unbilled_acres().units
-      <= max(terms.grid.area(ground.cells().size) - right.units, 0) by {
+      <= max(terms.grid.area(ground.size()) - right.units, 0) by {
     region.counts_add_up(ground, result.sifted.wide, result.sifted.thin)
-    prove result.account.usage.wide.units <= terms.grid.area(ground.cells().size)
+    prove result.account.usage.wide.units <= terms.grid.area(ground.size())
   }
 
   // Ground that's everywhere narrower than the mapping error is free, however much of it there is.
@@ -79,7 +79,7 @@ pub proof fn sliver_costs_nothing(
   slivers.sliver_is_forgiven(gauge, rest, ground, of_rest.sifted, of_ground.sifted)
   region.counts_are_equal(wide, same)
   prove every a: Region, b: Region {
-    if gauge.is_rim_of(wide, a) and gauge.is_rim_of(same, b) { a.cells().size == b.cells().size }
+    if gauge.is_rim_of(wide, a) and gauge.is_rim_of(same, b) { a.size() == b.size() }
   } by {
     prove every x: Int, y: Int {
       stencil.fits(gauge.reach, wide, x, y) == stencil.fits(gauge.reach, same, x, y)
@@ -95,10 +95,10 @@ pub proof fn sliver_costs_nothing(
 
 // Whether each figure is the area of its own cells. The slivers are in neither `wide` nor `margin`.
 pub spec fn Usage.is_measured_from(self, sifted: Sifted, gauge: Gauge, grid: Grid) -> Bool {
-  @wide.units == grid.area(sifted.wide.cells().size)
-    and @thin.units == grid.area(sifted.thin.cells().size)
+  @wide.units == grid.area(sifted.wide.size())
+    and @thin.units == grid.area(sifted.thin.size())
     and any rim: Region {
-      gauge.is_rim_of(sifted.wide, rim) and @margin.units == grid.area(rim.cells().size)
+      gauge.is_rim_of(sifted.wide, rim) and @margin.units == grid.area(rim.size())
     }
 }
 

@@ -165,8 +165,10 @@ pub spec fn Region.cells(self) -> [Cell] {
   cells_under(@runs)
 }
 
+pub spec fn Region.size(self) -> Int { @cells().size }
+
 pub fn Region.cell_count(self) -> Int {
-  claim result == @cells().size
+  claim result == @size()
 
   @runs.sum(run => run.end - run.start)
 }
@@ -176,15 +178,33 @@ pub proof fn counts_add_up(whole: Region, part: Region, rest: Region) {
     Int(whole.has(x, y)) == Int(part.has(x, y)) + Int(rest.has(x, y))
   }
 
-  claim whole.cells().size == part.cells().size + rest.cells().size
+  claim whole.size() == part.size() + rest.size()
 
   prove is_permutation(whole.cells(), part.cells() + rest.cells())
+}
+
+pub proof fn counts_of_parts_add_up(whole: Region, parts: [Region]) {
+  require every x: Int, y: Int { parts.count(part => part.has(x, y)) == Int(whole.has(x, y)) }
+
+  claim whole.size() == parts.sum(part => part.size())
+
+  prove is_permutation(whole.cells(), cells_of_all(parts))
+}
+
+spec fn cells_of_all(parts: [Region]) -> [Cell] {
+  claim result.size == parts.sum(part => part.size())
+  claim every cell: Cell {
+    result.count_of(cell) == parts.count(part => part.has(cell.x, cell.y))
+  }
+
+  last = parts.last() else return []
+  cells_of_all(parts[..parts.size - 1]) + last.cells()
 }
 
 pub proof fn counts_are_equal(a: Region, b: Region) {
   require a.is_same_as(b)
 
-  claim a.cells().size == b.cells().size
+  claim a.size() == b.size()
 
   prove is_permutation(a.cells(), b.cells())
 }

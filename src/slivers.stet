@@ -76,17 +76,19 @@ pub spec fn Gauge.spreads_to(self, ground: Region, near: Region, wide: Region) -
   }
 }
 
+// Whether each cell of the ground is in one patch or else thin, and no other cell is either.
+pub spec fn Sifted.divides(self, ground: Region) -> Bool {
+  every x: Int, y: Int {
+    Int(ground.has(x, y)) == Int(@wide.has(x, y)) + Int(@thin.has(x, y))
+      and Int(@wide.has(x, y)) == @patches.count(patch => patch.cells.has(x, y))
+  }
+}
+
 pub spec fn Gauge.sifts_to(self, ground: Region, sifted: Sifted) -> Bool {
   opaque
-  (any near: Region {
+  sifted.divides(ground) and any near: Region {
     @trims_to(ground, near) and @spreads_to(ground, near, sifted.wide)
-  })
-    and (every x: Int, y: Int {
-      Int(ground.has(x, y)) == Int(sifted.wide.has(x, y)) + Int(sifted.thin.has(x, y))
-    })
-    and every x: Int, y: Int {
-      sifted.wide.has(x, y) == any patch in sifted.patches { patch.cells.has(x, y) }
-    }
+  }
 }
 
 // Whether all that the ground adds to `rest` is separate from it, and has no room for the disc.
@@ -200,6 +202,7 @@ spec fn Gauge.are_wide_parts(self, patches: [Patch], ground: Region) -> Bool {
 
 fn Gauge.wide_parts(self, ground: Region) -> List<Patch> {
   claim @are_wide_parts(result, ground)
+  claim every x: Int, y: Int { result.count(patch => patch.cells.has(x, y)) <= 1 }
   claim every patch in result { @passes(patch) }
   claim every patch in result {
     every x: Int, y: Int {
@@ -217,6 +220,10 @@ fn Gauge.wide_parts(self, ground: Region) -> List<Patch> {
 
   for at, cells in parts {
     invariant every patch in patches { @passes(patch) and parts.has(patch.cells) }
+    invariant every x: Int, y: Int {
+      patches.count(patch => patch.cells.has(x, y)) <= Int(region.any_has(parts[..at], x, y))
+    }
+
     invariant every x: Int, y: Int {
       if fits(@width, ground, x, y) and region.any_has(parts[..at], x, y) {
         any patch in patches { patch.cells.has(x, y) }

@@ -113,3 +113,25 @@ proof fn one_more_field(fields: [Field], at: Size, grid: Grid, x: Int, y: Int) {
     == (is_watered(fields.without(at), grid, x, y)
       or fields[at].outline.contains(grid.middle(x), grid.middle(y)))
 }
+
+// Whether the pieces have each cell of the ground once, and no other cell.
+spec fn tile(pieces: [Piece], ground: Region) -> Bool {
+  every x: Int, y: Int { times_counted(pieces, x, y) == Int(ground.has(x, y)) }
+}
+
+spec fn cover_once(pieces: [Piece], cells: Region) -> Bool {
+  every x: Int, y: Int {
+    if cells.has(x, y) { times_counted(pieces, x, y) == 1 }
+  }
+}
+
+proof fn sifted_counts_add_up(pieces: [Piece], ground: Region, sifted: Sifted) {
+  require tile(pieces, ground), sifted.divides(ground)
+
+  claim ground.size() == pieces.sum(piece => piece.cells.size())
+  claim ground.size() - sifted.thin.size() == sifted.patches.sum(each => each.cells.size())
+
+  region.counts_of_parts_add_up(ground, pieces.map(piece => piece.cells))
+  region.counts_of_parts_add_up(sifted.wide, sifted.patches.map(patch => patch.cells))
+  region.counts_add_up(ground, sifted.wide, sifted.thin)
+}
