@@ -1,5 +1,6 @@
 // These tests run the real main on a simulated machine that has the example district.
 import server/scenarios { CommandResult, run_command, write_file }
+import ./model { Model }
 
 const example_parcels: [u8] = embed "../example/parcels.csv"
 const example_fields: [u8] = embed "../example/fields.csv"
@@ -23,8 +24,10 @@ fn refusal(code: u8, message: Str) -> CommandResult {
 
 // Whether the report has this line, however its columns are spaced.
 fn reports(arguments: Str, wanted: Str) -> Bool {
-  run_command(arguments).stdout.lines().any(line => line.words().list().join(" ") == wanted)
+  run_command(arguments).stdout.lines().any(line => single_spaced(line) == wanted)
 }
+
+fn single_spaced(line: Str) -> Text { line.words().list().join(" ") }
 
 test "the example district's report" with scenarios {
   with_example(() => {
@@ -38,6 +41,24 @@ test "the error, the rate, the grid and the transfers each change the bill" with
     expect reports("parcels.csv fields.csv --error 10 --rate 10", "Dogwood 8.960 $89.60")
     expect reports("parcels.csv fields.csv --error 4 --rate 10", "Dogwood 9.233 $92.33")
     expect reports("parcels.csv fields.csv --error 0 --rate 10 --cell 330", "Birch 20.000 $200.00")
+  })
+}
+
+test "a drawn district's whole report agrees with a plain model" (seed: u64) with scenarios {
+  district = Model.draw(seed)
+  scenarios.run(main, autostart: false, () => {
+    for (name, text) in district.files() { write_file(name, text) }
+    outcome = run_command(district.command())
+    if district.refusal() is some(message) {
+      expect outcome == refusal(1, message)
+      return
+    }
+
+    expect outcome.exit_code == 0
+    lines = outcome.stdout.lines().filter(line => not line.is_blank()).map(single_spaced)
+    expected = district.report()
+    expect lines.size == expected.size
+    for at, line in lines { expect expected[at].has(line) }
   })
 }
 

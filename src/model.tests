@@ -1,0 +1,346 @@
+// A slow, plain version of the whole command, which looks at one cell at a time. It shares no code
+// with the program. Lengths are whole feet, acreages are thousandths and money is cents.
+import random { Rng }
+
+type Outline =
+  | plot(west: Int, south: Int, east: Int, north: Int)
+  | pivot(x: Int, y: Int, radius: Int)
+
+data Transfer { giver: Int, receiver: Int, acres: Int, status: Text }
+
+pub type Model {
+  parcels: List<Outline>,
+  paid: List<Int>,
+  fields: List<Outline>,
+  transfers: List<Transfer>,
+  side: Int,
+  error: Int,
+  rate: Int,
+}
+
+type Cell = (Int, Int)
+
+// Every outline is within this many feet of the origin, to the east, west, north and south.
+const extent = 260
+
+fn between(edit rng: Rng, low: Int, high: Int) -> Int { low + rng.below(high - low + 1) }
+
+fn draw_outline(edit rng: Rng) -> Outline {
+  (x, y) = (between(edit rng, -100, 100), between(edit rng, -100, 100))
+  (across, up) = (between(edit rng, 1, 140), between(edit rng, 1, 140))
+  if rng.below(3) == 0 {
+    :pivot(x, y, across)
+  } else {
+    :plot(x - across, y - up, x + across, y + up)
+  }
+}
+
+pub fn Model.draw(seed: u64) -> Model {
+  var rng = random.new(seed)
+  count = between(edit rng, 2, 4)
+  statuses = ["approved", "approved", "pending", "denied"]
+  Model {
+    parcels: List.filled_by(count, _ => draw_outline(edit rng)),
+    paid: List.filled_by(count, _ => max(between(edit rng, -150, 500), 0)),
+    fields: List.filled_by(between(edit rng, 1, 4), _ => draw_outline(edit rng)),
+    transfers: List.filled_by(rng.below(4), _ => {
+      giver = rng.below(count)
+      receiver = (giver + between(edit rng, 1, count - 1)) % count
+      Transfer { giver, receiver, acres: rng.below(80), status: statuses[rng.below(4)] }
+    }),
+    side: 2 * between(edit rng, 6, 12),
+    error: rng.below(50),
+    rate: rng.below(500_000),
+  }
+}
+
+fn acres(thousandths: Int) -> Text { "{thousandths / 1000}.{(thousandths % 1000).zero_pad(3)}" }
+
+fn signed(thousandths: Int) -> Text {
+  ["-", "", "+"][thousandths.sign() + 1] + acres(thousandths.abs())
+}
+
+fn dollars(cents: Int) -> Text { "${(cents / 100).with_commas()}.{(cents % 100).zero_pad(2)}" }
+
+fn Outline.quoted(self) -> Text {
+  match self {
+    :plot(w, s, e, n) => "\"POLYGON (({w} {s}, {e} {s}, {e} {n}, {w} {n}, {w} {s}))\""
+    :pivot(x, y, radius) => "\"CIRCLE ({x} {y}, {radius})\""
+  }
+}
+
+pub fn Model.files(self) -> List<(Text, Text)> {
+  var parcels = "parcel,paid_acres,outline\n", fields = "field,outline\n"
+  var transfers = "from,to,acres,status\n"
+  for at, outline in @parcels { parcels.add("P{at},{acres(@paid[at])},{outline.quoted()}\n") }
+  for at, outline in @fields { fields.add("F{at},{outline.quoted()}\n") }
+  for each in @transfers {
+    transfers.add("P{each.giver},P{each.receiver},{acres(each.acres)},{each.status}\n")
+  }
+
+  [("parcels.csv", parcels), ("fields.csv", fields), ("transfers.csv", transfers)]
+}
+
+pub fn Model.command(self) -> Text {
+  rate = "{@rate / 100}.{(@rate % 100).zero_pad(2)}"
+  "parcels.csv fields.csv --transfers transfers.csv --error {@error} --cell {@side} --rate {rate}"
+}
+
+fn Model.right(self, parcel: Int) -> Int {
+  var right = @paid[parcel]
+  for each in @transfers.filter(transfer => transfer.status == "approved") {
+    if each.giver == parcel { right -= each.acres }
+    if each.receiver == parcel { right += each.acres }
+  }
+
+  right
+}
+
+pub fn Model.refusal(self) -> Text? {
+  for parcel in 0..@parcels.size {
+    if @right(parcel) < 0 {
+      return "approved transfers overdraw parcel \"P{parcel}\" by {acres(-@right(parcel))} acres"
+    }
+  }
+
+  none
+}
+
+fn Model.center(self, cell: Cell) -> (Int, Int) {
+  (cell.0 * @side + @side / 2, cell.1 * @side + @side / 2)
+}
+
+fn Model.cells_of(self, outline: Outline) -> Set<Cell> {
+  Set.of(@all_cells().filter(cell => {
+    (x, y) = @center(cell)
+    match outline {
+      :plot(west, south, east, north) => west <= x < east and south <= y < north
+      :pivot(east, north, radius) => (x - east).pow(2) + (y - north).pow(2) <= radius.pow(2)
+    }
+  }))
+}
+
+fn Model.all_cells(self) -> List<Cell> { square(extent / @side) }
+
+// The cells around (0, 0), from south to north and then west to east.
+fn square(reach: Int) -> List<Cell> {
+  var cells = List<Cell>()
+  for y in -reach..=reach {
+    for x in -reach..=reach { cells.push((x, y)) }
+  }
+
+  cells
+}
+
+// The corners of each square of cell centers that a circle around (0, 0) enters.
+fn Model.disc(self, diameter: Int) -> Set<Cell> {
+  var corners = Set.of([(0, 0)])
+  for (x, y) in square(diameter / @side + 1) {
+    four = [(x, y), (x + 1, y), (x, y + 1), (x + 1, y + 1)]
+    if four.any(((u, v)) => (u * u + v * v) * (2 * @side).pow(2) < diameter.pow(2)) {
+      corners.extend(four)
+    }
+  }
+
+  corners
+}
+
+fn places(disc: Set<Cell>, ground: Set<Cell>) -> Set<Cell> {
+  Set.of(ground.keys().filter(((x, y)) => disc.all(((u, v)) => ground.has((x + u, y + v)))))
+}
+
+fn Model.patches(self, ground: Set<Cell>) -> List<Set<Cell>> {
+  (centers, reach) = (places(@disc(@error), ground), @disc(2 * @error))
+  near = ground.keys().filter(((x, y)) => reach.any(((u, v)) => centers.has((x + u, y + v))))
+  var left = Set.of(near), patches = List<Set<Cell>>()
+  for start in near.sorted_by(((x, y)) => (y, x)) {
+    var patch = Set<Cell>(), waiting: List<Cell> = [start]
+    while waiting.pop() is some((x, y)) {
+      if not left.swap_remove((x, y)) { continue }
+      patch.add((x, y))
+      waiting.extend([(x - 1, y), (x + 1, y), (x, y - 1), (x, y + 1)])
+    }
+
+    if centers.any(center => patch.has(center)) { patches.push(patch) }
+  }
+
+  patches
+}
+
+// Gives each outline the watered cells that no earlier one has. One more set has those left over.
+fn share_out(watered: Set<Cell>, outlines: [Set<Cell>]) -> List<Set<Cell>> {
+  var left = copy watered, shares = List<Set<Cell>>()
+  for outline in outlines {
+    shares.push(left.intersection(outline))
+    left = left.difference(outline)
+  }
+
+  shares + [left]
+}
+
+fn joined(sets: [Set<Cell>]) -> Set<Cell> { Set.of(sets.flat_map(cells => cells.keys())) }
+
+fn Model.area(self, cell_count: Int) -> Int {
+  (cell_count * @side * @side * 1000 + 43_560 / 2) / 43_560
+}
+
+// The watered ground of a parcel, or of none.
+data Holding { name: Text, ground: Set<Cell>, patches: List<Set<Cell>>, thin: Set<Cell> }
+
+// `doubted` is an excess that's too thin to trust, or a shortfall if it's negative.
+data Bill { wide: Int, margin: Int, unbilled: Int, dry: Int, doubted: Int, charge: Int }
+
+fn Model.bill(self, holding: Holding, right: Int) -> Bill {
+  cells = joined(holding.patches)
+  wide = @area(cells.size)
+  margin = @area(cells.size - places(@disc(2 * @error), cells).size)
+  (excess, shortfall) = (max(wide - right, 0), max(right - wide - @area(holding.thin.size), 0))
+  unbilled = if excess > margin or right == 0 { excess } else { 0 }
+  dry = if shortfall > margin { shortfall } else { 0 }
+  doubted = (excess - unbilled) - (shortfall - dry)
+  Bill { wide, margin, unbilled, dry, doubted, charge: (unbilled * @rate + 500) / 1000 }
+}
+
+// The ways that a line of the report may read, since it may point to any cell of what it lists.
+pub type Line = List<Text>
+
+fn Model.pointing(self, before: Str, cells: Set<Cell>, after: Str = "") -> Line {
+  cells.map(
+    cell => "{before} {acres(@area(cells.size))} {@center(cell).0} {@center(cell).1}{after}"
+  )
+}
+
+table Section | title: Str                      | heading: Str {
+  charges     | "CHARGES"                       | "Parcel Unbilled Charge"
+  patches     | "UNBILLED PATCHES"              | "Parcel Acres East North Billed Fields"
+  dry         | "PARCELS PAYING FOR DRY LAND"   | "Parcel Dry"
+  doubted     | "DIFFERENCES TOO THIN TO TRUST" | "Parcel Over right Margin"
+  slivers     | "SLIVERS FORGIVEN"              | "Field Parcel Acres East North"
+  parcels     | "ALL PARCELS"                   | "Parcel Paid Transfers Right Patches Slivers"
+  shares      | "FIELDS DIVIDED AMONG PARCELS"  | "Field Parcel Acres"
+}
+
+type Rows = List<(Section, Line)>
+
+// The report without its blank lines, and with one space between columns.
+pub fn Model.report(self) -> List<Line> {
+  (fields, parcels) = (@fields.map(each => @cells_of(each)), @parcels.map(each => @cells_of(each)))
+  watered = joined(fields)
+  by_field = share_out(watered, fields)
+  var rows = Rows(), holdings = List<Holding>(), bills = List<Bill>()
+  for parcel, ground in share_out(watered, parcels) {
+    is_parcel = parcel < parcels.size
+    name: Text = if is_parcel { "P{parcel}" } else { "(no parcel)" }
+    patches = @patches(ground)
+    holding = Holding { name, ground, patches, thin: ground.difference(joined(patches)) }
+    holdings.push(holding)
+    @add_shares(edit rows, holding, by_field)
+    if is_parcel {
+      bill = @bill(holding, @right(parcel))
+      bills.push(bill)
+      @add_bill(edit rows, parcel, holding, bill)
+      if @right(parcel) > 0 {
+        if bill.unbilled > 0 { @add_patches(edit rows, holding, by_field, "partly") }
+        continue
+      }
+    }
+
+    @add_patches(edit rows, holding, by_field, "no")
+  }
+
+  var lines = @summary(holdings, bills)
+  for section in Section.all {
+    var own = rows.filter(row => row.0 == section).map(row => row.1)
+
+    // These go field by field, and their lines start with the field's name.
+    if section is :slivers | :shares { own.sort_by(line => line[0].cut(' ').0) }
+    lines += exactly([section.title, if own.is_empty() { "None." } else { section.heading }]) + own
+  }
+
+  lines + @flaws("PARCELS", parcels, watered) + @flaws("FIELDS", fields, watered)
+}
+
+fn exactly(lines: List<Text>) -> List<Line> { lines.map(line => List.filled(1, line)) }
+
+fn Model.summary(self, holdings: [Holding], bills: [Bill]) -> List<Line> {
+  approved = @transfers.count(each => each.status == "approved")
+  outside = joined(holdings[holdings.size - 1].patches)
+  exactly([
+    "BILLED ACRES AND WATERED GROUND",
+    "Mapping error {@error} ft, grid {@side} ft, {dollars(@rate)} an acre.",
+    "{approved} of {@transfers.size.with_noun("transfer", "transfers")} approved. Areas are in acres.",
+    "Paid for {acres(@paid.sum())}",
+    "Watered {acres(@area(holdings.sum(each => each.ground.size)))}",
+    "Forgiven as slivers {acres(@area(holdings.sum(each => each.thin.size)))}",
+    "Paid for but dry {acres(bills.sum(bill => bill.dry))}",
+    "Unbilled outside parcels {acres(@area(outside.size))}",
+    "Unbilled in parcels {acres(bills.sum(bill => bill.unbilled))}",
+    "To charge {dollars(bills.sum(bill => bill.charge))}",
+  ])
+}
+
+fn Model.add_bill(self, edit rows: Rows, parcel: Int, holding: Holding, bill: Bill) {
+  (name, paid, right) = (holding.name, @paid[parcel], @right(parcel))
+  if bill.unbilled > 0 {
+    rows.push((:charges, ["{name} {acres(bill.unbilled)} {dollars(bill.charge)}"]))
+  }
+
+  if bill.dry > 0 { rows.push((:dry, ["{name} {acres(bill.dry)}"])) }
+  if bill.doubted != 0 {
+    rows.push((:doubted, ["{name} {signed(bill.doubted)} {acres(bill.margin)}"]))
+  }
+
+  areas = "{acres(bill.wide)} {acres(@area(holding.thin.size))}"
+  rows.push((:parcels, ["{name} {acres(paid)} {signed(right - paid)} {acres(right)} {areas}"]))
+}
+
+fn Model.add_shares(self, edit rows: Rows, holding: Holding, by_field: [Set<Cell>]) {
+  for field, cells in by_field {
+    (share, thin) = (cells.intersection(holding.ground), cells.intersection(holding.thin))
+    names = "F{field} {holding.name}"
+    if share.size > 0 { rows.push((:shares, ["{names} {acres(@area(share.size))}"])) }
+    if thin.size > 0 { rows.push((:slivers, @pointing(names, thin))) }
+  }
+}
+
+fn Model.add_patches(self, edit rows: Rows, holding: Holding, by_field: [Set<Cell>], billed: Str) {
+  for patch in holding.patches {
+    var names = List<Text>()
+    for field, cells in by_field {
+      if cells.intersection(patch).size > 0 { names.push("F{field}") }
+    }
+
+    rows.push((:patches, @pointing(holding.name, patch, " {billed} {names.join(", ")}")))
+  }
+}
+
+fn Model.flaws(self, kind: Str, outlines: [Set<Cell>], watered: Set<Cell>) -> List<Line> {
+  (letter, won) = (kind.first_bytes(1), share_out(watered, outlines))
+  var overlaps =
+    exactly(["{kind} THAT OVERLAP ON WATERED GROUND", "Counted in Also in Acres East North"])
+  var empty = exactly(["{kind} TOO SMALL TO HOLD A GRID CELL", "Name"])
+  for winner, outline in outlines {
+    if outline.size == 0 { empty.push(["{letter}{winner}"]) }
+    for loser in winner + 1..outlines.size {
+      both = won[winner].intersection(outlines[loser])
+      if both.size > 0 {
+        overlaps.push(@pointing("{letter}{winner} {letter}{loser}", both))
+      }
+    }
+  }
+
+  // These sections are left out if they have only a title and a heading.
+  [overlaps, empty].filter(lines => lines.size > 2).flat_map(lines => lines)
+}
+
+test "drawn districts fill every section of the report, and some are refused" {
+  districts = List.filled_by(40, seed => Model.draw(u64(seed)))
+  accepted = districts.filter(district => district.refusal() is none)
+  expect districts.size / 2 < accepted.size < districts.size
+
+  lines = accepted.flat_map(district => district.report()).map(line => line[0])
+  for section in Section.all { expect lines.has(section.heading) }
+  for words in [" partly F", " no F", ", F", "THAT OVERLAP", "TOO SMALL"] {
+    expect lines.any(line => line.contains(words))
+  }
+}
