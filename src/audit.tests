@@ -45,6 +45,35 @@ test "narrow fields side by side make one unbilled patch" {
   expect audit.patches.map(patch => (patch.fields, patch.spot.cell_count)) == [([0, 1], 12 * 660)]
 }
 
+fn unbilled(fields: [Shape], side: units.CellSide) -> units.Acres {
+  unpaid = district([(0, plot(0, 0, 1320, 1320))], fields)
+  run(unpaid, Terms(side: side, error: 10, rate: 100)).accounts[0].finding.unbilled_acres()
+}
+
+// The next three tests are limits under "Where the promises stop" in README.md.
+test "narrow strips are charged as one patch if the grid can't see the gaps between them" {
+  strips = [103, 113, 123].map(x => plot(x, 0, 4, 1320))
+  expect unbilled(strips, side: 10) == 0.909
+  for strip in strips { expect unbilled([strip], side: 10) == 0 }
+  expect unbilled(strips, side: each(1, 2, 3, 4, 5, 5.999)) == 0
+
+  // A fine grid does the same, if the gap is narrower still.
+  corners: [(Feet, Feet)] = [(9.4, 0), (18, 0), (18, 1320), (9.4, 1320), (9.4, 0)]
+  neighbor = Polygon { boundary: corners.map(((x, y)) => Point { x, y }) }
+  expect unbilled([plot(0, 0, 9, 1320), :polygons([neighbor])], side: 1) == 0.545
+}
+
+test "a thin fringe that touches a wide field is charged with it" {
+  expect unbilled([west, plot(660, 0, 4, 660)], side: 1) == 10.061
+  expect unbilled([west, plot(661, 0, 4, 660)], side: 1) == 10
+}
+
+test "a coarse grid can charge for more ground than a field's outline holds" {
+  field = plot(4, 4, 652, 652)
+  expect unbilled([field], side: 1) == 9.759
+  expect unbilled([field], side: 10) == 10
+}
+
 test "a transfer settles a dry parcel and an unbilled one" {
   before = district([(10, west), (0, east)], [east])
   transfer = Transfer { giver: 0, receiver: 1, acres: 10, status: :approved }
