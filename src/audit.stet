@@ -137,7 +137,6 @@ pub fn run(district: District, terms: Terms) -> Audit {
   (inside, outside) = group_by_parcel(divided, parcels.size)
   for parcel, pieces in inside {
     invariant audit.accounts.size == parcel
-    invariant every at, account in audit.accounts { is_account_of(at, district, terms, account) }
     invariant audit.accounts.sum(account => account.right.units)
       == acreages[..parcel].sum(right => right.units)
 
@@ -154,7 +153,6 @@ pub fn run(district: District, terms: Terms) -> Audit {
     prove is_ground_of(parcel, district, terms.grid, ground)
     assessment = billing.assess(ground, acreages[parcel], terms)
     Assessment { sifted, account } = assessment
-    prove is_account_of(parcel, district, terms, account)
     audit.accounts.push(account)
     audit.list(parcel, pieces, sifted, has_unbilled_patches(account))
     prove audit.listed_in(parcel).is_of(parcel, has_unbilled_patches(account), district, terms)
@@ -162,13 +160,9 @@ pub fn run(district: District, terms: Terms) -> Audit {
 
   ground = ground_of(outside)
   proof group_covers_ground(district, terms.grid, fields, parcels, all_pieces, none, outside)
-  prove is_ground_of(none, district, terms.grid, ground)
   audit.list(none, outside, terms.gauge.sift(ground), is_unbilled: true)
-  prove audit.listed_in(none).is_of(none, true, district, terms)
 
-  spec unsorted = audit
   audit.shares.sort_by(share => share.field)
-  prove every holder: Size? { audit.listed_in(holder) == unsorted.listed_in(holder) }
   audit
 }
 
@@ -237,7 +231,6 @@ fn group_by_parcel(
   var inside = List.filled(parcel_count, List<Piece>()), outside = List<Piece>()
   for at, piece in take pieces {
     invariant every parcel, group in inside { group == pieces_in(parcel, (old pieces)[..at]) }
-    invariant outside == pieces_in(none, (old pieces)[..at])
 
     if piece.parcel is some(parcel) { inside[parcel].push(piece) } else { outside.push(piece) }
   }
@@ -288,10 +281,6 @@ fn Audit.add_shares(edit self, parcel: Size?, pieces: [Piece], sifted: Sifted) {
 
   spec var thin_parts: [Region] = []
   for at, Piece { field, cells, .. } in pieces {
-    invariant every other: Size? {
-      other == parcel or @listed_in(other) == (old self).listed_in(other)
-    }
-
     invariant @listed_in(parcel).watered
       == was.watered + pieces[..at].sum(piece => piece.cells.size())
     invariant @listed_in(parcel).forgiven == was.forgiven + thin_parts.sum(part => part.size())
@@ -321,14 +310,7 @@ fn Audit.add_patches(edit self, parcel: Size?, pieces: [Piece], sifted: Sifted) 
 
   claim @listed_in(parcel).unbilled == was + sifted.patches.sum(each => each.cells.size())
 
-  for at, patch in sifted.patches {
-    invariant every other: Size? {
-      other == parcel or @listed_in(other) == (old self).listed_in(other)
-    }
-
-    invariant @listed_in(parcel).unbilled
-      == was + sifted.patches[..at].sum(each => each.cells.size())
-
+  for patch in sifted.patches {
     fields = pieces.filter_map(piece => if piece.cells.intersection(patch.cells).is_empty() {
       none
     } else {

@@ -50,7 +50,6 @@ pub fn assess(ground: Region, right: Acres, terms: Terms) -> Assessment {
   claim result.account.finding.unbilled_acres().units
       <= max(terms.grid.area(ground.size()) - right.units, 0) by {
     region.counts_add_up(ground, result.sifted.wide, result.sifted.thin)
-    prove result.account.usage.wide.units <= terms.grid.area(ground.size())
   }
 
   // Ground that's everywhere narrower than the mapping error is free, however much of it there is.

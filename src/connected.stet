@@ -167,11 +167,6 @@ proof fn label_makes_a_part(whole: Region, labels: [Size], label: Size, part: Re
     if is_detached(other, whole) { part.is_within(other) or part.avoids(other) }
   } by {
     takes_whole_runs(other, whole)
-    prove every x: Int, y: Int {
-      if part.has(x, y) {
-        label < whole.runs.size and other.has(x, y) == starts_in(other, whole.runs[label])
-      }
-    }
   }
 }
 
@@ -200,8 +195,6 @@ proof fn takes_whole_runs(part: Region, whole: Region) {
   } by {
     x = max(below.start, above.start)
     prove below.has(x, below.y) and above.has(x, above.y)
-    prove whole.has(x, below.y) and whole.has(x, above.y)
-    prove part.has(x, below.y) == part.has(x, above.y)
   }
 }
 
@@ -212,8 +205,5 @@ proof fn same_along_row(part: Region, whole: Region, west: Int, east: Int, y: In
 
   claim part.has(west, y) == part.has(east, y)
 
-  if west < east {
-    prove whole.has(east - 1, y) and whole.has(east, y)
-    same_along_row(part, whole, west, east - 1, y)
-  }
+  if west < east { same_along_row(part, whole, west, east - 1, y) }
 }

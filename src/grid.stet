@@ -69,10 +69,6 @@ fn Grid.fill_circle(self, circle: Circle) -> Region {
     rise = (@center(y) - center.y).units
     half_chord = Feet.units((radius.units * radius.units - rise * rise).isqrt())
     (start, end) = (@first_from(center.x - half_chord), @first_past(center.x + half_chord))
-    prove every x: Int {
-      (start <= x < end) == circle.contains(@middle(x), @middle(y))
-    }
-
     if start < end { runs.push(Run { y, start, end }) }
   }
 
@@ -141,7 +137,7 @@ fn fill_between(crossings: [Cell]) -> Region {
 
   var runs = List<Run>(), at = 0
   while at < crossings.size {
-    invariant 0 <= at <= crossings.size
+    // No earlier pair was split between two rows, so this one isn't either.
     invariant every y: Int { count_in_row(crossings[..at], y) % 2 == 0 }
     invariant every x: Int, y: Int {
       covers(runs, x, y) == (count_up_to(crossings[..at], x, y) % 2 == 1)
@@ -161,9 +157,6 @@ proof fn pair_shares_a_row(cells: [Cell], at: Int) {
   require count_in_row(cells, cells[at].y) % 2 == 0, count_in_row(cells[..at], cells[at].y) % 2 == 0
 
   claim at + 1 < cells.size and cells[at + 1].y == cells[at].y
-
-  prove cells == cells[..at] + [cells[at]] + cells[at + 1..]
-  prove count_in_row(cells[at + 1..], cells[at].y) > 0
 }
 
 // For each row that an edge crosses, adds the first cell whose center is on it or east of it.

@@ -219,7 +219,6 @@ fn Gauge.wide_parts(self, ground: Region) -> List<Patch> {
   }
 
   for at, cells in parts {
-    invariant every patch in patches { @passes(patch) and parts.has(patch.cells) }
     invariant every x: Int, y: Int {
       patches.count(patch => patch.cells.has(x, y)) <= Int(region.any_has(parts[..at], x, y))
     }

@@ -41,7 +41,6 @@ pub fn disc(diameter: Feet, side: CellSide) -> Region {
     rise = max(y.abs() - 1, 0) * step
     chord = ceil_sqrt(across * across - rise * rise)
     half_width = chord.ceil_div(step)
-    prove rise == inner_span(y, side.units)
     prove every x: Int {
       (-half_width <= x <= half_width) == is_in_disc(across, side.units, x, y)
     } by {
@@ -62,10 +61,7 @@ proof fn row_of_disc(diameter: Int, side: Int, chord: Int, half_width: Int, x: I
   claim (-half_width <= x <= half_width) == is_in_disc(diameter, side, x, y)
 
   (across, up) = (inner_span(x, side), inner_span(y, side))
-  prove across >= 0 and up >= 0 and half_width >= 0
-  prove y == 0 or up * up < diameter * diameter
   prove (across < chord) == (across * across + up * up < diameter * diameter)
-  prove x == 0 or (across < chord) == (-half_width <= x <= half_width)
 }
 
 spec fn is_ceil_sqrt(root: Int, square: Int) -> Bool {
@@ -90,10 +86,6 @@ pub spec fn row_fits(row: Run, ground: Region, x: Int, y: Int) -> Bool {
 pub proof fn fits_cell_by_cell(stencil: Region, ground: Region, x: Int, y: Int) {
   claim fits(stencil, ground, x, y) == every east: Int, north: Int {
     if stencil.has(east, north) { ground.has(x + east, y + north) }
-  }
-
-  prove every row in stencil.runs {
-    every column in x + row.start..x + row.end { stencil.has(column - x, row.y) }
   }
 }
 

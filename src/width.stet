@@ -37,10 +37,9 @@ pub proof fn disc_overhangs_strip(
     disc.has(u, v) and not strip.contains(grid.middle(x + u), grid.middle(y + v))
   }
 
-  // This cell and the one opposite it are at least a diameter apart, measured across the strip.
+  // The cell (east, north) and its opposite are at least a diameter apart, across the strip.
   side = grid.side.units
   (a, b) = (max(strip.east, -strip.east), max(strip.north, -strip.north))
-  prove a * a + b * b == strip.east * strip.east + strip.north * strip.north
   prove a * a + b * b > 0
   (columns, rows) = (cells_to_edge(diameter, side, a, b, 0), cells_to_edge(diameter, side, b, a, 0))
   edge_is_in_disc(diameter, side, a, b, columns, rows)
@@ -84,8 +83,6 @@ pub proof fn disc_covers_circle(
   span_is_short(side, column, east - side / 2, diameter)
   span_is_short(side, row, north - side / 2, diameter)
   prove is_in_disc(diameter, side, column, row)
-  prove disc.has(column, row)
-  stencil.fits_cell_by_cell(disc, cells, x, y)
 }
 
 proof fn span_is_short(side: Int, index: Int, offset: Int, diameter: Int) {
@@ -97,7 +94,6 @@ proof fn span_is_short(side: Int, index: Int, offset: Int, diameter: Int) {
 
   (span, distance) = (inner_span(index, side), 2 * max(offset, -offset))
   prove 0 <= span <= distance < diameter
-  product_grows(span, span, distance, distance)
 }
 
 // Nor is the disc too wide: it fits wherever the cell centers in a circle 3 cells wider are ground.
@@ -123,8 +119,6 @@ pub proof fn disc_fits_in_circle(
   } by {
     disc_is_small(diameter, side, east, north)
   }
-
-  stencil.fits_cell_by_cell(disc, cells, x, y)
 }
 
 proof fn disc_is_small(diameter: Int, side: Int, x: Int, y: Int) {
@@ -133,15 +127,7 @@ proof fn disc_is_small(diameter: Int, side: Int, x: Int, y: Int) {
   claim is_in_circle(diameter + 3 * side, x * side, y * side)
 
   (across, up) = (inner_span(x, side), inner_span(y, side))
-  prove across * across + up * up <= diameter * diameter
-  prove (across - up) * (across - up) >= 0
   squares_keep_order(2 * (across + up), 3 * diameter)
-  mul_monotonic(2 * (across + up), 3 * diameter, side)
-  (wide, high) = (2 * side * max(x, -x), 2 * side * max(y, -y))
-  product_grows(wide, wide, across + 2 * side, across + 2 * side)
-  product_grows(high, high, up + 2 * side, up + 2 * side)
-  prove 4 * x * side * x * side <= (across + 2 * side) * (across + 2 * side)
-  prove 4 * y * side * y * side <= (up + 2 * side) * (up + 2 * side)
 }
 
 pub proof fn discs_nest(small: Region, large: Region, diameter: Int, side: Int) {
@@ -165,14 +151,11 @@ pub proof fn disc_stays_in_part(
 
   claim fits(disc, part, x, y)
 
-  stencil.fits_cell_by_cell(disc, whole, x, y)
   prove every east: Int, north: Int {
     if disc.has(east, north) { part.has(x + east, y + north) }
   } by {
     walk_from_center(disc, diameter, side, part, whole, x, y, east, north)
   }
-
-  stencil.fits_cell_by_cell(disc, part, x, y)
 }
 
 pub proof fn walk_from_center(
@@ -195,14 +178,8 @@ pub proof fn walk_from_center(
   if east != 0 or north != 0 {
     (u, v) = if east != 0 { (inward(east), north) } else { (east, inward(north)) }
     span_shrinks(east, side)
-    span_shrinks(north, side)
-    prove is_in_disc(diameter, side, east, north)
-    prove is_in_disc(diameter, side, u, v)
-    prove disc.has(u, v)
     walk_from_center(disc, diameter, side, part, whole, x, y, u, v)
-    prove whole.has(x + east, y + north) and whole.has(x + u, y + v) by {
-      stencil.fits_cell_by_cell(disc, whole, x, y)
-    }
+    prove whole.has(x + east, y + north) and whole.has(x + u, y + v)
   }
 }
 
@@ -216,8 +193,6 @@ proof fn span_shrinks(index: Int, side: Int) {
   spec near = inner_span(inward(index), side)
   spec far = inner_span(index, side)
   claim near * near <= far * far
-
-  product_grows(near, near, far, far)
 }
 
 // Whether `length` covers the first coordinate of a diameter that's drawn in the direction (a, b).
@@ -260,7 +235,6 @@ proof fn edge_is_far(diameter: Int, a: Int, b: Int, across: Int, up: Int) {
   mul_monotonic(square * a * a, across * across * scale, a * a)
   mul_monotonic(square * b * b, up * up * scale, b * b)
   mul_monotonic(square * a * b, across * up * scale, 2 * a * b)
-  prove (a * across + b * up) * (a * across + b * up) * scale >= square * scale * scale
 }
 
 proof fn squares_keep_order(low: Int, high: Int) {

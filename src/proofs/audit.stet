@@ -24,23 +24,7 @@ proof fn group_covers_ground(
   claim every x: Int, y: Int {
     times_counted(group, x, y) == Int(is_watered_in(holder, district, grid, x, y))
   } by {
-    group_has_own_cells(parcels, pieces, holder, x, y)
     cells_follow_outlines(district, grid, fields, parcels, holder, x, y)
-  }
-}
-
-proof fn group_has_own_cells(parcels: [Region], pieces: [Piece], holder: Size?, x: Int, y: Int) {
-  require every piece in pieces {
-    if piece.cells.has(x, y) { is_first_holder(piece.parcel, parcels, x, y) }
-  }
-
-  claim times_counted(pieces_in(holder, pieces), x, y)
-    == if is_first_holder(holder, parcels, x, y) { times_counted(pieces, x, y) } else { 0 }
-
-  prove every piece in pieces {
-    if piece.cells.has(x, y) {
-      (piece.parcel == holder) == is_first_holder(holder, parcels, x, y)
-    }
   }
 }
 
@@ -58,15 +42,6 @@ proof fn cells_follow_outlines(
 
   claim is_watered_in(holder, district, grid, x, y)
     == (any_has(fields, x, y) and is_first_holder(holder, parcels, x, y))
-
-  (east, north) = (grid.middle(x), grid.middle(y))
-  prove every at, field in district.fields {
-    fields[at].has(x, y) == field.outline.contains(east, north)
-  }
-
-  prove every at, parcel in district.parcels {
-    parcels[at].has(x, y) == parcel.outline.contains(east, north)
-  }
 }
 
 proof fn field_adds_only_slivers(
@@ -92,11 +67,8 @@ proof fn field_adds_only_slivers(
     rest.has(x, y) == (ground.has(x, y) and is_watered(before.fields, grid, x, y))
       and rest.has(x, y)
         == (ground.has(x, y) and not outline.contains(grid.middle(x), grid.middle(y)))
-  } by {
-    one_more_field(after.fields, field, grid, x, y)
   }
 
-  prove connected.is_detached(rest, ground)
   prove every x: Int, y: Int {
     any u: Int, v: Int {
       gauge.width.has(u, v) and (rest.has(x + u, y + v) or not ground.has(x + u, y + v))
@@ -104,14 +76,6 @@ proof fn field_adds_only_slivers(
   } by {
     width.disc_overhangs_strip(gauge.width, gauge.error.units, grid, strip, x, y)
   }
-}
-
-proof fn one_more_field(fields: [Field], at: Size, grid: Grid, x: Int, y: Int) {
-  require at < fields.size
-
-  claim is_watered(fields, grid, x, y)
-    == (is_watered(fields.without(at), grid, x, y)
-      or fields[at].outline.contains(grid.middle(x), grid.middle(y)))
 }
 
 // Whether the pieces have each cell of the ground once, and no other cell.

@@ -3,10 +3,6 @@ part of slivers
 
 proof fn center_is_ground(gauge: Gauge, ground: Region, x: Int, y: Int) {
   claim if fits(gauge.width, ground, x, y) { ground.has(x, y) }
-
-  prove gauge.width.has(0, 0)
-
-  stencil.fits_cell_by_cell(gauge.width, ground, x, y)
 }
 
 proof fn trimming_keeps_disc(gauge: Gauge, ground: Region, near: Region, x: Int, y: Int) {
@@ -14,17 +10,13 @@ proof fn trimming_keeps_disc(gauge: Gauge, ground: Region, near: Region, x: Int,
 
   claim fits(gauge.width, near, x, y)
 
-  center_is_ground(gauge, ground, x, y)
   width.discs_nest(gauge.width, gauge.reach, gauge.error.units, gauge.grid.side.units)
   stencil.fits_cell_by_cell(gauge.width, ground, x, y)
   prove every east: Int, north: Int {
     if gauge.width.has(east, north) { near.has(x + east, y + north) }
   } by {
-    prove gauge.reach.has(x + east - x, y + north - y)
     prove gauge.reaches(ground, x + east, y + north)
   }
-
-  stencil.fits_cell_by_cell(gauge.width, near, x, y)
 }
 
 proof fn patches_make_wide(
@@ -61,7 +53,6 @@ proof fn patches_make_wide(
       Cell { x, y } = patch.inner_cell
       center_is_ground(gauge, patch.cells, x, y)
       stencil.fits_in_more(gauge.width, patch.cells, ground, x, y)
-      prove other.has(x, y)
     }
   }
 }
@@ -123,8 +114,6 @@ proof fn sliver_adds_no_patch(
 
   claim wide.is_same_as(wide_rest)
 
-  prove is_detached(wide, near_rest)
   prove is_detached(wide_rest, near)
   prove gauge.spreads_within(rest, near_rest, wide)
-  prove gauge.spreads_within(ground, near, wide_rest)
 }
