@@ -212,6 +212,9 @@ pub proof fn narrow_field_costs_nothing(
 
 // With no right, even a patch whose area rounds to nothing is unpaid.
 pub fn has_unbilled_patches(account: Account) -> Bool {
+  // `run`'s claim relies on this, so no unbilled patch may be hidden, and no paid one listed.
+  claim if account.finding is :unbilled(_) { result } else { result == (account.right == 0) }
+
   account.right == 0 or account.finding is :unbilled(_)
 }
 
