@@ -1,0 +1,121 @@
+// What an audit promises, in terms of the clerk's own outlines. `run` claims that it keeps these.
+part of audit
+
+pub spec fn is_watered(fields: [Field], grid: Grid, x: Int, y: Int) -> Bool {
+  fields.any(field => field.outline.contains(grid.middle(x), grid.middle(y)))
+}
+
+// Whether a field contains the cell's center, and `holder` is the first parcel that does, if any.
+pub spec fn is_watered_in(holder: Size?, district: District, grid: Grid, x: Int, y: Int) -> Bool {
+  opaque
+  first = district.parcels.find_where(each => each.outline.contains(grid.middle(x), grid.middle(y)))
+  holder == first and is_watered(district.fields, grid, x, y)
+}
+
+pub spec fn is_ground_of(holder: Size?, district: District, grid: Grid, ground: Region) -> Bool {
+  every x: Int, y: Int {
+    ground.has(x, y) == is_watered_in(holder, district, grid, x, y)
+  }
+}
+
+// Whether the account has the parcel's own right, and was assessed on its own watered ground.
+pub spec fn is_account_of(
+  parcel: Size,
+  district: District,
+  terms: Terms,
+  account: Account,
+) -> Bool {
+  opaque
+  parcel < district.parcels.size
+    and account.right.units == right_of(parcel, district)
+    and any ground: Region, assessment: Assessment {
+      is_ground_of(parcel, district, terms.grid, ground)
+        and assessment.is_of(ground, terms)
+        and assessment.account == account
+    }
+}
+
+pub spec fn right_of(parcel: Int, district: District) -> Int {
+  require 0 <= parcel < district.parcels.size
+
+  district.parcels[parcel].paid.units
+    + rights.received(district.transfers, parcel)
+    - rights.sent(district.transfers, parcel)
+}
+
+// How many cells an audit lists in one parcel, or outside them all.
+pub spec data Listed { watered: Int = 0, forgiven: Int = 0, unbilled: Int = 0 }
+
+pub spec fn Audit.listed_in(self, holder: Size?) -> Listed {
+  Listed {
+    watered: @shares.sum(share => if share.parcel == holder { share.cell_count } else { 0 }),
+    forgiven: @shares.sum(share => if share.parcel == holder {
+      share.slivers?.cell_count else 0
+    } else {
+      0
+    }),
+    unbilled: @patches.sum(patch => if patch.parcel == holder { patch.spot.cell_count } else { 0 }),
+  }
+}
+
+// Whether these are the holder's watered cells, its slivers, and its patches if they're unbilled.
+pub spec fn Listed.is_of(
+  self,
+  holder: Size?,
+  is_unbilled: Bool,
+  district: District,
+  terms: Terms,
+) -> Bool {
+  opaque
+  any ground: Region, sifted: Sifted {
+    is_ground_of(holder, district, terms.grid, ground)
+      and terms.gauge.sifts_to(ground, sifted)
+      and @watered == ground.size()
+      and @forgiven == sifted.thin.size()
+      and @unbilled == if is_unbilled { @watered - @forgiven } else { 0 }
+  }
+}
+
+// Whether the field's cells are all in the strip, and none is on or next to one of the others'.
+pub spec fn is_alone_in(strip: Strip, field: Field, others: [Field], grid: Grid) -> Bool {
+  every x: Int, y: Int {
+    if field.outline.contains(grid.middle(x), grid.middle(y)) {
+      strip.contains(grid.middle(x), grid.middle(y)) and every u: Int, v: Int {
+        if (u == x and v == y) or share_an_edge(x, y, u, v) { not is_watered(others, grid, u, v) }
+      }
+    }
+  }
+}
+
+// Adding a separate field that's narrower than the stated error changes no parcel's charge.
+pub proof fn narrow_field_costs_nothing(
+  terms: Terms,
+  before: District,
+  after: District,
+  field: Size,
+  strip: Strip,
+  parcel: Size,
+  was: Account,
+  now: Account,
+) {
+  require field < after.fields.size, before.fields == after.fields.without(field)
+  require before.parcels == after.parcels, before.transfers == after.transfers
+  require strip.is_narrower_than(terms.error.units)
+  require is_alone_in(strip, after.fields[field], before.fields, terms.grid)
+  require is_account_of(parcel, before, terms, was), is_account_of(parcel, after, terms, now)
+
+  claim now.charge == was.charge
+
+  prove every rest: Region, ground: Region, of_rest: Assessment, of_ground: Assessment {
+    if is_ground_of(parcel, before, terms.grid, rest)
+        and of_rest.is_of(rest, terms)
+        and is_ground_of(parcel, after, terms.grid, ground)
+        and of_ground.is_of(ground, terms)
+        and of_rest.account.right == of_ground.account.right {
+      of_ground.account.charge == of_rest.account.charge
+    }
+  } by {
+    field_adds_only_slivers(terms.gauge, before, after, field, strip, parcel, rest, ground)
+    billing.sliver_costs_nothing(terms, rest, ground, of_rest, of_ground)
+  }
+}
