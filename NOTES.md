@@ -1,6 +1,7 @@
 # Notes
 
 ## Open questions for the owner
+- **Should a coarse grid be refused?** Rules 2 and 5 hold for the grid's cells, but not always for the outlines. Narrow strips with no cell center between them are charged as one wide patch, as README.md shows under "Where the promises stop". A limit on `--cell` would make that rarer, but it can happen on any grid. For now, every cell size is accepted.
 - **Who gets ground that two parcels claim?** For now, the parcel that's listed first, even if only the other one pays. The report lists each such overlap, so that the clerk can settle it.
 - **When is a difference in acreage too thin to trust?** The roll says how many acres a parcel pays for, but not which. For now, a difference is forgiven if it would fit in a rim, as wide as the mapping error, inside the edge of the parcel's watered ground. That's 1.2 acres of a square 40 at an error of 10 feet. A larger one counts in full. So a small unpaid patch beside a large paid field can be forgiven, since the same figures would come from a paid patch and a field drawn slightly too large.
 - **Who pays for watered ground outside every parcel?** For now, nobody. It's reported as unbilled, with no charge.
@@ -19,7 +20,7 @@
 - Width is judged within each parcel, after joining fields that touch. Cells that meet only at a corner aren't joined, and a dry gap that holds no cell center isn't seen.
 - A patch keeps the connected ground that's within the mapping error of a place where the disc's center fits. So it keeps its square corners, and about half an error's length of a thin tail.
 - Slivers are listed together for each field in each parcel.
-- A parcel that waters beyond a partial right has all its patches listed, as "partly" billed.
+- A parcel that's charged beyond a partial right has all its patches listed, as "partly" billed. One with no right has them all listed too, even if they round to 0.000 acres.
 - Approved transfers take effect together, in no order. An overdrawn parcel ends the run with 1.
 - Every transfer, approved or not, has to name two different parcels that are on the roll.
 - Names are trimmed, are case-sensitive, and can't be blank or repeated within a file. Headings, statuses and the words in outlines may be in any case.

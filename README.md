@@ -12,7 +12,7 @@ That prints [example/report.txt](example/report.txt). Patches, slivers and overl
 | `--error FEET` | The mapping error, from 0 to 1,000. Required. |
 | `--rate DOLLARS` | The charge for an acre, from 0 to 50,000. Required. |
 | `--transfers PATH` | Transfers of watering rights, if there are any. |
-| `--cell FEET` | The side of a grid cell, from 0.1 to 1,000. It's 1 by default. Keep it well below the error. |
+| `--cell FEET` | The side of a grid cell, from 0.1 to 1,000. It's 1 by default. Keep it well below the error, and [below the gaps between fields](#where-the-promises-stop). |
 
 It exits with 0 after a report, whatever that finds. It exits with 1 for a mistake in the records, 2 for a wrong option or an unreadable file, and 3 if the report couldn't be written.
 
@@ -39,15 +39,41 @@ An outline is a `POLYGON` or `MULTIPOLYGON` in well-known text, which may have h
 7. Any other excess or shortfall is **too thin to trust**.
 
 ## What's proved
-- When fields are divided among parcels, every watered cell lands in exactly one piece, with the first field and the first parcel that hold it. No dry cell lands in any.
-- Each of a parcel's watered cells is in the patches or the slivers, and never both. Every patch has room for the measuring disc, and ground with no room for it anywhere is never charged.
-- A parcel's right is exactly what it paid for, plus the approved transfers in, less those out. The district's total doesn't change, and transfers are refused for lack of acreage exactly when a parcel would end below zero.
-- Given a parcel's measured areas, its unbilled and dry acres follow steps 5 and 6, and its charge is the unbilled acres at the rate, to the nearest cent.
+The proofs go from the records and options, once they're read, to the figures that the report is written from. They cover every run that finishes. The main claims are on `run` in [src/audit.stet](src/audit.stet), and in [src/promises.stet](src/promises.stet).
+
+**Each watered cell is counted once.**
+- An outline gets exactly the cells whose centers it contains, whether it's a circle or polygons with holes.
+- Each watered cell is counted in the first parcel that holds it, or else outside them all. It's in one patch or in the slivers, and never both. No dry cell is counted.
+
+**Each parcel is billed on its own ground and its own right.**
+- Its right is exactly what it paid for, plus the approved transfers in, less those out. The district's total doesn't change, and the audit is refused exactly when a parcel would end below zero.
+- Its patches, slivers and margin are each the area of their own cells, to the nearest thousandth of an acre. Its finding follows steps 5 to 7, and its charge is the unbilled acres at the rate, to the nearest cent.
+- It's never charged for more acres than its watered cells have beyond its right.
+
+**A separate sliver costs nothing.** It's separate if none of its cells shares an edge with another watered cell of the parcel.
+- If it has no room for the measuring disc, it's forgiven whole. The parcel's charge is what it would be without it, whatever else the parcel waters or pays for.
+- The disc fits in no straight strip that's narrower than `--error`, at any angle and with any `--cell`. In ground of any shape, it fits only where the cells cover a true circle of that width.
+- So adding a field that lies in such a strip changes no parcel's charge, if none of its cells is on or next to another field's.
+
+**Unpaid ground isn't lost.**
+- Ground under a disc that fits is never taken for a sliver. The disc fits on any cell that has only the parcel's watered cells around it, in a circle three cells wider than the error.
+- If the patches' acreage is more than the right, the whole excess is found to be unbilled or too thin to trust. It's never called balanced.
+- The slivers that are listed for a parcel add up to all of its slivers. So do its patches, if it has unbilled acres or no right. The same goes for ground outside every parcel.
+
+## Where the promises stop
+Width and area are judged on the grid's cells, and not on the outlines. So in these cases, narrow or dry ground can be charged:
+- **Narrow strips that are close together count as one patch.** A dry gap that holds no cell center isn't seen. With `--error 10 --cell 10`, three strips of 4 by 1,320 feet, with west edges at 103, 113 and 123, fill three neighboring columns of cells. In a parcel with no right they're charged as 0.909 acres, though they water 0.364 and each alone is free. With `--cell 1` they're forgiven. A gap that's wider than a cell always keeps them apart, so choose a cell that's smaller than the narrowest gap that matters.
+- **Thin ground that touches a wide field is partly charged with it.** About the first half of an error is kept, so a 4-foot fringe along a field counts in full at an error of 10.
+- **A cell counts in full if its center is watered.** A square field of 652 feet waters 9.759 acres, and with `--cell 10` it can be charged as 10.
+
+Acreages are compared after rounding, so a parcel that has a right, and exceeds it by less than half a thousandth of an acre, is balanced.
 
 ## What's only tested
-- That the measuring disc is really as wide as the mapping error. It's tried against narrower and wider strips at every whole degree.
-- Which cells an outline covers, which cells are connected, and where a tail is cut. These are compared with cell-by-cell models.
-- That wide ground is never taken for a sliver.
-- Measuring areas and margins, gathering each parcel's pieces and right into its account, listing overlaps, reading the files and writing the report.
+- Reading the files and the options, and writing the report, including its totals.
+- Which fields a share or a patch is listed under, and the point that's given for it.
+- Listing overlaps, and outlines that hold no cell.
+- That the disc fits in a straight strip that's four cells wider than the error. It's tried at every whole degree.
 
-Arithmetic is checked for overflow as it runs, and a script runs the built program at the largest values above.
+One test runs the whole command on drawn districts, with paid acreage, transfers, rectangles, circles and overlaps. It compares each line of the report with [a plain model](src/model.tests) that looks at one cell at a time.
+
+It isn't proved that a run finishes. Arithmetic is checked for overflow as it runs, and a script runs the built program at the largest values above.
