@@ -104,3 +104,12 @@ test "a wrong command line is refused" with scenarios {
       == refusal(2, "--cell must be 0.1 to 1000 (see --help)")
   })
 }
+
+test "an option that's given twice is refused, so that neither value is lost" with scenarios {
+  with_example(() => {
+    write_file("more.csv", "from,to,acres,status\nAlder,Dogwood,1,approved\n")
+    expect run_command("{example} --transfers more.csv")
+      == refusal(2, "--transfers was given twice (see --help)")
+    expect run_command("{example} --error 4") == refusal(2, "--error was given twice (see --help)")
+  })
+}
