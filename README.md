@@ -14,7 +14,7 @@ That prints [example/report.txt](example/report.txt). Patches, slivers and overl
 | `--transfers PATH` | Transfers of watering rights, if there are any. |
 | `--cell FEET` | The side of a grid cell, from 0.1 to 1,000. It's 1 by default. Keep it well below the error, and [below the gaps between fields](#where-the-promises-stop). |
 
-It exits with 0 after a report, whatever that finds. It exits with 1 for a mistake in the records, 2 for a wrong option or an unreadable file, and 3 if the report couldn't be written.
+It exits with 0 after a report, whatever that finds. It exits with 1 for a mistake in the records, 2 for a wrong or repeated option or an unreadable file, and 3 if the report couldn't be written.
 
 100,000 acres in 2,500 parcels took 6 seconds and 360 MB, with one-foot cells and a ten-foot error. Larger cells need less of both.
 

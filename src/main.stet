@@ -65,7 +65,7 @@ fn run(options: Options) {
 }
 
 fn main() -> u8 {
-  options = cli.read<Options>("acres") catch e { return cli.report(e) }
+  options = cli.read<Options>("acres", reject_repeats: true) catch e { return cli.report(e) }
   run(options) catch failure {
     message = match failure {
       :bad_records(text) | :unreadable(text) | :output_lost(text) => text
