@@ -55,3 +55,8 @@ test "a transfer names two known parcels and a status" {
   expect transfer_problem("A,A,1,approved") == "2: to: a parcel can't transfer to itself"
   expect transfer_problem("A,B,1,") == "2: status: expected approved, pending or denied"
 }
+
+test "two other columns may share a heading" {
+  text = "parcel,Note,paid_acres,outline,note\nA,sold,1,{circle_cell},leased\n"
+  expect read_parcels(text) == [parcel("A", 1)]
+}
