@@ -60,3 +60,31 @@ test "two other columns may share a heading" {
   text = "parcel,Note,paid_acres,outline,note\nA,sold,1,{circle_cell},leased\n"
   expect read_parcels(text) == [parcel("A", 1)]
 }
+
+type OtherHeading = owner | note | acres
+data OtherColumn { heading: OtherHeading?, is_upper: Bool, place: u8, cell: Text }
+
+// One parcel, with the other columns put among its own.
+fn roll_with(others: [OtherColumn]) -> Text {
+  var headings: List<Text> = ["parcel", "paid_acres", "outline"]
+  var cells: List<Text> = ["A", "1", "CIRCLE (1 2, 3)"]
+  for other in others {
+    (at, heading) = (Int(other.place) % (cells.size + 1), other.heading?.name else "")
+    headings.insert(at, if other.is_upper { heading.upper_ascii() } else { heading })
+    cells.insert(at, other.cell)
+  }
+
+  var writer = csv.Writer.for_programs(',')
+  writer.write_row(headings)
+  writer.write_row(cells)
+  writer.take_text()
+}
+
+test "other columns make no difference to what's read" (others: List<OtherColumn>) {
+  expect read_parcels(roll_with(others)) == [parcel("A", 1)]
+}
+
+test "a column that's needed may not be there twice" {
+  again = each("parcel", " Paid_Acres", "OUTLINE", "WKT")
+  expect read_parcels("parcel,paid_acres,outline,{again}\n") fails Mistake { line: 1, .. }
+}
