@@ -24,6 +24,7 @@
 - Approved transfers take effect together, in no order. An overdrawn parcel ends the run with 1.
 - Every transfer, approved or not, has to name two different parcels that are on the roll.
 - Names are trimmed, are case-sensitive, and can't be blank or repeated within a file. Headings, statuses and the words in outlines may be in any case.
+- A column that's needed can't be in a file twice, and `WKT` counts as `outline`. Other headings may repeat.
 - The first mistake in a file stops the run, and no report is printed.
 - A ring has to end at its first point. If it crosses itself, ground that it encloses an even number of times is outside.
 - A cell center on a polygon's west or south edge is inside, and one on its east or north edge is outside. One on a circle's edge is inside.

@@ -35,7 +35,7 @@ pub fn read_transfers(text: Str, parcels: [Parcel]) -> List<Transfer> {
   read_rows(text, ["from", "to", "acres", "status"], row => read_transfer(row, positions))
 }
 
-fn read_transfer(row: csv.Reader, positions: Map<Text, Size>) -> Transfer {
+fn read_transfer(row: Row, positions: Map<Text, Size>) -> Transfer {
   giver = read_known_parcel(row, "from", positions)
   receiver = read_known_parcel(row, "to", positions)
   if giver == receiver { fail mistake(row, "to", "a parcel can't transfer to itself") }
@@ -46,30 +46,40 @@ fn read_transfer(row: csv.Reader, positions: Map<Text, Size>) -> Transfer {
   Transfer { giver, receiver, acres, status }
 }
 
-fn read_rows<T: Owned>(
-  text: Str,
-  columns: [Str],
-  read_row: fn(csv.Reader) -> T fails Mistake,
-) -> List<T> {
-  var reader = read_headings(text) catch e { fail malformed(e) }
-  if columns.first_where(column => not reader.names.has(column)) is some(missing) {
-    fail Mistake { line: reader.line, message: "there's no column named {missing}" }
-  }
+// The cells of the columns that were asked for, by their names.
+data Row { line: Int, cells: Map<Text, Text> }
+
+fn read_rows<T: Owned>(text: Str, columns: [Str], read_row: fn(Row) -> T fails Mistake) -> List<T> {
+  // csv.named_reader would refuse a repeated heading even among the columns that are ignored.
+  var reader = csv.reader(text, ',')
+  headings: List<Text> = if advance(edit reader) { reader.row.map(column_name) } else { [] }
+  positions = columns.map(column => find_column(headings, column, reader.line))
 
   var items = List<T>()
-  loop {
-    has_row = reader.next() catch e { fail malformed(e) }
-    if not has_row { return items }
+  while advance(edit reader) {
+    if reader.row.size != headings.size {
+      fail malformed(csv.ParseError { line: reader.line, kind: :wrong_cell_count })
+    }
 
     // A spreadsheet saves a blank row as a line of commas.
-    if not reader.row.all(each => each.is_blank()) { items.push(read_row(reader)) }
+    if reader.row.all(each => each.is_blank()) { continue }
+    cells = Map.of(positions, at => (headings[at], reader.row[at]))
+    items.push(read_row(Row { line: reader.line, cells }))
   }
+
+  items
 }
 
-fn read_headings(text: Str) -> csv.Reader {
-  var reader = csv.named_reader(text, ',')
-  reader.rename_columns(column_name)
-  reader
+fn advance(edit reader: csv.Reader) -> Bool {
+  reader.next() catch e { fail malformed(e) }
+}
+
+fn find_column(headings: [Text], column: Str, line: Int) -> Size {
+  if headings.count(heading => heading == column) > 1 {
+    fail Mistake { line, message: "there's more than one column for {column}" }
+  }
+
+  headings.find(column) else fail Mistake { line, message: "there's no column named {column}" }
 }
 
 // Mapping programs export an outline under the heading WKT.
@@ -78,12 +88,12 @@ fn column_name(heading: Str) -> Text {
   if name == "wkt" { "outline" } else { name }
 }
 
-fn cell(row: csv.Reader, column: Str) -> Text {
-  unicode.trim(row.get(column) else panic("read_rows checks the headings"))
+fn cell(row: Row, column: Str) -> Text {
+  unicode.trim(row.cells.get(column) else panic("read_rows checks the headings"))
 }
 
 // `lines` has the line of each name that's been read so far.
-fn read_new_name(row: csv.Reader, column: Str, edit lines: Map<Text, Int>) -> Text {
+fn read_new_name(row: Row, column: Str, edit lines: Map<Text, Int>) -> Text {
   name = cell(row, column)
   if name.is_empty() { fail mistake(row, column, "the name is blank") }
   if lines.get(name) is some(line) {
@@ -94,25 +104,25 @@ fn read_new_name(row: csv.Reader, column: Str, edit lines: Map<Text, Int>) -> Te
   name
 }
 
-fn read_known_parcel(row: csv.Reader, column: Str, positions: Map<Text, Size>) -> Size {
+fn read_known_parcel(row: Row, column: Str, positions: Map<Text, Size>) -> Size {
   name = cell(row, column)
   positions.get(name) else fail mistake(row, column, "there's no parcel named \"{name}\"")
 }
 
-fn read_acres(row: csv.Reader, column: Str) -> RecordedAcres {
+fn read_acres(row: Row, column: Str) -> RecordedAcres {
   parse_acres(cell(row, column))
     else fail mistake(row, column, "expected 0 to 1000000 acres, with up to three decimal places")
 }
 
 fn parse_acres(text: Str) -> RecordedAcres? { RecordedAcres.of(try Acres.read(text)) }
 
-fn read_outline(row: csv.Reader) -> Shape {
+fn read_outline(row: Row) -> Shape {
   wkt.parse(cell(row, "outline")) catch e {
     fail mistake(row, "outline", "at character {e.offset + 1}, {e.message}")
   }
 }
 
-fn mistake(row: csv.Reader, column: Str, problem: Str) -> Mistake {
+fn mistake(row: Row, column: Str, problem: Str) -> Mistake {
   Mistake { line: row.line, message: "{column}: {problem}" }
 }
 

@@ -40,6 +40,7 @@ test "a bad parcel is reported with its line and column" {
     == `4: parcel: "A" is already on line 2`
   expect parcel_problem("A,1,CIRCLE (1)") == "2: outline: at character 10, expected a number"
   expect parcel_problem("A,1,CIRCLE (1 2, 3)").ends_with("(a cell with commas needs double quotes)")
+  expect parcel_problem("A,1").starts_with("2: a row has a different number of cells")
   for acres in ["", "-1", "1.0001", "1000000.001", "forty"] {
     expect parcel_problem("A,{acres},{circle_cell}")
       == "2: paid_acres: expected 0 to 1000000 acres, with up to three decimal places"
