@@ -113,3 +113,18 @@ test "an option that's given twice is refused, so that neither value is lost" wi
     expect run_command("{example} --error 4") == refusal(2, "--error was given twice (see --help)")
   })
 }
+
+test "a grid that's too coarse for the mapping error is refused" with scenarios {
+  with_example(() => {
+    // Three strips in Dogwood, each 4 feet wide, with 96 feet of dry ground between them.
+    rows = [4148, 4248, 4348].map(
+      x => "{x},\"POLYGON (({x} 0, {x + 4} 0, {x + 4} 1320, {x} 1320, {x} 0))\"\n"
+    )
+    write_file("fields.csv", "field,outline\n{rows.join("")}")
+    expect reports("{example} --cell 5", "To charge $0.00")
+    for side in ["100", "10", "5.001"] {
+      expect run_command("{example} --cell {side}")
+        == refusal(2, "a --cell above 1 must be at most half of --error (see --help)")
+    }
+  })
+}
