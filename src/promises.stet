@@ -119,3 +119,47 @@ pub proof fn narrow_field_costs_nothing(
     billing.sliver_costs_nothing(terms, rest, ground, of_rest, of_ground)
   }
 }
+
+// Any point on the map, in thousandths of a foot.
+pub spec data Place { x: Int, y: Int }
+
+// Whether the field's outline is in the strip, and more than `gap` from each of the others.
+pub spec fn is_apart_in(strip: Strip, field: Field, others: [Field], gap: Int) -> Bool {
+  every a: Place {
+    if field.outline.contains(a.x, a.y) {
+      strip.contains(a.x, a.y) and every b: Place {
+        if others.any(other => other.outline.contains(b.x, b.y)) {
+          (b.x - a.x) * (b.x - a.x) + (b.y - a.y) * (b.y - a.y) > gap * gap
+        }
+      }
+    }
+  }
+}
+
+// Whatever the grid, a narrow field is separate if it's more than half the error from the others,
+// and more than a foot. So it costs nothing.
+pub proof fn distant_field_is_alone(terms: Terms, strip: Strip, field: Field, others: [Field]) {
+  require strip.is_narrower_than(terms.error.units)
+  require is_apart_in(strip, field, others, max(terms.error.units / 2, 1000))
+
+  claim is_alone_in(strip, field, others, terms.grid)
+
+  (grid, gap) = (terms.grid, max(terms.error.units / 2, 1000))
+  prove grid.side.units <= gap
+  prove every x: Int, y: Int, u: Int, v: Int {
+    if field.outline.contains(grid.middle(x), grid.middle(y)) {
+      strip.contains(grid.middle(x), grid.middle(y))
+        and if (u == x and v == y) or share_an_edge(x, y, u, v) {
+          not is_watered(others, grid, u, v)
+        }
+    }
+  } by {
+    a = Place { x: grid.middle(x), y: grid.middle(y) }
+    b = Place { x: grid.middle(u), y: grid.middle(v) }
+    prove strip.contains(a.x, a.y)
+    if (u == x and v == y) or share_an_edge(x, y, u, v) {
+      prove (b.x - a.x) * (b.x - a.x) + (b.y - a.y) * (b.y - a.y) <= gap * gap
+      prove not others.any(other => other.outline.contains(b.x, b.y))
+    }
+  }
+}
