@@ -12,7 +12,7 @@ That prints [example/report.txt](example/report.txt). Patches, slivers and overl
 | `--error FEET` | The mapping error, from 0 to 1,000. Required. |
 | `--rate DOLLARS` | The charge for an acre, from 0 to 50,000. Required. |
 | `--transfers PATH` | Transfers of watering rights, if there are any. |
-| `--cell FEET` | The side of a grid cell, from 0.1 to 1,000. It's 1 by default. Keep it well below the error, and [below the gaps between fields](#where-the-promises-stop). |
+| `--cell FEET` | The side of a grid cell, from 0.1 to 1,000. It's 1 by default. A larger one may be at most half of the error, unless that's 0. Keep it [below the gaps between fields](#where-the-promises-stop). |
 
 It exits with 0 after a report, whatever that finds. It exits with 1 for a mistake in the records, 2 for a wrong or repeated option or an unreadable file, and 3 if the report couldn't be written.
 
@@ -53,7 +53,7 @@ The proofs go from the records and options, once they're read, to the figures th
 **A separate sliver costs nothing.** It's separate if none of its cells shares an edge with another watered cell of the parcel.
 - If it has no room for the measuring disc, it's forgiven whole. The parcel's charge is what it would be without it, whatever else the parcel waters or pays for.
 - The disc fits in no straight strip that's narrower than `--error`, at any angle and with any `--cell`. In ground of any shape, it fits only where the cells cover a true circle of that width.
-- So adding a field that lies in such a strip changes no parcel's charge, if none of its cells is on or next to another field's.
+- So adding a field that lies in such a strip changes no parcel's charge, if none of its cells is on or next to another field's. That's so on every grid if it's more than half the error, and more than a foot, from the other fields.
 
 **Unpaid ground isn't lost.**
 - Ground under a disc that fits is never taken for a sliver. The disc fits on any cell that has only the parcel's watered cells around it, in a circle three cells wider than the error.
@@ -62,9 +62,9 @@ The proofs go from the records and options, once they're read, to the figures th
 
 ## Where the promises stop
 Width and area are judged on the grid's cells, and not on the outlines. So in these cases, narrow or dry ground can be charged:
-- **Narrow strips that are close together count as one patch.** A dry gap that holds no cell center isn't seen. With `--error 10 --cell 10`, three strips of 4 by 1,320 feet, with west edges at 103, 113 and 123, fill three neighboring columns of cells. In a parcel with no right they're charged as 0.909 acres, though they water 0.364 and each alone is free. With `--cell 1` they're forgiven. A gap that's wider than a cell always keeps them apart, so choose a cell that's smaller than the narrowest gap that matters.
+- **Narrow strips that are close together count as one patch.** A dry gap that holds no cell center isn't seen. With `--error 10 --cell 5`, three strips of 2 by 1,320 feet, with west edges at 101, 106 and 111, fill three neighboring columns of cells. In a parcel with no right they're charged as 0.455 acres, though they water 0.182 and each alone is free. With `--cell 1` they're forgiven. A gap that's wider than a cell always keeps them apart, so choose a cell that's smaller than the narrowest gap that matters.
 - **Thin ground that touches a wide field is partly charged with it.** About the first half of an error is kept, so a 4-foot fringe along a field counts in full at an error of 10.
-- **A cell counts in full if its center is watered.** A square field of 652 feet waters 9.759 acres, and with `--cell 10` it can be charged as 10.
+- **A cell counts in full if its center is watered.** A square field of 656 feet waters 9.879 acres, and with `--cell 5` it can be charged as 10.
 
 Acreages are compared after rounding, so a parcel that has a right, and exceeds it by less than half a thousandth of an acre, is balanced.
 

@@ -50,12 +50,17 @@ fn unbilled(fields: [Shape], side: units.CellSide) -> units.Acres {
   run(unpaid, Terms(side: side, error: 10, rate: 100)).accounts[0].finding.unbilled_acres()
 }
 
+test "narrow strips that are more than half an error apart are free on any grid" {
+  strips = [103, 113, 123].map(x => plot(x, 0, 4, 1320))
+  expect unbilled(strips, side: each(1, 2, 3, 4, 5)) == 0
+}
+
 // The next three tests are limits under "Where the promises stop" in README.md.
 test "narrow strips are charged as one patch if the grid can't see the gaps between them" {
-  strips = [103, 113, 123].map(x => plot(x, 0, 4, 1320))
-  expect unbilled(strips, side: 10) == 0.909
-  for strip in strips { expect unbilled([strip], side: 10) == 0 }
-  expect unbilled(strips, side: each(1, 2, 3, 4, 5, 5.999)) == 0
+  strips = [101, 106, 111].map(x => plot(x, 0, 2, 1320))
+  expect unbilled(strips, side: 5) == 0.455
+  for strip in strips { expect unbilled([strip], side: 5) == 0 }
+  expect unbilled(strips, side: each(1, 2, 2.999)) == 0
 
   // A fine grid does the same, if the gap is narrower still.
   corners: [(Feet, Feet)] = [(9.4, 0), (18, 0), (18, 1320), (9.4, 1320), (9.4, 0)]
@@ -69,9 +74,9 @@ test "a thin fringe that touches a wide field is charged with it" {
 }
 
 test "a coarse grid can charge for more ground than a field's outline holds" {
-  field = plot(4, 4, 652, 652)
-  expect unbilled([field], side: 1) == 9.759
-  expect unbilled([field], side: 10) == 10
+  field = plot(2, 2, 656, 656)
+  expect unbilled([field], side: 1) == 9.879
+  expect unbilled([field], side: 5) == 10
 }
 
 test "a transfer settles a dry parcel and an unbilled one" {
@@ -110,8 +115,9 @@ type SmallError = Feet where 0 <= it <= 400
 test "the accounts hold each watered cell once" (
   parcels: List<Block>,
   fields: List<Block>,
-  error: SmallError,
+  drawn_error: SmallError,
 ) {
+  error: SmallError = if drawn_error < 2 * 66 { 0 } else { drawn_error }
   audit = run(
     district(parcels.map(block => (RecordedAcres(0), in_chains(block))), fields.map(in_chains)),
     Terms(side: 66, error: error, rate: 100),

@@ -13,8 +13,16 @@ pub type Terms {
   pub readonly rate: Rate,
 }
   claim @gauge.error == @error and @gauge.grid == @grid
+  claim is_fine_enough(@grid.side, @error)
+
+// A coarser grid could miss dry ground as wide as the error, and so join the slivers around it.
+// A foot is fine enough for any field, and with no error there are no slivers.
+pub fn is_fine_enough(side: CellSide, error: MappingError) -> Bool {
+  side * 2 <= error or side <= 1 or error == 0
+}
 
 pub fn Terms.new(side: CellSide, error: MappingError, rate: Rate) -> Terms {
+  require is_fine_enough(side, error)
   claim result.grid.side == side and result.error == error and result.rate == rate
 
   Terms { grid: Grid { side }, error, gauge: Gauge(error, side), rate }

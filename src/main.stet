@@ -3,7 +3,7 @@ import cli
 import io
 import system
 import ./audit
-import ./billing { Terms }
+import ./billing { Terms, is_fine_enough }
 import ./records { District }
 import ./report { Report }
 import ./units { CellSide, MappingError, Rate }
@@ -16,7 +16,7 @@ data Options {
   error: MappingError,   // the mapping error: narrower patches are never charged
   rate: Rate,            // the charge for one acre
   cell: CellSide = 1,    // the side of a grid cell
-}
+} where is_fine_enough(cell, error), "a --cell above 1 must be at most half of --error"
 
 Options is cli.Cli {
   parcels as "PARCELS",

@@ -122,6 +122,7 @@ test "a grid that's too coarse for the mapping error is refused" with scenarios 
     )
     write_file("fields.csv", "field,outline\n{rows.join("")}")
     expect reports("{example} --cell 5", "To charge $0.00")
+    expect reports("parcels.csv fields.csv --error 0.5 --rate 100", "To charge $36.40")
     for side in ["100", "10", "5.001"] {
       expect run_command("{example} --cell {side}")
         == refusal(2, "a --cell above 1 must be at most half of --error (see --help)")

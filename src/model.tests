@@ -39,6 +39,7 @@ pub fn Model.draw(seed: u64) -> Model {
   var rng = random.new(seed)
   count = between(edit rng, 2, 4)
   statuses = ["approved", "approved", "pending", "denied"]
+  side = 2 * between(edit rng, 6, 12)
   Model {
     parcels: List.filled_by(count, _ => draw_outline(edit rng)),
     paid: List.filled_by(count, _ => max(between(edit rng, -150, 500), 0)),
@@ -48,8 +49,8 @@ pub fn Model.draw(seed: u64) -> Model {
       receiver = (giver + between(edit rng, 1, count - 1)) % count
       Transfer { giver, receiver, acres: rng.below(80), status: statuses[rng.below(4)] }
     }),
-    side: 2 * between(edit rng, 6, 12),
-    error: rng.below(50),
+    side,
+    error: if rng.below(8) == 0 { 0 } else { max(between(edit rng, 20, 60), 2 * side) },
     rate: rng.below(500_000),
   }
 }

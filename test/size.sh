@@ -28,11 +28,11 @@ expect_line 'Unbilled in parcels 25,132.800'
 expect_line 'Paid for but dry 6,867.200'
 expect_line 'To charge $251,328.00'
 
-# The largest outlines, acreage, error, cell and rate, all at once.
+# The largest outlines, acreage, error and rate, all at once, with the largest cell for that error.
 world='"POLYGON ((-1e8 -1e8, 1e8 -1e8, 1e8 1e8, -1e8 1e8, -1e8 -1e8))"'
 printf 'parcel,paid_acres,outline\nAll,1000000,%s\n' "$world" > parcels.csv
 printf 'field,outline\nAll,%s\nCorner,"CIRCLE (1e8 1e8, 1e6)"\n' "$world" > fields.csv
-"$PROGRAM" parcels.csv fields.csv --error 1000 --cell 1000 --rate 50000 > report
+"$PROGRAM" parcels.csv fields.csv --error 1000 --cell 500 --rate 50000 > report
 expect_line 'All 918,272,645,546.373 $45,913,632,277,318,650.00'
 
 # A report that can't be written is a failure.
