@@ -79,6 +79,17 @@ test "a coarse grid can charge for more ground than a field's outline holds" {
   expect unbilled([field], side: 5) == 10
 }
 
+fn square(low: Feet, high: Feet) -> Shape {
+  corners = [(low, low), (high, low), (high, high), (low, high), (low, low)]
+  :polygons([Polygon { boundary: corners.map(((x, y)) => Point { x, y }) }])
+}
+
+test "a paid field that's drawn 9.9 feet too large on each side costs nothing" {
+  // The field itself goes from 110.3 to 770.7, which is 10.012 acres.
+  audit = run(district([(10.012, square(0, 1320))], [square(100.4, 780.6)]), terms)
+  expect findings(audit) == [:thin_excess(0.634)]
+}
+
 test "a transfer settles a dry parcel and an unbilled one" {
   before = district([(10, west), (0, east)], [east])
   transfer = Transfer { giver: 0, receiver: 1, acres: 10, status: :approved }
