@@ -1,9 +1,11 @@
+import math { pi }
+import random { Rng }
 import ./records { Field, Parcel }
 import ./region { Cell }
 import ./rights { Transfer }
 import ./samples { Block, set_of }
-import ./shape { Point, Polygon, Shape }
-import ./units { Feet, RecordedAcres }
+import ./shape { Circle, Point, Polygon, Shape }
+import ./units { Acres, Feet, RecordedAcres }
 
 fn plot(x: Int, y: Int, width: Int, height: Int) -> Shape {
   (right, top) = (x + width, y + height)
@@ -45,7 +47,7 @@ test "narrow fields side by side make one unbilled patch" {
   expect audit.patches.map(patch => (patch.fields, patch.spot.cell_count)) == [([0, 1], 12 * 660)]
 }
 
-fn unbilled(fields: [Shape], side: units.CellSide) -> units.Acres {
+fn unbilled(fields: [Shape], side: units.CellSide) -> Acres {
   unpaid = district([(0, plot(0, 0, 1320, 1320))], fields)
   run(unpaid, Terms(side: side, error: 10, rate: 100)).accounts[0].finding.unbilled_acres()
 }
@@ -88,6 +90,44 @@ test "a paid field that's drawn 9.9 feet too large on each side costs nothing" {
   // The field itself goes from 110.3 to 770.7, which is 10.012 acres.
   audit = run(district([(10.012, square(0, 1320))], [square(100.4, 780.6)]), terms)
   expect findings(audit) == [:thin_excess(0.634)]
+}
+
+fn draw_feet(edit rng: Rng, low: Feet, high: Feet) -> Feet {
+  low + Feet.units(rng.below((high - low).units + 1))
+}
+
+fn whole(number: F64) -> Int { number.round().to_int() else panic("it's small") }
+
+// A circle, or else a square that's turned by an angle, whose edge is `reach` from its center.
+fn field_around(center: Point, reach: Feet, degrees: Int?) -> Shape {
+  turn = degrees else return :circle(Circle { center, radius: reach })
+  to_corner = F64(reach.units) * F64(2).sqrt()
+  angles = [45, 135, 225, 315, 45].map(corner => F64(turn + corner).to_radians())
+  boundary = angles.map(angle => Point {
+    x: center.x + Feet.units(whole(to_corner * angle.cos())),
+    y: center.y + Feet.units(whole(to_corner * angle.sin())),
+  })
+
+  :polygons([Polygon { boundary }])
+}
+
+test "a paid field that's drawn too large by less than the error is never charged" (seed: u64) {
+  var rng = random.new(seed)
+  for _ in 0..20 {
+    // An error of a whole number of cells leaves the least room to spare.
+    side = draw_feet(edit rng, 0.1, 5)
+    error = side * (2 + rng.below(5)) + max(draw_feet(edit rng, -side, side), 0)
+    center = Point { x: draw_feet(edit rng, -9, 9), y: draw_feet(edit rng, -9, 9) }
+    reach = draw_feet(edit rng, side, side * 40)
+    turns: [Int?] = [none, 0, 45, rng.below(90)]
+    degrees = turns[rng.below(4)]
+
+    square_feet = (F64(reach.units) / 1000.0).powi(2) * if degrees is none { pi } else { 4.0 }
+    paid: RecordedAcres = Acres.units(whole((square_feet / 43.56).ceil()))
+    drawn = field_around(center, reach + error - 0.002, degrees)
+    audit = run(district([(paid, square(-400, 400))], [drawn]), Terms(side, error, rate: 100))
+    expect audit.accounts[0].charge == 0
+  }
 }
 
 test "a transfer settles a dry parcel and an unbilled one" {
