@@ -3,7 +3,7 @@
 ## Open questions for the owner
 - **How fine must the grid be?** For now, a cell above a foot is refused if it's more than half the mapping error. A dry gap that's narrower than a cell can still be missed, and then narrow strips on both sides of it are charged as one wide patch, as README.md shows under "Where the promises stop". So rules 2 and 5 hold for the grid's cells, but not always for the outlines. Such a gap is well within the mapping error. The alternative is to judge gaps on the outlines, which would forgive a field that's drawn as narrow strips a hair apart.
 - **Who gets ground that two parcels claim?** For now, the parcel that's listed first, even if only the other one pays. The report lists each such overlap, so that the clerk can settle it.
-- **When is a difference in acreage too thin to trust?** The roll says how many acres a parcel pays for, but not which. For now, a difference is forgiven if it would fit in a rim, as wide as the mapping error, inside the edge of the parcel's watered ground. That's 1.2 acres of a square 40 at an error of 10 feet. A larger one counts in full. So a small unpaid patch beside a large paid field can be forgiven, since the same figures would come from a paid patch and a field drawn slightly too large.
+- **When is a difference in acreage too thin to trust?** The roll says how many acres a parcel pays for, but not which. For now, a difference is forgiven if it would fit in a rim, as wide as the mapping error and one cell, inside the edge of the parcel's watered ground. That's 1.3 acres of a square 40 at an error of 10 feet. A larger one counts in full. So a small unpaid patch beside a large paid field can be forgiven, since the same figures would come from a paid patch and a field drawn slightly too large.
 - **Who pays for watered ground outside every parcel?** For now, nobody. It's reported as unbilled, with no charge.
 - **What if approved transfers take more than a parcel has?** For now, the run is refused, since any bill would rest on a guess about which transfer is wrong.
 

@@ -33,7 +33,7 @@ An outline is a `POLYGON` or `MULTIPOLYGON` in well-known text, which may have h
 1. A cell belongs to an outline if its center is inside. Where parcels overlap, or fields do, the first in the file gets the cell, and the report says so.
 2. A parcel's **right** is its paid acreage, moved by the approved transfers.
 3. The watered ground in each parcel, and that outside them all, is sorted into **patches**, which have room for a disc as wide as the mapping error, and **slivers**, which are forgiven. A thin tail on a patch is cut off as a sliver.
-4. A parcel's **margin** is the area of its patches that's within the mapping error of their edges.
+4. A parcel's **margin** is the area of its patches that's within the mapping error and one cell of their edges. With an error of 0, there's none.
 5. Patches beyond the right are **unbilled**, and charged, if the excess is more than the margin or the parcel has no right at all.
 6. A right beyond the patches and slivers together is **dry**, if the shortfall is more than the margin.
 7. Any other excess or shortfall is **too thin to trust**.
@@ -73,6 +73,7 @@ Acreages are compared after rounding, so a parcel that has a right, and exceeds 
 - Which fields a share or a patch is listed under, and the point that's given for it.
 - Listing overlaps, and outlines that hold no cell.
 - That the disc fits in a straight strip that's four cells wider than the error. It's tried at every whole degree.
+- That a paid field costs nothing more if it's drawn too large by less than the error. It's tried on circles, and on squares at any angle.
 
 One test runs the whole command on drawn districts, with paid acreage, transfers, rectangles, circles and overlaps. It compares each line of the report with [a plain model](src/model.tests) that looks at one cell at a time.
 

@@ -27,7 +27,7 @@ Cedar   7.500
 
 DIFFERENCES TOO THIN TO TRUST
 Parcel  Over right  Margin
-Alder       +0.354   2.079
+Alder       +0.354   2.260
 
 SLIVERS FORGIVEN
 Field      Parcel       Acres    East   North

@@ -29,7 +29,7 @@ pub fn Terms.new(side: CellSide, error: MappingError, rate: Rate) -> Terms {
 }
 
 // A parcel's watered ground is in `wide` patches and `thin` slivers. `margin` is the part of the
-// patches that's within the mapping error of an edge, and so might not be there at all.
+// patches that's within the mapping error and a cell of an edge, and so might not be there at all.
 pub data Usage { wide: Acres, thin: Acres, margin: Acres } where wide >= 0, thin >= 0, margin >= 0
 
 pub type Finding =
@@ -89,7 +89,7 @@ pub proof fn sliver_costs_nothing(
     if gauge.is_rim_of(wide, a) and gauge.is_rim_of(same, b) { a.size() == b.size() }
   } by {
     prove every x: Int, y: Int {
-      stencil.fits(gauge.reach, wide, x, y) == stencil.fits(gauge.reach, same, x, y)
+      stencil.fits(gauge.leeway, wide, x, y) == stencil.fits(gauge.leeway, same, x, y)
     }
 
     region.counts_are_equal(a, b)

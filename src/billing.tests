@@ -33,7 +33,7 @@ test "a sliver beside a wide field is measured apart, and adds nothing to the ch
   (field, sliver) = (rectangle(0, 0, 660, 660), rectangle(661, 0, 9, 4840))
   right: Acres = each(0, 5, 9.5, 10)
   (alone, both) = (account(right, field), account(right, Region.union([field, sliver])))
-  expect both == Account { ..alone, usage: Usage { wide: 10, thin: 1, margin: 0.597 } }
+  expect both == Account { ..alone, usage: Usage { wide: 10, thin: 1, margin: 0.656 } }
 }
 
 test "a paid pivot that's drawn too large or small by less than the error is forgiven" {

@@ -194,7 +194,8 @@ data Bill { wide: Int, margin: Int, unbilled: Int, dry: Int, doubted: Int, charg
 fn Model.bill(self, holding: Holding, right: Int) -> Bill {
   cells = joined(holding.patches)
   wide = @area(cells.size)
-  margin = @area(cells.size - places(@disc(2 * @error), cells).size)
+  depth = if @error == 0 { 0 } else { @error + @side }
+  margin = @area(cells.size - places(@disc(2 * depth), cells).size)
   (excess, shortfall) = (max(wide - right, 0), max(right - wide - @area(holding.thin.size), 0))
   unbilled = if excess > margin or right == 0 { excess } else { 0 }
   dry = if shortfall > margin { shortfall } else { 0 }

@@ -9,20 +9,28 @@ import ./units { CellSide, MappingError }
 import ./width { Strip }
 
 // `width` is a disc that's as wide as the mapping error. `reach` has that error as its radius.
+// `leeway` reaches a cell farther, since the grid can move an edge too, unless there's no error.
 pub type Gauge {
   pub readonly error: MappingError,
   pub readonly grid: Grid,
   pub readonly width: Region,
   pub readonly reach: Region,
+  pub readonly leeway: Region,
 }
   claim stencil.is_disc(@width, @error.units, @grid.side.units)
   claim stencil.is_disc(@reach, 2 * @error.units, @grid.side.units)
+  claim stencil.is_disc(
+    @leeway,
+    if @error == 0 { 0 } else { 2 * (@error.units + @grid.side.units) },
+    @grid.side.units,
+  )
 
 pub fn Gauge.new(error: MappingError, side: CellSide) -> Gauge {
   claim result.error == error and result.grid.side == side
 
   (width, reach) = (stencil.disc(error, side), stencil.disc(error * 2, side))
-  Gauge { error, grid: Grid { side }, width, reach }
+  leeway = stencil.disc(if error == 0 { 0 } else { (error + side) * 2 }, side)
+  Gauge { error, grid: Grid { side }, width, reach, leeway }
 }
 
 // Connected ground that's at least as wide as the mapping error at `inner_cell`.
@@ -244,13 +252,13 @@ fn Gauge.wide_parts(self, ground: Region) -> List<Patch> {
 
 pub spec fn Gauge.is_rim_of(self, ground: Region, rim: Region) -> Bool {
   every x: Int, y: Int {
-    rim.has(x, y) == (ground.has(x, y) and not fits(@reach, ground, x, y))
+    rim.has(x, y) == (ground.has(x, y) and not fits(@leeway, ground, x, y))
   }
 }
 
-// Returns the ground that's within the mapping error of an edge.
+// Returns the ground that's within the mapping error and a cell of an edge.
 pub fn Gauge.rim(self, ground: Region) -> Region {
   claim @is_rim_of(ground, result)
 
-  ground.without(stencil.places_for(@reach, ground))
+  ground.without(stencil.places_for(@leeway, ground))
 }

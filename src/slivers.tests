@@ -46,4 +46,4 @@ test "with no mapping error, everything is trusted" (blocks: List<Block>) {
   expect Gauge(0, 1).rim(region_of(blocks)).is_empty()
 }
 
-expect Gauge(10, 1).rim(rectangle(0, 0, 100, 50)).cell_count() == 100 * 50 - 80 * 30
+expect Gauge(10, 1).rim(rectangle(0, 0, 100, 50)).cell_count() == 100 * 50 - 78 * 28
