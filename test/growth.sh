@@ -18,6 +18,9 @@ apart() { plots | awk '{ print NR "," NR ",0,\"POLYGON " $0 "\"" }'; }
 joined() { echo "All,All,0,\"MULTIPOLYGON ($(plots | paste -sd, -))\""; }
 { headings; apart; } > apart.csv
 { headings; joined; } > joined.csv
+{ headings; apart; joined; } > apart_then_joined.csv
+{ headings; joined; apart; } > joined_then_apart.csv
+headings > none.csv
 
 started=$(date +%s)
 "$PROGRAM" apart.csv apart.csv --error 2 --rate 10 > report
@@ -31,5 +34,10 @@ check() {
     { echo "parcels $1, fields $2: no right report in $limit s"; failed=1; }
 }
 
-check apart joined
+for drawing in joined apart_then_joined joined_then_apart; do
+  check apart "$drawing"
+  check "$drawing" apart
+done
+check joined joined
+check none joined
 exit "$failed"
