@@ -31,8 +31,7 @@ pub fn divide(fields: [Region], parcels: [Region]) -> List<Piece> {
       times_counted(pieces, x, y) == if any_has(fields[..field], x, y) { 1 } else { 0 }
     }
 
-    uncounted = without_all(fields[field], fields[..field])
-    pieces.append(divide_field(field, uncounted, parcels))
+    pieces.append(divide_field(field, uncounted(fields[field], pieces), parcels))
   }
 
   pieces
@@ -46,15 +45,23 @@ pub spec fn is_labeled_rightly(piece: Piece, fields: [Region], parcels: [Region]
   }
 }
 
-fn without_all(cells: Region, others: [Region]) -> Region {
+// The pieces are taken out all at once, since `cells` may be as large as the district.
+fn uncounted(cells: Region, pieces: [Piece]) -> Region {
   claim every x: Int, y: Int {
-    result.has(x, y) == (cells.has(x, y) and not any_has(others, x, y))
+    result.has(x, y) == (cells.has(x, y) and times_counted(pieces, x, y) == 0)
   }
 
-  var rest = cells
-  for other in others { rest = rest.without(other) }
+  var counted = List<Region>()
+  for at, piece in pieces {
+    invariant every x: Int, y: Int {
+      any_has(counted, x, y) == (cells.has(x, y) and times_counted(pieces[..at], x, y) > 0)
+    }
 
-  rest
+    common = cells.intersection(piece.cells)
+    if not common.is_empty() { counted.push(common) }
+  }
+
+  cells.without(Region.union(counted))
 }
 
 fn divide_field(field: Size, cells: Region, parcels: [Region]) -> List<Piece> {
@@ -64,21 +71,19 @@ fn divide_field(field: Size, cells: Region, parcels: [Region]) -> List<Piece> {
 
   claim every piece in result { piece.field == field and is_cut_from(piece, cells, parcels) }
 
-  var pieces = List<Piece>(), rest = cells
+  var pieces = List<Piece>()
   for parcel, outline in parcels {
     invariant every x: Int, y: Int {
-      rest.has(x, y) == (cells.has(x, y) and not any_has(parcels[..parcel], x, y))
+      times_counted(pieces, x, y)
+        == if cells.has(x, y) and any_has(parcels[..parcel], x, y) { 1 } else { 0 }
     }
 
-    invariant every x: Int, y: Int {
-      times_counted(pieces, x, y) == if cells.has(x, y) and not rest.has(x, y) { 1 } else { 0 }
-    }
-
-    add_piece(edit pieces, Piece { field, parcel, cells: rest.intersection(outline) })
-    rest = rest.without(outline)
+    inside = cells.intersection(outline)
+    if inside.is_empty() { continue }
+    add_piece(edit pieces, Piece { field, parcel, cells: uncounted(inside, pieces) })
   }
 
-  add_piece(edit pieces, Piece { field, parcel: none, cells: rest })
+  add_piece(edit pieces, Piece { field, parcel: none, cells: uncounted(cells, pieces) })
   pieces
 }
 

@@ -276,10 +276,17 @@ fn add_run(edit out: List<Run>, run: Run) {
   out.push(run)
 }
 
+// This takes time for each run of the smaller region.
 pub fn Region.intersection(self, other: Region) -> Region {
   claim every x: Int, y: Int { result.has(x, y) == (@has(x, y) and other.has(x, y)) }
 
   if @is_far_from(other) { return Region.empty() }
+  if @runs.size <= other.runs.size { @clipped_to(other) } else { other.clipped_to(self) }
+}
+
+fn Region.clipped_to(self, other: Region) -> Region {
+  claim every x: Int, y: Int { result.has(x, y) == (@has(x, y) and other.has(x, y)) }
+
   var common = List<Run>(), first = 0
   for at, run in @runs {
     invariant if at < @runs.size { all_end_by(common, @runs[at].start - 1, @runs[at].y) }
@@ -320,6 +327,7 @@ fn add_inside(edit out: List<Run>, run: Run, others: [Run], first: Int) {
   }
 }
 
+// This takes time for each of self's runs, however little it removes.
 pub fn Region.without(take self, other: Region) -> Region {
   claim every x: Int, y: Int {
     result.has(x, y) == ((old self).has(x, y) and not other.has(x, y))

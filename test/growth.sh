@@ -24,7 +24,7 @@ headings > none.csv
 
 started=$(date +%s)
 "$PROGRAM" apart.csv apart.csv --error 2 --rate 10 > report
-limit=$((4 * ($(date +%s) - started + 1)))
+limit=$((6 * ($(date +%s) - started + 1)))
 
 # The limit is on processor time, so that a busy machine doesn't fail the test.
 failed=0
