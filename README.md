@@ -16,7 +16,7 @@ That prints [example/report.txt](example/report.txt). Patches, slivers and overl
 
 It exits with 0 after a report, whatever that finds. It exits with 1 for a mistake in the records, 2 for a wrong or repeated option or an unreadable file, and 3 if the report couldn't be written.
 
-100,000 acres in 2,500 parcels took 6 seconds and 360 MB, with one-foot cells and a ten-foot error. Larger cells need less of both.
+100,000 acres in 2,500 parcels took 6 seconds and 360 MB, with one-foot cells and a ten-foot error. Larger cells need less of both. They grow with each outline's length from south to north, so one northing that's 6,000,000 feet off takes 1 GB. Outlines are also compared in pairs, and 40,000 small parcels with a field each took 20 seconds.
 
 ## The files
 They're CSV in UTF-8, with headings. Other columns are ignored.
@@ -63,7 +63,7 @@ The proofs go from the records and options, once they're read, to the figures th
 ## Where the promises stop
 Width and area are judged on the grid's cells, and not on the outlines. So in these cases, narrow or dry ground can be charged:
 - **Narrow strips that are close together count as one patch.** A dry gap that holds no cell center isn't seen. With `--error 10 --cell 5`, three strips of 2 by 1,320 feet, with west edges at 101, 106 and 111, fill three neighboring columns of cells. In a parcel with no right they're charged as 0.455 acres, though they water 0.182 and each alone is free. With `--cell 1` they're forgiven. A gap that's wider than a cell always keeps them apart, so choose a cell that's smaller than the narrowest gap that matters.
-- **Thin ground that touches a wide field is partly charged with it.** About the first half of an error is kept, so a 4-foot fringe along a field counts in full at an error of 10.
+- **Thin ground that touches a wide field is partly charged with it.** About the first half of an error is kept, so a 4-foot fringe along a field counts in full at an error of 10. If that takes an excess past the margin, the whole excess is charged.
 - **A cell counts in full if its center is watered.** A square field of 656 feet waters 9.879 acres, and with `--cell 5` it can be charged as 10.
 
 Acreages are compared after rounding, so a parcel that has a right, and exceeds it by less than half a thousandth of an acre, is balanced.
@@ -77,4 +77,4 @@ Acreages are compared after rounding, so a parcel that has a right, and exceeds 
 
 One test runs the whole command on drawn districts, with paid acreage, transfers, rectangles, circles and overlaps. It compares each line of the report with [a plain model](src/model.tests) that looks at one cell at a time.
 
-It isn't proved that a run finishes. Arithmetic is checked for overflow as it runs, and a script runs the built program at the largest values above.
+It isn't proved that a run finishes. Arithmetic is checked for overflow as it runs, and a script runs the built program at the largest values above, with large cells. With small ones, such outlines run out of memory.
