@@ -159,7 +159,6 @@ pub proof fn distant_field_is_alone(terms: Terms, strip: Strip, field: Field, ot
     prove strip.contains(a.x, a.y)
     if (u == x and v == y) or share_an_edge(x, y, u, v) {
       prove (b.x - a.x) * (b.x - a.x) + (b.y - a.y) * (b.y - a.y) <= gap * gap
-      prove not others.any(other => other.outline.contains(b.x, b.y))
     }
   }
 }

@@ -290,9 +290,6 @@ fn Region.clipped_to(self, other: Region) -> Region {
   var common = List<Run>(), first = 0
   for at, run in @runs {
     invariant if at < @runs.size { all_end_by(common, @runs[at].start - 1, @runs[at].y) }
-    invariant if at < @runs.size {
-      every i in 0..first { other.runs[i].ends_before(@runs[at]) }
-    }
 
     invariant every x: Int, y: Int {
       covers(common, x, y) == (covers(@runs[..at], x, y) and other.has(x, y))

@@ -40,7 +40,6 @@ pub proof fn disc_overhangs_strip(
   // The cell (east, north) and its opposite are at least a diameter apart, across the strip.
   side = grid.side.units
   (a, b) = (max(strip.east, -strip.east), max(strip.north, -strip.north))
-  prove a * a + b * b > 0
   (columns, rows) = (cells_to_edge(diameter, side, a, b, 0), cells_to_edge(diameter, side, b, a, 0))
   edge_is_in_disc(diameter, side, a, b, columns, rows)
   edge_is_far(diameter, a, b, 2 * side * columns, 2 * side * rows)
