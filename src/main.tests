@@ -129,3 +129,54 @@ test "a grid that's too coarse for the mapping error is refused" with scenarios 
     }
   })
 }
+
+fn ring(west: Int, south: Int, east: Int, north: Int) -> Text {
+  "({west} {south}, {east} {south}, {east} {north}, {west} {north}, {west} {south})"
+}
+
+fn square(west: Int, side: Int) -> Text { "POLYGON ({ring(west, 0, west + side, side)})" }
+
+// Strips that are 65 feet wide, and run from south to north.
+fn strips(west: Int, count: Size, gap: Int, length: Int) -> Text {
+  edges = List.filled_by(count, strip => west + strip * (65 + gap))
+  "MULTIPOLYGON ({edges.map(x => "({ring(x, 0, x + 65, length)})").join(", ")})"
+}
+
+// Runs the command on parcels named A and B, which are given by their paid acres and outlines.
+fn survey(parcels: List<(Str, Text)>, fields: List<Text>) -> CommandResult {
+  var roll = "parcel,paid_acres,outline\n", surveyed = "field,outline\n"
+  for at, (paid, outline) in parcels { roll.add("{["A", "B"][at]},{paid},\"{outline}\"\n") }
+  for at, outline in fields { surveyed.add("F{at},\"{outline}\"\n") }
+  write_file("parcels.csv", roll)
+  write_file("fields.csv", surveyed)
+  run_command("parcels.csv fields.csv --error 10 --rate 42.50")
+}
+
+// The rows of one section of a report, without its title and headings.
+fn rows_of(outcome: CommandResult, title: Str) -> List<Text> {
+  section = outcome.stdout.split_text("\n\n").first_where(each => each.starts_with(title))
+    else panic("the report has no such section")
+  section.lines()[1..].map(single_spaced).split_off(1)
+}
+
+test "a farm that's drawn in strips pays as it would for one field" with scenarios {
+  scenarios.run(main, autostart: false, () => {
+    forty = survey([("28", square(0, 1320))], [strips(0, count: 20, gap: 1, length: 1320)])
+    expect rows_of(forty, "CHARGES") == ["A 11.394 $484.25"]
+    expect rows_of(forty, "UNBILLED PATCHES")
+      == List.filled_by(20, strip => "A 1.970 {32 + 66 * strip}.5 660.5 partly F0")
+
+    fields = List.filled_by(6, strip => "POLYGON ({ring(22 * strip, 0, 22 * strip + 20, 660)})")
+    expect rows_of(survey([("0.001", square(0, 660))], fields), "CHARGES") == ["A 1.817 $77.22"]
+  })
+}
+
+test "only a gap that's wider than the error adds to the margin for an excess" with scenarios {
+  scenarios.run(main, autostart: false, () => {
+    outcome = survey(
+      [("3.8", square(0, 660)), ("3.5", square(1000, 660))],
+      [strips(0, count: 4, gap: 5, length: 660), strips(1000, count: 4, gap: 20, length: 660)],
+    )
+    expect rows_of(outcome, "DIFFERENCES") == ["A +0.139 0.454", "B +0.439 1.420"]
+  })
+}
