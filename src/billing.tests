@@ -44,6 +44,36 @@ test "a paid pivot that's drawn too large or small by less than the error is for
   expect account(right, pivot(388)).finding is :dry(_)
 }
 
+type Gap = Int where 1 <= it <= 9
+type Breadth = Int where 11 <= it <= 80
+type Length = Int where 11 <= it <= 400
+
+test "narrow gaps never hide an excess that's more than a rim around the whole farm" (
+  first: Breadth,
+  more: List<(Gap, Breadth)>,
+  length: Length,
+  runs_north: Bool,
+) {
+  var strips = List<Region>(), span = 0
+  for (gap, breadth) in [(Gap(1), first)] + more {
+    start = if span == 0 { 0 } else { span + gap }
+    strips.push(
+      if runs_north {
+        rectangle(start, 0, breadth, length)
+      } else {
+        rectangle(0, start, length, breadth)
+      }
+    )
+
+    span = start + breadth
+  }
+
+  farm = Region.union(strips)
+  excess = foot_grid.acres(span * length - max(span - 22, 0) * max(length - 22, 0)) + 0.001
+  right = foot_grid.acres(farm.cell_count()) - excess
+  if right > 0 { expect account(right, farm).finding == :unbilled(excess) }
+}
+
 expect account(0.001, Region.empty()).finding == :dry(0.001)
 expect account(0, Region.empty()).finding == :balanced
 expect settle(0, Usage { wide: 0.002, thin: 0, margin: 0 }, 42.50).charge == 0.09

@@ -191,11 +191,32 @@ data Holding { name: Text, ground: Set<Cell>, patches: List<Set<Cell>>, thin: Se
 // `doubted` is an excess that's too thin to trust, or a shortfall if it's negative.
 data Bill { wide: Int, margin: Int, unbilled: Int, dry: Int, doubted: Int, charge: Int }
 
+// The cells of the patches that are within the error and a cell of an open one.
+fn Model.excess_margin(self, patches: Set<Cell>) -> Int {
+  (disc, leeway) = (@disc(@error), @leeway())
+  dry_in_reach = covered(leeway, patches).difference(patches)
+  open = Set.of(dry_in_reach.keys().filter(cell => is_open(cell, disc, patches)))
+  @area(covered(leeway, open).intersection(patches).size)
+}
+
+fn Model.leeway(self) -> Set<Cell> {
+  @disc(if @error == 0 { 0 } else { 2 * (@error + @side) })
+}
+
+// The cells that a disc covers when it's put on each of the centers.
+fn covered(disc: Set<Cell>, centers: Set<Cell>) -> Set<Cell> {
+  Set.of(centers.keys().flat_map(((x, y)) => disc.map(((u, v)) => (x + u, y + v))))
+}
+
+// Tries each cell of the disc on this one, to see if the disc then misses the patches.
+fn is_open(cell: Cell, disc: Set<Cell>, patches: Set<Cell>) -> Bool {
+  disc.any(((a, b)) => disc.all(((u, v)) => not patches.has((cell.0 - a + u, cell.1 - b + v))))
+}
+
 fn Model.bill(self, holding: Holding, right: Int) -> Bill {
   cells = joined(holding.patches)
   wide = @area(cells.size)
-  depth = if @error == 0 { 0 } else { @error + @side }
-  margin = @area(cells.size - places(@disc(2 * depth), cells).size)
+  margin = @excess_margin(cells)
   (excess, shortfall) = (max(wide - right, 0), max(right - wide - @area(holding.thin.size), 0))
   unbilled = if excess > margin or right == 0 { excess } else { 0 }
   dry = if shortfall > margin { shortfall } else { 0 }

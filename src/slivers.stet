@@ -4,7 +4,7 @@ part proofs/slivers
 import ./connected { is_connected, is_detached }
 import ./grid { Grid }
 import ./region { Cell, Region }
-import ./stencil { fits }
+import ./stencil { fits, is_touching }
 import ./units { CellSide, MappingError }
 import ./width { Strip }
 
@@ -250,9 +250,19 @@ fn Gauge.wide_parts(self, ground: Region) -> List<Patch> {
   patches
 }
 
+// Whether the measuring disc can cover this cell without covering any of the ground.
+pub spec fn Gauge.finds_open(self, ground: Region, x: Int, y: Int) -> Bool {
+  any u: Int, v: Int {
+    @width.has(x - u, y - v) and not is_touching(@width, ground, u, v)
+  }
+}
+
+// Whether `rim` is the ground that's within the mapping error and a cell of an open cell.
 pub spec fn Gauge.is_rim_of(self, ground: Region, rim: Region) -> Bool {
   every x: Int, y: Int {
-    rim.has(x, y) == (ground.has(x, y) and not fits(@leeway, ground, x, y))
+    rim.has(x, y)
+      == (ground.has(x, y)
+        and any u: Int, v: Int { @leeway.has(u - x, v - y) and @finds_open(ground, u, v) })
   }
 }
 

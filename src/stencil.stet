@@ -153,6 +153,11 @@ proof fn fits_in_one_run(row: Run, ground: Region, x: Int, y: Int) {
   prove every run in ground.runs { not ground.has(run.end, run.y) }
 }
 
+// Whether the stencil, placed at (x, y), covers any of the ground.
+pub spec fn is_touching(stencil: Region, ground: Region, x: Int, y: Int) -> Bool {
+  any u: Int, v: Int { ground.has(u, v) and stencil.has(u - x, v - y) }
+}
+
 // Whether the stencil covers this cell when it's put at one of the places.
 pub spec fn is_swept(stencil: Region, places: Region, x: Int, y: Int) -> Bool {
   any u: Int, v: Int { places.has(u, v) and stencil.has(x - u, y - v) }
