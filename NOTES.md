@@ -4,7 +4,6 @@
 - **How fine must the grid be?** For now, a cell above a foot is refused if it's more than half the mapping error. A dry gap that's narrower than a cell can still be missed, and then narrow strips on both sides of it are charged as one wide patch, as README.md shows under "Where the promises stop". So rules 2 and 5 hold for the grid's cells, but not always for the outlines. Such a gap is well within the mapping error. The alternative is to judge gaps on the outlines, which would forgive a field that's drawn as narrow strips a hair apart.
 - **Who gets ground that two parcels claim?** For now, the parcel that's listed first, even if only the other one pays. So the first can be charged for ground that the other pays for, and the other listed as paying for dry land. The alternative is to give it to a parcel with right to spare. The report lists each such overlap, so that the clerk can settle it.
 - **When is a difference in acreage too thin to trust?** The roll says how many acres a parcel pays for, but not which. For now, a difference is forgiven if it would fit in a rim, as wide as the mapping error and one cell, inside the edge of the parcel's watered ground. That's 1.3 acres of a square 40 at an error of 10 feet. A larger one counts in full. So a small unpaid patch beside a large paid field can be forgiven, since the same figures would come from a paid patch and a field drawn slightly too large.
-- **Should the margin have a cap?** For now it has none, and every edge adds to it, even along a one-foot gap between fields. At an error of 10, a parcel that pays for 28 acres and waters 39.4 in 65-foot strips is charged nothing. Nor is one that pays for 0.001 and waters 36.4 in 20-foot strips. Both are listed as too thin to trust. The alternative is to ignore gaps narrower than the error, or to cap the margin at a share of the right.
 - **Should a shortfall be measured against a rim outside the field?** For now it's the same rim inside, which is smaller. So a paid square of 100 feet that's drawn 9 feet too small on each side is listed as dry, at an error of 10. No charge depends on it.
 - **Should a hole that's outside its polygon be refused?** For now, every ring after a `POLYGON`'s first is a hole, as the format says, and its part outside the first ring is ignored without a word. So a second field that's put there by mistake, and not in a `MULTIPOLYGON`, is never reported.
 - **Is a thin fringe on a wide field a patch of its own?** For now it's part of the field, and is charged with it. The alternative is to judge each surveyed field by itself, which would forgive a wide one that's drawn as narrow strips.
@@ -18,11 +17,13 @@
 4. Only approved transfers move acreage, and no parcel is left with less than none.
 5. Nobody is charged for acres that they have a right to water, or that they don't water.
 6. Watered ground that isn't paid for is always reported, as unbilled or as too thin to trust.
+7. Only an edge that faces open ground adds to the margin for an excess.
 
 ## Other rules
 - The grid's own doubt goes to the farmer: a strip up to four cells wider than the mapping error may still be forgiven. With an error of 0, nothing is.
 - Width is judged within each parcel, after joining fields that touch. Cells that meet only at a corner aren't joined, and a dry gap that holds no cell center isn't seen.
 - A patch keeps the connected ground that's within the mapping error of a place where the disc's center fits. So it keeps its square corners, and about half an error's length of a thin tail.
+- Open ground is judged by the parcel's own patches alone. Its slivers, and a neighbor's fields, don't close a gap. A closed gap isn't watered or charged, and doesn't join the patches beside it.
 - Slivers are listed together for each field in each parcel.
 - A parcel that's charged beyond a partial right has all its patches listed, as "partly" billed. One with no right has them all listed too, even if they round to 0.000 acres.
 - Approved transfers take effect together, in no order. An overdrawn parcel ends the run with 1.

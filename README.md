@@ -33,7 +33,7 @@ An outline is a `POLYGON` or `MULTIPOLYGON` in well-known text, which may have h
 1. A cell belongs to an outline if its center is inside. Where parcels overlap, or fields do, the first in the file gets the cell, and the report says so.
 2. A parcel's **right** is its paid acreage, moved by the approved transfers.
 3. The watered ground in each parcel, and that outside them all, is sorted into **patches**, which have room for a disc as wide as the mapping error, and **slivers**, which are forgiven. A thin tail on a patch is cut off as a sliver.
-4. A parcel's **margin** is the area of its patches that's within the mapping error and one cell of their edges. With an error of 0, there's none.
+4. A cell is **open** if that disc can cover it without covering any of the parcel's patches, so a gap that's narrower than the error is no edge. A parcel's **margin** is the area of its patches that's within the mapping error and one cell of an open cell. With an error of 0, there's none.
 5. Patches beyond the right are **unbilled**, and charged, if the excess is more than the margin or the parcel has no right at all.
 6. A right beyond the patches and slivers together is **dry**, if the shortfall is more than the margin.
 7. Any other excess or shortfall is **too thin to trust**.
@@ -65,6 +65,10 @@ Width and area are judged on the grid's cells, and not on the outlines. So in th
 - **Narrow strips that are close together count as one patch.** A dry gap that holds no cell center isn't seen. With `--error 10 --cell 5`, three strips of 2 by 1,320 feet, with west edges at 101, 106 and 111, fill three neighboring columns of cells. In a parcel with no right they're charged as 0.455 acres, though they water 0.182 and each alone is free. With `--cell 1` they're forgiven. A gap that's wider than a cell always keeps them apart, so choose a cell that's smaller than the narrowest gap that matters.
 - **Thin ground that touches a wide field is partly charged with it.** About the first half of an error is kept, so a 4-foot fringe along a field counts in full at an error of 10. If that takes an excess past the margin, the whole excess is charged.
 - **A cell counts in full if its center is watered.** A square field of 656 feet waters 9.879 acres, and with `--cell 5` it can be charged as 10.
+
+The margin has no cap, since that would charge small paid fields for a thin rim. It has these limits:
+- **Every edge along a wider gap still adds to the margin.** At an error of 10, a parcel that pays for 21 acres and waters 31.515, in 65-foot strips that are 15 feet apart, is charged nothing.
+- **Paid fields that are drawn so large that they nearly touch lose the margin between them.** Four paid strips of 65 by 660 feet, 20 feet apart, are charged for 1.228 acres if each is drawn 9 feet too large on every side.
 
 Acreages are compared after rounding, so a parcel that has a right, and exceeds it by less than half a thousandth of an acre, is balanced.
 

@@ -57,7 +57,7 @@ test "narrow strips that are more than half an error apart are free on any grid"
   expect unbilled(strips, side: each(1, 2, 3, 4, 5)) == 0
 }
 
-// The next three tests are limits under "Where the promises stop" in README.md.
+// The next five tests are limits under "Where the promises stop" in README.md.
 test "narrow strips are charged as one patch if the grid can't see the gaps between them" {
   strips = [101, 106, 111].map(x => plot(x, 0, 2, 1320))
   expect unbilled(strips, side: 5) == 0.455
@@ -79,6 +79,20 @@ test "a coarse grid can charge for more ground than a field's outline holds" {
   field = plot(2, 2, 656, 656)
   expect unbilled([field], side: 1) == 9.879
   expect unbilled([field], side: 5) == 10
+}
+
+test "every edge along a gap that's wider than the error adds to the margin" {
+  // Sixteen strips water 31.515 acres.
+  strips = List.filled_by(16, strip => plot(strip * 80, 0, 65, 1320))
+  expect findings(run(district([(21, plot(0, 0, 1320, 1320))], strips), terms))
+    == [:thin_excess(10.515)]
+}
+
+test "paid fields that are drawn so large that they nearly touch lose the margin between them" {
+  // Four strips of 65 by 660 feet, 20 feet apart, are drawn 9 feet too large on each side.
+  strips = List.filled_by(4, strip => plot(strip * 85, 0, 83, 678))
+  expect findings(run(district([(3.939, plot(0, 0, 1320, 1320))], strips), terms))
+    == [:unbilled(1.228)]
 }
 
 fn square(low: Feet, high: Feet) -> Shape {

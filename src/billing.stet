@@ -2,7 +2,6 @@
 import ./grid { Grid }
 import ./region { Region }
 import ./slivers { Gauge, Sifted }
-import ./stencil
 import ./units { Acres, CellSide, Dollars, MappingError, Rate }
 
 // What the clerk states for a whole run.
@@ -29,7 +28,7 @@ pub fn Terms.new(side: CellSide, error: MappingError, rate: Rate) -> Terms {
 }
 
 // A parcel's watered ground is in `wide` patches and `thin` slivers. `margin` is the part of the
-// patches that's within the mapping error and a cell of an edge, and so might not be there at all.
+// patches that's within the mapping error and a cell of open ground, and so might not be there.
 pub data Usage { wide: Acres, thin: Acres, margin: Acres } where wide >= 0, thin >= 0, margin >= 0
 
 pub type Finding =
@@ -88,11 +87,7 @@ pub proof fn sliver_costs_nothing(
   prove every a: Region, b: Region {
     if gauge.is_rim_of(wide, a) and gauge.is_rim_of(same, b) { a.size() == b.size() }
   } by {
-    prove every x: Int, y: Int {
-      stencil.fits(gauge.leeway, wide, x, y) == stencil.fits(gauge.leeway, same, x, y)
-    }
-
-    region.counts_are_equal(a, b)
+    slivers.rims_are_equal(gauge, wide, same, a, b)
   }
 
   prove of_ground.account.usage.wide == of_rest.account.usage.wide

@@ -252,23 +252,36 @@ fn Gauge.wide_parts(self, ground: Region) -> List<Patch> {
 
 // Whether the measuring disc can cover this cell without covering any of the ground.
 pub spec fn Gauge.finds_open(self, ground: Region, x: Int, y: Int) -> Bool {
-  any u: Int, v: Int {
-    @width.has(x - u, y - v) and not is_touching(@width, ground, u, v)
+  any east: Int, north: Int {
+    @width.has(east, north) and not is_touching(@width, ground, x - east, y - north)
   }
 }
 
-// Whether `rim` is the ground that's within the mapping error and a cell of an open cell.
+// Whether an open cell is within the mapping error and a cell of this one.
+pub spec fn Gauge.is_near_open(self, ground: Region, x: Int, y: Int) -> Bool {
+  any east: Int, north: Int {
+    @leeway.has(east, north) and @finds_open(ground, x + east, y + north)
+  }
+}
+
 pub spec fn Gauge.is_rim_of(self, ground: Region, rim: Region) -> Bool {
   every x: Int, y: Int {
-    rim.has(x, y)
-      == (ground.has(x, y)
-        and any u: Int, v: Int { @leeway.has(u - x, v - y) and @finds_open(ground, u, v) })
+    rim.has(x, y) == (ground.has(x, y) and @is_near_open(ground, x, y))
   }
 }
 
-// Returns the ground that's within the mapping error and a cell of an edge.
+// Returns the ground that's within the mapping error and a cell of open ground. A gap that's too
+// narrow for the measuring disc is no edge, so it's filled in first.
 pub fn Gauge.rim(self, ground: Region) -> Region {
   claim @is_rim_of(ground, result)
 
-  ground.without(stencil.places_for(@leeway, ground))
+  blocked = stencil.sweep(@width, ground)
+  filled = stencil.places_for(@width, blocked)
+  prove every x: Int, y: Int {
+    (filled.has(x, y) and fits(@leeway, filled, x, y)) == not @is_near_open(ground, x, y)
+  } by {
+    leeway_fits_away_from_open(self, ground, blocked, filled, x, y)
+  }
+
+  ground.without(stencil.places_for(@leeway, filled))
 }

@@ -155,7 +155,7 @@ proof fn fits_in_one_run(row: Run, ground: Region, x: Int, y: Int) {
 
 // Whether the stencil, placed at (x, y), covers any of the ground.
 pub spec fn is_touching(stencil: Region, ground: Region, x: Int, y: Int) -> Bool {
-  any u: Int, v: Int { ground.has(u, v) and stencil.has(u - x, v - y) }
+  any east: Int, north: Int { stencil.has(east, north) and ground.has(x + east, y + north) }
 }
 
 // Whether the stencil covers this cell when it's put at one of the places.
@@ -205,8 +205,43 @@ pub fn swept_by(stencil: Region, places: Region, ground: Region) -> Region {
   ground.without(missed)
 }
 
+// Any cell, even one that's too far out for an Int.
+pub spec data Position { x: Int, y: Int }
+
+pub spec fn is_sweep_of(stencil: Region, places: Region, swept: Region) -> Bool {
+  every at: Position {
+    swept.has(at.x, at.y) == is_swept(stencil, places, at.x, at.y)
+  }
+}
+
+// Returns every cell that the stencil covers when it's put at each of the places.
+pub fn sweep(stencil: Region, places: Region) -> Region {
+  claim is_sweep_of(stencil, places, result)
+
+  var swept = Region.empty()
+  for at, row in stencil.runs {
+    invariant every cell: Position {
+      swept.has(cell.x, cell.y)
+        == any i in 0..at { row_sweeps(stencil.runs[i], places, cell.x, cell.y) }
+    }
+
+    swept = Region.union([swept, sweep_row(row, places)])
+  }
+
+  prove every at: Position {
+    swept.has(at.x, at.y) == is_swept(stencil, places, at.x, at.y)
+  } by {
+    sweeps_row_by_row(stencil, places, at.x, at.y)
+  }
+
+  swept
+}
+
 fn sweep_row(row: Run, places: Region) -> Region {
   claim every x: Int, y: Int { result.has(x, y) == row_sweeps(row, places, x, y) }
+  claim every at: Position {
+    result.has(at.x, at.y) == row_sweeps(row, places, at.x, at.y)
+  }
 
   Region.of(places.runs.map(run => Run {
     y: run.y + row.y,

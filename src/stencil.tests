@@ -24,6 +24,16 @@ test "a sweep covers the ground in reach" (
   expect cells_in(swept_by(stencil, region_of(places), region_of(blocks))) == expected
 }
 
+test "a sweep that has no ground to stay on covers every cell in reach" (
+  places: List<Block>,
+  diameter: Diameter,
+) {
+  stencil = disc(diameter, 1)
+  offsets = cells_in(stencil)
+  expected = set_of(places).keys().flat_map(((x, y)) => offsets.map(((dx, dy)) => (x + dx, y + dy)))
+  expect cells_in(sweep(stencil, region_of(places))) == Set.of(expected)
+}
+
 expect disc(0, 1) == rectangle(0, 0, 1, 1)
 expect disc(0.001, 1) == rectangle(-1, -1, 3, 3)
 
