@@ -180,3 +180,22 @@ test "only a gap that's wider than the error adds to the margin for an excess" w
     expect rows_of(outcome, "DIFFERENCES") == ["A +0.139 0.454", "B +0.439 1.420"]
   })
 }
+
+test "a small paid lawn that's drawn 9 feet too small isn't called dry" with scenarios {
+  scenarios.run(main, autostart: false, () => {
+    outcome = survey([("0.23", square(0, 200))], ["POLYGON ({ring(59, 59, 141, 141)})"])
+    expect rows_of(outcome, "PARCELS PAYING FOR DRY LAND").is_empty()
+    expect rows_of(outcome, "DIFFERENCES") == ["A -0.076 0.092"]
+  })
+}
+
+test "the margin for a shortfall has the gaps, and ground beyond the parcel" with scenarios {
+  scenarios.run(main, autostart: false, () => {
+    outcome = survey(
+      [("4.2", square(0, 660)), ("5", square(1000, 660))],
+      [strips(0, count: 4, gap: 8, length: 660), strips(1000, count: 4, gap: 1, length: 660)],
+    )
+    expect rows_of(outcome, "DIFFERENCES") == ["A -0.261 0.850"]
+    expect rows_of(outcome, "PARCELS PAYING FOR DRY LAND") == ["B 1.061"]
+  })
+}
