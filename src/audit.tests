@@ -125,6 +125,10 @@ fn field_around(center: Point, reach: Feet, degrees: Int?) -> Shape {
   :polygons([Polygon { boundary }])
 }
 
+fn thousandths_of_an_acre(reach: Feet, degrees: Int?) -> F64 {
+  (F64(reach.units) / 1000.0).powi(2) * (if degrees is none { pi } else { 4.0 }) / 43.56
+}
+
 test "a paid field that's drawn too large by less than the error is never charged" (seed: u64) {
   var rng = random.new(seed)
   for _ in 0..20 {
@@ -136,11 +140,31 @@ test "a paid field that's drawn too large by less than the error is never charge
     turns: [Int?] = [none, 0, 45, rng.below(90)]
     degrees = turns[rng.below(4)]
 
-    square_feet = (F64(reach.units) / 1000.0).powi(2) * if degrees is none { pi } else { 4.0 }
-    paid: RecordedAcres = Acres.units(whole((square_feet / 43.56).ceil()))
+    paid: RecordedAcres = Acres.units(whole(thousandths_of_an_acre(reach, degrees).ceil()))
     drawn = field_around(center, reach + error - 0.002, degrees)
     audit = run(district([(paid, square(-400, 400))], [drawn]), Terms(side, error, rate: 100))
     expect audit.accounts[0].charge == 0
+  }
+}
+
+test "a paid patch that's drawn too small by less than the error is never called dry" (seed: u64) {
+  var rng = random.new(seed)
+  for _ in 0..20 {
+    side = draw_feet(edit rng, 0.1, 5)
+    error = side * (2 + rng.below(24)) + max(draw_feet(edit rng, -side, side), 0)
+    center = Point { x: draw_feet(edit rng, -9, 9), y: draw_feet(edit rng, -9, 9) }
+    reach = error.div(2, :up) + draw_feet(edit rng, 0, side * [4, 80][rng.below(2)])
+    turns: [Int?] = [none, 0, 45, rng.below(90)]
+    degrees = turns[rng.below(4)]
+
+    // In a small square, it's the corners that have to be within the error, as README.md says.
+    is_small_square = degrees is not none and 4 * reach.units * side.units < error.units.pow(2)
+    missed = if is_small_square { Feet.units(error.units * 707 / 1000) } else { error - 0.002 }
+    paid: RecordedAcres =
+      Acres.units(whole(thousandths_of_an_acre(reach + missed, degrees).floor()))
+    drawn = field_around(center, reach, degrees)
+    audit = run(district([(paid, square(-800, 800))], [drawn]), Terms(side, error, rate: 100))
+    if audit.accounts[0].usage.wide > 0 { expect audit.accounts[0].finding.dry_acres() == 0 }
   }
 }
 

@@ -199,6 +199,11 @@ fn Model.excess_margin(self, patches: Set<Cell>) -> Int {
   @area(covered(leeway, open).intersection(patches).size)
 }
 
+// The cells outside the patches that are within the error and a cell of them.
+fn Model.shortfall_margin(self, patches: Set<Cell>) -> Int {
+  @area(covered(@leeway(), patches).difference(patches).size)
+}
+
 fn Model.leeway(self) -> Set<Cell> {
   @disc(if @error == 0 { 0 } else { 2 * (@error + @side) })
 }
@@ -216,8 +221,8 @@ fn is_open(cell: Cell, disc: Set<Cell>, patches: Set<Cell>) -> Bool {
 fn Model.bill(self, holding: Holding, right: Int) -> Bill {
   cells = joined(holding.patches)
   wide = @area(cells.size)
-  margin = @excess_margin(cells)
   (excess, shortfall) = (max(wide - right, 0), max(right - wide - @area(holding.thin.size), 0))
+  margin = if excess > 0 { @excess_margin(cells) } else { @shortfall_margin(cells) }
   unbilled = if excess > margin or right == 0 { excess } else { 0 }
   dry = if shortfall > margin { shortfall } else { 0 }
   doubted = (excess - unbilled) - (shortfall - dry)
