@@ -4,7 +4,6 @@
 - **How fine must the grid be?** For now, a cell above a foot is refused if it's more than half the mapping error. A dry gap that's narrower than a cell can still be missed, and then narrow strips on both sides of it are charged as one wide patch, as README.md shows under "Where the promises stop". So rules 2 and 5 hold for the grid's cells, but not always for the outlines. Such a gap is well within the mapping error. The alternative is to judge gaps on the outlines, which would forgive a field that's drawn as narrow strips a hair apart.
 - **Who gets ground that two parcels claim?** For now, the parcel that's listed first, even if only the other one pays. So the first can be charged for ground that the other pays for, and the other listed as paying for dry land. The alternative is to give it to a parcel with right to spare. The report lists each such overlap, so that the clerk can settle it.
 - **When is a difference in acreage too thin to trust?** The roll says how many acres a parcel pays for, but not which. For now, a difference is forgiven if it would fit in a rim, as wide as the mapping error and one cell, inside the edge of the parcel's watered ground. That's 1.3 acres of a square 40 at an error of 10 feet. A larger one counts in full. So a small unpaid patch beside a large paid field can be forgiven, since the same figures would come from a paid patch and a field drawn slightly too large.
-- **Should a shortfall be measured against a rim outside the field?** For now it's the same rim inside, which is smaller. So a paid square of 100 feet that's drawn 9 feet too small on each side is listed as dry, at an error of 10. No charge depends on it.
 - **Should a hole that's outside its polygon be refused?** For now, every ring after a `POLYGON`'s first is a hole, as the format says, and its part outside the first ring is ignored without a word. So a second field that's put there by mistake, and not in a `MULTIPOLYGON`, is never reported.
 - **Is a thin fringe on a wide field a patch of its own?** For now it's part of the field, and is charged with it. The alternative is to judge each surveyed field by itself, which would forgive a wide one that's drawn as narrow strips.
 - **Who pays for watered ground outside every parcel?** For now, nobody. It's reported as unbilled, with no charge.
@@ -18,6 +17,7 @@
 5. Nobody is charged for acres that they have a right to water, or that they don't water.
 6. Watered ground that isn't paid for is always reported, as unbilled or as too thin to trust.
 7. Only an edge that faces open ground adds to the margin for an excess.
+8. A lone paid circle or square that's drawn too large or too small by less than the error is neither charged nor called dry, so long as it's still a patch. For a small square that's drawn too small, the corners have to be within the error too, as README.md shows under "Where the promises stop".
 
 ## Other rules
 - The grid's own doubt goes to the farmer: a strip up to four cells wider than the mapping error may still be forgiven. With an error of 0, nothing is.

@@ -33,10 +33,10 @@ An outline is a `POLYGON` or `MULTIPOLYGON` in well-known text, which may have h
 1. A cell belongs to an outline if its center is inside. Where parcels overlap, or fields do, the first in the file gets the cell, and the report says so.
 2. A parcel's **right** is its paid acreage, moved by the approved transfers.
 3. The watered ground in each parcel, and that outside them all, is sorted into **patches**, which have room for a disc as wide as the mapping error, and **slivers**, which are forgiven. A thin tail on a patch is cut off as a sliver.
-4. A cell is **open** if that disc can cover it without covering any of the parcel's patches, so a gap that's narrower than the error is no edge. A parcel's **margin** is the area of its patches that's within the mapping error and one cell of an open cell. With an error of 0, there's none.
-5. Patches beyond the right are **unbilled**, and charged, if the excess is more than the margin or the parcel has no right at all.
-6. A right beyond the patches and slivers together is **dry**, if the shortfall is more than the margin.
-7. Any other excess or shortfall is **too thin to trust**.
+4. A cell is **open** if that disc can cover it without covering any of the parcel's patches. So a gap that's narrower than the error is no edge.
+5. Patches beyond the right are **unbilled**, and charged, if the excess is more than its **margin** or the parcel has no right at all. That margin is the area of the patches that's within the mapping error and one cell of an open cell.
+6. A right beyond the patches and slivers together is **dry**, if the shortfall is more than its margin. That one is the area of all cells outside the patches that are within the mapping error and one cell of them, even in a gap or beyond the parcel.
+7. Any other excess or shortfall is **too thin to trust**, and is listed with the margin that it was judged by. With an error of 0, or with no patches, both margins are 0.
 
 ## What's proved
 The proofs go from the records and options, once they're read, to the figures that the report is written from. They cover every run that finishes. The main claims are on `run` in [src/audit.stet](src/audit.stet), and in [src/promises.stet](src/promises.stet).
@@ -66,9 +66,11 @@ Width and area are judged on the grid's cells, and not on the outlines. So in th
 - **Thin ground that touches a wide field is partly charged with it.** About the first half of an error is kept, so a 4-foot fringe along a field counts in full at an error of 10. If that takes an excess past the margin, the whole excess is charged.
 - **A cell counts in full if its center is watered.** A square field of 656 feet waters 9.879 acres, and with `--cell 5` it can be charged as 10.
 
-The margin has no cap, since that would charge small paid fields for a thin rim. It has these limits:
+The margin for an excess has no cap, since that would charge small paid fields for a thin rim. It has two limits:
 - **Every edge along a wider gap still adds to the margin.** At an error of 10, a parcel that pays for 21 acres and waters 31.515, in 65-foot strips that are 15 feet apart, is charged nothing.
 - **Paid fields that are drawn so large that they nearly touch lose the margin between them.** Four paid strips of 65 by 660 feet, 20 feet apart, are charged for 1.228 acres if each is drawn 9 feet too large on every side.
+
+The margin for a shortfall is round at the corners. **So a small paid square can be called dry if its corners are drawn more than the error away,** though its sides aren't. At an error of 50, a lawn of 198 feet that's drawn 49 feet too small on each side is listed with 0.670 dry acres. No charge depends on it. It takes a drawn side that's under error × error ÷ (2 × cell), which is 50 feet at an error of 10.
 
 Acreages are compared after rounding, so a parcel that has a right, and exceeds it by less than half a thousandth of an acre, is balanced.
 
@@ -77,7 +79,7 @@ Acreages are compared after rounding, so a parcel that has a right, and exceeds 
 - Which fields a share or a patch is listed under, and the point that's given for it.
 - Listing overlaps, and outlines that hold no cell.
 - That the disc fits in a straight strip that's four cells wider than the error. It's tried at every whole degree.
-- That a paid field costs nothing more if it's drawn too large by less than the error. It's tried on circles, and on squares at any angle.
+- That a lone paid field isn't charged if it's drawn too large by less than the error, or called dry if it's drawn too small by as little and is still a patch, apart from the small squares above. It's tried on circles, and on squares at any angle, with the paid acreage rounded toward what's drawn.
 
 One test runs the whole command on drawn districts, with paid acreage, transfers, rectangles, circles and overlaps. It compares each line of the report with [a plain model](src/model.tests) that looks at one cell at a time.
 

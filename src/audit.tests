@@ -57,7 +57,7 @@ test "narrow strips that are more than half an error apart are free on any grid"
   expect unbilled(strips, side: each(1, 2, 3, 4, 5)) == 0
 }
 
-// The next five tests are limits under "Where the promises stop" in README.md.
+// The next six tests are limits under "Where the promises stop" in README.md.
 test "narrow strips are charged as one patch if the grid can't see the gaps between them" {
   strips = [101, 106, 111].map(x => plot(x, 0, 2, 1320))
   expect unbilled(strips, side: 5) == 0.455
@@ -93,6 +93,12 @@ test "paid fields that are drawn so large that they nearly touch lose the margin
   strips = List.filled_by(4, strip => plot(strip * 85, 0, 83, 678))
   expect findings(run(district([(3.939, plot(0, 0, 1320, 1320))], strips), terms))
     == [:unbilled(1.228)]
+}
+
+test "a small square can be called dry if its corners are drawn more than the error away" {
+  // A lawn of 198 feet is drawn 49 feet too small on each side, which is 69 at each corner.
+  lawn = district([(0.9, west)], [plot(100, 100, 100, 100)])
+  expect findings(run(lawn, Terms(side: 1, error: 50, rate: 100))) == [:dry(0.67)]
 }
 
 fn square(low: Feet, high: Feet) -> Shape {

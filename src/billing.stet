@@ -27,8 +27,8 @@ pub fn Terms.new(side: CellSide, error: MappingError, rate: Rate) -> Terms {
   Terms { grid: Grid { side }, error, gauge: Gauge(error, side), rate }
 }
 
-// A parcel's watered ground is in `wide` patches and `thin` slivers. `margin` is the part of the
-// patches that's within the mapping error and a cell of open ground, and so might not be there.
+// A parcel's watered ground is in `wide` patches and `thin` slivers. `margin` is the ground that's
+// in doubt: the patches' rim if they exceed the right, and otherwise their halo.
 pub data Usage { wide: Acres, thin: Acres, margin: Acres } where wide >= 0, thin >= 0, margin >= 0
 
 pub type Finding =
@@ -45,7 +45,7 @@ pub data Assessment { sifted: Sifted, account: Account }
 pub spec fn Assessment.is_of(self, ground: Region, terms: Terms) -> Bool {
   opaque
   terms.gauge.sifts_to(ground, @sifted)
-    and @account.usage.is_measured_from(@sifted, terms.gauge, terms.grid)
+    and @account.usage.is_measured_from(@sifted, @account.right, terms.gauge, terms.grid)
     and @account.is_settled_at(terms.rate)
 }
 
@@ -63,7 +63,7 @@ pub fn assess(ground: Region, right: Acres, terms: Terms) -> Assessment {
   claim if terms.gauge.finds_narrow(ground) { result.account.charge == 0 }
 
   sifted = terms.gauge.sift(ground)
-  account = settle(right, measure(sifted, terms.gauge, terms.grid), terms.rate)
+  account = settle(right, measure(sifted, right, terms.gauge, terms.grid), terms.rate)
   Assessment { sifted, account }
 }
 
@@ -91,27 +91,43 @@ pub proof fn sliver_costs_nothing(
   }
 
   prove of_ground.account.usage.wide == of_rest.account.usage.wide
-  prove of_ground.account.usage.margin == of_rest.account.usage.margin
+  prove if of_rest.account.usage.wide > of_rest.account.right {
+    of_ground.account.usage.margin == of_rest.account.usage.margin
+  }
+
   prove of_ground.account.finding.unbilled_acres() == of_rest.account.finding.unbilled_acres()
 }
 
-// Whether each figure is the area of its own cells. The slivers are in neither `wide` nor `margin`.
-pub spec fn Usage.is_measured_from(self, sifted: Sifted, gauge: Gauge, grid: Grid) -> Bool {
+// Whether each figure is the area of its own cells. Slivers change neither `wide` nor `margin`.
+pub spec fn Usage.is_measured_from(
+  self,
+  sifted: Sifted,
+  right: Acres,
+  gauge: Gauge,
+  grid: Grid,
+) -> Bool {
   @wide.units == grid.area(sifted.wide.size())
     and @thin.units == grid.area(sifted.thin.size())
-    and any rim: Region {
-      gauge.is_rim_of(sifted.wide, rim) and @margin.units == grid.area(rim.size())
+    and any doubtful: Region {
+      @margin.units == grid.area(doubtful.size())
+        and if @wide > right {
+          gauge.is_rim_of(sifted.wide, doubtful)
+        } else {
+          gauge.is_halo_of(sifted.wide, doubtful)
+        }
     }
 }
 
-fn measure(sifted: Sifted, gauge: Gauge, grid: Grid) -> Usage {
-  claim result.is_measured_from(sifted, gauge, grid)
+fn measure(sifted: Sifted, right: Acres, gauge: Gauge, grid: Grid) -> Usage {
+  claim result.is_measured_from(sifted, right, gauge, grid)
   claim if sifted.wide.is_empty() { result.wide == 0 }
 
+  wide = grid.acres(sifted.wide.cell_count())
+  doubtful = if wide > right { gauge.rim(sifted.wide) } else { gauge.halo(sifted.wide) }
   Usage {
-    wide: grid.acres(sifted.wide.cell_count()),
+    wide,
     thin: grid.acres(sifted.thin.cell_count()),
-    margin: grid.acres(gauge.rim(sifted.wide).cell_count()),
+    margin: grid.acres(doubtful.cell_count()),
   }
 }
 

@@ -33,7 +33,8 @@ test "a sliver beside a wide field is measured apart, and adds nothing to the ch
   (field, sliver) = (rectangle(0, 0, 660, 660), rectangle(661, 0, 9, 4840))
   right: Acres = each(0, 5, 9.5, 10)
   (alone, both) = (account(right, field), account(right, Region.union([field, sliver])))
-  expect both == Account { ..alone, usage: Usage { wide: 10, thin: 1, margin: 0.656 } }
+  margin: Acres = if right < 10 { 0.656 } else { 0.676 }
+  expect both == Account { ..alone, usage: Usage { wide: 10, thin: 1, margin } }
 }
 
 test "a paid pivot that's drawn too large or small by less than the error is forgiven" {

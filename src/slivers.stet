@@ -285,3 +285,16 @@ pub fn Gauge.rim(self, ground: Region) -> Region {
 
   ground.without(stencil.places_for(@leeway, filled))
 }
+
+pub spec fn Gauge.is_halo_of(self, ground: Region, halo: Region) -> Bool {
+  every x: Int, y: Int {
+    halo.has(x, y) == (not ground.has(x, y) and stencil.is_swept(@leeway, ground, x, y))
+  }
+}
+
+// Returns the cells outside the ground that are within the mapping error and a cell of it.
+pub fn Gauge.halo(self, ground: Region) -> Region {
+  claim @is_halo_of(ground, result)
+
+  stencil.sweep(@leeway, ground).without(ground)
+}
