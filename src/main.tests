@@ -199,3 +199,33 @@ test "the margin for a shortfall has the gaps, and ground beyond the parcel" wit
     expect rows_of(outcome, "PARCELS PAYING FOR DRY LAND") == ["B 1.061"]
   })
 }
+
+const stray_hole = "outline: a hole lies outside its outline (separate pieces need a MULTIPOLYGON)"
+
+test "a hole that lies outside its outline is refused, in either file" with scenarios {
+  scenarios.run(main, autostart: false, () => {
+    hay = "({ring(0, 0, 330, 330)}, {ring(660, 0, 1320, 660)})"
+    expect survey([("0", square(0, 1320))], ["POLYGON {hay}"])
+      == refusal(1, "fields.csv: line 2: {stray_hole}")
+
+    // Another polygon's ground doesn't excuse it.
+    both = "MULTIPOLYGON (({ring(0, 0, 1320, 1320)}), {hay})"
+    expect survey([("0", square(0, 1320))], [square(0, 9), both])
+      == refusal(1, "fields.csv: line 3: {stray_hole}")
+
+    parcel = "POLYGON ({ring(0, 0, 660, 660)}, {ring(600, 100, 700, 200)})"
+    expect survey([("0", parcel)], [square(0, 330)])
+      == refusal(1, "parcels.csv: line 2: {stray_hole}")
+  })
+}
+
+test "a hole may touch the boundary, and hold another polygon" with scenarios {
+  scenarios.run(main, autostart: false, () => {
+    notched = "({ring(0, 0, 660, 660)}, {ring(0, 0, 330, 330)})"
+    hay = "MULTIPOLYGON ({notched}, ({ring(100, 100, 232, 265)}))"
+    outcome = survey([("0", square(0, 1320))], [hay])
+    expect rows_of(outcome, "CHARGES") == ["A 8.000 $340.00"]
+    expect rows_of(outcome, "UNBILLED PATCHES")
+      == ["A 7.500 495.5 330.5 no F0", "A 0.500 166.5 182.5 no F0"]
+  })
+}
