@@ -2,9 +2,9 @@
 // with the program. Lengths are whole feet, acreages are thousandths and money is cents.
 import random { Rng }
 
-type Outline =
-  | plot(west: Int, south: Int, east: Int, north: Int)
-  | pivot(x: Int, y: Int, radius: Int)
+data Ring { west: Int, south: Int, east: Int, north: Int }
+
+type Outline = plot(boundary: Ring, holes: List<Ring>) | pivot(x: Int, y: Int, radius: Int)
 
 data Transfer { giver: Int, receiver: Int, acres: Int, status: Text }
 
@@ -28,10 +28,26 @@ fn between(edit rng: Rng, low: Int, high: Int) -> Int { low + rng.below(high - l
 fn draw_outline(edit rng: Rng) -> Outline {
   (x, y) = (between(edit rng, -100, 100), between(edit rng, -100, 100))
   (across, up) = (between(edit rng, 1, 140), between(edit rng, 1, 140))
-  if rng.below(3) == 0 {
-    :pivot(x, y, across)
-  } else {
-    :plot(x - across, y - up, x + across, y + up)
+  if rng.below(3) == 0 { return :pivot(x, y, across) }
+  boundary = Ring { west: x - across, south: y - up, east: x + across, north: y + up }
+  :plot(
+    boundary,
+    List.filled_by([0, 0, 0, 0, 1, 2][rng.below(6)], _ => draw_hole(edit rng, boundary)),
+  )
+}
+
+// Each edge is inside the boundary or on it, or now and then a little beyond it.
+fn draw_hole(edit rng: Rng, boundary: Ring) -> Ring {
+  Ring { west, south, east, north } = boundary
+  insets = [east - west, north - south, east - west, north - south].map(
+    span => if rng.below(10) == 0 { -rng.below(12) } else { rng.below(span / 2) }
+  )
+
+  Ring {
+    west: west + insets[0],
+    south: south + insets[1],
+    east: east - insets[2],
+    north: north - insets[3],
   }
 }
 
@@ -63,9 +79,16 @@ fn signed(thousandths: Int) -> Text {
 
 fn dollars(cents: Int) -> Text { "${(cents / 100).with_commas()}.{(cents % 100).zero_pad(2)}" }
 
+fn Ring.corners(self) -> Text {
+  "({@west} {@south}, {@east} {@south}, {@east} {@north}, {@west} {@north}, {@west} {@south})"
+}
+
 fn Outline.quoted(self) -> Text {
   match self {
-    :plot(w, s, e, n) => "\"POLYGON (({w} {s}, {e} {s}, {e} {n}, {w} {n}, {w} {s}))\""
+    :plot(boundary, holes) => {
+      rings = [boundary.corners()] + holes.map(hole => hole.corners())
+      "\"POLYGON ({rings.join(", ")})\""
+    }
     :pivot(x, y, radius) => "\"CIRCLE ({x} {y}, {radius})\""
   }
 }
@@ -98,6 +121,13 @@ fn Model.right(self, parcel: Int) -> Int {
 }
 
 pub fn Model.refusal(self) -> Text? {
+  for (file, outlines) in [("parcels.csv", @parcels), ("fields.csv", @fields)] {
+    if outlines.find_where(outline => @has_stray_hole(outline)) is some(at) {
+      problem = "a hole lies outside its outline (separate pieces need a MULTIPOLYGON)"
+      return "{file}: line {at + 2}: outline: {problem}"
+    }
+  }
+
   for parcel in 0..@parcels.size {
     if @right(parcel) < 0 {
       return "approved transfers overdraw parcel \"P{parcel}\" by {acres(-@right(parcel))} acres"
@@ -111,11 +141,21 @@ fn Model.center(self, cell: Cell) -> (Int, Int) {
   (cell.0 * @side + @side / 2, cell.1 * @side + @side / 2)
 }
 
+fn Ring.holds(self, x: Int, y: Int) -> Bool { @west <= x < @east and @south <= y < @north }
+
+fn Model.has_stray_hole(self, outline: Outline) -> Bool {
+  :plot(boundary, holes) = outline else return false
+  @all_cells().any(cell => {
+    (x, y) = @center(cell)
+    holes.any(hole => hole.holds(x, y)) and not boundary.holds(x, y)
+  })
+}
+
 fn Model.cells_of(self, outline: Outline) -> Set<Cell> {
   Set.of(@all_cells().filter(cell => {
     (x, y) = @center(cell)
     match outline {
-      :plot(west, south, east, north) => west <= x < east and south <= y < north
+      :plot(boundary, holes) => boundary.holds(x, y) and not holes.any(hole => hole.holds(x, y))
       :pivot(east, north, radius) => (x - east).pow(2) + (y - north).pow(2) <= radius.pow(2)
     }
   }))
@@ -365,6 +405,10 @@ test "drawn districts fill every section of the report, and some are refused" {
   districts = List.filled_by(40, seed => Model.draw(u64(seed)))
   accepted = districts.filter(district => district.refusal() is none)
   expect districts.size / 2 < accepted.size < districts.size
+  refusals = districts.filter_map(district => district.refusal())
+  for words in ["parcels.csv", "fields.csv", "overdraw"] {
+    expect refusals.any(message => message.contains(words))
+  }
 
   lines = accepted.flat_map(district => district.report()).map(line => line[0])
   for section in Section.all { expect lines.has(section.heading) }
