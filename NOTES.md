@@ -4,7 +4,6 @@
 - **How fine must the grid be?** For now, a cell above a foot is refused if it's more than half the mapping error. A dry gap that's narrower than a cell can still be missed, and then narrow strips on both sides of it are charged as one wide patch, as README.md shows under "Where the promises stop". So rules 2 and 5 hold for the grid's cells, but not always for the outlines. Such a gap is well within the mapping error. The alternative is to judge gaps on the outlines, which would forgive a field that's drawn as narrow strips a hair apart.
 - **Who gets ground that two parcels claim?** For now, the parcel that's listed first, even if only the other one pays. So the first can be charged for ground that the other pays for, and the other listed as paying for dry land. The alternative is to give it to a parcel with right to spare. The report lists each such overlap, so that the clerk can settle it.
 - **When is a difference in acreage too thin to trust?** The roll says how many acres a parcel pays for, but not which. For now, a difference is forgiven if it would fit in a rim, as wide as the mapping error and one cell, inside the edge of the parcel's watered ground. That's 1.3 acres of a square 40 at an error of 10 feet. A larger one counts in full. So a small unpaid patch beside a large paid field can be forgiven, since the same figures would come from a paid patch and a field drawn slightly too large.
-- **Should a hole that's outside its polygon be refused?** For now, every ring after a `POLYGON`'s first is a hole, as the format says, and its part outside the first ring is ignored without a word. So a second field that's put there by mistake, and not in a `MULTIPOLYGON`, is never reported.
 - **Is a thin fringe on a wide field a patch of its own?** For now it's part of the field, and is charged with it. The alternative is to judge each surveyed field by itself, which would forgive a wide one that's drawn as narrow strips.
 - **Who pays for watered ground outside every parcel?** For now, nobody. It's reported as unbilled, with no charge.
 - **What if approved transfers take more than a parcel has?** For now, the run is refused, since any bill would rest on a guess about which transfer is wrong.
@@ -32,6 +31,7 @@
 - A column that's needed can't be in a file twice, and `WKT` counts as `outline`. Other headings may repeat.
 - The first mistake in a file stops the run, and no report is printed.
 - A ring has to end at its first point. If it crosses itself, ground that it encloses an even number of times is outside.
+- A hole is checked on the run's own grid, against its own polygon's first ring alone. A ring inside a hole is one more hole, so an island has to be another polygon.
 - A cell center on a polygon's west or south edge is inside, and one on its east or north edge is outside. One on a circle's edge is inside.
 - An outline that holds no cell center is listed at the end of the report, and covers nothing.
 - Coordinates are rounded to a thousandth of a foot. Each area is rounded by itself to a thousandth of an acre, so rows may not add up exactly to a total. A charge is the printed acreage at the rate, with half a cent rounded up, and charges do add up.

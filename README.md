@@ -27,7 +27,7 @@ They're CSV in UTF-8, with headings. Other columns are ignored.
 | [Fields](example/fields.csv) | `field`, `outline` |
 | [Transfers](example/transfers.csv) | `from`, `to`, `acres`, and a `status` of `approved`, `pending` or `denied` |
 
-An outline is a `POLYGON` or `MULTIPOLYGON` in well-known text, which may have holes, or `CIRCLE (x y, radius)`. Its column may be headed `WKT` instead. Coordinates are **feet** east and north on a flat grid such as State Plane, not degrees or meters. They may be up to 100,000,000 feet from 0, and a radius may be up to 1,000,000. An acreage is at most 1,000,000, with up to three decimal places.
+An outline is a `POLYGON` or `MULTIPOLYGON` in well-known text, which may have holes, or `CIRCLE (x y, radius)`. A hole may touch its polygon's boundary, but one that holds a cell center outside it is a mistake in the records: separate pieces of ground need a `MULTIPOLYGON`. The outline's column may be headed `WKT` instead. Coordinates are **feet** east and north on a flat grid such as State Plane, not degrees or meters. They may be up to 100,000,000 feet from 0, and a radius may be up to 1,000,000. An acreage is at most 1,000,000, with up to three decimal places.
 
 ## How it decides
 1. A cell belongs to an outline if its center is inside. Where parcels overlap, or fields do, the first in the file gets the cell, and the report says so.
@@ -42,7 +42,7 @@ An outline is a `POLYGON` or `MULTIPOLYGON` in well-known text, which may have h
 The proofs go from the records and options, once they're read, to the figures that the report is written from. They cover every run that finishes. The main claims are on `run` in [src/audit.stet](src/audit.stet), and in [src/promises.stet](src/promises.stet).
 
 **Each watered cell is counted once.**
-- An outline gets exactly the cells whose centers it contains, whether it's a circle or polygons with holes.
+- An outline gets exactly the cells whose centers it contains, whether it's a circle or polygons with holes. No parcel or field is read with a hole that holds a cell center outside its polygon's boundary, and the check for that objects to no other outline.
 - Each watered cell is counted in the first parcel that holds it, or else outside them all. It's in one patch or in the slivers, and never both. No dry cell is counted.
 
 **Each parcel is billed on its own ground and its own right.**

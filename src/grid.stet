@@ -23,6 +23,38 @@ pub fn Grid.cells_of(self, shape: Shape) -> Region {
   }
 }
 
+// Whether each cell center in a polygon's holes is also in that polygon's boundary.
+pub spec fn Grid.encloses_holes(self, shape: Shape) -> Bool {
+  :polygons(polygons) = shape else return true
+  every polygon in polygons {
+    every hole in polygon.holes { @is_inside(hole, polygon.boundary) }
+  }
+}
+
+pub spec fn Grid.is_inside(self, hole: [Point], boundary: [Point]) -> Bool {
+  every x: Int, y: Int {
+    if encloses(hole, @middle(x), @middle(y)) { encloses(boundary, @middle(x), @middle(y)) }
+  }
+}
+
+// Such a ring is likely to be separate ground, which `cells_of` would leave out.
+pub fn Grid.has_stray_hole(self, shape: Shape) -> Bool {
+  claim result == not @encloses_holes(shape)
+
+  :polygons(polygons) = shape else return false
+  for polygon in polygons {
+    if polygon.holes.is_empty() { continue }
+    boundary = @fill_ring(polygon.boundary)
+    for hole in polygon.holes {
+      outside = @fill_ring(hole).without(boundary)
+      prove if outside.runs.first() is some(run) { outside.has(run.start, run.y) }
+      if not outside.is_empty() { return true }
+    }
+  }
+
+  false
+}
+
 // The area of some cells, to the nearest thousandth of an acre, which is 43.56 square feet.
 pub spec fn Grid.area(self, cell_count: Int) -> Int {
   (cell_count * @side.units * @side.units + 21_780_000) / 43_560_000

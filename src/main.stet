@@ -4,6 +4,7 @@ import io
 import system
 import ./audit
 import ./billing { Terms, is_fine_enough }
+import ./grid { Grid }
 import ./records { District }
 import ./report { Report }
 import ./units { CellSide, MappingError, Rate }
@@ -41,17 +42,17 @@ fn load<T: Owned>(file: cli.File, parse: fn(Str) -> T fails records.Mistake) -> 
   }
 }
 
-fn load_district(options: Options) -> District {
-  parcels = load(options.parcels, records.read_parcels)
-  fields = load(options.fields, records.read_fields)
+fn load_district(options: Options, grid: Grid) -> District {
+  parcels = load(options.parcels, text => records.read_parcels(text, grid))
+  fields = load(options.fields, text => records.read_fields(text, grid))
   file = options.transfers else return District { parcels, fields, transfers: [] }
   transfers = load(file, text => records.read_transfers(text, parcels))
   District { parcels, fields, transfers }
 }
 
 fn run(options: Options) {
-  district = load_district(options)
   terms = Terms(side: options.cell, error: options.error, rate: options.rate)
+  district = load_district(options, terms.grid)
   findings = audit.run(district, terms) catch overdrawn {
     name = district.parcels[overdrawn.parcel].name
     fail Failure.bad_records(

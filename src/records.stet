@@ -1,6 +1,7 @@
 // Reads the clerk's three CSV files. Headings may be in any case or order, among other columns.
 import csv
 import unicode
+import ./grid { Grid }
 import ./rights { Status, Transfer }
 import ./shape { Shape }
 import ./units { Acres, RecordedAcres }
@@ -12,20 +13,28 @@ pub data District { parcels: List<Parcel>, fields: List<Field>, transfers: List<
 
 pub data Mistake { line: Int, message: Text }
 
-pub fn read_parcels(text: Str) -> List<Parcel> {
+pub fn read_parcels(text: Str, grid: Grid) -> List<Parcel> {
+  claim if succeeds {
+    every parcel in result { grid.encloses_holes(parcel.outline) }
+  }
+
   var names = Map<Text, Int>()
   read_rows(text, ["parcel", "paid_acres", "outline"], row => Parcel {
     name: read_new_name(row, "parcel", edit names),
     paid: read_acres(row, "paid_acres"),
-    outline: read_outline(row),
+    outline: read_outline(row, grid),
   })
 }
 
-pub fn read_fields(text: Str) -> List<Field> {
+pub fn read_fields(text: Str, grid: Grid) -> List<Field> {
+  claim if succeeds {
+    every field in result { grid.encloses_holes(field.outline) }
+  }
+
   var names = Map<Text, Int>()
   read_rows(text, ["field", "outline"], row => Field {
     name: read_new_name(row, "field", edit names),
-    outline: read_outline(row),
+    outline: read_outline(row, grid),
   })
 }
 
@@ -116,10 +125,17 @@ fn read_acres(row: Row, column: Str) -> RecordedAcres {
 
 fn parse_acres(text: Str) -> RecordedAcres? { RecordedAcres.of(try Acres.read(text)) }
 
-fn read_outline(row: Row) -> Shape {
-  wkt.parse(cell(row, "outline")) catch e {
+fn read_outline(row: Row, grid: Grid) -> Shape {
+  outline = wkt.parse(cell(row, "outline")) catch e {
     fail mistake(row, "outline", "at character {e.offset + 1}, {e.message}")
   }
+
+  if grid.has_stray_hole(outline) {
+    problem = "a hole lies outside its outline (separate pieces need a MULTIPOLYGON)"
+    fail mistake(row, "outline", problem)
+  }
+
+  outline
 }
 
 fn mistake(row: Row, column: Str, problem: Str) -> Mistake {

@@ -1,5 +1,6 @@
 import ./shape { Circle, Point }
 
+const foot_grid = Grid { side: 1 }
 const circle_cell = `"CIRCLE (1 2, 3)"`
 
 fn parcel(name: Str, paid: RecordedAcres) -> Parcel {
@@ -7,7 +8,10 @@ fn parcel(name: Str, paid: RecordedAcres) -> Parcel {
 }
 
 fn parcel_problem(rows: Str) -> Text {
-  _ = read_parcels("parcel,paid_acres,outline\n{rows}") catch e { return "{e.line}: {e.message}" }
+  _ = read_parcels("parcel,paid_acres,outline\n{rows}", foot_grid) catch e {
+    return "{e.line}: {e.message}"
+  }
+
   "accepted"
 }
 
@@ -22,12 +26,16 @@ fn transfer_problem(rows: Str) -> Text {
 
 test "a spreadsheet's export is read" {
   text = "\u{feff}WKT,Owner, Parcel ,PAID_ACRES\r\n{circle_cell},Ann, A 1 , 39.50000\r\n,,,\r\n"
-  expect read_parcels(text) == [parcel("A 1", 39.5)]
+  expect read_parcels(text, foot_grid) == [parcel("A 1", 39.5)]
 }
 
 test "a file needs its headings, but no rows" {
-  expect read_fields("field,outline\n").is_empty()
-  expect read_fields("") fails Mistake { line: 1, message: "there's no column named field" }
+  expect read_fields("field,outline\n", foot_grid).is_empty()
+  expect read_fields("", foot_grid) fails Mistake {
+    line: 1,
+    message: "there's no column named field",
+  }
+
   expect read_transfers("from,to,acres\n", []) fails Mistake {
     line: 1,
     message: "there's no column named status",
@@ -47,6 +55,12 @@ test "a bad parcel is reported with its line and column" {
   }
 }
 
+test "a stray hole is reported in its turn, before a later mistake" {
+  outline = `"POLYGON ((0 0, 9 0, 9 9, 0 0), (0 0, 9 9, 0 9, 0 0))"`
+  expect parcel_problem("A,1,{circle_cell}\n\nB,1,{outline}\nC,forty,{circle_cell}")
+    .starts_with("4: outline: a hole lies outside its outline")
+}
+
 test "a transfer names two known parcels and a status" {
   expect transfers("B,A,1.25,Approved\nA,B,9,denied") == [
     Transfer { giver: 1, receiver: 0, acres: 1.25, status: :approved },
@@ -59,7 +73,7 @@ test "a transfer names two known parcels and a status" {
 
 test "two other columns may share a heading" {
   text = "parcel,Note,paid_acres,outline,note\nA,sold,1,{circle_cell},leased\n"
-  expect read_parcels(text) == [parcel("A", 1)]
+  expect read_parcels(text, foot_grid) == [parcel("A", 1)]
 }
 
 type OtherHeading = owner | note | acres
@@ -82,10 +96,13 @@ fn roll_with(others: [OtherColumn]) -> Text {
 }
 
 test "other columns make no difference to what's read" (others: List<OtherColumn>) {
-  expect read_parcels(roll_with(others)) == [parcel("A", 1)]
+  expect read_parcels(roll_with(others), foot_grid) == [parcel("A", 1)]
 }
 
 test "a column that's needed may not be there twice" {
   again = each("parcel", " Paid_Acres", "OUTLINE", "WKT")
-  expect read_parcels("parcel,paid_acres,outline,{again}\n") fails Mistake { line: 1, .. }
+  expect read_parcels("parcel,paid_acres,outline,{again}\n", foot_grid) fails Mistake {
+    line: 1,
+    ..,
+  }
 }
