@@ -16,7 +16,7 @@ That prints [example/report.txt](example/report.txt). Patches, slivers and overl
 
 It exits with 0 after a report, whatever that finds. It exits with 1 for a mistake in the records, 2 for a wrong or repeated option or an unreadable file, and 3 if the report couldn't be written.
 
-100,000 acres in 2,500 parcels took 6 seconds and 360 MB, with one-foot cells and a ten-foot error. Larger cells need less of both. They grow with each outline's length from south to north, so one northing that's 6,000,000 feet off takes 1 GB. Outlines are also compared in pairs, and 40,000 small parcels with a field each took 20 seconds.
+100,000 acres in 2,500 parcels took up to 9 seconds and 360 MB, with one-foot cells and a ten-foot error. Larger cells need less of both. They grow with each outline's length from south to north, so one northing that's 6,000,000 feet off takes 1.4 GB. Outlines are also compared in pairs, and 40,000 small parcels with a field each took 20 seconds.
 
 ## The files
 They're CSV in UTF-8, with headings. Other columns are ignored.
@@ -47,7 +47,7 @@ The proofs go from the records and options, once they're read, to the figures th
 
 **Each parcel is billed on its own ground and its own right.**
 - Its right is exactly what it paid for, plus the approved transfers in, less those out. The district's total doesn't change, and the audit is refused exactly when a parcel would end below zero.
-- Its patches, slivers and margin are each the area of their own cells, to the nearest thousandth of an acre. Its finding follows steps 5 to 7, and its charge is the unbilled acres at the rate, to the nearest cent.
+- Its patches, its slivers and the margin that it's judged by are each the area of their own cells, to the nearest thousandth of an acre. Its finding follows steps 5 to 7, and its charge is the unbilled acres at the rate, to the nearest cent.
 - It's never charged for more acres than its watered cells have beyond its right.
 
 **A separate sliver costs nothing.** It's separate if none of its cells shares an edge with another watered cell of the parcel.

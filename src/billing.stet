@@ -28,7 +28,8 @@ pub fn Terms.new(side: CellSide, error: MappingError, rate: Rate) -> Terms {
 }
 
 // A parcel's watered ground is in `wide` patches and `thin` slivers. `margin` is the ground that's
-// in doubt: the patches' rim if they exceed the right, and otherwise their halo.
+// in doubt: the patches' rim if they exceed the right, and otherwise their halo. With no right,
+// nothing is in doubt.
 pub data Usage { wide: Acres, thin: Acres, margin: Acres } where wide >= 0, thin >= 0, margin >= 0
 
 pub type Finding =
@@ -91,7 +92,7 @@ pub proof fn sliver_costs_nothing(
   }
 
   prove of_ground.account.usage.wide == of_rest.account.usage.wide
-  prove if of_rest.account.usage.wide > of_rest.account.right {
+  prove if 0 < of_rest.account.right < of_rest.account.usage.wide {
     of_ground.account.usage.margin == of_rest.account.usage.margin
   }
 
@@ -110,7 +111,9 @@ pub spec fn Usage.is_measured_from(
     and @thin.units == grid.area(sifted.thin.size())
     and any doubtful: Region {
       @margin.units == grid.area(doubtful.size())
-        and if @wide > right {
+        and if right == 0 {
+          doubtful.is_empty()
+        } else if @wide > right {
           gauge.is_rim_of(sifted.wide, doubtful)
         } else {
           gauge.is_halo_of(sifted.wide, doubtful)
@@ -123,7 +126,14 @@ fn measure(sifted: Sifted, right: Acres, gauge: Gauge, grid: Grid) -> Usage {
   claim if sifted.wide.is_empty() { result.wide == 0 }
 
   wide = grid.acres(sifted.wide.cell_count())
-  doubtful = if wide > right { gauge.rim(sifted.wide) } else { gauge.halo(sifted.wide) }
+  doubtful = if right == 0 {
+    Region.empty()
+  } else if wide > right {
+    gauge.rim(sifted.wide)
+  } else {
+    gauge.halo(sifted.wide)
+  }
+
   Usage {
     wide,
     thin: grid.acres(sifted.thin.cell_count()),

@@ -31,9 +31,9 @@ test "a parcel with no right pays for a strip only if it's wider than the error"
 
 test "a sliver beside a wide field is measured apart, and adds nothing to the charge" {
   (field, sliver) = (rectangle(0, 0, 660, 660), rectangle(661, 0, 9, 4840))
-  right: Acres = each(0, 5, 9.5, 10)
+  cases: [(Acres, Acres)] = [(0, 0), (5, 0.656), (9.5, 0.656), (10, 0.676)]
+  (right, margin) = each(cases)
   (alone, both) = (account(right, field), account(right, Region.union([field, sliver])))
-  margin: Acres = if right < 10 { 0.656 } else { 0.676 }
   expect both == Account { ..alone, usage: Usage { wide: 10, thin: 1, margin } }
 }
 
