@@ -90,13 +90,6 @@ pub proof fn sliver_costs_nothing(
   } by {
     slivers.rims_are_equal(gauge, wide, same, a, b)
   }
-
-  prove of_ground.account.usage.wide == of_rest.account.usage.wide
-  prove if 0 < of_rest.account.right < of_rest.account.usage.wide {
-    of_ground.account.usage.margin == of_rest.account.usage.margin
-  }
-
-  prove of_ground.account.finding.unbilled_acres() == of_rest.account.finding.unbilled_acres()
 }
 
 // Whether each figure is the area of its own cells. Slivers change neither `wide` nor `margin`.

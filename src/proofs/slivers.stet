@@ -72,8 +72,6 @@ proof fn sliver_adds_no_place(gauge: Gauge, rest: Region, ground: Region, x: Int
 
     stencil.fits_cell_by_cell(gauge.width, ground, x, y)
     width.disc_stays_in_part(gauge.width, error, side, rest, ground, x, y)
-  } else if fits(gauge.width, rest, x, y) {
-    stencil.fits_in_more(gauge.width, rest, ground, x, y)
   }
 }
 
@@ -127,21 +125,10 @@ proof fn sweep_blocks_disc(gauge: Gauge, ground: Region, blocked: Region, x: Int
 
   claim blocked.has(x, y) == is_touching(gauge.width, ground, x, y)
 
-  at = stencil.Position { x, y }
-  prove blocked.has(at.x, at.y) == stencil.is_swept(gauge.width, ground, at.x, at.y)
   prove every u: Int, v: Int {
     if ground.has(u, v) and gauge.width.has(x - u, y - v) { is_touching(gauge.width, ground, x, y) }
   } by {
     disc_is_symmetric(gauge, x - u, y - v)
-    prove gauge.width.has(u - x, v - y) and ground.has(x + (u - x), y + (v - y))
-  }
-
-  prove every east: Int, north: Int {
-    if gauge.width.has(east, north) and ground.has(x + east, y + north) {
-      stencil.is_swept(gauge.width, ground, x, y)
-    }
-  } by {
-    disc_is_symmetric(gauge, east, north)
   }
 }
 
@@ -164,8 +151,6 @@ proof fn filling_leaves_open(
   claim filled.has(x, y) == not gauge.finds_open(ground, x, y)
 
   center_is_ground(gauge, blocked, x, y)
-  prove filled.has(x, y) == fits(gauge.width, blocked, x, y)
-  stencil.fits_cell_by_cell(gauge.width, blocked, x, y)
   prove every east: Int, north: Int {
     if gauge.width.has(east, north) and not blocked.has(x + east, y + north) {
       gauge.finds_open(ground, x, y)
@@ -179,9 +164,6 @@ proof fn filling_leaves_open(
     if gauge.width.has(east, north) and filled.has(x, y) {
       is_touching(gauge.width, ground, x - east, y - north)
     }
-  } by {
-    disc_is_symmetric(gauge, east, north)
-    sweep_blocks_disc(gauge, ground, blocked, x - east, y - north)
   }
 }
 
