@@ -81,6 +81,6 @@ Acreages are compared after rounding, so a parcel that has a right, and exceeds 
 - That the disc fits in a straight strip that's four cells wider than the error. It's tried at every whole degree.
 - That a lone paid field isn't charged if it's drawn too large by less than the error, or called dry if it's drawn too small by as little and is still a patch, apart from the small squares above. It's tried on circles, and on squares at any angle, with the paid acreage rounded toward what's drawn.
 
-One test runs the whole command on drawn districts, with paid acreage, transfers, rectangles, circles and overlaps. It compares each line of the report with [a plain model](src/model.tests) that looks at one cell at a time.
+One test runs the whole command on drawn districts, with paid acreage, transfers, rectangles, holes, circles and overlaps. It compares each line of the report with [a plain model](src/model.tests) that looks at one cell at a time.
 
 It isn't proved that a run finishes. Arithmetic is checked for overflow as it runs, and a script runs the built program at the largest values above, with large cells. With small ones, such outlines run out of memory.
