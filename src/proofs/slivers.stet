@@ -72,6 +72,9 @@ proof fn sliver_adds_no_place(gauge: Gauge, rest: Region, ground: Region, x: Int
 
     stencil.fits_cell_by_cell(gauge.width, ground, x, y)
     width.disc_stays_in_part(gauge.width, error, side, rest, ground, x, y)
+  } else if fits(gauge.width, rest, x, y) {
+    // The other direction: a disc that fits in the rest fits in all the ground.
+    stencil.fits_in_more(gauge.width, rest, ground, x, y)
   }
 }
 
