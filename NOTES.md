@@ -12,6 +12,9 @@ None.
 6. Watered ground that isn't paid for is always reported, as unbilled or as too thin to trust.
 7. Only an edge that faces open ground adds to the margin for an excess.
 8. A lone paid circle or square that's drawn too large or too small by less than the error is neither charged nor called dry, so long as it's still a patch. For a small square that's drawn too small, the corners have to be within the error too, as README.md shows under "Where the promises stop".
+9. A farm's shares add up exactly to its unbilled or dry acres, and none is more than that parcel's own excess or shortfall.
+10. A farm whose Patches are within its Right is charged nothing, wherever in the farm they lie.
+11. Farms change no parcel's right, and no figure of a parcel that stands alone.
 
 ## Other rules
 - A cell above a foot is refused if it's more than half of a nonzero mapping error. Gaps are judged on the grid, so rules 2 and 5 hold for its cells, and not always for the outlines.
@@ -19,16 +22,22 @@ None.
 - The roll says how many acres a parcel pays for, but not which. So a small unpaid patch beside a paid field may fall within the margin. A difference that equals its margin is forgiven, and a larger one counts in full.
 - A thin fringe is part of the wide field that it touches, and is charged with it.
 - Watered ground outside every parcel is reported as unbilled, and charged to nobody.
-- If approved transfers overdraw a parcel, the run is refused with 1.
+- If approved transfers overdraw a parcel, the run is refused with 1, even if its farm has enough.
 - The grid's own doubt goes to the farmer: a strip up to four cells wider than the mapping error may still be forgiven. With an error of 0, nothing is.
-- Width is judged within each parcel, after joining fields that touch. Cells that meet only at a corner aren't joined, and a dry gap that holds no cell center isn't seen.
+- Width is judged within each farm or lone parcel, after joining fields that touch. Cells that meet only at a corner aren't joined, and a dry gap that holds no cell center isn't seen.
 - A patch keeps the connected ground that's within the mapping error of a place where the disc's center fits. So it keeps its square corners, and about half an error's length of a thin tail.
-- Open ground is judged by the parcel's own patches alone. Its slivers, and a neighbor's fields, don't close a gap. A closed gap isn't watered or charged, and doesn't join the patches beside it.
+- Open ground is judged by the farm's or the lone parcel's own patches alone. Its slivers, and a neighbor's fields, don't close a gap. A closed gap isn't watered or charged, and doesn't join the patches beside it.
 - Slivers are listed together for each field in each parcel.
-- A parcel that's charged beyond a partial right has all its patches listed, as "partly" billed. One with no right has them all listed too, even if they round to 0.000 acres.
+- A farm or a lone parcel that's charged beyond a partial right has all its patches listed, as "partly" billed. One with no right has them all listed too, even if they round to 0.000 acres.
+- A farm is judged as a parcel is, on the sums of its parcels' printed figures, and by the margin of all its patches. It may owe more than its parcels did alone.
+- A farm's unbilled acres are shared by each parcel's Patches beyond its Right, and its dry acres by each one's Right beyond its Patches and Slivers. Shares are rounded down, and the leftover thousandths go to the largest remainders, or in a tie to the first on the roll. Each share is priced by itself.
+- If a farm's excess is too thin to trust, each patch that lies wholly in parcels with no right is listed as "doubtful", and isn't charged.
+- A farm's patches are listed at the place of its first parcel on the roll, even if that one is dry. Each names its parcels in the roll's order, and its fields once each, in the survey's.
+- A parcel stands alone if the farms file leaves it out, or leaves its farm blank. An unknown or repeated parcel there is a mistake, even if its farm is blank.
+- With `--farms`, the report has the `FARMS` table and the Farm columns, even if the file names no farm.
 - Approved transfers take effect together, in no order.
 - Every transfer, approved or not, has to name two different parcels that are on the roll.
-- Names are trimmed, are case-sensitive, and can't be blank or repeated within a file. Headings, statuses and the words in outlines may be in any case.
+- Names are trimmed, are case-sensitive, and can't be blank or repeated within a file, except for a farm's. A farm may have a parcel's name. Headings, statuses and the words in outlines may be in any case.
 - A column that's needed can't be in a file twice, and `WKT` counts as `outline`. Other headings may repeat.
 - The first mistake in a file stops the run, and no report is printed.
 - A ring has to end at its first point. If it crosses itself, ground that it encloses an even number of times is outside.
