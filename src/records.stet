@@ -1,4 +1,4 @@
-// Reads the clerk's three CSV files. Headings may be in any case or order, among other columns.
+// Reads the clerk's CSV files. Headings may be in any case or order, among other columns.
 import csv
 import unicode
 import ./grid { Grid }
@@ -9,6 +9,10 @@ import ./wkt
 
 pub data Parcel { name: Text, paid: RecordedAcres, outline: Shape }
 pub data Field { name: Text, outline: Shape }
+
+// `of_parcel` leads from a position on the roll to one in `names`, unless the parcel stands alone.
+pub data Farms { names: List<Text>, of_parcel: Map<Int, Size> }
+
 pub data District { parcels: List<Parcel>, fields: List<Field>, transfers: List<Transfer> }
 
 pub data Mistake { line: Int, message: Text }
@@ -39,8 +43,7 @@ pub fn read_fields(text: Str, grid: Grid) -> List<Field> {
 }
 
 pub fn read_transfers(text: Str, parcels: [Parcel]) -> List<Transfer> {
-  var positions = Map<Text, Size>()
-  for position, parcel in parcels { positions[parcel.name] = position }
+  positions = positions_by_name(parcels)
   read_rows(text, ["from", "to", "acres", "status"], row => read_transfer(row, positions))
 }
 
@@ -53,6 +56,29 @@ fn read_transfer(row: Row, positions: Map<Text, Size>) -> Transfer {
   status = Status.from_name(cell(row, "status").lower_ascii())
     else fail mistake(row, "status", "expected approved, pending or denied")
   Transfer { giver, receiver, acres, status }
+}
+
+// The farms are in the order that the file first names them.
+pub fn read_farms(text: Str, parcels: [Parcel]) -> Farms {
+  positions = positions_by_name(parcels)
+  var lines = Map<Text, Int>()
+  rows = read_rows(text, ["farm", "parcel"], row => {
+    _ = read_new_name(row, "parcel", edit lines)
+    (cell(row, "farm"), read_known_parcel(row, "parcel", positions))
+  })
+
+  var farms = Map<Text, Size>(), of_parcel = Map<Int, Size>()
+  for (name, parcel) in rows {
+    if not name.is_empty() { of_parcel[parcel] = farms.get_or_insert(name, farms.size) }
+  }
+
+  Farms { names: farms.keys(), of_parcel }
+}
+
+fn positions_by_name(parcels: [Parcel]) -> Map<Text, Size> {
+  var positions = Map<Text, Size>()
+  for position, parcel in parcels { positions[parcel.name] = position }
+  positions
 }
 
 // The cells of the columns that were asked for, by their names.

@@ -71,6 +71,30 @@ test "a transfer names two known parcels and a status" {
   expect transfer_problem("A,B,1,") == "2: status: expected approved, pending or denied"
 }
 
+fn farms(rows: Str) -> Farms {
+  read_farms("farm,parcel\n{rows}", ["A", "B", "C", "D", "E"].map(name => parcel(name, 1)))
+}
+
+fn farm_problem(rows: Str) -> Text {
+  _ = farms(rows) catch e { return "{e.line}: {e.message}" }
+  "accepted"
+}
+
+test "farms are in the order that they're first named, and a blank one is none" {
+  expect farms("Home,D\nA,B\n ,C\n Home , A \n")
+    == Farms { names: ["Home", "A"], of_parcel: Map.of_pairs([(0, 0), (1, 1), (3, 0)]) }
+  expect farms("Home,A\nhome,B\n").names == ["Home", "home"]
+  expect farms("").names.is_empty()
+}
+
+test "a farms file names each parcel at most once, and only those on the roll" {
+  farm = each("Home", "Away", "")
+  expect farm_problem("Home,A\n{farm},F") == `3: parcel: there's no parcel named "F"`
+  expect farm_problem("Home,A\n{farm},A") == `3: parcel: "A" is already on line 2`
+  expect farm_problem("{farm},A\nHome,A") == `3: parcel: "A" is already on line 2`
+  expect farm_problem("Home,") == "2: parcel: the name is blank"
+}
+
 test "two other columns may share a heading" {
   text = "parcel,Note,paid_acres,outline,note\nA,sold,1,{circle_cell},leased\n"
   expect read_parcels(text, foot_grid) == [parcel("A", 1)]
