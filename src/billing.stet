@@ -102,16 +102,28 @@ pub spec fn Usage.is_measured_from(
 ) -> Bool {
   @wide.units == grid.area(sifted.wide.size())
     and @thin.units == grid.area(sifted.thin.size())
-    and any doubtful: Region {
-      @margin.units == grid.area(doubtful.size())
-        and if right == 0 {
-          doubtful.is_empty()
-        } else if @wide > right {
-          gauge.is_rim_of(sifted.wide, doubtful)
-        } else {
-          gauge.is_halo_of(sifted.wide, doubtful)
-        }
-    }
+    and is_margin_of(sifted.wide, @wide, right, gauge, grid, @margin)
+}
+
+// `wide` is the acreage that's printed for the patches.
+pub spec fn is_margin_of(
+  patches: Region,
+  wide: Acres,
+  right: Acres,
+  gauge: Gauge,
+  grid: Grid,
+  margin: Acres,
+) -> Bool {
+  any doubtful: Region {
+    margin.units == grid.area(doubtful.size())
+      and if right == 0 {
+        doubtful.is_empty()
+      } else if wide > right {
+        gauge.is_rim_of(patches, doubtful)
+      } else {
+        gauge.is_halo_of(patches, doubtful)
+      }
+  }
 }
 
 fn measure(sifted: Sifted, right: Acres, gauge: Gauge, grid: Grid) -> Usage {
@@ -119,19 +131,31 @@ fn measure(sifted: Sifted, right: Acres, gauge: Gauge, grid: Grid) -> Usage {
   claim if sifted.wide.is_empty() { result.wide == 0 }
 
   wide = grid.acres(sifted.wide.cell_count())
-  doubtful = if right == 0 {
-    Region.empty()
-  } else if wide > right {
-    gauge.rim(sifted.wide)
-  } else {
-    gauge.halo(sifted.wide)
-  }
-
   Usage {
     wide,
     thin: grid.acres(sifted.thin.cell_count()),
-    margin: grid.acres(doubtful.cell_count()),
+    margin: measure_margin(sifted.wide, wide, right, gauge, grid),
   }
+}
+
+pub fn measure_margin(
+  patches: Region,
+  wide: Acres,
+  right: Acres,
+  gauge: Gauge,
+  grid: Grid,
+) -> Acres {
+  claim is_margin_of(patches, wide, right, gauge, grid, result)
+
+  doubtful = if right == 0 {
+    Region.empty()
+  } else if wide > right {
+    gauge.rim(patches)
+  } else {
+    gauge.halo(patches)
+  }
+
+  grid.acres(doubtful.cell_count())
 }
 
 // Whether the finding and the charge follow from the right and the usage.
@@ -179,13 +203,16 @@ fn settle(right: Acres, usage: Usage, rate: Rate) -> Account {
     == if unwatered > usage.margin.units { unwatered } else { 0 }
 
   finding = judge(right, usage)
-  charge = rate.mul(finding.unbilled_acres(), :half_up)
+  Account { right, usage, finding, charge: price(finding.unbilled_acres(), rate) }
+}
+
+pub fn price(unbilled: Acres, rate: Rate) -> Dollars {
+  rate.mul(unbilled, :half_up)
     else panic("the limits on coordinates and rates keep every charge in range")
-  Account { right, usage, finding, charge }
 }
 
 // Slivers prove nothing either way, so they neither add to an excess nor count as dry.
-fn judge(right: Acres, usage: Usage) -> Finding {
+pub fn judge(right: Acres, usage: Usage) -> Finding {
   excess = usage.wide - right
   shortfall = right - usage.wide - usage.thin
   if excess > 0 {
