@@ -3,24 +3,29 @@ part promises, proofs/audit
 
 import ./billing { Account, Assessment, Terms }
 import ./connected { share_an_edge }
+import ./farming { FarmAccount, FarmAssessment, Member }
 import ./flaws { Flaws }
 import ./grid { Grid }
 import ./overlay { Piece, is_first_holder, times_counted }
 import ./records { District, Field }
 import ./region { Region, Spot, any_has }
 import ./rights
-import ./slivers { Sifted }
+import ./slivers { Patch, Sifted }
+import ./units { Acres }
 import ./width { Strip }
 
 // What a field waters in one parcel, or outside them all, and the part of that which is forgiven.
 pub data Share { field: Size, parcel: Size?, cell_count: Int, slivers: Spot? }
 
-// A wide patch outside every parcel, or in one that waters more than its right.
-pub data UnbilledPatch { parcel: Size?, fields: List<Size>, spot: Spot }
+// A wide patch outside every parcel, or in a lone parcel or a farm that waters more than its right.
+// A farm's are all listed at its first `parcel`, whichever ones they lie in.
+pub data UnbilledPatch { parcel: Size?, lies_in: List<Size>, fields: List<Size>, spot: Spot }
 
-// Fields and parcels are named by their positions in the District. Each parcel has one account.
+// Fields, parcels and farms are named by their positions in the District. Each parcel has one
+// account, and so has each farm.
 pub data Audit {
   accounts: List<Account> = [],
+  farms: List<FarmAccount> = [],
   shares: List<Share> = [],
   patches: List<UnbilledPatch> = [],
   parcel_flaws: Flaws = Flaws {},
@@ -31,7 +36,7 @@ pub fn run(district: District, terms: Terms) -> Audit {
   claim fails == any parcel in 0..district.parcels.size { right_of(parcel, district) < 0 }
   claim if succeeds {
     result.accounts.size == district.parcels.size and every parcel, account in result.accounts {
-      is_account_of(parcel, district, terms, account)
+      district.farm_of(parcel) is not none or is_account_of(parcel, district, terms, account)
     }
   }
 
@@ -45,7 +50,8 @@ pub fn run(district: District, terms: Terms) -> Audit {
   claim if succeeds {
     result.listed_in(none).is_of(none, true, district, terms)
       and every parcel, account in result.accounts {
-        result.listed_in(parcel).is_of(parcel, has_unbilled_patches(account), district, terms)
+        district.farm_of(parcel) is not none
+          or result.listed_in(parcel).is_of(parcel, has_unbilled_patches(account), district, terms)
       }
   }
 
@@ -60,6 +66,8 @@ pub fn run(district: District, terms: Terms) -> Audit {
 
   spec all_pieces = divided
   (inside, outside) = group_by_parcel(divided, parcels.size)
+  farms = group_by_farm(district).map(members => audit_farm(members, inside, acreages, terms))
+  audit.farms = farms.map(farm => farm.account)
   for parcel, pieces in inside {
     invariant audit.accounts.size == parcel
     invariant audit.accounts.sum(account => account.right.units)
@@ -71,6 +79,11 @@ pub fn run(district: District, terms: Terms) -> Audit {
 
     invariant every holder: Size? {
       (holder is some(at) and at < parcel) or audit.listed_in(holder) == Listed {}
+    }
+
+    if district.farm_of(parcel) is some(farm) {
+      audit.add_member(parcel, pieces, farms[farm])
+      continue
     }
 
     ground = ground_of(pieces)
@@ -122,6 +135,48 @@ fn group_by_parcel(
   (inside, outside)
 }
 
+// Returns each farm's parcels, in the roll's order.
+fn group_by_farm(district: District) -> List<List<Size>> {
+  var groups = List.filled(district.farm_count(), List<Size>())
+  for parcel in 0..district.parcels.size {
+    if district.farm_of(parcel) is some(farm) { groups[farm].push(parcel) }
+  }
+
+  groups
+}
+
+// What's kept of a farm's assessment, so that its parcels can be listed in their turns on the roll.
+data FarmAudit {
+  parcels: List<Size>,
+  account: FarmAccount,
+  thin: Region,
+  patches: List<UnbilledPatch>,
+}
+
+fn audit_farm(
+  parcels: [Size],
+  inside: [List<Piece>],
+  acreages: [Acres],
+  terms: Terms,
+) -> FarmAudit {
+  members = parcels.map(at => Member { ground: ground_of(inside[at]), right: acreages[at] })
+  FarmAssessment { sifted, account } = farming.assess(members, terms)
+  var patches = List<UnbilledPatch>()
+  if has_unbilled_patches(account.whole) {
+    pieces = parcels.flat_map(at => inside[at])
+    patches = sifted.patches.map(patch => locate(patch, parcels.first(), pieces))
+  }
+
+  FarmAudit { parcels, account, thin: sifted.thin, patches }
+}
+
+fn Audit.add_member(edit self, parcel: Size, pieces: [Piece], farm: FarmAudit) {
+  place = farm.parcels.find(parcel) else panic("group_by_farm puts each parcel in its farm")
+  @accounts.push(farm.account.parcels[place])
+  @add_shares(parcel, pieces, farm.thin)
+  if place == 0 { @patches.extend(farm.patches) }
+}
+
 // Fields are joined before their width is judged, so that narrow ones side by side aren't forgiven.
 fn ground_of(pieces: [Piece]) -> Region {
   claim every x: Int, y: Int { result.has(x, y) == (times_counted(pieces, x, y) > 0) }
@@ -147,11 +202,11 @@ fn Audit.list(edit self, parcel: Size?, pieces: [Piece], sifted: Sifted, is_unbi
     sifted_counts_add_up(pieces, ground, sifted)
   }
 
-  @add_shares(parcel, pieces, sifted)
+  @add_shares(parcel, pieces, sifted.thin)
   if is_unbilled { @add_patches(parcel, pieces, sifted) }
 }
 
-fn Audit.add_shares(edit self, parcel: Size?, pieces: [Piece], sifted: Sifted) {
+fn Audit.add_shares(edit self, parcel: Size?, pieces: [Piece], forgiven: Region) {
   spec was = (old self).listed_in(parcel)
   claim @accounts == old @accounts and @patches == old @patches
   claim every other: Size? {
@@ -159,8 +214,8 @@ fn Audit.add_shares(edit self, parcel: Size?, pieces: [Piece], sifted: Sifted) {
   }
 
   claim @listed_in(parcel).watered == was.watered + pieces.sum(piece => piece.cells.size())
-  claim if cover_once(pieces, sifted.thin) {
-    @listed_in(parcel).forgiven == was.forgiven + sifted.thin.size()
+  claim if cover_once(pieces, forgiven) {
+    @listed_in(parcel).forgiven == was.forgiven + forgiven.size()
   }
 
   spec var thin_parts: [Region] = []
@@ -170,18 +225,18 @@ fn Audit.add_shares(edit self, parcel: Size?, pieces: [Piece], sifted: Sifted) {
     invariant @listed_in(parcel).forgiven == was.forgiven + thin_parts.sum(part => part.size())
     invariant every x: Int, y: Int {
       thin_parts.count(part => part.has(x, y))
-        == if sifted.thin.has(x, y) { times_counted(pieces[..at], x, y) } else { 0 }
+        == if forgiven.has(x, y) { times_counted(pieces[..at], x, y) } else { 0 }
     }
 
-    thin = cells.intersection(sifted.thin)
+    thin = cells.intersection(forgiven)
     spec thin_parts = thin_parts + [thin]
     @shares.push(Share { field, parcel, cell_count: cells.cell_count(), slivers: thin.spot() })
   }
 
-  prove if cover_once(pieces, sifted.thin) {
-    thin_parts.sum(part => part.size()) == sifted.thin.size()
+  prove if cover_once(pieces, forgiven) {
+    thin_parts.sum(part => part.size()) == forgiven.size()
   } by {
-    region.counts_of_parts_add_up(sifted.thin, thin_parts)
+    region.counts_of_parts_add_up(forgiven, thin_parts)
   }
 }
 
@@ -194,14 +249,23 @@ fn Audit.add_patches(edit self, parcel: Size?, pieces: [Piece], sifted: Sifted) 
 
   claim @listed_in(parcel).unbilled == was + sifted.patches.sum(each => each.cells.size())
 
-  for patch in sifted.patches {
-    fields = pieces.filter_map(piece => if piece.cells.intersection(patch.cells).is_empty() {
-      none
-    } else {
-      piece.field
-    })
+  for patch in sifted.patches { @patches.push(locate(patch, parcel, pieces)) }
+}
 
-    spot = Spot { cell_count: patch.cells.cell_count(), cell: patch.inner_cell }
-    @patches.push(UnbilledPatch { parcel, fields, spot })
+fn locate(patch: Patch, parcel: Size?, pieces: [Piece]) -> UnbilledPatch {
+  var lies_in = List<Size>(), fields = List<Size>()
+  for piece in pieces {
+    if piece.cells.intersection(patch.cells).is_empty() { continue }
+    if piece.parcel is some(holder) { lies_in.push(holder) }
+    fields.push(piece.field)
   }
+
+  spot = Spot { cell_count: patch.cells.cell_count(), cell: patch.inner_cell }
+  UnbilledPatch { parcel, lies_in: each_once(lies_in), fields: each_once(fields), spot }
+}
+
+fn each_once(take positions: List<Size>) -> List<Size> {
+  positions.sort()
+  positions.dedup()
+  positions
 }

@@ -1,6 +1,6 @@
 import math { pi }
 import random { Rng }
-import ./records { Field, Parcel }
+import ./records { Farms, Field, Parcel }
 import ./region { Cell }
 import ./rights { Transfer }
 import ./samples { Block, set_of }
@@ -200,6 +200,40 @@ test "an unpaid patch is listed even if its area rounds to nothing" {
   audit = run(district([(0, west)], [plot(10, 10, 4, 4)]), Terms(side: 1, error: 2, rate: 100))
   expect findings(audit) == [:balanced]
   expect audit.patches.map(patch => (patch.parcel, patch.spot.cell_count)) == [(0, 16)]
+}
+
+// Puts these parcels in one farm.
+fn with_farm(plain: District, parcels: [Int]) -> District {
+  of_parcel = Map.of(parcels, parcel => (parcel, Size(0)))
+  District { ..plain, farms: Farms { names: ["farm"], of_parcel } }
+}
+
+test "a farm's right covers its patches, wherever in the farm they lie" {
+  swapped = district([(10, west), (0, plot(2000, 0, 660, 660))], [plot(2000, 0, 660, 660)])
+  expect findings(run(swapped, terms)) == [:dry(10), :unbilled(10)]
+  audit = run(with_farm(swapped, [0, 1]), terms)
+  expect findings(audit) == [:balanced, :balanced]
+  expect audit.farms[0].whole.finding == :balanced
+  expect audit.patches.is_empty()
+}
+
+test "a farm may owe more than its parcels did alone" {
+  both = district([(9.5, west), (9.2, east)], [west, plot(660, 0, 660, 650)])
+  expect findings(run(both, terms)) == [:thin_excess(0.5), :thin_excess(0.648)]
+  expect findings(run(with_farm(both, [0, 1]), terms)) == [:unbilled(0.5), :unbilled(0.648)]
+}
+
+test "a farm's patches are listed at its first parcel, and each share of a field in its turn" {
+  parcels: [(RecordedAcres, Shape)] = [
+    (0, plot(0, 700, 9, 9)),
+    (0, plot(1320, 0, 660, 660)),
+    (0, east),
+    (0, west),
+  ]
+  fields = [plot(0, 0, 100, 200), plot(0, 0, 1980, 100)]
+  audit = run(with_farm(district(parcels, fields), [3, 2, 0]), terms)
+  expect audit.patches.map(patch => (patch.lies_in, patch.fields)) == [([2, 3], [0, 1]), ([1], [1])]
+  expect audit.shares.map(share => (share.field, share.parcel)) == [(0, 3), (1, 1), (1, 2), (1, 3)]
 }
 
 expect run(district([], []), terms) == Audit {}

@@ -13,7 +13,20 @@ pub data Field { name: Text, outline: Shape }
 // `of_parcel` leads from a position on the roll to one in `names`, unless the parcel stands alone.
 pub data Farms { names: List<Text>, of_parcel: Map<Int, Size> }
 
-pub data District { parcels: List<Parcel>, fields: List<Field>, transfers: List<Transfer> }
+// `farms` is none if there's no file of them.
+pub data District {
+  parcels: List<Parcel>,
+  fields: List<Field>,
+  transfers: List<Transfer>,
+  farms: Farms? = none,
+}
+
+pub fn District.farm_count(self) -> Size { @farms?.names.size else 0 }
+
+pub fn District.farm_of(self, parcel: Int) -> Size? {
+  farms = try @farms
+  farms.of_parcel.get(parcel)
+}
 
 pub data Mistake { line: Int, message: Text }
 
