@@ -14,6 +14,7 @@ data Options {
   parcels: cli.File,     // a CSV file with the columns parcel, paid_acres and outline
   fields: cli.File,      // a CSV file with the columns field and outline
   transfers: cli.File?,  // a CSV file with the columns from, to, acres and status
+  farms: cli.File?,      // a CSV file with the columns farm and parcel
   error: MappingError,   // the mapping error: narrower patches are never charged
   rate: Rate,            // the charge for one acre
   cell: CellSide = 1,    // the side of a grid cell
@@ -45,9 +46,10 @@ fn load<T: Owned>(file: cli.File, parse: fn(Str) -> T fails records.Mistake) -> 
 fn load_district(options: Options, grid: Grid) -> District {
   parcels = load(options.parcels, text => records.read_parcels(text, grid))
   fields = load(options.fields, text => records.read_fields(text, grid))
-  file = options.transfers else return District { parcels, fields, transfers: [] }
-  transfers = load(file, text => records.read_transfers(text, parcels))
-  District { parcels, fields, transfers }
+  transfers =
+    options.transfers.map(file => load(file, text => records.read_transfers(text, parcels))) else []
+  farms = options.farms.map(file => load(file, text => records.read_farms(text, parcels)))
+  District { parcels, fields, transfers, farms }
 }
 
 fn run(options: Options) {

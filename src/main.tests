@@ -229,3 +229,136 @@ test "a hole may touch the boundary, and hold another polygon" with scenarios {
       == ["A 7.500 495.5 330.5 no F0", "A 0.500 166.5 182.5 no F0"]
   })
 }
+
+fn plot(west: Int, south: Int, east: Int, north: Int) -> Text {
+  "\"POLYGON ({ring(west, south, east, north)})\""
+}
+
+// A square of ten acres, by its southwest corner.
+fn ten(west: Int, south: Int) -> Text { plot(west, south, west + 660, south + 660) }
+
+// Each file is given by its rows, without the headings.
+fn run_farms(parcels: List<Text>, fields: List<Text>, farms: Str, more: Str = "") -> CommandResult {
+  write_file("parcels.csv", "parcel,paid_acres,outline\n{parcels.join("\n")}\n")
+  write_file("fields.csv", "field,outline\n{fields.join("\n")}\n")
+  write_file("farms.csv", "farm,parcel\n{farms}")
+  run_command("parcels.csv fields.csv --farms farms.csv --error 10 --rate 42.50 {more}".trim())
+}
+
+const pivot_report: Str = embed "../test/reports/pivot.txt"
+const shares_report: Str = embed "../test/reports/shares.txt"
+const findings_report: Str = embed "../test/reports/findings.txt"
+const slivers_report: Str = embed "../test/reports/slivers.txt"
+const transfers_report: Str = embed "../test/reports/transfers.txt"
+
+test "a pivot over four forties is paid for by their uneven rights together" with scenarios {
+  scenarios.run(main, autostart: false, () => {
+    parcels: List<Text> = [
+      "A,40,{plot(0, 0, 1320, 1320)}",
+      "B,40,{plot(1320, 0, 2640, 1320)}",
+      "C,40,{plot(0, 1320, 1320, 2640)}",
+      "D,5.7,{plot(1320, 1320, 2640, 2640)}",
+    ]
+    pivot = `Pivot,"CIRCLE (1320 1320, 1324)"`
+    expect run_farms(parcels, [pivot], "Home,A\nHome,B\nHome,C\nHome,D\n", "--cell 5")
+      == CommandResult { stdout: pivot_report }
+  })
+}
+
+test "a farm's unbilled acres are shared, and listed in the roll's order" with scenarios {
+  scenarios.run(main, autostart: false, () => {
+    parcels: List<Text> = [
+      "A,0,{ten(0, 0)}",
+      "L,0,{ten(2640, 0)}",
+      "B,0,{ten(660, 0)}",
+      "C,2.5,{ten(1320, 0)}",
+      "D,4.999,{ten(1980, 0)}",
+    ]
+    fields: List<Text> = ["Hay,{plot(0, 0, 1980, 330)}", "Garden,{plot(2700, 0, 2920, 198)}"]
+    expect run_farms(parcels, fields, "Home,D\nHome,C\nHome,B\nHome,A\n")
+      == CommandResult { stdout: shares_report }
+  })
+}
+
+test "farms are listed in the file's order, with each kind of finding" with scenarios {
+  scenarios.run(main, autostart: false, () => {
+    parcels: List<Text> = [
+      "A,10,{ten(0, 0)}",
+      "B,6,{ten(660, 0)}",
+      "C,0,{ten(1320, 0)}",
+      "D,0,{ten(0, 1320)}",
+      "E,0,{ten(660, 1320)}",
+      "F,2.5,{ten(0, 2640)}",
+      "G,0,{ten(1980, 2640)}",
+      "H,2.6,{ten(3300, 2640)}",
+    ]
+    fields: List<Text> = [
+      "Hay,{plot(330, 0, 1650, 330)}",
+      "Corn,{plot(550, 1400, 770, 1598)}",
+      "Beans,{plot(2000, 2700, 2330, 3030)}",
+      "Mint,{plot(3400, 2700, 3730, 3030)}",
+    ]
+    farms = "Swap,F\nHome,B\nSquat,E\nHome,A\nH,H\nSquat,D\nHome,C\nSwap,G\n"
+    expect run_farms(parcels, fields, farms) == CommandResult { stdout: findings_report }
+  })
+}
+
+test "the roll can name the farms, and only a farm's own line cuts off a sliver" with scenarios {
+  scenarios.run(main, autostart: false, () => {
+    roll = """
+      Farm,parcel,paid_acres,outline
+      Home,A,5,{ten(0, 0)}
+      Home,B,0,{ten(660, 0)}
+      Next door,C,0,{ten(-660, 0)}
+      ,D,0,{ten(0, 660)}
+
+      """
+    write_file("parcels.csv", roll)
+    write_file("fields.csv", "field,outline\nHay,{plot(-8, 0, 668, 668)}\n")
+    expect run_command("parcels.csv fields.csv --farms parcels.csv --error 10 --rate 42.50")
+      == CommandResult { stdout: slivers_report }
+  })
+}
+
+test "overlaps and transfers still go by parcels, within farms and between them" with scenarios {
+  scenarios.run(main, autostart: false, () => {
+    parcels: List<Text> = [
+      "A,5,{plot(0, 0, 693, 660)}",
+      "B,3,{ten(660, 0)}",
+      "C,0,{ten(1320, 0)}",
+      "D,4,{ten(2640, 0)}",
+    ]
+    transfers = "D,C,2,approved\nB,C,1,approved\nB,A,0.25,approved\nD,B,2,pending\n"
+    write_file("transfers.csv", "from,to,acres,status\n{transfers}")
+    (hay, farms) = ("Hay,{plot(0, 0, 1980, 330)}", "East,B\nEast,C\nWest,A\n")
+    expect run_farms(parcels, [hay], farms, "--transfers transfers.csv")
+      == CommandResult { stdout: transfers_report }
+  })
+}
+
+test "a parcel that's in two farms, unknown or overdrawn is refused" with scenarios {
+  scenarios.run(main, autostart: false, () => {
+    parcels: List<Text> = ["A,1,{ten(0, 0)}", "B,9,{ten(660, 0)}"]
+    hay = "Hay,{plot(0, 0, 330, 330)}"
+    expect run_farms(parcels, [hay], "Home,A\nHome,B\nNext door,A\n")
+      == refusal(1, `farms.csv: line 4: parcel: "A" is already on line 2`)
+    expect run_farms(parcels, [hay], "Home,C\n")
+      == refusal(1, `farms.csv: line 2: parcel: there's no parcel named "C"`)
+
+    write_file("transfers.csv", "from,to,acres,status\nA,B,2,approved\n")
+    expect run_farms(parcels, [hay], "Home,A\nHome,B\n", "--transfers transfers.csv")
+      == refusal(1, `approved transfers overdraw parcel "A" by 1.000 acres`)
+  })
+}
+
+test "a file with no farms adds only their table and their column" with scenarios {
+  with_example(() => {
+    write_file("farms.csv", "farm,parcel\n,Birch\n")
+    var expected = example_report.replace("CHARGES\n", "FARMS\nNone.\n\nCHARGES\n")
+    for heading in [" Charge", " Dry", " Slivers"] {
+      expected = expected.replace("{heading}\n", "{heading}  Farm\n")
+    }
+
+    expect run_command("{example} --farms farms.csv") == CommandResult { stdout: expected }
+  })
+}

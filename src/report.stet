@@ -1,7 +1,7 @@
 // Writes an audit as text for the clerk: totals, then findings, then the figures behind them.
 import unicode { Align }
 import ./audit { Audit }
-import ./billing { Terms }
+import ./billing { Account, Finding, Terms }
 import ./flaws { Flaws }
 import ./records { District }
 import ./region { Spot }
@@ -21,6 +21,7 @@ pub fn Report.text(self) -> Text {
     @accounts(),
     @field_shares(),
   ]
+  if @district.farms is some(farms) { sections.insert(2, @farms(farms.names)) }
   parcel_names = @district.parcels.map(parcel => parcel.name)
   field_names = @district.fields.map(field => field.name)
   sections.append(@flaw_sections("parcels", @audit.parcel_flaws, parcel_names))
@@ -53,24 +54,74 @@ fn Report.totals(self) -> Text {
   unicode.format_table(rows, [:left, :right])
 }
 
+fn Report.farms(self, names: [Text]) -> Text {
+  var rows = List<List<Text>>()
+  for farm, name in names {
+    Account { right, usage, finding, charge } = @audit.farms[farm].whole
+    rows.push([
+      name,
+      acres(right),
+      acres(usage.wide),
+      acres(usage.thin),
+      signed_acres(over_right(finding)),
+      acres(if finding is :balanced { 0 } else { usage.margin }),
+      dollars(charge),
+      finding_name(finding),
+    ])
+  }
+
+  columns: List<Column> = [
+    :farm,
+    :right,
+    :patches,
+    :slivers,
+    :over_right,
+    :margin,
+    :charge,
+    :finding,
+  ]
+  section("Farms", columns, rows)
+}
+
+fn over_right(finding: Finding) -> Acres {
+  match finding {
+    :unbilled(excess) | :thin_excess(excess) => excess
+    :dry(shortfall) | :thin_shortfall(shortfall) => -shortfall
+    :balanced => 0
+  }
+}
+
+table finding_name(finding: Finding) -> Str {
+  :unbilled(_)                          => "unbilled"
+  :dry(_)                               => "dry"
+  :thin_excess(_) or :thin_shortfall(_) => "too thin"
+  :balanced                             => "balanced"
+}
+
 fn Report.charges(self) -> Text {
   var rows = List<List<Text>>()
   for parcel, account in @audit.accounts {
     if account.finding is :unbilled(excess) {
-      rows.push([@parcel_name(parcel), acres(excess), dollars(account.charge)])
+      rows.push([@parcel_name(parcel), acres(excess), dollars(account.charge)] + @farm_cell(parcel))
     }
   }
 
-  section("Charges", [:parcel, :unbilled, :charge], rows)
+  section("Charges", @and_farm([:parcel, :unbilled, :charge]), rows)
 }
 
 fn Report.unbilled_patches(self) -> Text {
   var rows = List<List<Text>>()
   for patch in @audit.patches {
-    has_right = patch.parcel is some(parcel) and @audit.accounts[parcel].right > 0
+    has_right = patch.parcel is some(parcel) and @judged_account(parcel).right > 0
     extent: Text = if has_right { "partly" } else { "no" }
     fields = patch.fields.map(field => @district.fields[field].name).join(", ")
-    rows.push([@parcel_name(patch.parcel)] + @spot_cells(patch.spot) + [extent, fields])
+    parcels = if patch.lies_in.is_empty() {
+      @parcel_name(none)
+    } else {
+      patch.lies_in.map(parcel => @parcel_name(parcel)).join(", ")
+    }
+
+    rows.push([parcels] + @spot_cells(patch.spot) + [extent, fields])
   }
 
   section("Unbilled patches", [:parcel, :acres, :east, :north, :billed, :fields], rows)
@@ -79,21 +130,19 @@ fn Report.unbilled_patches(self) -> Text {
 fn Report.dry_parcels(self) -> Text {
   var rows = List<List<Text>>()
   for parcel, account in @audit.accounts {
-    if account.finding is :dry(shortfall) { rows.push([@parcel_name(parcel), acres(shortfall)]) }
+    if account.finding is :dry(shortfall) {
+      rows.push([@parcel_name(parcel), acres(shortfall)] + @farm_cell(parcel))
+    }
   }
 
-  section("Parcels paying for dry land", [:parcel, :dry], rows)
+  section("Parcels paying for dry land", @and_farm([:parcel, :dry]), rows)
 }
 
 fn Report.thin_differences(self) -> Text {
   var rows = List<List<Text>>()
   for parcel, account in @audit.accounts {
-    difference = match account.finding {
-      :thin_excess(excess) => excess
-      :thin_shortfall(shortfall) => -shortfall
-      :balanced | :unbilled(_) | :dry(_) => continue
-    }
-
+    if account.finding is not :thin_excess(_) | :thin_shortfall(_) { continue }
+    difference = over_right(account.finding)
     rows.push([@parcel_name(parcel), signed_acres(difference), acres(account.usage.margin)])
   }
 
@@ -113,18 +162,20 @@ fn Report.slivers(self) -> Text {
 fn Report.accounts(self) -> Text {
   var rows = List<List<Text>>()
   for position, parcel in @district.parcels {
-    billing.Account { right, usage, .. } = @audit.accounts[position]
-    rows.push([
-      parcel.name,
-      acres(parcel.paid),
-      signed_acres(right - parcel.paid),
-      acres(right),
-      acres(usage.wide),
-      acres(usage.thin),
-    ])
+    Account { right, usage, .. } = @audit.accounts[position]
+    rows.push(
+      [
+        parcel.name,
+        acres(parcel.paid),
+        signed_acres(right - parcel.paid),
+        acres(right),
+        acres(usage.wide),
+        acres(usage.thin),
+      ] + @farm_cell(position)
+    )
   }
 
-  section("All parcels", [:parcel, :paid, :transfers, :right, :patches, :slivers], rows)
+  section("All parcels", @and_farm([:parcel, :paid, :transfers, :right, :patches, :slivers]), rows)
 }
 
 fn Report.field_shares(self) -> Text {
@@ -157,6 +208,8 @@ fn Report.flaw_sections(self, kind: Str, found: Flaws, names: [Text]) -> List<Te
 
 table Column | title: Str   | align: Align {
   parcel     | "Parcel"     | :left
+  farm       | "Farm"       | :left
+  finding    | "Finding"    | :left
   field      | "Field"      | :left
   fields     | "Fields"     | :left
   outline    | "Name"       | :left
@@ -186,6 +239,25 @@ fn section(title: Str, columns: [Column], take rows: List<List<Text>>) -> Text {
 
 fn Report.parcel_name(self, parcel: Size?) -> Text {
   if parcel is some(position) { @district.parcels[position].name } else { "(no parcel)" }
+}
+
+// The account of the parcel's farm, or its own if it stands alone.
+fn Report.judged_account(self, parcel: Size) -> Account {
+  farm = @district.farm_of(parcel) else return @audit.accounts[parcel]
+  @audit.farms[farm].whole
+}
+
+// A table of parcels ends with their farms, if there's a file of them.
+fn Report.and_farm(self, take columns: List<Column>) -> List<Column> {
+  if @district.farms is not none { columns.push(:farm) }
+  columns
+}
+
+// A lone parcel's row ends a cell early.
+fn Report.farm_cell(self, parcel: Size) -> List<Text> {
+  farms = @district.farms else return []
+  farm = @district.farm_of(parcel) else return []
+  [farms.names[farm]]
 }
 
 fn Report.spot_cells(self, spot: Spot) -> List<Text> {
