@@ -161,10 +161,16 @@ fn audit_farm(
 ) -> FarmAudit {
   members = parcels.map(at => Member { ground: ground_of(inside[at]), right: acreages[at] })
   FarmAssessment { sifted, account } = farming.assess(members, terms)
+  is_unbilled = has_unbilled_patches(account.whole)
   var patches = List<UnbilledPatch>()
-  if has_unbilled_patches(account.whole) {
+  if is_unbilled or account.whole.finding is :thin_excess(_) {
     pieces = parcels.flat_map(at => inside[at])
     patches = sifted.patches.map(patch => locate(patch, parcels.first(), pieces))
+
+    // A large farm's margin could hide a whole field, so one on unpaid parcels is still listed.
+    if not is_unbilled {
+      patches.retain(patch => patch.lies_in.all(at => acreages[at] == 0))
+    }
   }
 
   FarmAudit { parcels, account, thin: sifted.thin, patches }

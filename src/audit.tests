@@ -236,6 +236,25 @@ test "a farm's patches are listed at its first parcel, and each share of a field
   expect audit.shares.map(share => (share.field, share.parcel)) == [(0, 3), (1, 1), (1, 2), (1, 3)]
 }
 
+// Where the listed patches lie, if the west parcel is watered whole and pays, and the east doesn't.
+fn doubted(paid: RecordedAcres, lawn: Shape, transfers: List<Transfer> = []) -> List<List<Size>> {
+  plain = District { ..district([(paid, west), (0, east)], [west, lawn]), transfers }
+  audit = run(with_farm(plain, [0, 1]), terms)
+  expect audit.farms[0].whole.charge == 0
+  audit.patches.map(patch => patch.lies_in)
+}
+
+test "a patch is doubtful only in a thin excess, and if none of its parcels has a right" {
+  lawn = plot(700, 0, 100, 100)
+  expect doubted(10, lawn) == [[1]]
+  expect doubted(each(10.23, 10.3, 20), lawn).is_empty()
+  expect doubted(10, plot(660, 0, 100, 100)).is_empty()
+  expect doubted(10, lawn, [Transfer { giver: 0, receiver: 1, acres: 0.001, status: :approved }])
+    .is_empty()
+  expect doubted(10, lawn, [Transfer { giver: 0, receiver: 1, acres: 10, status: :approved }])
+    == [[0]]
+}
+
 expect run(district([], []), terms) == Audit {}
 
 type SmallError = Feet where 0 <= it <= 400

@@ -249,6 +249,7 @@ const pivot_report: Str = embed "../test/reports/pivot.txt"
 const shares_report: Str = embed "../test/reports/shares.txt"
 const findings_report: Str = embed "../test/reports/findings.txt"
 const slivers_report: Str = embed "../test/reports/slivers.txt"
+const doubtful_report: Str = embed "../test/reports/doubtful.txt"
 const transfers_report: Str = embed "../test/reports/transfers.txt"
 
 test "a pivot over four forties is paid for by their uneven rights together" with scenarios {
@@ -317,6 +318,24 @@ test "the roll can name the farms, and only a farm's own line cuts off a sliver"
     write_file("fields.csv", "field,outline\nHay,{plot(-8, 0, 668, 668)}\n")
     expect run_command("parcels.csv fields.csv --farms parcels.csv --error 10 --rate 42.50")
       == CommandResult { stdout: slivers_report }
+  })
+}
+
+test "a field on unpaid parcels that's within its farm's margin is doubtful" with scenarios {
+  scenarios.run(main, autostart: false, () => {
+    parcels: List<Text> = [
+      "A,9,{ten(0, 0)}",
+      "B,0,{ten(660, 0)}",
+      "C,0,{ten(1320, 0)}",
+      "L,4.9,{ten(2640, 0)}",
+    ]
+    fields: List<Text> = [
+      "Hay,{plot(0, 0, 660, 594)}",
+      "Lawn,{plot(1270, 100, 1370, 200)}",
+      "Corn,{plot(2640, 0, 3300, 330)}",
+    ]
+    expect run_farms(parcels, fields, "Home,A\nHome,B\nHome,C\n")
+      == CommandResult { stdout: doubtful_report }
   })
 }
 

@@ -112,8 +112,7 @@ fn Report.charges(self) -> Text {
 fn Report.unbilled_patches(self) -> Text {
   var rows = List<List<Text>>()
   for patch in @audit.patches {
-    has_right = patch.parcel is some(parcel) and @judged_account(parcel).right > 0
-    extent: Text = if has_right { "partly" } else { "no" }
+    extent: Text = if patch.parcel is some(parcel) { billed(@judged_account(parcel)) } else { "no" }
     fields = patch.fields.map(field => @district.fields[field].name).join(", ")
     parcels = if patch.lies_in.is_empty() {
       @parcel_name(none)
@@ -125,6 +124,12 @@ fn Report.unbilled_patches(self) -> Text {
   }
 
   section("Unbilled patches", [:parcel, :acres, :east, :north, :billed, :fields], rows)
+}
+
+// How much of a listed patch is paid for.
+fn billed(account: Account) -> Str {
+  if account.right == 0 { return "no" }
+  if account.finding is :thin_excess(_) { "doubtful" } else { "partly" }
 }
 
 fn Report.dry_parcels(self) -> Text {
