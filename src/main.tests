@@ -45,7 +45,14 @@ test "the error, the rate, the grid and the transfers each change the bill" with
 }
 
 test "a drawn district's whole report agrees with a plain model" (seed: u64) with scenarios {
-  district = Model.draw(seed)
+  compare_with(Model.draw(seed))
+}
+
+test "a drawn district's farms are judged as in the plain model" (seed: u64) with scenarios {
+  compare_with(Model.draw_with_farms(seed))
+}
+
+fn compare_with(district: Model) {
   scenarios.run(main, autostart: false, () => {
     for (name, text) in district.files() { write_file(name, text) }
     outcome = run_command(district.command())

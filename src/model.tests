@@ -16,6 +16,7 @@ pub type Model {
   side: Int,
   error: Int,
   rate: Int,
+  farm_rows: List<(Text, Int)>? = none,
 }
 
 type Cell = (Int, Int)
@@ -71,6 +72,44 @@ pub fn Model.draw(seed: u64) -> Model {
   }
 }
 
+// The rows are in any order. Some parcels are left out or blank, and one farm has a parcel's name.
+pub fn Model.draw_with_farms(seed: u64) -> Model {
+  var model = Model.draw(seed), rng = random.new(~seed)
+  var parcels = List.filled_by(model.parcels.size, parcel => parcel)
+  rng.shuffle(edit parcels)
+  if rng.below(4) == 0 { parcels.truncate(parcels.size - 1) }
+  names: List<Text> = ["Home", "Home", "Home", "Home", "P0", "P0", ""]
+  model.farm_rows = parcels.map(parcel => (names[rng.below(names.size)], parcel))
+  if rng.below(2) == 0 { model.redraw_side_by_side(edit rng) }
+  if rng.below(2) == 0 { model.pay_on_one(parcels[0], short_by: rng.below(40)) }
+  model
+}
+
+// Lays the parcels in a row, with small fields on them and across their lines.
+fn Model.redraw_side_by_side(edit self, edit rng: Rng) {
+  width = 480 / @parcels.size
+  @parcels = List.filled_by(@parcels.size, at => {
+    west = at * width - 240
+    :plot(Ring { west, south: -240, east: west + width, north: 240 }, [])
+  })
+
+  @fields = List.filled_by(4, _ => {
+    (x, y) = (between(edit rng, -180, 180), between(edit rng, -180, 180))
+    :pivot(x, y, between(edit rng, 20, 75))
+  })
+}
+
+// Records nearly all that a farm waters on one of its parcels, and nothing on the others.
+fn Model.pay_on_one(edit self, payer: Int, short_by: Int) {
+  watered = joined(@fields.map(each => @cells_of(each)))
+  grounds = share_out(watered, @parcels.map(each => @cells_of(each)))
+  group = @judged_with(payer)
+  patches = joined(@patches(joined(group.map(at => grounds[at]))))
+  for parcel in group { @paid[parcel] = 0 }
+  @paid[payer] = max(@area(patches.size) - short_by, 0)
+  @transfers = @transfers.filter(each => not group.has(each.giver))
+}
+
 fn acres(thousandths: Int) -> Text { "{thousandths / 1000}.{(thousandths % 1000).zero_pad(3)}" }
 
 fn signed(thousandths: Int) -> Text {
@@ -102,12 +141,36 @@ pub fn Model.files(self) -> List<(Text, Text)> {
     transfers.add("P{each.giver},P{each.receiver},{acres(each.acres)},{each.status}\n")
   }
 
-  [("parcels.csv", parcels), ("fields.csv", fields), ("transfers.csv", transfers)]
+  var farms = "farm,parcel\n"
+  for (farm, parcel) in @farm_rows else [] { farms.add("{farm},P{parcel}\n") }
+  [
+    ("parcels.csv", parcels),
+    ("fields.csv", fields),
+    ("transfers.csv", transfers),
+    ("farms.csv", farms),
+  ]
 }
 
 pub fn Model.command(self) -> Text {
   rate = "{@rate / 100}.{(@rate % 100).zero_pad(2)}"
-  "parcels.csv fields.csv --transfers transfers.csv --error {@error} --cell {@side} --rate {rate}"
+  files = "parcels.csv fields.csv --transfers transfers.csv"
+  farms = if @farm_rows is none { "" } else { " --farms farms.csv" }
+  "{files}{farms} --error {@error} --cell {@side} --rate {rate}"
+}
+
+// It's blank for a parcel that stands alone.
+fn Model.farm_of(self, parcel: Int) -> Text {
+  for (farm, listed) in @farm_rows else [] {
+    if listed == parcel { return farm }
+  }
+
+  ""
+}
+
+// The parcel and any others in its farm, in the roll's order.
+fn Model.judged_with(self, parcel: Int) -> List<Int> {
+  if @farm_of(parcel) == "" { return [parcel] }
+  List.filled_by(@parcels.size, at => at).filter(at => @farm_of(at) == @farm_of(parcel))
 }
 
 fn Model.right(self, parcel: Int) -> Int {
@@ -161,7 +224,7 @@ fn Model.cells_of(self, outline: Outline) -> Set<Cell> {
   }))
 }
 
-fn Model.all_cells(self) -> List<Cell> { square(extent / @side) }
+fn Model.all_cells(self) -> List<Cell> { square(extent.ceil_div(@side)) }
 
 // The cells around (0, 0), from south to north and then west to east.
 fn square(reach: Int) -> List<Cell> {
@@ -225,11 +288,20 @@ fn Model.area(self, cell_count: Int) -> Int {
   (cell_count * @side * @side * 1000 + 43_560 / 2) / 43_560
 }
 
-// The watered ground of a parcel, or of none.
+// The watered ground of a parcel, or of none. In a farm, the `patches` are the whole farm's.
 data Holding { name: Text, ground: Set<Cell>, patches: List<Set<Cell>>, thin: Set<Cell> }
 
 // `doubted` is an excess that's too thin to trust, or a shortfall if it's negative.
-data Bill { wide: Int, margin: Int, unbilled: Int, dry: Int, doubted: Int, charge: Int }
+data Bill {
+  right: Int,
+  wide: Int,
+  thin: Int,
+  margin: Int,
+  unbilled: Int,
+  dry: Int,
+  doubted: Int,
+  charge: Int,
+}
 
 // The cells of the patches that are within the error and a cell of an open one.
 fn Model.excess_margin(self, patches: Set<Cell>) -> Int {
@@ -258,15 +330,54 @@ fn is_open(cell: Cell, disc: Set<Cell>, patches: Set<Cell>) -> Bool {
   disc.any(((a, b)) => disc.all(((u, v)) => not patches.has((cell.0 - a + u, cell.1 - b + v))))
 }
 
-fn Model.bill(self, holding: Holding, right: Int) -> Bill {
-  cells = joined(holding.patches)
-  wide = @area(cells.size)
-  (excess, shortfall) = (max(wide - right, 0), max(right - wide - @area(holding.thin.size), 0))
-  margin = if excess > 0 { @excess_margin(cells) } else { @shortfall_margin(cells) }
-  unbilled = if excess > margin or right == 0 { excess } else { 0 }
+fn Model.wide(self, holding: Holding) -> Int { @area(holding.ground.size - holding.thin.size) }
+
+fn Model.price(self, unbilled: Int) -> Int { (unbilled * @rate + 500) / 1000 }
+
+// The bill of a lone parcel, or of the whole farm that the parcel is in.
+fn Model.bill(self, parcel: Int, holdings: [Holding]) -> Bill {
+  (group, cells) = (@judged_with(parcel), joined(holdings[parcel].patches))
+  (right, wide) = (group.sum(at => @right(at)), group.sum(at => @wide(holdings[at])))
+  thin = group.sum(at => @area(holdings[at].thin.size))
+  (excess, shortfall) = (max(wide - right, 0), max(right - wide - thin, 0))
+  margin = if right == 0 {
+    0
+  } else if excess > 0 {
+    @excess_margin(cells)
+  } else {
+    @shortfall_margin(cells)
+  }
+
+  unbilled = if excess > margin { excess } else { 0 }
   dry = if shortfall > margin { shortfall } else { 0 }
   doubted = (excess - unbilled) - (shortfall - dry)
-  Bill { wide, margin, unbilled, dry, doubted, charge: (unbilled * @rate + 500) / 1000 }
+  Bill { right, wide, thin, margin, unbilled, dry, doubted, charge: @price(unbilled) }
+}
+
+// A parcel's own part of its farm's bill.
+fn Model.part_of(self, farm: Bill, parcel: Int, holdings: [Holding]) -> Bill {
+  (group, own) = (@judged_with(parcel), holdings[parcel])
+  place = group.count(at => at < parcel)
+  excesses = group.map(at => max(@wide(holdings[at]) - @right(at), 0))
+  shortfalls =
+    group.map(at => max(@right(at) - @wide(holdings[at]) - @area(holdings[at].thin.size), 0))
+  (unbilled, dry) = (prorate(farm.unbilled, excesses)[place], prorate(farm.dry, shortfalls)[place])
+  (right, wide, thin) = (@right(parcel), @wide(own), @area(own.thin.size))
+  Bill { right, wide, thin, margin: 0, unbilled, dry, doubted: 0, charge: @price(unbilled) }
+}
+
+fn prorate(amount: Int, weights: [Int]) -> List<Int> {
+  if amount == 0 { return weights.map(_ => 0) }
+  var shares = weights.map(weight => amount * weight / weights.sum())
+  var remainders = weights.map(weight => amount * weight % weights.sum())
+  while shares.sum() < amount {
+    first = remainders.find_where(each => remainders.all(other => other <= each))
+      else panic("one of them is the largest")
+    shares[first] += 1
+    remainders[first] = -1
+  }
+
+  shares
 }
 
 // The ways that a line of the report may read, since it may point to any cell of what it lists.
@@ -295,34 +406,43 @@ pub fn Model.report(self) -> List<Line> {
   (fields, parcels) = (@fields.map(each => @cells_of(each)), @parcels.map(each => @cells_of(each)))
   watered = joined(fields)
   by_field = share_out(watered, fields)
-  var rows = Rows(), holdings = List<Holding>(), bills = List<Bill>()
-  for parcel, ground in share_out(watered, parcels) {
-    is_parcel = parcel < parcels.size
-    name: Text = if is_parcel { "P{parcel}" } else { "(no parcel)" }
-    patches = @patches(ground)
+  grounds = share_out(watered, parcels)
+  var rows = Rows(), holdings = List<Holding>(), wholes = List<Bill>(), bills = List<Bill>()
+  for parcel, ground in grounds {
+    name: Text = if parcel < parcels.size { "P{parcel}" } else { "(no parcel)" }
+    patches = @patches(joined(@judged_with(parcel).map(at => grounds[at])))
     holding = Holding { name, ground, patches, thin: ground.difference(joined(patches)) }
     holdings.push(holding)
     @add_shares(edit rows, holding, by_field)
-    if is_parcel {
-      bill = @bill(holding, @right(parcel))
-      bills.push(bill)
-      @add_bill(edit rows, parcel, holding, bill)
-      if @right(parcel) > 0 {
-        if bill.unbilled > 0 { @add_patches(edit rows, holding, by_field, "partly") }
-        continue
-      }
-    }
-
-    @add_patches(edit rows, holding, by_field, "no")
   }
 
-  var lines = @summary(holdings, bills)
+  for parcel in 0..parcels.size {
+    whole = @bill(parcel, holdings)
+    bill = if @farm_of(parcel) == "" { whole } else { @part_of(whole, parcel, holdings) }
+    wholes.push(whole)
+    bills.push(bill)
+    @add_bill(edit rows, parcel, bill)
+    if @judged_with(parcel)[0] != parcel { continue }
+    for patch in holdings[parcel].patches {
+      lies_in = @judged_with(parcel).filter(at => grounds[at].has_any(patch))
+      billed = @billed(whole, lies_in) else continue
+      @add_patch(edit rows, lies_in.map(at => "P{at}").join(", "), patch, by_field, billed)
+    }
+  }
+
+  for patch in holdings[parcels.size].patches {
+    @add_patch(edit rows, "(no parcel)", patch, by_field, "no")
+  }
+
+  var lines = @summary(holdings, bills) + @farms(wholes, bills)
   for section in Section.all {
     var own = rows.filter(row => row.0 == section).map(row => row.1)
 
     // These go field by field, and their lines start with the field's name.
     if section is :slivers | :shares { own.sort_by(line => line[0].cut(' ').0) }
-    lines += exactly([section.title, if own.is_empty() { "None." } else { section.heading }]) + own
+    has_farms = @farm_rows is not none and section is :charges | :dry | :parcels
+    heading = section.heading + if has_farms { " Farm" } else { "" }
+    lines += exactly([section.title, if own.is_empty() { "None." } else { heading }]) + own
   }
 
   lines + @flaws("PARCELS", parcels, watered) + @flaws("FIELDS", fields, watered)
@@ -347,19 +467,47 @@ fn Model.summary(self, holdings: [Holding], bills: [Bill]) -> List<Line> {
   ])
 }
 
-fn Model.add_bill(self, edit rows: Rows, parcel: Int, holding: Holding, bill: Bill) {
-  (name, paid, right) = (holding.name, @paid[parcel], @right(parcel))
-  if bill.unbilled > 0 {
-    rows.push((:charges, ["{name} {acres(bill.unbilled)} {dollars(bill.charge)}"]))
+fn Model.farms(self, wholes: [Bill], bills: [Bill]) -> List<Line> {
+  rows = @farm_rows else return []
+  var named: List<Text> = [""], lines = List<Text>()
+  for (farm, parcel) in rows {
+    if named.has(farm) { continue }
+    named.push(farm)
+    Bill { right, wide, thin, margin, unbilled, dry, doubted, .. } = wholes[parcel]
+    over = unbilled - dry + doubted
+    finding = if over == 0 {
+      "balanced"
+    } else if doubted != 0 {
+      "too thin"
+    } else if over > 0 {
+      "unbilled"
+    } else {
+      "dry"
+    }
+
+    figures = "{acres(right)} {acres(wide)} {acres(thin)} {signed(over)}"
+    charge = dollars(@judged_with(parcel).sum(at => bills[at].charge))
+    lines.push("{farm} {figures} {acres(if over == 0 { 0 } else { margin })} {charge} {finding}")
   }
 
-  if bill.dry > 0 { rows.push((:dry, ["{name} {acres(bill.dry)}"])) }
+  heading = "Farm Right Patches Slivers Over right Margin Charge Finding"
+  exactly(["FARMS", if lines.is_empty() { "None." } else { heading }]) + exactly(lines)
+}
+
+fn Model.add_bill(self, edit rows: Rows, parcel: Int, bill: Bill) {
+  (name, paid, right) = ("P{parcel}", @paid[parcel], bill.right)
+  farm: Text = if @farm_of(parcel) == "" { "" } else { " {@farm_of(parcel)}" }
+  if bill.unbilled > 0 {
+    rows.push((:charges, ["{name} {acres(bill.unbilled)} {dollars(bill.charge)}{farm}"]))
+  }
+
+  if bill.dry > 0 { rows.push((:dry, ["{name} {acres(bill.dry)}{farm}"])) }
   if bill.doubted != 0 {
     rows.push((:doubted, ["{name} {signed(bill.doubted)} {acres(bill.margin)}"]))
   }
 
-  areas = "{acres(bill.wide)} {acres(@area(holding.thin.size))}"
-  rows.push((:parcels, ["{name} {acres(paid)} {signed(right - paid)} {acres(right)} {areas}"]))
+  areas = "{acres(right)} {acres(bill.wide)} {acres(bill.thin)}"
+  rows.push((:parcels, ["{name} {acres(paid)} {signed(right - paid)} {areas}{farm}"]))
 }
 
 fn Model.add_shares(self, edit rows: Rows, holding: Holding, by_field: [Set<Cell>]) {
@@ -371,15 +519,28 @@ fn Model.add_shares(self, edit rows: Rows, holding: Holding, by_field: [Set<Cell
   }
 }
 
-fn Model.add_patches(self, edit rows: Rows, holding: Holding, by_field: [Set<Cell>], billed: Str) {
-  for patch in holding.patches {
-    var names = List<Text>()
-    for field, cells in by_field {
-      if cells.intersection(patch).size > 0 { names.push("F{field}") }
-    }
+// What the Billed column says of a patch, if it's listed.
+fn Model.billed(self, whole: Bill, lies_in: [Int]) -> Text? {
+  if whole.right == 0 { return "no" }
+  if whole.unbilled > 0 { return "partly" }
+  if whole.doubted > 0 and lies_in.all(parcel => @right(parcel) == 0) { return "doubtful" }
+  none
+}
 
-    rows.push((:patches, @pointing(holding.name, patch, " {billed} {names.join(", ")}")))
+fn Model.add_patch(
+  self,
+  edit rows: Rows,
+  parcels: Str,
+  patch: Set<Cell>,
+  by_field: [Set<Cell>],
+  billed: Str,
+) {
+  var names = List<Text>()
+  for field, cells in by_field {
+    if cells.intersection(patch).size > 0 { names.push("F{field}") }
   }
+
+  rows.push((:patches, @pointing(parcels, patch, " {billed} {names.join(", ")}")))
 }
 
 fn Model.flaws(self, kind: Str, outlines: [Set<Cell>], watered: Set<Cell>) -> List<Line> {
@@ -415,4 +576,15 @@ test "drawn districts fill every section of the report, and some are refused" {
   for words in [" partly F", " no F", ", F", "THAT OVERLAP", "TOO SMALL"] {
     expect lines.any(line => line.contains(words))
   }
+}
+
+test "drawn farms have every finding, and patches in several parcels" {
+  districts = List.filled_by(250, seed => Model.draw_with_farms(u64(seed)))
+  accepted = districts.filter(district => district.refusal() is none)
+  lines = accepted.flat_map(district => district.report()).map(line => line[0])
+  for finding in [" unbilled", " dry", " too thin", " balanced"] {
+    expect lines.any(line => line.starts_with("Home ") and line.ends_with(finding))
+  }
+
+  for words in [" doubtful F", ", P"] { expect lines.count(line => line.contains(words)) >= 5 }
 }
