@@ -57,7 +57,7 @@ test "narrow strips that are more than half an error apart are free on any grid"
   expect unbilled(strips, side: each(1, 2, 3, 4, 5)) == 0
 }
 
-// The next six tests are limits under "Where the promises stop" in README.md.
+// The next eight tests are limits under "Where the promises stop" in README.md.
 test "narrow strips are charged as one patch if the grid can't see the gaps between them" {
   strips = [101, 106, 111].map(x => plot(x, 0, 2, 1320))
   expect unbilled(strips, side: 5) == 0.455
@@ -99,6 +99,33 @@ test "a small square can be called dry if its corners are drawn more than the er
   // A lawn of 198 feet is drawn 49 feet too small on each side, which is 69 at each corner.
   lawn = district([(0.9, west)], [plot(100, 100, 100, 100)])
   expect findings(run(lawn, Terms(side: 1, error: 50, rate: 100))) == [:dry(0.67)]
+}
+
+test "a large farm's margin can hide a whole field, which is listed only on unpaid parcels" {
+  (section, forty) = (plot(0, 0, 5280, 5280), plot(5280, 0, 1320, 1320))
+  field = plot(5600, 0, 330, 660)
+  for (paid, listed) in [(RecordedAcres(0), 1), (RecordedAcres(0.001), 0)] {
+    audit =
+      run(with_farm(district([(640, section), (paid, forty)], [section, field]), [0, 1]), terms)
+    expect audit.farms[0].whole.finding == :thin_excess(5 - paid)
+    expect audit.patches.size == listed
+  }
+}
+
+test "a farm can be charged for the rounding of its parcels' figures" {
+  // The field is 0.152 acres, and each of its thirds is printed as 0.051.
+  parcels =
+    [0, 22, 44].map(x => (RecordedAcres(if x == 0 { 0.152 } else { 0 }), plot(x, 0, 22, 100)))
+  farm = with_farm(district(parcels, [plot(0, 0, 66, 100)]), [0, 1, 2])
+  expect run(farm, Terms(side: 1, error: 0, rate: 100)).farms[0].whole.finding == :unbilled(0.001)
+  expect run(farm, terms).farms[0].whole.finding == :thin_excess(0.001)
+
+  // A paid bed with a radius of 2 feet, where four parcels meet, is drawn 9.99 feet too large.
+  corners = [(0, 0), (-99, 0), (0, -99), (-99, -99)]
+  four =
+    corners.map(((x, y)) => (RecordedAcres(if x + y == 0 { 0.001 } else { 0 }), plot(x, y, 99, 99)))
+  bed = district(four, [field_around(point(0, 0), 11.99, none)])
+  expect run(with_farm(bed, [0, 1, 2, 3]), terms).farms[0].whole.finding == :unbilled(0.011)
 }
 
 fn square(low: Feet, high: Feet) -> Shape {

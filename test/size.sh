@@ -28,12 +28,26 @@ expect_line 'Unbilled in parcels 25,132.800'
 expect_line 'Paid for but dry 6,867.200'
 expect_line 'To charge $251,328.00'
 
+# As one farm, its 800 unpaid parcels share what the others' spare rights don't cover.
+awk -F, '{ print (NR == 1 ? "farm" : "Home") "," $1 }' parcels.csv > farms.csv
+"$PROGRAM" parcels.csv fields.csv --farms farms.csv --error 10 --rate 10 > report
+expect_line 'Unbilled in parcels 18,265.600'
+expect_line 'Paid for but dry 0.000'
+expect_line '39-38 22.832 $228.32 Home'
+
 # The largest outlines, acreage, error and rate, all at once, with the largest cell for that error.
 world='"POLYGON ((-1e8 -1e8, 1e8 -1e8, 1e8 1e8, -1e8 1e8, -1e8 -1e8))"'
 printf 'parcel,paid_acres,outline\nAll,1000000,%s\n' "$world" > parcels.csv
 printf 'field,outline\nAll,%s\nCorner,"CIRCLE (1e8 1e8, 1e6)"\n' "$world" > fields.csv
 "$PROGRAM" parcels.csv fields.csv --error 1000 --cell 500 --rate 50000 > report
 expect_line 'All 918,272,645,546.373 $45,913,632,277,318,650.00'
+
+# The same ground, as a farm whose first parcel is its western quarter.
+quarter='"POLYGON ((-1e8 -1e8, -5e7 -1e8, -5e7 1e8, -1e8 1e8, -1e8 -1e8))"'
+printf 'farm,parcel,paid_acres,outline\nHome,West,0,%s\nHome,Rest,1000000,%s\n' "$quarter" "$world" > farm.csv
+"$PROGRAM" farm.csv fields.csv --farms farm.csv --error 1000 --cell 500 --rate 50000 > report
+expect_line 'West 229,568,411,386.593 $11,478,420,569,329,650.00 Home'
+expect_line 'To charge $45,913,632,277,318,650.00'
 
 # A report that can't be written is a failure.
 if [ -c /dev/full ]; then
