@@ -85,10 +85,39 @@ pub proof fn sliver_costs_nothing(
   (gauge, wide, same) = (terms.gauge, of_rest.sifted.wide, of_ground.sifted.wide)
   slivers.sliver_is_forgiven(gauge, rest, ground, of_rest.sifted, of_ground.sifted)
   region.counts_are_equal(wide, same)
+  (was, now) = (of_rest.account, of_ground.account)
+  margins_are_equal(
+    wide, same, was.usage.wide, was.right, terms, was.usage.margin, now.usage.margin,
+  )
+}
+
+// A margin depends only on which cells the patches have, and on the two acreages.
+pub proof fn margins_are_equal(
+  patches: Region,
+  same: Region,
+  wide: Acres,
+  right: Acres,
+  terms: Terms,
+  margin: Acres,
+  other: Acres,
+) {
+  require patches.is_same_as(same)
+  require is_margin_of(patches, wide, right, terms.gauge, terms.grid, margin)
+  require is_margin_of(same, wide, right, terms.gauge, terms.grid, other)
+
+  claim margin == other
+
+  gauge = terms.gauge
   prove every a: Region, b: Region {
-    if gauge.is_rim_of(wide, a) and gauge.is_rim_of(same, b) { a.size() == b.size() }
+    if gauge.is_rim_of(patches, a) and gauge.is_rim_of(same, b) { a.size() == b.size() }
   } by {
-    slivers.rims_are_equal(gauge, wide, same, a, b)
+    slivers.rims_are_equal(gauge, patches, same, a, b)
+  }
+
+  prove every a: Region, b: Region {
+    if gauge.is_halo_of(patches, a) and gauge.is_halo_of(same, b) { a.size() == b.size() }
+  } by {
+    slivers.halos_are_equal(gauge, patches, same, a, b)
   }
 }
 
@@ -160,19 +189,24 @@ pub fn measure_margin(
 
 // Whether the finding and the charge follow from the right and the usage.
 pub spec fn Account.is_settled_at(self, rate: Rate) -> Bool {
+  @is_found_rightly() and @is_priced_at(rate)
+}
+
+pub spec fn Account.is_found_rightly(self) -> Bool {
   excess = @usage.wide.units - @right.units
   shortfall = -excess - @usage.thin.units
   margin = @usage.margin.units
-  is_found_rightly = match @finding {
+  match @finding {
     :balanced => excess <= 0 and shortfall <= 0
     :unbilled(acres) => acres.units == excess and excess > if @right == 0 { 0 } else { margin }
     :thin_excess(acres) => acres.units == excess and 0 < excess <= margin and @right > 0
     :dry(acres) => acres.units == shortfall and shortfall > margin
     :thin_shortfall(acres) => acres.units == shortfall and 0 < shortfall <= margin
   }
+}
 
-  is_found_rightly
-    and -500 < @charge.units * 1000 - @finding.unbilled_acres().units * rate.units <= 500
+pub spec fn Account.is_priced_at(self, rate: Rate) -> Bool {
+  -500 < @charge.units * 1000 - @finding.unbilled_acres().units * rate.units <= 500
 }
 
 fn settle(right: Acres, usage: Usage, rate: Rate) -> Account {

@@ -1,5 +1,8 @@
 // Judges a farm's parcels together, and shares what's found among them.
-import ./billing { Account, Finding, Terms, Usage }
+part proofs/farming
+
+import ./billing { Account, Finding, Terms, Usage, is_margin_of }
+import ./grid { Grid }
 import ./region { Region }
 import ./slivers { Sifted }
 import ./units { Acres, Rate }
@@ -8,21 +11,126 @@ import ./units { Acres, Rate }
 pub data Member { ground: Region, right: Acres }
 
 // A parcel's right, and the areas of its own cells among the farm's patches and slivers.
-data Tally { right: Acres, wide: Acres, thin: Acres }
+data Tally { right: Acres, wide: Acres, thin: Acres } where right >= 0, wide >= 0, thin >= 0
 
 // Only the `whole` has a margin. A parcel's finding is its share, and is balanced if that's 0.
 pub data FarmAccount { whole: Account, parcels: List<Account> }
 pub data FarmAssessment { sifted: Sifted, account: FarmAccount }
 
+// Whether the accounts come from the members' ground and rights, and from nothing else.
+pub spec fn FarmAssessment.is_of(self, members: [Member], terms: Terms) -> Bool {
+  opaque
+  (gauge, grid, whole) = (terms.gauge, terms.grid, @account.whole)
+  (any ground: Region {
+    is_joined_from(members, ground) and gauge.sifts_to(ground, @sifted)
+  })
+    and @account.parcels.size == members.size
+    and (every at, account in @account.parcels {
+      account.right == members[at].right
+        and is_area_in_both(members[at].ground, @sifted.wide, grid, account.usage.wide)
+        and is_area_in_both(members[at].ground, @sifted.thin, grid, account.usage.thin)
+    })
+    and is_margin_of(@sifted.wide, whole.usage.wide, whole.right, gauge, grid, whole.usage.margin)
+    and @account.is_settled_at(terms.rate)
+}
+
+pub spec fn is_joined_from(members: [Member], ground: Region) -> Bool {
+  every x: Int, y: Int {
+    ground.has(x, y) == members.any(member => member.ground.has(x, y))
+  }
+}
+
+pub spec fn is_in_both(a: Region, b: Region, common: Region) -> Bool {
+  every x: Int, y: Int { common.has(x, y) == (a.has(x, y) and b.has(x, y)) }
+}
+
+pub spec fn is_area_in_both(a: Region, b: Region, grid: Grid, area: Acres) -> Bool {
+  any common: Region {
+    is_in_both(a, b, common) and area.units == grid.area(common.size())
+  }
+}
+
+// Whether the farm is judged on its parcels' figures, and their findings are their shares of its.
+pub spec fn FarmAccount.is_settled_at(self, rate: Rate) -> Bool {
+  opaque
+  @whole.right.units == @parcels.sum(each => each.right.units)
+    and @whole.usage.wide.units == @parcels.sum(each => each.usage.wide.units)
+    and @whole.usage.thin.units == @parcels.sum(each => each.usage.thin.units)
+    and @whole.is_found_rightly()
+    and are_shares_of(
+      @whole.finding.unbilled_acres(),
+      @parcels.map(each => max(each.usage.wide.units - each.right.units, 0)),
+      @parcels.map(each => each.finding.unbilled_acres()),
+    )
+    and are_shares_of(
+      @whole.finding.dry_acres(),
+      @parcels.map(
+        each => max(each.right.units - each.usage.wide.units - each.usage.thin.units, 0)
+      ),
+      @parcels.map(each => each.finding.dry_acres()),
+    )
+    and (every each in @parcels { each.is_priced_at(rate) })
+    and @whole.charge.units == @parcels.sum(each => each.charge.units)
+}
+
+// Whether they add up, and each is within its weight and within a thousandth of its proportion.
+// Which of them are rounded up depends only on the amount and the weights.
+pub spec fn are_shares_of(amount: Acres, weights: [Int], shares: [Acres]) -> Bool {
+  total = weights.sum()
+  shares.size == weights.size
+    and shares.sum(share => share.units) == amount.units
+    and every at, share in shares {
+      0 <= share.units <= weights[at]
+        and if amount == 0 {
+          share == 0
+        } else {
+          -total < share.units * total - amount.units * weights[at] < total
+        }
+    }
+    and (amount == 0 or any same: List<Int> {
+      same == weights and amount.split_by_weights(same) is some(split) and split == shares
+    })
+}
+
 // The members are in the roll's order, which settles ties.
 pub fn assess(members: [Member], terms: Terms) -> FarmAssessment {
+  require every member in members { member.right >= 0 }
+  claim result.is_of(members, terms)
+
+  // A farm that waters within its right pays nothing, wherever its patches lie.
+  spec whole = result.account.whole
+  claim if whole.usage.wide <= whole.right {
+    whole.charge == 0 and every account in result.account.parcels { account.charge == 0 }
+  } by {
+    shares_of_nothing_are_free(result.account, terms.rate)
+  }
+
+  // No parcel is charged for more acres than its own watered cells have beyond its own right.
+  claim every at, account in result.account.parcels {
+    account.finding.unbilled_acres().units
+      <= max(terms.grid.area(members[at].ground.size()) - members[at].right.units, 0)
+  }
+
   (gauge, grid) = (terms.gauge, terms.grid)
-  sifted = gauge.sift(Region.union(members.map(member => member.ground)))
-  tallies = members.map(member => Tally {
-    right: member.right,
-    wide: grid.acres(member.ground.intersection(sifted.wide).cell_count()),
-    thin: grid.acres(member.ground.intersection(sifted.thin).cell_count()),
-  })
+  ground = Region.union(members.map(member => member.ground))
+  prove is_joined_from(members, ground)
+  sifted = gauge.sift(ground)
+  var tallies = List<Tally>()
+  for at, member in members {
+    invariant tallies.size == at
+    invariant every i, tally in tallies {
+      tally.right == members[i].right
+        and is_area_in_both(members[i].ground, sifted.wide, grid, tally.wide)
+        and is_area_in_both(members[i].ground, sifted.thin, grid, tally.thin)
+        and tally.wide.units <= grid.area(members[i].ground.size())
+    }
+
+    tallies.push(Tally {
+      right: member.right,
+      wide: area_in_both(member.ground, sifted.wide, grid),
+      thin: area_in_both(member.ground, sifted.thin, grid),
+    })
+  }
 
   (right, wide) = (tallies.sum(tally => tally.right), tallies.sum(tally => tally.wide))
   margin = billing.measure_margin(sifted.wide, wide, right, gauge, grid)
@@ -30,7 +138,74 @@ pub fn assess(members: [Member], terms: Terms) -> FarmAssessment {
   FarmAssessment { sifted, account: settle(right, usage, tallies, terms.rate) }
 }
 
+// Whether `now` has the same rights as `was`, and adds to its ground only what's outside `rest`.
+pub spec fn adds_only_outside(rest: Region, was: [Member], now: [Member]) -> Bool {
+  was.size == now.size and every at, member in was {
+    member.right == now[at].right and is_in_both(now[at].ground, rest, member.ground)
+  }
+}
+
+// A sliver that's separate from all that a farm waters makes no difference to any parcel's charge.
+pub proof fn sliver_costs_nothing(
+  terms: Terms,
+  was: [Member],
+  now: [Member],
+  of_was: FarmAssessment,
+  of_now: FarmAssessment,
+) {
+  require of_was.is_of(was, terms), of_now.is_of(now, terms)
+  require every rest: Region, ground: Region {
+    if is_joined_from(was, rest) and is_joined_from(now, ground) {
+      terms.gauge.adds_only_slivers(rest, ground) and adds_only_outside(rest, was, now)
+    }
+  }
+
+  claim of_now.account.is_charged_as(of_was.account)
+
+  (gauge, wide, same) = (terms.gauge, of_was.sifted.wide, of_now.sifted.wide)
+  prove every rest: Region, ground: Region {
+    if is_joined_from(was, rest)
+        and gauge.sifts_to(rest, of_was.sifted)
+        and is_joined_from(now, ground)
+        and gauge.sifts_to(ground, of_now.sifted) {
+      of_now.account.is_charged_as(of_was.account)
+    }
+  } by {
+    slivers.sliver_is_forgiven(gauge, rest, ground, of_was.sifted, of_now.sifted)
+    prove wide.is_within(rest)
+    patches_decide_figures(terms, rest, was, now, of_was, of_now)
+    figures_decide_totals(of_was.account, of_now.account, terms.rate)
+    (a, b) = (of_was.account.whole, of_now.account.whole)
+    billing.margins_are_equal(
+      wide, same, a.usage.wide, a.right, terms, a.usage.margin, b.usage.margin,
+    )
+    figures_decide_charges(of_was.account, of_now.account, terms.rate)
+  }
+}
+
+pub spec fn FarmAccount.is_charged_as(self, other: FarmAccount) -> Bool {
+  @parcels.map(each => each.charge) == other.parcels.map(each => each.charge)
+}
+
+fn area_in_both(a: Region, b: Region, grid: Grid) -> Acres {
+  claim is_area_in_both(a, b, grid, result) and result.units <= grid.area(a.size())
+
+  common = a.intersection(b)
+  proof region.part_is_no_larger(common, a)
+  grid.acres(common.cell_count())
+}
+
 fn settle(right: Acres, usage: Usage, tallies: [Tally], rate: Rate) -> FarmAccount {
+  require right == tallies.sum(tally => tally.right)
+  require usage.wide == tallies.sum(tally => tally.wide)
+  require usage.thin == tallies.sum(tally => tally.thin)
+  claim result.whole.right == right and result.whole.usage == usage and result.is_settled_at(rate)
+  claim result.parcels.size == tallies.size and every at, account in result.parcels {
+    account.right == tallies[at].right
+      and account.usage.wide == tallies[at].wide
+      and account.usage.thin == tallies[at].thin
+  }
+
   finding = billing.judge(right, usage)
   unbilled = share_out(finding.unbilled_acres(), tallies.map(tally => tally.excess()))
   dry = share_out(finding.dry_acres(), tallies.map(tally => tally.shortfall()))
@@ -46,6 +221,9 @@ fn Tally.shortfall(self) -> Int { max((@right - @wide - @thin).units, 0) }
 // Each share is rounded down. What's left goes to the largest remainders, and to the first in a
 // tie.
 fn share_out(amount: Acres, weights: [Int]) -> List<Acres> {
+  proved require 0 <= amount.units <= weights.sum() and every weight in weights { weight >= 0 }
+  claim are_shares_of(amount, weights, result)
+
   if amount == 0 { return List.filled(weights.size, amount) }
   amount.split_by_weights(weights) else panic("a farm's difference comes from its parcels' own")
 }

@@ -209,6 +209,15 @@ pub proof fn counts_are_equal(a: Region, b: Region) {
   prove is_permutation(a.cells(), b.cells())
 }
 
+pub proof fn part_is_no_larger(part: Region, whole: Region) {
+  require part.is_within(whole)
+
+  claim part.size() <= whole.size()
+
+  rest = whole.cells().filter(cell => not part.has(cell.x, cell.y))
+  prove is_permutation(whole.cells(), part.cells() + rest)
+}
+
 // Returns one of the region's own cells, about halfway up it.
 pub fn Region.middle(self) -> Cell {
   require not @is_empty()

@@ -209,3 +209,15 @@ pub proof fn rims_are_equal(gauge: Gauge, ground: Region, same: Region, a: Regio
 
   region.counts_are_equal(a, b)
 }
+
+pub proof fn halos_are_equal(gauge: Gauge, ground: Region, same: Region, a: Region, b: Region) {
+  require ground.is_same_as(same), gauge.is_halo_of(ground, a), gauge.is_halo_of(same, b)
+
+  claim a.size() == b.size()
+
+  prove every x: Int, y: Int {
+    stencil.is_swept(gauge.leeway, ground, x, y) == stencil.is_swept(gauge.leeway, same, x, y)
+  }
+
+  region.counts_are_equal(a, b)
+}

@@ -1,0 +1,86 @@
+// The lemmas behind the claims about a farm's charges.
+part of farming
+
+proof fn shares_of_nothing_are_free(farm: FarmAccount, rate: Rate) {
+  require farm.is_settled_at(rate), farm.whole.usage.wide <= farm.whole.right
+
+  claim farm.whole.charge == 0 and every account in farm.parcels { account.charge == 0 }
+
+  prove farm.whole.finding.unbilled_acres() == 0
+  prove every account in farm.parcels { account.finding.unbilled_acres() == 0 }
+  prove every account in farm.parcels { account.charge == 0 }
+}
+
+// Whether each parcel has the same right and the same acreage of patches in both.
+spec fn have_same_figures(a: FarmAccount, b: FarmAccount) -> Bool {
+  a.parcels.size == b.parcels.size and every at, account in a.parcels {
+    account.right == b.parcels[at].right and account.usage.wide == b.parcels[at].usage.wide
+  }
+}
+
+proof fn patches_decide_figures(
+  terms: Terms,
+  rest: Region,
+  was: [Member],
+  now: [Member],
+  of_was: FarmAssessment,
+  of_now: FarmAssessment,
+) {
+  require of_was.is_of(was, terms), of_now.is_of(now, terms), adds_only_outside(rest, was, now)
+  require of_now.sifted.wide.is_same_as(of_was.sifted.wide), of_was.sifted.wide.is_within(rest)
+
+  claim have_same_figures(of_was.account, of_now.account)
+
+  prove every at, account in of_was.account.parcels {
+    account.usage.wide == of_now.account.parcels[at].usage.wide
+  } by {
+    prove is_area_in_both(was[at].ground, of_was.sifted.wide, terms.grid, account.usage.wide)
+    prove is_area_in_both(
+      now[at].ground,
+      of_now.sifted.wide,
+      terms.grid,
+      of_now.account.parcels[at].usage.wide,
+    )
+    prove is_in_both(now[at].ground, rest, was[at].ground)
+    prove every a: Region, b: Region {
+      if is_in_both(was[at].ground, of_was.sifted.wide, a)
+          and is_in_both(now[at].ground, of_now.sifted.wide, b) {
+        a.size() == b.size()
+      }
+    } by {
+      region.counts_are_equal(a, b)
+    }
+  }
+}
+
+proof fn figures_decide_totals(a: FarmAccount, b: FarmAccount, rate: Rate) {
+  require a.is_settled_at(rate), b.is_settled_at(rate), have_same_figures(a, b)
+
+  claim a.whole.right == b.whole.right and a.whole.usage.wide == b.whole.usage.wide
+}
+
+proof fn figures_decide_charges(a: FarmAccount, b: FarmAccount, rate: Rate) {
+  require a.is_settled_at(rate), b.is_settled_at(rate), have_same_figures(a, b)
+  require a.whole.usage.margin == b.whole.usage.margin
+
+  claim b.is_charged_as(a)
+
+  figures_decide_totals(a, b, rate)
+  prove a.whole.finding.unbilled_acres() == b.whole.finding.unbilled_acres()
+  shares_agree(
+    a.whole.finding.unbilled_acres(),
+    a.parcels.map(each => max(each.usage.wide.units - each.right.units, 0)),
+    b.parcels.map(each => max(each.usage.wide.units - each.right.units, 0)),
+    a.parcels.map(each => each.finding.unbilled_acres()),
+    b.parcels.map(each => each.finding.unbilled_acres()),
+  )
+  prove every at, account in a.parcels { account.charge == b.parcels[at].charge } by {
+    prove account.finding.unbilled_acres() == b.parcels[at].finding.unbilled_acres()
+  }
+}
+
+proof fn shares_agree(amount: Acres, weights: [Int], same: [Int], a: [Acres], b: [Acres]) {
+  require are_shares_of(amount, weights, a), are_shares_of(amount, same, b), weights == same
+
+  claim a == b
+}
