@@ -36,8 +36,13 @@ pub fn run(district: District, terms: Terms) -> Audit {
   claim fails == any parcel in 0..district.parcels.size { right_of(parcel, district) < 0 }
   claim if succeeds {
     result.accounts.size == district.parcels.size and every parcel, account in result.accounts {
-      district.farm_of(parcel) is not none or is_account_of(parcel, district, terms, account)
+      account.right.units == right_of(parcel, district)
     }
+  }
+
+  claim if succeeds {
+    result.farms.size == district.farm_count()
+      and every farm, account in result.farms { is_farm_account_of(farm, district, terms, account) }
   }
 
   // Transfers make and lose no acreage.
@@ -46,12 +51,12 @@ pub fn run(district: District, terms: Terms) -> Audit {
       == district.parcels.sum(parcel => parcel.paid.units)
   }
 
-  // Each watered cell is listed once, and unbilled ground is all listed as patches or slivers.
+  // Each parcel is billed on its own or as part of its farm. Each watered cell is listed once, and
+  // unbilled ground is all listed as patches or slivers.
   claim if succeeds {
     result.listed_in(none).is_of(none, true, district, terms)
       and every parcel, account in result.accounts {
-        district.farm_of(parcel) is not none
-          or result.listed_in(parcel).is_of(parcel, has_unbilled_patches(account), district, terms)
+        is_entry_of(parcel, district, terms, result.farms, account, result.listed_in(parcel))
       }
   }
 
@@ -66,15 +71,21 @@ pub fn run(district: District, terms: Terms) -> Audit {
 
   spec all_pieces = divided
   (inside, outside) = group_by_parcel(divided, parcels.size)
-  farms = group_by_farm(district).map(members => audit_farm(members, inside, acreages, terms))
+  prove every parcel, pieces in inside { tile_ground_of(parcel, district, terms.grid, pieces) } by {
+    group_covers_ground(district, terms.grid, fields, parcels, all_pieces, parcel, pieces)
+  }
+
+  farms = audit_farms(district, inside, acreages, terms)
   audit.farms = farms.map(farm => farm.account)
+  spec farm_accounts = audit.farms
   for parcel, pieces in inside {
-    invariant audit.accounts.size == parcel
+    invariant audit.accounts.size == parcel and audit.farms == farm_accounts
+    invariant every at, account in audit.accounts { account.right == acreages[at] }
     invariant audit.accounts.sum(account => account.right.units)
       == acreages[..parcel].sum(right => right.units)
 
     invariant every at, account in audit.accounts {
-      audit.listed_in(at).is_of(at, has_unbilled_patches(account), district, terms)
+      is_entry_of(at, district, terms, farm_accounts, account, audit.listed_in(at))
     }
 
     invariant every holder: Size? {
@@ -82,18 +93,31 @@ pub fn run(district: District, terms: Terms) -> Audit {
     }
 
     if district.farm_of(parcel) is some(farm) {
-      audit.add_member(parcel, pieces, farms[farm])
+      place = farms[farm].parcels.find(parcel) else panic("each parcel is put in its farm")
+      audit.add_member(parcel, pieces, farms[farm], place)
+      proof member_is_entered(
+        parcel,
+        farm,
+        place,
+        district,
+        terms,
+        pieces,
+        farms[farm],
+        farm_accounts,
+        audit.accounts[parcel],
+        audit.listed_in(parcel),
+      )
       continue
     }
 
     ground = ground_of(pieces)
-    proof group_covers_ground(district, terms.grid, fields, parcels, all_pieces, parcel, pieces)
     prove is_ground_of(parcel, district, terms.grid, ground)
     assessment = billing.assess(ground, acreages[parcel], terms)
     Assessment { sifted, account } = assessment
     audit.accounts.push(account)
     audit.list(parcel, pieces, sifted, has_unbilled_patches(account))
     prove audit.listed_in(parcel).is_of(parcel, has_unbilled_patches(account), district, terms)
+    prove is_entry_of(parcel, district, terms, farm_accounts, account, audit.listed_in(parcel))
   }
 
   ground = ground_of(outside)
@@ -137,8 +161,15 @@ fn group_by_parcel(
 
 // Returns each farm's parcels, in the roll's order.
 fn group_by_farm(district: District) -> List<List<Size>> {
+  claim result.size == district.farm_count()
+  claim every farm, group in result { group == parcels_of(farm, district) }
+
   var groups = List.filled(district.farm_count(), List<Size>())
   for parcel in 0..district.parcels.size {
+    invariant every farm, group in groups {
+      group == range_list(0, parcel).filter(each => is_in_farm(each, farm, district))
+    }
+
     if district.farm_of(parcel) is some(farm) { groups[farm].push(parcel) }
   }
 
@@ -153,31 +184,87 @@ data FarmAudit {
   patches: List<UnbilledPatch>,
 }
 
-fn audit_farm(
-  parcels: [Size],
+fn audit_farms(
+  district: District,
   inside: [List<Piece>],
   acreages: [Acres],
   terms: Terms,
-) -> FarmAudit {
-  members = parcels.map(at => Member { ground: ground_of(inside[at]), right: acreages[at] })
-  FarmAssessment { sifted, account } = farming.assess(members, terms)
-  is_unbilled = has_unbilled_patches(account.whole)
-  var patches = List<UnbilledPatch>()
-  if is_unbilled or account.whole.finding is :thin_excess(_) {
-    pieces = parcels.flat_map(at => inside[at])
-    patches = sifted.patches.map(patch => locate(patch, parcels.first(), pieces))
+) -> List<FarmAudit> {
+  proved require are_divided_from(district, terms.grid, inside, acreages)
+  claim result.size == district.farm_count()
+  claim every farm, found in result { found.is_of(farm, district, terms) }
 
-    // A large farm's margin could hide a whole field, so one on unpaid parcels is still listed.
-    if not is_unbilled {
-      patches.retain(patch => patch.lies_in.all(at => acreages[at] == 0))
+  var farms = List<FarmAudit>()
+  for farm, parcels in group_by_farm(district) {
+    invariant farms.size == farm and every at, found in farms { found.is_of(at, district, terms) }
+
+    members = parcels.map(at => Member { ground: ground_of(inside[at]), right: acreages[at] })
+    prove are_members_of(parcels, district, terms.grid, members)
+    assessment = farming.assess(members, terms)
+    prove is_assessment_of(farm, district, terms, members, assessment)
+    patches = list_farm_patches(assessment, parcels, inside, acreages)
+    found = FarmAudit {
+      parcels,
+      account: assessment.account,
+      thin: assessment.sifted.thin,
+      patches,
     }
+
+    prove found.is_of(farm, district, terms)
+    farms.push(found)
   }
 
-  FarmAudit { parcels, account, thin: sifted.thin, patches }
+  farms
 }
 
-fn Audit.add_member(edit self, parcel: Size, pieces: [Piece], farm: FarmAudit) {
-  place = farm.parcels.find(parcel) else panic("group_by_farm puts each parcel in its farm")
+fn list_farm_patches(
+  assessment: FarmAssessment,
+  parcels: [Size],
+  inside: [List<Piece>],
+  acreages: [Acres],
+) -> List<UnbilledPatch> {
+  claim every patch in result { patch.parcel == parcels.first() }
+  claim every ground: Region {
+    if assessment.sifted.divides(ground) {
+      lists_rightly(result.sum(patch => patch.spot.cell_count), assessment)
+    }
+  } by {
+    patches_add_up(ground, assessment.sifted)
+  }
+
+  is_unbilled = has_unbilled_patches(assessment.account.whole)
+  if not is_unbilled and assessment.account.whole.finding is not :thin_excess(_) { return [] }
+  pieces = parcels.flat_map(at => inside[at])
+  var patches = List<UnbilledPatch>()
+  for done, patch in assessment.sifted.patches {
+    invariant if is_unbilled {
+      patches.sum(each => each.spot.cell_count)
+        == assessment.sifted.patches[..done].sum(each => each.cells.size())
+    }
+
+    found = locate(patch, parcels.first(), pieces)
+
+    // A large farm's margin could hide a whole field, so one on unpaid parcels is still listed.
+    if is_unbilled or found.lies_in.all(at => acreages[at] == 0) { patches.push(found) }
+  }
+
+  patches
+}
+
+// `place` is the parcel's among the farm's.
+fn Audit.add_member(edit self, parcel: Size, pieces: [Piece], farm: FarmAudit, place: Size) {
+  proved require if place == 0 {
+    every patch in farm.patches { patch.parcel == parcel }
+  }
+
+  proved require @listed_in(parcel) == Listed {}
+  claim @farms == old @farms and @accounts == old @accounts + [farm.account.parcels[place]]
+  claim every other: Size? {
+    other == parcel or @listed_in(other) == (old self).listed_in(other)
+  }
+
+  claim @listed_in(parcel).is_part_of(farm, place, pieces)
+
   @accounts.push(farm.account.parcels[place])
   @add_shares(parcel, pieces, farm.thin)
   if place == 0 { @patches.extend(farm.patches) }
@@ -191,7 +278,7 @@ fn ground_of(pieces: [Piece]) -> Region {
 }
 
 fn Audit.list(edit self, parcel: Size?, pieces: [Piece], sifted: Sifted, is_unbilled: Bool) {
-  claim @accounts == old @accounts
+  claim @accounts == old @accounts and @farms == old @farms
   claim every other: Size? {
     other == parcel or @listed_in(other) == (old self).listed_in(other)
   }
@@ -206,6 +293,7 @@ fn Audit.list(edit self, parcel: Size?, pieces: [Piece], sifted: Sifted, is_unbi
     }
   } by {
     sifted_counts_add_up(pieces, ground, sifted)
+    prove is_cover_of(pieces, sifted.thin, sifted.thin)
   }
 
   @add_shares(parcel, pieces, sifted.thin)
@@ -214,14 +302,16 @@ fn Audit.list(edit self, parcel: Size?, pieces: [Piece], sifted: Sifted, is_unbi
 
 fn Audit.add_shares(edit self, parcel: Size?, pieces: [Piece], forgiven: Region) {
   spec was = (old self).listed_in(parcel)
-  claim @accounts == old @accounts and @patches == old @patches
+  claim @accounts == old @accounts and @farms == old @farms and @patches == old @patches
   claim every other: Size? {
     other == parcel or @listed_in(other) == (old self).listed_in(other)
   }
 
   claim @listed_in(parcel).watered == was.watered + pieces.sum(piece => piece.cells.size())
-  claim if cover_once(pieces, forgiven) {
-    @listed_in(parcel).forgiven == was.forgiven + forgiven.size()
+  claim every own: Region {
+    if is_cover_of(pieces, forgiven, own) {
+      @listed_in(parcel).forgiven == was.forgiven + own.size()
+    }
   }
 
   spec var thin_parts: [Region] = []
@@ -239,16 +329,16 @@ fn Audit.add_shares(edit self, parcel: Size?, pieces: [Piece], forgiven: Region)
     @shares.push(Share { field, parcel, cell_count: cells.cell_count(), slivers: thin.spot() })
   }
 
-  prove if cover_once(pieces, forgiven) {
-    thin_parts.sum(part => part.size()) == forgiven.size()
+  prove every own: Region {
+    if is_cover_of(pieces, forgiven, own) { thin_parts.sum(part => part.size()) == own.size() }
   } by {
-    region.counts_of_parts_add_up(forgiven, thin_parts)
+    region.counts_of_parts_add_up(own, thin_parts)
   }
 }
 
 fn Audit.add_patches(edit self, parcel: Size?, pieces: [Piece], sifted: Sifted) {
   spec was = (old self).listed_in(parcel).unbilled
-  claim @accounts == old @accounts and @shares == old @shares
+  claim @accounts == old @accounts and @farms == old @farms and @shares == old @shares
   claim every other: Size? {
     other == parcel or @listed_in(other) == (old self).listed_in(other)
   }
@@ -259,6 +349,8 @@ fn Audit.add_patches(edit self, parcel: Size?, pieces: [Piece], sifted: Sifted) 
 }
 
 fn locate(patch: Patch, parcel: Size?, pieces: [Piece]) -> UnbilledPatch {
+  claim result.parcel == parcel and result.spot.cell_count == patch.cells.size()
+
   var lies_in = List<Size>(), fields = List<Size>()
   for piece in pieces {
     if piece.cells.intersection(patch.cells).is_empty() { continue }

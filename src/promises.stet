@@ -35,6 +35,78 @@ pub spec fn is_account_of(
     }
 }
 
+// A farm's parcels, in the roll's order.
+pub spec fn parcels_of(farm: Size, district: District) -> [Int] {
+  claim every parcel in result { 0 <= parcel < district.parcels.size }
+
+  range_list(0, district.parcels.size).filter(parcel => is_in_farm(parcel, farm, district))
+}
+
+pub spec fn is_in_farm(parcel: Int, farm: Size, district: District) -> Bool {
+  0 <= parcel < district.parcels.size and district.farm_of(parcel) == farm
+}
+
+// Whether the members have these parcels' own rights and their own watered ground.
+pub spec fn are_members_of(
+  parcels: [Int],
+  district: District,
+  grid: Grid,
+  members: [Member],
+) -> Bool {
+  members.size == parcels.size and every at, parcel in parcels {
+    0 <= parcel < district.parcels.size
+      and members[at].right.units == right_of(parcel, district)
+      and is_ground_of(parcel, district, grid, members[at].ground)
+  }
+}
+
+pub spec fn is_assessment_of(
+  farm: Size,
+  district: District,
+  terms: Terms,
+  members: [Member],
+  assessment: FarmAssessment,
+) -> Bool {
+  are_members_of(parcels_of(farm, district), district, terms.grid, members)
+    and assessment.is_of(members, terms)
+}
+
+// Whether the farm was assessed on its own parcels' rights and watered ground.
+pub spec fn is_farm_account_of(
+  farm: Size,
+  district: District,
+  terms: Terms,
+  account: FarmAccount,
+) -> Bool {
+  opaque
+  any members: List<Member>, assessment: FarmAssessment {
+    is_assessment_of(farm, district, terms, members, assessment) and assessment.account == account
+  }
+}
+
+// Whether a parcel that stands alone has an account and a listing of its own. One in a farm has its
+// part of that farm's.
+pub spec fn is_entry_of(
+  parcel: Size,
+  district: District,
+  terms: Terms,
+  farms: [FarmAccount],
+  account: Account,
+  listed: Listed,
+) -> Bool {
+  opaque
+  if district.farm_of(parcel) is some(farm) {
+    farm < farms.size and any place, each in parcels_of(farm, district) {
+      each == parcel
+        and farms[farm].parcels.get(place) == account
+        and listed.is_of_member(farm, place, district, terms, farms[farm])
+    }
+  } else {
+    is_account_of(parcel, district, terms, account)
+      and listed.is_of(parcel, has_unbilled_patches(account), district, terms)
+  }
+}
+
 pub spec fn right_of(parcel: Int, district: District) -> Int {
   require 0 <= parcel < district.parcels.size
 
@@ -73,6 +145,39 @@ pub spec fn Listed.is_of(
       and @watered == ground.size()
       and @forgiven == sifted.thin.size()
       and @unbilled == if is_unbilled { @watered - @forgiven } else { 0 }
+  }
+}
+
+// Whether these are a member's watered cells, and those of them that are its farm's slivers. The
+// first member has the farm's patches.
+pub spec fn Listed.is_of_member(
+  self,
+  farm: Size,
+  place: Int,
+  district: District,
+  terms: Terms,
+  account: FarmAccount,
+) -> Bool {
+  opaque
+  any members: List<Member>, assessment: FarmAssessment, thin: Region {
+    is_assessment_of(farm, district, terms, members, assessment)
+      and assessment.account == account
+      and 0 <= place < members.size
+      and farming.is_in_both(members[place].ground, assessment.sifted.thin, thin)
+      and @watered == members[place].ground.size()
+      and @forgiven == thin.size()
+      and if place == 0 { lists_rightly(@unbilled, assessment) } else { @unbilled == 0 }
+  }
+}
+
+// Whether a farm lists all of its patches if they're unbilled, and otherwise none, unless its
+// excess is too thin to trust.
+pub spec fn lists_rightly(cell_count: Int, assessment: FarmAssessment) -> Bool {
+  whole = assessment.account.whole
+  if has_unbilled_patches(whole) {
+    cell_count == assessment.sifted.wide.size()
+  } else {
+    cell_count == 0 or whole.finding is :thin_excess(_)
   }
 }
 

@@ -21,11 +21,98 @@ proof fn group_covers_ground(
   require every x: Int, y: Int { times_counted(pieces, x, y) == Int(any_has(fields, x, y)) }
   require every piece in pieces { overlay.is_labeled_rightly(piece, fields, parcels) }
 
-  claim every x: Int, y: Int {
+  claim tile_ground_of(holder, district, grid, group)
+
+  prove every x: Int, y: Int {
     times_counted(group, x, y) == Int(is_watered_in(holder, district, grid, x, y))
   } by {
     cells_follow_outlines(district, grid, fields, parcels, holder, x, y)
   }
+}
+
+spec fn tile_ground_of(holder: Size?, district: District, grid: Grid, pieces: [Piece]) -> Bool {
+  every x: Int, y: Int {
+    times_counted(pieces, x, y) == Int(is_watered_in(holder, district, grid, x, y))
+  }
+}
+
+// Whether these are each parcel's pieces and its right.
+spec fn are_divided_from(
+  district: District,
+  grid: Grid,
+  inside: [List<Piece>],
+  acreages: [Acres],
+) -> Bool {
+  inside.size == district.parcels.size
+    and acreages.size == district.parcels.size
+    and (every parcel, pieces in inside { tile_ground_of(parcel, district, grid, pieces) })
+    and every parcel, right in acreages { right >= 0 and right.units == right_of(parcel, district) }
+}
+
+spec fn FarmAudit.is_of(self, farm: Size, district: District, terms: Terms) -> Bool {
+  opaque
+  @parcels == parcels_of(farm, district)
+    and (every patch in @patches { patch.parcel == @parcels.first() })
+    and any members: List<Member>, assessment: FarmAssessment {
+      is_assessment_of(farm, district, terms, members, assessment)
+        and assessment.account == @account
+        and assessment.sifted.thin == @thin
+        and lists_rightly(@patches.sum(patch => patch.spot.cell_count), assessment)
+    }
+}
+
+spec fn Listed.is_part_of(self, farm: FarmAudit, place: Size, pieces: [Piece]) -> Bool {
+  @watered == pieces.sum(piece => piece.cells.size())
+    and (every own: Region {
+      if is_cover_of(pieces, farm.thin, own) { @forgiven == own.size() }
+    })
+    and @unbilled == if place == 0 { farm.patches.sum(patch => patch.spot.cell_count) } else { 0 }
+}
+
+proof fn member_is_entered(
+  parcel: Size,
+  farm: Size,
+  place: Size,
+  district: District,
+  terms: Terms,
+  pieces: [Piece],
+  found: FarmAudit,
+  farms: [FarmAccount],
+  account: Account,
+  listed: Listed,
+) {
+  require district.farm_of(parcel) == farm, found.is_of(farm, district, terms)
+  require farms.get(farm) == found.account, found.parcels.get(place) == parcel
+  require found.account.parcels.get(place) == account
+  require tile_ground_of(parcel, district, terms.grid, pieces),
+    listed.is_part_of(found, place, pieces)
+
+  claim is_entry_of(parcel, district, terms, farms, account, listed)
+  claim parcel < district.parcels.size and account.right.units == right_of(parcel, district)
+
+  prove every members: List<Member>, assessment: FarmAssessment {
+    if is_assessment_of(farm, district, terms, members, assessment)
+        and assessment.account == found.account
+        and assessment.sifted.thin == found.thin
+        and lists_rightly(found.patches.sum(patch => patch.spot.cell_count), assessment) {
+      listed.is_of_member(farm, place, district, terms, found.account)
+        and account.right.units == right_of(parcel, district)
+    }
+  } by {
+    ground = members[place].ground
+    prove tile(pieces, ground)
+    region.counts_of_parts_add_up(ground, pieces.map(piece => piece.cells))
+    prove farming.is_area_in_both(ground, assessment.sifted.thin, terms.grid, account.usage.thin)
+    prove every thin: Region {
+      if farming.is_in_both(ground, assessment.sifted.thin, thin) {
+        listed.is_of_member(farm, place, district, terms, found.account)
+      }
+    } by {
+      prove is_cover_of(pieces, found.thin, thin)
+    }
+  }
+
+  prove parcels_of(farm, district)[place] == parcel
 }
 
 proof fn cells_follow_outlines(
@@ -83,9 +170,10 @@ spec fn tile(pieces: [Piece], ground: Region) -> Bool {
   every x: Int, y: Int { times_counted(pieces, x, y) == Int(ground.has(x, y)) }
 }
 
-spec fn cover_once(pieces: [Piece], cells: Region) -> Bool {
+// Whether `covered` is those of the cells that the pieces have, and they have each of them once.
+spec fn is_cover_of(pieces: [Piece], cells: Region, covered: Region) -> Bool {
   every x: Int, y: Int {
-    if cells.has(x, y) { times_counted(pieces, x, y) == 1 }
+    Int(covered.has(x, y)) == if cells.has(x, y) { times_counted(pieces, x, y) } else { 0 }
   }
 }
 
@@ -96,6 +184,14 @@ proof fn sifted_counts_add_up(pieces: [Piece], ground: Region, sifted: Sifted) {
   claim ground.size() - sifted.thin.size() == sifted.patches.sum(each => each.cells.size())
 
   region.counts_of_parts_add_up(ground, pieces.map(piece => piece.cells))
-  region.counts_of_parts_add_up(sifted.wide, sifted.patches.map(patch => patch.cells))
+  patches_add_up(ground, sifted)
   region.counts_add_up(ground, sifted.wide, sifted.thin)
+}
+
+proof fn patches_add_up(ground: Region, sifted: Sifted) {
+  require sifted.divides(ground)
+
+  claim sifted.wide.size() == sifted.patches.sum(each => each.cells.size())
+
+  region.counts_of_parts_add_up(sifted.wide, sifted.patches.map(patch => patch.cells))
 }
