@@ -91,6 +91,28 @@ pub proof fn sliver_costs_nothing(
   )
 }
 
+pub proof fn ground_decides_account(
+  terms: Terms,
+  ground: Region,
+  same: Region,
+  of_ground: Assessment,
+  of_same: Assessment,
+) {
+  require ground.is_same_as(same), of_ground.is_of(ground, terms), of_same.is_of(same, terms)
+  require of_ground.account.right == of_same.account.right
+
+  claim of_same.account == of_ground.account
+
+  (a, b, was, now) = (of_ground.sifted, of_same.sifted, of_ground.account, of_same.account)
+  prove terms.gauge.width.has(0, 0)
+  slivers.sliver_is_forgiven(terms.gauge, ground, same, a, b)
+  region.counts_are_equal(a.wide, b.wide)
+  region.counts_are_equal(a.thin, b.thin)
+  margins_are_equal(
+    a.wide, b.wide, was.usage.wide, was.right, terms, was.usage.margin, now.usage.margin,
+  )
+}
+
 // A margin depends only on which cells the patches have, and on the two acreages.
 pub proof fn margins_are_equal(
   patches: Region,

@@ -220,8 +220,78 @@ pub proof fn narrow_field_costs_nothing(
       of_ground.account.charge == of_rest.account.charge
     }
   } by {
-    field_adds_only_slivers(terms.gauge, before, after, field, strip, parcel, rest, ground)
+    field_adds_to_parcel(before, after, field, terms.grid, parcel, rest, ground)
+    field_adds_only_slivers(terms.gauge, before, after, field, strip, rest, ground)
     billing.sliver_costs_nothing(terms, rest, ground, of_rest, of_ground)
+  }
+}
+
+// Nor does it change the charge of any parcel in a farm.
+pub proof fn narrow_field_costs_a_farm_nothing(
+  terms: Terms,
+  before: District,
+  after: District,
+  field: Size,
+  strip: Strip,
+  farm: Size,
+  was: FarmAccount,
+  now: FarmAccount,
+) {
+  require field < after.fields.size, before.fields == after.fields.without(field)
+  require before.parcels == after.parcels, before.transfers == after.transfers
+  require parcels_of(farm, before) == parcels_of(farm, after)
+  require strip.is_narrower_than(terms.error.units)
+  require is_alone_in(strip, after.fields[field], before.fields, terms.grid)
+  require is_farm_account_of(farm, before, terms, was), is_farm_account_of(farm, after, terms, now)
+
+  claim now.is_charged_as(was)
+
+  prove every fewer: List<Member>, more: List<Member>, of_fewer: FarmAssessment, of_more: FarmAssessment {
+    if is_assessment_of(farm, before, terms, fewer, of_fewer)
+        and is_assessment_of(farm, after, terms, more, of_more) {
+      of_more.account.is_charged_as(of_fewer.account)
+    }
+  } by {
+    prove every rest: Region, ground: Region {
+      if farming.is_joined_from(fewer, rest) and farming.is_joined_from(more, ground) {
+        terms.gauge.adds_only_slivers(rest, ground) and farming.adds_only_outside(rest, fewer, more)
+      }
+    } by {
+      parcels = parcels_of(farm, before)
+      field_adds_to_farm(before, after, field, terms.grid, parcels, fewer, more, rest, ground)
+      field_adds_only_slivers(terms.gauge, before, after, field, strip, rest, ground)
+    }
+
+    farming.sliver_costs_nothing(terms, fewer, more, of_fewer, of_more)
+  }
+}
+
+// A parcel that stands alone has the same account, whatever farms there are around it.
+pub proof fn farms_change_no_lone_account(
+  terms: Terms,
+  before: District,
+  after: District,
+  parcel: Size,
+  was: Account,
+  now: Account,
+) {
+  require before.parcels == after.parcels, before.fields == after.fields
+  require before.transfers == after.transfers
+  require is_account_of(parcel, before, terms, was), is_account_of(parcel, after, terms, now)
+
+  claim now == was
+
+  prove every ground: Region, same: Region, of_ground: Assessment, of_same: Assessment {
+    if is_ground_of(parcel, before, terms.grid, ground)
+        and of_ground.is_of(ground, terms)
+        and is_ground_of(parcel, after, terms.grid, same)
+        and of_same.is_of(same, terms)
+        and of_ground.account.right == of_same.account.right {
+      of_same.account == of_ground.account
+    }
+  } by {
+    prove ground.is_same_as(same)
+    billing.ground_decides_account(terms, ground, same, of_ground, of_same)
   }
 }
 

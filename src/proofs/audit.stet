@@ -131,29 +131,84 @@ proof fn cells_follow_outlines(
     == (any_has(fields, x, y) and is_first_holder(holder, parcels, x, y))
 }
 
+// Whether the ground is all watered `after`, and `rest` is the part of it that's watered `before`.
+spec fn is_watered_before(
+  before: District,
+  after: District,
+  grid: Grid,
+  rest: Region,
+  ground: Region,
+) -> Bool {
+  every x: Int, y: Int {
+    rest.has(x, y) == (ground.has(x, y) and is_watered(before.fields, grid, x, y))
+      and if ground.has(x, y) { is_watered(after.fields, grid, x, y) }
+  }
+}
+
+proof fn field_adds_to_parcel(
+  before: District,
+  after: District,
+  field: Size,
+  grid: Grid,
+  parcel: Size,
+  rest: Region,
+  ground: Region,
+) {
+  require field < after.fields.size, before.fields == after.fields.without(field)
+  require before.parcels == after.parcels
+  require is_ground_of(parcel, before, grid, rest), is_ground_of(parcel, after, grid, ground)
+
+  claim is_watered_before(before, after, grid, rest, ground)
+}
+
+proof fn field_adds_to_farm(
+  before: District,
+  after: District,
+  field: Size,
+  grid: Grid,
+  parcels: [Int],
+  was: [Member],
+  now: [Member],
+  rest: Region,
+  ground: Region,
+) {
+  require field < after.fields.size, before.fields == after.fields.without(field)
+  require before.parcels == after.parcels, before.transfers == after.transfers
+  require are_members_of(parcels, before, grid, was), are_members_of(parcels, after, grid, now)
+  require farming.is_joined_from(was, rest), farming.is_joined_from(now, ground)
+
+  claim is_watered_before(before, after, grid, rest, ground)
+  claim farming.adds_only_outside(rest, was, now)
+
+  prove every at, parcel in parcels {
+    is_watered_before(before, after, grid, was[at].ground, now[at].ground)
+      and was[at].right == now[at].right
+  } by {
+    field_adds_to_parcel(before, after, field, grid, parcel, was[at].ground, now[at].ground)
+  }
+
+  prove is_watered_before(before, after, grid, rest, ground)
+}
+
 proof fn field_adds_only_slivers(
   gauge: slivers.Gauge,
   before: District,
   after: District,
   field: Size,
   strip: Strip,
-  parcel: Size,
   rest: Region,
   ground: Region,
 ) {
   require field < after.fields.size, before.fields == after.fields.without(field)
-  require before.parcels == after.parcels, strip.is_narrower_than(gauge.error.units)
+  require strip.is_narrower_than(gauge.error.units)
   require is_alone_in(strip, after.fields[field], before.fields, gauge.grid)
-  require is_ground_of(parcel, before, gauge.grid, rest)
-  require is_ground_of(parcel, after, gauge.grid, ground)
+  require is_watered_before(before, after, gauge.grid, rest, ground)
 
   claim gauge.adds_only_slivers(rest, ground)
 
   (grid, outline) = (gauge.grid, after.fields[field].outline)
   prove every x: Int, y: Int {
-    rest.has(x, y) == (ground.has(x, y) and is_watered(before.fields, grid, x, y))
-      and rest.has(x, y)
-        == (ground.has(x, y) and not outline.contains(grid.middle(x), grid.middle(y)))
+    rest.has(x, y) == (ground.has(x, y) and not outline.contains(grid.middle(x), grid.middle(y)))
   }
 
   prove every x: Int, y: Int {
