@@ -1,7 +1,7 @@
 # Notes
 
 ## Open questions for the owner
-None.
+1. Should a farm's margin allow for its parcels' rounding? A farm is judged on the sums of printed figures, as you asked, and each may be half a thousandth of an acre too high. So in a farm, rules 5 and 8 below hold only to that rounding. README.md has two cases under "Where the promises stop", which cost 4 and 47 cents at $42.50 an acre.
 
 ## Rules that must always hold
 1. Every watered cell is counted once, even where parcels or fields overlap, and no dry cell is counted.
@@ -11,7 +11,7 @@ None.
 5. Nobody is charged for acres that they have a right to water, or that they don't water.
 6. Watered ground that isn't paid for is always reported, as unbilled or as too thin to trust.
 7. Only an edge that faces open ground adds to the margin for an excess.
-8. A lone paid circle or square that's drawn too large or too small by less than the error is neither charged nor called dry, so long as it's still a patch. For a small square that's drawn too small, the corners have to be within the error too, as README.md shows under "Where the promises stop".
+8. A lone paid circle or square that's drawn too large or too small by less than the error is neither charged nor called dry, so long as it's still a patch. In a farm, it's lone if the farm waters and pays for nothing else. For a small square that's drawn too small, the corners have to be within the error too, as README.md shows under "Where the promises stop".
 9. A farm's shares add up exactly to its unbilled or dry acres, and none is more than that parcel's own excess or shortfall.
 10. A farm whose Patches are within its Right is charged nothing, wherever in the farm they lie.
 11. Farms change no parcel's right, and no figure of a parcel that stands alone.

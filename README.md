@@ -12,11 +12,12 @@ That prints [example/report.txt](example/report.txt). Patches, slivers and overl
 | `--error FEET` | The mapping error, from 0 to 1,000. Required. |
 | `--rate DOLLARS` | The charge for an acre, from 0 to 50,000. Required. |
 | `--transfers PATH` | Transfers of watering rights, if there are any. |
+| `--farms PATH` | Which parcels are [judged together](#farms), if any are. |
 | `--cell FEET` | The side of a grid cell, from 0.1 to 1,000. It's 1 by default. A larger one may be at most half of the error, unless that's 0. Keep it [below the gaps between fields](#where-the-promises-stop). |
 
 It exits with 0 after a report, whatever that finds. It exits with 1 for a mistake in the records, 2 for a wrong or repeated option or an unreadable file, and 3 if the report couldn't be written.
 
-100,000 acres in 2,500 parcels took up to 9 seconds and 360 MB, with one-foot cells and a ten-foot error. Larger cells need less of both. They grow with each outline's length from south to north, so one northing that's 6,000,000 feet off takes 1.4 GB. Outlines are also compared in pairs, and 40,000 small parcels with a field each took 20 seconds.
+100,000 acres in 2,500 parcels took up to 9 seconds and 360 MB, with one-foot cells and a ten-foot error. Larger cells need less of both. They grow with each outline's length from south to north, so one northing that's 6,000,000 feet off takes 1.4 GB. Outlines are also compared in pairs, and 40,000 small parcels with a field each took 20 to 35 seconds. Making a whole district one farm about doubles its time and memory.
 
 ## The files
 They're CSV in UTF-8, with headings. Other columns are ignored.
@@ -26,6 +27,7 @@ They're CSV in UTF-8, with headings. Other columns are ignored.
 | [Parcels](example/parcels.csv) | `parcel`, `paid_acres`, `outline` |
 | [Fields](example/fields.csv) | `field`, `outline` |
 | [Transfers](example/transfers.csv) | `from`, `to`, `acres`, and a `status` of `approved`, `pending` or `denied` |
+| Farms | `farm`, `parcel`. The parcels file can serve, if it has a `farm` column |
 
 An outline is a `POLYGON` or `MULTIPOLYGON` in well-known text, which may have holes, or `CIRCLE (x y, radius)`. A hole may touch its polygon's boundary, but one that holds a cell center outside it is a mistake in the records: separate pieces of ground need a `MULTIPOLYGON`. The outline's column may be headed `WKT` instead. Coordinates are **feet** east and north on a flat grid such as State Plane, not degrees or meters. They may be up to 100,000,000 feet from 0, and a radius may be up to 1,000,000. An acreage is at most 1,000,000, with up to three decimal places.
 
@@ -38,6 +40,17 @@ An outline is a `POLYGON` or `MULTIPOLYGON` in well-known text, which may have h
 6. A right beyond the patches and slivers together is **dry**, if the shortfall is more than its margin. That one is the area of all cells outside the patches that are within the mapping error and one cell of them, even in a gap or beyond the parcel.
 7. Any other excess or shortfall is **too thin to trust**, and is listed with the margin that it was judged by. With an error of 0, or with no patches, both margins are 0.
 
+### Farms
+A farm's parcels needn't touch. A parcel that isn't in the farms file, or whose farm is blank, stands **alone**, and is judged as above. An unknown parcel, or one that's listed twice, is a mistake in the records.
+
+1. Steps 1 and 2 still go by parcels, so an overdrawn parcel refuses the run even if its farm has enough.
+2. Steps 3 and 4 take the farm's ground as a whole, so a line inside it cuts off no sliver and adds no margin. A parcel's patches and slivers are the areas of its own cells among the farm's.
+3. Steps 5 to 7 judge the farm on the sums of its parcels' printed figures, by the margin of all its patches. So it may owe more than its parcels did alone.
+4. Its unbilled acres are **shared** in proportion to each parcel's patches beyond its own right, and its dry acres to each one's right beyond its patches and slivers. Shares are rounded down to a thousandth. The leftover thousandths go to the largest remainders, and in a tie to the first on the roll.
+5. Each unbilled share is priced by itself, and the farm's charge is their sum.
+
+[The report](test/reports/findings.txt) then has a table of `FARMS`. The charges and the dry parcels list each share with its farm, and the differences that are too thin to trust list only lone parcels. A farm's patch has one row, which names the parcels that it lies in.
+
 ## What's proved
 The proofs go from the records and options, once they're read, to the figures that the report is written from. They cover every run that finishes. The main claims are on `run` in [src/audit.stet](src/audit.stet), and in [src/promises.stet](src/promises.stet).
 
@@ -45,20 +58,27 @@ The proofs go from the records and options, once they're read, to the figures th
 - An outline gets exactly the cells whose centers it contains, whether it's a circle or polygons with holes. No parcel or field is read with a hole that holds a cell center outside its polygon's boundary, and the check for that objects to no other outline.
 - Each watered cell is counted in the first parcel that holds it, or else outside them all. It's in one patch or in the slivers, and never both. No dry cell is counted.
 
-**Each parcel is billed on its own ground and its own right.**
-- Its right is exactly what it paid for, plus the approved transfers in, less those out. The district's total doesn't change, and the audit is refused exactly when a parcel would end below zero.
+**Each parcel is billed on its own ground and its own right, unless it's in a farm.**
+- In a farm or not, its right is exactly what it paid for, plus the approved transfers in, less those out. The district's total doesn't change, and the audit is refused exactly when a parcel would end below zero.
 - Its patches, its slivers and the margin that it's judged by are each the area of their own cells, to the nearest thousandth of an acre. Its finding follows steps 5 to 7, and its charge is the unbilled acres at the rate, to the nearest cent.
-- It's never charged for more acres than its watered cells have beyond its right.
+- In a farm or not, it's never charged for more acres than its watered cells have beyond its right.
+- Other parcels' farms change none of those figures.
 
-**A separate sliver costs nothing.** It's separate if none of its cells shares an edge with another watered cell of the parcel.
-- If it has no room for the measuring disc, it's forgiven whole. The parcel's charge is what it would be without it, whatever else the parcel waters or pays for.
+**Each farm is billed on its own parcels' ground and rights.**
+- Its ground is sorted as a whole, and each parcel's patches and slivers are the areas of its own cells among those. The farm's figures are their sums, its margin is that of all its patches, and its finding follows steps 5 to 7.
+- Its shares add up exactly to its unbilled or dry acres. None is more than that parcel's own excess or shortfall, and each is within a thousandth of its proportion. Which ones get the leftover thousandths is only tested.
+- Each share is charged at the rate, to the nearest cent, and the farm's charge is their sum.
+- If its patches' acreage is within its right, none of its parcels is charged, wherever the patches lie.
+
+**A separate sliver costs nothing.** It's separate if none of its cells shares an edge with another watered cell of the lone parcel or the farm.
+- If it has no room for the measuring disc, it's forgiven whole. Each parcel's charge is what it would be without it, whatever else is watered or paid for.
 - The disc fits in no straight strip that's narrower than `--error`, at any angle and with any `--cell`. In ground of any shape, it fits only where the cells cover a true circle of that width.
 - So adding a field that lies in such a strip changes no parcel's charge, if none of its cells is on or next to another field's. That's so on every grid if it's more than half the error, and more than a foot, from the other fields.
 
 **Unpaid ground isn't lost.**
-- Ground under a disc that fits is never taken for a sliver. The disc fits on any cell that has only the parcel's watered cells around it, in a circle three cells wider than the error.
-- If the patches' acreage is more than the right, the whole excess is found to be unbilled or too thin to trust. It's never called balanced.
-- The slivers that are listed for a parcel add up to all of its slivers. So do its patches, if it has unbilled acres or no right. The same goes for ground outside every parcel.
+- Ground under a disc that fits is never taken for a sliver. The disc fits on any cell that has only the lone parcel's or the farm's watered cells around it, in a circle three cells wider than the error.
+- If a lone parcel's or a farm's patches have more acreage than its right, the whole excess is found to be unbilled or too thin to trust. It's never called balanced.
+- The slivers that are listed for a parcel add up to all of its slivers. So do the patches of a lone parcel or a farm, if it has unbilled acres or no right. The same goes for ground outside every parcel.
 
 ## Where the promises stop
 Width and area are judged on the grid's cells, and not on the outlines. So in these cases, narrow or dry ground can be charged:
@@ -72,15 +92,20 @@ The margin for an excess has no cap, since that would charge small paid fields f
 
 The margin for a shortfall is round at the corners. **So a small paid square can be called dry if its corners are drawn more than the error away,** though its sides aren't. At an error of 50, a lawn of 198 feet that's drawn 49 feet too small on each side is listed with 0.670 dry acres. No charge depends on it. It takes a drawn side that's under error × error ÷ (2 × cell), which is 50 feet at an error of 10.
 
-Acreages are compared after rounding, so a parcel that has a right, and exceeds it by less than half a thousandth of an acre, is balanced.
+**A large farm's margin could hide a whole field.** At an error of 10, a farm that pays for and waters a square mile can water 5 more acres on the forty next door, and be charged nothing. So if a farm's excess is too thin to trust, each patch that lies wholly in parcels with no right is listed as `doubtful`, for the clerk to look at. A patch isn't listed if any of it is in a parcel that has a right, however small.
+
+Acreages are compared after rounding, so a parcel that has a right, and exceeds it by less than half a thousandth of an acre, is balanced. **A farm adds up its parcels' rounding,** which is up to half a thousandth for each. That matters where its excess is about equal to its margin:
+- At an error of 0, a paid field of 0.152 acres that's printed as 0.051 in each of three parcels is charged for 0.001.
+- At an error of 10, a paid bed that's 4 feet across, where four parcels meet, is charged for 0.011 acres if its edge is drawn 9.99 feet too far out.
 
 ## What's only tested
 - Reading the files and the options, and writing the report, including its totals.
-- Which fields a share or a patch is listed under, and the point that's given for it.
+- Which fields a share or a patch is listed under, which parcels a patch names, and the point that's given for it.
+- Which patches are listed as doubtful, and which parcels get a farm's leftover thousandths.
 - Listing overlaps, and outlines that hold no cell.
 - That the disc fits in a straight strip that's four cells wider than the error. It's tried at every whole degree.
-- That a lone paid field isn't charged if it's drawn too large by less than the error, or called dry if it's drawn too small by as little and is still a patch, apart from the small squares above. It's tried on circles, and on squares at any angle, with the paid acreage rounded toward what's drawn.
+- That a lone parcel's one paid field isn't charged if it's drawn too large by less than the error, or called dry if it's drawn too small by as little and is still a patch, apart from the small squares above. It's tried on circles, and on squares at any angle, with the paid acreage rounded toward what's drawn.
 
-One test runs the whole command on drawn districts, with paid acreage, transfers, rectangles, holes, circles and overlaps. It compares each line of the report with [a plain model](src/model.tests) that looks at one cell at a time.
+Two tests run the whole command on drawn districts, with paid acreage, transfers, rectangles, holes, circles and overlaps, and in one of them farms. They compare each line of the report with [a plain model](src/model.tests) that looks at one cell at a time.
 
 It isn't proved that a run finishes. Arithmetic is checked for overflow as it runs, and a script runs the built program at the largest values above, with large cells. With small ones, such outlines run out of memory.
