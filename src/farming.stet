@@ -172,7 +172,6 @@ pub proof fn sliver_costs_nothing(
     }
   } by {
     slivers.sliver_is_forgiven(gauge, rest, ground, of_was.sifted, of_now.sifted)
-    prove wide.is_within(rest)
     patches_decide_figures(terms, rest, was, now, of_was, of_now)
     figures_decide_totals(of_was.account, of_now.account, terms.rate)
     (a, b) = (of_was.account.whole, of_now.account.whole)

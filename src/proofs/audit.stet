@@ -103,16 +103,7 @@ proof fn member_is_entered(
     prove tile(pieces, ground)
     region.counts_of_parts_add_up(ground, pieces.map(piece => piece.cells))
     prove farming.is_area_in_both(ground, assessment.sifted.thin, terms.grid, account.usage.thin)
-    prove every thin: Region {
-      if farming.is_in_both(ground, assessment.sifted.thin, thin) {
-        listed.is_of_member(farm, place, district, terms, found.account)
-      }
-    } by {
-      prove is_cover_of(pieces, found.thin, thin)
-    }
   }
-
-  prove parcels_of(farm, district)[place] == parcel
 }
 
 proof fn cells_follow_outlines(
@@ -186,8 +177,6 @@ proof fn field_adds_to_farm(
   } by {
     field_adds_to_parcel(before, after, field, grid, parcel, was[at].ground, now[at].ground)
   }
-
-  prove is_watered_before(before, after, grid, rest, ground)
 }
 
 proof fn field_adds_only_slivers(

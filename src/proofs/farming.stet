@@ -6,8 +6,6 @@ proof fn shares_of_nothing_are_free(farm: FarmAccount, rate: Rate) {
 
   claim farm.whole.charge == 0 and every account in farm.parcels { account.charge == 0 }
 
-  prove farm.whole.finding.unbilled_acres() == 0
-  prove every account in farm.parcels { account.finding.unbilled_acres() == 0 }
   prove every account in farm.parcels { account.charge == 0 }
 }
 
@@ -34,14 +32,6 @@ proof fn patches_decide_figures(
   prove every at, account in of_was.account.parcels {
     account.usage.wide == of_now.account.parcels[at].usage.wide
   } by {
-    prove is_area_in_both(was[at].ground, of_was.sifted.wide, terms.grid, account.usage.wide)
-    prove is_area_in_both(
-      now[at].ground,
-      of_now.sifted.wide,
-      terms.grid,
-      of_now.account.parcels[at].usage.wide,
-    )
-    prove is_in_both(now[at].ground, rest, was[at].ground)
     prove every a: Region, b: Region {
       if is_in_both(was[at].ground, of_was.sifted.wide, a)
           and is_in_both(now[at].ground, of_now.sifted.wide, b) {
@@ -66,21 +56,5 @@ proof fn figures_decide_charges(a: FarmAccount, b: FarmAccount, rate: Rate) {
   claim b.is_charged_as(a)
 
   figures_decide_totals(a, b, rate)
-  prove a.whole.finding.unbilled_acres() == b.whole.finding.unbilled_acres()
-  shares_agree(
-    a.whole.finding.unbilled_acres(),
-    a.parcels.map(each => max(each.usage.wide.units - each.right.units, 0)),
-    b.parcels.map(each => max(each.usage.wide.units - each.right.units, 0)),
-    a.parcels.map(each => each.finding.unbilled_acres()),
-    b.parcels.map(each => each.finding.unbilled_acres()),
-  )
-  prove every at, account in a.parcels { account.charge == b.parcels[at].charge } by {
-    prove account.finding.unbilled_acres() == b.parcels[at].finding.unbilled_acres()
-  }
-}
-
-proof fn shares_agree(amount: Acres, weights: [Int], same: [Int], a: [Acres], b: [Acres]) {
-  require are_shares_of(amount, weights, a), are_shares_of(amount, same, b), weights == same
-
-  claim a == b
+  prove every at, account in a.parcels { account.charge == b.parcels[at].charge }
 }

@@ -215,9 +215,5 @@ pub proof fn halos_are_equal(gauge: Gauge, ground: Region, same: Region, a: Regi
 
   claim a.size() == b.size()
 
-  prove every x: Int, y: Int {
-    stencil.is_swept(gauge.leeway, ground, x, y) == stencil.is_swept(gauge.leeway, same, x, y)
-  }
-
   region.counts_are_equal(a, b)
 }
