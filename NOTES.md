@@ -1,20 +1,23 @@
 # Notes
 
 ## Open questions for the owner
-1. Should a farm's margin allow for its parcels' rounding? A farm is judged on the sums of printed figures, as you asked, and each may be half a thousandth of an acre too high. So in a farm, rules 5 and 8 below hold only to that rounding. README.md has two cases under "Where the promises stop", which cost 4 and 47 cents at $42.50 an acre.
+1. May `--gather` charge a parcel for more than its own excess? Rules 5 and 9 below forbid it, and the ticket doesn't name them, so a small share that would do that stays where it is. Say A pays for 4.9 acres, B for none, and each waters 5. Moving A's 0.100 would charge B for 5.100, so A keeps its $4.25. **A farm with no spare right in any parcel gathers nothing,** and your trial roll may have many of those. To gather them, either rules 5 and 9 have to hold for the farm as a whole, or its charges could share one notice.
 
 ## Rules that must always hold
 1. Every watered cell is counted once, even where parcels or fields overlap, and no dry cell is counted.
 2. A patch narrower than the mapping error never produces a charge.
 3. Transferred acreage leaves one parcel in exactly the amount that it reaches another.
 4. Only approved transfers move acreage, and no parcel is left with less than none.
-5. Nobody is charged for acres that they have a right to water, or that they don't water.
+5. Nobody is charged for acres that they have a right to water, or that they don't water. In a farm, this and rule 8 hold only to the rounding of its parcels' figures, which its margin makes no allowance for.
 6. Watered ground that isn't paid for is always reported, as unbilled or as too thin to trust.
 7. Only an edge that faces open ground adds to the margin for an excess.
 8. A lone paid circle or square that's drawn too large or too small by less than the error is neither charged nor called dry, so long as it's still a patch. In a farm, it's lone if the farm waters and pays for nothing else. For a small square that's drawn too small, the corners have to be within the error too, as README.md shows under "Where the promises stop".
-9. A farm's shares add up exactly to its unbilled or dry acres, and none is more than that parcel's own excess or shortfall.
+9. A farm's shares add up exactly to its unbilled or dry acres, and none is more than that parcel's own excess or shortfall, even after gathering.
 10. A farm whose Patches are within its Right is charged nothing, wherever in the farm they lie.
 11. Farms change no parcel's right, and no figure of a parcel that stands alone.
+12. Gathering changes no farm's unbilled acres, and moves none out of the farm.
+13. Gathering charges no parcel that had no share before.
+14. Gathering changes no farm's finding, no dry share, and no figure of a parcel that stands alone.
 
 ## Other rules
 - A cell above a foot is refused if it's more than half of a nonzero mapping error. Gaps are judged on the grid, so rules 2 and 5 hold for its cells, and not always for the outlines.
@@ -30,7 +33,10 @@
 - Slivers are listed together for each field in each parcel.
 - A farm or a lone parcel that's charged beyond a partial right has all its patches listed, as "partly" billed. One with no right has them all listed too, even if they round to 0.000 acres.
 - A farm is judged as a parcel is, on the sums of its parcels' printed figures, and by the margin of all its patches. It may owe more than its parcels did alone.
-- A farm's unbilled acres are shared by each parcel's Patches beyond its Right, and its dry acres by each one's Right beyond its Patches and Slivers. Shares are rounded down, and the leftover thousandths go to the largest remainders, or in a tie to the first on the roll. Each share is priced by itself.
+- A farm's unbilled acres are shared by each parcel's Patches beyond its Right, and its dry acres by each one's Right beyond its Patches and Slivers. Shares are rounded down, and the leftover thousandths go to the largest remainders, or in a tie to the first on the roll. Each share is priced by itself, after any gathering.
+- With `--gather`, a farm's unbilled share whose charge is below that amount moves to the parcel with its largest share in acres, or in a tie to the first on the roll. The largest stays, even if it's small. A parcel whose share has moved has no row in `CHARGES`.
+- Small shares move whole, the smallest first and in a tie by the roll, for as long as they fit within the receiving parcel's own excess. The rest stay, and are charged as before.
+- If `--gather` is above 0, the heading says that charges under it are gathered, even if there are no farms or some didn't fit.
 - If a farm's excess is too thin to trust, each patch that lies wholly in parcels with no right is listed as "doubtful", and isn't charged.
 - A farm's patches are listed at the place of its first parcel on the roll, even if that one is dry. Each names its parcels in the roll's order, and its fields once each, in the survey's.
 - A parcel stands alone if the farms file leaves it out, or leaves its farm blank. An unknown or repeated parcel there is a mistake, even if its farm is blank.
