@@ -2,7 +2,7 @@
 import ./grid { Grid }
 import ./region { Region }
 import ./slivers { Gauge, Sifted }
-import ./units { Acres, CellSide, Dollars, MappingError, Rate }
+import ./units { Acres, CellSide, Dollars, GatherLimit, MappingError, Rate }
 
 // What the clerk states for a whole run.
 pub type Terms {
@@ -10,6 +10,7 @@ pub type Terms {
   pub readonly error: MappingError,
   pub readonly gauge: Gauge,
   pub readonly rate: Rate,
+  pub readonly gather: GatherLimit,
 }
   claim @gauge.error == @error and @gauge.grid == @grid
   claim is_fine_enough(@grid.side, @error)
@@ -20,11 +21,17 @@ pub fn is_fine_enough(side: CellSide, error: MappingError) -> Bool {
   side * 2 <= error or side <= 1 or error == 0
 }
 
-pub fn Terms.new(side: CellSide, error: MappingError, rate: Rate) -> Terms {
+pub fn Terms.new(
+  side: CellSide,
+  error: MappingError,
+  rate: Rate,
+  gather: GatherLimit = 0,
+) -> Terms {
   require is_fine_enough(side, error)
   claim result.grid.side == side and result.error == error and result.rate == rate
+  claim result.gather == gather
 
-  Terms { grid: Grid { side }, error, gauge: Gauge(error, side), rate }
+  Terms { grid: Grid { side }, error, gauge: Gauge(error, side), rate, gather }
 }
 
 // A parcel's watered ground is in `wide` patches and `thin` slivers. `margin` is the ground that's

@@ -2,6 +2,7 @@
 part proofs/farming
 
 import ./billing { Account, Finding, Terms, Usage, is_margin_of }
+import ./gathering
 import ./grid { Grid }
 import ./region { Region }
 import ./slivers { Sifted }
@@ -135,7 +136,7 @@ pub fn assess(members: [Member], terms: Terms) -> FarmAssessment {
   (right, wide) = (tallies.sum(tally => tally.right), tallies.sum(tally => tally.wide))
   margin = billing.measure_margin(sifted.wide, wide, right, gauge, grid)
   usage = Usage { wide, thin: tallies.sum(tally => tally.thin), margin }
-  FarmAssessment { sifted, account: settle(right, usage, tallies, terms.rate) }
+  FarmAssessment { sifted, account: settle(right, usage, tallies, terms) }
 }
 
 // Whether `now` has the same rights as `was`, and adds to its ground only what's outside `rest`.
@@ -194,11 +195,13 @@ fn area_in_both(a: Region, b: Region, grid: Grid) -> Acres {
   grid.acres(common.cell_count())
 }
 
-fn settle(right: Acres, usage: Usage, tallies: [Tally], rate: Rate) -> FarmAccount {
+fn settle(right: Acres, usage: Usage, tallies: [Tally], terms: Terms) -> FarmAccount {
   require right == tallies.sum(tally => tally.right)
   require usage.wide == tallies.sum(tally => tally.wide)
   require usage.thin == tallies.sum(tally => tally.thin)
-  claim result.whole.right == right and result.whole.usage == usage and result.is_settled_at(rate)
+  claim result.whole.right == right
+    and result.whole.usage == usage
+    and result.is_settled_at(terms.rate)
   claim result.parcels.size == tallies.size and every at, account in result.parcels {
     account.right == tallies[at].right
       and account.usage.wide == tallies[at].wide
@@ -206,9 +209,11 @@ fn settle(right: Acres, usage: Usage, tallies: [Tally], rate: Rate) -> FarmAccou
   }
 
   finding = billing.judge(right, usage)
-  unbilled = share_out(finding.unbilled_acres(), tallies.map(tally => tally.excess()))
+  excesses = tallies.map(tally => tally.excess())
+  unbilled = gathering.gather(share_out(finding.unbilled_acres(), excesses), excesses, terms)
   dry = share_out(finding.dry_acres(), tallies.map(tally => tally.shortfall()))
-  parcels = List.filled_by(tallies.size, at => tallies[at].account(unbilled[at], dry[at], rate))
+  parcels =
+    List.filled_by(tallies.size, at => tallies[at].account(unbilled[at], dry[at], terms.rate))
   charge = parcels.sum(account => account.charge)
   FarmAccount { whole: Account { right, usage, finding, charge }, parcels }
 }

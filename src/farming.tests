@@ -3,10 +3,10 @@ import ./samples { rectangle }
 const terms = Terms(side: 1, error: 10, rate: 42.50)
 
 // Each parcel has a right, patches and slivers. The farm has no margin.
-fn settled(parcels: [(Acres, Acres, Acres)]) -> FarmAccount {
+fn settled(parcels: [(Acres, Acres, Acres)], given: Terms = terms) -> FarmAccount {
   tallies = parcels.map(((right, wide, thin)) => Tally { right, wide, thin })
   usage = Usage { wide: parcels.sum(each => each.1), thin: parcels.sum(each => each.2), margin: 0 }
-  settle(parcels.sum(each => each.0), usage, tallies, terms.rate)
+  settle(parcels.sum(each => each.0), usage, tallies, given)
 }
 
 fn findings(farm: FarmAccount) -> List<Finding> { farm.parcels.map(account => account.finding) }
@@ -27,6 +27,27 @@ test "a farm's charge is the sum of its shares' charges, each rounded by itself"
   farm = settled([(0, 0.002, 0), (0, 0.002, 0)])
   expect farm.parcels.map(account => account.charge) == [0.09, 0.09]
   expect farm.whole.charge == 0.18
+}
+
+const gathering_terms = Terms(side: 1, error: 10, rate: 42.50, gather: 10)
+
+test "gathered acres are priced afresh, as one share" {
+  farm = settled([(0, 0.004, 0), (0, 0.004, 0), (0.004, 0, 0)], gathering_terms)
+  expect findings(farm) == [:unbilled(0.004), :balanced, :balanced]
+  expect farm.parcels.map(account => account.charge) == [0.17, 0, 0]
+  expect farm.whole.charge == 0.17
+}
+
+test "gathering never charges a parcel for acres that it doesn't water or has a right to" {
+  expect findings(settled([(4.9, 5, 0), (0, 5, 0)], gathering_terms))
+    == [:unbilled(0.1), :unbilled(5)]
+  expect findings(settled([(4.9, 5, 0), (3, 5, 0)], gathering_terms))
+    == [:unbilled(0.1), :unbilled(2)]
+}
+
+test "small dry shares aren't gathered" {
+  expect findings(settled([(9, 5, 0), (5.02, 5, 0), (0, 2.01, 0)], gathering_terms))
+    == [:dry(2), :dry(0.01), :balanced]
 }
 
 test "the largest acreages are shared without overflow" {

@@ -17,4 +17,7 @@ pub type RecordedAcres = Acres where 0 <= it <= 1_000_000
 // The charge for one acre.
 pub type Rate = Dollars where 0 <= it <= 50_000
 
+// A farm's charges below this are gathered on one parcel.
+pub type GatherLimit = Dollars where 0 <= it <= 50_000
+
 pub const square_feet_per_acre = 43_560
