@@ -7,17 +7,18 @@ import ./billing { Terms, is_fine_enough }
 import ./grid { Grid }
 import ./records { District }
 import ./report { Report }
-import ./units { CellSide, MappingError, Rate }
+import ./units { CellSide, GatherLimit, MappingError, Rate }
 
 // Compares an irrigation district's billed acres with its watered ground.
 data Options {
-  parcels: cli.File,     // a CSV file with the columns parcel, paid_acres and outline
-  fields: cli.File,      // a CSV file with the columns field and outline
-  transfers: cli.File?,  // a CSV file with the columns from, to, acres and status
-  farms: cli.File?,      // a CSV file with the columns farm and parcel
-  error: MappingError,   // the mapping error: narrower patches are never charged
-  rate: Rate,            // the charge for one acre
-  cell: CellSide = 1,    // the side of a grid cell
+  parcels: cli.File,        // a CSV file with the columns parcel, paid_acres and outline
+  fields: cli.File,         // a CSV file with the columns field and outline
+  transfers: cli.File?,     // a CSV file with the columns from, to, acres and status
+  farms: cli.File?,         // a CSV file with the columns farm and parcel
+  error: MappingError,      // the mapping error: narrower patches are never charged
+  rate: Rate,               // the charge for one acre
+  cell: CellSide = 1,       // the side of a grid cell
+  gather: GatherLimit = 0,  // move a farm's charges below this to its largest share, if they fit
 } where is_fine_enough(cell, error), "a --cell above 1 must be at most half of --error"
 
 Options is cli.Cli {
@@ -25,7 +26,8 @@ Options is cli.Cli {
   fields as "FIELDS",
   error as "--error FEET",
   rate as "--rate DOLLARS",
-  cell as "--cell FEET"
+  cell as "--cell FEET",
+  gather as "--gather DOLLARS"
 }
 
 type Failure = bad_records(Text) | unreadable(Text) | output_lost(Text)
@@ -53,7 +55,8 @@ fn load_district(options: Options, grid: Grid) -> District {
 }
 
 fn run(options: Options) {
-  terms = Terms(side: options.cell, error: options.error, rate: options.rate)
+  terms =
+    Terms(side: options.cell, error: options.error, rate: options.rate, gather: options.gather)
   district = load_district(options, terms.grid)
   findings = audit.run(district, terms) catch overdrawn {
     name = district.parcels[overdrawn.parcel].name

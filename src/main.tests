@@ -388,3 +388,113 @@ test "a file with no farms adds only their table and their column" with scenario
     expect run_command("{example} --farms farms.csv") == CommandResult { stdout: expected }
   })
 }
+
+const gathered_report: Str = embed "../test/reports/gathered.txt"
+const gathered_farms_report: Str = embed "../test/reports/gathered_farms.txt"
+
+// Parcels A to D are one farm, which its file lists backward. Each waters 5 acres of one field.
+fn run_row(paid: [Str], options: Str) -> CommandResult {
+  var roll = "parcel,paid_acres,outline\n"
+  for at, name in ["A", "B", "C", "D"] { roll.add("{name},{paid[at]},{ten(660 * at, 0)}\n") }
+  write_file("parcels.csv", roll)
+  write_file("fields.csv", "field,outline\nHay,{plot(0, 0, 2640, 330)}\n")
+  write_file("farms.csv", "farm,parcel\nHome,D\nHome,C\nHome,B\nHome,A\n")
+  run_command("parcels.csv fields.csv --farms farms.csv --error 10 {options}")
+}
+
+test "a farm's small charges are gathered and priced afresh, unless the amount is 0"
+    with scenarios {
+  scenarios.run(main, autostart: false, () => {
+    paid = ["4.9", "0", "4.98", "5.5"]
+    expect run_row(paid, "--rate 42.50 --gather 10") == CommandResult { stdout: gathered_report }
+
+    apart = """
+      A          0.090    $3.83  Home
+      B          4.512  $191.76  Home
+      C          0.018    $0.77  Home
+      """
+    plain = gathered_report
+      .replace("Farm charges under $10.00 are gathered.\n", "")
+      .replace("B          4.620  $196.35  Home", apart)
+      .replace("$196.35", "$196.36")
+    expect run_row(paid, "--rate 42.50 --gather 0") == CommandResult { stdout: plain }
+    expect run_row(paid, "--rate 42.50") == CommandResult { stdout: plain }
+  })
+}
+
+test "a charge that equals the amount isn't gathered" with scenarios {
+  scenarios.run(main, autostart: false, () => {
+    outcome = run_row(["4.5", "4.502", "0", "7.999"], "--rate 40.00 --gather 10")
+    expect rows_of(outcome, "CHARGES") == ["A 0.250 $10.00 Home", "C 2.749 $109.96 Home"]
+    expect rows_of(outcome, "FARMS") == ["Home 17.001 20.000 0.000 +2.999 1.489 $119.96 unbilled"]
+  })
+}
+
+test "of two largest shares, the first on the roll gathers" with scenarios {
+  scenarios.run(main, autostart: false, () => {
+    outcome = run_row(["4.9", "0", "0", "7"], "--rate 42.50 --gather 10")
+    expect rows_of(outcome, "CHARGES") == ["B 4.090 $173.83 Home", "C 4.010 $170.43 Home"]
+    expect rows_of(outcome, "FARMS") == ["Home 11.900 20.000 0.000 +8.100 1.489 $344.26 unbilled"]
+  })
+}
+
+test "a small charge stays if it would bill a parcel for more than it waters" with scenarios {
+  scenarios.run(main, autostart: false, () => {
+    expect rows_of(run_row(["4.9", "0", "4.98", "5"], "--rate 42.50 --gather 10"), "CHARGES")
+      == ["A 0.100 $4.25 Home", "B 5.000 $212.50 Home", "C 0.020 $0.85 Home"]
+    expect rows_of(run_row(["4.9", "0", "4.98", "5.05"], "--rate 42.50 --gather 10"), "CHARGES")
+      == ["A 0.099 $4.21 Home", "B 4.971 $211.27 Home"]
+  })
+}
+
+test "each farm gathers by itself, and lone parcels and dry shares stay" with scenarios {
+  scenarios.run(main, autostart: false, () => {
+    parcels: List<Text> = [
+      "A,3,{ten(0, 0)}",
+      "B,0,{ten(660, 0)}",
+      "C,8.5,{ten(1320, 0)}",
+      "D,1,{ten(0, 660)}",
+      "E,4,{ten(660, 660)}",
+      "F,7,{ten(1320, 660)}",
+      "L,0,{ten(0, 1320)}",
+      "G,9,{ten(0, 1980)}",
+      "H,5.02,{ten(660, 1980)}",
+    ]
+    fields: List<Text> = [
+      "Hay,{plot(0, 0, 1980, 330)}",
+      "Corn,{plot(0, 660, 1980, 990)}",
+      "Garden,{plot(100, 1400, 166, 1466)}",
+      "Beans,{plot(0, 1980, 1320, 2310)}",
+    ]
+    farms = "Home,A\nHome,B\nHome,C\nNext door,D\nNext door,E\nNext door,F\nCreek,G\nCreek,H\n"
+    expect run_farms(parcels, fields, farms, "--gather 2500")
+      == CommandResult { stdout: gathered_farms_report }
+  })
+}
+
+test "with no farms, gathering adds only a line to the heading" with scenarios {
+  scenarios.run(main, autostart: false, () => {
+    plain =
+      survey([("0", square(0, 660)), ("0", square(660, 660))], ["POLYGON ({ring(0, 0, 680, 330)})"])
+    expect rows_of(plain, "CHARGES") == ["A 5.000 $212.50", "B 0.152 $6.46"]
+    for (amount, shown) in [("12.5", "12.50"), ("0.01", "0.01"), ("50000", "50,000.00")] {
+      line = "Farm charges under ${shown} are gathered."
+      expect run_command("parcels.csv fields.csv --error 10 --rate 42.50 --gather {amount}")
+        == CommandResult { stdout: plain.stdout.replace("in acres.\n", "in acres.\n{line}\n") }
+    }
+  })
+}
+
+test "a bad or repeated amount to gather is refused, as a rate is" with scenarios {
+  with_example(() => {
+    expect run_command("{example} --gather 50000.01")
+      == refusal(2, "--gather must be 0 to 50000 (see --help)")
+    expect run_command("{example} --gather 0 --gather 0")
+      == refusal(2, "--gather was given twice (see --help)")
+    for amount in ["-0.01", "1.001", "ten", "$10"] {
+      as_rate = run_command("parcels.csv fields.csv --error 10 --rate {amount}")
+      expect run_command("{example} --gather {amount}")
+        == CommandResult { exit_code: 2, stderr: as_rate.stderr.replace("--rate", "--gather") }
+    }
+  })
+}

@@ -31,12 +31,14 @@ pub fn Report.text(self) -> Text {
 
 fn Report.heading(self) -> Text {
   approved = @district.transfers.count(transfer => transfer.status is :approved)
-  """
+  heading = """
     BILLED ACRES AND WATERED GROUND
     Mapping error {feet(@terms.error)} ft, grid {feet(@terms.grid.side)} ft, {dollars(@terms.rate)} an acre.
     {approved} of {@district.transfers.size.with_noun("transfer", "transfers")} approved. Areas are in acres.
 
     """
+  if @terms.gather == 0 { return heading }
+  "{heading}Farm charges under {dollars(@terms.gather)} are gathered.\n"
 }
 
 fn Report.totals(self) -> Text {
