@@ -52,6 +52,10 @@ test "a drawn district's farms are judged as in the plain model" (seed: u64) wit
   compare_with(Model.draw_with_farms(seed))
 }
 
+test "a drawn farm's small charges are gathered as in the plain model" (seed: u64) with scenarios {
+  compare_with(Model.draw_with_gathering(seed))
+}
+
 fn compare_with(district: Model) {
   scenarios.run(main, autostart: false, () => {
     for (name, text) in district.files() { write_file(name, text) }

@@ -17,6 +17,7 @@ pub type Model {
   error: Int,
   rate: Int,
   farm_rows: List<(Text, Int)>? = none,
+  gather: Int = 0,
 }
 
 type Cell = (Int, Int)
@@ -82,6 +83,26 @@ pub fn Model.draw_with_farms(seed: u64) -> Model {
   model.farm_rows = parcels.map(parcel => (names[rng.below(names.size)], parcel))
   if rng.below(2) == 0 { model.redraw_side_by_side(edit rng) }
   if rng.below(2) == 0 { model.pay_on_one(parcels[0], short_by: rng.below(40)) }
+  model
+}
+
+// Most of these are one farm that pays on one parcel, so that it has shares to gather and some
+// room.
+pub fn Model.draw_with_gathering(seed: u64) -> Model {
+  var model = Model.draw_with_farms(seed), rng = random.new(seed ^ 1)
+  model.gather = rng.below(model.rate + 1)
+  if rng.below(4) == 0 { return model }
+  model.parcels.grow_to(5, :pivot(0, 0, 1))
+  model.redraw_side_by_side(edit rng)
+  model.farm_rows = List.filled_by(5, parcel => (Text("Home"), 4 - parcel))
+  model.paid = List.filled(5, 0)
+  model.paid[0] = rng.below(500)
+
+  // A strip gives every other parcel a share, and equal ones where it's all that they water.
+  north = between(edit rng, -230, -170)
+  model.fields.push(:plot(Ring { west: -144, south: -240, east: 240, north }, []))
+  model.transfers.clear()
+  model.error = 0
   model
 }
 
@@ -155,7 +176,13 @@ pub fn Model.command(self) -> Text {
   rate = "{@rate / 100}.{(@rate % 100).zero_pad(2)}"
   files = "parcels.csv fields.csv --transfers transfers.csv"
   farms = if @farm_rows is none { "" } else { " --farms farms.csv" }
-  "{files}{farms} --error {@error} --cell {@side} --rate {rate}"
+  gather: Text = if @gather == 0 {
+    ""
+  } else {
+    " --gather {@gather / 100}.{(@gather % 100).zero_pad(2)}"
+  }
+
+  "{files}{farms} --error {@error} --cell {@side} --rate {rate}{gather}"
 }
 
 // It's blank for a parcel that stands alone.
@@ -361,7 +388,8 @@ fn Model.part_of(self, farm: Bill, parcel: Int, holdings: [Holding]) -> Bill {
   excesses = group.map(at => max(@wide(holdings[at]) - @right(at), 0))
   shortfalls =
     group.map(at => max(@right(at) - @wide(holdings[at]) - @area(holdings[at].thin.size), 0))
-  (unbilled, dry) = (prorate(farm.unbilled, excesses)[place], prorate(farm.dry, shortfalls)[place])
+  unbilled = @gathered(prorate(farm.unbilled, excesses), excesses)[place]
+  dry = prorate(farm.dry, shortfalls)[place]
   (right, wide, thin) = (@right(parcel), @wide(own), @area(own.thin.size))
   Bill { right, wide, thin, margin: 0, unbilled, dry, doubted: 0, charge: @price(unbilled) }
 }
@@ -378,6 +406,22 @@ fn prorate(amount: Int, weights: [Int]) -> List<Int> {
   }
 
   shares
+}
+
+// A small share moves if the largest has room for it, and for all the small ones that go before it.
+fn Model.gathered(self, shares: [Int], excesses: [Int]) -> List<Int> {
+  largest = shares.find_where(each => shares.all(other => other <= each))
+    else panic("one of them is the largest")
+  places = List.filled_by(shares.size, at => at)
+  small = places.filter(at => at != largest and @price(shares[at]) < @gather)
+  moved = small.filter(at => {
+    so_far = small.filter(other => (shares[other], other) <= (shares[at], at))
+    shares[largest] + so_far.sum(other => shares[other]) <= excesses[largest]
+  })
+
+  var after = places.map(at => if moved.has(at) { 0 } else { shares[at] })
+  after[largest] += moved.sum(at => shares[at])
+  after
 }
 
 // The ways that a line of the report may read, since it may point to any cell of what it lists.
@@ -453,7 +497,7 @@ fn exactly(lines: List<Text>) -> List<Line> { lines.map(line => List.filled(1, l
 fn Model.summary(self, holdings: [Holding], bills: [Bill]) -> List<Line> {
   approved = @transfers.count(each => each.status == "approved")
   outside = joined(holdings[holdings.size - 1].patches)
-  exactly([
+  var lines = exactly([
     "BILLED ACRES AND WATERED GROUND",
     "Mapping error {@error} ft, grid {@side} ft, {dollars(@rate)} an acre.",
     "{approved} of {@transfers.size.with_noun("transfer", "transfers")} approved. Areas are in acres.",
@@ -465,6 +509,11 @@ fn Model.summary(self, holdings: [Holding], bills: [Bill]) -> List<Line> {
     "Unbilled in parcels {acres(bills.sum(bill => bill.unbilled))}",
     "To charge {dollars(bills.sum(bill => bill.charge))}",
   ])
+  if @gather > 0 {
+    lines.insert(3, ["Farm charges under {dollars(@gather)} are gathered."])
+  }
+
+  lines
 }
 
 fn Model.farms(self, wholes: [Bill], bills: [Bill]) -> List<Line> {
@@ -587,4 +636,28 @@ test "drawn farms have every finding, and patches in several parcels" {
   }
 
   for words in [" doubtful F", ", P"] { expect lines.count(line => line.contains(words)) >= 5 }
+}
+
+// The charges of Home's parcels, in cents.
+fn Model.home_charges(self) -> List<Int> {
+  @report()
+    .filter(line => line[0].ends_with(" Home"))
+    .filter_map(line => line[0].cut('$').1)
+    .map(
+      rest => rest.cut(' ').0.replace(",", "").replace(".", "").to_int() else panic("it's money")
+    )
+}
+
+test "drawn farms gather all of their small charges, some of them and none" {
+  var outcomes = List<(Bool, Bool)>()
+  for seed in 0..80 {
+    district = Model.draw_with_gathering(u64(seed))
+    if district.refusal() is not none { continue }
+    (before, after) = (Model { ..district, gather: 0 }.home_charges(), district.home_charges())
+    outcomes.push((after.size < before.size, after.count(cents => cents < district.gather) > 1))
+  }
+
+  for (some_moved, some_stayed) in [(true, false), (true, true), (false, true)] {
+    expect outcomes.count(outcome => outcome == (some_moved, some_stayed)) >= 5
+  }
 }
