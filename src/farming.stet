@@ -32,7 +32,7 @@ pub spec fn FarmAssessment.is_of(self, members: [Member], terms: Terms) -> Bool 
         and is_area_in_both(members[at].ground, @sifted.thin, grid, account.usage.thin)
     })
     and is_margin_of(@sifted.wide, whole.usage.wide, whole.right, gauge, grid, whole.usage.margin)
-    and @account.is_settled_at(terms.rate)
+    and @account.is_settled_at(terms)
 }
 
 pub spec fn is_joined_from(members: [Member], ground: Region) -> Bool {
@@ -51,27 +51,49 @@ pub spec fn is_area_in_both(a: Region, b: Region, grid: Grid, area: Acres) -> Bo
   }
 }
 
-// Whether the farm is judged on its parcels' figures, and their findings are their shares of its.
-pub spec fn FarmAccount.is_settled_at(self, rate: Rate) -> Bool {
+// Whether the farm is judged on its parcels' figures, and their findings are their shares of its,
+// with the small unbilled ones gathered.
+pub spec fn FarmAccount.is_settled_at(self, terms: Terms) -> Bool {
   opaque
   @whole.right.units == @parcels.sum(each => each.right.units)
     and @whole.usage.wide.units == @parcels.sum(each => each.usage.wide.units)
     and @whole.usage.thin.units == @parcels.sum(each => each.usage.thin.units)
     and @whole.is_found_rightly()
-    and are_shares_of(
+    and are_gathered_shares_of(
       @whole.finding.unbilled_acres(),
-      @parcels.map(each => max(each.usage.wide.units - each.right.units, 0)),
-      @parcels.map(each => each.finding.unbilled_acres()),
+      @excesses(),
+      terms,
+      @unbilled_shares(),
     )
-    and are_shares_of(
-      @whole.finding.dry_acres(),
-      @parcels.map(
-        each => max(each.right.units - each.usage.wide.units - each.usage.thin.units, 0)
-      ),
-      @parcels.map(each => each.finding.dry_acres()),
-    )
-    and (every each in @parcels { each.is_priced_at(rate) })
+    and are_shares_of(@whole.finding.dry_acres(), @shortfalls(), @dry_shares())
+    and (every each in @parcels { each.is_priced_at(terms.rate) })
     and @whole.charge.units == @parcels.sum(each => each.charge.units)
+}
+
+spec fn FarmAccount.excesses(self) -> [Int] {
+  @parcels.map(each => max(each.usage.wide.units - each.right.units, 0))
+}
+
+spec fn FarmAccount.shortfalls(self) -> [Int] {
+  @parcels.map(each => max(each.right.units - each.usage.wide.units - each.usage.thin.units, 0))
+}
+
+spec fn FarmAccount.dry_shares(self) -> [Acres] { @parcels.map(each => each.finding.dry_acres()) }
+
+spec fn FarmAccount.unbilled_shares(self) -> [Acres] {
+  @parcels.map(each => each.finding.unbilled_acres())
+}
+
+spec fn are_gathered_shares_of(
+  amount: Acres,
+  excesses: [Int],
+  terms: Terms,
+  after: [Acres],
+) -> Bool {
+  opaque
+  any shares: List<Acres> {
+    are_shares_of(amount, excesses, shares) and gathering.gathers_to(shares, excesses, terms, after)
+  }
 }
 
 // Whether they add up, and each is within its weight and within a thousandth of its proportion.
@@ -103,7 +125,7 @@ pub fn assess(members: [Member], terms: Terms) -> FarmAssessment {
   claim if whole.usage.wide <= whole.right {
     whole.charge == 0 and every account in result.account.parcels { account.charge == 0 }
   } by {
-    shares_of_nothing_are_free(result.account, terms.rate)
+    shares_of_nothing_are_free(result.account, terms)
   }
 
   // No parcel is charged for more acres than its own watered cells have beyond its own right.
@@ -174,12 +196,12 @@ pub proof fn sliver_costs_nothing(
   } by {
     slivers.sliver_is_forgiven(gauge, rest, ground, of_was.sifted, of_now.sifted)
     patches_decide_figures(terms, rest, was, now, of_was, of_now)
-    figures_decide_totals(of_was.account, of_now.account, terms.rate)
+    figures_decide_totals(of_was.account, of_now.account, terms)
     (a, b) = (of_was.account.whole, of_now.account.whole)
     billing.margins_are_equal(
       wide, same, a.usage.wide, a.right, terms, a.usage.margin, b.usage.margin,
     )
-    figures_decide_charges(of_was.account, of_now.account, terms.rate)
+    figures_decide_charges(of_was.account, of_now.account, terms)
   }
 }
 
@@ -199,23 +221,40 @@ fn settle(right: Acres, usage: Usage, tallies: [Tally], terms: Terms) -> FarmAcc
   require right == tallies.sum(tally => tally.right)
   require usage.wide == tallies.sum(tally => tally.wide)
   require usage.thin == tallies.sum(tally => tally.thin)
-  claim result.whole.right == right
-    and result.whole.usage == usage
-    and result.is_settled_at(terms.rate)
+  claim result.whole.right == right and result.whole.usage == usage and result.is_settled_at(terms)
   claim result.parcels.size == tallies.size and every at, account in result.parcels {
     account.right == tallies[at].right
       and account.usage.wide == tallies[at].wide
       and account.usage.thin == tallies[at].thin
+      and account.finding.unbilled_acres().units
+        <= max(account.usage.wide.units - account.right.units, 0)
   }
 
   finding = billing.judge(right, usage)
   excesses = tallies.map(tally => tally.excess())
-  unbilled = gathering.gather(share_out(finding.unbilled_acres(), excesses), excesses, terms)
-  dry = share_out(finding.dry_acres(), tallies.map(tally => tally.shortfall()))
+  unbilled = share_and_gather(finding.unbilled_acres(), excesses, terms)
+  shortfalls = tallies.map(tally => tally.shortfall())
+  dry = share_out(finding.dry_acres(), shortfalls)
   parcels =
     List.filled_by(tallies.size, at => tallies[at].account(unbilled[at], dry[at], terms.rate))
   charge = parcels.sum(account => account.charge)
-  FarmAccount { whole: Account { right, usage, finding, charge }, parcels }
+  farm = FarmAccount { whole: Account { right, usage, finding, charge }, parcels }
+  prove farm.excesses() == excesses and farm.unbilled_shares() == unbilled
+  prove are_gathered_shares_of(
+    finding.unbilled_acres(),
+    farm.excesses(),
+    terms,
+    farm.unbilled_shares(),
+  )
+  prove farm.shortfalls() == shortfalls and farm.dry_shares() == dry
+  prove are_shares_of(finding.dry_acres(), farm.shortfalls(), farm.dry_shares())
+  prove every each in farm.parcels { each.is_priced_at(terms.rate) }
+  prove farm.whole.is_found_rightly()
+  prove right.units == farm.parcels.sum(each => each.right.units)
+  prove usage.wide.units == farm.parcels.sum(each => each.usage.wide.units)
+  prove usage.thin.units == farm.parcels.sum(each => each.usage.thin.units)
+  prove charge.units == farm.parcels.sum(each => each.charge.units)
+  farm
 }
 
 // These two are in thousandths of an acre.
@@ -230,6 +269,14 @@ fn share_out(amount: Acres, weights: [Int]) -> List<Acres> {
 
   if amount == 0 { return List.filled(weights.size, amount) }
   amount.split_by_weights(weights) else panic("a farm's difference comes from its parcels' own")
+}
+
+fn share_and_gather(amount: Acres, excesses: [Int], terms: Terms) -> List<Acres> {
+  proved require 0 <= amount.units <= excesses.sum() and every excess in excesses { excess >= 0 }
+  claim are_gathered_shares_of(amount, excesses, terms, result)
+  claim gathering.are_within(result, excesses)
+
+  gathering.gather(share_out(amount, excesses), excesses, terms)
 }
 
 fn Tally.account(self, unbilled: Acres, dry: Acres, rate: Rate) -> Account {

@@ -4,11 +4,31 @@ import ./units { Acres }
 
 // The shares are in the roll's order. Each parcel's excess is in thousandths of an acre.
 pub fn gather(shares: [Acres], excesses: [Int], terms: Terms) -> List<Acres> {
+  proved require are_within(shares, excesses)
+  claim follows_rule(shares, excesses, terms, result)
+  claim does_no_harm(shares, excesses, result)
+  claim if terms.gather == 0 { result == shares }
+
   var gathered = copy shares
   largest = shares.find_max_by(share => share) else return gathered
+  prove is_first_largest(largest, shares)
 
   // The smallest go first, so that as many as possible fit.
-  for at in List.filled_by(shares.size, at => at).sorted_by(at => shares[at]) {
+  order = List.filled_by(shares.size, at => at).sorted_by(at => shares[at])
+  prove every at in 0..shares.size { order.has(at) }
+  for done, at in order {
+    invariant does_no_harm(shares, excesses, gathered) and gathered[largest] >= shares[largest]
+    invariant every i, share in shares {
+      i == largest or gathered[i] == share or (gathered[i] == 0 and is_small(share, terms))
+    }
+
+    invariant if terms.gather == 0 { gathered == shares }
+    invariant every i in order[..done] {
+      if i != largest and is_small(shares[i], terms) {
+        gathered[i] == 0 or gathered[largest].units + shares[i].units > excesses[largest]
+      }
+    }
+
     if at == largest or billing.price(shares[at], terms.rate) >= terms.gather { continue }
 
     // No parcel may be charged for more acres than it waters beyond its own right.
@@ -19,4 +39,63 @@ pub fn gather(shares: [Acres], excesses: [Int], terms: Terms) -> List<Acres> {
   }
 
   gathered
+}
+
+// Which small shares stay for lack of room depends only on the shares, the excesses and the terms.
+pub spec fn gathers_to(shares: [Acres], excesses: [Int], terms: Terms, after: [Acres]) -> Bool {
+  opaque
+  follows_rule(shares, excesses, terms, after)
+    and does_no_harm(shares, excesses, after)
+    and (terms.gather > 0 or after == shares)
+    and any same: List<Int>, given: List<Acres> {
+      same == excesses
+        and given == shares
+        and are_within(given, same)
+        and gather(given, same, terms) == after
+    }
+}
+
+// Whether each small share has moved whole, unless the largest has no room left for it, and the
+// others have stayed.
+pub spec fn follows_rule(shares: [Acres], excesses: [Int], terms: Terms, after: [Acres]) -> Bool {
+  after.size == shares.size
+    and excesses.size == shares.size
+    and (shares.is_empty() or any largest in 0..shares.size {
+      is_first_largest(largest, shares) and every at, share in shares {
+        if at == largest {
+          after[at] >= share
+        } else if is_small(share, terms) {
+          after[at] == 0
+            or (after[at] == share and after[largest].units + share.units > excesses[largest])
+        } else {
+          after[at] == share
+        }
+      }
+    })
+}
+
+// Whether the farm has the same acres, no parcel has more than its own excess, and one that had no
+// share still has none.
+pub spec fn does_no_harm(shares: [Acres], excesses: [Int], after: [Acres]) -> Bool {
+  after.size == shares.size
+    and after.sum(share => share.units) == shares.sum(share => share.units)
+    and are_within(after, excesses)
+    and every at, share in shares {
+      if share == 0 { after[at] == 0 }
+    }
+}
+
+pub spec fn are_within(shares: [Acres], excesses: [Int]) -> Bool {
+  shares.size == excesses.size and every at, share in shares { 0 <= share.units <= excesses[at] }
+}
+
+spec fn is_first_largest(largest: Int, shares: [Acres]) -> Bool {
+  0 <= largest < shares.size and every at, share in shares {
+    if at < largest { share < shares[largest] } else { share <= shares[largest] }
+  }
+}
+
+// Whether its charge, to the nearest cent, is below the limit.
+spec fn is_small(share: Acres, terms: Terms) -> Bool {
+  share.units * terms.rate.units + 500 < terms.gather.units * 1000
 }

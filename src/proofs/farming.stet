@@ -1,8 +1,8 @@
 // The lemmas behind the claims about a farm's charges.
 part of farming
 
-proof fn shares_of_nothing_are_free(farm: FarmAccount, rate: Rate) {
-  require farm.is_settled_at(rate), farm.whole.usage.wide <= farm.whole.right
+proof fn shares_of_nothing_are_free(farm: FarmAccount, terms: Terms) {
+  require farm.is_settled_at(terms), farm.whole.usage.wide <= farm.whole.right
 
   claim farm.whole.charge == 0 and every account in farm.parcels { account.charge == 0 }
 
@@ -43,18 +43,18 @@ proof fn patches_decide_figures(
   }
 }
 
-proof fn figures_decide_totals(a: FarmAccount, b: FarmAccount, rate: Rate) {
-  require a.is_settled_at(rate), b.is_settled_at(rate), have_same_figures(a, b)
+proof fn figures_decide_totals(a: FarmAccount, b: FarmAccount, terms: Terms) {
+  require a.is_settled_at(terms), b.is_settled_at(terms), have_same_figures(a, b)
 
   claim a.whole.right == b.whole.right and a.whole.usage.wide == b.whole.usage.wide
 }
 
-proof fn figures_decide_charges(a: FarmAccount, b: FarmAccount, rate: Rate) {
-  require a.is_settled_at(rate), b.is_settled_at(rate), have_same_figures(a, b)
+proof fn figures_decide_charges(a: FarmAccount, b: FarmAccount, terms: Terms) {
+  require a.is_settled_at(terms), b.is_settled_at(terms), have_same_figures(a, b)
   require a.whole.usage.margin == b.whole.usage.margin
 
   claim b.is_charged_as(a)
 
-  figures_decide_totals(a, b, rate)
+  figures_decide_totals(a, b, terms)
   prove every at, account in a.parcels { account.charge == b.parcels[at].charge }
 }
