@@ -34,6 +34,10 @@ pub fn Terms.new(
   Terms { grid: Grid { side }, error, gauge: Gauge(error, side), rate, gather }
 }
 
+pub spec fn Terms.differ_only_in_gathering(self, other: Terms) -> Bool {
+  @grid == other.grid and identical(@gauge, other.gauge) and @rate == other.rate
+}
+
 // A parcel's watered ground is in `wide` patches and `thin` slivers. `margin` is the ground that's
 // in doubt: the patches' rim if they exceed the right, and otherwise their halo. With no right,
 // nothing is in doubt.

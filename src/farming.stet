@@ -209,6 +209,87 @@ pub spec fn FarmAccount.is_charged_as(self, other: FarmAccount) -> Bool {
   @parcels.map(each => each.charge) == other.parcels.map(each => each.charge)
 }
 
+// Whether only the unbilled shares and their charges differ from `plain`, and those by gathering.
+pub spec fn FarmAccount.is_gathered_from(self, plain: FarmAccount, terms: Terms) -> Bool {
+  @whole.finding == plain.whole.finding
+    and @whole.right == plain.whole.right
+    and @whole.usage == plain.whole.usage
+    and @dry_shares() == plain.dry_shares()
+    and gathering.gathers_to(plain.unbilled_shares(), plain.excesses(), terms, @unbilled_shares())
+    and have_same_ground(plain, self)
+    and every at, account in plain.parcels {
+      if account.finding.unbilled_acres() == 0 { @parcels[at].charge == 0 }
+    }
+}
+
+pub proof fn gathering_moves_only_shares(
+  plain: Terms,
+  terms: Terms,
+  was: [Member],
+  now: [Member],
+  of_was: FarmAssessment,
+  of_now: FarmAssessment,
+) {
+  require plain.gather == 0, terms.differ_only_in_gathering(plain), are_same(was, now)
+  require of_was.is_of(was, plain), of_now.is_of(now, terms)
+
+  claim of_now.account.is_gathered_from(of_was.account, terms)
+
+  (gauge, a, b) = (terms.gauge, of_was.sifted, of_now.sifted)
+  prove every ground: Region, same: Region {
+    if is_joined_from(was, ground)
+        and gauge.sifts_to(ground, a)
+        and is_joined_from(now, same)
+        and gauge.sifts_to(same, b) {
+      a.wide.is_same_as(b.wide) and a.thin.is_same_as(b.thin)
+    }
+  } by {
+    prove ground.is_same_as(same)
+    prove gauge.width.has(0, 0)
+    slivers.sliver_is_forgiven(gauge, ground, same, a, b)
+  }
+
+  prove a.wide.is_same_as(b.wide) and a.thin.is_same_as(b.thin)
+  (before, after) = (of_was.account, of_now.account)
+  prove every at, account in before.parcels {
+    account.usage.wide == after.parcels[at].usage.wide
+      and account.usage.thin == after.parcels[at].usage.thin
+  } by {
+    (one, other) = (account.usage, after.parcels[at].usage)
+    areas_are_equal(
+      was[at].ground,
+      now[at].ground,
+      a.wide,
+      b.wide,
+      terms.grid,
+      one.wide,
+      other.wide,
+    )
+    areas_are_equal(
+      was[at].ground,
+      now[at].ground,
+      a.thin,
+      b.thin,
+      terms.grid,
+      one.thin,
+      other.thin,
+    )
+  }
+
+  ground_decides_totals(before, after, plain, terms)
+  (whole, same) = (before.whole, after.whole)
+  billing.margins_are_equal(
+    a.wide, b.wide, whole.usage.wide, whole.right, terms, whole.usage.margin, same.usage.margin,
+  )
+  figures_decide_gathering(before, after, plain, terms)
+}
+
+pub spec fn are_same(was: [Member], now: [Member]) -> Bool {
+  was.size == now.size and every at, member in was {
+    member.right == now[at].right and member.ground.is_same_as(now[at].ground)
+  }
+}
+
 fn area_in_both(a: Region, b: Region, grid: Grid) -> Acres {
   claim is_area_in_both(a, b, grid, result) and result.units <= grid.area(a.size())
 

@@ -295,6 +295,54 @@ pub proof fn farms_change_no_lone_account(
   }
 }
 
+// Nor does gathering change it.
+pub proof fn gathering_changes_no_lone_account(
+  plain: Terms,
+  terms: Terms,
+  district: District,
+  parcel: Size,
+  was: Account,
+  now: Account,
+) {
+  require terms.differ_only_in_gathering(plain)
+  require is_account_of(parcel, district, plain, was), is_account_of(parcel, district, terms, now)
+
+  claim now == was
+
+  prove every ground: Region, assessment: Assessment {
+    if assessment.is_of(ground, plain) { assessment.is_of(ground, terms) }
+  }
+
+  farms_change_no_lone_account(terms, district, district, parcel, was, now)
+}
+
+// Gathering changes no farm's finding and no dry share. It moves unbilled acres only within the
+// farm, and charges no parcel that has no share without it.
+pub proof fn gathering_moves_only_a_farms_shares(
+  plain: Terms,
+  terms: Terms,
+  district: District,
+  farm: Size,
+  was: FarmAccount,
+  now: FarmAccount,
+) {
+  require plain.gather == 0, terms.differ_only_in_gathering(plain)
+  require is_farm_account_of(farm, district, plain, was)
+  require is_farm_account_of(farm, district, terms, now)
+
+  claim now.is_gathered_from(was, terms)
+
+  prove every members: List<Member>, same: List<Member>, of_members: FarmAssessment, of_same: FarmAssessment {
+    if is_assessment_of(farm, district, plain, members, of_members)
+        and is_assessment_of(farm, district, terms, same, of_same) {
+      of_same.account.is_gathered_from(of_members.account, terms)
+    }
+  } by {
+    prove farming.are_same(members, same)
+    farming.gathering_moves_only_shares(plain, terms, members, same, of_members, of_same)
+  }
+}
+
 // Any point on the map, in thousandths of a foot.
 pub spec data Place { x: Int, y: Int }
 

@@ -58,3 +58,54 @@ proof fn figures_decide_charges(a: FarmAccount, b: FarmAccount, terms: Terms) {
   figures_decide_totals(a, b, terms)
   prove every at, account in a.parcels { account.charge == b.parcels[at].charge }
 }
+
+// Whether each parcel has the same slivers in both, too.
+spec fn have_same_ground(a: FarmAccount, b: FarmAccount) -> Bool {
+  have_same_figures(a, b)
+    and every at, account in a.parcels { account.usage.thin == b.parcels[at].usage.thin }
+}
+
+proof fn areas_are_equal(
+  ground: Region,
+  same_ground: Region,
+  cells: Region,
+  same_cells: Region,
+  grid: Grid,
+  area: Acres,
+  other: Acres,
+) {
+  require ground.is_same_as(same_ground), cells.is_same_as(same_cells)
+  require is_area_in_both(ground, cells, grid, area)
+  require is_area_in_both(same_ground, same_cells, grid, other)
+
+  claim area == other
+
+  prove every a: Region, b: Region {
+    if is_in_both(ground, cells, a) and is_in_both(same_ground, same_cells, b) {
+      a.size() == b.size()
+    }
+  } by {
+    region.counts_are_equal(a, b)
+  }
+}
+
+proof fn ground_decides_totals(a: FarmAccount, b: FarmAccount, plain: Terms, terms: Terms) {
+  require a.is_settled_at(plain), b.is_settled_at(terms), have_same_ground(a, b)
+
+  claim a.whole.right == b.whole.right and a.whole.usage.wide == b.whole.usage.wide
+  claim a.whole.usage.thin == b.whole.usage.thin
+}
+
+proof fn figures_decide_gathering(a: FarmAccount, b: FarmAccount, plain: Terms, terms: Terms) {
+  require a.is_settled_at(plain), b.is_settled_at(terms), have_same_ground(a, b)
+  require plain.gather == 0, a.whole.right == b.whole.right, a.whole.usage == b.whole.usage
+
+  claim b.is_gathered_from(a, terms)
+
+  prove a.whole.finding == b.whole.finding
+  prove a.excesses() == b.excesses() and a.shortfalls() == b.shortfalls()
+  prove a.dry_shares() == b.dry_shares()
+  prove are_shares_of(a.whole.finding.unbilled_acres(), a.excesses(), a.unbilled_shares())
+  prove gathering.gathers_to(a.unbilled_shares(), a.excesses(), terms, b.unbilled_shares())
+  prove gathering.does_no_harm(a.unbilled_shares(), a.excesses(), b.unbilled_shares())
+}
