@@ -35,6 +35,12 @@ expect_line 'Unbilled in parcels 18,265.600'
 expect_line 'Paid for but dry 0.000'
 expect_line '39-38 22.832 $228.32 Home'
 
+# With more to spare, those 800 shares are 0.032 acres each, and they all fit on the first parcel.
+sed 's/,40,"/,62.8,"/' parcels.csv > spare.csv
+"$PROGRAM" spare.csv fields.csv --farms farms.csv --error 0 --rate 10 --gather 1 > report
+expect_line '0-0 25.600 $256.00 Home'
+expect_line 'To charge $256.00'
+
 # The largest outlines, acreage, error and rate, all at once, with the largest cell for that error.
 world='"POLYGON ((-1e8 -1e8, 1e8 -1e8, 1e8 1e8, -1e8 1e8, -1e8 -1e8))"'
 printf 'parcel,paid_acres,outline\nAll,1000000,%s\n' "$world" > parcels.csv
@@ -48,6 +54,10 @@ printf 'farm,parcel,paid_acres,outline\nHome,West,0,%s\nHome,Rest,1000000,%s\n' 
 "$PROGRAM" farm.csv fields.csv --farms farm.csv --error 1000 --cell 500 --rate 50000 > report
 expect_line 'West 229,568,411,386.593 $11,478,420,569,329,650.00 Home'
 expect_line 'To charge $45,913,632,277,318,650.00'
+
+# At a rate of 0 even the western quarter's share is small, but the rest has no room for it.
+"$PROGRAM" farm.csv fields.csv --farms farm.csv --error 1000 --cell 500 --rate 0 --gather 50000 > report
+expect_line 'West 229,568,411,386.593 $0.00 Home'
 
 # A report that can't be written is a failure.
 if [ -c /dev/full ]; then
