@@ -309,10 +309,6 @@ pub proof fn gathering_changes_no_lone_account(
 
   claim now == was
 
-  prove every ground: Region, assessment: Assessment {
-    if assessment.is_of(ground, plain) { assessment.is_of(ground, terms) }
-  }
-
   farms_change_no_lone_account(terms, district, district, parcel, was, now)
 }
 
@@ -338,7 +334,6 @@ pub proof fn gathering_moves_only_a_farms_shares(
       of_same.account.is_gathered_from(of_members.account, terms)
     }
   } by {
-    prove farming.are_same(members, same)
     farming.gathering_moves_only_shares(plain, terms, members, same, of_members, of_same)
   }
 }

@@ -104,8 +104,6 @@ proof fn figures_decide_gathering(a: FarmAccount, b: FarmAccount, plain: Terms, 
 
   prove a.whole.finding == b.whole.finding
   prove a.excesses() == b.excesses() and a.shortfalls() == b.shortfalls()
-  prove a.dry_shares() == b.dry_shares()
   prove are_shares_of(a.whole.finding.unbilled_acres(), a.excesses(), a.unbilled_shares())
   prove gathering.gathers_to(a.unbilled_shares(), a.excesses(), terms, b.unbilled_shares())
-  prove gathering.does_no_harm(a.unbilled_shares(), a.excesses(), b.unbilled_shares())
 }
