@@ -13,6 +13,7 @@ That prints [example/report.txt](example/report.txt). Patches, slivers and overl
 | `--rate DOLLARS` | The charge for an acre, from 0 to 50,000. Required. |
 | `--transfers PATH` | Transfers of watering rights, if there are any. |
 | `--farms PATH` | Which parcels are [judged together](#farms), if any are. |
+| `--gather DOLLARS` | A farm's charges below this are [gathered](#gathering-small-charges) on one parcel, if they fit. It's from 0 to 50,000, with up to two decimal places. It's 0 by default, which gathers none. |
 | `--cell FEET` | The side of a grid cell, from 0.1 to 1,000. It's 1 by default. A larger one may be at most half of the error, unless that's 0. Keep it [below the gaps between fields](#where-the-promises-stop). |
 
 It exits with 0 after a report, whatever that finds. It exits with 1 for a mistake in the records, 2 for a wrong or repeated option or an unreadable file, and 3 if the report couldn't be written.
@@ -47,9 +48,17 @@ A farm's parcels needn't touch. A parcel that isn't in the farms file, or whose 
 2. Steps 3 and 4 take the farm's ground as a whole, so a line inside it cuts off no sliver and adds no margin. A parcel's patches and slivers are the areas of its own cells among the farm's.
 3. Steps 5 to 7 judge the farm on the sums of its parcels' printed figures, by the margin of all its patches. So it may owe more than its parcels did alone.
 4. Its unbilled acres are **shared** in proportion to each parcel's patches beyond its own right, and its dry acres to each one's right beyond its patches and slivers. Shares are rounded down to a thousandth. The leftover thousandths go to the largest remainders, and in a tie to the first on the roll.
-5. Each unbilled share is priced by itself, and the farm's charge is their sum.
+5. Each unbilled share is priced by itself, after any gathering, and the farm's charge is their sum.
 
 [The report](test/reports/findings.txt) then has a table of `FARMS`. The charges and the dry parcels list each share with its farm, and the differences that are too thin to trust list only lone parcels. A farm's patch has one row, which names the parcels that it lies in.
+
+### Gathering small charges
+1. A farm's unbilled share is **small** if its charge is below `--gather`. One that equals it isn't.
+2. Each small share's acres move to the parcel with the farm's largest share in acres, or in a tie to the first on the roll. The largest stays, even if it's small.
+3. No parcel is charged for more than its own patches beyond its own right. So small shares move whole, the smallest first and in a tie by the roll, for as long as they fit within that. [The rest stay](#where-the-promises-stop).
+4. That parcel's acres are priced afresh, as one share, so rounding may change the farm's charge and the total.
+
+A parcel whose share has moved has no row in `CHARGES`. If the amount is above 0, [the report's heading](test/reports/gathered.txt) gives it, even without `--farms`.
 
 ## What's proved
 The proofs go from the records and options, once they're read, to the figures that the report is written from. They cover every run that finishes. The main claims are on `run` in [src/audit.stet](src/audit.stet), and in [src/promises.stet](src/promises.stet).
@@ -66,9 +75,14 @@ The proofs go from the records and options, once they're read, to the figures th
 
 **Each farm is billed on its own parcels' ground and rights.**
 - Its ground is sorted as a whole, and each parcel's patches and slivers are the areas of its own cells among those. The farm's figures are their sums, its margin is that of all its patches, and its finding follows steps 5 to 7.
-- Its shares add up exactly to its unbilled or dry acres. None is more than that parcel's own excess or shortfall, and each is within a thousandth of its proportion. Which ones get the leftover thousandths is only tested.
+- Its shares add up exactly to its unbilled or dry acres. None is more than that parcel's own excess or shortfall, even after gathering. Before gathering, each is within a thousandth of its proportion. Which ones get the leftover thousandths is only tested.
 - Each share is charged at the rate, to the nearest cent, and the farm's charge is their sum.
 - If its patches' acreage is within its right, none of its parcels is charged, wherever the patches lie.
+
+**Gathering only moves small shares within their farm.** This compares a run with the same one at `--gather 0`.
+- Each small share moves whole to the first parcel with the largest share, unless that one's own excess has no room left for it. No other share moves. The order in which they're tried is only tested.
+- A farm's unbilled acres are the same, and are all still on its own parcels. A parcel that had no share is charged nothing.
+- Each farm's finding and margin, each dry share, and each parcel's right, patches and slivers are the same. So are a lone parcel's margin, finding and charge.
 
 **A separate sliver costs nothing.** It's separate if none of its cells shares an edge with another watered cell of the lone parcel or the farm.
 - If it has no room for the measuring disc, it's forgiven whole. Each parcel's charge is what it would be without it, whatever else is watered or paid for.
@@ -94,6 +108,8 @@ The margin for a shortfall is round at the corners. **So a small paid square can
 
 **A large farm's margin could hide a whole field.** At an error of 10, a farm that pays for and waters a square mile can water 5 more acres on the forty next door, and be charged nothing. So if a farm's excess is too thin to trust, each patch that lies wholly in parcels with no right is listed as `doubtful`, for the clerk to look at. A patch isn't listed if any of it is in a parcel that has a right, however small.
 
+**Small charges can remain after gathering,** though the heading says that they're gathered. The largest share has room only if other parcels' spare rights have brought it below its own excess, so a farm with no spare right gathers nothing. If A pays for 4.9 acres and B for none, and each waters 5, A keeps its charge for 0.100, since B would otherwise pay for 5.100.
+
 Acreages are compared after rounding, so a parcel that has a right, and exceeds it by less than half a thousandth of an acre, is balanced. **A farm adds up its parcels' rounding,** which is up to half a thousandth for each. That matters where its excess is about equal to its margin:
 - At an error of 0, a paid field of 0.152 acres that's printed as 0.051 in each of three parcels is charged for 0.001.
 - At an error of 10, a paid bed that's 4 feet across, where four parcels meet, is charged for 0.011 acres if its edge is drawn 9.99 feet too far out.
@@ -102,10 +118,11 @@ Acreages are compared after rounding, so a parcel that has a right, and exceeds 
 - Reading the files and the options, and writing the report, including its totals.
 - Which fields a share or a patch is listed under, which parcels a patch names, and the point that's given for it.
 - Which patches are listed as doubtful, and which parcels get a farm's leftover thousandths.
+- Which small shares move if only some of them fit, and that gathering leaves the listed patches as they were.
 - Listing overlaps, and outlines that hold no cell.
 - That the disc fits in a straight strip that's four cells wider than the error. It's tried at every whole degree.
 - That a lone parcel's one paid field isn't charged if it's drawn too large by less than the error, or called dry if it's drawn too small by as little and is still a patch, apart from the small squares above. It's tried on circles, and on squares at any angle, with the paid acreage rounded toward what's drawn.
 
-Two tests run the whole command on drawn districts, with paid acreage, transfers, rectangles, holes, circles and overlaps, and in one of them farms. They compare each line of the report with [a plain model](src/model.tests) that looks at one cell at a time.
+Three tests run the whole command on drawn districts, with paid acreage, transfers, rectangles, holes, circles and overlaps, in two of them farms, and in one gathering. They compare each line of the report with [a plain model](src/model.tests) that looks at one cell at a time.
 
 It isn't proved that a run finishes. Arithmetic is checked for overflow as it runs, and a script runs the built program at the largest values above, with large cells. With small ones, such outlines run out of memory.
