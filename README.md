@@ -63,34 +63,40 @@ A parcel whose share has moved has no row in `CHARGES`. If the amount is above 0
 ## What's proved
 The proofs go from the records and options, once they're read, to the figures that the report is written from. They cover every run that finishes. The main claims are on `run` in [src/audit.stet](src/audit.stet), and in [src/promises.stet](src/promises.stet).
 
+All of them are about the grid's cells and the rounded acreages, which can [differ from the outlines](#where-the-promises-stop).
+
 **Each watered cell is counted once.**
-- An outline gets exactly the cells whose centers it contains, whether it's a circle or polygons with holes. No parcel or field is read with a hole that holds a cell center outside its polygon's boundary, and the check for that objects to no other outline.
+- An outline gets exactly the cells whose centers it contains, whether it's a circle or polygons with holes.
+- A hole is refused as stray exactly when it holds a cell center outside its polygon.
 - Each watered cell is counted in the first parcel that holds it, or else outside them all. It's in one patch or in the slivers, and never both. No dry cell is counted.
 
-**Each parcel is billed on its own ground and its own right, unless it's in a farm.**
-- In a farm or not, its right is exactly what it paid for, plus the approved transfers in, less those out. The district's total doesn't change, and the audit is refused exactly when a parcel would end below zero.
-- Its patches, its slivers and the margin that it's judged by are each the area of their own cells, to the nearest thousandth of an acre. Its finding follows steps 5 to 7, and its charge is the unbilled acres at the rate, to the nearest cent.
-- In a farm or not, it's never charged for more acres than its watered cells have beyond its right.
-- Other parcels' farms change none of those figures.
+**Transfers are exact, and no parcel pays for more than its excess.** This holds in a farm or not.
+- A parcel's right is exactly what it paid for, plus the approved transfers in, less those out. The district's total doesn't change, and the audit is refused exactly when a parcel would end below zero.
+- A parcel is never charged for more acres than its watered cells have beyond its right.
+
+**A lone parcel is billed on its own ground and its own right.**
+- Its patches, slivers and margin are each the area of their own cells, to the nearest thousandth of an acre.
+- Its finding follows steps 5 to 7 of [How it decides](#how-it-decides), and its charge is the unbilled acres at the rate, to the nearest cent.
+- Putting other parcels in farms changes none of those figures.
 
 **Each farm is billed on its own parcels' ground and rights.**
 - Its ground is sorted as a whole, and each parcel's patches and slivers are the areas of its own cells among those. The farm's figures are their sums, its margin is that of all its patches, and its finding follows steps 5 to 7.
-- Its shares add up exactly to its unbilled or dry acres. None is more than that parcel's own excess or shortfall, even after gathering. Before gathering, each is within a thousandth of its proportion. Which ones get the leftover thousandths is only tested.
+- Its shares add up exactly to its unbilled or dry acres. None is more than that parcel's own excess or shortfall, even after gathering. Before gathering, each is within a thousandth of its proportion.
 - Each share is charged at the rate, to the nearest cent, and the farm's charge is their sum.
 - If its patches' acreage is within its right, none of its parcels is charged, wherever the patches lie.
 
 **Gathering only moves small shares within their farm.** This compares a run with the same one at `--gather 0`.
-- Each small share moves whole to the first parcel with the largest share, unless that one's own excess has no room left for it. No other share moves. The order in which they're tried is only tested.
+- Each small share moves whole to the first parcel with the largest share, unless that parcel would then pay for more than its own excess. So it may be that none moves. No other share moves.
 - A farm's unbilled acres are the same, and are all still on its own parcels. A parcel that had no share is charged nothing.
 - Each farm's finding and margin, each dry share, and each parcel's right, patches and slivers are the same. So are a lone parcel's margin, finding and charge.
 
-**A separate sliver costs nothing.** It's separate if none of its cells shares an edge with another watered cell of the lone parcel or the farm.
-- If it has no room for the measuring disc, it's forgiven whole. Each parcel's charge is what it would be without it, whatever else is watered or paid for.
-- The disc fits in no straight strip that's narrower than `--error`, at any angle and with any `--cell`. In ground of any shape, it fits only where the cells cover a true circle of that width.
-- So adding a field that lies in such a strip changes no parcel's charge, if none of its cells is on or next to another field's. That's so on every grid if it's more than half the error, and more than a foot, from the other fields.
+**A separate sliver costs nothing.** Ground is separate if none of its cells shares an edge with another watered cell of the lone parcel or the farm. The disc is the one in step 3.
+- Separate ground with no room for the disc is forgiven whole. Each parcel's charge is what it would be without it.
+- The disc fits only where the cells cover a true circle as wide as `--error`. It fits in no **straight** strip that's narrower, at any angle and with any `--cell`. It may fit where one bends.
+- So adding a straight field that's narrower than the error changes no charge, if none of its cells is on or next to another field's. On any grid, it's enough to be more than half the error, and more than a foot, from the other fields.
 
-**Unpaid ground isn't lost.**
-- Ground under a disc that fits is never taken for a sliver. The disc fits on any cell that has only the lone parcel's or the farm's watered cells around it, in a circle three cells wider than the error.
+**Unpaid ground is reported, though it isn't always charged.**
+- Ground under a disc that fits is never taken for a sliver. The disc fits in any circle that's three cells wider than the error and centered on a cell, if it's all watered and all in one lone parcel or one farm.
 - If a lone parcel's or a farm's patches have more acreage than its right, the whole excess is found to be unbilled or too thin to trust. It's never called balanced.
 - The slivers that are listed for a parcel add up to all of its slivers. So do the patches of a lone parcel or a farm, if it has unbilled acres or no right. The same goes for ground outside every parcel.
 
@@ -98,7 +104,12 @@ The proofs go from the records and options, once they're read, to the figures th
 Width and area are judged on the grid's cells, and not on the outlines. So in these cases, narrow or dry ground can be charged:
 - **Narrow strips that are close together count as one patch.** A dry gap that holds no cell center isn't seen. With `--error 10 --cell 5`, three strips of 2 by 1,320 feet, with west edges at 101, 106 and 111, fill three neighboring columns of cells. In a parcel with no right they're charged as 0.455 acres, though they water 0.182 and each alone is free. With `--cell 1` they're forgiven. A gap that's wider than a cell always keeps them apart, so choose a cell that's smaller than the narrowest gap that matters.
 - **Thin ground that touches a wide field is partly charged with it.** About the first half of an error is kept, so a 4-foot fringe along a field counts in full at an error of 10. If that takes an excess past the margin, the whole excess is charged.
+- **A narrow strip can be charged where it bends or crosses another,** since the disc may fit there. At an error of 50, a paid square that's drawn 45 feet too large costs 0.112 acres to an unpaid neighbor that wraps around its corner.
 - **A cell counts in full if its center is watered.** A square field of 656 feet waters 9.879 acres, and with `--cell 5` it can be charged as 10.
+
+And in these, wide unpaid ground can go free:
+- **A line between lone parcels or farms can cut a field into slivers.** At an error of 50, a field 200 feet wide over four 50-foot lots is forgiven whole.
+- **Both margins reach up to a cell and a half farther than steps 5 and 6 say,** along curved or slanted edges. At an error of 10, a quarter-section pivot's margin for an excess is 2.259 acres, and 3.616 with `--cell 5`.
 
 The margin for an excess has no cap, since that would charge small paid fields for a thin rim. It has two limits:
 - **Every edge along a wider gap still adds to the margin.** At an error of 10, a parcel that pays for 21 acres and waters 31.515, in 65-foot strips that are 15 feet apart, is charged nothing.
@@ -116,12 +127,13 @@ Acreages are compared after rounding, so a parcel that has a right, and exceeds 
 
 ## What's only tested
 - Reading the files and the options, and writing the report, including its totals.
-- Which fields a share or a patch is listed under, which parcels a patch names, and the point that's given for it.
+- How the report divides a parcel's watered acres and slivers among its fields. Only their sums are proved.
+- Each listed patch's own acres, the fields and parcels that it names, and the point that's given for it.
 - Which patches are listed as doubtful, and which parcels get a farm's leftover thousandths.
 - Which small shares move if only some of them fit, and that gathering leaves the listed patches as they were.
 - Listing overlaps, and outlines that hold no cell.
 - That the disc fits in a straight strip that's four cells wider than the error. It's tried at every whole degree.
-- That a lone parcel's one paid field isn't charged if it's drawn too large by less than the error, or called dry if it's drawn too small by as little and is still a patch, apart from the small squares above. It's tried on circles, and on squares at any angle, with the paid acreage rounded toward what's drawn.
+- That a lone parcel's one paid field isn't charged if it's drawn too large by less than the error, or called dry if it's drawn too small by as little and is still a patch, apart from the small squares above. It's tried on circles, and on squares at any angle, with the paid acreage rounded toward what's drawn. A neighbor may still be charged at a corner, as above.
 
 Three tests run the whole command on drawn districts, with paid acreage, transfers, rectangles, holes, circles and overlaps, in two of them farms, and in one gathering. They compare each line of the report with [a plain model](src/model.tests) that looks at one cell at a time.
 
