@@ -53,3 +53,55 @@ These look deliberate, and each could hurt a user. I saw each of them.
 7. **An overlap goes to the first parcel, even if only the second pays.** With a retired parcel listed before its successor on the same forty, the first owes $1,700 and the second is called dry. The overlap is listed.
 8. **A transfer that's entered twice moves twice, with no warning.** A doubled row of 10 acres charged its giver $425. Transfers have no number to tell a repeat by.
 9. **A farm can be charged for rounding alone,** 4 and 48 cents in README.md's two cases. The ticket accepts this.
+
+## 2027-01-08, at 6139898
+The code is as it was for the review above, so its two bugs stand. I read it, and ran the built program where that review hadn't:
+- 16 large districts: turned 45 degrees, in long lots, in scattered pieces, with 720 corners to a field, and with 11,250 farms;
+- 300 drawn districts of slanted and self-crossing outlines. A separate script agreed with each field's acres in each parcel, each overlap, and the point given for each patch and sliver. Reversing the survey, or making each parcel a farm of one, changed no charge;
+- about 28,000 paid circles and squares drawn too large or too small, and narrow rings, at errors of 0.1 to 1,000 feet and on many grids. A ring was charged only on a coarse grid, around a hole about as small as a cell, which README.md allows;
+- stray quotes that could swallow a row, and bare carriage returns. Each was refused, with its line.
+
+I found two more bugs. Runs below use `--error 10 --rate 42.50` unless they say otherwise.
+
+### Bug 3: parcels in pieces that are far apart take minutes
+**Input.** 10,000 forties with a pivot each, which is 400,000 acres. Each parcel is a `MULTIPOLYGON` of two forties that are miles apart, as in a roll that's kept by owner. Run `acres p.csv f.csv --error 10 --rate 42.50` on these files:
+
+    awk -v n=100 'function box(x, y) { return sprintf("((%d %d, %d %d, %d %d, %d %d, %d %d))", x, y, x + 1320, y, x + 1320, y + 1320, x, y + 1320, x, y) }
+    BEGIN {
+      print "parcel,paid_acres,outline" > "p.csv"; print "field,outline" > "f.csv"; print "parcel,farm,paid_acres,outline" > "apart.csv"
+      for (k = 0; k < n * n; k++) {
+        c = k * 3571 % (n * n); x = c % n * 1320; y = int(c / n) * 1320
+        print k ",\"CIRCLE (" x + 660 " " y + 660 ", 625)\"" > "f.csv"
+        print k "," int(k / 2) ",20,\"POLYGON " box(x, y) "\"" > "apart.csv"
+        if (k % 2) print int(k / 2) ",40,\"MULTIPOLYGON (" first ", " box(x, y) ")\"" > "p.csv"; else first = box(x, y)
+      }
+    }'
+
+**Right answer.** The report in seconds. The same ground takes 25 with each pair written as a farm of two parcels: `acres apart.csv f.csv --farms apart.csv`, with the same options.
+
+**What it did.** It took **172 and 185 seconds** in two runs. With `n=50` (100,000 acres) it took 22 against 7, where README.md gives up to 9. Forties paired at random took 15, 39 and 112 seconds for 100,000, 196,000 and 400,000 acres.
+
+### Bug 4: on a fine grid, a small paid square that's drawn too large by less than the error is charged
+**Input.** A lone parcel pays for a lawn of 18 by 18 feet, to the nearest thousandth of an acre. It's drawn 49.9 feet too large on each side. Run with `--error 50 --cell 0.1`.
+
+    parcel,paid_acres,outline
+    Home,0.007,"POLYGON ((-100 -100, 300 -100, 300 300, -100 300, -100 -100))"
+
+    field,outline
+    Lawn,"POLYGON ((-49.9 -49.9, 67.9 -49.9, 67.9 67.9, -49.9 67.9, -49.9 -49.9))"
+
+**Right answer.** No charge, by NOTES.md's rule 8. Rule 5 makes an exception for rounding, but only in a farm. With `--cell 1` the excess is too thin to trust.
+
+**What it did.** It charged **$13.26 for 0.312 acres.** A 14-foot square that pays for 0.004 and is drawn 9.9 feet too large owes $0.98 at `--error 10 --cell 0.25`. This is rare: I saw it only for fields under 40 feet across, and never with cells of half a foot or more. The other way round, a paid circle of radius 8.8 that's drawn just under 0.1 feet too small has 0.001 dry acres at `--error 0.1 --cell 0.1`. README.md says that rule 8 is tested only with the paid acreage rounded toward what's drawn, so the owner may prefer to narrow the rule.
+
+### For the owner to decide
+These look deliberate, and each could hurt a user. I saw each of them. The numbers go on from the list above.
+
+10. **A transfer of 0.001 acres can cancel a whole charge.** At an error of 50, a parcel with no right that waters 100 by 1,320 feet owes $128.78. Once it's sent 0.001 acres, it owes nothing, and its patch is no longer listed. The 3.029 acres are listed as too thin to trust.
+11. **Two neighbors' fringes can charge a narrow parcel that waters nothing.** An unpaid ditch, 16 feet wide, runs between two paid forties. If each one's field is drawn 8 feet over its line, the ditch owes $20.61. If one is drawn only 7 feet over, it owes nothing.
+12. **An island in a field's hole vanishes without a word.** In a `POLYGON` of three nested squares, of 1,320, 1,120 and 920 feet, the innermost 19.431 acres aren't counted or charged. A ring that strays outside the polygon is refused, but this one isn't.
+13. **Two swapped corners halve a field without a word.** `POLYGON ((0 0, 1320 0, 0 1320, 1320 1320, 0 0))` on a paid forty has it paying for 20 dry acres. Nothing says that the ring crosses itself.
+14. **An overlap on dry ground isn't listed,** though README.md's step 1 and NOTES.md say that overlaps are. Two parcels that each pay for the same dry forty are each called dry, with no sign that it's assessed twice.
+15. **A paid strip that's just too narrow to be a patch is called dry for the least error.** At an error of 50, a strip of 50 by 1,320 feet that's drawn 1 foot too narrow on each side has 0.060 dry acres, since its margin is 0.
+16. **Long lots cost far more if they run north and south.** 2,500 lots of 200 by 8,712 feet (100,000 acres) took 40 seconds and 1.9 GB, and 150 seconds at an error of 50. Turned to run east and west, they took 1 and 5 seconds. README.md names the cause, but its "up to 9 seconds and 360 MB" doesn't hold for them. `--cell 5` brings the 150 down to 9.
+17. **One farm's patch can make `UNBILLED PATCHES` unreadable.** Every row is padded to the longest list of parcels. With one patch over 500 parcels, the table was 5,836 characters wide.
