@@ -502,3 +502,42 @@ test "a bad or repeated amount to gather is refused, as a rate is" with scenario
     }
   })
 }
+
+// Each file is given by its rows, without the headings.
+fn run_lone(parcels: List<Text>, fields: List<Text>, error: Int = 10) -> CommandResult {
+  write_file("parcels.csv", "parcel,paid_acres,outline\n{parcels.join("\n")}\n")
+  write_file("fields.csv", "field,outline\n{fields.join("\n")}\n")
+  run_command("parcels.csv fields.csv --error {error} --rate 42.50")
+}
+
+// Parcels of ten acres that pay nothing, from west to east.
+fn four_unpaid() -> List<Text> {
+  ["A,0,{ten(0, 0)}", "B,0,{ten(660, 0)}", "C,0,{ten(1320, 0)}", "D,0,{ten(1980, 0)}"]
+}
+
+const bend_report: Str = embed "../test/reports/bend.txt"
+const crossing_report: Str = embed "../test/reports/crossing.txt"
+
+test "a sliver is forgiven where it bends around a paid square's corner" with scenarios {
+  scenarios.run(main, autostart: false, () => {
+    next = `Next,0,"POLYGON ((660 0, 1320 0, 1320 1320, 0 1320, 0 660, 660 660, 660 0))"`
+    expect run_lone(["Paid,10,{ten(0, 0)}", next], ["Hay,{plot(-45, -45, 705, 705)}"], error: 50)
+      == CommandResult { stdout: bend_report }
+  })
+}
+
+test "a patch is forgiven only if it's on a sliver and has at most 605 square feet" with scenarios {
+  scenarios.run(main, autostart: false, () => {
+    // The bed's patch has 605 cells, and the plot's has one more.
+    bed = "({ring(1400, 100, 1424, 125)}), ({ring(1424, 112, 1524, 113)})"
+    larger = "({ring(2100, 100, 2124, 125)}), ({ring(2124, 112, 2224, 113)})"
+    fields: List<Text> = [
+      "Ditch,{plot(0, 300, 660, 309)}",
+      "Drain,{plot(300, 0, 309, 660)}",
+      "Garden,{plot(700, 100, 720, 120)}",
+      "Bed,\"MULTIPOLYGON ({bed})\"",
+      "Plot,\"MULTIPOLYGON ({larger}, ({ring(2099, 112, 2100, 113)}))\"",
+    ]
+    expect run_lone(four_unpaid(), fields) == CommandResult { stdout: crossing_report }
+  })
+}
