@@ -201,6 +201,49 @@ test "a paid patch that's drawn too small by less than the error is never called
   }
 }
 
+// A rectangle that's turned by an angle about a point, from which its sides are measured.
+fn turned(center: Point, degrees: Int, along: (Feet, Feet), across: (Feet, Feet)) -> Shape {
+  angle = F64(degrees).to_radians()
+  ((back, front), (right, left)) = (along, across)
+  corners = [(back, right), (front, right), (front, left), (back, left), (back, right)]
+  boundary = corners.map(((u, v)) => Point {
+    x: center.x + Feet.units(whole(F64(u.units) * angle.cos() - F64(v.units) * angle.sin())),
+    y: center.y + Feet.units(whole(F64(u.units) * angle.sin() + F64(v.units) * angle.cos())),
+  })
+
+  :polygons([Polygon { boundary }])
+}
+
+test "long narrow strips that meet or cross at a right angle are never charged" (seed: u64) {
+  var rng = random.new(seed)
+  for _ in 0..20 {
+    side = draw_feet(edit rng, 0.1, 5)
+    error = side * (2 + rng.below(24)) + max(draw_feet(edit rng, -side, side), 0)
+    center = Point { x: draw_feet(edit rng, -9, 9), y: draw_feet(edit rng, -9, 9) }
+    degrees = [0, 45, rng.below(90), rng.below(90)][rng.below(4)]
+
+    // The widest strips leave the most room. Each ends at the other's far side, or runs on.
+    (first, second) = (draw_narrow(edit rng, error), draw_narrow(edit rng, error))
+    far = error * 6
+    backs = List.filled_by(2, _ => if rng.below(2) == 0 { -far } else { Feet.units(0) })
+    strips = [
+      turned(center, degrees, along: (backs[0], far), across: (0, first)),
+      turned(center, degrees, along: (0, second), across: (backs[1], far)),
+    ]
+
+    // They lie in a parcel with no right, or outside every parcel.
+    for parcel in [square(-2000, 2000), square(3000, 3010)] {
+      audit = run(district([(0, parcel)], strips), Terms(side, error, rate: 100))
+      expect audit.accounts[0].charge == 0 and audit.patches.is_empty()
+    }
+  }
+}
+
+fn draw_narrow(edit rng: Rng, error: Feet) -> Feet {
+  widest = error - 0.003
+  if rng.below(2) == 0 { widest } else { draw_feet(edit rng, error.div(2, :down), widest) }
+}
+
 test "a transfer settles a dry parcel and an unbilled one" {
   before = district([(10, west), (0, east)], [east])
   transfer = Transfer { giver: 0, receiver: 1, acres: 10, status: :approved }

@@ -280,7 +280,22 @@ fn places(disc: Set<Cell>, ground: Set<Cell>) -> Set<Cell> {
   Set.of(ground.keys().filter(((x, y)) => disc.all(((u, v)) => ground.has((x + u, y + v)))))
 }
 
+// A small patch is a sliver too, if it shares an edge with one.
 fn Model.patches(self, ground: Set<Cell>) -> List<Set<Cell>> {
+  found = @parts_with_room(ground)
+  slivers = ground.difference(joined(found))
+  found.filter(patch => {
+    is_small = patch.size * @side * @side <= 5 * (@error + @side).pow(2)
+    not (is_small and patch.any(cell => neighbors(cell).any(next => slivers.has(next))))
+  })
+}
+
+fn neighbors(cell: Cell) -> List<Cell> {
+  (x, y) = cell
+  [(x - 1, y), (x + 1, y), (x, y - 1), (x, y + 1)]
+}
+
+fn Model.parts_with_room(self, ground: Set<Cell>) -> List<Set<Cell>> {
   (centers, reach) = (places(@disc(@error), ground), @disc(2 * @error))
   near = ground.keys().filter(((x, y)) => reach.any(((u, v)) => centers.has((x + u, y + v))))
   var left = Set.of(near), patches = List<Set<Cell>>()
@@ -289,7 +304,7 @@ fn Model.patches(self, ground: Set<Cell>) -> List<Set<Cell>> {
     while waiting.pop() is some((x, y)) {
       if not left.swap_remove((x, y)) { continue }
       patch.add((x, y))
-      waiting.extend([(x - 1, y), (x + 1, y), (x, y - 1), (x, y + 1)])
+      waiting.extend(neighbors((x, y)))
     }
 
     if centers.any(center => patch.has(center)) { patches.push(patch) }
@@ -636,6 +651,18 @@ test "drawn farms have every finding, and patches in several parcels" {
   }
 
   for words in [" doubtful F", ", P"] { expect lines.count(line => line.contains(words)) >= 5 }
+}
+
+// Counts the patches that would be charged or listed if they weren't on a sliver.
+fn Model.bend_count(self) -> Int {
+  watered = joined(@fields.map(each => @cells_of(each)))
+  grounds = share_out(watered, @parcels.map(each => @cells_of(each)))
+  grounds.sum(ground => @parts_with_room(ground).size - @patches(ground).size)
+}
+
+test "drawn districts have small patches on slivers" {
+  districts = List.filled_by(100, seed => Model.draw(u64(seed)))
+  expect districts.count(each => each.refusal() is none and each.bend_count() > 0) >= 5
 }
 
 // The charges of Home's parcels, in cents.
