@@ -2,6 +2,7 @@
 
 ## Open questions for the owner
 1. May `--gather` charge a parcel for more than its own excess? Rules 5 and 9 below forbid it, and the ticket doesn't name them, so a small share that would do that stays where it is. Say A pays for 4.9 acres, B for none, and each waters 5. Moving A's 0.100 would charge B for 5.100, so A keeps its $4.25. **A farm with no spare right in any parcel gathers nothing,** and your trial roll may have many of those. To gather them, either rules 5 and 9 have to hold for the farm as a whole, or its charges could share one notice.
+2. Should a bend be forgiven if a parcel's line cuts it off from its strips? The ticket forgives a small patch only beside a sliver of the same farm or lone parcel, and also says that long strips that meet at a right angle are never charged. These clash where a parcel holds the crossing or the corner, and hardly any of the strips. The program follows the first, as it does for a very short strip. So two 9-foot ditches cost 0.006 acres to an unpaid 19-foot lot at their crossing.
 
 ## Rules that must always hold
 1. Every watered cell is counted once, even where parcels or fields overlap, and no dry cell is counted.
@@ -18,6 +19,8 @@
 12. Gathering changes no farm's unbilled acres, and moves none out of the farm.
 13. Gathering charges no parcel that had no share before.
 14. Gathering changes no farm's finding, no dry share, and no figure of a parcel that stands alone.
+15. Where two long strips, each narrower than the error, meet or cross at a right angle with no other watered ground near, nothing is charged. A strip's length is judged within the farm or the lone parcel.
+16. Ground under a disc as wide as the error is never a sliver, unless its patch shares a cell's edge with a sliver of the same farm, lone parcel or ground outside them all, and its cells' unrounded area is at most five times the square of (error + cell).
 
 ## Other rules
 - A cell above a foot is refused if it's more than half of a nonzero mapping error. Gaps are judged on the grid, so rules 2 and 5 hold for its cells, and not always for the outlines.

@@ -35,7 +35,7 @@ An outline is a `POLYGON` or `MULTIPOLYGON` in well-known text, which may have h
 ## How it decides
 1. A cell belongs to an outline if its center is inside. Where parcels overlap, or fields do, the first in the file gets the cell, and the report says so.
 2. A parcel's **right** is its paid acreage, moved by the approved transfers.
-3. The watered ground in each parcel, and that outside them all, is sorted into **patches**, which have room for a disc as wide as the mapping error, and **slivers**, which are forgiven. A thin tail on a patch is cut off as a sliver.
+3. The watered ground in each parcel, and that outside them all, is sorted into **patches**, which have room for a disc as wide as the mapping error, and **slivers**, which are forgiven. A thin tail on a patch is cut off as a sliver. The disc can also fit where a sliver bends, so a patch is a sliver too if it shares a cell's edge with one of that same ground's, and its cells' area is at most five times the square of (error + cell). That's 605 square feet at an error of 10, with one-foot cells.
 4. A cell is **open** if that disc can cover it without covering any of the parcel's patches. So a gap that's narrower than the error is no edge.
 5. Patches beyond the right are **unbilled**, and charged, if the excess is more than its **margin** or the parcel has no right at all. That margin is the area of the patches that's within the mapping error and one cell of an open cell.
 6. A right beyond the patches and slivers together is **dry**, if the shortfall is more than its margin. That one is the area of all cells outside the patches that are within the mapping error and one cell of them, even in a gap or beyond the parcel.
@@ -96,7 +96,7 @@ All of them are about the grid's cells and the rounded acreages, which can [diff
 - So adding a straight field that's narrower than the error changes no charge, if none of its cells is on or next to another field's. On any grid, it's enough to be more than half the error, and more than a foot, from the other fields.
 
 **Unpaid ground is reported, though it isn't always charged.**
-- Ground under a disc that fits is never taken for a sliver. The disc fits in any circle that's three cells wider than the error and centered on a cell, if it's all watered and all in one lone parcel or one farm.
+- Ground under a disc that fits is taken for a sliver exactly when its patch is as small as step 3 says, and shares an edge with a sliver. The disc fits in any circle that's three cells wider than the error and centered on a cell, if it's all watered and all in one lone parcel or one farm.
 - If a lone parcel's or a farm's patches have more acreage than its right, the whole excess is found to be unbilled or too thin to trust. It's never called balanced.
 - The slivers that are listed for a parcel add up to all of its slivers. So do the patches of a lone parcel or a farm, if it has unbilled acres or no right. The same goes for ground outside every parcel.
 
@@ -104,10 +104,11 @@ All of them are about the grid's cells and the rounded acreages, which can [diff
 Width and area are judged on the grid's cells, and not on the outlines. So in these cases, narrow or dry ground can be charged:
 - **Narrow strips that are close together count as one patch.** A dry gap that holds no cell center isn't seen. With `--error 10 --cell 5`, three strips of 2 by 1,320 feet, with west edges at 101, 106 and 111, fill three neighboring columns of cells. In a parcel with no right they're charged as 0.455 acres, though they water 0.182 and each alone is free. With `--cell 1` they're forgiven. A gap that's wider than a cell always keeps them apart, so choose a cell that's smaller than the narrowest gap that matters.
 - **Thin ground that touches a wide field is partly charged with it.** About the first half of an error is kept, so a 4-foot fringe along a field counts in full at an error of 10. If that takes an excess past the margin, the whole excess is charged.
-- **A narrow strip can be charged where it bends or crosses another,** since the disc may fit there. At an error of 50, a paid square that's drawn 45 feet too large costs 0.112 acres to an unpaid neighbor that wraps around its corner.
+- **A sharp bend, a slanting crossing or a very short strip may still be charged,** since the disc may fit there. The first two can leave a patch that's too large to forgive, and the last leaves no sliver beside it. A strip is only as long as its part in the lone parcel or the farm: at an error of 10, two 9-foot ditches cost 0.006 acres to an unpaid 19-foot lot that holds just their crossing.
 - **A cell counts in full if its center is watered.** A square field of 656 feet waters 9.879 acres, and with `--cell 5` it can be charged as 10.
 
 And in these, wide unpaid ground can go free:
+- **A small field that touches a sliver is forgiven with it.** At an error of 10, a 20-foot garden is charged if it's by itself, and free if a long ditch leads to it.
 - **A line between lone parcels or farms can cut a field into slivers.** At an error of 50, a field 200 feet wide over four 50-foot lots is forgiven whole.
 - **Both margins reach up to a cell and a half farther than steps 5 and 6 say,** along curved or slanted edges. At an error of 10, a quarter-section pivot's margin for an excess is 2.259 acres, and 3.616 with `--cell 5`.
 
@@ -133,7 +134,8 @@ Acreages are compared after rounding, so a parcel that has a right, and exceeds 
 - Which small shares move if only some of them fit, and that gathering leaves the listed patches as they were.
 - Listing overlaps, and outlines that hold no cell.
 - That the disc fits in a straight strip that's four cells wider than the error. It's tried at every whole degree.
-- That a lone parcel's one paid field isn't charged if it's drawn too large by less than the error, or called dry if it's drawn too small by as little and is still a patch, apart from the small squares above. It's tried on circles, and on squares at any angle, with the paid acreage rounded toward what's drawn. A neighbor may still be charged at a corner, as above.
+- That a lone parcel's one paid field isn't charged if it's drawn too large by less than the error, or called dry if it's drawn too small by as little and is still a patch, apart from the small squares above. It's tried on circles, and on squares at any angle, with the paid acreage rounded toward what's drawn.
+- That two long strips that are narrower than the error cost nothing where they meet or cross at a right angle, inside one parcel. It's tried at any angle, with errors of 2 to 26 cells.
 
 Three tests run the whole command on drawn districts, with paid acreage, transfers, rectangles, holes, circles and overlaps, in two of them farms, and in one gathering. They compare each line of the report with [a plain model](src/model.tests) that looks at one cell at a time.
 

@@ -57,7 +57,7 @@ test "narrow strips that are more than half an error apart are free on any grid"
   expect unbilled(strips, side: each(1, 2, 3, 4, 5)) == 0
 }
 
-// The next eight tests are limits under "Where the promises stop" in README.md.
+// The next nine tests are limits under "Where the promises stop" in README.md.
 test "narrow strips are charged as one patch if the grid can't see the gaps between them" {
   strips = [101, 106, 111].map(x => plot(x, 0, 2, 1320))
   expect unbilled(strips, side: 5) == 0.455
@@ -73,6 +73,13 @@ test "narrow strips are charged as one patch if the grid can't see the gaps betw
 test "a thin fringe that touches a wide field is charged with it" {
   expect unbilled([west, plot(660, 0, 4, 660)], side: 1) == 10.061
   expect unbilled([west, plot(661, 0, 4, 660)], side: 1) == 10
+}
+
+test "a crossing is charged if parcel lines cut it off from its slivers, but not in one farm" {
+  strips = [plot(0, 300, 660, 9), plot(300, 0, 9, 660)]
+  cut = district([(0, plot(295, 295, 19, 19)), (0, west)], strips)
+  expect findings(run(cut, terms)) == [:unbilled(0.006), :balanced]
+  expect findings(run(with_farm(cut, [0, 1]), terms)) == [:balanced, :balanced]
 }
 
 test "a coarse grid can charge for more ground than a field's outline holds" {
@@ -242,6 +249,15 @@ test "long narrow strips that meet or cross at a right angle are never charged" 
 fn draw_narrow(edit rng: Rng, error: Feet) -> Feet {
   widest = error - 0.003
   if rng.below(2) == 0 { widest } else { draw_feet(edit rng, error.div(2, :down), widest) }
+}
+
+test "a bend that's forgiven is left out of the margin, and isn't dry" {
+  (field, strips) = (plot(0, 0, 330, 330), [plot(500, 0, 9, 600), plot(400, 300, 200, 9)])
+  paid: RecordedAcres = each(2.4, 2.6)
+  (plain, bent) = (district([(paid, west)], [field]), district([(paid, west)], [field] + strips))
+  (was, now) = (run(plain, terms).accounts[0], run(bent, terms).accounts[0])
+  expect now.usage == billing.Usage { ..was.usage, thin: 0.163 }
+  expect now.finding == if paid == 2.4 { :thin_excess(0.1) } else { :balanced }
 }
 
 test "a transfer settles a dry parcel and an unbilled one" {

@@ -22,6 +22,35 @@ pub spec fn is_connected(part: Region, whole: Region) -> Bool {
   }
 }
 
+// Whether `part` shares an edge with another cell of `whole`.
+pub fn is_attached(part: Region, whole: Region) -> Bool {
+  proved require part.is_within(whole)
+  claim result == not is_detached(part, whole)
+
+  leads_out(part, whole, 1, 0)
+    or leads_out(part, whole, -1, 0)
+    or leads_out(part, whole, 0, 1)
+    or leads_out(part, whole, 0, -1)
+}
+
+// Whether this step leads from a cell of `part` to one that's only in `whole`.
+fn leads_out(part: Region, whole: Region, east: Int, north: Int) -> Bool {
+  claim result == any x: Int, y: Int {
+    whole.has(x, y) and not part.has(x, y) and part.has(x - east, y - north)
+  }
+
+  moved = Region.of(part.runs.map(run => Run {
+    y: run.y + north,
+    start: run.start + east,
+    end: run.end + east,
+  }))
+
+  prove every x: Int, y: Int { moved.has(x, y) == part.has(x - east, y - north) }
+  reached = moved.without(part).intersection(whole)
+  prove if reached.runs.first() is some(run) { reached.has(run.start, run.y) }
+  not reached.is_empty()
+}
+
 // The parts are in the order of their first cells, from south to north and then west to east.
 pub fn parts(whole: Region) -> List<Region> {
   claim every part in result {

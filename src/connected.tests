@@ -21,6 +21,15 @@ test "each part is what a flood from it would reach" (blocks: List<Block>, holes
   }
 }
 
+test "a part is attached if a flood from it would leave it" (
+  blocks: List<Block>,
+  others: List<Block>,
+) {
+  (own, cells) = (set_of(blocks), set_of(blocks + others))
+  leaves = blocks.any(block => not own.has_all(flood(cells, (block.x, block.y))))
+  expect is_attached(region_of(blocks), region_of(blocks + others)) == leaves
+}
+
 test "squares that meet at a corner are separate" {
   squares = [rectangle(0, 0, 2, 2), rectangle(2, 2, 2, 2)]
   expect parts(Region.union(squares)) == squares

@@ -77,10 +77,43 @@ pub spec fn Gauge.spreads_within(self, ground: Region, near: Region, part: Regio
   }
 }
 
-// Whether `wide` is the least such part. This leaves no choice about any cell.
-pub spec fn Gauge.spreads_to(self, ground: Region, near: Region, wide: Region) -> Bool {
-  wide.is_within(near) and @spreads_within(ground, near, wide) and every other: Region {
-    if @spreads_within(ground, near, other) { wide.is_within(other) }
+// Whether `spread` is the least such part. This leaves no choice about any cell.
+pub spec fn Gauge.spreads_to(self, ground: Region, near: Region, spread: Region) -> Bool {
+  spread.is_within(near) and @spreads_within(ground, near, spread) and every other: Region {
+    if @spreads_within(ground, near, other) { spread.is_within(other) }
+  }
+}
+
+pub spec fn is_part_of(part: Region, whole: Region) -> Bool {
+  part.is_within(whole) and is_detached(part, whole)
+}
+
+// Whether the patch is a part that can't be split.
+pub spec fn is_patch_of(patch: Region, whole: Region) -> Bool {
+  opaque
+  is_part_of(patch, whole) and every other: Region {
+    if is_part_of(other, whole) { patch.is_within(other) or patch.avoids(other) }
+  }
+}
+
+// Whether the patch's area is at most five times the square of the error and a cell, and it shares
+// an edge with other ground.
+pub spec fn Gauge.finds_bend(self, patch: Region, ground: Region) -> Bool {
+  opaque
+  (side, length) = (@grid.side.units, @error.units + @grid.side.units)
+  patch.size() * side * side <= 5 * length * length and not is_detached(patch, ground)
+}
+
+// Whether `wide` is what's left of the `spread` ground without the patches that are bends.
+pub spec fn Gauge.forgives_to(self, ground: Region, spread: Region, wide: Region) -> Bool {
+  every x: Int, y: Int {
+    wide.has(x, y) == (spread.has(x, y) and not @is_in_bend(ground, spread, x, y))
+  }
+}
+
+pub spec fn Gauge.is_in_bend(self, ground: Region, spread: Region, x: Int, y: Int) -> Bool {
+  any patch: Region {
+    patch.has(x, y) and is_patch_of(patch, spread) and @finds_bend(patch, ground)
   }
 }
 
@@ -94,8 +127,21 @@ pub spec fn Sifted.divides(self, ground: Region) -> Bool {
 
 pub spec fn Gauge.sifts_to(self, ground: Region, sifted: Sifted) -> Bool {
   opaque
-  sifted.divides(ground) and any near: Region {
-    @trims_to(ground, near) and @spreads_to(ground, near, sifted.wide)
+  sifted.divides(ground) and any near: Region, spread: Region {
+    @trims_to(ground, near)
+      and @spreads_to(ground, near, spread)
+      and @forgives_to(ground, spread, sifted.wide)
+  }
+}
+
+// Whether each disc that fits in the ground is on `wide`, or else in a bend that's all forgiven.
+pub spec fn Gauge.keeps_discs(self, ground: Region, wide: Region) -> Bool {
+  every x: Int, y: Int {
+    if fits(@width, ground, x, y) {
+      fits(@width, wide, x, y) or any patch: Region {
+        fits(@width, patch, x, y) and @finds_bend(patch, ground) and patch.avoids(wide)
+      }
+    }
   }
 }
 
@@ -130,26 +176,28 @@ pub proof fn sliver_is_forgiven(
     sliver_adds_no_place(gauge, rest, ground, x, y)
   }
 
-  prove every near: Region, near_rest: Region {
+  prove every near: Region, spread: Region, near_rest: Region, spread_rest: Region {
     if gauge.trims_to(ground, near)
-        and gauge.spreads_to(ground, near, of_ground.wide)
+        and gauge.spreads_to(ground, near, spread)
+        and gauge.forgives_to(ground, spread, of_ground.wide)
         and gauge.trims_to(rest, near_rest)
-        and gauge.spreads_to(rest, near_rest, of_rest.wide) {
+        and gauge.spreads_to(rest, near_rest, spread_rest)
+        and gauge.forgives_to(rest, spread_rest, of_rest.wide) {
       of_ground.wide.is_same_as(of_rest.wide)
     }
   } by {
     sliver_adds_no_reach(gauge, rest, ground, near_rest, near)
-    sliver_adds_no_patch(gauge, rest, ground, near_rest, near, of_rest.wide, of_ground.wide)
+    sliver_adds_no_patch(gauge, rest, ground, near_rest, near, spread_rest, spread)
+    sliver_adds_no_bend(gauge, rest, ground, spread_rest, spread, of_rest.wide, of_ground.wide)
   }
 }
 
 pub fn Gauge.sift(self, ground: Region) -> Sifted {
   claim @sifts_to(ground, result)
 
-  // Ground under a disc that fits is never forgiven.
-  claim every x: Int, y: Int {
-    if fits(@width, ground, x, y) { fits(@width, result.wide, x, y) }
-  }
+  // Ground under a disc that fits is forgiven only in a bend, and no patch is one.
+  claim @keeps_discs(ground, result.wide)
+  claim every patch in result.patches { not @finds_bend(patch.cells, ground) }
 
   // Each watered cell is wide or thin, and never both.
   claim every x: Int, y: Int {
@@ -169,16 +217,55 @@ pub fn Gauge.sift(self, ground: Region) -> Sifted {
   claim if @finds_narrow(ground) { result.wide.is_empty() }
 
   trimmed = @trim(ground)
-  patches = @wide_parts(trimmed)
-  prove every patch in patches { not @finds_narrow(ground) } by {
-    stencil.fits_in_more(@width, patch.cells, ground, patch.inner_cell.x, patch.inner_cell.y)
+  parts = @wide_parts(trimmed)
+  prove every part in parts { not @finds_narrow(ground) } by {
+    stencil.fits_in_more(@width, part.cells, ground, part.inner_cell.x, part.inner_cell.y)
   }
 
-  wide = Region.union(patches.map(patch => patch.cells))
-  prove if wide.runs.first() is some(run) { wide.has(run.start, run.y) and patches.size > 0 }
-  proof patches_make_wide(self, ground, trimmed, patches, wide)
+  spread = Region.union(parts.map(part => part.cells))
+  proof patches_make_spread(self, ground, trimmed, parts, spread)
+  spec all_parts = parts
+  (patches, bends) = @set_bends_apart(parts, ground)
+  spec all_spread = spread
+  wide = spread.without(bends)
+  proof patches_make_wide(self, ground, all_parts, patches, all_spread, bends, wide)
+  proof bends_leave_wide(self, ground, trimmed, all_parts, all_spread, wide)
   thin = ground.without(wide)
   Sifted { patches, wide, thin }
+}
+
+// Returns the patches that aren't bends, and the cells of those that are.
+fn Gauge.set_bends_apart(self, take parts: List<Patch>, ground: Region) -> (List<Patch>, Region) {
+  proved require every part in parts { part.cells.is_within(ground) }
+  claim result.0 == (old parts).filter(part => not @finds_bend(part.cells, ground))
+  claim every x: Int, y: Int {
+    result.1.has(x, y)
+      == any part in old parts { part.cells.has(x, y) and @finds_bend(part.cells, ground) }
+  }
+
+  var patches = List<Patch>(), bends = List<Region>()
+  for at, part in take parts {
+    invariant patches == (old parts)[..at].filter(each => not @finds_bend(each.cells, ground))
+    invariant every x: Int, y: Int {
+      region.any_has(bends, x, y) == any each in (old parts)[..at] {
+        each.cells.has(x, y) and @finds_bend(each.cells, ground)
+      }
+    }
+
+    if @is_bend(part.cells, ground) { bends.push(part.cells) } else { patches.push(part) }
+  }
+
+  (patches, Region.union(bends))
+}
+
+// The disc can fit where a sliver bends or crosses another. That leaves a small patch on a sliver,
+// and any other ground that a patch touches is a sliver.
+fn Gauge.is_bend(self, patch: Region, ground: Region) -> Bool {
+  proved require patch.is_within(ground)
+  claim result == @finds_bend(patch, ground)
+
+  (side, length) = (@grid.side.units, (@error + @grid.side).units)
+  patch.cell_count() <= 5 * length * length / (side * side) and connected.is_attached(patch, ground)
 }
 
 // Sweeping with the larger disc keeps a field's square corners, which the smaller one can't get

@@ -23,6 +23,28 @@ test "a sliver that's just beside a field is forgiven whole" {
   expect sift([rectangle(0, 0, 50, 50), sliver]).thin == sliver
 }
 
+test "a small patch is forgiven if a sliver shares its edge, and not if they meet at a corner" {
+  garden = rectangle(0, 0, 11, 11)
+  tail = each(
+    rectangle(11, 5, 90, 1),
+    rectangle(-90, 5, 90, 1),
+    rectangle(5, 11, 1, 90),
+    rectangle(5, -90, 1, 90),
+  )
+  expect sift([garden, tail]).wide.is_empty()
+  expect sift([garden, rectangle(11, 11, 90, 1)]).wide == garden
+}
+
+test "a tail that's short enough to be part of a small patch doesn't make it a sliver" {
+  expect sift([rectangle(0, 0, 11, 11), rectangle(11, 5, 5, 1)]).thin.is_empty()
+}
+
+test "each patch on a sliver is judged by its own area" {
+  (small, large) = (rectangle(0, 0, 20, 20), rectangle(100, 0, 30, 30))
+  sifted = sift([small, rectangle(20, 10, 80, 1), large])
+  expect sifted.wide == Region.union([rectangle(95, 10, 5, 1), large])
+}
+
 test "separate fields are separate patches" {
   fields = [rectangle(0, 0, 21, 21), rectangle(100, 0, 31, 31)]
   expect sift(fields).patches == [
@@ -33,11 +55,20 @@ test "separate fields are separate patches" {
 
 type SmallError = units.Feet where 0 <= it <= 6
 
-test "ground under a disc that fits is never forgiven" (blocks: List<Block>, error: SmallError) {
+test "ground under a disc is forgiven only if it's small and joined to narrow ground" (
+  blocks: List<Block>,
+  error: SmallError,
+) {
   (gauge, ground) = (Gauge(error, 1), region_of(blocks))
   under_discs = stencil.swept_by(gauge.width, stencil.places_for(gauge.width, ground), ground)
   sifted = gauge.sift(ground)
-  expect under_discs.intersection(sifted.thin).is_empty()
+  for part in connected.parts(under_discs) {
+    if part.intersection(sifted.thin).is_empty() { continue }
+    expect part.cell_count() * 1000 * 1000 <= 5 * (error.units + 1000).pow(2)
+    joined = connected.parts(ground).filter(each => not each.intersection(part).is_empty())
+    expect not joined[0].intersection(sifted.thin).without(under_discs).is_empty()
+  }
+
   expect sifted.patches.sum(patch => patch.cells.cell_count()) == sifted.wide.cell_count()
 }
 

@@ -19,35 +19,35 @@ proof fn trimming_keeps_disc(gauge: Gauge, ground: Region, near: Region, x: Int,
   }
 }
 
-proof fn patches_make_wide(
+proof fn patches_make_spread(
   gauge: Gauge,
   ground: Region,
   near: Region,
   patches: [Patch],
-  wide: Region,
+  spread: Region,
 ) {
   require gauge.trims_to(ground, near), gauge.are_wide_parts(patches, near)
   require every x: Int, y: Int {
-    wide.has(x, y) == any patch in patches { patch.cells.has(x, y) }
+    spread.has(x, y) == any patch in patches { patch.cells.has(x, y) }
   }
 
-  claim gauge.spreads_to(ground, near, wide)
+  claim gauge.spreads_to(ground, near, spread)
   claim every x: Int, y: Int {
-    if fits(gauge.width, ground, x, y) { fits(gauge.width, wide, x, y) }
+    if fits(gauge.width, ground, x, y) { fits(gauge.width, spread, x, y) }
   }
 
-  prove is_detached(wide, near)
+  prove is_detached(spread, near)
   prove every x: Int, y: Int {
-    if fits(gauge.width, ground, x, y) { wide.has(x, y) and fits(gauge.width, wide, x, y) }
+    if fits(gauge.width, ground, x, y) { spread.has(x, y) and fits(gauge.width, spread, x, y) }
   } by {
     trimming_keeps_disc(gauge, ground, near, x, y)
     width.disc_stays_in_part(
-      gauge.width, gauge.error.units, gauge.grid.side.units, wide, near, x, y,
+      gauge.width, gauge.error.units, gauge.grid.side.units, spread, near, x, y,
     )
   }
 
   prove every other: Region {
-    if gauge.spreads_within(ground, near, other) { wide.is_within(other) }
+    if gauge.spreads_within(ground, near, other) { spread.is_within(other) }
   } by {
     prove every patch in patches { patch.cells.is_within(other) } by {
       Cell { x, y } = patch.inner_cell
@@ -55,6 +55,158 @@ proof fn patches_make_wide(
       stencil.fits_in_more(gauge.width, patch.cells, ground, x, y)
     }
   }
+}
+
+proof fn patches_make_wide(
+  gauge: Gauge,
+  ground: Region,
+  parts: [Patch],
+  patches: [Patch],
+  spread: Region,
+  bends: Region,
+  wide: Region,
+) {
+  require every x: Int, y: Int { parts.count(part => part.cells.has(x, y)) <= 1 }
+  require patches == parts.filter(part => not gauge.finds_bend(part.cells, ground))
+  require every x: Int, y: Int {
+    spread.has(x, y) == any part in parts { part.cells.has(x, y) }
+  }
+
+  require every x: Int, y: Int {
+    bends.has(x, y) == any part in parts {
+      part.cells.has(x, y) and gauge.finds_bend(part.cells, ground)
+    }
+  }
+
+  require every x: Int, y: Int { wide.has(x, y) == (spread.has(x, y) and not bends.has(x, y)) }
+
+  claim every x: Int, y: Int {
+    Int(wide.has(x, y)) == patches.count(patch => patch.cells.has(x, y))
+  } by {
+    count_splits(gauge, ground, parts, x, y)
+  }
+
+  claim every x: Int, y: Int {
+    wide.has(x, y) == any part in parts {
+      part.cells.has(x, y) and not gauge.finds_bend(part.cells, ground)
+    }
+  } by {
+    count_splits(gauge, ground, parts, x, y)
+  }
+
+  claim if parts.size == 0 { wide.is_empty() }
+
+  prove if wide.runs.first() is some(run) { wide.has(run.start, run.y) }
+}
+
+proof fn count_splits(gauge: Gauge, ground: Region, parts: [Patch], x: Int, y: Int) {
+  spec kept = parts.count(part => part.cells.has(x, y) and not gauge.finds_bend(part.cells, ground))
+  claim kept == parts
+    .filter(part => not gauge.finds_bend(part.cells, ground))
+    .count(part => part.cells.has(x, y))
+  claim parts.count(part => part.cells.has(x, y))
+    == kept + parts.count(part => part.cells.has(x, y) and gauge.finds_bend(part.cells, ground))
+}
+
+proof fn bends_leave_wide(
+  gauge: Gauge,
+  ground: Region,
+  near: Region,
+  patches: [Patch],
+  spread: Region,
+  wide: Region,
+) {
+  require gauge.trims_to(ground, near), gauge.are_wide_parts(patches, near)
+  require every x: Int, y: Int {
+    spread.has(x, y) == any patch in patches { patch.cells.has(x, y) }
+  }
+
+  require every x: Int, y: Int {
+    wide.has(x, y) == any patch in patches {
+      patch.cells.has(x, y) and not gauge.finds_bend(patch.cells, ground)
+    }
+  }
+
+  claim gauge.forgives_to(ground, spread, wide) and gauge.keeps_discs(ground, wide)
+
+  prove is_part_of(spread, near)
+  prove every patch in patches { is_patch_of(patch.cells, spread) } by {
+    part_is_patch(patch.cells, spread, near)
+  }
+
+  prove every patch in patches {
+    every other: Region, x: Int, y: Int {
+      if is_patch_of(other, spread) and other.has(x, y) and patch.cells.has(x, y) {
+        gauge.finds_bend(other, ground) == gauge.finds_bend(patch.cells, ground)
+      }
+    }
+  } by {
+    patches_that_meet_are_same(gauge, ground, spread, patch.cells, other, x, y)
+  }
+
+  prove gauge.forgives_to(ground, spread, wide)
+  prove every patch in patches {
+    if gauge.finds_bend(patch.cells, ground) {
+      patch.cells.avoids(wide)
+    } else {
+      patch.cells.is_within(wide)
+    }
+  }
+
+  prove every x: Int, y: Int {
+    if fits(gauge.width, ground, x, y) {
+      any patch in patches { fits(gauge.width, patch.cells, x, y) }
+    }
+  } by {
+    trimming_keeps_disc(gauge, ground, near, x, y)
+    prove every patch in patches {
+      if patch.cells.has(x, y) { fits(gauge.width, patch.cells, x, y) }
+    } by {
+      width.disc_stays_in_part(
+        gauge.width, gauge.error.units, gauge.grid.side.units, patch.cells, near, x, y,
+      )
+    }
+  }
+
+  prove every patch in patches {
+    every x: Int, y: Int {
+      if fits(gauge.width, patch.cells, x, y) and not gauge.finds_bend(patch.cells, ground) {
+        fits(gauge.width, wide, x, y)
+      }
+    }
+  } by {
+    stencil.fits_in_more(gauge.width, patch.cells, wide, x, y)
+  }
+}
+
+proof fn part_is_patch(patch: Region, spread: Region, near: Region) {
+  require patch.is_within(spread), is_part_of(spread, near)
+  require is_detached(patch, near), is_connected(patch, near)
+
+  claim is_patch_of(patch, spread)
+
+  prove every other: Region {
+    if is_part_of(other, spread) { is_detached(other, near) }
+  }
+}
+
+proof fn patches_that_meet_are_same(
+  gauge: Gauge,
+  ground: Region,
+  spread: Region,
+  patch: Region,
+  other: Region,
+  x: Int,
+  y: Int,
+) {
+  require is_patch_of(patch, spread), is_patch_of(other, spread), patch.has(x, y), other.has(x, y)
+
+  claim gauge.finds_bend(other, ground) == gauge.finds_bend(patch, ground)
+
+  prove patch.is_same_as(other)
+
+  region.counts_are_equal(patch, other)
+  prove is_detached(patch, ground) == is_detached(other, ground)
 }
 
 proof fn sliver_adds_no_place(gauge: Gauge, rest: Region, ground: Region, x: Int, y: Int) {
@@ -102,8 +254,8 @@ proof fn sliver_adds_no_patch(
   ground: Region,
   near_rest: Region,
   near: Region,
-  wide_rest: Region,
-  wide: Region,
+  spread_rest: Region,
+  spread: Region,
 ) {
   require gauge.adds_only_slivers(rest, ground), near.is_within(ground)
   require every x: Int, y: Int {
@@ -111,12 +263,45 @@ proof fn sliver_adds_no_patch(
   }
 
   require every x: Int, y: Int { near_rest.has(x, y) == (near.has(x, y) and rest.has(x, y)) }
-  require gauge.spreads_to(ground, near, wide), gauge.spreads_to(rest, near_rest, wide_rest)
+  require gauge.spreads_to(ground, near, spread), gauge.spreads_to(rest, near_rest, spread_rest)
+
+  claim spread.is_same_as(spread_rest)
+
+  prove is_detached(spread_rest, near)
+  prove gauge.spreads_within(rest, near_rest, spread)
+}
+
+proof fn sliver_adds_no_bend(
+  gauge: Gauge,
+  rest: Region,
+  ground: Region,
+  spread_rest: Region,
+  spread: Region,
+  wide_rest: Region,
+  wide: Region,
+) {
+  require is_part_of(rest, ground), spread.is_same_as(spread_rest), spread_rest.is_within(rest)
+  require gauge.forgives_to(ground, spread, wide), gauge.forgives_to(rest, spread_rest, wide_rest)
 
   claim wide.is_same_as(wide_rest)
 
-  prove is_detached(wide_rest, near)
-  prove gauge.spreads_within(rest, near_rest, wide)
+  prove every part: Region { is_part_of(part, spread) == is_part_of(part, spread_rest) }
+  prove every patch: Region {
+    is_patch_of(patch, spread) == is_patch_of(patch, spread_rest)
+  }
+
+  prove every patch: Region {
+    if is_patch_of(patch, spread) {
+      gauge.finds_bend(patch, ground) == gauge.finds_bend(patch, rest)
+    }
+  } by {
+    prove patch.is_within(rest)
+    prove is_detached(patch, ground) == is_detached(patch, rest)
+  }
+
+  prove every x: Int, y: Int {
+    gauge.is_in_bend(ground, spread, x, y) == gauge.is_in_bend(rest, spread_rest, x, y)
+  }
 }
 
 proof fn disc_is_symmetric(gauge: Gauge, east: Int, north: Int) {
