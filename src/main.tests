@@ -541,3 +541,48 @@ test "a patch is forgiven only if it's on a sliver and has at most 605 square fe
     expect run_lone(four_unpaid(), fields) == CommandResult { stdout: crossing_report }
   })
 }
+
+const tangled = "outline: a ring crosses itself (check the order of its corners)"
+
+test "a ring that crosses itself is refused, in either file" with scenarios {
+  scenarios.run(main, autostart: false, () => {
+    swapped = "POLYGON ((0 0, 1320 0, 0 1320, 1320 1320, 0 0))"
+    expect survey([("40", square(0, 1320))], [swapped])
+      == refusal(1, "fields.csv: line 2: {tangled}")
+
+    looped = "POLYGON ((0 0, 500 0, 500 500, 200 500, 200 200, 660 200, 660 660, 0 660, 0 0))"
+    expect survey([("0", looped)], ["POLYGON ({ring(0, 0, 660, 330)})"])
+      == refusal(1, "parcels.csv: line 2: {tangled}")
+
+    // It may be a hole, or in a later polygon.
+    holed = "({ring(0, 0, 660, 660)}, (100 100, 200 100, 100 200, 200 200, 100 100))"
+    both = "MULTIPOLYGON (({ring(700, 0, 800, 100)}), {holed})"
+    expect survey([("0", square(0, 1320))], [square(0, 9), both])
+      == refusal(1, "fields.csv: line 3: {tangled}")
+  })
+}
+
+test "a hole that only seems stray is put down to the ring that crosses itself" with scenarios {
+  scenarios.run(main, autostart: false, () => {
+    swapped = "POLYGON ((0 0, 1320 0, 0 1320, 1320 1320, 0 0), {ring(100, 600, 200, 700)})"
+    expect survey([("40", square(0, 1320))], [swapped])
+      == refusal(1, "fields.csv: line 2: {tangled}")
+  })
+}
+
+const touching_report: Str = embed "../test/reports/touching.txt"
+
+test "rings and holes may touch, and a loop may hold no cell center" with scenarios {
+  scenarios.run(main, autostart: false, () => {
+    keyhole = "700 200, 800 200, 800 300, 900 300, 900 200, 700 200"
+    ponds = "{ring(1450, 200, 1550, 300)}, {ring(1550, 200, 1650, 300)}"
+    moat = "({ring(2100, 100, 2430, 430)}, {ring(2150, 150, 2380, 380)})"
+    fields: List<Text> = [
+      `Loop,"POLYGON ((100 100, 430 100, 430 430.3, 430.3 430, 100 430, 100 100))"`,
+      "Keyhole,\"POLYGON ((700 100, 1030 100, 1030 430, 700 430, {keyhole}, 700 100))\"",
+      "Ponds,\"POLYGON ({ring(1400, 100, 1730, 430)}, {ponds})\"",
+      "Island,\"MULTIPOLYGON ({moat}, ({ring(2200, 200, 2330, 330)}))\"",
+    ]
+    expect run_lone(four_unpaid(), fields) == CommandResult { stdout: touching_report }
+  })
+}
