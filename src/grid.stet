@@ -1,7 +1,9 @@
 // Lays outlines on a grid of square cells. A cell belongs to an outline if its center is inside.
 // The arithmetic is exact, so two polygons that share an edge never share or miss a cell along it.
 import ./region { Cell, Region, Run, covers }
-import ./shape { Circle, Point, Polygon, Ring, Shape, edges_met, passes_west_of, encloses }
+import ./shape {
+  Circle, Point, Polygon, Ring, Shape, edges_met, passes_west_of, encloses, turns_around,
+}
 import ./units { Acres, CellSide, Feet, square_feet_per_acre }
 
 // The cell in column 0 and row 0 has its southwest corner at the origin.
@@ -21,6 +23,20 @@ pub fn Grid.cells_of(self, shape: Shape) -> Region {
     :polygons(polygons) => Region.union(polygons.map(polygon => @fill_polygon(polygon)))
     :circle(circle) => @fill_circle(circle)
   }
+}
+
+// Whether no ring crosses itself, as far as the cell centers can tell.
+pub spec fn Grid.is_untangled(self, shape: Shape) -> Bool {
+  :polygons(polygons) = shape else return true
+  every polygon in polygons {
+    @is_simple(polygon.boundary) and every hole in polygon.holes { @is_simple(hole) }
+  }
+}
+
+// Whether the ring goes around each cell center at most once, and always the same way.
+pub spec fn Grid.is_simple(self, ring: [Point]) -> Bool {
+  (every x: Int, y: Int { 0 <= turns_around(ring, @middle(x), @middle(y)) <= 1 })
+    or every x: Int, y: Int { -1 <= turns_around(ring, @middle(x), @middle(y)) <= 0 }
 }
 
 // Whether each cell center in a polygon's holes is also in that polygon's boundary.

@@ -30,9 +30,14 @@ pub fn District.farm_of(self, parcel: Int) -> Size? {
 
 pub data Mistake { line: Int, message: Text }
 
+// Whether the grid would count all the ground that the outline seems to show.
+pub spec fn is_sound(outline: Shape, grid: Grid) -> Bool {
+  grid.is_untangled(outline) and grid.encloses_holes(outline)
+}
+
 pub fn read_parcels(text: Str, grid: Grid) -> List<Parcel> {
   claim if succeeds {
-    every parcel in result { grid.encloses_holes(parcel.outline) }
+    every parcel in result { is_sound(parcel.outline, grid) }
   }
 
   var names = Map<Text, Int>()
@@ -45,7 +50,7 @@ pub fn read_parcels(text: Str, grid: Grid) -> List<Parcel> {
 
 pub fn read_fields(text: Str, grid: Grid) -> List<Field> {
   claim if succeeds {
-    every field in result { grid.encloses_holes(field.outline) }
+    every field in result { is_sound(field.outline, grid) }
   }
 
   var names = Map<Text, Int>()

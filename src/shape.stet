@@ -42,6 +42,14 @@ pub spec fn edges_met(line: [Point], x: Int, y: Int) -> Int {
   edges_met(line[..line.size - 1], x, y) + Int(is_met)
 }
 
+// How many times a ring goes around the point counterclockwise, less the times clockwise.
+pub spec fn turns_around(line: [Point], x: Int, y: Int) -> Int {
+  if line.size < 2 { return 0 }
+  (a, b) = (line[line.size - 2], line[line.size - 1])
+  turn = Int(passes_west_of(b, a, x, y)) - Int(passes_west_of(a, b, x, y))
+  turns_around(line[..line.size - 1], x, y) + turn
+}
+
 // Whether the edge, without its northern end, goes through the point or due west of it.
 pub spec fn passes_west_of(south: Point, north: Point, x: Int, y: Int) -> Bool {
   (drift, height) = (north.x.units - south.x.units, north.y.units - south.y.units)
