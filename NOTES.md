@@ -49,7 +49,7 @@
 - Names are trimmed, are case-sensitive, and can't be blank or repeated within a file, except for a farm's. A farm may have a parcel's name. Headings, statuses and the words in outlines may be in any case.
 - A column that's needed can't be in a file twice, and `WKT` counts as `outline`. Other headings may repeat.
 - The first mistake in a file stops the run, and no report is printed.
-- A ring has to end at its first point. If it crosses itself, ground that it encloses an even number of times is outside.
+- A ring has to end at its first point. Each ring, whether a boundary or a hole, is checked by itself for crossing, and may run either way around. A ring that crosses itself is reported before any other mistake in its outline's holes.
 - A hole is checked on the run's own grid, against its own polygon's first ring alone. A ring inside a hole is one more hole, so an island has to be another polygon.
 - A cell center on a polygon's west or south edge is inside, and one on its east or north edge is outside. One on a circle's edge is inside.
 - An outline that holds no cell center is listed at the end of the report, and covers nothing.

@@ -30,7 +30,11 @@ They're CSV in UTF-8, with headings. Other columns are ignored.
 | [Transfers](example/transfers.csv) | `from`, `to`, `acres`, and a `status` of `approved`, `pending` or `denied` |
 | Farms | `farm`, `parcel`. The parcels file can serve, if it has a `farm` column |
 
-An outline is a `POLYGON` or `MULTIPOLYGON` in well-known text, which may have holes, or `CIRCLE (x y, radius)`. A hole may touch its polygon's boundary, but one that holds a cell center outside it is a mistake in the records: separate pieces of ground need a `MULTIPOLYGON`. The outline's column may be headed `WKT` instead. Coordinates are **feet** east and north on a flat grid such as State Plane, not degrees or meters. They may be up to 100,000,000 feet from 0, and a radius may be up to 1,000,000. An acreage is at most 1,000,000, with up to three decimal places.
+An outline is a `POLYGON` or `MULTIPOLYGON` in well-known text, which may have holes, or `CIRCLE (x y, radius)`. The outline's column may be headed `WKT` instead. Coordinates are **feet** east and north on a flat grid such as State Plane, not degrees or meters. They may be up to 100,000,000 feet from 0, and a radius may be up to 1,000,000. An acreage is at most 1,000,000, with up to three decimal places.
+
+These are mistakes in the records, in a parcel or a field. They're judged on the run's own grid, so a ring may touch itself or another, or have a loop that holds no cell center.
+- A ring that crosses itself, as when two corners are swapped. It goes around one cell center clockwise and another counterclockwise, or around any center twice or more.
+- A hole that holds a cell center outside its polygon's boundary. Separate pieces of ground need a `MULTIPOLYGON`.
 
 ## How it decides
 1. A cell belongs to an outline if its center is inside. Where parcels overlap, or fields do, the first in the file gets the cell, and the report says so.
@@ -67,7 +71,7 @@ All of them are about the grid's cells and the rounded acreages, which can [diff
 
 **Each watered cell is counted once.**
 - An outline gets exactly the cells whose centers it contains, whether it's a circle or polygons with holes.
-- A hole is refused as stray exactly when it holds a cell center outside its polygon.
+- A ring is found to cross itself exactly when it goes both ways around cell centers, or twice around one. A hole is found to be stray exactly when it holds a cell center outside its polygon. No outline that's accepted has either mistake.
 - Each watered cell is counted in the first parcel that holds it, or else outside them all. It's in one patch or in the slivers, and never both. No dry cell is counted.
 
 **Transfers are exact, and no parcel pays for more than its excess.** This holds in a farm or not.

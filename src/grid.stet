@@ -1,5 +1,7 @@
 // Lays outlines on a grid of square cells. A cell belongs to an outline if its center is inside.
 // The arithmetic is exact, so two polygons that share an edge never share or miss a cell along it.
+part proofs/grid
+
 import ./region { Cell, Region, Run, covers }
 import ./shape {
   Circle, Point, Polygon, Ring, Shape, edges_met, passes_west_of, encloses, turns_around,
@@ -38,6 +40,74 @@ pub spec fn Grid.is_simple(self, ring: [Point]) -> Bool {
   (every x: Int, y: Int { 0 <= turns_around(ring, @middle(x), @middle(y)) <= 1 })
     or every x: Int, y: Int { -1 <= turns_around(ring, @middle(x), @middle(y)) <= 0 }
 }
+
+// `cells_of` would leave out some of the ground that such a ring seems to hold.
+pub fn Grid.has_tangled_ring(self, shape: Shape) -> Bool {
+  claim result == not @is_untangled(shape)
+
+  :polygons(polygons) = shape else return false
+  polygons.any(
+    polygon => @crosses_itself(polygon.boundary) or polygon.holes.any(hole => @crosses_itself(hole))
+  )
+}
+
+// Along each row, a simple ring is entered by an edge that runs one way, and left by one that runs
+// the other.
+fn Grid.crosses_itself(self, ring: Ring) -> Bool {
+  claim result == not @is_simple(ring)
+
+  var northward = List<Cell>(), southward = List<Cell>()
+  for at in 1..ring.size {
+    invariant every x: Int, y: Int {
+      count_up_to(southward, x, y) - count_up_to(northward, x, y)
+        == turns_around(ring[..at], @middle(x), @middle(y))
+    }
+
+    invariant every y: Int {
+      count_in_row(southward, y) - count_in_row(northward, y)
+        == Int(ring[at - 1].y.units <= @middle(y)) - Int(ring[0].y.units <= @middle(y))
+    }
+
+    (from, to) = (ring[at - 1], ring[at])
+    if from.y < to.y {
+      @add_crossings(edit northward, from, to)
+    } else {
+      @add_crossings(edit southward, from, to)
+    }
+  }
+
+  northward.sort_by(cell => (cell.y, cell.x))
+  southward.sort_by(cell => (cell.y, cell.x))
+  prove every x: Int, y: Int {
+    count_up_to(southward, x, y) - count_up_to(northward, x, y)
+      == turns_around(ring, @middle(x), @middle(y))
+  }
+
+  not alternate(southward, northward) and not alternate(northward, southward)
+}
+
+// Whether each entry has its exit before the next entry, or in the same cell.
+fn alternate(entries: [Cell], exits: [Cell]) -> Bool {
+  proved require is_row_by_row(entries) and is_row_by_row(exits)
+  proved require every y: Int { count_in_row(entries, y) == count_in_row(exits, y) }
+  claim result == every x: Int, y: Int {
+    0 <= count_up_to(entries, x, y) - count_up_to(exits, x, y) <= 1
+  }
+
+  proof alternating_keeps_count(entries, exits)
+  for at, entry in entries {
+    invariant every i in 0..at { is_in_turn(entries, exits, i) }
+
+    if comes_before(exits[at], entry) or (at > 0 and comes_before(entry, exits[at - 1])) {
+      prove not is_in_turn(entries, exits, at)
+      return false
+    }
+  }
+
+  true
+}
+
+fn comes_before(a: Cell, b: Cell) -> Bool { a.y < b.y or (a.y == b.y and a.x < b.x) }
 
 // Whether each cell center in a polygon's holes is also in that polygon's boundary.
 pub spec fn Grid.encloses_holes(self, shape: Shape) -> Bool {

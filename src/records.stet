@@ -174,6 +174,11 @@ fn read_outline(row: Row, grid: Grid) -> Shape {
     fail mistake(row, "outline", "at character {e.offset + 1}, {e.message}")
   }
 
+  // This comes first, since a tangled boundary can make its holes seem stray.
+  if grid.has_tangled_ring(outline) {
+    fail mistake(row, "outline", "a ring crosses itself (check the order of its corners)")
+  }
+
   if grid.has_stray_hole(outline) {
     problem = "a hole lies outside its outline (separate pieces need a MULTIPOLYGON)"
     fail mistake(row, "outline", problem)
