@@ -570,6 +570,32 @@ test "a hole that only seems stray is put down to the ring that crosses itself" 
   })
 }
 
+const island = "outline: two holes overlap (an island needs a MULTIPOLYGON)"
+
+test "an island or an overlap among a polygon's holes is refused, in either file" with scenarios {
+  scenarios.run(main, autostart: false, () => {
+    nested = [0, 100, 200].map(inset => ring(inset, inset, 1320 - inset, 1320 - inset))
+    expect survey([("0", square(0, 1320))], ["POLYGON ({nested.join(", ")})"])
+      == refusal(1, "fields.csv: line 2: {island}")
+
+    // The first and the last of these share one cell.
+    ponds = [ring(10, 10, 101, 101), ring(300, 300, 400, 400), ring(100, 100, 200, 200)]
+    parcel = "POLYGON ({ring(0, 0, 660, 660)}, {ponds.join(", ")})"
+    expect survey([("0", square(700, 9)), ("0", parcel)], [square(0, 330)])
+      == refusal(1, "parcels.csv: line 3: {island}")
+  })
+}
+
+test "the holes of different polygons may overlap" with scenarios {
+  scenarios.run(main, autostart: false, () => {
+    frames = [0, 132].map(
+      at => "({ring(at, at, 660 - at, 660 - at)}, {ring(at + 66, at + 66, 594 - at, 594 - at)})"
+    )
+    outcome = survey([("0", square(0, 1320))], ["MULTIPOLYGON ({frames.join(", ")})"])
+    expect rows_of(outcome, "CHARGES") == ["A 5.600 $238.00"]
+  })
+}
+
 const touching_report: Str = embed "../test/reports/touching.txt"
 
 test "rings and holes may touch, and a loop may hold no cell center" with scenarios {
