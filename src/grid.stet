@@ -141,6 +141,16 @@ pub fn Grid.has_stray_hole(self, shape: Shape) -> Bool {
   false
 }
 
+// Whether no cell center is in two holes of one polygon.
+pub spec fn Grid.keeps_holes_apart(self, shape: Shape) -> Bool {
+  :polygons(polygons) = shape else return true
+  every polygon in polygons {
+    every x: Int, y: Int {
+      polygon.holes.count(hole => encloses(hole, @middle(x), @middle(y))) <= 1
+    }
+  }
+}
+
 // The area of some cells, to the nearest thousandth of an acre, which is 43.56 square feet.
 pub spec fn Grid.area(self, cell_count: Int) -> Int {
   (cell_count * @side.units * @side.units + 21_780_000) / 43_560_000

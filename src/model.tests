@@ -32,10 +32,14 @@ fn draw_outline(edit rng: Rng) -> Outline {
   (across, up) = (between(edit rng, 1, 140), between(edit rng, 1, 140))
   if rng.below(3) == 0 { return :pivot(x, y, across) }
   boundary = Ring { west: x - across, south: y - up, east: x + across, north: y + up }
-  :plot(
-    boundary,
-    List.filled_by([0, 0, 0, 0, 1, 2][rng.below(6)], _ => draw_hole(edit rng, boundary)),
-  )
+  var rooms = List.filled([0, 0, 0, 0, 1, 2][rng.below(6)], boundary)
+
+  // Two holes in the whole plot nearly always overlap, so most are given half of it each.
+  if rooms.size == 2 and across > 1 and rng.below(4) > 0 {
+    rooms = [Ring { ..boundary, east: x }, Ring { ..boundary, west: x }]
+  }
+
+  :plot(boundary, rooms.map(room => draw_hole(edit rng, room)))
 }
 
 // Each edge is inside the boundary or on it, or now and then a little beyond it.
@@ -212,8 +216,8 @@ fn Model.right(self, parcel: Int) -> Int {
 
 pub fn Model.refusal(self) -> Text? {
   for (file, outlines) in [("parcels.csv", @parcels), ("fields.csv", @fields)] {
-    if outlines.find_where(outline => @has_stray_hole(outline)) is some(at) {
-      problem = "a hole lies outside its outline (separate pieces need a MULTIPOLYGON)"
+    for at, outline in outlines {
+      problem = @problem_with(outline) else continue
       return "{file}: line {at + 2}: outline: {problem}"
     }
   }
@@ -233,12 +237,18 @@ fn Model.center(self, cell: Cell) -> (Int, Int) {
 
 fn Ring.holds(self, x: Int, y: Int) -> Bool { @west <= x < @east and @south <= y < @north }
 
-fn Model.has_stray_hole(self, outline: Outline) -> Bool {
-  :plot(boundary, holes) = outline else return false
-  @all_cells().any(cell => {
-    (x, y) = @center(cell)
-    holes.any(hole => hole.holds(x, y)) and not boundary.holds(x, y)
-  })
+fn Model.problem_with(self, outline: Outline) -> Text? {
+  :plot(boundary, holes) = outline else return none
+  centers = @all_cells().map(cell => @center(cell))
+  if centers.any(((x, y)) => holes.any(hole => hole.holds(x, y)) and not boundary.holds(x, y)) {
+    return "a hole lies outside its outline (separate pieces need a MULTIPOLYGON)"
+  }
+
+  if centers.any(((x, y)) => holes.count(hole => hole.holds(x, y)) > 1) {
+    return "two holes overlap (an island needs a MULTIPOLYGON)"
+  }
+
+  none
 }
 
 fn Model.cells_of(self, outline: Outline) -> Set<Cell> {
@@ -631,7 +641,7 @@ test "drawn districts fill every section of the report, and some are refused" {
   accepted = districts.filter(district => district.refusal() is none)
   expect districts.size / 2 < accepted.size < districts.size
   refusals = districts.filter_map(district => district.refusal())
-  for words in ["parcels.csv", "fields.csv", "overdraw"] {
+  for words in ["parcels.csv", "fields.csv", "outside", "island", "overdraw"] {
     expect refusals.any(message => message.contains(words))
   }
 

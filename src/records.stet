@@ -32,7 +32,7 @@ pub data Mistake { line: Int, message: Text }
 
 // Whether the grid would count all the ground that the outline seems to show.
 pub spec fn is_sound(outline: Shape, grid: Grid) -> Bool {
-  grid.is_untangled(outline) and grid.encloses_holes(outline)
+  grid.is_untangled(outline) and grid.encloses_holes(outline) and grid.keeps_holes_apart(outline)
 }
 
 pub fn read_parcels(text: Str, grid: Grid) -> List<Parcel> {

@@ -113,6 +113,22 @@ test "a ring is refused just if it goes both ways around cell centers, or twice 
   }
 }
 
+test "holes are refused just if two of them share a cell center" (triangles: List<[Corner; 3]>) {
+  for holes in [triangles.first_items(2), triangles[..]] {
+    for side in 1..=3 {
+      turns = holes.map(hole => turns_at_centers(hole, side))
+      var is_shared = false
+      for cell in 0..14 * 14 {
+        if turns.count(hole => hole[cell] != 0) > 1 { is_shared = true }
+      }
+
+      expected = if is_shared { "outline: two holes overlap" } else { "accepted" }
+      expect outline_problem([Text(frame)] + holes.map(hole => ring_text(hole)), side)
+        .starts_with(expected)
+    }
+  }
+}
+
 const frame = "(-9 -9, 9 -9, 9 9, -9 9, -9 -9)"
 
 test "a transfer names two known parcels and a status" {
