@@ -50,7 +50,7 @@
 - A column that's needed can't be in a file twice, and `WKT` counts as `outline`. Other headings may repeat.
 - The first mistake in a file stops the run, and no report is printed.
 - A ring has to end at its first point. Each ring, whether a boundary or a hole, is checked by itself for crossing, and may run either way around. A ring that crosses itself is reported before any other mistake in its outline's holes.
-- A hole is checked on the run's own grid, against its own polygon's first ring alone. A ring inside a hole is one more hole, so an island has to be another polygon.
+- A hole is checked against its own polygon's first ring and other holes alone, so the polygons of a `MULTIPOLYGON` may overlap. A stray hole is reported before two that overlap.
 - A cell center on a polygon's west or south edge is inside, and one on its east or north edge is outside. One on a circle's edge is inside.
 - An outline that holds no cell center is listed at the end of the report, and covers nothing.
 - Coordinates are rounded to a thousandth of a foot. Each area is rounded by itself to a thousandth of an acre, so rows may not add up exactly to a total. A charge is the printed acreage at the rate, with half a cent rounded up, and charges do add up.

@@ -35,6 +35,7 @@ An outline is a `POLYGON` or `MULTIPOLYGON` in well-known text, which may have h
 These are mistakes in the records, in a parcel or a field. They're judged on the run's own grid, so a ring may touch itself or another, or have a loop that holds no cell center.
 - A ring that crosses itself, as when two corners are swapped. It goes around one cell center clockwise and another counterclockwise, or around any center twice or more.
 - A hole that holds a cell center outside its polygon's boundary. Separate pieces of ground need a `MULTIPOLYGON`.
+- Two holes of one polygon that share a cell center. An island in a hole needs a `MULTIPOLYGON` too.
 
 ## How it decides
 1. A cell belongs to an outline if its center is inside. Where parcels overlap, or fields do, the first in the file gets the cell, and the report says so.
@@ -71,7 +72,7 @@ All of them are about the grid's cells and the rounded acreages, which can [diff
 
 **Each watered cell is counted once.**
 - An outline gets exactly the cells whose centers it contains, whether it's a circle or polygons with holes.
-- A ring is found to cross itself exactly when it goes both ways around cell centers, or twice around one. A hole is found to be stray exactly when it holds a cell center outside its polygon. No outline that's accepted has either mistake.
+- A ring is found to cross itself exactly when it goes both ways around cell centers, or twice around one. A hole is found to be stray exactly when it holds a cell center outside its polygon, and two are found to overlap exactly when they share one. No outline that's accepted has any of those mistakes.
 - Each watered cell is counted in the first parcel that holds it, or else outside them all. It's in one patch or in the slivers, and never both. No dry cell is counted.
 
 **Transfers are exact, and no parcel pays for more than its excess.** This holds in a farm or not.

@@ -151,6 +151,28 @@ pub spec fn Grid.keeps_holes_apart(self, shape: Shape) -> Bool {
   }
 }
 
+// One of them is likely to be an island, which `cells_of` would leave out.
+pub fn Grid.has_overlapping_holes(self, shape: Shape) -> Bool {
+  claim result == not @keeps_holes_apart(shape)
+
+  :polygons(polygons) = shape else return false
+  polygons.any(polygon => @share_a_center(polygon.holes))
+}
+
+fn Grid.share_a_center(self, rings: [Ring]) -> Bool {
+  claim result == any x: Int, y: Int {
+    rings.count(ring => encloses(ring, @middle(x), @middle(y))) > 1
+  }
+
+  filled = rings.map(ring => @fill_ring(ring))
+  prove every x: Int, y: Int {
+    filled.count(cells => cells.has(x, y))
+      == rings.count(ring => encloses(ring, @middle(x), @middle(y)))
+  }
+
+  region.share_a_cell(filled)
+}
+
 // The area of some cells, to the nearest thousandth of an acre, which is 43.56 square feet.
 pub spec fn Grid.area(self, cell_count: Int) -> Int {
   (cell_count * @side.units * @side.units + 21_780_000) / 43_560_000

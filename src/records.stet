@@ -170,6 +170,8 @@ fn read_acres(row: Row, column: Str) -> RecordedAcres {
 fn parse_acres(text: Str) -> RecordedAcres? { RecordedAcres.of(try Acres.read(text)) }
 
 fn read_outline(row: Row, grid: Grid) -> Shape {
+  claim if succeeds { is_sound(result, grid) }
+
   outline = wkt.parse(cell(row, "outline")) catch e {
     fail mistake(row, "outline", "at character {e.offset + 1}, {e.message}")
   }
@@ -182,6 +184,10 @@ fn read_outline(row: Row, grid: Grid) -> Shape {
   if grid.has_stray_hole(outline) {
     problem = "a hole lies outside its outline (separate pieces need a MULTIPOLYGON)"
     fail mistake(row, "outline", problem)
+  }
+
+  if grid.has_overlapping_holes(outline) {
+    fail mistake(row, "outline", "two holes overlap (an island needs a MULTIPOLYGON)")
   }
 
   outline
