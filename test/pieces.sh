@@ -57,11 +57,20 @@ boundary='(-30 -30, 52830 -30, 52830 52830, -30 52830, -30 -30)'
 for name in strips roads; do { cat blocks.csv; sed 1d "$name.csv"; } > "with_$name.csv"; done
 plain with_strips blocks
 check with_roads blocks
+plain blocks strips
+check blocks roads
 
-# 4,900 forties are parcels by themselves, or in pairs.
-forties 70 70 0 2011 | outlines 1 > single.csv
-forties 70 70 0 2011 | outlines 2 > paired.csv
-plain single single
-check paired single
+# Forties are drawn one by one, or else in scattered sets, as parcels, as fields or as both. In one
+# long valley, the pieces all share their rows.
+for district in '70 70' '2000 1'; do
+  forties $district 0 1 | outlines 1 > single.csv
+  plain single single
+  forties $district 0 1213 | outlines 2 > pairs.csv
+  forties $district 0 1213 | outlines 20 > twenties.csv
+  forties $district 0 797 | outlines 20 > other_twenties.csv
+  check pairs single
+  check single pairs
+  check twenties other_twenties
+done
 
 exit "$failed"
