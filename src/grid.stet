@@ -228,18 +228,8 @@ fn Grid.fill_circle(self, circle: Circle) -> Region {
 fn Grid.fill_polygon(self, polygon: Polygon) -> Region {
   claim every x: Int, y: Int { result.has(x, y) == polygon.contains(@middle(x), @middle(y)) }
 
-  var cells = @fill_ring(polygon.boundary)
-  for at, hole in polygon.holes {
-    invariant every x: Int, y: Int {
-      cells.has(x, y)
-        == (encloses(polygon.boundary, @middle(x), @middle(y))
-          and every i in 0..at { not encloses(polygon.holes[i], @middle(x), @middle(y)) })
-    }
-
-    cells = cells.without(@fill_ring(hole))
-  }
-
-  cells
+  // The holes are taken out all at once, since the polygon may be as large as the district.
+  @fill_ring(polygon.boundary).without(Region.union(polygon.holes.map(hole => @fill_ring(hole))))
 }
 
 fn Grid.fill_ring(self, ring: Ring) -> Region {
