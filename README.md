@@ -18,7 +18,9 @@ That prints [example/report.txt](example/report.txt). Patches, slivers and overl
 
 It exits with 0 after a report, whatever that finds. It exits with 1 for a mistake in the records, 2 for a wrong or repeated option or an unreadable file, and 3 if the report couldn't be written.
 
-100,000 acres in 2,500 parcels took up to 9 seconds and 360 MB, with one-foot cells and a ten-foot error. Larger cells need less of both. They grow with each outline's length from south to north, so one northing that's 6,000,000 feet off takes 1.4 GB. Outlines are also compared in pairs, and 40,000 small parcels with a field each took 20 to 35 seconds. As one farm, each of those districts took twice as long, and up to 2.5 times the memory.
+100,000 acres in 2,500 forties took up to 9 seconds and 360 MB, with one-foot cells and a ten-foot error. Larger cells need less of both. They grow with each outline's length from south to north, so **long lots that run north and south cost far more.** The same acreage in lots of 200 by 8,712 feet took about 40 seconds and 1.9 GB, or 3 seconds with `--cell 5`, and up to 150 seconds at an error of 50. One northing that's 6,000,000 feet off takes 1.4 GB.
+
+Outlines are also compared in pairs, and 40,000 small parcels with a field each took 20 to 40 seconds. As one farm, those and the forties took two to three times as long, and up to 3.5 times the memory. An outline with many holes, or in distant pieces, takes about as long as the same ground in plain ones.
 
 ## The files
 They're CSV in UTF-8, with headings. Other columns are ignored.

@@ -19,7 +19,7 @@ pub fn find(outlines: [Region], pieces: [Piece], holder: fn(Piece) -> Size?) -> 
   for winner, positions in pieces_won {
     if outlines[winner].is_empty() { found.empty.push(winner) }
 
-    won = Region.union(positions.map(position => pieces[position].cells))
+    won = Region.union(positions.map(position => pieces[position].cells)).boxed()
     for loser in winner + 1..outlines.size {
       spot = won.intersection(outlines[loser]).spot() else continue
       found.overlaps.push(Overlap { winner, loser, spot })

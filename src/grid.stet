@@ -22,7 +22,7 @@ pub fn Grid.cells_of(self, shape: Shape) -> Region {
   claim @lays_out(shape, result)
 
   match shape {
-    :polygons(polygons) => Region.union(polygons.map(polygon => @fill_polygon(polygon)))
+    :polygons(polygons) => Region.union(polygons.map(polygon => @fill_polygon(polygon))).boxed()
     :circle(circle) => @fill_circle(circle)
   }
 }

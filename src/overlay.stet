@@ -61,7 +61,7 @@ fn uncounted(cells: Region, pieces: [Piece]) -> Region {
     if not common.is_empty() { counted.push(common) }
   }
 
-  cells.without(Region.union(counted))
+  cells.without(Region.union(counted)).boxed()
 }
 
 fn divide_field(field: Size, cells: Region, parcels: [Region]) -> List<Piece> {

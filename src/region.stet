@@ -43,22 +43,60 @@ spec fn Bounds.encloses(self, run: Run) -> Bool {
 fn Bounds.around(runs: [Run]) -> Bounds {
   claim every run in runs { result.encloses(run) }
 
-  var west = Int.max_value(), east = Int.min_value()
-  var south = Int.max_value(), north = Int.min_value()
-  for run in runs {
-    west = min(west, run.start)
-    east = max(east, run.end - 1)
-    south = min(south, run.y)
-    north = max(north, run.y)
-  }
-
-  Bounds { west, east, south, north }
+  (low, high) = (Int.min_value(), Int.max_value())
+  var bounds = Bounds { west: high, east: low, south: high, north: low }
+  for run in runs { bounds = bounds.stretched_to(run) }
+  bounds
 }
 
-pub type Region { pub readonly runs: List<Run>, bounds: Bounds }
+fn Bounds.misses(self, other: Bounds) -> Bool {
+  @east < other.west or other.east < @west or @north < other.south or other.north < @south
+}
+
+fn Bounds.stretched_to(self, run: Run) -> Bounds {
+  Bounds {
+    west: min(@west, run.start),
+    east: max(@east, run.end - 1),
+    south: min(@south, run.y),
+    north: max(@north, run.y),
+  }
+}
+
+spec fn are_boxed(runs: [Run], boxes: [Bounds]) -> Bool {
+  every run in runs {
+    any box in boxes { box.encloses(run) }
+  }
+}
+
+// A run goes in the box of the first one that it touches in the row below, or else in a new one.
+fn boxes_around(runs: [Run]) -> List<Bounds> {
+  claim are_boxed(runs, result)
+
+  var boxes = List<Bounds>(), box_of = List<Size>(), below = 0
+  for at, run in runs {
+    invariant box_of.size == at and 0 <= below <= at
+    invariant every i, box in box_of { box < boxes.size and boxes[box].encloses(runs[i]) }
+
+    while below < at and (runs[below].y + 1, runs[below].end) < (run.y, run.start) { below += 1 }
+    if runs[below].y < run.y and runs[below].start <= run.end {
+      box = box_of[below]
+      boxes[box] = boxes[box].stretched_to(run)
+      box_of.push(box)
+    } else {
+      box_of.push(boxes.size)
+      boxes.push(Bounds.around([run]))
+    }
+  }
+
+  boxes
+}
+
+// `bounds` goes around the whole region. Any `boxes` go around its pieces, and only save time.
+pub type Region { pub readonly runs: List<Run>, bounds: Bounds, boxes: List<Bounds> = [] }
   // No cell is in two runs, and a set of cells has only one spelling.
   claim is_in_order(@runs)
   claim every run in @runs { @bounds.encloses(run) }
+  claim @boxes.is_empty() or are_boxed(@runs, @boxes)
 
 pub fn Region.of_ordered(take runs: List<Run>) -> Region {
   proved require is_in_order(runs)
@@ -66,6 +104,15 @@ pub fn Region.of_ordered(take runs: List<Run>) -> Region {
 
   bounds = Bounds.around(runs)
   Region { runs, bounds }
+}
+
+// Prepares a region that will be compared with many others. If its pieces are far apart, its bounds
+// alone would rule out few of them. This costs too much to do for every region.
+pub fn Region.boxed(take self) -> Region {
+  claim result.runs == old @runs
+
+  boxes = boxes_around(@runs)
+  if boxes.size > 1 { Region { ..self, boxes } } else { self }
 }
 
 pub fn Region.empty() -> Region {
@@ -284,13 +331,25 @@ pub fn Region.spot(self) -> Spot? {
 }
 
 // A quick test, which may return false for regions that share no cell.
-fn Region.is_far_from(self, other: Region) -> Bool {
+inline fn Region.is_far_from(self, other: Region) -> Bool {
   claim if result {
     every x: Int, y: Int { not (@has(x, y) and other.has(x, y)) }
   }
 
-  (a, b) = (@bounds, other.bounds)
-  a.east < b.west or b.east < a.west or a.north < b.south or b.north < a.south
+  @bounds.misses(other.bounds) or @has_boxes_apart_from(other)
+}
+
+fn Region.has_boxes_apart_from(self, other: Region) -> Bool {
+  claim if result { @avoids(other) }
+
+  // If there are more pairs of boxes than runs, it's quicker to compare the runs.
+  pairs = max(@boxes.size, 1) * max(other.boxes.size, 1)
+  pairs <= min(@runs.size, other.runs.size)
+    and @all_boxes(box => other.all_boxes(each => box.misses(each)))
+}
+
+fn Region.all_boxes(self, passes: fn(Bounds) -> Bool) -> Bool {
+  if @boxes.is_empty() { passes(@bounds) } else { @boxes.all(passes) }
 }
 
 spec fn is_place_of(target: Run, runs: [Run], place: Int) -> Bool {
