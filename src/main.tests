@@ -451,6 +451,40 @@ test "a small charge stays if it would bill a parcel for more than it waters" wi
   })
 }
 
+const no_room_report: Str = embed "../test/reports/no_room.txt"
+
+test "the heading counts the small charges that had no room, in all farms" with scenarios {
+  scenarios.run(main, autostart: false, () => {
+    parcels: List<Text> = [
+      "A,4.9,{ten(0, 0)}",
+      "B,0,{ten(660, 0)}",
+      "C,4.95,{ten(1320, 0)}",
+      "D,0,{ten(0, 660)}",
+      "E,4.9,{ten(660, 660)}",
+      "F,4.8,{ten(1320, 660)}",
+      "G,5.15,{ten(1980, 660)}",
+    ]
+    fields: List<Text> = ["Hay,{plot(0, 0, 1980, 330)}", "Corn,{plot(0, 660, 2640, 990)}"]
+    farms = "Home,A\nHome,B\nHome,C\nCreek,D\nCreek,E\nCreek,F\nCreek,G\n"
+    expect run_farms(parcels, fields, farms, "--gather 10")
+      == CommandResult { stdout: no_room_report }
+  })
+}
+
+test "that count leaves out one largest share, and a charge that equals the amount" with scenarios {
+  scenarios.run(main, autostart: false, () => {
+    paid = ["4", "4", "4.75", "5"]
+    for (options, line) in [
+      ("--rate 40 --gather 10", "$10.00 are gathered."),
+      ("--rate 40 --gather 10.01", "$10.01 are gathered, except 1 with no room."),
+      ("--rate 40 --gather 50", "$50.00 are gathered, except 2 with no room."),
+      ("--rate 0 --gather 1", "$1.00 are gathered, except 2 with no room."),
+    ] {
+      expect run_row(paid, options).stdout.lines()[3] == "Farm charges under {line}"
+    }
+  })
+}
+
 test "each farm gathers by itself, and lone parcels and dry shares stay" with scenarios {
   scenarios.run(main, autostart: false, () => {
     parcels: List<Text> = [
