@@ -353,6 +353,7 @@ data Bill {
   dry: Int,
   doubted: Int,
   charge: Int,
+  had_no_room: Bool = false,
 }
 
 // The cells of the patches that are within the error and a cell of an open one.
@@ -413,10 +414,22 @@ fn Model.part_of(self, farm: Bill, parcel: Int, holdings: [Holding]) -> Bill {
   excesses = group.map(at => max(@wide(holdings[at]) - @right(at), 0))
   shortfalls =
     group.map(at => max(@right(at) - @wide(holdings[at]) - @area(holdings[at].thin.size), 0))
-  unbilled = @gathered(prorate(farm.unbilled, excesses), excesses)[place]
+  shares = prorate(farm.unbilled, excesses)
+  unbilled = @gathered(shares, excesses)[place]
+  had_no_room = @small_shares(shares).has(place) and unbilled > 0
   dry = prorate(farm.dry, shortfalls)[place]
   (right, wide, thin) = (@right(parcel), @wide(own), @area(own.thin.size))
-  Bill { right, wide, thin, margin: 0, unbilled, dry, doubted: 0, charge: @price(unbilled) }
+  Bill {
+    right,
+    wide,
+    thin,
+    margin: 0,
+    unbilled,
+    dry,
+    doubted: 0,
+    charge: @price(unbilled),
+    had_no_room,
+  }
 }
 
 fn prorate(amount: Int, weights: [Int]) -> List<Int> {
@@ -433,12 +446,22 @@ fn prorate(amount: Int, weights: [Int]) -> List<Int> {
   shares
 }
 
+fn first_largest(shares: [Int]) -> Int {
+  shares.find_where(each => shares.all(other => other <= each))
+    else panic("one of them is the largest")
+}
+
+// The places of the shares that would move if there were room.
+fn Model.small_shares(self, shares: [Int]) -> List<Int> {
+  List
+    .filled_by(shares.size, at => at)
+    .filter(at => at != first_largest(shares) and @price(shares[at]) < @gather)
+}
+
 // A small share moves if the largest has room for it, and for all the small ones that go before it.
 fn Model.gathered(self, shares: [Int], excesses: [Int]) -> List<Int> {
-  largest = shares.find_where(each => shares.all(other => other <= each))
-    else panic("one of them is the largest")
+  (largest, small) = (first_largest(shares), @small_shares(shares))
   places = List.filled_by(shares.size, at => at)
-  small = places.filter(at => at != largest and @price(shares[at]) < @gather)
   moved = small.filter(at => {
     so_far = small.filter(other => (shares[other], other) <= (shares[at], at))
     shares[largest] + so_far.sum(other => shares[other]) <= excesses[largest]
@@ -535,7 +558,9 @@ fn Model.summary(self, holdings: [Holding], bills: [Bill]) -> List<Line> {
     "To charge {dollars(bills.sum(bill => bill.charge))}",
   ])
   if @gather > 0 {
-    lines.insert(3, ["Farm charges under {dollars(@gather)} are gathered."])
+    left = bills.count(bill => bill.had_no_room)
+    exception: Text = if left == 0 { "" } else { ", except {left} with no room" }
+    lines.insert(3, ["Farm charges under {dollars(@gather)} are gathered{exception}."])
   }
 
   lines
