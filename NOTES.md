@@ -39,7 +39,7 @@
 - A farm's unbilled acres are shared by each parcel's Patches beyond its Right, and its dry acres by each one's Right beyond its Patches and Slivers. Shares are rounded down, and the leftover thousandths go to the largest remainders, or in a tie to the first on the roll. Each share is priced by itself, after any gathering.
 - With `--gather`, a farm's unbilled share whose charge is below that amount moves to the parcel with its largest share in acres, or in a tie to the first on the roll. The largest stays, even if it's small. A parcel whose share has moved has no row in `CHARGES`.
 - Small shares move whole, the smallest first and in a tie by the roll, for as long as they fit within the receiving parcel's own excess. The rest stay, and are charged as before.
-- If `--gather` is above 0, the heading says that charges under it are gathered, even if there are no farms or some didn't fit.
+- If `--gather` is above 0, the heading says that charges under it are gathered, even if there are no farms. Its count of those with no room includes a share whose charge is $0.00, and has commas from 1,000 up.
 - If a farm's excess is too thin to trust, each patch that lies wholly in parcels with no right is listed as "doubtful", and isn't charged.
 - A farm's patches are listed at the place of its first parcel on the roll, even if that one is dry. Each names its parcels in the roll's order, and its fields once each, in the survey's.
 - A parcel stands alone if the farms file leaves it out, or leaves its farm blank. An unknown or repeated parcel there is a mistake, even if its farm is blank.

@@ -65,7 +65,7 @@ A farm's parcels needn't touch. A parcel that isn't in the farms file, or whose 
 3. No parcel is charged for more than its own patches beyond its own right. So small shares move whole, the smallest first and in a tie by the roll, for as long as they fit within that. [The rest stay](#where-the-promises-stop).
 4. That parcel's acres are priced afresh, as one share, so rounding may change the farm's charge and the total.
 
-A parcel whose share has moved has no row in `CHARGES`. If the amount is above 0, [the report's heading](test/reports/gathered.txt) gives it, even without `--farms`.
+A parcel whose share has moved has no row in `CHARGES`. If the amount is above 0, [the report's heading](test/reports/gathered.txt) gives it, even without `--farms`. If any small shares above 0.000 acres stayed, apart from each farm's largest, [it counts them](test/reports/no_room.txt): "Farm charges under $10.00 are gathered, except 3 with no room."
 
 ## What's proved
 The proofs go from the records and options, once they're read, to the figures that the report is written from. They cover every run that finishes. The main claims are on `run` in [src/audit.stet](src/audit.stet), and in [src/promises.stet](src/promises.stet).
@@ -94,6 +94,7 @@ All of them are about the grid's cells and the rounded acreages, which can [diff
 
 **Gathering only moves small shares within their farm.** This compares a run with the same one at `--gather 0`.
 - Each small share moves whole to the first parcel with the largest share, unless that parcel would then pay for more than its own excess. So it may be that none moves. No other share moves.
+- A farm's count of shares with no room is exactly its small ones above 0.000 acres that didn't move, leaving out its largest. Adding those up for the heading is only tested.
 - A farm's unbilled acres are the same, and are all still on its own parcels. A parcel that had no share is charged nothing.
 - Each farm's finding and margin, each dry share, and each parcel's right, patches and slivers are the same. So are a lone parcel's margin, finding and charge.
 
@@ -127,7 +128,7 @@ The margin for a shortfall is round at the corners. **So a small paid square can
 
 **A large farm's margin could hide a whole field.** At an error of 10, a farm that pays for and waters a square mile can water 5 more acres on the forty next door, and be charged nothing. So if a farm's excess is too thin to trust, each patch that lies wholly in parcels with no right is listed as `doubtful`, for the clerk to look at. A patch isn't listed if any of it is in a parcel that has a right, however small.
 
-**Small charges can remain after gathering,** though the heading says that they're gathered. The largest share has room only if other parcels' spare rights have brought it below its own excess, so a farm with no spare right gathers nothing. If A pays for 4.9 acres and B for none, and each waters 5, A keeps its charge for 0.100, since B would otherwise pay for 5.100.
+**Small charges can remain after gathering,** and the heading says how many had no room. The largest share has room only if other parcels' spare rights have brought it below its own excess, so a farm with no spare right gathers nothing. If A pays for 4.9 acres and B for none, and each waters 5, A keeps its charge for 0.100, since B would otherwise pay for 5.100.
 
 Acreages are compared after rounding, so a parcel that has a right, and exceeds it by less than half a thousandth of an acre, is balanced. **A farm adds up its parcels' rounding,** which is up to half a thousandth for each. That matters where its excess is about equal to its margin:
 - At an error of 0, a paid field of 0.152 acres that's printed as 0.051 in each of three parcels is charged for 0.001.

@@ -41,6 +41,37 @@ pub fn gather(shares: [Acres], excesses: [Int], terms: Terms) -> List<Acres> {
   gathered
 }
 
+// Counts the small shares that gathering had no room for, from the shares that it left.
+pub fn count_without_room(after: [Acres], terms: Terms) -> Int {
+  claim every shares: List<Acres>, excesses: List<Int>, largest: Int {
+    if are_within(shares, excesses)
+        and gathers_to(shares, excesses, terms, after)
+        and is_first_largest(largest, shares) {
+      result == range_list(0, shares.size).count(
+        at => at != largest
+          and shares[at] > 0
+          and is_small(shares[at], terms)
+          and after[at] == shares[at]
+      )
+    }
+  } by {
+    prove is_first_largest(largest, after)
+  }
+
+  receiver = after.find_max_by(share => share)
+  var count = 0
+  for at, share in after {
+    invariant count
+      == range_list(0, at).count(i => i != receiver and after[i] > 0 and is_small(after[i], terms))
+
+    if at != receiver and share > 0 and billing.price(share, terms.rate) < terms.gather {
+      count += 1
+    }
+  }
+
+  count
+}
+
 // Which small shares stay for lack of room depends only on the shares, the excesses and the terms.
 pub spec fn gathers_to(shares: [Acres], excesses: [Int], terms: Terms, after: [Acres]) -> Bool {
   opaque

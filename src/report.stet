@@ -3,6 +3,7 @@ import unicode { Align }
 import ./audit { Audit }
 import ./billing { Account, Finding, Terms }
 import ./flaws { Flaws }
+import ./gathering
 import ./records { District }
 import ./region { Spot }
 import ./units { Acres, Dollars, Feet }
@@ -38,7 +39,14 @@ fn Report.heading(self) -> Text {
 
     """
   if @terms.gather == 0 { return heading }
-  "{heading}Farm charges under {dollars(@terms.gather)} are gathered.\n"
+  left = @audit.farms.sum(
+    farm => gathering.count_without_room(
+      farm.parcels.map(each => each.finding.unbilled_acres()),
+      @terms,
+    )
+  )
+  exception: Text = if left == 0 { "" } else { ", except {left.with_commas()} with no room" }
+  "{heading}Farm charges under {dollars(@terms.gather)} are gathered{exception}.\n"
 }
 
 fn Report.totals(self) -> Text {
