@@ -1,18 +1,17 @@
 # Notes
 
 ## Open questions for the owner
-1. May `--gather` charge a parcel for more than its own excess? Rules 5 and 9 below forbid it, and the ticket doesn't name them, so a small share that would do that stays where it is. Say A pays for 4.9 acres, B for none, and each waters 5. Moving A's 0.100 would charge B for 5.100, so A keeps its $4.25. **A farm with no spare right in any parcel gathers nothing,** and your trial roll may have many of those. To gather them, either rules 5 and 9 have to hold for the farm as a whole, or its charges could share one notice.
-2. Should a bend be forgiven if a parcel's line cuts it off from its strips? The ticket forgives a small patch only beside a sliver of the same farm or lone parcel, and also says that long strips that meet at a right angle are never charged. These clash where a parcel holds the crossing or the corner, and hardly any of the strips. The program follows the first, as it does for a very short strip. So two 9-foot ditches cost 0.006 acres to an unpaid 19-foot lot at their crossing.
+1. Should a bend be forgiven if a parcel's line cuts it off from its strips? The ticket forgives a small patch only beside a sliver of the same farm or lone parcel, and also says that long strips that meet at a right angle are never charged. These clash where a parcel holds the crossing or the corner, and hardly any of the strips. The program follows the first, as it does for a very short strip. So two 9-foot ditches cost 0.006 acres to an unpaid 19-foot lot at their crossing.
 
 ## Rules that must always hold
 1. Every watered cell is counted once, even where parcels or fields overlap, and no dry cell is counted.
 2. A patch narrower than the mapping error never produces a charge.
 3. Transferred acreage leaves one parcel in exactly the amount that it reaches another.
 4. Only approved transfers move acreage, and no parcel is left with less than none.
-5. Nobody is charged for acres that they have a right to water, or that they don't water. In a farm, this and rule 8 hold only to the rounding of its parcels' figures, which its margin makes no allowance for.
+5. Nobody is charged for acres that they have a right to water, or that they don't water. Gathering never charges a parcel beyond its own excess. In a farm, this rule holds only to the rounding of its parcels' figures, which its margin makes no allowance for.
 6. Watered ground that isn't paid for is always reported, as unbilled or as too thin to trust.
 7. Only an edge that faces open ground adds to the margin for an excess.
-8. A lone paid circle or square that's drawn too large or too small by less than the error is neither charged nor called dry, so long as it's still a patch. In a farm, it's lone if the farm waters and pays for nothing else. For a small square that's drawn too small, the corners have to be within the error too, as README.md shows under "Where the promises stop".
+8. A lone paid circle or square that's drawn too large or too small by less than the error is neither charged nor called dry, so long as it's still a patch. This holds only to the rounding of acreages, for a lone parcel as for a farm. In a farm, it's lone if the farm waters and pays for nothing else. For a small square that's drawn too small, the corners have to be within the error too, as README.md shows under "Where the promises stop".
 9. A farm's shares add up exactly to its unbilled or dry acres, and none is more than that parcel's own excess or shortfall, even after gathering.
 10. A farm whose Patches are within its Right is charged nothing, wherever in the farm they lie.
 11. Farms change no parcel's right, and no figure of a parcel that stands alone.
@@ -24,7 +23,7 @@
 
 ## Other rules
 - A cell above a foot is refused if it's more than half of a nonzero mapping error. Gaps are judged on the grid, so rules 2 and 5 hold for its cells, and not always for the outlines.
-- Ground in two parcels goes to the one that's listed first, even if only the other pays, and the overlap is listed.
+- Ground in two parcels goes to the one that's listed first, even if only the other pays. An overlap is listed only where it's watered, so two parcels that pay for the same dry ground are each called dry, with no sign of it.
 - The roll says how many acres a parcel pays for, but not which. So a small unpaid patch beside a paid field may fall within the margin. A difference that equals its margin is forgiven, and a larger one counts in full.
 - A thin fringe is part of the wide field that it touches, and is charged with it.
 - Watered ground outside every parcel is reported as unbilled, and charged to nobody.

@@ -40,7 +40,7 @@ These are mistakes in the records, in a parcel or a field. They're judged on the
 - Two holes of one polygon that share a cell center. An island in a hole needs a `MULTIPOLYGON` too.
 
 ## How it decides
-1. A cell belongs to an outline if its center is inside. Where parcels overlap, or fields do, the first in the file gets the cell, and the report says so.
+1. A cell belongs to an outline if its center is inside. Where parcels overlap, or fields do, the first in the file gets the cell. The report lists an overlap only on watered ground.
 2. A parcel's **right** is its paid acreage, moved by the approved transfers.
 3. The watered ground in each parcel, and that outside them all, is sorted into **patches**, which have room for a disc as wide as the mapping error, and **slivers**, which are forgiven. A thin tail on a patch is cut off as a sliver. The disc can also fit where a sliver bends, so a patch is a sliver too if it shares a cell's edge with one of that same ground's, and its cells' area is at most five times the square of (error + cell). That's 605 square feet at an error of 10, with one-foot cells.
 4. A cell is **open** if that disc can cover it without covering any of the parcel's patches. So a gap that's narrower than the error is no edge.
@@ -130,7 +130,9 @@ The margin for a shortfall is round at the corners. **So a small paid square can
 
 **Small charges can remain after gathering,** and the heading says how many had no room. The largest share has room only if other parcels' spare rights have brought it below its own excess, so a farm with no spare right gathers nothing. If A pays for 4.9 acres and B for none, and each waters 5, A keeps its charge for 0.100, since B would otherwise pay for 5.100.
 
-Acreages are compared after rounding, so a parcel that has a right, and exceeds it by less than half a thousandth of an acre, is balanced. **A farm adds up its parcels' rounding,** which is up to half a thousandth for each. That matters where its excess is about equal to its margin:
+Acreages are compared after rounding, so a parcel that has a right, and exceeds it by less than half a thousandth of an acre, is balanced. **The margins make no allowance for rounding,** so on a fine grid a small paid field can be charged, or called dry, though it's misdrawn by less than the error. With `--error 50 --cell 0.1`, a lone 18-foot lawn that pays for 0.007 acres and is drawn 49.9 feet too large on each side is charged for 0.312.
+
+**A farm adds up its parcels' rounding,** which is up to half a thousandth for each. That matters where its excess is about equal to its margin:
 - At an error of 0, a paid field of 0.152 acres that's printed as 0.051 in each of three parcels is charged for 0.001.
 - At an error of 10, a paid bed that's 4 feet across, where four parcels meet, is charged for 0.011 acres if its edge is drawn 9.99 feet too far out.
 
@@ -140,7 +142,7 @@ Acreages are compared after rounding, so a parcel that has a right, and exceeds 
 - Each listed patch's own acres, the fields and parcels that it names, and the point that's given for it.
 - Which patches are listed as doubtful, and which parcels get a farm's leftover thousandths.
 - Which small shares move if only some of them fit, and that gathering leaves the listed patches as they were.
-- Listing overlaps, and outlines that hold no cell.
+- Listing overlaps on watered ground, and outlines that hold no cell.
 - That the disc fits in a straight strip that's four cells wider than the error. It's tried at every whole degree.
 - That a lone parcel's one paid field isn't charged if it's drawn too large by less than the error, or called dry if it's drawn too small by as little and is still a patch, apart from the small squares above. It's tried on circles, and on squares at any angle, with the paid acreage rounded toward what's drawn.
 - That two long strips that are narrower than the error cost nothing where they meet or cross at a right angle, inside one parcel. It's tried at any angle, with errors of 2 to 26 cells.

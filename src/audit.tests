@@ -57,7 +57,7 @@ test "narrow strips that are more than half an error apart are free on any grid"
   expect unbilled(strips, side: each(1, 2, 3, 4, 5)) == 0
 }
 
-// The next nine tests are limits under "Where the promises stop" in README.md.
+// The next ten tests are limits under "Where the promises stop" in README.md.
 test "narrow strips are charged as one patch if the grid can't see the gaps between them" {
   strips = [101, 106, 111].map(x => plot(x, 0, 2, 1320))
   expect unbilled(strips, side: 5) == 0.455
@@ -116,6 +116,15 @@ test "a large farm's margin can hide a whole field, which is listed only on unpa
       run(with_farm(district([(640, section), (paid, forty)], [section, field]), [0, 1]), terms)
     expect audit.farms[0].whole.finding == :thin_excess(5 - paid)
     expect audit.patches.size == listed
+  }
+}
+
+test "on a fine grid, a lone parcel can be charged for the rounding of its paid acreage" {
+  // A lawn of 18 feet is 0.0074 acres, and is drawn 49.9 feet too large on each side.
+  fine = Terms(side: 0.1, error: 50, rate: 100)
+  for (paid, unpaid) in [(RecordedAcres(0.007), Acres(0.312)), (RecordedAcres(0.008), Acres(0))] {
+    lawn = district([(paid, square(-100, 300))], [square(-49.9, 67.9)])
+    expect run(lawn, fine).accounts[0].finding.unbilled_acres() == unpaid
   }
 }
 
