@@ -45,7 +45,6 @@ fn leads_out(part: Region, whole: Region, east: Int, north: Int) -> Bool {
     end: run.end + east,
   }))
 
-  prove every x: Int, y: Int { moved.has(x, y) == part.has(x - east, y - north) }
   reached = moved.without(part).intersection(whole)
   prove if reached.runs.first() is some(run) { reached.has(run.start, run.y) }
   not reached.is_empty()

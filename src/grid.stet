@@ -58,6 +58,7 @@ fn Grid.crosses_itself(self, ring: Ring) -> Bool {
 
   var northward = List<Cell>(), southward = List<Cell>()
   for at in 1..ring.size {
+    // Going counterclockwise around a center, the ring passes west of it on the way south.
     invariant every x: Int, y: Int {
       count_up_to(southward, x, y) - count_up_to(northward, x, y)
         == turns_around(ring[..at], @middle(x), @middle(y))
@@ -96,10 +97,7 @@ fn alternate(entries: [Cell], exits: [Cell]) -> Bool {
 
   proof alternating_keeps_count(entries, exits)
   for at, entry in entries {
-    invariant every i in 0..at { is_in_turn(entries, exits, i) }
-
     if comes_before(exits[at], entry) or (at > 0 and comes_before(entry, exits[at - 1])) {
-      prove not is_in_turn(entries, exits, at)
       return false
     }
   }

@@ -195,16 +195,12 @@ pub fn share_a_cell(regions: [Region]) -> Bool {
   }
 
   runs.sort_with((a, b) => a.starts_before(b))
-  prove every x: Int, y: Int {
-    runs.count(run => run.has(x, y)) == regions.count(part => part.has(x, y))
-  }
 
   for at, run in runs {
     invariant every x: Int, y: Int { runs[..at].count(each => each.has(x, y)) <= 1 }
     invariant if at > 0 { all_end_by(runs[..at], runs[at - 1].end, runs[at - 1].y) }
 
     if at > 0 and not runs[at - 1].ends_before(run) {
-      prove runs[at - 1].has(run.start, run.y) and run.has(run.start, run.y)
       prove runs.count(each => each.has(run.start, run.y)) > 1
       return true
     }
@@ -219,16 +215,7 @@ proof fn runs_count_regions(regions: [Region], x: Int, y: Int) {
   claim regions.flat_map(part => part.runs).count(run => run.has(x, y))
     == regions.count(part => part.has(x, y))
 
-  if regions.last() is some(last) {
-    runs_count_regions(regions[..regions.size - 1], x, y)
-    one_run_has_cell(last.runs, x, y)
-  }
-}
-
-proof fn one_run_has_cell(runs: [Run], x: Int, y: Int) {
-  require is_in_order(runs)
-
-  claim runs.count(run => run.has(x, y)) == Int(covers(runs, x, y))
+  if regions.last() is some(last) { runs_count_regions(regions[..regions.size - 1], x, y) }
 }
 
 pub fn Region.is_empty(self) -> Bool { @runs.is_empty() }

@@ -245,7 +245,6 @@ fn Gauge.set_bends_apart(self, take parts: List<Patch>, ground: Region) -> (List
 
   var patches = List<Patch>(), bends = List<Region>()
   for at, part in take parts {
-    invariant patches == (old parts)[..at].filter(each => not @finds_bend(each.cells, ground))
     invariant every x: Int, y: Int {
       region.any_has(bends, x, y) == any each in (old parts)[..at] {
         each.cells.has(x, y) and @finds_bend(each.cells, ground)

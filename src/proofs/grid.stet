@@ -46,7 +46,6 @@ proof fn earlier_rows_cancel(a: [Cell], b: [Cell], x: Int, y: Int) {
   prove is_permutation(rows_of(a), rows_of(b))
 
   count_splits_at_row(a, x, y)
-  count_splits_at_row(b, x, y)
 }
 
 proof fn alternating_keeps_count(entries: [Cell], exits: [Cell]) {
@@ -79,7 +78,6 @@ proof fn alternating_keeps_count(entries: [Cell], exits: [Cell]) {
       (entry, exit) = (entries[at], exits[at])
       prove not comes_before(exit, entry) by {
         earlier_rows_cancel(entries, exits, exit.x, exit.y)
-        count_is_place(entries, exit.x, exit.y)
         count_is_place(exits, exit.x, exit.y)
       }
 

@@ -184,10 +184,6 @@ proof fn part_is_patch(patch: Region, spread: Region, near: Region) {
   require is_detached(patch, near), is_connected(patch, near)
 
   claim is_patch_of(patch, spread)
-
-  prove every other: Region {
-    if is_part_of(other, spread) { is_detached(other, near) }
-  }
 }
 
 proof fn patches_that_meet_are_same(
@@ -202,8 +198,6 @@ proof fn patches_that_meet_are_same(
   require is_patch_of(patch, spread), is_patch_of(other, spread), patch.has(x, y), other.has(x, y)
 
   claim gauge.finds_bend(other, ground) == gauge.finds_bend(patch, ground)
-
-  prove patch.is_same_as(other)
 
   region.counts_are_equal(patch, other)
   prove is_detached(patch, ground) == is_detached(other, ground)
@@ -294,9 +288,6 @@ proof fn sliver_adds_no_bend(
     if is_patch_of(patch, spread) {
       gauge.finds_bend(patch, ground) == gauge.finds_bend(patch, rest)
     }
-  } by {
-    prove patch.is_within(rest)
-    prove is_detached(patch, ground) == is_detached(patch, rest)
   }
 
   prove every x: Int, y: Int {
