@@ -148,6 +148,23 @@ test "a field that's drawn twice, or in degrees, is pointed out" with scenarios 
   })
 }
 
+test "a spreadsheet's files are read, with their own headings and line ends" with scenarios {
+  var roll = "\u{feff}WKT,Note, Parcel ,PAID_ACRES,note\r\n"
+  for at, (name, paid) in [("A 1", 9), ("B", 0), ("C", 0)] {
+    roll.add("{ten(660 * at, 0).lower_ascii()},\"sold, 1998\", {name} ,{paid},\r\n")
+  }
+
+  hay = "\"Polygon ({ring(0, 0, 1320, 330)})\",hay,Hay"
+  pivot = `"Circle (1650 330, 200)",hay,Pivot`
+  transfers = "APPROVED,1.5,C,B\r\nDENIED,2,C,A 1\r\nAPPROVED,2.25,B,A 1\r\n"
+  files: List<(Text, Text)> = [
+    ("parcels.csv", "{roll},,,,\r\n"),
+    ("fields.csv", "\u{feff}Outline,Crop,Field\r\n{hay}\r\n{pivot}\r\n"),
+    ("transfers.csv", "\u{feff}Status,Acres,To,From\r\n{transfers}"),
+  ]
+  expect run_on(files, example) == CommandResult { stdout: saved_report("spreadsheet") }
+}
+
 test "bad records are refused, with no report" with scenarios {
   with_example(() => {
     write_file("transfers.csv", "from,to,acres,status\nBirch,Cedar,20.5,approved\n")
@@ -196,6 +213,12 @@ test "a grid that's too coarse for the mapping error is refused" with scenarios 
   })
 }
 
+test "a cell just over half of the error is refused, whatever the district" with scenarios {
+  hay = "Hay,{plot(0, 0, 66, 66)}"
+  expect run_district(["A,0,{ten(0, 0)}"], [hay], options: "{usual} --cell 5.001")
+    == refusal(2, "a --cell above 1 must be at most half of --error (see --help)")
+}
+
 test "a bad or repeated amount to gather is refused, as a rate is" with scenarios {
   with_example(() => {
     expect run_command("{example} --gather 50000.01")
@@ -236,6 +259,32 @@ test "a drawn district's farms are judged as in the plain model" (seed: u64) wit
 
 test "a drawn farm's small charges are gathered as in the plain model" (seed: u64) with scenarios {
   compare_with(Model.draw_with_gathering(seed))
+}
+
+// Outlines on the grid.
+
+const tenth_acre_cells = "--error 0 --rate 42.50 --cell 66"
+
+test "a cell center is inside a west or south edge, or a circle's" with scenarios {
+  parcels: List<Text> = ["A,0,{plot(33, 33, 363, 363)}", "B,0,{plot(363, 33, 693, 363)}"]
+  fields: List<Text> = ["Hay,{plot(297, 33, 429, 165)}", `Pivot,"CIRCLE (165 297, 66)"`]
+  expect run_district(parcels, fields, options: tenth_acre_cells)
+    == CommandResult { stdout: saved_report("edges") }
+}
+
+test "outlines that overlap or hold no cell are listed for both files" with scenarios {
+  parcels: List<Text> = [
+    "A,2,{plot(0, 0, 726, 660)}",
+    "B,2.3,{ten(660, 0)}",
+    "Well,0.1,{plot(1320, 0, 1350, 30)}",
+  ]
+  fields: List<Text> = [
+    "Hay,{plot(0, 0, 1320, 132)}",
+    "Ditch,{plot(20, 0, 40, 660)}",
+    `Speck,"CIRCLE (500 400, 5)"`,
+  ]
+  expect run_district(parcels, fields, options: tenth_acre_cells)
+    == CommandResult { stdout: saved_report("flaws") }
 }
 
 // Mistakes in outlines.
@@ -295,6 +344,13 @@ test "an island or an overlap among a polygon's holes is refused, in either file
   ) == refusal(1, "parcels.csv: line 3: {island}")
 }
 
+test "a stray hole is reported before two that overlap" with scenarios {
+  holes = [ring(100, 100, 200, 200), ring(150, 150, 250, 250), ring(600, 300, 700, 400)]
+  hay = polygon("{ring(0, 0, 660, 660)}, {holes.join(", ")}")
+  expect run_district(["A,0,{ten(0, 0)}"], ["Hay,{hay}"])
+    == refusal(1, "fields.csv: line 2: {stray_hole}")
+}
+
 test "a hole may touch the boundary, and hold another polygon" with scenarios {
   notched = "({ring(0, 0, 660, 660)}, {ring(0, 0, 330, 330)})"
   hay = multipolygon("{notched}, ({ring(100, 100, 232, 265)})")
@@ -348,6 +404,20 @@ test "a patch is forgiven only if it's on a sliver and has at most 605 square fe
     "Plot,\"MULTIPOLYGON ({larger}, ({ring(2099, 112, 2100, 113)}))\"",
   ]
   expect run_district(four_unpaid(), fields) == CommandResult { stdout: saved_report("crossing") }
+}
+
+test "a crossing that's cut off from its strips is charged, unless a farm has both" with scenarios {
+  (lot, yard) = (ring(295, 295, 314, 314), ring(1615, 295, 1634, 314))
+  parcels: List<Text> = [
+    "Lot,0,{polygon(lot)}",
+    "Yard,0,{polygon(yard)}",
+    "A,0,{polygon("{ring(0, 0, 660, 660)}, {lot}")}",
+    "B,0,{polygon("{ring(1320, 0, 1980, 660)}, {yard}")}",
+  ]
+  ditches = multipolygon("({ring(0, 300, 660, 309)}), ({ring(300, 0, 309, 660)})")
+  drains = multipolygon("({ring(1320, 300, 1980, 309)}), ({ring(1620, 0, 1629, 660)})")
+  expect run_district(parcels, ["Ditches,{ditches}", "Drains,{drains}"], "Home,Yard\nHome,B\n")
+    == CommandResult { stdout: saved_report("cut_off") }
 }
 
 test "ground that's drawn in strips pays as it would for one field" with scenarios {
@@ -467,6 +537,44 @@ test "a field on unpaid parcels that's within its farm's margin is doubtful" wit
   ]
   expect run_district(parcels, fields, "Home,A\nHome,B\nHome,C\n")
     == CommandResult { stdout: saved_report("doubtful") }
+}
+
+test "farms' and lone parcels' patches are listed in turn, each with how it's billed"
+    with scenarios {
+  parcels: List<Text> = [
+    "A,1,{ten(0, 0)}",
+    "L,0,{ten(660, 0)}",
+    "B,0,{ten(1320, 0)}",
+    "C,0,{ten(1980, 0)}",
+    "D,5,{ten(0, 660)}",
+    "M,1,{ten(660, 660)}",
+    "E,0,{ten(1320, 660)}",
+    "F,0,{ten(1980, 660)}",
+  ]
+  fields: List<Text> = [
+    "Hay,{plot(1400, 100, 2100, 298)}",
+    "Garden,{plot(700, 100, 766, 166)}",
+    "Corn,{plot(0, 660, 660, 990)}",
+    "Lawn,{plot(1400, 800, 1466, 866)}",
+    "Mint,{plot(800, 800, 1130, 1130)}",
+    `Stray,"CIRCLE (2640 1000, 100)"`,
+  ]
+  expect run_district(parcels, fields, "Squat,F\nCreek,E\nCreek,D\nHome,C\nHome,B\nHome,A\n")
+    == CommandResult { stdout: saved_report("listing") }
+}
+
+test "an unpaid patch that rounds to nothing is listed, wherever it lies" with scenarios {
+  fields: List<Text> = [
+    "Bed,{plot(10, 10, 14, 14)}",
+    "Border,{plot(1318, 10, 1322, 14)}",
+    "Verge,{plot(-20, 10, -16, 14)}",
+  ]
+  expect run_district(
+    four_unpaid()[..3],
+    fields,
+    "Home,B\nHome,C\n",
+    options: "--error 2 --rate 42.50",
+  ) == CommandResult { stdout: saved_report("specks") }
 }
 
 test "overlaps and transfers still go by parcels, within farms and between them" with scenarios {
