@@ -1,157 +1,37 @@
 import math { pi }
 import random { Rng }
-import ./records { Farms, Field, Parcel }
+import ./districts { district, east_ten, findings, plot, terms, unbilled, west_ten, with_farm }
 import ./region { Cell }
 import ./rights { Transfer }
 import ./samples { Block, set_of }
 import ./shape { Circle, Point, Polygon, Shape }
 import ./units { Acres, Feet, RecordedAcres }
 
-fn plot(x: Int, y: Int, width: Int, height: Int) -> Shape {
-  (right, top) = (x + width, y + height)
-  boundary = [point(x, y), point(right, y), point(right, top), point(x, top), point(x, y)]
-  :polygons([Polygon { boundary }])
-}
-
-fn point(x: Int, y: Int) -> Point { Point { x: Feet.units(x * 1000), y: Feet.units(y * 1000) } }
-
-fn district(parcels: [(RecordedAcres, Shape)], fields: [Shape]) -> District {
-  District {
-    parcels: parcels.map(((paid, outline)) => Parcel { name: "parcel", paid, outline }),
-    fields: fields.map(outline => Field { name: "field", outline }),
-    transfers: [],
-  }
-}
-
-const terms = Terms(side: 1, error: 10, rate: 100)
-
-// Two parcels of ten acres, side by side.
-const west = plot(0, 0, 660, 660)
-const east = plot(660, 0, 660, 660)
-
-fn findings(audit: Audit) -> List<billing.Finding> {
-  audit.accounts.map(account => account.finding)
-}
-
 test "a field that spills a little over a line costs the neighbor nothing" {
-  audit = run(district([(10, west), (0, east)], [plot(6, 0, 660, 660)]), terms)
+  audit = run(district([(10, west_ten), (0, east_ten)], [plot(6, 0, 666, 660)]), terms)
   expect findings(audit) == [:thin_shortfall(0.091), :balanced]
   expect audit.shares[1].slivers == Spot { cell_count: 6 * 660, cell: Cell { x: 663, y: 330 } }
   expect audit.patches.is_empty()
 }
 
 test "narrow fields side by side make one unbilled patch" {
-  audit =
-    run(district([(0, west)], [plot(0, 0, 6, 660), plot(6, 0, 6, 660), plot(99, 0, 6, 660)]), terms)
+  audit = run(
+    district([(0, west_ten)], [plot(0, 0, 6, 660), plot(6, 0, 12, 660), plot(99, 0, 105, 660)]),
+    terms,
+  )
   expect findings(audit) == [:unbilled(0.182)]
   expect audit.patches.map(patch => (patch.fields, patch.spot.cell_count)) == [([0, 1], 12 * 660)]
 }
 
-fn unbilled(fields: [Shape], side: units.CellSide) -> Acres {
-  unpaid = district([(0, plot(0, 0, 1320, 1320))], fields)
-  run(unpaid, Terms(side: side, error: 10, rate: 100)).accounts[0].finding.unbilled_acres()
-}
-
 test "narrow strips that are more than half an error apart are free on any grid" {
-  strips = [103, 113, 123].map(x => plot(x, 0, 4, 1320))
+  strips = [103, 113, 123].map(x => plot(Feet(x), 0, Feet(x + 4), 1320))
   expect unbilled(strips, side: each(1, 2, 3, 4, 5)) == 0
-}
-
-// The next ten tests are limits under "Where the promises stop" in README.md.
-test "narrow strips are charged as one patch if the grid can't see the gaps between them" {
-  strips = [101, 106, 111].map(x => plot(x, 0, 2, 1320))
-  expect unbilled(strips, side: 5) == 0.455
-  for strip in strips { expect unbilled([strip], side: 5) == 0 }
-  expect unbilled(strips, side: each(1, 2, 2.999)) == 0
-
-  // A fine grid does the same, if the gap is narrower still.
-  corners: [(Feet, Feet)] = [(9.4, 0), (18, 0), (18, 1320), (9.4, 1320), (9.4, 0)]
-  neighbor = Polygon { boundary: corners.map(((x, y)) => Point { x, y }) }
-  expect unbilled([plot(0, 0, 9, 1320), :polygons([neighbor])], side: 1) == 0.545
-}
-
-test "a thin fringe that touches a wide field is charged with it" {
-  expect unbilled([west, plot(660, 0, 4, 660)], side: 1) == 10.061
-  expect unbilled([west, plot(661, 0, 4, 660)], side: 1) == 10
-}
-
-test "a crossing is charged if parcel lines cut it off from its slivers, but not in one farm" {
-  strips = [plot(0, 300, 660, 9), plot(300, 0, 9, 660)]
-  cut = district([(0, plot(295, 295, 19, 19)), (0, west)], strips)
-  expect findings(run(cut, terms)) == [:unbilled(0.006), :balanced]
-  expect findings(run(with_farm(cut, [0, 1]), terms)) == [:balanced, :balanced]
-}
-
-test "a coarse grid can charge for more ground than a field's outline holds" {
-  field = plot(2, 2, 656, 656)
-  expect unbilled([field], side: 1) == 9.879
-  expect unbilled([field], side: 5) == 10
-}
-
-test "every edge along a gap that's wider than the error adds to the margin" {
-  // Sixteen strips water 31.515 acres.
-  strips = List.filled_by(16, strip => plot(strip * 80, 0, 65, 1320))
-  expect findings(run(district([(21, plot(0, 0, 1320, 1320))], strips), terms))
-    == [:thin_excess(10.515)]
-}
-
-test "paid fields that are drawn so large that they nearly touch lose the margin between them" {
-  // Four strips of 65 by 660 feet, 20 feet apart, are drawn 9 feet too large on each side.
-  strips = List.filled_by(4, strip => plot(strip * 85, 0, 83, 678))
-  expect findings(run(district([(3.939, plot(0, 0, 1320, 1320))], strips), terms))
-    == [:unbilled(1.228)]
-}
-
-test "a small square can be called dry if its corners are drawn more than the error away" {
-  // A lawn of 198 feet is drawn 49 feet too small on each side, which is 69 at each corner.
-  lawn = district([(0.9, west)], [plot(100, 100, 100, 100)])
-  expect findings(run(lawn, Terms(side: 1, error: 50, rate: 100))) == [:dry(0.67)]
-}
-
-test "a large farm's margin can hide a whole field, which is listed only on unpaid parcels" {
-  (section, forty) = (plot(0, 0, 5280, 5280), plot(5280, 0, 1320, 1320))
-  field = plot(5600, 0, 330, 660)
-  for (paid, listed) in [(RecordedAcres(0), 1), (RecordedAcres(0.001), 0)] {
-    audit =
-      run(with_farm(district([(640, section), (paid, forty)], [section, field]), [0, 1]), terms)
-    expect audit.farms[0].whole.finding == :thin_excess(5 - paid)
-    expect audit.patches.size == listed
-  }
-}
-
-test "on a fine grid, a lone parcel can be charged for the rounding of its paid acreage" {
-  // A lawn of 18 feet is 0.0074 acres, and is drawn 49.9 feet too large on each side.
-  fine = Terms(side: 0.1, error: 50, rate: 100)
-  for (paid, unpaid) in [(RecordedAcres(0.007), Acres(0.312)), (RecordedAcres(0.008), Acres(0))] {
-    lawn = district([(paid, square(-100, 300))], [square(-49.9, 67.9)])
-    expect run(lawn, fine).accounts[0].finding.unbilled_acres() == unpaid
-  }
-}
-
-test "a farm can be charged for the rounding of its parcels' figures" {
-  // The field is 0.152 acres, and each of its thirds is printed as 0.051.
-  parcels =
-    [0, 22, 44].map(x => (RecordedAcres(if x == 0 { 0.152 } else { 0 }), plot(x, 0, 22, 100)))
-  farm = with_farm(district(parcels, [plot(0, 0, 66, 100)]), [0, 1, 2])
-  expect run(farm, Terms(side: 1, error: 0, rate: 100)).farms[0].whole.finding == :unbilled(0.001)
-  expect run(farm, terms).farms[0].whole.finding == :thin_excess(0.001)
-
-  // A paid bed with a radius of 2 feet, where four parcels meet, is drawn 9.99 feet too large.
-  corners = [(0, 0), (-99, 0), (0, -99), (-99, -99)]
-  four =
-    corners.map(((x, y)) => (RecordedAcres(if x + y == 0 { 0.001 } else { 0 }), plot(x, y, 99, 99)))
-  bed = district(four, [field_around(point(0, 0), 11.99, none)])
-  expect run(with_farm(bed, [0, 1, 2, 3]), terms).farms[0].whole.finding == :unbilled(0.011)
-}
-
-fn square(low: Feet, high: Feet) -> Shape {
-  corners = [(low, low), (high, low), (high, high), (low, high), (low, low)]
-  :polygons([Polygon { boundary: corners.map(((x, y)) => Point { x, y }) }])
 }
 
 test "a paid field that's drawn 9.9 feet too large on each side costs nothing" {
   // The field itself goes from 110.3 to 770.7, which is 10.012 acres.
-  audit = run(district([(10.012, square(0, 1320))], [square(100.4, 780.6)]), terms)
+  audit =
+    run(district([(10.012, plot(0, 0, 1320, 1320))], [plot(100.4, 100.4, 780.6, 780.6)]), terms)
   expect findings(audit) == [:thin_excess(0.634)]
 }
 
@@ -191,7 +71,8 @@ test "a paid field that's drawn too large by less than the error is never charge
 
     paid: RecordedAcres = Acres.units(whole(thousandths_of_an_acre(reach, degrees).ceil()))
     drawn = field_around(center, reach + error - 0.002, degrees)
-    audit = run(district([(paid, square(-400, 400))], [drawn]), Terms(side, error, rate: 100))
+    audit =
+      run(district([(paid, plot(-400, -400, 400, 400))], [drawn]), Terms(side, error, rate: 100))
     expect audit.accounts[0].charge == 0
   }
 }
@@ -212,7 +93,8 @@ test "a paid patch that's drawn too small by less than the error is never called
     paid: RecordedAcres =
       Acres.units(whole(thousandths_of_an_acre(reach + missed, degrees).floor()))
     drawn = field_around(center, reach, degrees)
-    audit = run(district([(paid, square(-800, 800))], [drawn]), Terms(side, error, rate: 100))
+    audit =
+      run(district([(paid, plot(-800, -800, 800, 800))], [drawn]), Terms(side, error, rate: 100))
     if audit.accounts[0].usage.wide > 0 { expect audit.accounts[0].finding.dry_acres() == 0 }
   }
 }
@@ -248,7 +130,7 @@ test "long narrow strips that meet or cross at a right angle are never charged" 
     ]
 
     // They lie in a parcel with no right, or outside every parcel.
-    for parcel in [square(-2000, 2000), square(3000, 3010)] {
+    for parcel in [plot(-2000, -2000, 2000, 2000), plot(3000, 3000, 3010, 3010)] {
       audit = run(district([(0, parcel)], strips), Terms(side, error, rate: 100))
       expect audit.accounts[0].charge == 0 and audit.patches.is_empty()
     }
@@ -261,16 +143,17 @@ fn draw_narrow(edit rng: Rng, error: Feet) -> Feet {
 }
 
 test "a bend that's forgiven is left out of the margin, and isn't dry" {
-  (field, strips) = (plot(0, 0, 330, 330), [plot(500, 0, 9, 600), plot(400, 300, 200, 9)])
+  (field, strips) = (plot(0, 0, 330, 330), [plot(500, 0, 509, 600), plot(400, 300, 600, 309)])
   paid: RecordedAcres = each(2.4, 2.6)
-  (plain, bent) = (district([(paid, west)], [field]), district([(paid, west)], [field] + strips))
+  (plain, bent) =
+    (district([(paid, west_ten)], [field]), district([(paid, west_ten)], [field] + strips))
   (was, now) = (run(plain, terms).accounts[0], run(bent, terms).accounts[0])
   expect now.usage == billing.Usage { ..was.usage, thin: 0.163 }
   expect now.finding == if paid == 2.4 { :thin_excess(0.1) } else { :balanced }
 }
 
 test "a transfer settles a dry parcel and an unbilled one" {
-  before = district([(10, west), (0, east)], [east])
+  before = district([(10, west_ten), (0, east_ten)], [east_ten])
   transfer = Transfer { giver: 0, receiver: 1, acres: 10, status: :approved }
   expect findings(run(before, terms)) == [:dry(10), :unbilled(10)]
   expect findings(run(District { ..before, transfers: [transfer] }, terms))
@@ -278,12 +161,12 @@ test "a transfer settles a dry parcel and an unbilled one" {
 }
 
 test "ground that's drawn twice is charged once" {
-  audit = run(district([(0, west), (0, west)], [west, west]), terms)
+  audit = run(district([(0, west_ten), (0, west_ten)], [west_ten, west_ten]), terms)
   expect audit.accounts.map(account => account.charge) == [1000, 0]
 }
 
 test "a gap between parcels is forgiven, even where it runs into a patch outside them" {
-  parcels: [(RecordedAcres, Shape)] = [(10, west), (10, plot(663, 0, 660, 660))]
+  parcels: [(RecordedAcres, Shape)] = [(10, west_ten), (10, plot(663, 0, 1323, 660))]
   audit = run(district(parcels, [plot(0, 0, 1323, 760)]), terms)
   expect findings(audit) == [:balanced, :balanced]
   expect audit.patches.map(patch => (patch.parcel, patch.spot.cell_count))
@@ -292,19 +175,14 @@ test "a gap between parcels is forgiven, even where it runs into a patch outside
 }
 
 test "an unpaid patch is listed even if its area rounds to nothing" {
-  audit = run(district([(0, west)], [plot(10, 10, 4, 4)]), Terms(side: 1, error: 2, rate: 100))
+  audit =
+    run(district([(0, west_ten)], [plot(10, 10, 14, 14)]), Terms(side: 1, error: 2, rate: 100))
   expect findings(audit) == [:balanced]
   expect audit.patches.map(patch => (patch.parcel, patch.spot.cell_count)) == [(0, 16)]
 }
 
-// Puts these parcels in one farm.
-fn with_farm(plain: District, parcels: [Int]) -> District {
-  of_parcel = Map.of(parcels, parcel => (parcel, Size(0)))
-  District { ..plain, farms: Farms { names: ["farm"], of_parcel } }
-}
-
 test "a farm's right covers its patches, wherever in the farm they lie" {
-  swapped = district([(10, west), (0, plot(2000, 0, 660, 660))], [plot(2000, 0, 660, 660)])
+  swapped = district([(10, west_ten), (0, plot(2000, 0, 2660, 660))], [plot(2000, 0, 2660, 660)])
   expect findings(run(swapped, terms)) == [:dry(10), :unbilled(10)]
   audit = run(with_farm(swapped, [0, 1]), terms)
   expect findings(audit) == [:balanced, :balanced]
@@ -313,17 +191,17 @@ test "a farm's right covers its patches, wherever in the farm they lie" {
 }
 
 test "a farm may owe more than its parcels did alone" {
-  both = district([(9.5, west), (9.2, east)], [west, plot(660, 0, 660, 650)])
+  both = district([(9.5, west_ten), (9.2, east_ten)], [west_ten, plot(660, 0, 1320, 650)])
   expect findings(run(both, terms)) == [:thin_excess(0.5), :thin_excess(0.648)]
   expect findings(run(with_farm(both, [0, 1]), terms)) == [:unbilled(0.5), :unbilled(0.648)]
 }
 
 test "a farm's patches are listed at its first parcel, and each share of a field in its turn" {
   parcels: [(RecordedAcres, Shape)] = [
-    (0, plot(0, 700, 9, 9)),
-    (0, plot(1320, 0, 660, 660)),
-    (0, east),
-    (0, west),
+    (0, plot(0, 700, 9, 709)),
+    (0, plot(1320, 0, 1980, 660)),
+    (0, east_ten),
+    (0, west_ten),
   ]
   fields = [plot(0, 0, 100, 200), plot(0, 0, 1980, 100)]
   audit = run(with_farm(district(parcels, fields), [3, 2, 0]), terms)
@@ -333,17 +211,17 @@ test "a farm's patches are listed at its first parcel, and each share of a field
 
 // Where the listed patches lie, if the west parcel is watered whole and pays, and the east doesn't.
 fn doubted(paid: RecordedAcres, lawn: Shape, transfers: List<Transfer> = []) -> List<List<Size>> {
-  plain = District { ..district([(paid, west), (0, east)], [west, lawn]), transfers }
+  plain = District { ..district([(paid, west_ten), (0, east_ten)], [west_ten, lawn]), transfers }
   audit = run(with_farm(plain, [0, 1]), terms)
   expect audit.farms[0].whole.charge == 0
   audit.patches.map(patch => patch.lies_in)
 }
 
 test "a patch is doubtful only in a thin excess, and if none of its parcels has a right" {
-  lawn = plot(700, 0, 100, 100)
+  lawn = plot(700, 0, 800, 100)
   expect doubted(10, lawn) == [[1]]
   expect doubted(each(10.23, 10.3, 20), lawn).is_empty()
-  expect doubted(10, plot(660, 0, 100, 100)).is_empty()
+  expect doubted(10, plot(660, 0, 760, 100)).is_empty()
   expect doubted(10, lawn, [Transfer { giver: 0, receiver: 1, acres: 0.001, status: :approved }])
     .is_empty()
   expect doubted(10, lawn, [Transfer { giver: 0, receiver: 1, acres: 10, status: :approved }])
@@ -380,7 +258,9 @@ test "the accounts hold each watered cell once" (
 }
 
 fn in_chains(block: Block) -> Shape {
-  plot(block.x * 66, block.y * 66, block.width * 66, block.height * 66)
+  chain: Feet = 66
+  Block { x, y, width, height } = block
+  plot(chain * x, chain * y, chain * (x + width), chain * (y + height))
 }
 
 // Counts a parcel's cells that are listed as unbilled or as forgiven.
