@@ -113,11 +113,13 @@ Width and area are judged on the grid's cells, and not on the outlines. So in th
 - **Narrow strips that are close together count as one patch.** A dry gap that holds no cell center isn't seen. With `--error 10 --cell 5`, three strips of 2 by 1,320 feet, with west edges at 101, 106 and 111, fill three neighboring columns of cells. In a parcel with no right they're charged as 0.455 acres, though they water 0.182 and each alone is free. With `--cell 1` they're forgiven. A gap that's wider than a cell always keeps them apart, so choose a cell that's smaller than the narrowest gap that matters.
 - **Thin ground that touches a wide field is partly charged with it.** About the first half of an error is kept, so a 4-foot fringe along a field counts in full at an error of 10. If that takes an excess past the margin, the whole excess is charged.
 - **A sharp bend, a slanting crossing or a very short strip may still be charged,** since the disc may fit there. The first two can leave a patch that's too large to forgive, and the last leaves no sliver beside it. A strip is only as long as its part in the lone parcel or the farm: at an error of 10, two 9-foot ditches cost 0.006 acres to an unpaid 19-foot lot that holds just their crossing.
+- **Two neighbors' fringes can charge a narrow parcel that waters nothing.** At an error of 10, an unpaid 16-foot ditch between two forties is charged for 0.485 acres if each one's field is drawn 8 feet over its line.
 - **A cell counts in full if its center is watered.** A square field of 656 feet waters 9.879 acres, and with `--cell 5` it can be charged as 10.
 
 And in these, wide unpaid ground can go free:
 - **A small field that touches a sliver is forgiven with it.** At an error of 10, a 20-foot garden is charged if it's by itself, and free if a long ditch leads to it.
 - **A line between lone parcels or farms can cut a field into slivers.** At an error of 50, a field 200 feet wide over four 50-foot lots is forgiven whole.
+- **A transfer of 0.001 acres can cancel a whole charge,** since any right brings a margin. At an error of 50, a parcel with no right is charged for a field of 100 by 1,320 feet. Once it's sent 0.001 acres, the excess is too thin to trust and the patch isn't listed.
 - **Both margins reach up to a cell and a half farther than steps 5 and 6 say,** along curved or slanted edges. At an error of 10, a quarter-section pivot's margin for an excess is 2.259 acres, and 3.616 with `--cell 5`.
 
 The margin for an excess has no cap, since that would charge small paid fields for a thin rim. It has two limits:
@@ -129,6 +131,8 @@ The margin for a shortfall is round at the corners. **So a small paid square can
 **A large farm's margin could hide a whole field.** At an error of 10, a farm that pays for and waters a square mile can water 5 more acres on the forty next door, and be charged nothing. So if a farm's excess is too thin to trust, each patch that lies wholly in parcels with no right is listed as `doubtful`, for the clerk to look at. A patch isn't listed if any of it is in a parcel that has a right, however small.
 
 **Small charges can remain after gathering,** and the heading says how many had no room. The largest share has room only if other parcels' spare rights have brought it below its own excess, so a farm with no spare right gathers nothing. If A pays for 4.9 acres and B for none, and each waters 5, A keeps its charge for 0.100, since B would otherwise pay for 5.100.
+
+**A transfer that's entered twice moves twice,** with no warning, since transfers have no number to tell a repeat by.
 
 Acreages are compared after rounding, so a parcel that has a right, and exceeds it by less than half a thousandth of an acre, is balanced. **The margins make no allowance for rounding,** so on a fine grid a small paid field can be charged, or called dry, though it's misdrawn by less than the error. With `--error 50 --cell 0.1`, a lone 18-foot lawn that pays for 0.007 acres and is drawn 49.9 feet too large on each side is charged for 0.312.
 

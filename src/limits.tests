@@ -1,7 +1,9 @@
 // These are the cases that README.md gives under "Where the promises stop".
 import ./audit { run }
 import ./billing { Terms }
-import ./districts { district, findings, plot, terms, unbilled, west_ten, with_farm }
+import ./districts { district, east_ten, findings, plot, terms, unbilled, west_ten, with_farm }
+import ./records { District }
+import ./rights { Transfer }
 import ./shape { Circle, Point, Shape }
 import ./units { Acres, Feet, RecordedAcres }
 
@@ -25,6 +27,36 @@ test "a crossing is charged if parcel lines cut it off from its slivers, but not
   cut = district([(0, plot(295, 295, 314, 314)), (0, west_ten)], strips)
   expect findings(run(cut, terms)) == [:unbilled(0.006), :balanced]
   expect findings(run(with_farm(cut, [0, 1]), terms)) == [:balanced, :balanced]
+}
+
+test "two neighbors' fringes can charge a narrow parcel that waters nothing" {
+  parcels: [(RecordedAcres, Shape)] = [
+    (40, plot(0, 0, 1320, 1320)),
+    (0, plot(1320, 0, 1336, 1320)),
+    (40, plot(1336, 0, 2656, 1320)),
+  ]
+  for (over, unpaid) in [(Feet(8), Acres(0.485)), (Feet(7), Acres(0))] {
+    fields = [plot(0, 0, 1328, 1320), plot(1336 - over, 0, 2656, 1320)]
+    expect run(district(parcels, fields), terms).accounts[1].finding.unbilled_acres() == unpaid
+  }
+}
+
+test "a transfer of a thousandth of an acre can cancel a whole charge" {
+  before =
+    district([(0, plot(0, 0, 1320, 1320)), (1, plot(2000, 0, 2660, 660))], [plot(0, 0, 100, 1320)])
+  transfer = Transfer { giver: 1, receiver: 0, acres: 0.001, status: :approved }
+  rough = Terms(side: 1, error: 50, rate: 100)
+  expect findings(run(before, rough))[0] == :unbilled(3.03)
+  after = run(District { ..before, transfers: [transfer] }, rough)
+  expect findings(after)[0] == :thin_excess(3.029) and after.patches.is_empty()
+}
+
+test "a transfer that's entered twice moves twice" {
+  transfer = Transfer { giver: 0, receiver: 1, acres: 10, status: :approved }
+  plain = district([(20, west_ten), (0, east_ten)], [west_ten, east_ten])
+  expect findings(run(District { ..plain, transfers: [transfer] }, terms)) == [:balanced, :balanced]
+  expect findings(run(District { ..plain, transfers: [transfer, transfer] }, terms))
+    == [:unbilled(10), :dry(10)]
 }
 
 test "a coarse grid can charge for more ground than a field's outline holds" {
