@@ -1,20 +1,8 @@
-import ./samples { cells_in, rectangle }
+import ./samples { Corner, HalfFeet, cells_in, rectangle, ring_through, square_ring }
 
 const foot_grid = Grid { side: 1 }
 
-// Half feet put many corners and edges exactly on cell centers.
-type HalfFeet = Int where -20 <= it <= 20
-data Spot { x: HalfFeet, y: HalfFeet }
-
-fn Spot.point(self) -> Point { Point { x: Feet.units(@x * 500), y: Feet.units(@y * 500) } }
-
-fn ring(spots: [Spot]) -> Ring { (spots + [spots[0]]).map(spot => spot.point()) }
-
-fn polygon(spots: [Spot]) -> Shape { :polygons([Polygon { boundary: ring(spots) }]) }
-
-fn square(low: HalfFeet, high: HalfFeet) -> Ring {
-  ring([(low, low), (high, low), (high, high), (low, high)].map(((x, y)) => Spot { x, y }))
-}
+fn polygon(corners: [Corner]) -> Shape { :polygons([Polygon { boundary: ring_through(corners) }]) }
 
 // Asks about each cell's center, in half feet.
 fn cells_where(side: Int, is_inside: fn(Int, Int) -> Bool) -> Set<(Int, Int)> {
@@ -29,10 +17,10 @@ fn cells_where(side: Int, is_inside: fn(Int, Int) -> Bool) -> Set<(Int, Int)> {
 }
 
 // Whether a ray to the east meets an odd number of edges.
-fn surrounds(spots: [Spot], x: Int, y: Int) -> Bool {
+fn surrounds(corners: [Corner], x: Int, y: Int) -> Bool {
   var is_inside = false
-  for at, a in spots {
-    b = spots[(at + 1) % spots.size]
+  for at, a in corners {
+    b = corners[(at + 1) % corners.size]
     turn = (b.x - a.x) * (y - a.y) - (b.y - a.y) * (x - a.x)
     if (a.y <= y < b.y and turn > 0) or (b.y <= y < a.y and turn < 0) { is_inside = not is_inside }
   }
@@ -41,21 +29,21 @@ fn surrounds(spots: [Spot], x: Int, y: Int) -> Bool {
 }
 
 test "a polygon has the cells whose centers it surrounds" (
-  a: Spot,
-  b: Spot,
-  c: Spot,
-  more: List<Spot>,
+  a: Corner,
+  b: Corner,
+  c: Corner,
+  more: List<Corner>,
 ) {
-  spots = [a, b, c] + more
+  corners = [a, b, c] + more
   for side in 1..=3 {
-    cells = Grid { side: Feet.units(side * 1000) }.cells_of(polygon(spots))
-    expect cells_in(cells) == cells_where(side, (x, y) => surrounds(spots, x, y))
+    cells = Grid { side: Feet.units(side * 1000) }.cells_of(polygon(corners))
+    expect cells_in(cells) == cells_where(side, (x, y) => surrounds(corners, x, y))
   }
 }
 
 type HalfFootRadius = Int where 1 <= it <= 20
 
-test "a circle has the cells whose centers are in reach" (center: Spot, radius: HalfFootRadius) {
+test "a circle has the cells whose centers are in reach" (center: Corner, radius: HalfFootRadius) {
   circle = Circle { center: center.point(), radius: Feet.units(radius * 500) }
   for side in 1..=3 {
     cells = Grid { side: Feet.units(side * 1000) }.cells_of(:circle(circle))
@@ -67,30 +55,35 @@ test "a circle has the cells whose centers are in reach" (center: Spot, radius: 
 }
 
 test "neighbors share out the cells along a slanted line" (south: HalfFeet, north: HalfFeet) {
-  line = [Spot { x: south, y: -20 }, Spot { x: north, y: 20 }]
-  west = foot_grid.cells_of(polygon(line + [Spot { x: -20, y: 20 }, Spot { x: -20, y: -20 }]))
-  east = foot_grid.cells_of(polygon(line + [Spot { x: 20, y: 20 }, Spot { x: 20, y: -20 }]))
+  line = [Corner { x: south, y: -20 }, Corner { x: north, y: 20 }]
+  west = foot_grid.cells_of(polygon(line + [Corner { x: -20, y: 20 }, Corner { x: -20, y: -20 }]))
+  east = foot_grid.cells_of(polygon(line + [Corner { x: 20, y: 20 }, Corner { x: 20, y: -20 }]))
   expect west.intersection(east).is_empty()
   expect Region.union([west, east]) == rectangle(-10, -10, 20, 20)
 }
 
 test "a hole is left out, and an island in it is put back" {
-  frame = Polygon { boundary: square(0, 20), holes: [square(4, 16)] }
-  island = Polygon { boundary: square(8, 12) }
+  frame = Polygon { boundary: square_ring(0, 20), holes: [square_ring(4, 16)] }
+  island = Polygon { boundary: square_ring(8, 12) }
   expect foot_grid.cells_of(:polygons([frame])).cell_count() == 100 - 36
   expect foot_grid.cells_of(:polygons([frame, island, island])).cell_count() == 100 - 36 + 4
 }
 
-test "a hole that runs along a slanted boundary isn't stray" (a: Spot, b: Spot, c: Spot) {
+test "a hole that runs along a slanted boundary isn't stray" (a: Corner, b: Corner, c: Corner) {
   // The hole is half of the triangle, with a corner in the middle of its side.
-  (from, to) = (Spot { x: b.x / 2 * 2, y: b.y / 2 * 2 }, Spot { x: c.x / 2 * 2, y: c.y / 2 * 2 })
-  middle = Spot { x: (from.x + to.x) / 2, y: (from.y + to.y) / 2 }
-  halved = Polygon { boundary: ring([a, from, to]), holes: [ring([middle, from, a])] }
+  (from, to) =
+    (Corner { x: b.x / 2 * 2, y: b.y / 2 * 2 }, Corner { x: c.x / 2 * 2, y: c.y / 2 * 2 })
+  middle = Corner { x: (from.x + to.x) / 2, y: (from.y + to.y) / 2 }
+  halved = Polygon {
+    boundary: ring_through([a, from, to]),
+    holes: [ring_through([middle, from, a])],
+  }
+
   expect not foot_grid.has_stray_hole(:polygons([halved]))
 }
 
 test "a hole is stray only on a grid that has a cell center in the part outside" {
-  poking: Shape = :polygons([Polygon { boundary: square(0, 16), holes: [square(8, 18)] }])
+  poking: Shape = :polygons([Polygon { boundary: square_ring(0, 16), holes: [square_ring(8, 18)] }])
   expect foot_grid.has_stray_hole(poking)
   expect not Grid { side: 4 }.has_stray_hole(poking)
 }

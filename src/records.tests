@@ -1,4 +1,5 @@
 import math
+import ./samples { Corner }
 import ./shape { Circle, Point }
 
 const foot_grid = Grid { side: 1 }
@@ -8,20 +9,22 @@ fn parcel(name: Str, paid: RecordedAcres) -> Parcel {
   Parcel { name, paid, outline: :circle(Circle { center: Point { x: 1, y: 2 }, radius: 3 }) }
 }
 
-fn parcel_problem(rows: Str) -> Text {
-  _ = read_parcels("parcel,paid_acres,outline\n{rows}", foot_grid) catch e {
-    return "{e.line}: {e.message}"
-  }
-
-  "accepted"
+// These read a file that's given by its rows, without the headings.
+fn parcels(rows: Str) -> List<Parcel> {
+  read_parcels("parcel,paid_acres,outline\n{rows}", foot_grid)
 }
 
 fn transfers(rows: Str) -> List<Transfer> {
   read_transfers("from,to,acres,status\n{rows}", [parcel("A", 1), parcel("B", 2)])
 }
 
-fn transfer_problem(rows: Str) -> Text {
-  _ = transfers(rows) catch e { return "{e.line}: {e.message}" }
+fn farms(rows: Str) -> Farms {
+  read_farms("farm,parcel\n{rows}", ["A", "B", "C", "D", "E"].map(name => parcel(name, 1)))
+}
+
+// The line and the message of the mistake that's found, or else "accepted".
+fn problem_in<T>(rows: Str, read_file: fn(Str) -> T fails Mistake) -> Text {
+  _ = read_file(rows) catch e { return "{e.line}: {e.message}" }
   "accepted"
 }
 
@@ -44,27 +47,24 @@ test "a file needs its headings, but no rows" {
 }
 
 test "a bad parcel is reported with its line and column" {
-  expect parcel_problem(" ,1,{circle_cell}") == "2: parcel: the name is blank"
-  expect parcel_problem("A,1,{circle_cell}\n\nA ,2,{circle_cell}")
+  expect problem_in(" ,1,{circle_cell}", parcels) == "2: parcel: the name is blank"
+  expect problem_in("A,1,{circle_cell}\n\nA ,2,{circle_cell}", parcels)
     == `4: parcel: "A" is already on line 2`
-  expect parcel_problem("A,1,CIRCLE (1)") == "2: outline: at character 10, expected a number"
-  expect parcel_problem("A,1,CIRCLE (1 2, 3)").ends_with("(a cell with commas needs double quotes)")
-  expect parcel_problem("A,1").starts_with("2: a row has a different number of cells")
+  expect problem_in("A,1,CIRCLE (1)", parcels) == "2: outline: at character 10, expected a number"
+  expect problem_in("A,1,CIRCLE (1 2, 3)", parcels)
+    .ends_with("(a cell with commas needs double quotes)")
+  expect problem_in("A,1", parcels).starts_with("2: a row has a different number of cells")
   for acres in ["", "-1", "1.0001", "1000000.001", "forty"] {
-    expect parcel_problem("A,{acres},{circle_cell}")
+    expect problem_in("A,{acres},{circle_cell}", parcels)
       == "2: paid_acres: expected 0 to 1000000 acres, with up to three decimal places"
   }
 }
 
 test "a stray hole is reported in its turn, before a later mistake" {
   outline = `"POLYGON ((0 0, 9 0, 9 9, 0 0), (0 0, 9 9, 0 9, 0 0))"`
-  expect parcel_problem("A,1,{circle_cell}\n\nB,1,{outline}\nC,forty,{circle_cell}")
+  expect problem_in("A,1,{circle_cell}\n\nB,1,{outline}\nC,forty,{circle_cell}", parcels)
     .starts_with("4: outline: a hole lies outside its outline")
 }
-
-// Half feet put many corners and edges exactly on cell centers.
-type HalfFeet = Int where -12 <= it <= 12
-data Corner { x: HalfFeet, y: HalfFeet }
 
 fn ring_text(corners: [Corner]) -> Text {
   points = (corners + [corners[0]]).map(each => "{F64(each.x) / 2.0} {F64(each.y) / 2.0}")
@@ -73,16 +73,15 @@ fn ring_text(corners: [Corner]) -> Text {
 
 fn outline_problem(rings: [Text], side: Int) -> Text {
   text = "field,outline\nHay,\"POLYGON ({rings.join(", ")})\"\n"
-  _ = read_fields(text, Grid { side: units.Feet.units(side * 1000) }) catch e { return e.message }
-  "accepted"
+  problem_in(text, file => read_fields(file, Grid { side: units.Feet.units(side * 1000) }))
 }
 
 // For each cell center, adds up the angles that the edges make there. The center is nudged east,
 // and less far north, so that it's on no edge.
 fn turns_at_centers(corners: [Corner], side: Int) -> List<Int> {
   var turns = List<Int>()
-  for row in -7..7 {
-    for column in -7..7 {
+  for row in -11..11 {
+    for column in -11..11 {
       (x, y) = (F64((2 * column + 1) * side) + 0.001, F64((2 * row + 1) * side) + 0.00001)
       var angle = 0.0
       for at, from in corners {
@@ -106,7 +105,7 @@ test "a ring is refused just if it goes both ways around cell centers, or twice 
     for side in 1..=3 {
       turns = turns_at_centers(corners, side)
       is_tangled = (turns.has(1) and turns.has(-1)) or turns.any(each => each.abs() >= 2)
-      expected = if is_tangled { "outline: a ring crosses itself" } else { "accepted" }
+      expected = if is_tangled { "2: outline: a ring crosses itself" } else { "accepted" }
       expect outline_problem([ring_text(corners)], side).starts_with(expected)
       expect outline_problem([frame, ring_text(corners)], side).starts_with(expected)
     }
@@ -118,36 +117,27 @@ test "holes are refused just if two of them share a cell center" (triangles: Lis
     for side in 1..=3 {
       turns = holes.map(hole => turns_at_centers(hole, side))
       var is_shared = false
-      for cell in 0..14 * 14 {
+      for cell in 0..22 * 22 {
         if turns.count(hole => hole[cell] != 0) > 1 { is_shared = true }
       }
 
-      expected = if is_shared { "outline: two holes overlap" } else { "accepted" }
+      expected = if is_shared { "2: outline: two holes overlap" } else { "accepted" }
       expect outline_problem([Text(frame)] + holes.map(hole => ring_text(hole)), side)
         .starts_with(expected)
     }
   }
 }
 
-const frame = "(-9 -9, 9 -9, 9 9, -9 9, -9 -9)"
+const frame = "(-11 -11, 11 -11, 11 11, -11 11, -11 -11)"
 
 test "a transfer names two known parcels and a status" {
   expect transfers("B,A,1.25,Approved\nA,B,9,denied") == [
     Transfer { giver: 1, receiver: 0, acres: 1.25, status: :approved },
     Transfer { giver: 0, receiver: 1, acres: 9, status: :denied },
   ]
-  expect transfer_problem("A,C,1,approved") == `2: to: there's no parcel named "C"`
-  expect transfer_problem("A,A,1,approved") == "2: to: a parcel can't transfer to itself"
-  expect transfer_problem("A,B,1,") == "2: status: expected approved, pending or denied"
-}
-
-fn farms(rows: Str) -> Farms {
-  read_farms("farm,parcel\n{rows}", ["A", "B", "C", "D", "E"].map(name => parcel(name, 1)))
-}
-
-fn farm_problem(rows: Str) -> Text {
-  _ = farms(rows) catch e { return "{e.line}: {e.message}" }
-  "accepted"
+  expect problem_in("A,C,1,approved", transfers) == `2: to: there's no parcel named "C"`
+  expect problem_in("A,A,1,approved", transfers) == "2: to: a parcel can't transfer to itself"
+  expect problem_in("A,B,1,", transfers) == "2: status: expected approved, pending or denied"
 }
 
 test "farms are in the order that they're first named, and a blank one is none" {
@@ -159,10 +149,10 @@ test "farms are in the order that they're first named, and a blank one is none" 
 
 test "a farms file names each parcel at most once, and only those on the roll" {
   farm = each("Home", "Away", "")
-  expect farm_problem("Home,A\n{farm},F") == `3: parcel: there's no parcel named "F"`
-  expect farm_problem("Home,A\n{farm},A") == `3: parcel: "A" is already on line 2`
-  expect farm_problem("{farm},A\nHome,A") == `3: parcel: "A" is already on line 2`
-  expect farm_problem("Home,") == "2: parcel: the name is blank"
+  expect problem_in("Home,A\n{farm},F", farms) == `3: parcel: there's no parcel named "F"`
+  expect problem_in("Home,A\n{farm},A", farms) == `3: parcel: "A" is already on line 2`
+  expect problem_in("{farm},A\nHome,A", farms) == `3: parcel: "A" is already on line 2`
+  expect problem_in("Home,", farms) == "2: parcel: the name is blank"
 }
 
 test "two other columns may share a heading" {

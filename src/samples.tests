@@ -1,9 +1,11 @@
-// Small regions for tests, and the plain sets of cells that they stand for.
+// Small regions and outlines for tests, and the plain sets of cells that they stand for.
 import ./region { Region, Run }
+import ./shape { Point, Ring }
+import ./units { Feet }
 
-pub type Corner = Int where -8 <= it <= 8
+pub type Offset = Int where -8 <= it <= 8
 pub type Side = Int where 1 <= it <= 12
-pub data Block { x: Corner, y: Corner, width: Side, height: Side }
+pub data Block { x: Offset, y: Offset, width: Side, height: Side }
 
 pub fn region_of(blocks: [Block]) -> Region {
   Region.union(blocks.map(block => rectangle(block.x, block.y, block.width, block.height)))
@@ -31,4 +33,22 @@ pub fn cells_in(region: Region) -> Set<(Int, Int)> {
   }
 
   cells
+}
+
+// Half feet put many corners and edges exactly on cell centers.
+pub type HalfFeet = Int where -20 <= it <= 20
+pub data Corner { x: HalfFeet, y: HalfFeet }
+
+pub fn Corner.point(self) -> Point { Point { x: Feet.units(@x * 500), y: Feet.units(@y * 500) } }
+
+pub fn ring_through(corners: [Corner]) -> Ring {
+  (corners + [corners[0]]).map(each => each.point())
+}
+
+// A square whose corners are this many half feet east and north of the origin.
+pub fn square_ring(low: HalfFeet, high: HalfFeet) -> Ring {
+  ring_through([(low, low), (high, low), (high, high), (low, high)].map(((x, y)) => Corner {
+    x,
+    y,
+  }))
 }
