@@ -3,9 +3,7 @@
 part proofs/grid
 
 import ./region { Cell, Region, Run, covers }
-import ./shape {
-  Circle, Point, Polygon, Ring, Shape, edges_met, passes_west_of, encloses, turns_around,
-}
+import ./shape { Circle, Point, Polygon, Ring, Shape, edges_met, passes_west_of, encloses }
 import ./units { Acres, CellSide, Feet, square_feet_per_acre }
 
 // The cell in column 0 and row 0 has its southwest corner at the origin.
@@ -25,150 +23,6 @@ pub fn Grid.cells_of(self, shape: Shape) -> Region {
     :polygons(polygons) => Region.union(polygons.map(polygon => @fill_polygon(polygon))).boxed()
     :circle(circle) => @fill_circle(circle)
   }
-}
-
-// Whether no ring crosses itself, as far as the cell centers can tell.
-pub spec fn Grid.is_untangled(self, shape: Shape) -> Bool {
-  :polygons(polygons) = shape else return true
-  every polygon in polygons {
-    @is_simple(polygon.boundary) and every hole in polygon.holes { @is_simple(hole) }
-  }
-}
-
-// Whether the ring goes around each cell center at most once, and always the same way.
-pub spec fn Grid.is_simple(self, ring: [Point]) -> Bool {
-  (every x: Int, y: Int { 0 <= turns_around(ring, @middle(x), @middle(y)) <= 1 })
-    or every x: Int, y: Int { -1 <= turns_around(ring, @middle(x), @middle(y)) <= 0 }
-}
-
-// `cells_of` would leave out some of the ground that such a ring seems to hold.
-pub fn Grid.has_tangled_ring(self, shape: Shape) -> Bool {
-  claim result == not @is_untangled(shape)
-
-  :polygons(polygons) = shape else return false
-  polygons.any(
-    polygon => @crosses_itself(polygon.boundary) or polygon.holes.any(hole => @crosses_itself(hole))
-  )
-}
-
-// Along each row, a simple ring is entered by an edge that runs one way, and left by one that runs
-// the other.
-fn Grid.crosses_itself(self, ring: Ring) -> Bool {
-  claim result == not @is_simple(ring)
-
-  var northward = List<Cell>(), southward = List<Cell>()
-  for at in 1..ring.size {
-    // Going counterclockwise around a center, the ring passes west of it on the way south.
-    invariant every x: Int, y: Int {
-      count_up_to(southward, x, y) - count_up_to(northward, x, y)
-        == turns_around(ring[..at], @middle(x), @middle(y))
-    }
-
-    invariant every y: Int {
-      count_in_row(southward, y) - count_in_row(northward, y)
-        == Int(ring[at - 1].y.units <= @middle(y)) - Int(ring[0].y.units <= @middle(y))
-    }
-
-    (from, to) = (ring[at - 1], ring[at])
-    if from.y < to.y {
-      @add_crossings(edit northward, from, to)
-    } else {
-      @add_crossings(edit southward, from, to)
-    }
-  }
-
-  northward.sort_by(cell => (cell.y, cell.x))
-  southward.sort_by(cell => (cell.y, cell.x))
-  prove every x: Int, y: Int {
-    count_up_to(southward, x, y) - count_up_to(northward, x, y)
-      == turns_around(ring, @middle(x), @middle(y))
-  }
-
-  not alternate(southward, northward) and not alternate(northward, southward)
-}
-
-// Whether each entry has its exit before the next entry, or in the same cell.
-fn alternate(entries: [Cell], exits: [Cell]) -> Bool {
-  proved require is_row_by_row(entries) and is_row_by_row(exits)
-  proved require every y: Int { count_in_row(entries, y) == count_in_row(exits, y) }
-  claim result == every x: Int, y: Int {
-    0 <= count_up_to(entries, x, y) - count_up_to(exits, x, y) <= 1
-  }
-
-  proof alternating_keeps_count(entries, exits)
-  for at, entry in entries {
-    if comes_before(exits[at], entry) or (at > 0 and comes_before(entry, exits[at - 1])) {
-      return false
-    }
-  }
-
-  true
-}
-
-fn comes_before(a: Cell, b: Cell) -> Bool { a.y < b.y or (a.y == b.y and a.x < b.x) }
-
-// Whether each cell center in a polygon's holes is also in that polygon's boundary.
-pub spec fn Grid.encloses_holes(self, shape: Shape) -> Bool {
-  :polygons(polygons) = shape else return true
-  every polygon in polygons {
-    every hole in polygon.holes { @is_inside(hole, polygon.boundary) }
-  }
-}
-
-pub spec fn Grid.is_inside(self, hole: [Point], boundary: [Point]) -> Bool {
-  every x: Int, y: Int {
-    if encloses(hole, @middle(x), @middle(y)) { encloses(boundary, @middle(x), @middle(y)) }
-  }
-}
-
-// Such a ring is likely to be separate ground, which `cells_of` would leave out.
-pub fn Grid.has_stray_hole(self, shape: Shape) -> Bool {
-  claim result == not @encloses_holes(shape)
-
-  :polygons(polygons) = shape else return false
-  for polygon in polygons {
-    if polygon.holes.is_empty() { continue }
-    boundary = @fill_ring(polygon.boundary)
-    for hole in polygon.holes {
-      outside = @fill_ring(hole).without(boundary)
-      prove if outside.runs.first() is some(run) { outside.has(run.start, run.y) }
-      if not outside.is_empty() { return true }
-    }
-  }
-
-  false
-}
-
-// Whether no cell center is in two holes of one polygon.
-pub spec fn Grid.keeps_holes_apart(self, shape: Shape) -> Bool {
-  :polygons(polygons) = shape else return true
-  every polygon in polygons {
-    every x: Int, y: Int {
-      polygon.holes.count(hole => encloses(hole, @middle(x), @middle(y))) <= 1
-    }
-  }
-}
-
-// One of them is likely to be an island, which `cells_of` would leave out.
-pub fn Grid.has_overlapping_holes(self, shape: Shape) -> Bool {
-  claim result == not @keeps_holes_apart(shape)
-
-  :polygons(polygons) = shape else return false
-  polygons.any(polygon => @share_a_center(polygon.holes))
-}
-
-fn Grid.share_a_center(self, rings: [Ring]) -> Bool {
-  claim result == any x: Int, y: Int {
-    rings.count(ring => encloses(ring, @middle(x), @middle(y))) > 1
-  }
-
-  filled = rings.map(ring => @fill_ring(ring))
-  prove every x: Int, y: Int {
-    filled.count(cells => cells.has(x, y))
-      == rings.count(ring => encloses(ring, @middle(x), @middle(y)))
-  }
-
-  region.share_a_cell(filled)
 }
 
 // The area of some cells, to the nearest thousandth of an acre, which is 43.56 square feet.
@@ -230,7 +84,7 @@ fn Grid.fill_polygon(self, polygon: Polygon) -> Region {
   @fill_ring(polygon.boundary).without(Region.union(polygon.holes.map(hole => @fill_ring(hole))))
 }
 
-fn Grid.fill_ring(self, ring: Ring) -> Region {
+pub fn Grid.fill_ring(self, ring: Ring) -> Region {
   claim every x: Int, y: Int { result.has(x, y) == encloses(ring, @middle(x), @middle(y)) }
 
   var crossings = List<Cell>()
@@ -253,13 +107,13 @@ fn Grid.fill_ring(self, ring: Ring) -> Region {
   fill_between(crossings)
 }
 
-spec fn count_in_row(cells: [Cell], y: Int) -> Int { cells.count(cell => cell.y == y) }
+pub spec fn count_in_row(cells: [Cell], y: Int) -> Int { cells.count(cell => cell.y == y) }
 
-spec fn count_up_to(cells: [Cell], x: Int, y: Int) -> Int {
+pub spec fn count_up_to(cells: [Cell], x: Int, y: Int) -> Int {
   cells.count(cell => cell.y == y and cell.x <= x)
 }
 
-spec fn is_row_by_row(cells: [Cell]) -> Bool {
+pub spec fn is_row_by_row(cells: [Cell]) -> Bool {
   every j in 0..cells.size {
     every i in 0..j {
       cells[i].y < cells[j].y or (cells[i].y == cells[j].y and cells[i].x <= cells[j].x)
@@ -290,16 +144,9 @@ fn fill_between(crossings: [Cell]) -> Region {
   Region.of(runs)
 }
 
-proof fn pair_shares_a_row(cells: [Cell], at: Int) {
-  require is_row_by_row(cells), 0 <= at < cells.size
-  require count_in_row(cells, cells[at].y) % 2 == 0, count_in_row(cells[..at], cells[at].y) % 2 == 0
-
-  claim at + 1 < cells.size and cells[at + 1].y == cells[at].y
-}
-
 // For each row that an edge crosses, adds the first cell whose center is on it or east of it.
 // The edge's northern end is left out, so that a row through a corner is crossed only once.
-fn Grid.add_crossings(self, edit crossings: List<Cell>, a: Point, b: Point) {
+pub fn Grid.add_crossings(self, edit crossings: List<Cell>, a: Point, b: Point) {
   claim every x: Int, y: Int {
     count_up_to(crossings, x, y) - count_up_to(old crossings, x, y) == Int(
       passes_west_of(a, b, @middle(x), @middle(y)) or passes_west_of(b, a, @middle(x), @middle(y))

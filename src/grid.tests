@@ -69,25 +69,6 @@ test "a hole is left out, and an island in it is put back" {
   expect foot_grid.cells_of(:polygons([frame, island, island])).cell_count() == 100 - 36 + 4
 }
 
-test "a hole that runs along a slanted boundary isn't stray" (a: Corner, b: Corner, c: Corner) {
-  // The hole is half of the triangle, with a corner in the middle of its side.
-  (from, to) =
-    (Corner { x: b.x / 2 * 2, y: b.y / 2 * 2 }, Corner { x: c.x / 2 * 2, y: c.y / 2 * 2 })
-  middle = Corner { x: (from.x + to.x) / 2, y: (from.y + to.y) / 2 }
-  halved = Polygon {
-    boundary: ring_through([a, from, to]),
-    holes: [ring_through([middle, from, a])],
-  }
-
-  expect not foot_grid.has_stray_hole(:polygons([halved]))
-}
-
-test "a hole is stray only on a grid that has a cell center in the part outside" {
-  poking: Shape = :polygons([Polygon { boundary: square_ring(0, 16), holes: [square_ring(8, 18)] }])
-  expect foot_grid.has_stray_hole(poking)
-  expect not Grid { side: 4 }.has_stray_hole(poking)
-}
-
 test "a quarter-section pivot waters 125.664 acres" {
   pivot = Circle { center: Point { x: 2_001_320, y: 701_320 }, radius: 1320 }
   expect (foot_grid.acres(foot_grid.cells_of(:circle(pivot)).cell_count()) - 125.664).abs() <= 0.002

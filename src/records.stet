@@ -4,6 +4,7 @@ import unicode
 import ./grid { Grid }
 import ./rights { Status, Transfer }
 import ./shape { Shape }
+import ./soundness { is_sound }
 import ./units { Acres, RecordedAcres }
 import ./wkt
 
@@ -29,11 +30,6 @@ pub fn District.farm_of(self, parcel: Int) -> Size? {
 }
 
 pub data Mistake { line: Int, message: Text }
-
-// Whether the grid would count all the ground that the outline seems to show.
-pub spec fn is_sound(outline: Shape, grid: Grid) -> Bool {
-  grid.is_untangled(outline) and grid.encloses_holes(outline) and grid.keeps_holes_apart(outline)
-}
 
 pub fn read_parcels(text: Str, grid: Grid) -> List<Parcel> {
   claim if succeeds {
@@ -176,18 +172,8 @@ fn read_outline(row: Row, grid: Grid) -> Shape {
     fail mistake(row, "outline", "at character {e.offset + 1}, {e.message}")
   }
 
-  // This comes first, since a tangled boundary can make its holes seem stray.
-  if grid.has_tangled_ring(outline) {
-    fail mistake(row, "outline", "a ring crosses itself (check the order of its corners)")
-  }
-
-  if grid.has_stray_hole(outline) {
-    problem = "a hole lies outside its outline (separate pieces need a MULTIPOLYGON)"
-    fail mistake(row, "outline", problem)
-  }
-
-  if grid.has_overlapping_holes(outline) {
-    fail mistake(row, "outline", "two holes overlap (an island needs a MULTIPOLYGON)")
+  if soundness.first_fault(outline, grid) is some(fault) {
+    fail mistake(row, "outline", fault.message)
   }
 
   outline

@@ -1,5 +1,3 @@
-import math
-import ./samples { Corner }
 import ./shape { Circle, Point }
 
 const foot_grid = Grid { side: 1 }
@@ -65,70 +63,6 @@ test "a stray hole is reported in its turn, before a later mistake" {
   expect problem_in("A,1,{circle_cell}\n\nB,1,{outline}\nC,forty,{circle_cell}", parcels)
     .starts_with("4: outline: a hole lies outside its outline")
 }
-
-fn ring_text(corners: [Corner]) -> Text {
-  points = (corners + [corners[0]]).map(each => "{F64(each.x) / 2.0} {F64(each.y) / 2.0}")
-  "({points.join(", ")})"
-}
-
-fn outline_problem(rings: [Text], side: Int) -> Text {
-  text = "field,outline\nHay,\"POLYGON ({rings.join(", ")})\"\n"
-  problem_in(text, file => read_fields(file, Grid { side: units.Feet.units(side * 1000) }))
-}
-
-// For each cell center, adds up the angles that the edges make there. The center is nudged east,
-// and less far north, so that it's on no edge.
-fn turns_at_centers(corners: [Corner], side: Int) -> List<Int> {
-  var turns = List<Int>()
-  for row in -11..11 {
-    for column in -11..11 {
-      (x, y) = (F64((2 * column + 1) * side) + 0.001, F64((2 * row + 1) * side) + 0.00001)
-      var angle = 0.0
-      for at, from in corners {
-        to = corners[(at + 1) % corners.size]
-        (a, b, c, d) = (F64(from.x) - x, F64(from.y) - y, F64(to.x) - x, F64(to.y) - y)
-        angle += (a * d - b * c).atan2(a * c + b * d)
-      }
-
-      turns.push((angle / math.tau).round().to_int() else panic("it's small"))
-    }
-  }
-
-  turns
-}
-
-test "a ring is refused just if it goes both ways around cell centers, or twice around one" (
-  first: [Corner; 4],
-  more: List<Corner>,
-) {
-  for corners in [first[..] + more.first_items(1), first[..] + more] {
-    for side in 1..=3 {
-      turns = turns_at_centers(corners, side)
-      is_tangled = (turns.has(1) and turns.has(-1)) or turns.any(each => each.abs() >= 2)
-      expected = if is_tangled { "2: outline: a ring crosses itself" } else { "accepted" }
-      expect outline_problem([ring_text(corners)], side).starts_with(expected)
-      expect outline_problem([frame, ring_text(corners)], side).starts_with(expected)
-    }
-  }
-}
-
-test "holes are refused just if two of them share a cell center" (triangles: List<[Corner; 3]>) {
-  for holes in [triangles.first_items(2), triangles[..]] {
-    for side in 1..=3 {
-      turns = holes.map(hole => turns_at_centers(hole, side))
-      var is_shared = false
-      for cell in 0..22 * 22 {
-        if turns.count(hole => hole[cell] != 0) > 1 { is_shared = true }
-      }
-
-      expected = if is_shared { "2: outline: two holes overlap" } else { "accepted" }
-      expect outline_problem([Text(frame)] + holes.map(hole => ring_text(hole)), side)
-        .starts_with(expected)
-    }
-  }
-}
-
-const frame = "(-11 -11, 11 -11, 11 11, -11 11, -11 -11)"
 
 test "a transfer names two known parcels and a status" {
   expect transfers("B,A,1.25,Approved\nA,B,9,denied") == [
