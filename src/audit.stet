@@ -15,7 +15,7 @@ import ./units { Acres }
 import ./width { Strip }
 
 // What a field waters in one parcel, or outside them all, and the part of that which is forgiven.
-pub data Share { field: Size, parcel: Size?, cell_count: Int, slivers: Spot? }
+pub data Portion { field: Size, parcel: Size?, cell_count: Int, slivers: Spot? }
 
 // A wide patch outside every parcel, or in a lone parcel or a farm that waters more than its right.
 // A farm's are all listed at its first `parcel`, whichever ones they lie in.
@@ -26,7 +26,7 @@ pub data UnbilledPatch { parcel: Size?, lies_in: List<Size>, fields: List<Size>,
 pub data Audit {
   accounts: List<Account> = [],
   farms: List<FarmAccount> = [],
-  shares: List<Share> = [],
+  portions: List<Portion> = [],
   patches: List<UnbilledPatch> = [],
   parcel_flaws: Flaws = Flaws {},
   field_flaws: Flaws = Flaws {},
@@ -60,7 +60,7 @@ pub fn run(district: District, terms: Terms) -> Audit {
       }
   }
 
-  acreages = rights.after_transfers(district.parcels.map(parcel => parcel.paid), district.transfers)
+  rights = rights.after_transfers(district.parcels.map(parcel => parcel.paid), district.transfers)
   parcels = district.parcels.map(parcel => terms.grid.cells_of(parcel.outline))
   fields = district.fields.map(field => terms.grid.cells_of(field.outline))
   divided = overlay.divide(fields, parcels)
@@ -75,14 +75,14 @@ pub fn run(district: District, terms: Terms) -> Audit {
     group_covers_ground(district, terms.grid, fields, parcels, all_pieces, parcel, pieces)
   }
 
-  farms = audit_farms(district, inside, acreages, terms)
+  farms = audit_farms(district, inside, rights, terms)
   audit.farms = farms.map(farm => farm.account)
   spec farm_accounts = audit.farms
   for parcel, pieces in inside {
     invariant audit.accounts.size == parcel and audit.farms == farm_accounts
-    invariant every at, account in audit.accounts { account.right == acreages[at] }
+    invariant every at, account in audit.accounts { account.right == rights[at] }
     invariant audit.accounts.sum(account => account.right.units)
-      == acreages[..parcel].sum(right => right.units)
+      == rights[..parcel].sum(right => right.units)
 
     invariant every at, account in audit.accounts {
       is_entry_of(at, district, terms, farm_accounts, account, audit.listed_in(at))
@@ -112,7 +112,7 @@ pub fn run(district: District, terms: Terms) -> Audit {
 
     ground = ground_of(pieces)
     prove is_ground_of(parcel, district, terms.grid, ground)
-    assessment = billing.assess(ground, acreages[parcel], terms)
+    assessment = billing.assess(ground, rights[parcel], terms)
     Assessment { sifted, account } = assessment
     audit.accounts.push(account)
     audit.list(parcel, pieces, sifted, has_unbilled_patches(account))
@@ -124,7 +124,7 @@ pub fn run(district: District, terms: Terms) -> Audit {
   proof group_covers_ground(district, terms.grid, fields, parcels, all_pieces, none, outside)
   audit.list(none, outside, terms.gauge.sift(ground), is_unbilled: true)
 
-  audit.shares.sort_by(share => share.field)
+  audit.portions.sort_by(portion => portion.field)
   audit
 }
 
@@ -180,17 +180,17 @@ fn group_by_farm(district: District) -> List<List<Size>> {
 data FarmAudit {
   parcels: List<Size>,
   account: FarmAccount,
-  thin: Region,
+  sliver_cells: Region,
   patches: List<UnbilledPatch>,
 }
 
 fn audit_farms(
   district: District,
   inside: [List<Piece>],
-  acreages: [Acres],
+  rights: [Acres],
   terms: Terms,
 ) -> List<FarmAudit> {
-  proved require are_divided_from(district, terms.grid, inside, acreages)
+  proved require are_divided_from(district, terms.grid, inside, rights)
   claim result.size == district.farm_count()
   claim every farm, found in result { found.is_of(farm, district, terms) }
 
@@ -198,15 +198,15 @@ fn audit_farms(
   for farm, parcels in group_by_farm(district) {
     invariant farms.size == farm and every at, found in farms { found.is_of(at, district, terms) }
 
-    members = parcels.map(at => Member { ground: ground_of(inside[at]), right: acreages[at] })
+    members = parcels.map(at => Member { ground: ground_of(inside[at]), right: rights[at] })
     prove are_members_of(parcels, district, terms.grid, members)
     assessment = farming.assess(members, terms)
     prove is_assessment_of(farm, district, terms, members, assessment)
-    patches = list_farm_patches(assessment, parcels, inside, acreages)
+    patches = list_farm_patches(assessment, parcels, inside, rights)
     found = FarmAudit {
       parcels,
       account: assessment.account,
-      thin: assessment.sifted.thin,
+      sliver_cells: assessment.sifted.sliver_cells,
       patches,
     }
 
@@ -221,7 +221,7 @@ fn list_farm_patches(
   assessment: FarmAssessment,
   parcels: [Size],
   inside: [List<Piece>],
-  acreages: [Acres],
+  rights: [Acres],
 ) -> List<UnbilledPatch> {
   claim every patch in result { patch.parcel == parcels.first() }
   claim every ground: Region {
@@ -245,7 +245,7 @@ fn list_farm_patches(
     found = locate(patch, parcels.first(), pieces)
 
     // A large farm's margin could hide a whole field, so one on unpaid parcels is still listed.
-    if is_unbilled or found.lies_in.all(at => acreages[at] == 0) { patches.push(found) }
+    if is_unbilled or found.lies_in.all(at => rights[at] == 0) { patches.push(found) }
   }
 
   patches
@@ -266,7 +266,7 @@ fn Audit.add_member(edit self, parcel: Size, pieces: [Piece], farm: FarmAudit, p
   claim @listed_in(parcel).is_part_of(farm, place, pieces)
 
   @accounts.push(farm.account.parcels[place])
-  @add_shares(parcel, pieces, farm.thin)
+  @add_portions(parcel, pieces, farm.sliver_cells)
   if place == 0 { @patches.extend(farm.patches) }
 }
 
@@ -287,20 +287,20 @@ fn Audit.list(edit self, parcel: Size?, pieces: [Piece], sifted: Sifted, is_unbi
     if tile(pieces, ground)
         and sifted.divides(ground)
         and (old self).listed_in(parcel) == Listed {} {
-      (watered, forgiven) = (ground.size(), sifted.thin.size())
+      (watered, forgiven) = (ground.size(), sifted.sliver_cells.size())
       @listed_in(parcel)
         == Listed { watered, forgiven, unbilled: if is_unbilled { watered - forgiven } else { 0 } }
     }
   } by {
     sifted_counts_add_up(pieces, ground, sifted)
-    prove is_cover_of(pieces, sifted.thin, sifted.thin)
+    prove is_cover_of(pieces, sifted.sliver_cells, sifted.sliver_cells)
   }
 
-  @add_shares(parcel, pieces, sifted.thin)
+  @add_portions(parcel, pieces, sifted.sliver_cells)
   if is_unbilled { @add_patches(parcel, pieces, sifted) }
 }
 
-fn Audit.add_shares(edit self, parcel: Size?, pieces: [Piece], forgiven: Region) {
+fn Audit.add_portions(edit self, parcel: Size?, pieces: [Piece], forgiven: Region) {
   spec was = (old self).listed_in(parcel)
   claim @accounts == old @accounts and @farms == old @farms and @patches == old @patches
   claim every other: Size? {
@@ -314,31 +314,36 @@ fn Audit.add_shares(edit self, parcel: Size?, pieces: [Piece], forgiven: Region)
     }
   }
 
-  spec var thin_parts: [Region] = []
+  spec var sliver_parts: [Region] = []
   for at, Piece { field, cells, .. } in pieces {
     invariant @listed_in(parcel).watered
       == was.watered + pieces[..at].sum(piece => piece.cells.size())
-    invariant @listed_in(parcel).forgiven == was.forgiven + thin_parts.sum(part => part.size())
+    invariant @listed_in(parcel).forgiven == was.forgiven + sliver_parts.sum(part => part.size())
     invariant every x: Int, y: Int {
-      thin_parts.count(part => part.has(x, y))
+      sliver_parts.count(part => part.has(x, y))
         == if forgiven.has(x, y) { times_counted(pieces[..at], x, y) } else { 0 }
     }
 
-    thin = cells.intersection(forgiven)
-    spec thin_parts = thin_parts + [thin]
-    @shares.push(Share { field, parcel, cell_count: cells.cell_count(), slivers: thin.spot() })
+    sliver_cells = cells.intersection(forgiven)
+    spec sliver_parts = sliver_parts + [sliver_cells]
+    @portions.push(Portion {
+      field,
+      parcel,
+      cell_count: cells.cell_count(),
+      slivers: sliver_cells.spot(),
+    })
   }
 
   prove every own: Region {
-    if is_cover_of(pieces, forgiven, own) { thin_parts.sum(part => part.size()) == own.size() }
+    if is_cover_of(pieces, forgiven, own) { sliver_parts.sum(part => part.size()) == own.size() }
   } by {
-    region.counts_of_parts_add_up(own, thin_parts)
+    region.counts_of_parts_add_up(own, sliver_parts)
   }
 }
 
 fn Audit.add_patches(edit self, parcel: Size?, pieces: [Piece], sifted: Sifted) {
   spec was = (old self).listed_in(parcel).unbilled
-  claim @accounts == old @accounts and @farms == old @farms and @shares == old @shares
+  claim @accounts == old @accounts and @farms == old @farms and @portions == old @portions
   claim every other: Size? {
     other == parcel or @listed_in(other) == (old self).listed_in(other)
   }

@@ -10,7 +10,7 @@ import ./units { Acres, Feet, RecordedAcres }
 test "a field that spills a little over a line costs the neighbor nothing" {
   audit = run(district([(10, west_ten), (0, east_ten)], [plot(6, 0, 666, 660)]), terms)
   expect findings(audit) == [:thin_shortfall(0.091), :balanced]
-  expect audit.shares[1].slivers == Spot { cell_count: 6 * 660, cell: Cell { x: 663, y: 330 } }
+  expect audit.portions[1].slivers == Spot { cell_count: 6 * 660, cell: Cell { x: 663, y: 330 } }
   expect audit.patches.is_empty()
 }
 
@@ -95,7 +95,7 @@ test "a paid patch that's drawn too small by less than the error is never called
     drawn = field_around(center, reach, degrees)
     audit =
       run(district([(paid, plot(-800, -800, 800, 800))], [drawn]), Terms(side, error, rate: 100))
-    if audit.accounts[0].usage.wide > 0 { expect audit.accounts[0].finding.dry_acres() == 0 }
+    if audit.accounts[0].usage.patches > 0 { expect audit.accounts[0].finding.dry_acres() == 0 }
   }
 }
 
@@ -148,7 +148,7 @@ test "a bend that's forgiven is left out of the margin, and isn't dry" {
   (plain, bent) =
     (district([(paid, west_ten)], [field]), district([(paid, west_ten)], [field] + strips))
   (was, now) = (run(plain, terms).accounts[0], run(bent, terms).accounts[0])
-  expect now.usage == billing.Usage { ..was.usage, thin: 0.163 }
+  expect now.usage == billing.Usage { ..was.usage, slivers: 0.163 }
   expect now.finding == if paid == 2.4 { :thin_excess(0.1) } else { :balanced }
 }
 
@@ -171,7 +171,7 @@ test "a gap between parcels is forgiven, even where it runs into a patch outside
   expect findings(audit) == [:balanced, :balanced]
   expect audit.patches.map(patch => (patch.parcel, patch.spot.cell_count))
     == [(none, 132_300 + 3 * 5)]
-  expect audit.shares[2].slivers?.cell_count == 3 * 655
+  expect audit.portions[2].slivers?.cell_count == 3 * 655
 }
 
 test "an unpaid patch is listed even if its area rounds to nothing" {
@@ -196,7 +196,7 @@ test "a farm may owe more than its parcels did alone" {
   expect findings(run(with_farm(both, [0, 1]), terms)) == [:unbilled(0.5), :unbilled(0.648)]
 }
 
-test "a farm's patches are listed at its first parcel, and each share of a field in its turn" {
+test "a farm's patches are listed at its first parcel, and each portion of a field in its turn" {
   parcels: [(RecordedAcres, Shape)] = [
     (0, plot(0, 700, 9, 709)),
     (0, plot(1320, 0, 1980, 660)),
@@ -206,7 +206,8 @@ test "a farm's patches are listed at its first parcel, and each share of a field
   fields = [plot(0, 0, 100, 200), plot(0, 0, 1980, 100)]
   audit = run(with_farm(district(parcels, fields), [3, 2, 0]), terms)
   expect audit.patches.map(patch => (patch.lies_in, patch.fields)) == [([2, 3], [0, 1]), ([1], [1])]
-  expect audit.shares.map(share => (share.field, share.parcel)) == [(0, 3), (1, 1), (1, 2), (1, 3)]
+  expect audit.portions.map(portion => (portion.field, portion.parcel))
+    == [(0, 3), (1, 1), (1, 2), (1, 3)]
 }
 
 // Where the listed patches lie, if the west parcel is watered whole and pays, and the east doesn't.
@@ -245,12 +246,12 @@ test "the accounts hold each watered cell once" (
   )
 
   var uncounted = set_of(fields)
-  expect audit.shares.sum(share => share.cell_count) == uncounted.size
+  expect audit.portions.sum(portion => portion.cell_count) == uncounted.size
   for parcel, account in audit.accounts {
     own = uncounted.intersection(set_of([parcels[parcel]]))
     uncounted = uncounted.difference(own)
-    expect (account.usage.wide + account.usage.thin).units == own.size * 100
-    expect account.charge.units == account.usage.wide.units * 10
+    expect (account.usage.patches + account.usage.slivers).units == own.size * 100
+    expect account.charge.units == account.usage.patches.units * 10
     expect listed_cells(audit, parcel) == own.size
   }
 
@@ -266,6 +267,8 @@ fn in_chains(block: Block) -> Shape {
 // Counts a parcel's cells that are listed as unbilled or as forgiven.
 fn listed_cells(audit: Audit, parcel: Size?) -> Int {
   unbilled = audit.patches.filter(patch => patch.parcel == parcel).map(patch => patch.spot)
-  forgiven = audit.shares.filter(share => share.parcel == parcel).filter_map(share => share.slivers)
+  forgiven = audit.portions
+    .filter(portion => portion.parcel == parcel)
+    .filter_map(portion => portion.slivers)
   (unbilled + forgiven).sum(spot => spot.cell_count)
 }

@@ -38,10 +38,10 @@ pub spec fn Terms.differ_only_in_gathering(self, other: Terms) -> Bool {
   @grid == other.grid and identical(@gauge, other.gauge) and @rate == other.rate
 }
 
-// A parcel's watered ground is in `wide` patches and `thin` slivers. `margin` is the ground that's
-// in doubt: the patches' rim if they exceed the right, and otherwise their halo. With no right,
-// nothing is in doubt.
-pub data Usage { wide: Acres, thin: Acres, margin: Acres } where wide >= 0, thin >= 0, margin >= 0
+// The areas of a parcel's watered ground. `margin` is that of the patches' rim if they exceed the
+// right, and otherwise of their halo. With no right, it's 0.
+pub data Usage { patches: Acres, slivers: Acres, margin: Acres }
+  where patches >= 0, slivers >= 0, margin >= 0
 
 pub type Finding =
   | balanced
@@ -68,7 +68,7 @@ pub fn assess(ground: Region, right: Acres, terms: Terms) -> Assessment {
   // Nobody is charged for more acres than their watered cells have beyond their right.
   claim result.account.finding.unbilled_acres().units
       <= max(terms.grid.area(ground.size()) - right.units, 0) by {
-    region.counts_add_up(ground, result.sifted.wide, result.sifted.thin)
+    region.counts_add_up(ground, result.sifted.patch_cells, result.sifted.sliver_cells)
   }
 
   // Ground that's everywhere narrower than the mapping error is free, however much of it there is.
@@ -93,12 +93,13 @@ pub proof fn sliver_costs_nothing(
 
   claim of_ground.account.charge == of_rest.account.charge
 
-  (gauge, wide, same) = (terms.gauge, of_rest.sifted.wide, of_ground.sifted.wide)
+  (gauge, patch_cells, same) =
+    (terms.gauge, of_rest.sifted.patch_cells, of_ground.sifted.patch_cells)
   slivers.sliver_is_forgiven(gauge, rest, ground, of_rest.sifted, of_ground.sifted)
-  region.counts_are_equal(wide, same)
+  region.counts_are_equal(patch_cells, same)
   (was, now) = (of_rest.account, of_ground.account)
   margins_are_equal(
-    wide, same, was.usage.wide, was.right, terms, was.usage.margin, now.usage.margin,
+    patch_cells, same, was.usage.patches, was.right, terms, was.usage.margin, now.usage.margin,
   )
 }
 
@@ -117,44 +118,45 @@ pub proof fn ground_decides_account(
   (a, b, was, now) = (of_ground.sifted, of_same.sifted, of_ground.account, of_same.account)
   prove terms.gauge.width.has(0, 0)
   slivers.sliver_is_forgiven(terms.gauge, ground, same, a, b)
-  region.counts_are_equal(a.wide, b.wide)
-  region.counts_are_equal(a.thin, b.thin)
+  region.counts_are_equal(a.patch_cells, b.patch_cells)
+  region.counts_are_equal(a.sliver_cells, b.sliver_cells)
   margins_are_equal(
-    a.wide, b.wide, was.usage.wide, was.right, terms, was.usage.margin, now.usage.margin,
+    a.patch_cells, b.patch_cells, was.usage.patches, was.right, terms, was.usage.margin,
+    now.usage.margin,
   )
 }
 
 // A margin depends only on which cells the patches have, and on the two acreages.
 pub proof fn margins_are_equal(
-  patches: Region,
+  patch_cells: Region,
   same: Region,
-  wide: Acres,
+  patches: Acres,
   right: Acres,
   terms: Terms,
   margin: Acres,
   other: Acres,
 ) {
-  require patches.is_same_as(same)
-  require is_margin_of(patches, wide, right, terms.gauge, terms.grid, margin)
-  require is_margin_of(same, wide, right, terms.gauge, terms.grid, other)
+  require patch_cells.is_same_as(same)
+  require is_margin_of(patch_cells, patches, right, terms.gauge, terms.grid, margin)
+  require is_margin_of(same, patches, right, terms.gauge, terms.grid, other)
 
   claim margin == other
 
   gauge = terms.gauge
   prove every a: Region, b: Region {
-    if gauge.is_rim_of(patches, a) and gauge.is_rim_of(same, b) { a.size() == b.size() }
+    if gauge.is_rim_of(patch_cells, a) and gauge.is_rim_of(same, b) { a.size() == b.size() }
   } by {
-    slivers.rims_are_equal(gauge, patches, same, a, b)
+    slivers.rims_are_equal(gauge, patch_cells, same, a, b)
   }
 
   prove every a: Region, b: Region {
-    if gauge.is_halo_of(patches, a) and gauge.is_halo_of(same, b) { a.size() == b.size() }
+    if gauge.is_halo_of(patch_cells, a) and gauge.is_halo_of(same, b) { a.size() == b.size() }
   } by {
-    slivers.halos_are_equal(gauge, patches, same, a, b)
+    slivers.halos_are_equal(gauge, patch_cells, same, a, b)
   }
 }
 
-// Whether each figure is the area of its own cells. Slivers change neither `wide` nor `margin`.
+// Whether each figure is the area of its own cells. Slivers change neither `patches` nor `margin`.
 pub spec fn Usage.is_measured_from(
   self,
   sifted: Sifted,
@@ -162,62 +164,62 @@ pub spec fn Usage.is_measured_from(
   gauge: Gauge,
   grid: Grid,
 ) -> Bool {
-  @wide.units == grid.area(sifted.wide.size())
-    and @thin.units == grid.area(sifted.thin.size())
-    and is_margin_of(sifted.wide, @wide, right, gauge, grid, @margin)
+  @patches.units == grid.area(sifted.patch_cells.size())
+    and @slivers.units == grid.area(sifted.sliver_cells.size())
+    and is_margin_of(sifted.patch_cells, @patches, right, gauge, grid, @margin)
 }
 
-// `wide` is the acreage that's printed for the patches.
+// `patches` is the acreage that's printed for the patches.
 pub spec fn is_margin_of(
-  patches: Region,
-  wide: Acres,
+  patch_cells: Region,
+  patches: Acres,
   right: Acres,
   gauge: Gauge,
   grid: Grid,
   margin: Acres,
 ) -> Bool {
-  any doubtful: Region {
-    margin.units == grid.area(doubtful.size())
+  any cells: Region {
+    margin.units == grid.area(cells.size())
       and if right == 0 {
-        doubtful.is_empty()
-      } else if wide > right {
-        gauge.is_rim_of(patches, doubtful)
+        cells.is_empty()
+      } else if patches > right {
+        gauge.is_rim_of(patch_cells, cells)
       } else {
-        gauge.is_halo_of(patches, doubtful)
+        gauge.is_halo_of(patch_cells, cells)
       }
   }
 }
 
 fn measure(sifted: Sifted, right: Acres, gauge: Gauge, grid: Grid) -> Usage {
   claim result.is_measured_from(sifted, right, gauge, grid)
-  claim if sifted.wide.is_empty() { result.wide == 0 }
+  claim if sifted.patch_cells.is_empty() { result.patches == 0 }
 
-  wide = grid.acres(sifted.wide.cell_count())
+  patches = grid.acres(sifted.patch_cells.cell_count())
   Usage {
-    wide,
-    thin: grid.acres(sifted.thin.cell_count()),
-    margin: measure_margin(sifted.wide, wide, right, gauge, grid),
+    patches,
+    slivers: grid.acres(sifted.sliver_cells.cell_count()),
+    margin: measure_margin(sifted.patch_cells, patches, right, gauge, grid),
   }
 }
 
 pub fn measure_margin(
-  patches: Region,
-  wide: Acres,
+  patch_cells: Region,
+  patches: Acres,
   right: Acres,
   gauge: Gauge,
   grid: Grid,
 ) -> Acres {
-  claim is_margin_of(patches, wide, right, gauge, grid, result)
+  claim is_margin_of(patch_cells, patches, right, gauge, grid, result)
 
-  doubtful = if right == 0 {
+  cells = if right == 0 {
     Region.empty()
-  } else if wide > right {
-    gauge.rim(patches)
+  } else if patches > right {
+    gauge.rim(patch_cells)
   } else {
-    gauge.halo(patches)
+    gauge.halo(patch_cells)
   }
 
-  grid.acres(doubtful.cell_count())
+  grid.acres(cells.cell_count())
 }
 
 // Whether the finding and the charge follow from the right and the usage.
@@ -226,8 +228,8 @@ pub spec fn Account.is_settled_at(self, rate: Rate) -> Bool {
 }
 
 pub spec fn Account.is_found_rightly(self) -> Bool {
-  excess = @usage.wide.units - @right.units
-  shortfall = -excess - @usage.thin.units
+  excess = @usage.patches.units - @right.units
+  shortfall = -excess - @usage.slivers.units
   margin = @usage.margin.units
   match @finding {
     :balanced => excess <= 0 and shortfall <= 0
@@ -247,12 +249,12 @@ fn settle(right: Acres, usage: Usage, rate: Rate) -> Account {
   claim result.right == right and result.usage == usage and result.is_settled_at(rate)
 
   // No excess goes unreported, however small it is.
-  claim if usage.wide > right {
-    result.finding is :unbilled(acres) | :thin_excess(acres) and acres == usage.wide - right
+  claim if usage.patches > right {
+    result.finding is :unbilled(acres) | :thin_excess(acres) and acres == usage.patches - right
   }
 
-  // Only wide ground beyond the right is unbilled, and it always is once it's past the margin.
-  spec excess = usage.wide.units - right.units
+  // Only patches beyond the right are unbilled, and they always are once they're past the margin.
+  spec excess = usage.patches.units - right.units
   claim result.finding.unbilled_acres().units
     == if right == 0 or excess > usage.margin.units { excess } else { 0 }
 
@@ -262,10 +264,10 @@ fn settle(right: Acres, usage: Usage, rate: Rate) -> Account {
     <= 500
 
   // Nobody pays for watering within their right, and the district never pays them.
-  claim if usage.wide <= right { result.charge == 0 } else { result.charge >= 0 }
+  claim if usage.patches <= right { result.charge == 0 } else { result.charge >= 0 }
 
   // Acreage is dry only if no water reaches it, even in slivers, and it's past the margin.
-  spec unwatered = right.units - usage.wide.units - usage.thin.units
+  spec unwatered = right.units - usage.patches.units - usage.slivers.units
   claim result.finding.dry_acres().units
     == if unwatered > usage.margin.units { unwatered } else { 0 }
 
@@ -280,8 +282,8 @@ pub fn price(unbilled: Acres, rate: Rate) -> Dollars {
 
 // Slivers prove nothing either way, so they neither add to an excess nor count as dry.
 pub fn judge(right: Acres, usage: Usage) -> Finding {
-  excess = usage.wide - right
-  shortfall = right - usage.wide - usage.thin
+  excess = usage.patches - right
+  shortfall = right - usage.patches - usage.slivers
   if excess > 0 {
     // With no right at all, the patches can't be a paid field whose edge was misdrawn.
     if right == 0 or excess > usage.margin { :unbilled(excess) } else { :thin_excess(excess) }

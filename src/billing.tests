@@ -13,7 +13,7 @@ fn pivot(radius: Radius) -> Region {
 }
 
 test "each finding starts exactly where the last one ends" {
-  usage = Usage { wide: 30, thin: 0.5, margin: 1 }
+  usage = Usage { patches: 30, slivers: 0.5, margin: 1 }
   expect judge(28.999, usage) == :unbilled(1.001)
   expect judge(29, usage) == :thin_excess(1)
   expect judge(29.999, usage) == :thin_excess(0.001)
@@ -34,7 +34,7 @@ test "a sliver beside a wide field is measured apart, and adds nothing to the ch
   cases: [(Acres, Acres)] = [(0, 0), (5, 0.656), (9.5, 0.656), (10, 0.676)]
   (right, margin) = each(cases)
   (alone, both) = (account(right, field), account(right, Region.union([field, sliver])))
-  expect both == Account { ..alone, usage: Usage { wide: 10, thin: 1, margin } }
+  expect both == Account { ..alone, usage: Usage { patches: 10, slivers: 1, margin } }
 }
 
 test "a paid pivot that's drawn too large or small by less than the error is forgiven" {
@@ -77,4 +77,4 @@ test "narrow gaps never hide an excess that's more than a rim around the whole f
 
 expect account(0.001, Region.empty()).finding == :dry(0.001)
 expect account(0, Region.empty()).finding == :balanced
-expect settle(0, Usage { wide: 0.002, thin: 0, margin: 0 }, 42.50).charge == 0.09
+expect settle(0, Usage { patches: 0.002, slivers: 0, margin: 0 }, 42.50).charge == 0.09

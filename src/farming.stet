@@ -12,7 +12,8 @@ import ./units { Acres, Rate }
 pub data Member { ground: Region, right: Acres }
 
 // A parcel's right, and the areas of its own cells among the farm's patches and slivers.
-data Tally { right: Acres, wide: Acres, thin: Acres } where right >= 0, wide >= 0, thin >= 0
+data Tally { right: Acres, patches: Acres, slivers: Acres }
+  where right >= 0, patches >= 0, slivers >= 0
 
 // Only the `whole` has a margin. A parcel's finding is its share, and is balanced if that's 0.
 pub data FarmAccount { whole: Account, parcels: List<Account> }
@@ -28,10 +29,12 @@ pub spec fn FarmAssessment.is_of(self, members: [Member], terms: Terms) -> Bool 
     and @account.parcels.size == members.size
     and (every at, account in @account.parcels {
       account.right == members[at].right
-        and is_area_in_both(members[at].ground, @sifted.wide, grid, account.usage.wide)
-        and is_area_in_both(members[at].ground, @sifted.thin, grid, account.usage.thin)
+        and is_area_in_both(members[at].ground, @sifted.patch_cells, grid, account.usage.patches)
+        and is_area_in_both(members[at].ground, @sifted.sliver_cells, grid, account.usage.slivers)
     })
-    and is_margin_of(@sifted.wide, whole.usage.wide, whole.right, gauge, grid, whole.usage.margin)
+    and is_margin_of(
+      @sifted.patch_cells, whole.usage.patches, whole.right, gauge, grid, whole.usage.margin,
+    )
     and @account.is_settled_at(terms)
 }
 
@@ -56,8 +59,8 @@ pub spec fn is_area_in_both(a: Region, b: Region, grid: Grid, area: Acres) -> Bo
 pub spec fn FarmAccount.is_settled_at(self, terms: Terms) -> Bool {
   opaque
   @whole.right.units == @parcels.sum(each => each.right.units)
-    and @whole.usage.wide.units == @parcels.sum(each => each.usage.wide.units)
-    and @whole.usage.thin.units == @parcels.sum(each => each.usage.thin.units)
+    and @whole.usage.patches.units == @parcels.sum(each => each.usage.patches.units)
+    and @whole.usage.slivers.units == @parcels.sum(each => each.usage.slivers.units)
     and @whole.is_found_rightly()
     and are_gathered_shares_of(
       @whole.finding.unbilled_acres(),
@@ -71,11 +74,13 @@ pub spec fn FarmAccount.is_settled_at(self, terms: Terms) -> Bool {
 }
 
 spec fn FarmAccount.excesses(self) -> [Int] {
-  @parcels.map(each => max(each.usage.wide.units - each.right.units, 0))
+  @parcels.map(each => max(each.usage.patches.units - each.right.units, 0))
 }
 
 spec fn FarmAccount.shortfalls(self) -> [Int] {
-  @parcels.map(each => max(each.right.units - each.usage.wide.units - each.usage.thin.units, 0))
+  @parcels.map(
+    each => max(each.right.units - each.usage.patches.units - each.usage.slivers.units, 0)
+  )
 }
 
 spec fn FarmAccount.dry_shares(self) -> [Acres] { @parcels.map(each => each.finding.dry_acres()) }
@@ -122,7 +127,7 @@ pub fn assess(members: [Member], terms: Terms) -> FarmAssessment {
 
   // A farm that waters within its right pays nothing, wherever its patches lie.
   spec whole = result.account.whole
-  claim if whole.usage.wide <= whole.right {
+  claim if whole.usage.patches <= whole.right {
     whole.charge == 0 and every account in result.account.parcels { account.charge == 0 }
   } by {
     shares_of_nothing_are_free(result.account, terms)
@@ -143,21 +148,21 @@ pub fn assess(members: [Member], terms: Terms) -> FarmAssessment {
     invariant tallies.size == at
     invariant every i, tally in tallies {
       tally.right == members[i].right
-        and is_area_in_both(members[i].ground, sifted.wide, grid, tally.wide)
-        and is_area_in_both(members[i].ground, sifted.thin, grid, tally.thin)
-        and tally.wide.units <= grid.area(members[i].ground.size())
+        and is_area_in_both(members[i].ground, sifted.patch_cells, grid, tally.patches)
+        and is_area_in_both(members[i].ground, sifted.sliver_cells, grid, tally.slivers)
+        and tally.patches.units <= grid.area(members[i].ground.size())
     }
 
     tallies.push(Tally {
       right: member.right,
-      wide: area_in_both(member.ground, sifted.wide, grid),
-      thin: area_in_both(member.ground, sifted.thin, grid),
+      patches: area_in_both(member.ground, sifted.patch_cells, grid),
+      slivers: area_in_both(member.ground, sifted.sliver_cells, grid),
     })
   }
 
-  (right, wide) = (tallies.sum(tally => tally.right), tallies.sum(tally => tally.wide))
-  margin = billing.measure_margin(sifted.wide, wide, right, gauge, grid)
-  usage = Usage { wide, thin: tallies.sum(tally => tally.thin), margin }
+  (right, patches) = (tallies.sum(tally => tally.right), tallies.sum(tally => tally.patches))
+  margin = billing.measure_margin(sifted.patch_cells, patches, right, gauge, grid)
+  usage = Usage { patches, slivers: tallies.sum(tally => tally.slivers), margin }
   FarmAssessment { sifted, account: settle(right, usage, tallies, terms) }
 }
 
@@ -185,7 +190,7 @@ pub proof fn sliver_costs_nothing(
 
   claim of_now.account.is_charged_as(of_was.account)
 
-  (gauge, wide, same) = (terms.gauge, of_was.sifted.wide, of_now.sifted.wide)
+  (gauge, patch_cells, same) = (terms.gauge, of_was.sifted.patch_cells, of_now.sifted.patch_cells)
   prove every rest: Region, ground: Region {
     if is_joined_from(was, rest)
         and gauge.sifts_to(rest, of_was.sifted)
@@ -199,7 +204,7 @@ pub proof fn sliver_costs_nothing(
     figures_decide_totals(of_was.account, of_now.account, terms)
     (a, b) = (of_was.account.whole, of_now.account.whole)
     billing.margins_are_equal(
-      wide, same, a.usage.wide, a.right, terms, a.usage.margin, b.usage.margin,
+      patch_cells, same, a.usage.patches, a.right, terms, a.usage.margin, b.usage.margin,
     )
     figures_decide_charges(of_was.account, of_now.account, terms)
   }
@@ -241,7 +246,7 @@ pub proof fn gathering_moves_only_shares(
         and gauge.sifts_to(ground, a)
         and is_joined_from(now, same)
         and gauge.sifts_to(same, b) {
-      a.wide.is_same_as(b.wide) and a.thin.is_same_as(b.thin)
+      a.patch_cells.is_same_as(b.patch_cells) and a.sliver_cells.is_same_as(b.sliver_cells)
     }
   } by {
     prove ground.is_same_as(same)
@@ -249,37 +254,38 @@ pub proof fn gathering_moves_only_shares(
     slivers.sliver_is_forgiven(gauge, ground, same, a, b)
   }
 
-  prove a.wide.is_same_as(b.wide) and a.thin.is_same_as(b.thin)
+  prove a.patch_cells.is_same_as(b.patch_cells) and a.sliver_cells.is_same_as(b.sliver_cells)
   (before, after) = (of_was.account, of_now.account)
   prove every at, account in before.parcels {
-    account.usage.wide == after.parcels[at].usage.wide
-      and account.usage.thin == after.parcels[at].usage.thin
+    account.usage.patches == after.parcels[at].usage.patches
+      and account.usage.slivers == after.parcels[at].usage.slivers
   } by {
     (one, other) = (account.usage, after.parcels[at].usage)
     areas_are_equal(
       was[at].ground,
       now[at].ground,
-      a.wide,
-      b.wide,
+      a.patch_cells,
+      b.patch_cells,
       terms.grid,
-      one.wide,
-      other.wide,
+      one.patches,
+      other.patches,
     )
     areas_are_equal(
       was[at].ground,
       now[at].ground,
-      a.thin,
-      b.thin,
+      a.sliver_cells,
+      b.sliver_cells,
       terms.grid,
-      one.thin,
-      other.thin,
+      one.slivers,
+      other.slivers,
     )
   }
 
   ground_decides_totals(before, after, plain, terms)
   (whole, same) = (before.whole, after.whole)
   billing.margins_are_equal(
-    a.wide, b.wide, whole.usage.wide, whole.right, terms, whole.usage.margin, same.usage.margin,
+    a.patch_cells, b.patch_cells, whole.usage.patches, whole.right, terms, whole.usage.margin,
+    same.usage.margin,
   )
   figures_decide_gathering(before, after, plain, terms)
 }
@@ -300,15 +306,15 @@ fn area_in_both(a: Region, b: Region, grid: Grid) -> Acres {
 
 fn settle(right: Acres, usage: Usage, tallies: [Tally], terms: Terms) -> FarmAccount {
   require right == tallies.sum(tally => tally.right)
-  require usage.wide == tallies.sum(tally => tally.wide)
-  require usage.thin == tallies.sum(tally => tally.thin)
+  require usage.patches == tallies.sum(tally => tally.patches)
+  require usage.slivers == tallies.sum(tally => tally.slivers)
   claim result.whole.right == right and result.whole.usage == usage and result.is_settled_at(terms)
   claim result.parcels.size == tallies.size and every at, account in result.parcels {
     account.right == tallies[at].right
-      and account.usage.wide == tallies[at].wide
-      and account.usage.thin == tallies[at].thin
+      and account.usage.patches == tallies[at].patches
+      and account.usage.slivers == tallies[at].slivers
       and account.finding.unbilled_acres().units
-        <= max(account.usage.wide.units - account.right.units, 0)
+        <= max(account.usage.patches.units - account.right.units, 0)
   }
 
   finding = billing.judge(right, usage)
@@ -332,15 +338,15 @@ fn settle(right: Acres, usage: Usage, tallies: [Tally], terms: Terms) -> FarmAcc
   prove every each in farm.parcels { each.is_priced_at(terms.rate) }
   prove farm.whole.is_found_rightly()
   prove right.units == farm.parcels.sum(each => each.right.units)
-  prove usage.wide.units == farm.parcels.sum(each => each.usage.wide.units)
-  prove usage.thin.units == farm.parcels.sum(each => each.usage.thin.units)
+  prove usage.patches.units == farm.parcels.sum(each => each.usage.patches.units)
+  prove usage.slivers.units == farm.parcels.sum(each => each.usage.slivers.units)
   prove charge.units == farm.parcels.sum(each => each.charge.units)
   farm
 }
 
 // These two are in thousandths of an acre.
-fn Tally.excess(self) -> Int { max((@wide - @right).units, 0) }
-fn Tally.shortfall(self) -> Int { max((@right - @wide - @thin).units, 0) }
+fn Tally.excess(self) -> Int { max((@patches - @right).units, 0) }
+fn Tally.shortfall(self) -> Int { max((@right - @patches - @slivers).units, 0) }
 
 // Each share is rounded down. What's left goes to the largest remainders, and to the first in a
 // tie.
@@ -369,6 +375,6 @@ fn Tally.account(self, unbilled: Acres, dry: Acres, rate: Rate) -> Account {
     :balanced
   }
 
-  usage = Usage { wide: @wide, thin: @thin, margin: 0 }
+  usage = Usage { patches: @patches, slivers: @slivers, margin: 0 }
   Account { right: @right, usage, finding, charge: billing.price(unbilled, rate) }
 }

@@ -4,8 +4,13 @@ const terms = Terms(side: 1, error: 10, rate: 42.50)
 
 // Each parcel has a right, patches and slivers. The farm has no margin.
 fn settled(parcels: [(Acres, Acres, Acres)], given: Terms = terms) -> FarmAccount {
-  tallies = parcels.map(((right, wide, thin)) => Tally { right, wide, thin })
-  usage = Usage { wide: parcels.sum(each => each.1), thin: parcels.sum(each => each.2), margin: 0 }
+  tallies = parcels.map(((right, patches, slivers)) => Tally { right, patches, slivers })
+  usage = Usage {
+    patches: parcels.sum(each => each.1),
+    slivers: parcels.sum(each => each.2),
+    margin: 0,
+  }
+
   settle(parcels.sum(each => each.0), usage, tallies, given)
 }
 
@@ -75,6 +80,6 @@ test "a farm's margin is chosen by the sum of its parcels' rounded figures" {
   members = [0, 22, 44].map(x => Member { ground: rectangle(x, 0, 22, 100), right: 0 })
   paid = Member { ground: Region.empty(), right: 0.152 }
   whole = assess(members + [paid], terms).account.whole
-  expect whole.usage == Usage { wide: 0.153, thin: 0, margin: 0.073 }
+  expect whole.usage == Usage { patches: 0.153, slivers: 0, margin: 0.073 }
   expect whole.finding == :thin_excess(0.001)
 }

@@ -127,7 +127,7 @@ fn Model.redraw_side_by_side(edit self, edit rng: Rng) {
 // Records nearly all that a farm waters on one of its parcels, and nothing on the others.
 fn Model.pay_on_one(edit self, payer: Int, short_by: Int) {
   watered = joined(@fields.map(each => @cells_of(each)))
-  grounds = share_out(watered, @parcels.map(each => @cells_of(each)))
+  grounds = divide(watered, @parcels.map(each => @cells_of(each)))
   group = @judged_with(payer)
   patches = joined(@patches(joined(group.map(at => grounds[at]))))
   for parcel in group { @paid[parcel] = 0 }
@@ -324,14 +324,14 @@ fn Model.parts_with_room(self, ground: Set<Cell>) -> List<Set<Cell>> {
 }
 
 // Gives each outline the watered cells that no earlier one has. One more set has those left over.
-fn share_out(watered: Set<Cell>, outlines: [Set<Cell>]) -> List<Set<Cell>> {
-  var left = copy watered, shares = List<Set<Cell>>()
+fn divide(watered: Set<Cell>, outlines: [Set<Cell>]) -> List<Set<Cell>> {
+  var left = copy watered, parts = List<Set<Cell>>()
   for outline in outlines {
-    shares.push(left.intersection(outline))
+    parts.push(left.intersection(outline))
     left = left.difference(outline)
   }
 
-  shares + [left]
+  parts + [left]
 }
 
 fn joined(sets: [Set<Cell>]) -> Set<Cell> { Set.of(sets.flat_map(cells => cells.keys())) }
@@ -341,13 +341,13 @@ fn Model.area(self, cell_count: Int) -> Int {
 }
 
 // The watered ground of a parcel, or of none. In a farm, the `patches` are the whole farm's.
-data Holding { name: Text, ground: Set<Cell>, patches: List<Set<Cell>>, thin: Set<Cell> }
+data Holding { name: Text, ground: Set<Cell>, patches: List<Set<Cell>>, slivers: Set<Cell> }
 
 // `doubted` is an excess that's too thin to trust, or a shortfall if it's negative.
 data Bill {
   right: Int,
-  wide: Int,
-  thin: Int,
+  patches: Int,
+  slivers: Int,
   margin: Int,
   unbilled: Int,
   dry: Int,
@@ -383,16 +383,18 @@ fn is_open(cell: Cell, disc: Set<Cell>, patches: Set<Cell>) -> Bool {
   disc.any(((a, b)) => disc.all(((u, v)) => not patches.has((cell.0 - a + u, cell.1 - b + v))))
 }
 
-fn Model.wide(self, holding: Holding) -> Int { @area(holding.ground.size - holding.thin.size) }
+fn Model.patch_acres(self, holding: Holding) -> Int {
+  @area(holding.ground.size - holding.slivers.size)
+}
 
 fn Model.price(self, unbilled: Int) -> Int { (unbilled * @rate + 500) / 1000 }
 
 // The bill of a lone parcel, or of the whole farm that the parcel is in.
 fn Model.bill(self, parcel: Int, holdings: [Holding]) -> Bill {
   (group, cells) = (@judged_with(parcel), joined(holdings[parcel].patches))
-  (right, wide) = (group.sum(at => @right(at)), group.sum(at => @wide(holdings[at])))
-  thin = group.sum(at => @area(holdings[at].thin.size))
-  (excess, shortfall) = (max(wide - right, 0), max(right - wide - thin, 0))
+  (right, patches) = (group.sum(at => @right(at)), group.sum(at => @patch_acres(holdings[at])))
+  slivers = group.sum(at => @area(holdings[at].slivers.size))
+  (excess, shortfall) = (max(patches - right, 0), max(right - patches - slivers, 0))
   margin = if right == 0 {
     0
   } else if excess > 0 {
@@ -404,25 +406,26 @@ fn Model.bill(self, parcel: Int, holdings: [Holding]) -> Bill {
   unbilled = if excess > margin { excess } else { 0 }
   dry = if shortfall > margin { shortfall } else { 0 }
   doubted = (excess - unbilled) - (shortfall - dry)
-  Bill { right, wide, thin, margin, unbilled, dry, doubted, charge: @price(unbilled) }
+  Bill { right, patches, slivers, margin, unbilled, dry, doubted, charge: @price(unbilled) }
 }
 
 // A parcel's own part of its farm's bill.
 fn Model.part_of(self, farm: Bill, parcel: Int, holdings: [Holding]) -> Bill {
   (group, own) = (@judged_with(parcel), holdings[parcel])
   place = group.count(at => at < parcel)
-  excesses = group.map(at => max(@wide(holdings[at]) - @right(at), 0))
-  shortfalls =
-    group.map(at => max(@right(at) - @wide(holdings[at]) - @area(holdings[at].thin.size), 0))
+  excesses = group.map(at => max(@patch_acres(holdings[at]) - @right(at), 0))
+  shortfalls = group.map(
+    at => max(@right(at) - @patch_acres(holdings[at]) - @area(holdings[at].slivers.size), 0)
+  )
   shares = prorate(farm.unbilled, excesses)
   unbilled = @gathered(shares, excesses)[place]
   had_no_room = @small_shares(shares).has(place) and unbilled > 0
   dry = prorate(farm.dry, shortfalls)[place]
-  (right, wide, thin) = (@right(parcel), @wide(own), @area(own.thin.size))
+  (right, patches, slivers) = (@right(parcel), @patch_acres(own), @area(own.slivers.size))
   Bill {
     right,
-    wide,
-    thin,
+    patches,
+    slivers,
     margin: 0,
     unbilled,
     dry,
@@ -488,7 +491,7 @@ table Section | title: Str                      | heading: Str {
   doubted     | "DIFFERENCES TOO THIN TO TRUST" | "Parcel Over right Margin"
   slivers     | "SLIVERS FORGIVEN"              | "Field Parcel Acres East North"
   parcels     | "ALL PARCELS"                   | "Parcel Paid Transfers Right Patches Slivers"
-  shares      | "FIELDS DIVIDED AMONG PARCELS"  | "Field Parcel Acres"
+  portions    | "FIELDS DIVIDED AMONG PARCELS"  | "Field Parcel Acres"
 }
 
 type Rows = List<(Section, Line)>
@@ -497,15 +500,15 @@ type Rows = List<(Section, Line)>
 pub fn Model.report(self) -> List<Line> {
   (fields, parcels) = (@fields.map(each => @cells_of(each)), @parcels.map(each => @cells_of(each)))
   watered = joined(fields)
-  by_field = share_out(watered, fields)
-  grounds = share_out(watered, parcels)
+  by_field = divide(watered, fields)
+  grounds = divide(watered, parcels)
   var rows = Rows(), holdings = List<Holding>(), wholes = List<Bill>(), bills = List<Bill>()
   for parcel, ground in grounds {
     name: Text = if parcel < parcels.size { "P{parcel}" } else { "(no parcel)" }
     patches = @patches(joined(@judged_with(parcel).map(at => grounds[at])))
-    holding = Holding { name, ground, patches, thin: ground.difference(joined(patches)) }
+    holding = Holding { name, ground, patches, slivers: ground.difference(joined(patches)) }
     holdings.push(holding)
-    @add_shares(edit rows, holding, by_field)
+    @add_portions(edit rows, holding, by_field)
   }
 
   for parcel in 0..parcels.size {
@@ -531,7 +534,7 @@ pub fn Model.report(self) -> List<Line> {
     var own = rows.filter(row => row.0 == section).map(row => row.1)
 
     // These go field by field, and their lines start with the field's name.
-    if section is :slivers | :shares { own.sort_by(line => line[0].cut(' ').0) }
+    if section is :slivers | :portions { own.sort_by(line => line[0].cut(' ').0) }
     has_farms = @farm_rows is not none and section is :charges | :dry | :parcels
     heading = section.heading + if has_farms { " Farm" } else { "" }
     lines += exactly([section.title, if own.is_empty() { "None." } else { heading }]) + own
@@ -551,7 +554,7 @@ fn Model.summary(self, holdings: [Holding], bills: [Bill]) -> List<Line> {
     "{approved} of {@transfers.size.with_noun("transfer", "transfers")} approved. Areas are in acres.",
     "Paid for {acres(@paid.sum())}",
     "Watered {acres(@area(holdings.sum(each => each.ground.size)))}",
-    "Forgiven as slivers {acres(@area(holdings.sum(each => each.thin.size)))}",
+    "Forgiven as slivers {acres(@area(holdings.sum(each => each.slivers.size)))}",
     "Paid for but dry {acres(bills.sum(bill => bill.dry))}",
     "Unbilled outside parcels {acres(@area(outside.size))}",
     "Unbilled in parcels {acres(bills.sum(bill => bill.unbilled))}",
@@ -572,7 +575,7 @@ fn Model.farms(self, wholes: [Bill], bills: [Bill]) -> List<Line> {
   for (farm, parcel) in rows {
     if named.has(farm) { continue }
     named.push(farm)
-    Bill { right, wide, thin, margin, unbilled, dry, doubted, .. } = wholes[parcel]
+    Bill { right, patches, slivers, margin, unbilled, dry, doubted, .. } = wholes[parcel]
     over = unbilled - dry + doubted
     finding = if over == 0 {
       "balanced"
@@ -584,7 +587,7 @@ fn Model.farms(self, wholes: [Bill], bills: [Bill]) -> List<Line> {
       "dry"
     }
 
-    figures = "{acres(right)} {acres(wide)} {acres(thin)} {signed(over)}"
+    figures = "{acres(right)} {acres(patches)} {acres(slivers)} {signed(over)}"
     charge = dollars(@judged_with(parcel).sum(at => bills[at].charge))
     lines.push("{farm} {figures} {acres(if over == 0 { 0 } else { margin })} {charge} {finding}")
   }
@@ -605,16 +608,19 @@ fn Model.add_bill(self, edit rows: Rows, parcel: Int, bill: Bill) {
     rows.push((:doubted, ["{name} {signed(bill.doubted)} {acres(bill.margin)}"]))
   }
 
-  areas = "{acres(right)} {acres(bill.wide)} {acres(bill.thin)}"
+  areas = "{acres(right)} {acres(bill.patches)} {acres(bill.slivers)}"
   rows.push((:parcels, ["{name} {acres(paid)} {signed(right - paid)} {areas}{farm}"]))
 }
 
-fn Model.add_shares(self, edit rows: Rows, holding: Holding, by_field: [Set<Cell>]) {
+fn Model.add_portions(self, edit rows: Rows, holding: Holding, by_field: [Set<Cell>]) {
   for field, cells in by_field {
-    (share, thin) = (cells.intersection(holding.ground), cells.intersection(holding.thin))
+    (portion, slivers) = (cells.intersection(holding.ground), cells.intersection(holding.slivers))
     names = "F{field} {holding.name}"
-    if share.size > 0 { rows.push((:shares, ["{names} {acres(@area(share.size))}"])) }
-    if thin.size > 0 { rows.push((:slivers, @pointing(names, thin))) }
+    if portion.size > 0 {
+      rows.push((:portions, ["{names} {acres(@area(portion.size))}"]))
+    }
+
+    if slivers.size > 0 { rows.push((:slivers, @pointing(names, slivers))) }
   }
 }
 
@@ -643,7 +649,7 @@ fn Model.add_patch(
 }
 
 fn Model.flaws(self, kind: Str, outlines: [Set<Cell>], watered: Set<Cell>) -> List<Line> {
-  (letter, won) = (kind.first_bytes(1), share_out(watered, outlines))
+  (letter, won) = (kind.first_bytes(1), divide(watered, outlines))
   var overlaps =
     exactly(["{kind} THAT OVERLAP ON WATERED GROUND", "Counted in Also in Acres East North"])
   var empty = exactly(["{kind} TOO SMALL TO HOLD A GRID CELL", "Name"])
@@ -691,7 +697,7 @@ test "drawn farms have every finding, and patches in several parcels" {
 // Counts the patches that would be charged or listed if they weren't on a sliver.
 fn Model.bend_count(self) -> Int {
   watered = joined(@fields.map(each => @cells_of(each)))
-  grounds = share_out(watered, @parcels.map(each => @cells_of(each)))
+  grounds = divide(watered, @parcels.map(each => @cells_of(each)))
   grounds.sum(ground => @parts_with_room(ground).size - @patches(ground).size)
 }
 

@@ -120,9 +120,13 @@ pub spec data Listed { watered: Int = 0, forgiven: Int = 0, unbilled: Int = 0 }
 
 pub spec fn Audit.listed_in(self, holder: Size?) -> Listed {
   Listed {
-    watered: @shares.sum(share => if share.parcel == holder { share.cell_count } else { 0 }),
-    forgiven: @shares.sum(share => if share.parcel == holder {
-      share.slivers?.cell_count else 0
+    watered: @portions.sum(portion => if portion.parcel == holder {
+      portion.cell_count
+    } else {
+      0
+    }),
+    forgiven: @portions.sum(portion => if portion.parcel == holder {
+      portion.slivers?.cell_count else 0
     } else {
       0
     }),
@@ -143,7 +147,7 @@ pub spec fn Listed.is_of(
     is_ground_of(holder, district, terms.grid, ground)
       and terms.gauge.sifts_to(ground, sifted)
       and @watered == ground.size()
-      and @forgiven == sifted.thin.size()
+      and @forgiven == sifted.sliver_cells.size()
       and @unbilled == if is_unbilled { @watered - @forgiven } else { 0 }
   }
 }
@@ -159,13 +163,13 @@ pub spec fn Listed.is_of_member(
   account: FarmAccount,
 ) -> Bool {
   opaque
-  any members: List<Member>, assessment: FarmAssessment, thin: Region {
+  any members: List<Member>, assessment: FarmAssessment, sliver_cells: Region {
     is_assessment_of(farm, district, terms, members, assessment)
       and assessment.account == account
       and 0 <= place < members.size
-      and farming.is_in_both(members[place].ground, assessment.sifted.thin, thin)
+      and farming.is_in_both(members[place].ground, assessment.sifted.sliver_cells, sliver_cells)
       and @watered == members[place].ground.size()
-      and @forgiven == thin.size()
+      and @forgiven == sliver_cells.size()
       and if place == 0 { lists_rightly(@unbilled, assessment) } else { @unbilled == 0 }
   }
 }
@@ -175,7 +179,7 @@ pub spec fn Listed.is_of_member(
 pub spec fn lists_rightly(cell_count: Int, assessment: FarmAssessment) -> Bool {
   whole = assessment.account.whole
   if has_unbilled_patches(whole) {
-    cell_count == assessment.sifted.wide.size()
+    cell_count == assessment.sifted.patch_cells.size()
   } else {
     cell_count == 0 or whole.finding is :thin_excess(_)
   }

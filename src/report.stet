@@ -20,7 +20,7 @@ pub fn Report.text(self) -> Text {
     @thin_differences(),
     @slivers(),
     @accounts(),
-    @field_shares(),
+    @portions(),
   ]
   if @district.farms is some(farms) { sections.insert(2, @farms(farms.names)) }
   parcel_names = @district.parcels.map(parcel => parcel.name)
@@ -50,12 +50,12 @@ fn Report.heading(self) -> Text {
 }
 
 fn Report.totals(self) -> Text {
-  (accounts, shares) = (@audit.accounts, @audit.shares)
+  (accounts, portions) = (@audit.accounts, @audit.portions)
   outside = @audit.patches.filter(patch => patch.parcel is none)
   rows: List<List<Text>> = [
     ["Paid for", acres(@district.parcels.sum(parcel => parcel.paid))],
-    ["Watered", @area(shares.sum(share => share.cell_count))],
-    ["Forgiven as slivers", @area(shares.sum(share => share.slivers?.cell_count else 0))],
+    ["Watered", @area(portions.sum(portion => portion.cell_count))],
+    ["Forgiven as slivers", @area(portions.sum(portion => portion.slivers?.cell_count else 0))],
     ["Paid for but dry", acres(accounts.sum(account => account.finding.dry_acres()))],
     ["Unbilled outside parcels", @area(outside.sum(patch => patch.spot.cell_count))],
     ["Unbilled in parcels", acres(accounts.sum(account => account.finding.unbilled_acres()))],
@@ -71,8 +71,8 @@ fn Report.farms(self, names: [Text]) -> Text {
     rows.push([
       name,
       acres(right),
-      acres(usage.wide),
-      acres(usage.thin),
+      acres(usage.patches),
+      acres(usage.slivers),
       signed_acres(over_right(finding)),
       acres(if finding is :balanced { 0 } else { usage.margin }),
       dollars(charge),
@@ -166,9 +166,11 @@ fn Report.thin_differences(self) -> Text {
 
 fn Report.slivers(self) -> Text {
   var rows = List<List<Text>>()
-  for share in @audit.shares {
-    spot = share.slivers else continue
-    rows.push([@district.fields[share.field].name, @parcel_name(share.parcel)] + @spot_cells(spot))
+  for portion in @audit.portions {
+    spot = portion.slivers else continue
+    rows.push(
+      [@district.fields[portion.field].name, @parcel_name(portion.parcel)] + @spot_cells(spot)
+    )
   }
 
   section("Slivers forgiven", [:field, :parcel, :acres, :east, :north], rows)
@@ -184,8 +186,8 @@ fn Report.accounts(self) -> Text {
         acres(parcel.paid),
         signed_acres(right - parcel.paid),
         acres(right),
-        acres(usage.wide),
-        acres(usage.thin),
+        acres(usage.patches),
+        acres(usage.slivers),
       ] + @farm_cell(position)
     )
   }
@@ -193,11 +195,11 @@ fn Report.accounts(self) -> Text {
   section("All parcels", @and_farm([:parcel, :paid, :transfers, :right, :patches, :slivers]), rows)
 }
 
-fn Report.field_shares(self) -> Text {
+fn Report.portions(self) -> Text {
   var rows = List<List<Text>>()
-  for share in @audit.shares {
-    field = @district.fields[share.field].name
-    rows.push([field, @parcel_name(share.parcel), @area(share.cell_count)])
+  for portion in @audit.portions {
+    field = @district.fields[portion.field].name
+    rows.push([field, @parcel_name(portion.parcel), @area(portion.cell_count)])
   }
 
   section("Fields divided among parcels", [:field, :parcel, :acres], rows)

@@ -36,8 +36,8 @@ pub fn Gauge.new(error: MappingError, side: CellSide) -> Gauge {
 // Connected ground that's at least as wide as the mapping error at `inner_cell`.
 pub data Patch { cells: Region, inner_cell: Cell }
 
-// `wide` is all the patches together, and `thin` is the rest.
-pub data Sifted { patches: List<Patch>, wide: Region, thin: Region }
+// `patch_cells` is all the patches together, and `sliver_cells` is the rest.
+pub data Sifted { patches: List<Patch>, patch_cells: Region, sliver_cells: Region }
 
 pub spec fn Gauge.passes(self, patch: Patch) -> Bool {
   fits(@width, patch.cells, patch.inner_cell.x, patch.inner_cell.y)
@@ -104,10 +104,10 @@ pub spec fn Gauge.finds_bend(self, patch: Region, ground: Region) -> Bool {
   patch.size() * side * side <= 5 * length * length and not is_detached(patch, ground)
 }
 
-// Whether `wide` is what's left of the `spread` ground without the patches that are bends.
-pub spec fn Gauge.forgives_to(self, ground: Region, spread: Region, wide: Region) -> Bool {
+// Whether `patch_cells` is what's left of the `spread` ground without the patches that are bends.
+pub spec fn Gauge.forgives_to(self, ground: Region, spread: Region, patch_cells: Region) -> Bool {
   every x: Int, y: Int {
-    wide.has(x, y) == (spread.has(x, y) and not @is_in_bend(ground, spread, x, y))
+    patch_cells.has(x, y) == (spread.has(x, y) and not @is_in_bend(ground, spread, x, y))
   }
 }
 
@@ -117,11 +117,11 @@ pub spec fn Gauge.is_in_bend(self, ground: Region, spread: Region, x: Int, y: In
   }
 }
 
-// Whether each cell of the ground is in one patch or else thin, and no other cell is either.
+// Whether each cell of the ground is in one patch or the slivers, and no other cell is either.
 pub spec fn Sifted.divides(self, ground: Region) -> Bool {
   every x: Int, y: Int {
-    Int(ground.has(x, y)) == Int(@wide.has(x, y)) + Int(@thin.has(x, y))
-      and Int(@wide.has(x, y)) == @patches.count(patch => patch.cells.has(x, y))
+    Int(ground.has(x, y)) == Int(@patch_cells.has(x, y)) + Int(@sliver_cells.has(x, y))
+      and Int(@patch_cells.has(x, y)) == @patches.count(patch => patch.cells.has(x, y))
   }
 }
 
@@ -130,16 +130,17 @@ pub spec fn Gauge.sifts_to(self, ground: Region, sifted: Sifted) -> Bool {
   sifted.divides(ground) and any near: Region, spread: Region {
     @trims_to(ground, near)
       and @spreads_to(ground, near, spread)
-      and @forgives_to(ground, spread, sifted.wide)
+      and @forgives_to(ground, spread, sifted.patch_cells)
   }
 }
 
-// Whether each disc that fits in the ground is on `wide`, or else in a bend that's all forgiven.
-pub spec fn Gauge.keeps_discs(self, ground: Region, wide: Region) -> Bool {
+// Whether each disc that fits in the ground is on `patch_cells`, or else in a bend that's all
+// forgiven.
+pub spec fn Gauge.keeps_discs(self, ground: Region, patch_cells: Region) -> Bool {
   every x: Int, y: Int {
     if fits(@width, ground, x, y) {
-      fits(@width, wide, x, y) or any patch: Region {
-        fits(@width, patch, x, y) and @finds_bend(patch, ground) and patch.avoids(wide)
+      fits(@width, patch_cells, x, y) or any patch: Region {
+        fits(@width, patch, x, y) and @finds_bend(patch, ground) and patch.avoids(patch_cells)
       }
     }
   }
@@ -165,9 +166,9 @@ pub proof fn sliver_is_forgiven(
   require gauge.adds_only_slivers(rest, ground)
   require gauge.sifts_to(rest, of_rest), gauge.sifts_to(ground, of_ground)
 
-  claim of_ground.wide.is_same_as(of_rest.wide)
+  claim of_ground.patch_cells.is_same_as(of_rest.patch_cells)
   claim every x: Int, y: Int {
-    if ground.has(x, y) and not rest.has(x, y) { of_ground.thin.has(x, y) }
+    if ground.has(x, y) and not rest.has(x, y) { of_ground.sliver_cells.has(x, y) }
   }
 
   prove every x: Int, y: Int {
@@ -179,16 +180,18 @@ pub proof fn sliver_is_forgiven(
   prove every near: Region, spread: Region, near_rest: Region, spread_rest: Region {
     if gauge.trims_to(ground, near)
         and gauge.spreads_to(ground, near, spread)
-        and gauge.forgives_to(ground, spread, of_ground.wide)
+        and gauge.forgives_to(ground, spread, of_ground.patch_cells)
         and gauge.trims_to(rest, near_rest)
         and gauge.spreads_to(rest, near_rest, spread_rest)
-        and gauge.forgives_to(rest, spread_rest, of_rest.wide) {
-      of_ground.wide.is_same_as(of_rest.wide)
+        and gauge.forgives_to(rest, spread_rest, of_rest.patch_cells) {
+      of_ground.patch_cells.is_same_as(of_rest.patch_cells)
     }
   } by {
     sliver_adds_no_reach(gauge, rest, ground, near_rest, near)
     sliver_adds_no_patch(gauge, rest, ground, near_rest, near, spread_rest, spread)
-    sliver_adds_no_bend(gauge, rest, ground, spread_rest, spread, of_rest.wide, of_ground.wide)
+    sliver_adds_no_bend(
+      gauge, rest, ground, spread_rest, spread, of_rest.patch_cells, of_ground.patch_cells,
+    )
   }
 }
 
@@ -196,25 +199,25 @@ pub fn Gauge.sift(self, ground: Region) -> Sifted {
   claim @sifts_to(ground, result)
 
   // Ground under a disc that fits is forgiven only in a bend, and no patch is one.
-  claim @keeps_discs(ground, result.wide)
+  claim @keeps_discs(ground, result.patch_cells)
   claim every patch in result.patches { not @finds_bend(patch.cells, ground) }
 
-  // Each watered cell is wide or thin, and never both.
+  // Each watered cell is in the patches or the slivers, and never both.
   claim every x: Int, y: Int {
-    if result.wide.has(x, y) { ground.has(x, y) }
+    if result.patch_cells.has(x, y) { ground.has(x, y) }
   }
 
   claim every x: Int, y: Int {
-    result.thin.has(x, y) == (ground.has(x, y) and not result.wide.has(x, y))
+    result.sliver_cells.has(x, y) == (ground.has(x, y) and not result.patch_cells.has(x, y))
   }
 
-  // A wide cell is in a patch that has room for a disc as wide as the mapping error.
+  // Each of those in the patches is in one that has room for a disc as wide as the mapping error.
   claim every x: Int, y: Int {
-    result.wide.has(x, y) == any patch in result.patches { patch.cells.has(x, y) }
+    result.patch_cells.has(x, y) == any patch in result.patches { patch.cells.has(x, y) }
   }
 
   claim every patch in result.patches { @passes(patch) }
-  claim if @finds_narrow(ground) { result.wide.is_empty() }
+  claim if @finds_narrow(ground) { result.patch_cells.is_empty() }
 
   trimmed = @trim(ground)
   parts = @wide_parts(trimmed)
@@ -227,11 +230,11 @@ pub fn Gauge.sift(self, ground: Region) -> Sifted {
   spec all_parts = parts
   (patches, bends) = @set_bends_apart(parts, ground)
   spec all_spread = spread
-  wide = spread.without(bends)
-  proof patches_make_wide(self, ground, all_parts, patches, all_spread, bends, wide)
-  proof bends_leave_wide(self, ground, trimmed, all_parts, all_spread, wide)
-  thin = ground.without(wide)
-  Sifted { patches, wide, thin }
+  patch_cells = spread.without(bends)
+  proof patches_make_their_cells(self, ground, all_parts, patches, all_spread, bends, patch_cells)
+  proof bends_leave_patches(self, ground, trimmed, all_parts, all_spread, patch_cells)
+  sliver_cells = ground.without(patch_cells)
+  Sifted { patches, patch_cells, sliver_cells }
 }
 
 // Returns the patches that aren't bends, and the cells of those that are.

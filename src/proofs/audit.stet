@@ -41,12 +41,12 @@ spec fn are_divided_from(
   district: District,
   grid: Grid,
   inside: [List<Piece>],
-  acreages: [Acres],
+  rights: [Acres],
 ) -> Bool {
   inside.size == district.parcels.size
-    and acreages.size == district.parcels.size
+    and rights.size == district.parcels.size
     and (every parcel, pieces in inside { tile_ground_of(parcel, district, grid, pieces) })
-    and every parcel, right in acreages { right >= 0 and right.units == right_of(parcel, district) }
+    and every parcel, right in rights { right >= 0 and right.units == right_of(parcel, district) }
 }
 
 spec fn FarmAudit.is_of(self, farm: Size, district: District, terms: Terms) -> Bool {
@@ -56,7 +56,7 @@ spec fn FarmAudit.is_of(self, farm: Size, district: District, terms: Terms) -> B
     and any members: List<Member>, assessment: FarmAssessment {
       is_assessment_of(farm, district, terms, members, assessment)
         and assessment.account == @account
-        and assessment.sifted.thin == @thin
+        and assessment.sifted.sliver_cells == @sliver_cells
         and lists_rightly(@patches.sum(patch => patch.spot.cell_count), assessment)
     }
 }
@@ -64,7 +64,7 @@ spec fn FarmAudit.is_of(self, farm: Size, district: District, terms: Terms) -> B
 spec fn Listed.is_part_of(self, farm: FarmAudit, place: Size, pieces: [Piece]) -> Bool {
   @watered == pieces.sum(piece => piece.cells.size())
     and (every own: Region {
-      if is_cover_of(pieces, farm.thin, own) { @forgiven == own.size() }
+      if is_cover_of(pieces, farm.sliver_cells, own) { @forgiven == own.size() }
     })
     and @unbilled == if place == 0 { farm.patches.sum(patch => patch.spot.cell_count) } else { 0 }
 }
@@ -93,7 +93,7 @@ proof fn member_is_entered(
   prove every members: List<Member>, assessment: FarmAssessment {
     if is_assessment_of(farm, district, terms, members, assessment)
         and assessment.account == found.account
-        and assessment.sifted.thin == found.thin
+        and assessment.sifted.sliver_cells == found.sliver_cells
         and lists_rightly(found.patches.sum(patch => patch.spot.cell_count), assessment) {
       listed.is_of_member(farm, place, district, terms, found.account)
         and account.right.units == right_of(parcel, district)
@@ -102,7 +102,9 @@ proof fn member_is_entered(
     ground = members[place].ground
     prove tile(pieces, ground)
     region.counts_of_parts_add_up(ground, pieces.map(piece => piece.cells))
-    prove farming.is_area_in_both(ground, assessment.sifted.thin, terms.grid, account.usage.thin)
+    prove farming.is_area_in_both(
+      ground, assessment.sifted.sliver_cells, terms.grid, account.usage.slivers,
+    )
   }
 }
 
@@ -225,17 +227,17 @@ proof fn sifted_counts_add_up(pieces: [Piece], ground: Region, sifted: Sifted) {
   require tile(pieces, ground), sifted.divides(ground)
 
   claim ground.size() == pieces.sum(piece => piece.cells.size())
-  claim ground.size() - sifted.thin.size() == sifted.patches.sum(each => each.cells.size())
+  claim ground.size() - sifted.sliver_cells.size() == sifted.patches.sum(each => each.cells.size())
 
   region.counts_of_parts_add_up(ground, pieces.map(piece => piece.cells))
   patches_add_up(ground, sifted)
-  region.counts_add_up(ground, sifted.wide, sifted.thin)
+  region.counts_add_up(ground, sifted.patch_cells, sifted.sliver_cells)
 }
 
 proof fn patches_add_up(ground: Region, sifted: Sifted) {
   require sifted.divides(ground)
 
-  claim sifted.wide.size() == sifted.patches.sum(each => each.cells.size())
+  claim sifted.patch_cells.size() == sifted.patches.sum(each => each.cells.size())
 
-  region.counts_of_parts_add_up(sifted.wide, sifted.patches.map(patch => patch.cells))
+  region.counts_of_parts_add_up(sifted.patch_cells, sifted.patches.map(patch => patch.cells))
 }

@@ -2,7 +2,7 @@
 part of farming
 
 proof fn shares_of_nothing_are_free(farm: FarmAccount, terms: Terms) {
-  require farm.is_settled_at(terms), farm.whole.usage.wide <= farm.whole.right
+  require farm.is_settled_at(terms), farm.whole.usage.patches <= farm.whole.right
 
   claim farm.whole.charge == 0 and every account in farm.parcels { account.charge == 0 }
 
@@ -12,7 +12,7 @@ proof fn shares_of_nothing_are_free(farm: FarmAccount, terms: Terms) {
 // Whether each parcel has the same right and the same acreage of patches in both.
 spec fn have_same_figures(a: FarmAccount, b: FarmAccount) -> Bool {
   a.parcels.size == b.parcels.size and every at, account in a.parcels {
-    account.right == b.parcels[at].right and account.usage.wide == b.parcels[at].usage.wide
+    account.right == b.parcels[at].right and account.usage.patches == b.parcels[at].usage.patches
   }
 }
 
@@ -25,16 +25,17 @@ proof fn patches_decide_figures(
   of_now: FarmAssessment,
 ) {
   require of_was.is_of(was, terms), of_now.is_of(now, terms), adds_only_outside(rest, was, now)
-  require of_now.sifted.wide.is_same_as(of_was.sifted.wide), of_was.sifted.wide.is_within(rest)
+  require of_now.sifted.patch_cells.is_same_as(of_was.sifted.patch_cells),
+    of_was.sifted.patch_cells.is_within(rest)
 
   claim have_same_figures(of_was.account, of_now.account)
 
   prove every at, account in of_was.account.parcels {
-    account.usage.wide == of_now.account.parcels[at].usage.wide
+    account.usage.patches == of_now.account.parcels[at].usage.patches
   } by {
     prove every a: Region, b: Region {
-      if is_in_both(was[at].ground, of_was.sifted.wide, a)
-          and is_in_both(now[at].ground, of_now.sifted.wide, b) {
+      if is_in_both(was[at].ground, of_was.sifted.patch_cells, a)
+          and is_in_both(now[at].ground, of_now.sifted.patch_cells, b) {
         a.size() == b.size()
       }
     } by {
@@ -46,7 +47,7 @@ proof fn patches_decide_figures(
 proof fn figures_decide_totals(a: FarmAccount, b: FarmAccount, terms: Terms) {
   require a.is_settled_at(terms), b.is_settled_at(terms), have_same_figures(a, b)
 
-  claim a.whole.right == b.whole.right and a.whole.usage.wide == b.whole.usage.wide
+  claim a.whole.right == b.whole.right and a.whole.usage.patches == b.whole.usage.patches
 }
 
 proof fn figures_decide_charges(a: FarmAccount, b: FarmAccount, terms: Terms) {
@@ -62,7 +63,7 @@ proof fn figures_decide_charges(a: FarmAccount, b: FarmAccount, terms: Terms) {
 // Whether each parcel has the same slivers in both, too.
 spec fn have_same_ground(a: FarmAccount, b: FarmAccount) -> Bool {
   have_same_figures(a, b)
-    and every at, account in a.parcels { account.usage.thin == b.parcels[at].usage.thin }
+    and every at, account in a.parcels { account.usage.slivers == b.parcels[at].usage.slivers }
 }
 
 proof fn areas_are_equal(
@@ -92,8 +93,8 @@ proof fn areas_are_equal(
 proof fn ground_decides_totals(a: FarmAccount, b: FarmAccount, plain: Terms, terms: Terms) {
   require a.is_settled_at(plain), b.is_settled_at(terms), have_same_ground(a, b)
 
-  claim a.whole.right == b.whole.right and a.whole.usage.wide == b.whole.usage.wide
-  claim a.whole.usage.thin == b.whole.usage.thin
+  claim a.whole.right == b.whole.right and a.whole.usage.patches == b.whole.usage.patches
+  claim a.whole.usage.slivers == b.whole.usage.slivers
 }
 
 proof fn figures_decide_gathering(a: FarmAccount, b: FarmAccount, plain: Terms, terms: Terms) {

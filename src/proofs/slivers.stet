@@ -57,14 +57,14 @@ proof fn patches_make_spread(
   }
 }
 
-proof fn patches_make_wide(
+proof fn patches_make_their_cells(
   gauge: Gauge,
   ground: Region,
   parts: [Patch],
   patches: [Patch],
   spread: Region,
   bends: Region,
-  wide: Region,
+  patch_cells: Region,
 ) {
   require every x: Int, y: Int { parts.count(part => part.cells.has(x, y)) <= 1 }
   require patches == parts.filter(part => not gauge.finds_bend(part.cells, ground))
@@ -78,25 +78,27 @@ proof fn patches_make_wide(
     }
   }
 
-  require every x: Int, y: Int { wide.has(x, y) == (spread.has(x, y) and not bends.has(x, y)) }
+  require every x: Int, y: Int {
+    patch_cells.has(x, y) == (spread.has(x, y) and not bends.has(x, y))
+  }
 
   claim every x: Int, y: Int {
-    Int(wide.has(x, y)) == patches.count(patch => patch.cells.has(x, y))
+    Int(patch_cells.has(x, y)) == patches.count(patch => patch.cells.has(x, y))
   } by {
     count_splits(gauge, ground, parts, x, y)
   }
 
   claim every x: Int, y: Int {
-    wide.has(x, y) == any part in parts {
+    patch_cells.has(x, y) == any part in parts {
       part.cells.has(x, y) and not gauge.finds_bend(part.cells, ground)
     }
   } by {
     count_splits(gauge, ground, parts, x, y)
   }
 
-  claim if parts.size == 0 { wide.is_empty() }
+  claim if parts.size == 0 { patch_cells.is_empty() }
 
-  prove if wide.runs.first() is some(run) { wide.has(run.start, run.y) }
+  prove if patch_cells.runs.first() is some(run) { patch_cells.has(run.start, run.y) }
 }
 
 proof fn count_splits(gauge: Gauge, ground: Region, parts: [Patch], x: Int, y: Int) {
@@ -108,13 +110,13 @@ proof fn count_splits(gauge: Gauge, ground: Region, parts: [Patch], x: Int, y: I
     == kept + parts.count(part => part.cells.has(x, y) and gauge.finds_bend(part.cells, ground))
 }
 
-proof fn bends_leave_wide(
+proof fn bends_leave_patches(
   gauge: Gauge,
   ground: Region,
   near: Region,
   patches: [Patch],
   spread: Region,
-  wide: Region,
+  patch_cells: Region,
 ) {
   require gauge.trims_to(ground, near), gauge.are_wide_parts(patches, near)
   require every x: Int, y: Int {
@@ -122,12 +124,12 @@ proof fn bends_leave_wide(
   }
 
   require every x: Int, y: Int {
-    wide.has(x, y) == any patch in patches {
+    patch_cells.has(x, y) == any patch in patches {
       patch.cells.has(x, y) and not gauge.finds_bend(patch.cells, ground)
     }
   }
 
-  claim gauge.forgives_to(ground, spread, wide) and gauge.keeps_discs(ground, wide)
+  claim gauge.forgives_to(ground, spread, patch_cells) and gauge.keeps_discs(ground, patch_cells)
 
   prove is_part_of(spread, near)
   prove every patch in patches { is_patch_of(patch.cells, spread) } by {
@@ -144,12 +146,12 @@ proof fn bends_leave_wide(
     patches_that_meet_are_same(gauge, ground, spread, patch.cells, other, x, y)
   }
 
-  prove gauge.forgives_to(ground, spread, wide)
+  prove gauge.forgives_to(ground, spread, patch_cells)
   prove every patch in patches {
     if gauge.finds_bend(patch.cells, ground) {
-      patch.cells.avoids(wide)
+      patch.cells.avoids(patch_cells)
     } else {
-      patch.cells.is_within(wide)
+      patch.cells.is_within(patch_cells)
     }
   }
 
@@ -171,11 +173,11 @@ proof fn bends_leave_wide(
   prove every patch in patches {
     every x: Int, y: Int {
       if fits(gauge.width, patch.cells, x, y) and not gauge.finds_bend(patch.cells, ground) {
-        fits(gauge.width, wide, x, y)
+        fits(gauge.width, patch_cells, x, y)
       }
     }
   } by {
-    stencil.fits_in_more(gauge.width, patch.cells, wide, x, y)
+    stencil.fits_in_more(gauge.width, patch.cells, patch_cells, x, y)
   }
 }
 
@@ -271,13 +273,14 @@ proof fn sliver_adds_no_bend(
   ground: Region,
   spread_rest: Region,
   spread: Region,
-  wide_rest: Region,
-  wide: Region,
+  rest_cells: Region,
+  patch_cells: Region,
 ) {
   require is_part_of(rest, ground), spread.is_same_as(spread_rest), spread_rest.is_within(rest)
-  require gauge.forgives_to(ground, spread, wide), gauge.forgives_to(rest, spread_rest, wide_rest)
+  require gauge.forgives_to(ground, spread, patch_cells),
+    gauge.forgives_to(rest, spread_rest, rest_cells)
 
-  claim wide.is_same_as(wide_rest)
+  claim patch_cells.is_same_as(rest_cells)
 
   prove every part: Region { is_part_of(part, spread) == is_part_of(part, spread_rest) }
   prove every patch: Region {
