@@ -61,8 +61,8 @@ pub fn run(district: District, terms: Terms) -> Audit {
   }
 
   rights = rights.after_transfers(district.parcels.map(parcel => parcel.paid), district.transfers)
-  parcels = district.parcels.map(parcel => terms.grid.cells_of(parcel.outline))
-  fields = district.fields.map(field => terms.grid.cells_of(field.outline))
+  parcels = district.parcels.map(parcel => terms.grid().cells_of(parcel.outline))
+  fields = district.fields.map(field => terms.grid().cells_of(field.outline))
   divided = overlay.divide(fields, parcels)
   var audit = Audit {
     parcel_flaws: flaws.find(parcels, divided, piece => piece.parcel),
@@ -71,8 +71,10 @@ pub fn run(district: District, terms: Terms) -> Audit {
 
   spec all_pieces = divided
   (inside, outside) = group_by_parcel(divided, parcels.size)
-  prove every parcel, pieces in inside { tile_ground_of(parcel, district, terms.grid, pieces) } by {
-    group_covers_ground(district, terms.grid, fields, parcels, all_pieces, parcel, pieces)
+  prove every parcel, pieces in inside {
+    tile_ground_of(parcel, district, terms.grid(), pieces)
+  } by {
+    group_covers_ground(district, terms.grid(), fields, parcels, all_pieces, parcel, pieces)
   }
 
   farms = audit_farms(district, inside, rights, terms)
@@ -111,7 +113,7 @@ pub fn run(district: District, terms: Terms) -> Audit {
     }
 
     ground = ground_of(pieces)
-    prove is_ground_of(parcel, district, terms.grid, ground)
+    prove is_ground_of(parcel, district, terms.grid(), ground)
     assessment = billing.assess(ground, rights[parcel], terms)
     Assessment { sifted, account } = assessment
     audit.accounts.push(account)
@@ -121,7 +123,7 @@ pub fn run(district: District, terms: Terms) -> Audit {
   }
 
   ground = ground_of(outside)
-  proof group_covers_ground(district, terms.grid, fields, parcels, all_pieces, none, outside)
+  proof group_covers_ground(district, terms.grid(), fields, parcels, all_pieces, none, outside)
   audit.list(none, outside, terms.gauge.sift(ground), is_unbilled: true)
 
   audit.portions.sort_by(portion => portion.field)
@@ -190,7 +192,7 @@ fn audit_farms(
   rights: [Acres],
   terms: Terms,
 ) -> List<FarmAudit> {
-  proved require are_divided_from(district, terms.grid, inside, rights)
+  proved require are_divided_from(district, terms.grid(), inside, rights)
   claim result.size == district.farm_count()
   claim every farm, found in result { found.is_of(farm, district, terms) }
 
@@ -199,7 +201,7 @@ fn audit_farms(
     invariant farms.size == farm and every at, found in farms { found.is_of(at, district, terms) }
 
     members = parcels.map(at => Member { ground: ground_of(inside[at]), right: rights[at] })
-    prove are_members_of(parcels, district, terms.grid, members)
+    prove are_members_of(parcels, district, terms.grid(), members)
     assessment = farming.assess(members, terms)
     prove is_assessment_of(farm, district, terms, members, assessment)
     patches = list_farm_patches(assessment, parcels, inside, rights)

@@ -4,16 +4,15 @@ import ./region { Region }
 import ./slivers { Gauge, Sifted }
 import ./units { Acres, CellSide, Dollars, GatherLimit, MappingError, Rate }
 
-// What the clerk states for a whole run.
+// What the clerk states for a whole run. The gauge has the grid and the mapping error.
 pub type Terms {
-  pub readonly grid: Grid,
-  pub readonly error: MappingError,
   pub readonly gauge: Gauge,
   pub readonly rate: Rate,
   pub readonly gather: GatherLimit,
 }
-  claim @gauge.error == @error and @gauge.grid == @grid
-  claim is_fine_enough(@grid.side, @error)
+  claim is_fine_enough(@gauge.grid.side, @gauge.error)
+
+pub fn Terms.grid(self) -> Grid { @gauge.grid }
 
 // A coarser grid could miss dry ground as wide as the error, and so join the slivers around it.
 // A foot is fine enough for any field, and with no error there are no slivers.
@@ -28,14 +27,14 @@ pub fn Terms.new(
   gather: GatherLimit = 0,
 ) -> Terms {
   require is_fine_enough(side, error)
-  claim result.grid.side == side and result.error == error and result.rate == rate
+  claim result.gauge.grid.side == side and result.gauge.error == error and result.rate == rate
   claim result.gather == gather
 
-  Terms { grid: Grid { side }, error, gauge: Gauge(error, side), rate, gather }
+  Terms { gauge: Gauge(error, side), rate, gather }
 }
 
 pub spec fn Terms.differ_only_in_gathering(self, other: Terms) -> Bool {
-  @grid == other.grid and identical(@gauge, other.gauge) and @rate == other.rate
+  identical(@gauge, other.gauge) and @rate == other.rate
 }
 
 // The areas of a parcel's watered ground. `margin` is that of the patches' rim if they exceed the
@@ -57,7 +56,7 @@ pub data Assessment { sifted: Sifted, account: Account }
 pub spec fn Assessment.is_of(self, ground: Region, terms: Terms) -> Bool {
   opaque
   terms.gauge.sifts_to(ground, @sifted)
-    and @account.usage.is_measured_from(@sifted, @account.right, terms.gauge, terms.grid)
+    and @account.usage.is_measured_from(@sifted, @account.right, terms.gauge)
     and @account.is_settled_at(terms.rate)
 }
 
@@ -67,7 +66,7 @@ pub fn assess(ground: Region, right: Acres, terms: Terms) -> Assessment {
 
   // Nobody is charged for more acres than their watered cells have beyond their right.
   claim result.account.finding.unbilled_acres().units
-      <= max(terms.grid.area(ground.size()) - right.units, 0) by {
+      <= max(terms.grid().area(ground.size()) - right.units, 0) by {
     region.counts_add_up(ground, result.sifted.patch_cells, result.sifted.sliver_cells)
   }
 
@@ -75,7 +74,7 @@ pub fn assess(ground: Region, right: Acres, terms: Terms) -> Assessment {
   claim if terms.gauge.finds_narrow(ground) { result.account.charge == 0 }
 
   sifted = terms.gauge.sift(ground)
-  account = settle(right, measure(sifted, right, terms.gauge, terms.grid), terms.rate)
+  account = settle(right, measure(sifted, right, terms.gauge), terms.rate)
   Assessment { sifted, account }
 }
 
@@ -137,8 +136,8 @@ pub proof fn margins_are_equal(
   other: Acres,
 ) {
   require patch_cells.is_same_as(same)
-  require is_margin_of(patch_cells, patches, right, terms.gauge, terms.grid, margin)
-  require is_margin_of(same, patches, right, terms.gauge, terms.grid, other)
+  require is_margin_of(patch_cells, patches, right, terms.gauge, margin)
+  require is_margin_of(same, patches, right, terms.gauge, other)
 
   claim margin == other
 
@@ -157,16 +156,10 @@ pub proof fn margins_are_equal(
 }
 
 // Whether each figure is the area of its own cells. Slivers change neither `patches` nor `margin`.
-pub spec fn Usage.is_measured_from(
-  self,
-  sifted: Sifted,
-  right: Acres,
-  gauge: Gauge,
-  grid: Grid,
-) -> Bool {
-  @patches.units == grid.area(sifted.patch_cells.size())
-    and @slivers.units == grid.area(sifted.sliver_cells.size())
-    and is_margin_of(sifted.patch_cells, @patches, right, gauge, grid, @margin)
+pub spec fn Usage.is_measured_from(self, sifted: Sifted, right: Acres, gauge: Gauge) -> Bool {
+  @patches.units == gauge.grid.area(sifted.patch_cells.size())
+    and @slivers.units == gauge.grid.area(sifted.sliver_cells.size())
+    and is_margin_of(sifted.patch_cells, @patches, right, gauge, @margin)
 }
 
 // `patches` is the acreage that's printed for the patches.
@@ -175,11 +168,10 @@ pub spec fn is_margin_of(
   patches: Acres,
   right: Acres,
   gauge: Gauge,
-  grid: Grid,
   margin: Acres,
 ) -> Bool {
   any cells: Region {
-    margin.units == grid.area(cells.size())
+    margin.units == gauge.grid.area(cells.size())
       and if right == 0 {
         cells.is_empty()
       } else if patches > right {
@@ -190,26 +182,20 @@ pub spec fn is_margin_of(
   }
 }
 
-fn measure(sifted: Sifted, right: Acres, gauge: Gauge, grid: Grid) -> Usage {
-  claim result.is_measured_from(sifted, right, gauge, grid)
+fn measure(sifted: Sifted, right: Acres, gauge: Gauge) -> Usage {
+  claim result.is_measured_from(sifted, right, gauge)
   claim if sifted.patch_cells.is_empty() { result.patches == 0 }
 
-  patches = grid.acres(sifted.patch_cells.cell_count())
+  patches = gauge.grid.acres(sifted.patch_cells.cell_count())
   Usage {
     patches,
-    slivers: grid.acres(sifted.sliver_cells.cell_count()),
-    margin: measure_margin(sifted.patch_cells, patches, right, gauge, grid),
+    slivers: gauge.grid.acres(sifted.sliver_cells.cell_count()),
+    margin: measure_margin(sifted.patch_cells, patches, right, gauge),
   }
 }
 
-pub fn measure_margin(
-  patch_cells: Region,
-  patches: Acres,
-  right: Acres,
-  gauge: Gauge,
-  grid: Grid,
-) -> Acres {
-  claim is_margin_of(patch_cells, patches, right, gauge, grid, result)
+pub fn measure_margin(patch_cells: Region, patches: Acres, right: Acres, gauge: Gauge) -> Acres {
+  claim is_margin_of(patch_cells, patches, right, gauge, result)
 
   cells = if right == 0 {
     Region.empty()
@@ -219,7 +205,7 @@ pub fn measure_margin(
     gauge.halo(patch_cells)
   }
 
-  grid.acres(cells.cell_count())
+  gauge.grid.acres(cells.cell_count())
 }
 
 // Whether the finding and the charge follow from the right and the usage.

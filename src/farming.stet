@@ -22,7 +22,7 @@ pub data FarmAssessment { sifted: Sifted, account: FarmAccount }
 // Whether the accounts come from the members' ground and rights, and from nothing else.
 pub spec fn FarmAssessment.is_of(self, members: [Member], terms: Terms) -> Bool {
   opaque
-  (gauge, grid, whole) = (terms.gauge, terms.grid, @account.whole)
+  (gauge, grid, whole) = (terms.gauge, terms.grid(), @account.whole)
   (any ground: Region {
     is_joined_from(members, ground) and gauge.sifts_to(ground, @sifted)
   })
@@ -33,7 +33,7 @@ pub spec fn FarmAssessment.is_of(self, members: [Member], terms: Terms) -> Bool 
         and is_area_in_both(members[at].ground, @sifted.sliver_cells, grid, account.usage.slivers)
     })
     and is_margin_of(
-      @sifted.patch_cells, whole.usage.patches, whole.right, gauge, grid, whole.usage.margin,
+      @sifted.patch_cells, whole.usage.patches, whole.right, gauge, whole.usage.margin,
     )
     and @account.is_settled_at(terms)
 }
@@ -136,10 +136,10 @@ pub fn assess(members: [Member], terms: Terms) -> FarmAssessment {
   // No parcel is charged for more acres than its own watered cells have beyond its own right.
   claim every at, account in result.account.parcels {
     account.finding.unbilled_acres().units
-      <= max(terms.grid.area(members[at].ground.size()) - members[at].right.units, 0)
+      <= max(terms.grid().area(members[at].ground.size()) - members[at].right.units, 0)
   }
 
-  (gauge, grid) = (terms.gauge, terms.grid)
+  (gauge, grid) = (terms.gauge, terms.grid())
   ground = Region.union(members.map(member => member.ground))
   prove is_joined_from(members, ground)
   sifted = gauge.sift(ground)
@@ -161,7 +161,7 @@ pub fn assess(members: [Member], terms: Terms) -> FarmAssessment {
   }
 
   (right, patches) = (tallies.sum(tally => tally.right), tallies.sum(tally => tally.patches))
-  margin = billing.measure_margin(sifted.patch_cells, patches, right, gauge, grid)
+  margin = billing.measure_margin(sifted.patch_cells, patches, right, gauge)
   usage = Usage { patches, slivers: tallies.sum(tally => tally.slivers), margin }
   FarmAssessment { sifted, account: settle(right, usage, tallies, terms) }
 }
@@ -266,7 +266,7 @@ pub proof fn gathering_moves_only_shares(
       now[at].ground,
       a.patch_cells,
       b.patch_cells,
-      terms.grid,
+      terms.grid(),
       one.patches,
       other.patches,
     )
@@ -275,7 +275,7 @@ pub proof fn gathering_moves_only_shares(
       now[at].ground,
       a.sliver_cells,
       b.sliver_cells,
-      terms.grid,
+      terms.grid(),
       one.slivers,
       other.slivers,
     )

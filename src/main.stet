@@ -57,7 +57,7 @@ fn load_district(options: Options, grid: Grid) -> District {
 fn run(options: Options) {
   terms =
     Terms(side: options.cell, error: options.error, rate: options.rate, gather: options.gather)
-  district = load_district(options, terms.grid)
+  district = load_district(options, terms.grid())
   findings = audit.run(district, terms) catch overdrawn {
     name = district.parcels[overdrawn.parcel].name
     fail Failure.bad_records(

@@ -29,7 +29,7 @@ pub spec fn is_account_of(
   parcel < district.parcels.size
     and account.right.units == right_of(parcel, district)
     and any ground: Region, assessment: Assessment {
-      is_ground_of(parcel, district, terms.grid, ground)
+      is_ground_of(parcel, district, terms.grid(), ground)
         and assessment.is_of(ground, terms)
         and assessment.account == account
     }
@@ -67,7 +67,7 @@ pub spec fn is_assessment_of(
   members: [Member],
   assessment: FarmAssessment,
 ) -> Bool {
-  are_members_of(parcels_of(farm, district), district, terms.grid, members)
+  are_members_of(parcels_of(farm, district), district, terms.grid(), members)
     and assessment.is_of(members, terms)
 }
 
@@ -144,7 +144,7 @@ pub spec fn Listed.is_of(
 ) -> Bool {
   opaque
   any ground: Region, sifted: Sifted {
-    is_ground_of(holder, district, terms.grid, ground)
+    is_ground_of(holder, district, terms.grid(), ground)
       and terms.gauge.sifts_to(ground, sifted)
       and @watered == ground.size()
       and @forgiven == sifted.sliver_cells.size()
@@ -209,22 +209,22 @@ pub proof fn narrow_field_costs_nothing(
 ) {
   require field < after.fields.size, before.fields == after.fields.without(field)
   require before.parcels == after.parcels, before.transfers == after.transfers
-  require strip.is_narrower_than(terms.error.units)
-  require is_alone_in(strip, after.fields[field], before.fields, terms.grid)
+  require strip.is_narrower_than(terms.gauge.error.units)
+  require is_alone_in(strip, after.fields[field], before.fields, terms.grid())
   require is_account_of(parcel, before, terms, was), is_account_of(parcel, after, terms, now)
 
   claim now.charge == was.charge
 
   prove every rest: Region, ground: Region, of_rest: Assessment, of_ground: Assessment {
-    if is_ground_of(parcel, before, terms.grid, rest)
+    if is_ground_of(parcel, before, terms.grid(), rest)
         and of_rest.is_of(rest, terms)
-        and is_ground_of(parcel, after, terms.grid, ground)
+        and is_ground_of(parcel, after, terms.grid(), ground)
         and of_ground.is_of(ground, terms)
         and of_rest.account.right == of_ground.account.right {
       of_ground.account.charge == of_rest.account.charge
     }
   } by {
-    field_adds_to_parcel(before, after, field, terms.grid, parcel, rest, ground)
+    field_adds_to_parcel(before, after, field, terms.grid(), parcel, rest, ground)
     field_adds_only_slivers(terms.gauge, before, after, field, strip, rest, ground)
     billing.sliver_costs_nothing(terms, rest, ground, of_rest, of_ground)
   }
@@ -244,8 +244,8 @@ pub proof fn narrow_field_costs_a_farm_nothing(
   require field < after.fields.size, before.fields == after.fields.without(field)
   require before.parcels == after.parcels, before.transfers == after.transfers
   require parcels_of(farm, before) == parcels_of(farm, after)
-  require strip.is_narrower_than(terms.error.units)
-  require is_alone_in(strip, after.fields[field], before.fields, terms.grid)
+  require strip.is_narrower_than(terms.gauge.error.units)
+  require is_alone_in(strip, after.fields[field], before.fields, terms.grid())
   require is_farm_account_of(farm, before, terms, was), is_farm_account_of(farm, after, terms, now)
 
   claim now.is_charged_as(was)
@@ -262,7 +262,7 @@ pub proof fn narrow_field_costs_a_farm_nothing(
       }
     } by {
       parcels = parcels_of(farm, before)
-      field_adds_to_farm(before, after, field, terms.grid, parcels, fewer, more, rest, ground)
+      field_adds_to_farm(before, after, field, terms.grid(), parcels, fewer, more, rest, ground)
       field_adds_only_slivers(terms.gauge, before, after, field, strip, rest, ground)
     }
 
@@ -286,9 +286,9 @@ pub proof fn farms_change_no_lone_account(
   claim now == was
 
   prove every ground: Region, same: Region, of_ground: Assessment, of_same: Assessment {
-    if is_ground_of(parcel, before, terms.grid, ground)
+    if is_ground_of(parcel, before, terms.grid(), ground)
         and of_ground.is_of(ground, terms)
-        and is_ground_of(parcel, after, terms.grid, same)
+        and is_ground_of(parcel, after, terms.grid(), same)
         and of_same.is_of(same, terms)
         and of_ground.account.right == of_same.account.right {
       of_same.account == of_ground.account
@@ -361,12 +361,12 @@ pub spec fn is_apart_in(strip: Strip, field: Field, others: [Field], gap: Int) -
 // Whatever the grid, a narrow field is separate if it's more than half the error from the others,
 // and more than a foot. So it costs nothing.
 pub proof fn distant_field_is_alone(terms: Terms, strip: Strip, field: Field, others: [Field]) {
-  require strip.is_narrower_than(terms.error.units)
-  require is_apart_in(strip, field, others, max(terms.error.units / 2, 1000))
+  require strip.is_narrower_than(terms.gauge.error.units)
+  require is_apart_in(strip, field, others, max(terms.gauge.error.units / 2, 1000))
 
-  claim is_alone_in(strip, field, others, terms.grid)
+  claim is_alone_in(strip, field, others, terms.grid())
 
-  (grid, gap) = (terms.grid, max(terms.error.units / 2, 1000))
+  (grid, gap) = (terms.grid(), max(terms.gauge.error.units / 2, 1000))
   prove grid.side.units <= gap
   prove every x: Int, y: Int, u: Int, v: Int {
     if field.outline.contains(grid.middle(x), grid.middle(y)) {

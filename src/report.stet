@@ -34,7 +34,7 @@ fn Report.heading(self) -> Text {
   approved = @district.transfers.count(transfer => transfer.status is :approved)
   heading = """
     BILLED ACRES AND WATERED GROUND
-    Mapping error {feet(@terms.error)} ft, grid {feet(@terms.grid.side)} ft, {dollars(@terms.rate)} an acre.
+    Mapping error {feet(@terms.gauge.error)} ft, grid {feet(@terms.grid().side)} ft, {dollars(@terms.rate)} an acre.
     {approved} of {@district.transfers.size.with_noun("transfer", "transfers")} approved. Areas are in acres.
 
     """
@@ -278,11 +278,11 @@ fn Report.farm_cell(self, parcel: Size) -> List<Text> {
 }
 
 fn Report.spot_cells(self, spot: Spot) -> List<Text> {
-  grid = @terms.grid
+  grid = @terms.grid()
   [@area(spot.cell_count), feet(grid.center(spot.cell.x)), feet(grid.center(spot.cell.y))]
 }
 
-fn Report.area(self, cell_count: Int) -> Text { acres(@terms.grid.acres(cell_count)) }
+fn Report.area(self, cell_count: Int) -> Text { acres(@terms.grid().acres(cell_count)) }
 
 fn acres(amount: Acres) -> Text { amount.text().with_commas() }
 

@@ -84,7 +84,7 @@ proof fn member_is_entered(
   require district.farm_of(parcel) == farm, found.is_of(farm, district, terms)
   require farms.get(farm) == found.account, found.parcels.get(place) == parcel
   require found.account.parcels.get(place) == account
-  require tile_ground_of(parcel, district, terms.grid, pieces),
+  require tile_ground_of(parcel, district, terms.grid(), pieces),
     listed.is_part_of(found, place, pieces)
 
   claim is_entry_of(parcel, district, terms, farms, account, listed)
@@ -103,7 +103,10 @@ proof fn member_is_entered(
     prove tile(pieces, ground)
     region.counts_of_parts_add_up(ground, pieces.map(piece => piece.cells))
     prove farming.is_area_in_both(
-      ground, assessment.sifted.sliver_cells, terms.grid, account.usage.slivers,
+      ground,
+      assessment.sifted.sliver_cells,
+      terms.grid(),
+      account.usage.slivers,
     )
   }
 }
