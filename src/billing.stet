@@ -1,5 +1,6 @@
 // Compares what a parcel waters with what it may water, and prices the difference.
 import ./grid { Grid }
+import ./margins { is_margin_of }
 import ./region { Region }
 import ./slivers { Gauge, Sifted }
 import ./units { Acres, CellSide, Dollars, GatherLimit, MappingError, Rate }
@@ -37,8 +38,7 @@ pub spec fn Terms.differ_only_in_gathering(self, other: Terms) -> Bool {
   identical(@gauge, other.gauge) and @rate == other.rate
 }
 
-// The areas of a parcel's watered ground. `margin` is that of the patches' rim if they exceed the
-// right, and otherwise of their halo. With no right, it's 0.
+// The areas of a parcel's watered ground, and the margin that it's judged by.
 pub data Usage { patches: Acres, slivers: Acres, margin: Acres }
   where patches >= 0, slivers >= 0, margin >= 0
 
@@ -97,8 +97,9 @@ pub proof fn sliver_costs_nothing(
   slivers.sliver_is_forgiven(gauge, rest, ground, of_rest.sifted, of_ground.sifted)
   region.counts_are_equal(patch_cells, same)
   (was, now) = (of_rest.account, of_ground.account)
-  margins_are_equal(
-    patch_cells, same, was.usage.patches, was.right, terms, was.usage.margin, now.usage.margin,
+  margins.margins_are_equal(
+    patch_cells, same, was.usage.patches, was.right, terms.gauge, was.usage.margin,
+    now.usage.margin,
   )
 }
 
@@ -119,40 +120,10 @@ pub proof fn ground_decides_account(
   slivers.sliver_is_forgiven(terms.gauge, ground, same, a, b)
   region.counts_are_equal(a.patch_cells, b.patch_cells)
   region.counts_are_equal(a.sliver_cells, b.sliver_cells)
-  margins_are_equal(
-    a.patch_cells, b.patch_cells, was.usage.patches, was.right, terms, was.usage.margin,
+  margins.margins_are_equal(
+    a.patch_cells, b.patch_cells, was.usage.patches, was.right, terms.gauge, was.usage.margin,
     now.usage.margin,
   )
-}
-
-// A margin depends only on which cells the patches have, and on the two acreages.
-pub proof fn margins_are_equal(
-  patch_cells: Region,
-  same: Region,
-  patches: Acres,
-  right: Acres,
-  terms: Terms,
-  margin: Acres,
-  other: Acres,
-) {
-  require patch_cells.is_same_as(same)
-  require is_margin_of(patch_cells, patches, right, terms.gauge, margin)
-  require is_margin_of(same, patches, right, terms.gauge, other)
-
-  claim margin == other
-
-  gauge = terms.gauge
-  prove every a: Region, b: Region {
-    if gauge.is_rim_of(patch_cells, a) and gauge.is_rim_of(same, b) { a.size() == b.size() }
-  } by {
-    slivers.rims_are_equal(gauge, patch_cells, same, a, b)
-  }
-
-  prove every a: Region, b: Region {
-    if gauge.is_halo_of(patch_cells, a) and gauge.is_halo_of(same, b) { a.size() == b.size() }
-  } by {
-    slivers.halos_are_equal(gauge, patch_cells, same, a, b)
-  }
 }
 
 // Whether each figure is the area of its own cells. Slivers change neither `patches` nor `margin`.
@@ -160,26 +131,6 @@ pub spec fn Usage.is_measured_from(self, sifted: Sifted, right: Acres, gauge: Ga
   @patches.units == gauge.grid.area(sifted.patch_cells.size())
     and @slivers.units == gauge.grid.area(sifted.sliver_cells.size())
     and is_margin_of(sifted.patch_cells, @patches, right, gauge, @margin)
-}
-
-// `patches` is the acreage that's printed for the patches.
-pub spec fn is_margin_of(
-  patch_cells: Region,
-  patches: Acres,
-  right: Acres,
-  gauge: Gauge,
-  margin: Acres,
-) -> Bool {
-  any cells: Region {
-    margin.units == gauge.grid.area(cells.size())
-      and if right == 0 {
-        cells.is_empty()
-      } else if patches > right {
-        gauge.is_rim_of(patch_cells, cells)
-      } else {
-        gauge.is_halo_of(patch_cells, cells)
-      }
-  }
 }
 
 fn measure(sifted: Sifted, right: Acres, gauge: Gauge) -> Usage {
@@ -190,22 +141,8 @@ fn measure(sifted: Sifted, right: Acres, gauge: Gauge) -> Usage {
   Usage {
     patches,
     slivers: gauge.grid.acres(sifted.sliver_cells.cell_count()),
-    margin: measure_margin(sifted.patch_cells, patches, right, gauge),
+    margin: margins.measure(sifted.patch_cells, patches, right, gauge),
   }
-}
-
-pub fn measure_margin(patch_cells: Region, patches: Acres, right: Acres, gauge: Gauge) -> Acres {
-  claim is_margin_of(patch_cells, patches, right, gauge, result)
-
-  cells = if right == 0 {
-    Region.empty()
-  } else if patches > right {
-    gauge.rim(patch_cells)
-  } else {
-    gauge.halo(patch_cells)
-  }
-
-  gauge.grid.acres(cells.cell_count())
 }
 
 // Whether the finding and the charge follow from the right and the usage.

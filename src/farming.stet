@@ -1,9 +1,10 @@
 // Judges a farm's parcels together, and shares what's found among them.
 part proofs/farming
 
-import ./billing { Account, Finding, Terms, Usage, is_margin_of }
+import ./billing { Account, Finding, Terms, Usage }
 import ./gathering
 import ./grid { Grid }
+import ./margins { is_margin_of }
 import ./region { Region }
 import ./slivers { Sifted }
 import ./units { Acres, Rate }
@@ -161,7 +162,7 @@ pub fn assess(members: [Member], terms: Terms) -> FarmAssessment {
   }
 
   (right, patches) = (tallies.sum(tally => tally.right), tallies.sum(tally => tally.patches))
-  margin = billing.measure_margin(sifted.patch_cells, patches, right, gauge)
+  margin = margins.measure(sifted.patch_cells, patches, right, gauge)
   usage = Usage { patches, slivers: tallies.sum(tally => tally.slivers), margin }
   FarmAssessment { sifted, account: settle(right, usage, tallies, terms) }
 }
@@ -203,8 +204,8 @@ pub proof fn sliver_costs_nothing(
     patches_decide_figures(terms, rest, was, now, of_was, of_now)
     figures_decide_totals(of_was.account, of_now.account, terms)
     (a, b) = (of_was.account.whole, of_now.account.whole)
-    billing.margins_are_equal(
-      patch_cells, same, a.usage.patches, a.right, terms, a.usage.margin, b.usage.margin,
+    margins.margins_are_equal(
+      patch_cells, same, a.usage.patches, a.right, terms.gauge, a.usage.margin, b.usage.margin,
     )
     figures_decide_charges(of_was.account, of_now.account, terms)
   }
@@ -283,8 +284,8 @@ pub proof fn gathering_moves_only_shares(
 
   ground_decides_totals(before, after, plain, terms)
   (whole, same) = (before.whole, after.whole)
-  billing.margins_are_equal(
-    a.patch_cells, b.patch_cells, whole.usage.patches, whole.right, terms, whole.usage.margin,
+  margins.margins_are_equal(
+    a.patch_cells, b.patch_cells, whole.usage.patches, whole.right, terms.gauge, whole.usage.margin,
     same.usage.margin,
   )
   figures_decide_gathering(before, after, plain, terms)

@@ -4,7 +4,7 @@ part proofs/slivers
 import ./connected { is_connected, is_detached }
 import ./grid { Grid }
 import ./region { Cell, Region }
-import ./stencil { fits, is_touching }
+import ./stencil { fits }
 import ./units { CellSide, MappingError }
 import ./width { Strip }
 
@@ -337,53 +337,4 @@ fn Gauge.wide_parts(self, ground: Region) -> List<Patch> {
   }
 
   patches
-}
-
-// Whether the measuring disc can cover this cell without covering any of the ground.
-pub spec fn Gauge.finds_open(self, ground: Region, x: Int, y: Int) -> Bool {
-  any east: Int, north: Int {
-    @width.has(east, north) and not is_touching(@width, ground, x - east, y - north)
-  }
-}
-
-// Whether an open cell is within the mapping error and a cell of this one.
-pub spec fn Gauge.is_near_open(self, ground: Region, x: Int, y: Int) -> Bool {
-  any east: Int, north: Int {
-    @leeway.has(east, north) and @finds_open(ground, x + east, y + north)
-  }
-}
-
-pub spec fn Gauge.is_rim_of(self, ground: Region, rim: Region) -> Bool {
-  every x: Int, y: Int {
-    rim.has(x, y) == (ground.has(x, y) and @is_near_open(ground, x, y))
-  }
-}
-
-// Returns the ground that's within the mapping error and a cell of open ground. A gap that's too
-// narrow for the measuring disc is no edge, so it's filled in first.
-pub fn Gauge.rim(self, ground: Region) -> Region {
-  claim @is_rim_of(ground, result)
-
-  blocked = stencil.sweep(@width, ground)
-  filled = stencil.places_for(@width, blocked)
-  prove every x: Int, y: Int {
-    (filled.has(x, y) and fits(@leeway, filled, x, y)) == not @is_near_open(ground, x, y)
-  } by {
-    leeway_fits_away_from_open(self, ground, blocked, filled, x, y)
-  }
-
-  ground.without(stencil.places_for(@leeway, filled))
-}
-
-pub spec fn Gauge.is_halo_of(self, ground: Region, halo: Region) -> Bool {
-  every x: Int, y: Int {
-    halo.has(x, y) == (not ground.has(x, y) and stencil.is_swept(@leeway, ground, x, y))
-  }
-}
-
-// Returns the cells outside the ground that are within the mapping error and a cell of it.
-pub fn Gauge.halo(self, ground: Region) -> Region {
-  claim @is_halo_of(ground, result)
-
-  stencil.sweep(@leeway, ground).without(ground)
 }

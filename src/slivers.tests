@@ -74,9 +74,4 @@ test "ground under a disc is forgiven only if it's small and joined to narrow gr
 
 test "with no mapping error, everything is trusted" (blocks: List<Block>) {
   expect Gauge(0, 1).sift(region_of(blocks)).sliver_cells.is_empty()
-  expect Gauge(0, 1).rim(region_of(blocks)).is_empty()
-  expect Gauge(0, 1).halo(region_of(blocks)).is_empty()
 }
-
-expect Gauge(10, 1).rim(rectangle(0, 0, 100, 50)).cell_count() == 100 * 50 - 78 * 28
-expect Gauge(10, 1).rim(Region.empty()).is_empty() and Gauge(10, 1).halo(Region.empty()).is_empty()

@@ -1,7 +1,7 @@
 // The lemmas behind the claims about patches and slivers.
 part of slivers
 
-proof fn center_is_ground(gauge: Gauge, ground: Region, x: Int, y: Int) {
+pub proof fn center_is_ground(gauge: Gauge, ground: Region, x: Int, y: Int) {
   claim if fits(gauge.width, ground, x, y) { ground.has(x, y) }
 }
 
@@ -296,103 +296,4 @@ proof fn sliver_adds_no_bend(
   prove every x: Int, y: Int {
     gauge.is_in_bend(ground, spread, x, y) == gauge.is_in_bend(rest, spread_rest, x, y)
   }
-}
-
-proof fn disc_is_symmetric(gauge: Gauge, east: Int, north: Int) {
-  claim gauge.width.has(east, north) == gauge.width.has(-east, -north)
-}
-
-proof fn sweep_blocks_disc(gauge: Gauge, ground: Region, blocked: Region, x: Int, y: Int) {
-  require stencil.is_sweep_of(gauge.width, ground, blocked)
-
-  claim blocked.has(x, y) == is_touching(gauge.width, ground, x, y)
-
-  prove every u: Int, v: Int {
-    if ground.has(u, v) and gauge.width.has(x - u, y - v) { is_touching(gauge.width, ground, x, y) }
-  } by {
-    disc_is_symmetric(gauge, x - u, y - v)
-  }
-}
-
-spec fn Gauge.fills_to(self, ground: Region, blocked: Region, filled: Region) -> Bool {
-  stencil.is_sweep_of(@width, ground, blocked) and every x: Int, y: Int {
-    filled.has(x, y) == (blocked.has(x, y) and fits(@width, blocked, x, y))
-  }
-}
-
-proof fn filling_leaves_open(
-  gauge: Gauge,
-  ground: Region,
-  blocked: Region,
-  filled: Region,
-  x: Int,
-  y: Int,
-) {
-  require gauge.fills_to(ground, blocked, filled)
-
-  claim filled.has(x, y) == not gauge.finds_open(ground, x, y)
-
-  center_is_ground(gauge, blocked, x, y)
-  prove every east: Int, north: Int {
-    if gauge.width.has(east, north) and not blocked.has(x + east, y + north) {
-      gauge.finds_open(ground, x, y)
-    }
-  } by {
-    disc_is_symmetric(gauge, east, north)
-    sweep_blocks_disc(gauge, ground, blocked, x - -east, y - -north)
-  }
-
-  prove every east: Int, north: Int {
-    if gauge.width.has(east, north) and filled.has(x, y) {
-      is_touching(gauge.width, ground, x - east, y - north)
-    }
-  }
-}
-
-proof fn leeway_fits_away_from_open(
-  gauge: Gauge,
-  ground: Region,
-  blocked: Region,
-  filled: Region,
-  x: Int,
-  y: Int,
-) {
-  require gauge.fills_to(ground, blocked, filled)
-
-  claim (filled.has(x, y) and fits(gauge.leeway, filled, x, y))
-    == not gauge.is_near_open(ground, x, y)
-
-  prove gauge.leeway.has(0, 0)
-
-  stencil.fits_cell_by_cell(gauge.leeway, filled, x, y)
-  prove every east: Int, north: Int {
-    filled.has(x + east, y + north) == not gauge.finds_open(ground, x + east, y + north)
-  } by {
-    filling_leaves_open(gauge, ground, blocked, filled, x + east, y + north)
-  }
-}
-
-// The rim depends only on which cells the ground has.
-pub proof fn rims_are_equal(gauge: Gauge, ground: Region, same: Region, a: Region, b: Region) {
-  require ground.is_same_as(same), gauge.is_rim_of(ground, a), gauge.is_rim_of(same, b)
-
-  claim a.size() == b.size()
-
-  prove every at: stencil.Position {
-    is_touching(gauge.width, ground, at.x, at.y) == is_touching(gauge.width, same, at.x, at.y)
-  }
-
-  prove every x: Int, y: Int {
-    gauge.is_near_open(ground, x, y) == gauge.is_near_open(same, x, y)
-  }
-
-  region.counts_are_equal(a, b)
-}
-
-pub proof fn halos_are_equal(gauge: Gauge, ground: Region, same: Region, a: Region, b: Region) {
-  require ground.is_same_as(same), gauge.is_halo_of(ground, a), gauge.is_halo_of(same, b)
-
-  claim a.size() == b.size()
-
-  region.counts_are_equal(a, b)
 }
