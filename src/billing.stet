@@ -1,4 +1,6 @@
 // Compares what a parcel waters with what it may water, and prices the difference.
+part proofs/billing
+
 import ./grid { Grid }
 import ./margins { is_margin_of }
 import ./region { Region }
@@ -34,10 +36,6 @@ pub fn Terms.new(
   Terms { gauge: Gauge(error, side), rate, gather }
 }
 
-pub spec fn Terms.differ_only_in_gathering(self, other: Terms) -> Bool {
-  identical(@gauge, other.gauge) and @rate == other.rate
-}
-
 // The areas of a parcel's watered ground, and the margin that it's judged by.
 pub data Usage { patches: Acres, slivers: Acres, margin: Acres }
   where patches >= 0, slivers >= 0, margin >= 0
@@ -51,14 +49,6 @@ pub type Finding =
 
 pub data Account { right: Acres, usage: Usage, finding: Finding, charge: Dollars }
 pub data Assessment { sifted: Sifted, account: Account }
-
-// Whether the account comes from this ground and its own right, and from nothing else.
-pub spec fn Assessment.is_of(self, ground: Region, terms: Terms) -> Bool {
-  opaque
-  terms.gauge.sifts_to(ground, @sifted)
-    and @account.usage.is_measured_from(@sifted, @account.right, terms.gauge)
-    and @account.is_settled_at(terms.rate)
-}
 
 pub fn assess(ground: Region, right: Acres, terms: Terms) -> Assessment {
   require right >= 0
@@ -78,61 +68,6 @@ pub fn assess(ground: Region, right: Acres, terms: Terms) -> Assessment {
   Assessment { sifted, account }
 }
 
-// A separate sliver makes no difference to the charge, whatever else the parcel waters.
-pub proof fn sliver_costs_nothing(
-  terms: Terms,
-  rest: Region,
-  ground: Region,
-  of_rest: Assessment,
-  of_ground: Assessment,
-) {
-  require terms.gauge.adds_only_slivers(rest, ground)
-  require of_rest.is_of(rest, terms), of_ground.is_of(ground, terms)
-  require of_rest.account.right == of_ground.account.right
-
-  claim of_ground.account.charge == of_rest.account.charge
-
-  (gauge, patch_cells, same) =
-    (terms.gauge, of_rest.sifted.patch_cells, of_ground.sifted.patch_cells)
-  slivers.sliver_is_forgiven(gauge, rest, ground, of_rest.sifted, of_ground.sifted)
-  region.counts_are_equal(patch_cells, same)
-  (was, now) = (of_rest.account, of_ground.account)
-  margins.margins_are_equal(
-    patch_cells, same, was.usage.patches, was.right, terms.gauge, was.usage.margin,
-    now.usage.margin,
-  )
-}
-
-pub proof fn ground_decides_account(
-  terms: Terms,
-  ground: Region,
-  same: Region,
-  of_ground: Assessment,
-  of_same: Assessment,
-) {
-  require ground.is_same_as(same), of_ground.is_of(ground, terms), of_same.is_of(same, terms)
-  require of_ground.account.right == of_same.account.right
-
-  claim of_same.account == of_ground.account
-
-  (a, b, was, now) = (of_ground.sifted, of_same.sifted, of_ground.account, of_same.account)
-  prove terms.gauge.width.has(0, 0)
-  slivers.sliver_is_forgiven(terms.gauge, ground, same, a, b)
-  region.counts_are_equal(a.patch_cells, b.patch_cells)
-  region.counts_are_equal(a.sliver_cells, b.sliver_cells)
-  margins.margins_are_equal(
-    a.patch_cells, b.patch_cells, was.usage.patches, was.right, terms.gauge, was.usage.margin,
-    now.usage.margin,
-  )
-}
-
-// Whether each figure is the area of its own cells. Slivers change neither `patches` nor `margin`.
-pub spec fn Usage.is_measured_from(self, sifted: Sifted, right: Acres, gauge: Gauge) -> Bool {
-  @patches.units == gauge.grid.area(sifted.patch_cells.size())
-    and @slivers.units == gauge.grid.area(sifted.sliver_cells.size())
-    and is_margin_of(sifted.patch_cells, @patches, right, gauge, @margin)
-}
-
 fn measure(sifted: Sifted, right: Acres, gauge: Gauge) -> Usage {
   claim result.is_measured_from(sifted, right, gauge)
   claim if sifted.patch_cells.is_empty() { result.patches == 0 }
@@ -143,28 +78,6 @@ fn measure(sifted: Sifted, right: Acres, gauge: Gauge) -> Usage {
     slivers: gauge.grid.acres(sifted.sliver_cells.cell_count()),
     margin: margins.measure(sifted.patch_cells, patches, right, gauge),
   }
-}
-
-// Whether the finding and the charge follow from the right and the usage.
-pub spec fn Account.is_settled_at(self, rate: Rate) -> Bool {
-  @is_found_rightly() and @is_priced_at(rate)
-}
-
-pub spec fn Account.is_found_rightly(self) -> Bool {
-  excess = @usage.patches.units - @right.units
-  shortfall = -excess - @usage.slivers.units
-  margin = @usage.margin.units
-  match @finding {
-    :balanced => excess <= 0 and shortfall <= 0
-    :unbilled(acres) => acres.units == excess and excess > if @right == 0 { 0 } else { margin }
-    :thin_excess(acres) => acres.units == excess and 0 < excess <= margin and @right > 0
-    :dry(acres) => acres.units == shortfall and shortfall > margin
-    :thin_shortfall(acres) => acres.units == shortfall and 0 < shortfall <= margin
-  }
-}
-
-pub spec fn Account.is_priced_at(self, rate: Rate) -> Bool {
-  -500 < @charge.units * 1000 - @finding.unbilled_acres().units * rate.units <= 500
 }
 
 fn settle(right: Acres, usage: Usage, rate: Rate) -> Account {
@@ -223,4 +136,47 @@ pub fn Finding.unbilled_acres(self) -> Acres {
 
 pub fn Finding.dry_acres(self) -> Acres {
   if self is :dry(acres) { acres } else { 0 }
+}
+
+// The rest of this file defines the words that the claims use.
+
+pub spec fn Terms.differ_only_in_gathering(self, other: Terms) -> Bool {
+  identical(@gauge, other.gauge) and @rate == other.rate
+}
+
+// Whether the account comes from this ground and its own right, and from nothing else.
+pub spec fn Assessment.is_of(self, ground: Region, terms: Terms) -> Bool {
+  opaque
+  terms.gauge.sifts_to(ground, @sifted)
+    and @account.usage.is_measured_from(@sifted, @account.right, terms.gauge)
+    and @account.is_settled_at(terms.rate)
+}
+
+// Whether each figure is the area of its own cells. Slivers change neither `patches` nor `margin`.
+pub spec fn Usage.is_measured_from(self, sifted: Sifted, right: Acres, gauge: Gauge) -> Bool {
+  @patches.units == gauge.grid.area(sifted.patch_cells.size())
+    and @slivers.units == gauge.grid.area(sifted.sliver_cells.size())
+    and is_margin_of(sifted.patch_cells, @patches, right, gauge, @margin)
+}
+
+// Whether the finding and the charge follow from the right and the usage.
+pub spec fn Account.is_settled_at(self, rate: Rate) -> Bool {
+  @is_found_rightly() and @is_priced_at(rate)
+}
+
+pub spec fn Account.is_found_rightly(self) -> Bool {
+  excess = @usage.patches.units - @right.units
+  shortfall = -excess - @usage.slivers.units
+  margin = @usage.margin.units
+  match @finding {
+    :balanced => excess <= 0 and shortfall <= 0
+    :unbilled(acres) => acres.units == excess and excess > if @right == 0 { 0 } else { margin }
+    :thin_excess(acres) => acres.units == excess and 0 < excess <= margin and @right > 0
+    :dry(acres) => acres.units == shortfall and shortfall > margin
+    :thin_shortfall(acres) => acres.units == shortfall and 0 < shortfall <= margin
+  }
+}
+
+pub spec fn Account.is_priced_at(self, rate: Rate) -> Bool {
+  -500 < @charge.units * 1000 - @finding.unbilled_acres().units * rate.units <= 500
 }

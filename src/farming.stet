@@ -20,6 +20,137 @@ data Tally { right: Acres, patches: Acres, slivers: Acres }
 pub data FarmAccount { whole: Account, parcels: List<Account> }
 pub data FarmAssessment { sifted: Sifted, account: FarmAccount }
 
+// The members are in the roll's order, which settles ties.
+pub fn assess(members: [Member], terms: Terms) -> FarmAssessment {
+  require every member in members { member.right >= 0 }
+  claim result.is_of(members, terms)
+
+  // A farm that waters within its right pays nothing, wherever its patches lie.
+  spec whole = result.account.whole
+  claim if whole.usage.patches <= whole.right {
+    whole.charge == 0 and every account in result.account.parcels { account.charge == 0 }
+  } by {
+    shares_of_nothing_are_free(result.account, terms)
+  }
+
+  // No parcel is charged for more acres than its own watered cells have beyond its own right.
+  claim every at, account in result.account.parcels {
+    account.finding.unbilled_acres().units
+      <= max(terms.grid().area(members[at].ground.size()) - members[at].right.units, 0)
+  }
+
+  (gauge, grid) = (terms.gauge, terms.grid())
+  ground = Region.union(members.map(member => member.ground))
+  prove is_joined_from(members, ground)
+  sifted = gauge.sift(ground)
+  var tallies = List<Tally>()
+  for at, member in members {
+    invariant tallies.size == at
+    invariant every i, tally in tallies {
+      tally.right == members[i].right
+        and is_area_in_both(members[i].ground, sifted.patch_cells, grid, tally.patches)
+        and is_area_in_both(members[i].ground, sifted.sliver_cells, grid, tally.slivers)
+        and tally.patches.units <= grid.area(members[i].ground.size())
+    }
+
+    tallies.push(Tally {
+      right: member.right,
+      patches: area_in_both(member.ground, sifted.patch_cells, grid),
+      slivers: area_in_both(member.ground, sifted.sliver_cells, grid),
+    })
+  }
+
+  (right, patches) = (tallies.sum(tally => tally.right), tallies.sum(tally => tally.patches))
+  margin = margins.measure(sifted.patch_cells, patches, right, gauge)
+  usage = Usage { patches, slivers: tallies.sum(tally => tally.slivers), margin }
+  FarmAssessment { sifted, account: settle(right, usage, tallies, terms) }
+}
+
+fn area_in_both(a: Region, b: Region, grid: Grid) -> Acres {
+  claim is_area_in_both(a, b, grid, result) and result.units <= grid.area(a.size())
+
+  common = a.intersection(b)
+  proof region.part_is_no_larger(common, a)
+  grid.acres(common.cell_count())
+}
+
+fn settle(right: Acres, usage: Usage, tallies: [Tally], terms: Terms) -> FarmAccount {
+  require right == tallies.sum(tally => tally.right)
+  require usage.patches == tallies.sum(tally => tally.patches)
+  require usage.slivers == tallies.sum(tally => tally.slivers)
+  claim result.whole.right == right and result.whole.usage == usage and result.is_settled_at(terms)
+  claim result.parcels.size == tallies.size and every at, account in result.parcels {
+    account.right == tallies[at].right
+      and account.usage.patches == tallies[at].patches
+      and account.usage.slivers == tallies[at].slivers
+      and account.finding.unbilled_acres().units
+        <= max(account.usage.patches.units - account.right.units, 0)
+  }
+
+  finding = billing.judge(right, usage)
+  excesses = tallies.map(tally => tally.excess())
+  unbilled = share_and_gather(finding.unbilled_acres(), excesses, terms)
+  shortfalls = tallies.map(tally => tally.shortfall())
+  dry = share_out(finding.dry_acres(), shortfalls)
+  parcels =
+    List.filled_by(tallies.size, at => tallies[at].account(unbilled[at], dry[at], terms.rate))
+  charge = parcels.sum(account => account.charge)
+  farm = FarmAccount { whole: Account { right, usage, finding, charge }, parcels }
+  prove farm.excesses() == excesses and farm.unbilled_shares() == unbilled
+  prove are_gathered_shares_of(
+    finding.unbilled_acres(),
+    farm.excesses(),
+    terms,
+    farm.unbilled_shares(),
+  )
+  prove farm.shortfalls() == shortfalls and farm.dry_shares() == dry
+  prove are_shares_of(finding.dry_acres(), farm.shortfalls(), farm.dry_shares())
+  prove every each in farm.parcels { each.is_priced_at(terms.rate) }
+  prove farm.whole.is_found_rightly()
+  prove right.units == farm.parcels.sum(each => each.right.units)
+  prove usage.patches.units == farm.parcels.sum(each => each.usage.patches.units)
+  prove usage.slivers.units == farm.parcels.sum(each => each.usage.slivers.units)
+  prove charge.units == farm.parcels.sum(each => each.charge.units)
+  farm
+}
+
+// These two are in thousandths of an acre.
+fn Tally.excess(self) -> Int { max((@patches - @right).units, 0) }
+fn Tally.shortfall(self) -> Int { max((@right - @patches - @slivers).units, 0) }
+
+// Each share is rounded down. What's left goes to the largest remainders, and to the first in a
+// tie.
+fn share_out(amount: Acres, weights: [Int]) -> List<Acres> {
+  proved require 0 <= amount.units <= weights.sum() and every weight in weights { weight >= 0 }
+  claim are_shares_of(amount, weights, result)
+
+  if amount == 0 { return List.filled(weights.size, amount) }
+  amount.split_by_weights(weights) else panic("a farm's difference comes from its parcels' own")
+}
+
+fn share_and_gather(amount: Acres, excesses: [Int], terms: Terms) -> List<Acres> {
+  proved require 0 <= amount.units <= excesses.sum() and every excess in excesses { excess >= 0 }
+  claim are_gathered_shares_of(amount, excesses, terms, result)
+  claim gathering.are_within(result, excesses)
+
+  gathering.gather(share_out(amount, excesses), excesses, terms)
+}
+
+fn Tally.account(self, unbilled: Acres, dry: Acres, rate: Rate) -> Account {
+  finding: Finding = if unbilled > 0 {
+    :unbilled(unbilled)
+  } else if dry > 0 {
+    :dry(dry)
+  } else {
+    :balanced
+  }
+
+  usage = Usage { patches: @patches, slivers: @slivers, margin: 0 }
+  Account { right: @right, usage, finding, charge: billing.price(unbilled, rate) }
+}
+
+// The rest of this file defines the words that the claims use.
+
 // Whether the accounts come from the members' ground and rights, and from nothing else.
 pub spec fn FarmAssessment.is_of(self, members: [Member], terms: Terms) -> Bool {
   opaque
@@ -121,93 +252,10 @@ pub spec fn are_shares_of(amount: Acres, weights: [Int], shares: [Acres]) -> Boo
     })
 }
 
-// The members are in the roll's order, which settles ties.
-pub fn assess(members: [Member], terms: Terms) -> FarmAssessment {
-  require every member in members { member.right >= 0 }
-  claim result.is_of(members, terms)
-
-  // A farm that waters within its right pays nothing, wherever its patches lie.
-  spec whole = result.account.whole
-  claim if whole.usage.patches <= whole.right {
-    whole.charge == 0 and every account in result.account.parcels { account.charge == 0 }
-  } by {
-    shares_of_nothing_are_free(result.account, terms)
-  }
-
-  // No parcel is charged for more acres than its own watered cells have beyond its own right.
-  claim every at, account in result.account.parcels {
-    account.finding.unbilled_acres().units
-      <= max(terms.grid().area(members[at].ground.size()) - members[at].right.units, 0)
-  }
-
-  (gauge, grid) = (terms.gauge, terms.grid())
-  ground = Region.union(members.map(member => member.ground))
-  prove is_joined_from(members, ground)
-  sifted = gauge.sift(ground)
-  var tallies = List<Tally>()
-  for at, member in members {
-    invariant tallies.size == at
-    invariant every i, tally in tallies {
-      tally.right == members[i].right
-        and is_area_in_both(members[i].ground, sifted.patch_cells, grid, tally.patches)
-        and is_area_in_both(members[i].ground, sifted.sliver_cells, grid, tally.slivers)
-        and tally.patches.units <= grid.area(members[i].ground.size())
-    }
-
-    tallies.push(Tally {
-      right: member.right,
-      patches: area_in_both(member.ground, sifted.patch_cells, grid),
-      slivers: area_in_both(member.ground, sifted.sliver_cells, grid),
-    })
-  }
-
-  (right, patches) = (tallies.sum(tally => tally.right), tallies.sum(tally => tally.patches))
-  margin = margins.measure(sifted.patch_cells, patches, right, gauge)
-  usage = Usage { patches, slivers: tallies.sum(tally => tally.slivers), margin }
-  FarmAssessment { sifted, account: settle(right, usage, tallies, terms) }
-}
-
 // Whether `now` has the same rights as `was`, and adds to its ground only what's outside `rest`.
 pub spec fn adds_only_outside(rest: Region, was: [Member], now: [Member]) -> Bool {
   was.size == now.size and every at, member in was {
     member.right == now[at].right and is_in_both(now[at].ground, rest, member.ground)
-  }
-}
-
-// A sliver that's separate from all that a farm waters makes no difference to any parcel's charge.
-pub proof fn sliver_costs_nothing(
-  terms: Terms,
-  was: [Member],
-  now: [Member],
-  of_was: FarmAssessment,
-  of_now: FarmAssessment,
-) {
-  require of_was.is_of(was, terms), of_now.is_of(now, terms)
-  require every rest: Region, ground: Region {
-    if is_joined_from(was, rest) and is_joined_from(now, ground) {
-      terms.gauge.adds_only_slivers(rest, ground) and adds_only_outside(rest, was, now)
-    }
-  }
-
-  claim of_now.account.is_charged_as(of_was.account)
-
-  (gauge, patch_cells, same) = (terms.gauge, of_was.sifted.patch_cells, of_now.sifted.patch_cells)
-  prove every rest: Region, ground: Region {
-    if is_joined_from(was, rest)
-        and gauge.sifts_to(rest, of_was.sifted)
-        and is_joined_from(now, ground)
-        and gauge.sifts_to(ground, of_now.sifted) {
-      of_now.account.is_charged_as(of_was.account)
-    }
-  } by {
-    slivers.sliver_is_forgiven(gauge, rest, ground, of_was.sifted, of_now.sifted)
-    patches_decide_figures(terms, rest, was, now, of_was, of_now)
-    figures_decide_totals(of_was.account, of_now.account, terms)
-    (a, b) = (of_was.account.whole, of_now.account.whole)
-    margins.margins_are_equal(
-      patch_cells, same, a.usage.patches, a.right, terms.gauge, a.usage.margin, b.usage.margin,
-    )
-    figures_decide_charges(of_was.account, of_now.account, terms)
   }
 }
 
@@ -228,154 +276,8 @@ pub spec fn FarmAccount.is_gathered_from(self, plain: FarmAccount, terms: Terms)
     }
 }
 
-pub proof fn gathering_moves_only_shares(
-  plain: Terms,
-  terms: Terms,
-  was: [Member],
-  now: [Member],
-  of_was: FarmAssessment,
-  of_now: FarmAssessment,
-) {
-  require plain.gather == 0, terms.differ_only_in_gathering(plain), are_same(was, now)
-  require of_was.is_of(was, plain), of_now.is_of(now, terms)
-
-  claim of_now.account.is_gathered_from(of_was.account, terms)
-
-  (gauge, a, b) = (terms.gauge, of_was.sifted, of_now.sifted)
-  prove every ground: Region, same: Region {
-    if is_joined_from(was, ground)
-        and gauge.sifts_to(ground, a)
-        and is_joined_from(now, same)
-        and gauge.sifts_to(same, b) {
-      a.patch_cells.is_same_as(b.patch_cells) and a.sliver_cells.is_same_as(b.sliver_cells)
-    }
-  } by {
-    prove ground.is_same_as(same)
-    prove gauge.width.has(0, 0)
-    slivers.sliver_is_forgiven(gauge, ground, same, a, b)
-  }
-
-  prove a.patch_cells.is_same_as(b.patch_cells) and a.sliver_cells.is_same_as(b.sliver_cells)
-  (before, after) = (of_was.account, of_now.account)
-  prove every at, account in before.parcels {
-    account.usage.patches == after.parcels[at].usage.patches
-      and account.usage.slivers == after.parcels[at].usage.slivers
-  } by {
-    (one, other) = (account.usage, after.parcels[at].usage)
-    areas_are_equal(
-      was[at].ground,
-      now[at].ground,
-      a.patch_cells,
-      b.patch_cells,
-      terms.grid(),
-      one.patches,
-      other.patches,
-    )
-    areas_are_equal(
-      was[at].ground,
-      now[at].ground,
-      a.sliver_cells,
-      b.sliver_cells,
-      terms.grid(),
-      one.slivers,
-      other.slivers,
-    )
-  }
-
-  ground_decides_totals(before, after, plain, terms)
-  (whole, same) = (before.whole, after.whole)
-  margins.margins_are_equal(
-    a.patch_cells, b.patch_cells, whole.usage.patches, whole.right, terms.gauge, whole.usage.margin,
-    same.usage.margin,
-  )
-  figures_decide_gathering(before, after, plain, terms)
-}
-
 pub spec fn are_same(was: [Member], now: [Member]) -> Bool {
   was.size == now.size and every at, member in was {
     member.right == now[at].right and member.ground.is_same_as(now[at].ground)
   }
-}
-
-fn area_in_both(a: Region, b: Region, grid: Grid) -> Acres {
-  claim is_area_in_both(a, b, grid, result) and result.units <= grid.area(a.size())
-
-  common = a.intersection(b)
-  proof region.part_is_no_larger(common, a)
-  grid.acres(common.cell_count())
-}
-
-fn settle(right: Acres, usage: Usage, tallies: [Tally], terms: Terms) -> FarmAccount {
-  require right == tallies.sum(tally => tally.right)
-  require usage.patches == tallies.sum(tally => tally.patches)
-  require usage.slivers == tallies.sum(tally => tally.slivers)
-  claim result.whole.right == right and result.whole.usage == usage and result.is_settled_at(terms)
-  claim result.parcels.size == tallies.size and every at, account in result.parcels {
-    account.right == tallies[at].right
-      and account.usage.patches == tallies[at].patches
-      and account.usage.slivers == tallies[at].slivers
-      and account.finding.unbilled_acres().units
-        <= max(account.usage.patches.units - account.right.units, 0)
-  }
-
-  finding = billing.judge(right, usage)
-  excesses = tallies.map(tally => tally.excess())
-  unbilled = share_and_gather(finding.unbilled_acres(), excesses, terms)
-  shortfalls = tallies.map(tally => tally.shortfall())
-  dry = share_out(finding.dry_acres(), shortfalls)
-  parcels =
-    List.filled_by(tallies.size, at => tallies[at].account(unbilled[at], dry[at], terms.rate))
-  charge = parcels.sum(account => account.charge)
-  farm = FarmAccount { whole: Account { right, usage, finding, charge }, parcels }
-  prove farm.excesses() == excesses and farm.unbilled_shares() == unbilled
-  prove are_gathered_shares_of(
-    finding.unbilled_acres(),
-    farm.excesses(),
-    terms,
-    farm.unbilled_shares(),
-  )
-  prove farm.shortfalls() == shortfalls and farm.dry_shares() == dry
-  prove are_shares_of(finding.dry_acres(), farm.shortfalls(), farm.dry_shares())
-  prove every each in farm.parcels { each.is_priced_at(terms.rate) }
-  prove farm.whole.is_found_rightly()
-  prove right.units == farm.parcels.sum(each => each.right.units)
-  prove usage.patches.units == farm.parcels.sum(each => each.usage.patches.units)
-  prove usage.slivers.units == farm.parcels.sum(each => each.usage.slivers.units)
-  prove charge.units == farm.parcels.sum(each => each.charge.units)
-  farm
-}
-
-// These two are in thousandths of an acre.
-fn Tally.excess(self) -> Int { max((@patches - @right).units, 0) }
-fn Tally.shortfall(self) -> Int { max((@right - @patches - @slivers).units, 0) }
-
-// Each share is rounded down. What's left goes to the largest remainders, and to the first in a
-// tie.
-fn share_out(amount: Acres, weights: [Int]) -> List<Acres> {
-  proved require 0 <= amount.units <= weights.sum() and every weight in weights { weight >= 0 }
-  claim are_shares_of(amount, weights, result)
-
-  if amount == 0 { return List.filled(weights.size, amount) }
-  amount.split_by_weights(weights) else panic("a farm's difference comes from its parcels' own")
-}
-
-fn share_and_gather(amount: Acres, excesses: [Int], terms: Terms) -> List<Acres> {
-  proved require 0 <= amount.units <= excesses.sum() and every excess in excesses { excess >= 0 }
-  claim are_gathered_shares_of(amount, excesses, terms, result)
-  claim gathering.are_within(result, excesses)
-
-  gathering.gather(share_out(amount, excesses), excesses, terms)
-}
-
-fn Tally.account(self, unbilled: Acres, dry: Acres, rate: Rate) -> Account {
-  finding: Finding = if unbilled > 0 {
-    :unbilled(unbilled)
-  } else if dry > 0 {
-    :dry(dry)
-  } else {
-    :balanced
-  }
-
-  usage = Usage { patches: @patches, slivers: @slivers, margin: 0 }
-  Account { right: @right, usage, finding, charge: billing.price(unbilled, rate) }
 }

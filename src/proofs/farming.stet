@@ -1,6 +1,106 @@
 // The lemmas behind the claims about a farm's charges.
 part of farming
 
+// A sliver that's separate from all that a farm waters makes no difference to any parcel's charge.
+pub proof fn sliver_costs_nothing(
+  terms: Terms,
+  was: [Member],
+  now: [Member],
+  of_was: FarmAssessment,
+  of_now: FarmAssessment,
+) {
+  require of_was.is_of(was, terms), of_now.is_of(now, terms)
+  require every rest: Region, ground: Region {
+    if is_joined_from(was, rest) and is_joined_from(now, ground) {
+      terms.gauge.adds_only_slivers(rest, ground) and adds_only_outside(rest, was, now)
+    }
+  }
+
+  claim of_now.account.is_charged_as(of_was.account)
+
+  (gauge, patch_cells, same) = (terms.gauge, of_was.sifted.patch_cells, of_now.sifted.patch_cells)
+  prove every rest: Region, ground: Region {
+    if is_joined_from(was, rest)
+        and gauge.sifts_to(rest, of_was.sifted)
+        and is_joined_from(now, ground)
+        and gauge.sifts_to(ground, of_now.sifted) {
+      of_now.account.is_charged_as(of_was.account)
+    }
+  } by {
+    slivers.sliver_is_forgiven(gauge, rest, ground, of_was.sifted, of_now.sifted)
+    patches_decide_figures(terms, rest, was, now, of_was, of_now)
+    figures_decide_totals(of_was.account, of_now.account, terms)
+    (a, b) = (of_was.account.whole, of_now.account.whole)
+    margins.margins_are_equal(
+      patch_cells, same, a.usage.patches, a.right, terms.gauge, a.usage.margin, b.usage.margin,
+    )
+    figures_decide_charges(of_was.account, of_now.account, terms)
+  }
+}
+
+pub proof fn gathering_moves_only_shares(
+  plain: Terms,
+  terms: Terms,
+  was: [Member],
+  now: [Member],
+  of_was: FarmAssessment,
+  of_now: FarmAssessment,
+) {
+  require plain.gather == 0, terms.differ_only_in_gathering(plain), are_same(was, now)
+  require of_was.is_of(was, plain), of_now.is_of(now, terms)
+
+  claim of_now.account.is_gathered_from(of_was.account, terms)
+
+  (gauge, a, b) = (terms.gauge, of_was.sifted, of_now.sifted)
+  prove every ground: Region, same: Region {
+    if is_joined_from(was, ground)
+        and gauge.sifts_to(ground, a)
+        and is_joined_from(now, same)
+        and gauge.sifts_to(same, b) {
+      a.patch_cells.is_same_as(b.patch_cells) and a.sliver_cells.is_same_as(b.sliver_cells)
+    }
+  } by {
+    prove ground.is_same_as(same)
+    prove gauge.width.has(0, 0)
+    slivers.sliver_is_forgiven(gauge, ground, same, a, b)
+  }
+
+  prove a.patch_cells.is_same_as(b.patch_cells) and a.sliver_cells.is_same_as(b.sliver_cells)
+  (before, after) = (of_was.account, of_now.account)
+  prove every at, account in before.parcels {
+    account.usage.patches == after.parcels[at].usage.patches
+      and account.usage.slivers == after.parcels[at].usage.slivers
+  } by {
+    (one, other) = (account.usage, after.parcels[at].usage)
+    areas_are_equal(
+      was[at].ground,
+      now[at].ground,
+      a.patch_cells,
+      b.patch_cells,
+      terms.grid(),
+      one.patches,
+      other.patches,
+    )
+    areas_are_equal(
+      was[at].ground,
+      now[at].ground,
+      a.sliver_cells,
+      b.sliver_cells,
+      terms.grid(),
+      one.slivers,
+      other.slivers,
+    )
+  }
+
+  ground_decides_totals(before, after, plain, terms)
+  (whole, same) = (before.whole, after.whole)
+  margins.margins_are_equal(
+    a.patch_cells, b.patch_cells, whole.usage.patches, whole.right, terms.gauge, whole.usage.margin,
+    same.usage.margin,
+  )
+  figures_decide_gathering(before, after, plain, terms)
+}
+
 proof fn shares_of_nothing_are_free(farm: FarmAccount, terms: Terms) {
   require farm.is_settled_at(terms), farm.whole.usage.patches <= farm.whole.right
 
