@@ -72,6 +72,8 @@ pub fn count_without_room(after: [Acres], terms: Terms) -> Int {
   count
 }
 
+// The rest of this file defines the words that the claims use.
+
 // Which small shares stay for lack of room depends only on the shares, the excesses and the terms.
 pub spec fn gathers_to(shares: [Acres], excesses: [Int], terms: Terms, after: [Acres]) -> Bool {
   opaque

@@ -39,24 +39,144 @@ pub data Patch { cells: Region, inner_cell: Cell }
 // `patch_cells` is all the patches together, and `sliver_cells` is the rest.
 pub data Sifted { patches: List<Patch>, patch_cells: Region, sliver_cells: Region }
 
+pub fn Gauge.sift(self, ground: Region) -> Sifted {
+  claim @sifts_to(ground, result)
+
+  // Ground under a disc that fits is forgiven only in a bend, and no patch is one.
+  claim @keeps_discs(ground, result.patch_cells)
+  claim every patch in result.patches { not @finds_bend(patch.cells, ground) }
+
+  // Each watered cell is in the patches or the slivers, and never both.
+  claim every x: Int, y: Int {
+    if result.patch_cells.has(x, y) { ground.has(x, y) }
+  }
+
+  claim every x: Int, y: Int {
+    result.sliver_cells.has(x, y) == (ground.has(x, y) and not result.patch_cells.has(x, y))
+  }
+
+  // Each of those in the patches is in one that has room for a disc as wide as the mapping error.
+  claim every x: Int, y: Int {
+    result.patch_cells.has(x, y) == any patch in result.patches { patch.cells.has(x, y) }
+  }
+
+  claim every patch in result.patches { @passes(patch) }
+  claim if @finds_narrow(ground) { result.patch_cells.is_empty() }
+
+  trimmed = @trim(ground)
+  parts = @wide_parts(trimmed)
+  prove every part in parts { not @finds_narrow(ground) } by {
+    stencil.fits_in_more(@width, part.cells, ground, part.inner_cell.x, part.inner_cell.y)
+  }
+
+  spread = Region.union(parts.map(part => part.cells))
+  proof patches_make_spread(self, ground, trimmed, parts, spread)
+  spec all_parts = parts
+  (patches, bends) = @set_bends_apart(parts, ground)
+  spec all_spread = spread
+  patch_cells = spread.without(bends)
+  proof patches_make_their_cells(self, ground, all_parts, patches, all_spread, bends, patch_cells)
+  proof bends_leave_patches(self, ground, trimmed, all_parts, all_spread, patch_cells)
+  sliver_cells = ground.without(patch_cells)
+  Sifted { patches, patch_cells, sliver_cells }
+}
+
+// Returns the patches that aren't bends, and the cells of those that are.
+fn Gauge.set_bends_apart(self, take parts: List<Patch>, ground: Region) -> (List<Patch>, Region) {
+  proved require every part in parts { part.cells.is_within(ground) }
+  claim result.0 == (old parts).filter(part => not @finds_bend(part.cells, ground))
+  claim every x: Int, y: Int {
+    result.1.has(x, y)
+      == any part in old parts { part.cells.has(x, y) and @finds_bend(part.cells, ground) }
+  }
+
+  var patches = List<Patch>(), bends = List<Region>()
+  for at, part in take parts {
+    invariant every x: Int, y: Int {
+      region.any_has(bends, x, y) == any each in (old parts)[..at] {
+        each.cells.has(x, y) and @finds_bend(each.cells, ground)
+      }
+    }
+
+    if @is_bend(part.cells, ground) { bends.push(part.cells) } else { patches.push(part) }
+  }
+
+  (patches, Region.union(bends))
+}
+
+// The disc can fit where a sliver bends or crosses another. That leaves a small patch on a sliver,
+// and any other ground that a patch touches is a sliver.
+fn Gauge.is_bend(self, patch: Region, ground: Region) -> Bool {
+  proved require patch.is_within(ground)
+  claim result == @finds_bend(patch, ground)
+
+  (side, length) = (@grid.side.units, (@error + @grid.side).units)
+  patch.cell_count() <= 5 * length * length / (side * side) and connected.is_attached(patch, ground)
+}
+
+// Sweeping with the larger disc keeps a field's square corners, which the smaller one can't get
+// into. It still cuts off a sliver that trails away from a field.
+fn Gauge.trim(self, ground: Region) -> Region {
+  claim @trims_to(ground, result)
+
+  places = stencil.places_for(@width, ground)
+  prove every x: Int, y: Int { places.has(x, y) == fits(@width, ground, x, y) } by {
+    center_is_ground(self, ground, x, y)
+  }
+
+  stencil.swept_by(@reach, places, ground)
+}
+
+fn Gauge.wide_parts(self, ground: Region) -> List<Patch> {
+  claim @are_wide_parts(result, ground)
+  claim every x: Int, y: Int { result.count(patch => patch.cells.has(x, y)) <= 1 }
+  claim every patch in result { @passes(patch) }
+  claim every patch in result {
+    every x: Int, y: Int {
+      if patch.cells.has(x, y) { ground.has(x, y) }
+    }
+  }
+
+  var patches = List<Patch>()
+  parts = connected.parts(ground)
+  prove every x: Int, y: Int {
+    if fits(@width, ground, x, y) { ground.has(x, y) }
+  } by {
+    center_is_ground(self, ground, x, y)
+  }
+
+  for at, cells in parts {
+    invariant every x: Int, y: Int {
+      patches.count(patch => patch.cells.has(x, y)) <= Int(region.any_has(parts[..at], x, y))
+    }
+
+    invariant every x: Int, y: Int {
+      if fits(@width, ground, x, y) and region.any_has(parts[..at], x, y) {
+        any patch in patches { patch.cells.has(x, y) }
+      }
+    }
+
+    places = stencil.places_for(@width, cells)
+    prove every x: Int, y: Int {
+      if fits(@width, ground, x, y) and cells.has(x, y) { places.has(x, y) }
+    } by {
+      width.disc_stays_in_part(@width, @error.units, @grid.side.units, cells, ground, x, y)
+    }
+
+    if not places.is_empty() { patches.push(Patch { cells, inner_cell: places.middle() }) }
+  }
+
+  patches
+}
+
+// The rest of this file defines the words that the claims use.
+
 pub spec fn Gauge.passes(self, patch: Patch) -> Bool {
   fits(@width, patch.cells, patch.inner_cell.x, patch.inner_cell.y)
 }
 
 pub spec fn Gauge.finds_narrow(self, ground: Region) -> Bool {
   every x: Int, y: Int { not fits(@width, ground, x, y) }
-}
-
-// Ground that's in a strip narrower than the stated error, at any angle, is found to be narrow.
-pub proof fn strips_are_narrow(gauge: Gauge, strip: Strip, ground: Region) {
-  require strip.is_narrower_than(gauge.error.units), strip.holds(ground, gauge.grid)
-
-  claim gauge.finds_narrow(ground)
-
-  prove every x: Int, y: Int { not fits(gauge.width, ground, x, y) } by {
-    width.disc_overhangs_strip(gauge.width, gauge.error.units, gauge.grid, strip, x, y)
-    stencil.fits_cell_by_cell(gauge.width, ground, x, y)
-  }
 }
 
 // Whether `near` is the ground that's in reach of a place where the disc's center fits.
@@ -155,134 +275,6 @@ pub spec fn Gauge.adds_only_slivers(self, rest: Region, ground: Region) -> Bool 
   }
 }
 
-// A separate sliver is forgiven whole, and the patches are what they'd be without it.
-pub proof fn sliver_is_forgiven(
-  gauge: Gauge,
-  rest: Region,
-  ground: Region,
-  of_rest: Sifted,
-  of_ground: Sifted,
-) {
-  require gauge.adds_only_slivers(rest, ground)
-  require gauge.sifts_to(rest, of_rest), gauge.sifts_to(ground, of_ground)
-
-  claim of_ground.patch_cells.is_same_as(of_rest.patch_cells)
-  claim every x: Int, y: Int {
-    if ground.has(x, y) and not rest.has(x, y) { of_ground.sliver_cells.has(x, y) }
-  }
-
-  prove every x: Int, y: Int {
-    fits(gauge.width, ground, x, y) == fits(gauge.width, rest, x, y)
-  } by {
-    sliver_adds_no_place(gauge, rest, ground, x, y)
-  }
-
-  prove every near: Region, spread: Region, near_rest: Region, spread_rest: Region {
-    if gauge.trims_to(ground, near)
-        and gauge.spreads_to(ground, near, spread)
-        and gauge.forgives_to(ground, spread, of_ground.patch_cells)
-        and gauge.trims_to(rest, near_rest)
-        and gauge.spreads_to(rest, near_rest, spread_rest)
-        and gauge.forgives_to(rest, spread_rest, of_rest.patch_cells) {
-      of_ground.patch_cells.is_same_as(of_rest.patch_cells)
-    }
-  } by {
-    sliver_adds_no_reach(gauge, rest, ground, near_rest, near)
-    sliver_adds_no_patch(gauge, rest, ground, near_rest, near, spread_rest, spread)
-    sliver_adds_no_bend(
-      gauge, rest, ground, spread_rest, spread, of_rest.patch_cells, of_ground.patch_cells,
-    )
-  }
-}
-
-pub fn Gauge.sift(self, ground: Region) -> Sifted {
-  claim @sifts_to(ground, result)
-
-  // Ground under a disc that fits is forgiven only in a bend, and no patch is one.
-  claim @keeps_discs(ground, result.patch_cells)
-  claim every patch in result.patches { not @finds_bend(patch.cells, ground) }
-
-  // Each watered cell is in the patches or the slivers, and never both.
-  claim every x: Int, y: Int {
-    if result.patch_cells.has(x, y) { ground.has(x, y) }
-  }
-
-  claim every x: Int, y: Int {
-    result.sliver_cells.has(x, y) == (ground.has(x, y) and not result.patch_cells.has(x, y))
-  }
-
-  // Each of those in the patches is in one that has room for a disc as wide as the mapping error.
-  claim every x: Int, y: Int {
-    result.patch_cells.has(x, y) == any patch in result.patches { patch.cells.has(x, y) }
-  }
-
-  claim every patch in result.patches { @passes(patch) }
-  claim if @finds_narrow(ground) { result.patch_cells.is_empty() }
-
-  trimmed = @trim(ground)
-  parts = @wide_parts(trimmed)
-  prove every part in parts { not @finds_narrow(ground) } by {
-    stencil.fits_in_more(@width, part.cells, ground, part.inner_cell.x, part.inner_cell.y)
-  }
-
-  spread = Region.union(parts.map(part => part.cells))
-  proof patches_make_spread(self, ground, trimmed, parts, spread)
-  spec all_parts = parts
-  (patches, bends) = @set_bends_apart(parts, ground)
-  spec all_spread = spread
-  patch_cells = spread.without(bends)
-  proof patches_make_their_cells(self, ground, all_parts, patches, all_spread, bends, patch_cells)
-  proof bends_leave_patches(self, ground, trimmed, all_parts, all_spread, patch_cells)
-  sliver_cells = ground.without(patch_cells)
-  Sifted { patches, patch_cells, sliver_cells }
-}
-
-// Returns the patches that aren't bends, and the cells of those that are.
-fn Gauge.set_bends_apart(self, take parts: List<Patch>, ground: Region) -> (List<Patch>, Region) {
-  proved require every part in parts { part.cells.is_within(ground) }
-  claim result.0 == (old parts).filter(part => not @finds_bend(part.cells, ground))
-  claim every x: Int, y: Int {
-    result.1.has(x, y)
-      == any part in old parts { part.cells.has(x, y) and @finds_bend(part.cells, ground) }
-  }
-
-  var patches = List<Patch>(), bends = List<Region>()
-  for at, part in take parts {
-    invariant every x: Int, y: Int {
-      region.any_has(bends, x, y) == any each in (old parts)[..at] {
-        each.cells.has(x, y) and @finds_bend(each.cells, ground)
-      }
-    }
-
-    if @is_bend(part.cells, ground) { bends.push(part.cells) } else { patches.push(part) }
-  }
-
-  (patches, Region.union(bends))
-}
-
-// The disc can fit where a sliver bends or crosses another. That leaves a small patch on a sliver,
-// and any other ground that a patch touches is a sliver.
-fn Gauge.is_bend(self, patch: Region, ground: Region) -> Bool {
-  proved require patch.is_within(ground)
-  claim result == @finds_bend(patch, ground)
-
-  (side, length) = (@grid.side.units, (@error + @grid.side).units)
-  patch.cell_count() <= 5 * length * length / (side * side) and connected.is_attached(patch, ground)
-}
-
-// Sweeping with the larger disc keeps a field's square corners, which the smaller one can't get
-// into. It still cuts off a sliver that trails away from a field.
-fn Gauge.trim(self, ground: Region) -> Region {
-  claim @trims_to(ground, result)
-
-  places = stencil.places_for(@width, ground)
-  prove every x: Int, y: Int { places.has(x, y) == fits(@width, ground, x, y) } by {
-    center_is_ground(self, ground, x, y)
-  }
-
-  stencil.swept_by(@reach, places, ground)
-}
-
 spec fn Gauge.are_wide_parts(self, patches: [Patch], ground: Region) -> Bool {
   (every patch in patches {
     @passes(patch)
@@ -295,46 +287,4 @@ spec fn Gauge.are_wide_parts(self, patches: [Patch], ground: Region) -> Bool {
         any patch in patches { patch.cells.has(x, y) }
       }
     }
-}
-
-fn Gauge.wide_parts(self, ground: Region) -> List<Patch> {
-  claim @are_wide_parts(result, ground)
-  claim every x: Int, y: Int { result.count(patch => patch.cells.has(x, y)) <= 1 }
-  claim every patch in result { @passes(patch) }
-  claim every patch in result {
-    every x: Int, y: Int {
-      if patch.cells.has(x, y) { ground.has(x, y) }
-    }
-  }
-
-  var patches = List<Patch>()
-  parts = connected.parts(ground)
-  prove every x: Int, y: Int {
-    if fits(@width, ground, x, y) { ground.has(x, y) }
-  } by {
-    center_is_ground(self, ground, x, y)
-  }
-
-  for at, cells in parts {
-    invariant every x: Int, y: Int {
-      patches.count(patch => patch.cells.has(x, y)) <= Int(region.any_has(parts[..at], x, y))
-    }
-
-    invariant every x: Int, y: Int {
-      if fits(@width, ground, x, y) and region.any_has(parts[..at], x, y) {
-        any patch in patches { patch.cells.has(x, y) }
-      }
-    }
-
-    places = stencil.places_for(@width, cells)
-    prove every x: Int, y: Int {
-      if fits(@width, ground, x, y) and cells.has(x, y) { places.has(x, y) }
-    } by {
-      width.disc_stays_in_part(@width, @error.units, @grid.side.units, cells, ground, x, y)
-    }
-
-    if not places.is_empty() { patches.push(Patch { cells, inner_cell: places.middle() }) }
-  }
-
-  patches
 }

@@ -1,6 +1,58 @@
 // The lemmas behind the claims about patches and slivers.
 part of slivers
 
+// Ground that's in a strip narrower than the stated error, at any angle, is found to be narrow.
+pub proof fn strips_are_narrow(gauge: Gauge, strip: Strip, ground: Region) {
+  require strip.is_narrower_than(gauge.error.units), strip.holds(ground, gauge.grid)
+
+  claim gauge.finds_narrow(ground)
+
+  prove every x: Int, y: Int { not fits(gauge.width, ground, x, y) } by {
+    width.disc_overhangs_strip(gauge.width, gauge.error.units, gauge.grid, strip, x, y)
+    stencil.fits_cell_by_cell(gauge.width, ground, x, y)
+  }
+}
+
+// A separate sliver is forgiven whole, and the patches are what they'd be without it.
+pub proof fn sliver_is_forgiven(
+  gauge: Gauge,
+  rest: Region,
+  ground: Region,
+  of_rest: Sifted,
+  of_ground: Sifted,
+) {
+  require gauge.adds_only_slivers(rest, ground)
+  require gauge.sifts_to(rest, of_rest), gauge.sifts_to(ground, of_ground)
+
+  claim of_ground.patch_cells.is_same_as(of_rest.patch_cells)
+  claim every x: Int, y: Int {
+    if ground.has(x, y) and not rest.has(x, y) { of_ground.sliver_cells.has(x, y) }
+  }
+
+  prove every x: Int, y: Int {
+    fits(gauge.width, ground, x, y) == fits(gauge.width, rest, x, y)
+  } by {
+    sliver_adds_no_place(gauge, rest, ground, x, y)
+  }
+
+  prove every near: Region, spread: Region, near_rest: Region, spread_rest: Region {
+    if gauge.trims_to(ground, near)
+        and gauge.spreads_to(ground, near, spread)
+        and gauge.forgives_to(ground, spread, of_ground.patch_cells)
+        and gauge.trims_to(rest, near_rest)
+        and gauge.spreads_to(rest, near_rest, spread_rest)
+        and gauge.forgives_to(rest, spread_rest, of_rest.patch_cells) {
+      of_ground.patch_cells.is_same_as(of_rest.patch_cells)
+    }
+  } by {
+    sliver_adds_no_reach(gauge, rest, ground, near_rest, near)
+    sliver_adds_no_patch(gauge, rest, ground, near_rest, near, spread_rest, spread)
+    sliver_adds_no_bend(
+      gauge, rest, ground, spread_rest, spread, of_rest.patch_cells, of_ground.patch_cells,
+    )
+  }
+}
+
 pub proof fn center_is_ground(gauge: Gauge, ground: Region, x: Int, y: Int) {
   claim if fits(gauge.width, ground, x, y) { ground.has(x, y) }
 }
