@@ -12,7 +12,7 @@ import ./region { Region, Spot, any_has }
 import ./rights
 import ./slivers { Patch, Sifted }
 import ./units { Acres }
-import ./width { Strip }
+import ./proofs/width { Strip }
 
 // What a field waters in one parcel, or outside them all, and the part of that which is forgiven.
 pub data Portion { field: Size, parcel: Size?, cell_count: Int, slivers: Spot? }

@@ -6,7 +6,7 @@ import ./grid { Grid }
 import ./region { Cell, Region }
 import ./stencil { fits }
 import ./units { CellSide, MappingError }
-import ./width { Strip }
+import ./proofs/width { Strip }
 
 // `width` is a disc that's as wide as the mapping error. `reach` has that error as its radius.
 // `leeway` reaches a cell farther, since the grid can move an edge too, unless there's no error.

@@ -1,9 +1,9 @@
 // Says in feet what the measuring disc measures. This module has only definitions and proofs, and
 // its lengths are in thousandths of a foot.
-import ./connected { is_detached }
-import ./grid { Grid }
-import ./region { Region }
-import ./stencil { fits, inner_span, is_disc, is_in_disc }
+import ../connected { is_detached }
+import ../grid { Grid }
+import ../region { Region }
+import ../stencil { fits, inner_span, is_disc, is_in_disc }
 
 // An endless straight strip at any angle. (east, north) is a direction that points across it.
 pub spec data Strip { east: Int, north: Int, low: Int, high: Int }
