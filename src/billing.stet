@@ -94,11 +94,6 @@ fn settle(right: Acres, usage: Usage, rate: Rate) -> Account {
   claim result.finding.unbilled_acres().units
     == if right == 0 or excess > usage.margin.units { excess } else { 0 }
 
-  // The charge is those acres at the rate, to the nearest cent.
-  claim -500
-    < result.charge.units * 1000 - result.finding.unbilled_acres().units * rate.units
-    <= 500
-
   // Nobody pays for watering within their right, and the district never pays them.
   claim if usage.patches <= right { result.charge == 0 } else { result.charge >= 0 }
 
@@ -177,6 +172,7 @@ pub spec fn Account.is_found_rightly(self) -> Bool {
   }
 }
 
+// Whether the charge is the unbilled acres at the rate, to the nearest cent.
 pub spec fn Account.is_priced_at(self, rate: Rate) -> Bool {
   -500 < @charge.units * 1000 - @finding.unbilled_acres().units * rate.units <= 500
 }

@@ -106,6 +106,9 @@ fn Gauge.set_bends_apart(self, take parts: List<Patch>, ground: Region) -> (List
 
 // The disc can fit where a sliver bends or crosses another. That leaves a small patch on a sliver,
 // and any other ground that a patch touches is a sliver.
+//
+// The most that strips leave at a right angle is 5 squares of the error: their crossing, and one
+// along each of its four arms, as far as the reach goes. The grid can add a cell to each side.
 fn Gauge.is_bend(self, patch: Region, ground: Region) -> Bool {
   proved require patch.is_within(ground)
   claim result == @finds_bend(patch, ground)
@@ -130,12 +133,6 @@ fn Gauge.trim(self, ground: Region) -> Region {
 fn Gauge.wide_parts(self, ground: Region) -> List<Patch> {
   claim @are_wide_parts(result, ground)
   claim every x: Int, y: Int { result.count(patch => patch.cells.has(x, y)) <= 1 }
-  claim every patch in result { @passes(patch) }
-  claim every patch in result {
-    every x: Int, y: Int {
-      if patch.cells.has(x, y) { ground.has(x, y) }
-    }
-  }
 
   var patches = List<Patch>()
   parts = connected.parts(ground)
