@@ -114,22 +114,24 @@ fn settle(right: Acres, usage: Usage, tallies: [Tally], terms: Terms) -> FarmAcc
   farm
 }
 
-// These two are in thousandths of an acre.
-fn Tally.excess(self) -> Int { max((@patches - @right).units, 0) }
-fn Tally.shortfall(self) -> Int { max((@right - @patches - @slivers).units, 0) }
+fn Tally.excess(self) -> Acres { max(@patches - @right, 0) }
+fn Tally.shortfall(self) -> Acres { max(@right - @patches - @slivers, 0) }
 
 // Each share is rounded down. What's left goes to the largest remainders, and to the first in a
 // tie.
-fn share_out(amount: Acres, weights: [Int]) -> List<Acres> {
-  proved require 0 <= amount.units <= weights.sum() and every weight in weights { weight >= 0 }
+fn share_out(amount: Acres, weights: [Acres]) -> List<Acres> {
+  proved require 0 <= amount.units <= weights.sum(weight => weight.units)
+    and every weight in weights { weight >= 0 }
   claim are_shares_of(amount, weights, result)
 
   if amount == 0 { return List.filled(weights.size, amount) }
-  amount.split_by_weights(weights) else panic("a farm's difference comes from its parcels' own")
+  amount.split_by_weights(weights.map(weight => weight.units))
+    else panic("a farm's difference comes from its parcels' own")
 }
 
-fn share_and_gather(amount: Acres, excesses: [Int], terms: Terms) -> List<Acres> {
-  proved require 0 <= amount.units <= excesses.sum() and every excess in excesses { excess >= 0 }
+fn share_and_gather(amount: Acres, excesses: [Acres], terms: Terms) -> List<Acres> {
+  proved require 0 <= amount.units <= excesses.sum(excess => excess.units)
+    and every excess in excesses { excess >= 0 }
   claim are_gathered_shares_of(amount, excesses, terms, result)
   claim gathering.are_within(result, excesses)
 
@@ -205,14 +207,12 @@ pub spec fn FarmAccount.is_settled_at(self, terms: Terms) -> Bool {
     and @whole.charge.units == @parcels.sum(each => each.charge.units)
 }
 
-spec fn FarmAccount.excesses(self) -> [Int] {
-  @parcels.map(each => max(each.usage.patches.units - each.right.units, 0))
+spec fn FarmAccount.excesses(self) -> [Acres] {
+  @parcels.map(each => max(each.usage.patches - each.right, 0))
 }
 
-spec fn FarmAccount.shortfalls(self) -> [Int] {
-  @parcels.map(
-    each => max(each.right.units - each.usage.patches.units - each.usage.slivers.units, 0)
-  )
+spec fn FarmAccount.shortfalls(self) -> [Acres] {
+  @parcels.map(each => max(each.right - each.usage.patches - each.usage.slivers, 0))
 }
 
 spec fn FarmAccount.dry_shares(self) -> [Acres] { @parcels.map(each => each.finding.dry_acres()) }
@@ -223,7 +223,7 @@ spec fn FarmAccount.unbilled_shares(self) -> [Acres] {
 
 spec fn are_gathered_shares_of(
   amount: Acres,
-  excesses: [Int],
+  excesses: [Acres],
   terms: Terms,
   after: [Acres],
 ) -> Bool {
@@ -235,20 +235,22 @@ spec fn are_gathered_shares_of(
 
 // Whether they add up, and each is within its weight and within a thousandth of its proportion.
 // Which of them are rounded up depends only on the amount and the weights.
-pub spec fn are_shares_of(amount: Acres, weights: [Int], shares: [Acres]) -> Bool {
-  total = weights.sum()
+pub spec fn are_shares_of(amount: Acres, weights: [Acres], shares: [Acres]) -> Bool {
+  total = weights.sum(weight => weight.units)
   shares.size == weights.size
     and shares.sum(share => share.units) == amount.units
     and every at, share in shares {
-      0 <= share.units <= weights[at]
+      0 <= share <= weights[at]
         and if amount == 0 {
           share == 0
         } else {
-          -total < share.units * total - amount.units * weights[at] < total
+          -total < share.units * total - amount.units * weights[at].units < total
         }
     }
     and (amount == 0 or any same: List<Int> {
-      same == weights and amount.split_by_weights(same) is some(split) and split == shares
+      same == weights.map(weight => weight.units)
+        and amount.split_by_weights(same) is some(split)
+        and split == shares
     })
 }
 

@@ -2,8 +2,8 @@
 import ./billing { Terms }
 import ./units { Acres }
 
-// The shares are in the roll's order. Each parcel's excess is in thousandths of an acre.
-pub fn gather(shares: [Acres], excesses: [Int], terms: Terms) -> List<Acres> {
+// The shares, and the parcels' own excesses, are in the roll's order.
+pub fn gather(shares: [Acres], excesses: [Acres], terms: Terms) -> List<Acres> {
   proved require are_within(shares, excesses)
   claim follows_rule(shares, excesses, terms, result)
   claim does_no_harm(shares, excesses, result)
@@ -25,14 +25,14 @@ pub fn gather(shares: [Acres], excesses: [Int], terms: Terms) -> List<Acres> {
     invariant if terms.gather == 0 { gathered == shares }
     invariant every i in order[..done] {
       if i != largest and is_small(shares[i], terms) {
-        gathered[i] == 0 or gathered[largest].units + shares[i].units > excesses[largest]
+        gathered[i] == 0 or gathered[largest].units + shares[i].units > excesses[largest].units
       }
     }
 
     if at == largest or billing.price(shares[at], terms.rate) >= terms.gather { continue }
 
     // No parcel may be charged for more acres than it waters beyond its own right.
-    if (gathered[largest] + gathered[at]).units <= excesses[largest] {
+    if gathered[largest] + gathered[at] <= excesses[largest] {
       gathered[largest] += gathered[at]
       gathered[at] = 0
     }
@@ -43,7 +43,7 @@ pub fn gather(shares: [Acres], excesses: [Int], terms: Terms) -> List<Acres> {
 
 // Counts the small shares that gathering had no room for, from the shares that it left.
 pub fn count_without_room(after: [Acres], terms: Terms) -> Int {
-  claim every shares: List<Acres>, excesses: List<Int>, largest: Int {
+  claim every shares: List<Acres>, excesses: List<Acres>, largest: Int {
     if are_within(shares, excesses)
         and gathers_to(shares, excesses, terms, after)
         and is_first_largest(largest, shares) {
@@ -75,12 +75,12 @@ pub fn count_without_room(after: [Acres], terms: Terms) -> Int {
 // The rest of this file defines the words that the claims use.
 
 // Which small shares stay for lack of room depends only on the shares, the excesses and the terms.
-pub spec fn gathers_to(shares: [Acres], excesses: [Int], terms: Terms, after: [Acres]) -> Bool {
+pub spec fn gathers_to(shares: [Acres], excesses: [Acres], terms: Terms, after: [Acres]) -> Bool {
   opaque
   follows_rule(shares, excesses, terms, after)
     and does_no_harm(shares, excesses, after)
     and (terms.gather > 0 or after == shares)
-    and any same: List<Int>, given: List<Acres> {
+    and any same: List<Acres>, given: List<Acres> {
       same == excesses
         and given == shares
         and are_within(given, same)
@@ -90,7 +90,7 @@ pub spec fn gathers_to(shares: [Acres], excesses: [Int], terms: Terms, after: [A
 
 // Whether each small share has moved whole, unless the largest has no room left for it, and the
 // others have stayed.
-pub spec fn follows_rule(shares: [Acres], excesses: [Int], terms: Terms, after: [Acres]) -> Bool {
+pub spec fn follows_rule(shares: [Acres], excesses: [Acres], terms: Terms, after: [Acres]) -> Bool {
   after.size == shares.size
     and excesses.size == shares.size
     and (shares.is_empty() or any largest in 0..shares.size {
@@ -99,7 +99,7 @@ pub spec fn follows_rule(shares: [Acres], excesses: [Int], terms: Terms, after: 
           after[at] >= share
         } else if is_small(share, terms) {
           after[at] == 0
-            or (after[at] == share and after[largest].units + share.units > excesses[largest])
+            or (after[at] == share and after[largest].units + share.units > excesses[largest].units)
         } else {
           after[at] == share
         }
@@ -109,7 +109,7 @@ pub spec fn follows_rule(shares: [Acres], excesses: [Int], terms: Terms, after: 
 
 // Whether the farm has the same acres, no parcel has more than its own excess, and one that had no
 // share still has none.
-pub spec fn does_no_harm(shares: [Acres], excesses: [Int], after: [Acres]) -> Bool {
+pub spec fn does_no_harm(shares: [Acres], excesses: [Acres], after: [Acres]) -> Bool {
   after.size == shares.size
     and after.sum(share => share.units) == shares.sum(share => share.units)
     and are_within(after, excesses)
@@ -118,8 +118,8 @@ pub spec fn does_no_harm(shares: [Acres], excesses: [Int], after: [Acres]) -> Bo
     }
 }
 
-pub spec fn are_within(shares: [Acres], excesses: [Int]) -> Bool {
-  shares.size == excesses.size and every at, share in shares { 0 <= share.units <= excesses[at] }
+pub spec fn are_within(shares: [Acres], excesses: [Acres]) -> Bool {
+  shares.size == excesses.size and every at, share in shares { 0 <= share <= excesses[at] }
 }
 
 spec fn is_first_largest(largest: Int, shares: [Acres]) -> Bool {

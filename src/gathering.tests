@@ -3,7 +3,7 @@ const terms = Terms(side: 1, error: 10, rate: 40, gather: 10)
 
 // Each parcel's excess is this much more than its share.
 fn with_room(room: Acres, shares: [Acres], given: Terms = terms) -> List<Acres> {
-  gather(shares, shares.map(share => (share + room).units), given)
+  gather(shares, shares.map(share => share + room), given)
 }
 
 test "a share is small only if its charge is below the limit" {
