@@ -17,7 +17,8 @@ data Tally { right: Acres, patches: Acres, slivers: Acres }
   where right >= 0, patches >= 0, slivers >= 0
 
 // Only the `whole` has a margin. A parcel's finding is its share, and is balanced if that's 0.
-pub data FarmAccount { whole: Account, parcels: List<Account> }
+// `without_room` counts the small shares that gathering had no room for.
+pub data FarmAccount { whole: Account, parcels: List<Account>, without_room: Int }
 pub data FarmAssessment { sifted: Sifted, account: FarmAccount }
 
 // The members are in the roll's order, which settles ties.
@@ -95,7 +96,8 @@ fn settle(right: Acres, usage: Usage, tallies: [Tally], terms: Terms) -> FarmAcc
   parcels =
     List.filled_by(tallies.size, at => tallies[at].account(unbilled[at], dry[at], terms.rate))
   charge = parcels.sum(account => account.charge)
-  farm = FarmAccount { whole: Account { right, usage, finding, charge }, parcels }
+  without_room = gathering.count_without_room(unbilled, terms)
+  farm = FarmAccount { whole: Account { right, usage, finding, charge }, parcels, without_room }
   prove farm.excesses() == excesses and farm.unbilled_shares() == unbilled
   prove are_gathered_shares_of(
     finding.unbilled_acres(),
@@ -202,6 +204,7 @@ pub spec fn FarmAccount.is_settled_at(self, terms: Terms) -> Bool {
       terms,
       @unbilled_shares(),
     )
+    and gathering.is_count_without_room(@without_room, @unbilled_shares(), terms)
     and are_shares_of(@whole.finding.dry_acres(), @shortfalls(), @dry_shares())
     and (every each in @parcels { each.is_priced_at(terms.rate) })
     and @whole.charge.units == @parcels.sum(each => each.charge.units)

@@ -50,6 +50,12 @@ test "gathering never charges a parcel for acres that it doesn't water or has a 
     == [:unbilled(0.1), :unbilled(2)]
 }
 
+test "a farm's account counts the small shares that had no room" {
+  expect settled([(4.9, 5, 0), (0, 5, 0), (4.98, 5, 0)], gathering_terms).without_room == 2
+  expect settled([(4.9, 5, 0), (0, 5, 0), (4.98, 5, 0)]).without_room == 0
+  expect settled([(4.9, 5, 0), (0, 5, 0), (6, 5, 0)], gathering_terms).without_room == 0
+}
+
 test "small dry shares aren't gathered" {
   expect findings(settled([(9, 5, 0), (5.02, 5, 0), (0, 2.01, 0)], gathering_terms))
     == [:dry(2), :dry(0.01), :balanced]

@@ -19,17 +19,17 @@ pub fn gather(shares: [Acres], excesses: [Acres], terms: Terms) -> List<Acres> {
   for done, at in order {
     invariant does_no_harm(shares, excesses, gathered) and gathered[largest] >= shares[largest]
     invariant every i, share in shares {
-      i == largest or gathered[i] == share or (gathered[i] == 0 and is_small(share, terms))
+      i == largest or gathered[i] == share or (gathered[i] == 0 and costs_under_limit(share, terms))
     }
 
     invariant if terms.gather == 0 { gathered == shares }
     invariant every i in order[..done] {
-      if i != largest and is_small(shares[i], terms) {
+      if i != largest and costs_under_limit(shares[i], terms) {
         gathered[i] == 0 or gathered[largest].units + shares[i].units > excesses[largest].units
       }
     }
 
-    if at == largest or billing.price(shares[at], terms.rate) >= terms.gather { continue }
+    if at == largest or not is_small(shares[at], terms) { continue }
 
     // No parcel may be charged for more acres than it waters beyond its own right.
     if gathered[largest] + gathered[at] <= excesses[largest] {
@@ -43,33 +43,32 @@ pub fn gather(shares: [Acres], excesses: [Acres], terms: Terms) -> List<Acres> {
 
 // Counts the small shares that gathering had no room for, from the shares that it left.
 pub fn count_without_room(after: [Acres], terms: Terms) -> Int {
-  claim every shares: List<Acres>, excesses: List<Acres>, largest: Int {
+  claim is_count_without_room(result, after, terms)
+
+  prove every shares: List<Acres>, excesses: List<Acres>, largest: Int {
     if are_within(shares, excesses)
         and gathers_to(shares, excesses, terms, after)
         and is_first_largest(largest, shares) {
-      result == range_list(0, shares.size).count(
-        at => at != largest
-          and shares[at] > 0
-          and is_small(shares[at], terms)
-          and after[at] == shares[at]
-      )
+      is_first_largest(largest, after)
     }
-  } by {
-    prove is_first_largest(largest, after)
   }
 
   receiver = after.find_max_by(share => share)
   var count = 0
   for at, share in after {
-    invariant count
-      == range_list(0, at).count(i => i != receiver and after[i] > 0 and is_small(after[i], terms))
+    invariant count == range_list(0, at)
+      .count(i => i != receiver and after[i] > 0 and costs_under_limit(after[i], terms))
 
-    if at != receiver and share > 0 and billing.price(share, terms.rate) < terms.gather {
-      count += 1
-    }
+    if at != receiver and share > 0 and is_small(share, terms) { count += 1 }
   }
 
   count
+}
+
+fn is_small(share: Acres, terms: Terms) -> Bool {
+  claim if share >= 0 { result == costs_under_limit(share, terms) }
+
+  billing.price(share, terms.rate) < terms.gather
 }
 
 // The rest of this file defines the words that the claims use.
@@ -97,7 +96,7 @@ pub spec fn follows_rule(shares: [Acres], excesses: [Acres], terms: Terms, after
       is_first_largest(largest, shares) and every at, share in shares {
         if at == largest {
           after[at] >= share
-        } else if is_small(share, terms) {
+        } else if costs_under_limit(share, terms) {
           after[at] == 0
             or (after[at] == share and after[largest].units + share.units > excesses[largest].units)
         } else {
@@ -118,6 +117,24 @@ pub spec fn does_no_harm(shares: [Acres], excesses: [Acres], after: [Acres]) -> 
     }
 }
 
+// Whether it counts the small shares above 0 that didn't move, apart from the largest, whichever
+// shares were gathered to give `after`.
+pub spec fn is_count_without_room(count: Int, after: [Acres], terms: Terms) -> Bool {
+  opaque
+  every shares: List<Acres>, excesses: List<Acres>, largest: Int {
+    if are_within(shares, excesses)
+        and gathers_to(shares, excesses, terms, after)
+        and is_first_largest(largest, shares) {
+      count == range_list(0, shares.size).count(
+        at => at != largest
+          and shares[at] > 0
+          and costs_under_limit(shares[at], terms)
+          and after[at] == shares[at]
+      )
+    }
+  }
+}
+
 pub spec fn are_within(shares: [Acres], excesses: [Acres]) -> Bool {
   shares.size == excesses.size and every at, share in shares { 0 <= share <= excesses[at] }
 }
@@ -129,6 +146,6 @@ spec fn is_first_largest(largest: Int, shares: [Acres]) -> Bool {
 }
 
 // Whether its charge, to the nearest cent, is below the limit.
-spec fn is_small(share: Acres, terms: Terms) -> Bool {
+spec fn costs_under_limit(share: Acres, terms: Terms) -> Bool {
   share.units * terms.rate.units + 500 < terms.gather.units * 1000
 }

@@ -3,7 +3,6 @@ import unicode { Align }
 import ./audit { Audit }
 import ./billing { Account, Finding, Terms }
 import ./flaws { Flaws }
-import ./gathering
 import ./records { District }
 import ./region { Spot }
 import ./units { Acres, Dollars, Feet }
@@ -39,12 +38,7 @@ fn Report.heading(self) -> Text {
 
     """
   if @terms.gather == 0 { return heading }
-  left = @audit.farms.sum(
-    farm => gathering.count_without_room(
-      farm.parcels.map(each => each.finding.unbilled_acres()),
-      @terms,
-    )
-  )
+  left = @audit.farms.sum(farm => farm.without_room)
   exception: Text = if left == 0 { "" } else { ", except {left.with_commas()} with no room" }
   "{heading}Farm charges under {dollars(@terms.gather)} are gathered{exception}.\n"
 }
