@@ -148,7 +148,7 @@ test "a bend that's forgiven is left out of the margin, and isn't dry" {
   (plain, bent) =
     (district([(paid, west_ten)], [field]), district([(paid, west_ten)], [field] + strips))
   (was, now) = (run(plain, terms).accounts[0], run(bent, terms).accounts[0])
-  expect now.usage == billing.Usage { ..was.usage, slivers: 0.163 }
+  expect now.usage == billing.Usage { ..was.usage, slivers: 0.163 } and now.margin == was.margin
   expect now.finding == if paid == 2.4 { :thin_excess(0.1) } else { :balanced }
 }
 

@@ -2,7 +2,7 @@
 part proofs/billing
 
 import ./grid { Grid }
-import ./margins { is_margin_of }
+import ./margins { Margin, is_margin_of }
 import ./region { Region }
 import ./slivers { Gauge, Sifted }
 import ./units { Acres, CellSide, Dollars, GatherLimit, MappingError, Rate }
@@ -36,9 +36,8 @@ pub fn Terms.new(
   Terms { gauge: Gauge(error, side), rate, gather }
 }
 
-// The areas of a parcel's watered ground, and the margin that it's judged by.
-pub data Usage { patches: Acres, slivers: Acres, margin: Acres }
-  where patches >= 0, slivers >= 0, margin >= 0
+// The areas of a parcel's or a farm's watered ground.
+pub data Usage { patches: Acres, slivers: Acres } where patches >= 0, slivers >= 0
 
 pub type Finding =
   | balanced
@@ -47,7 +46,8 @@ pub type Finding =
   | thin_excess(Acres)
   | thin_shortfall(Acres)
 
-pub data Account { right: Acres, usage: Usage, finding: Finding, charge: Dollars }
+// A lone parcel or a whole farm is judged by its `margin`. A parcel in a farm has none.
+pub data Account { right: Acres, usage: Usage, margin: Margin?, finding: Finding, charge: Dollars }
 pub data Assessment { sifted: Sifted, account: Account }
 
 pub fn assess(ground: Region, right: Acres, terms: Terms) -> Assessment {
@@ -64,25 +64,25 @@ pub fn assess(ground: Region, right: Acres, terms: Terms) -> Assessment {
   claim if terms.gauge.finds_narrow(ground) { result.account.charge == 0 }
 
   sifted = terms.gauge.sift(ground)
-  account = settle(right, measure(sifted, right, terms.gauge), terms.rate)
-  Assessment { sifted, account }
+  usage = measure(sifted, terms.grid())
+  margin = margins.measure(sifted.patch_cells, usage.patches, right, terms.gauge)
+  Assessment { sifted, account: settle(right, usage, margin, terms.rate) }
 }
 
-fn measure(sifted: Sifted, right: Acres, gauge: Gauge) -> Usage {
-  claim result.is_measured_from(sifted, right, gauge)
+fn measure(sifted: Sifted, grid: Grid) -> Usage {
+  claim result.is_measured_from(sifted, grid)
   claim if sifted.patch_cells.is_empty() { result.patches == 0 }
 
-  patches = gauge.grid.acres(sifted.patch_cells.cell_count())
   Usage {
-    patches,
-    slivers: gauge.grid.acres(sifted.sliver_cells.cell_count()),
-    margin: margins.measure(sifted.patch_cells, patches, right, gauge),
+    patches: grid.acres(sifted.patch_cells.cell_count()),
+    slivers: grid.acres(sifted.sliver_cells.cell_count()),
   }
 }
 
-fn settle(right: Acres, usage: Usage, rate: Rate) -> Account {
+fn settle(right: Acres, usage: Usage, margin: Margin, rate: Rate) -> Account {
   require right >= 0
-  claim result.right == right and result.usage == usage and result.is_settled_at(rate)
+  claim result.right == right and result.usage == usage and result.margin == margin
+  claim result.is_settled_at(rate)
 
   // No excess goes unreported, however small it is.
   claim if usage.patches > right {
@@ -92,18 +92,17 @@ fn settle(right: Acres, usage: Usage, rate: Rate) -> Account {
   // Only patches beyond the right are unbilled, and they always are once they're past the margin.
   spec excess = usage.patches.units - right.units
   claim result.finding.unbilled_acres().units
-    == if right == 0 or excess > usage.margin.units { excess } else { 0 }
+    == if right == 0 or excess > margin.units { excess } else { 0 }
 
   // Nobody pays for watering within their right, and the district never pays them.
   claim if usage.patches <= right { result.charge == 0 } else { result.charge >= 0 }
 
   // Acreage is dry only if no water reaches it, even in slivers, and it's past the margin.
   spec unwatered = right.units - usage.patches.units - usage.slivers.units
-  claim result.finding.dry_acres().units
-    == if unwatered > usage.margin.units { unwatered } else { 0 }
+  claim result.finding.dry_acres().units == if unwatered > margin.units { unwatered } else { 0 }
 
-  finding = judge(right, usage)
-  Account { right, usage, finding, charge: price(finding.unbilled_acres(), rate) }
+  finding = judge(right, usage, margin)
+  Account { right, usage, margin, finding, charge: price(finding.unbilled_acres(), rate) }
 }
 
 pub fn price(unbilled: Acres, rate: Rate) -> Dollars {
@@ -112,14 +111,14 @@ pub fn price(unbilled: Acres, rate: Rate) -> Dollars {
 }
 
 // Slivers prove nothing either way, so they neither add to an excess nor count as dry.
-pub fn judge(right: Acres, usage: Usage) -> Finding {
+pub fn judge(right: Acres, usage: Usage, margin: Margin) -> Finding {
   excess = usage.patches - right
   shortfall = right - usage.patches - usage.slivers
   if excess > 0 {
     // With no right at all, the patches can't be a paid field whose edge was misdrawn.
-    if right == 0 or excess > usage.margin { :unbilled(excess) } else { :thin_excess(excess) }
+    if right == 0 or excess > margin { :unbilled(excess) } else { :thin_excess(excess) }
   } else if shortfall > 0 {
-    if shortfall > usage.margin { :dry(shortfall) } else { :thin_shortfall(shortfall) }
+    if shortfall > margin { :dry(shortfall) } else { :thin_shortfall(shortfall) }
   } else {
     :balanced
   }
@@ -143,18 +142,23 @@ pub spec fn Terms.differ_only_in_gathering(self, other: Terms) -> Bool {
 pub spec fn Assessment.is_of(self, ground: Region, terms: Terms) -> Bool {
   opaque
   terms.gauge.sifts_to(ground, @sifted)
-    and @account.usage.is_measured_from(@sifted, @account.right, terms.gauge)
+    and @account.usage.is_measured_from(@sifted, terms.grid())
+    and @account.has_margin_of(@sifted, terms.gauge)
     and @account.is_settled_at(terms.rate)
 }
 
-// Whether each figure is the area of its own cells. Slivers change neither `patches` nor `margin`.
-pub spec fn Usage.is_measured_from(self, sifted: Sifted, right: Acres, gauge: Gauge) -> Bool {
-  @patches.units == gauge.grid.area(sifted.patch_cells.size())
-    and @slivers.units == gauge.grid.area(sifted.sliver_cells.size())
-    and is_margin_of(sifted.patch_cells, @patches, right, gauge, @margin)
+// Whether each figure is the area of its own cells.
+pub spec fn Usage.is_measured_from(self, sifted: Sifted, grid: Grid) -> Bool {
+  @patches.units == grid.area(sifted.patch_cells.size())
+    and @slivers.units == grid.area(sifted.sliver_cells.size())
 }
 
-// Whether the finding and the charge follow from the right and the usage.
+// Slivers make no difference to a margin.
+pub spec fn Account.has_margin_of(self, sifted: Sifted, gauge: Gauge) -> Bool {
+  is_margin_of(sifted.patch_cells, @usage.patches, @right, gauge, @margin)
+}
+
+// Whether the finding and the charge follow from the right, the usage and the margin.
 pub spec fn Account.is_settled_at(self, rate: Rate) -> Bool {
   @is_found_rightly() and @is_priced_at(rate)
 }
@@ -162,7 +166,7 @@ pub spec fn Account.is_settled_at(self, rate: Rate) -> Bool {
 pub spec fn Account.is_found_rightly(self) -> Bool {
   excess = @usage.patches.units - @right.units
   shortfall = -excess - @usage.slivers.units
-  margin = @usage.margin.units
+  margin = @margin?.units else return false
   match @finding {
     :balanced => excess <= 0 and shortfall <= 0
     :unbilled(acres) => acres.units == excess and excess > if @right == 0 { 0 } else { margin }

@@ -13,15 +13,15 @@ fn pivot(radius: Radius) -> Region {
 }
 
 test "each finding starts exactly where the last one ends" {
-  usage = Usage { patches: 30, slivers: 0.5, margin: 1 }
-  expect judge(28.999, usage) == :unbilled(1.001)
-  expect judge(29, usage) == :thin_excess(1)
-  expect judge(29.999, usage) == :thin_excess(0.001)
-  expect judge(30, usage) == :balanced
-  expect judge(30.5, usage) == :balanced
-  expect judge(30.501, usage) == :thin_shortfall(0.001)
-  expect judge(31.5, usage) == :thin_shortfall(1)
-  expect judge(31.501, usage) == :dry(1.001)
+  (usage, margin) = (Usage { patches: 30, slivers: 0.5 }, Margin(1))
+  expect judge(28.999, usage, margin) == :unbilled(1.001)
+  expect judge(29, usage, margin) == :thin_excess(1)
+  expect judge(29.999, usage, margin) == :thin_excess(0.001)
+  expect judge(30, usage, margin) == :balanced
+  expect judge(30.5, usage, margin) == :balanced
+  expect judge(30.501, usage, margin) == :thin_shortfall(0.001)
+  expect judge(31.5, usage, margin) == :thin_shortfall(1)
+  expect judge(31.501, usage, margin) == :dry(1.001)
 }
 
 test "a parcel with no right pays for a strip only if it's wider than the error" {
@@ -34,7 +34,8 @@ test "a sliver beside a wide field is measured apart, and adds nothing to the ch
   cases: [(Acres, Acres)] = [(0, 0), (5, 0.656), (9.5, 0.656), (10, 0.676)]
   (right, margin) = each(cases)
   (alone, both) = (account(right, field), account(right, Region.union([field, sliver])))
-  expect both == Account { ..alone, usage: Usage { patches: 10, slivers: 1, margin } }
+  expect both == Account { ..alone, usage: Usage { patches: 10, slivers: 1 } }
+    and both.margin == margin
 }
 
 test "a paid pivot that's drawn too large or small by less than the error is forgiven" {
@@ -77,4 +78,4 @@ test "narrow gaps never hide an excess that's more than a rim around the whole f
 
 expect account(0.001, Region.empty()).finding == :dry(0.001)
 expect account(0, Region.empty()).finding == :balanced
-expect settle(0, Usage { patches: 0.002, slivers: 0, margin: 0 }, 42.50).charge == 0.09
+expect settle(0, Usage { patches: 0.002, slivers: 0 }, margin: 0, rate: 42.50).charge == 0.09

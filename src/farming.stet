@@ -4,7 +4,7 @@ part proofs/farming
 import ./billing { Account, Finding, Terms, Usage }
 import ./gathering
 import ./grid { Grid }
-import ./margins { is_margin_of }
+import ./margins { Margin }
 import ./region { Region }
 import ./slivers { Sifted }
 import ./units { Acres, Rate }
@@ -13,10 +13,9 @@ import ./units { Acres, Rate }
 pub data Member { ground: Region, right: Acres }
 
 // A parcel's right, and the areas of its own cells among the farm's patches and slivers.
-data Tally { right: Acres, patches: Acres, slivers: Acres }
-  where right >= 0, patches >= 0, slivers >= 0
+data Tally { right: Acres, usage: Usage } where right >= 0
 
-// Only the `whole` has a margin. A parcel's finding is its share, and is balanced if that's 0.
+// Only the `whole` is judged. A parcel's finding is its share, and is balanced if that's 0.
 // `without_room` counts the small shares that gathering had no room for.
 pub data FarmAccount { whole: Account, parcels: List<Account>, without_room: Int }
 pub data FarmAssessment { sifted: Sifted, account: FarmAccount }
@@ -49,22 +48,27 @@ pub fn assess(members: [Member], terms: Terms) -> FarmAssessment {
     invariant tallies.size == at
     invariant every i, tally in tallies {
       tally.right == members[i].right
-        and is_area_in_both(members[i].ground, sifted.patch_cells, grid, tally.patches)
-        and is_area_in_both(members[i].ground, sifted.sliver_cells, grid, tally.slivers)
-        and tally.patches.units <= grid.area(members[i].ground.size())
+        and is_area_in_both(members[i].ground, sifted.patch_cells, grid, tally.usage.patches)
+        and is_area_in_both(members[i].ground, sifted.sliver_cells, grid, tally.usage.slivers)
+        and tally.usage.patches.units <= grid.area(members[i].ground.size())
     }
 
-    tallies.push(Tally {
-      right: member.right,
+    usage = Usage {
       patches: area_in_both(member.ground, sifted.patch_cells, grid),
       slivers: area_in_both(member.ground, sifted.sliver_cells, grid),
-    })
+    }
+
+    tallies.push(Tally { right: member.right, usage })
   }
 
-  (right, patches) = (tallies.sum(tally => tally.right), tallies.sum(tally => tally.patches))
-  margin = margins.measure(sifted.patch_cells, patches, right, gauge)
-  usage = Usage { patches, slivers: tallies.sum(tally => tally.slivers), margin }
-  FarmAssessment { sifted, account: settle(right, usage, tallies, terms) }
+  right = tallies.sum(tally => tally.right)
+  usage = Usage {
+    patches: tallies.sum(tally => tally.usage.patches),
+    slivers: tallies.sum(tally => tally.usage.slivers),
+  }
+
+  margin = margins.measure(sifted.patch_cells, usage.patches, right, gauge)
+  FarmAssessment { sifted, account: settle(right, usage, margin, tallies, terms) }
 }
 
 fn area_in_both(a: Region, b: Region, grid: Grid) -> Acres {
@@ -75,29 +79,42 @@ fn area_in_both(a: Region, b: Region, grid: Grid) -> Acres {
   grid.acres(common.cell_count())
 }
 
-fn settle(right: Acres, usage: Usage, tallies: [Tally], terms: Terms) -> FarmAccount {
+fn settle(
+  right: Acres,
+  usage: Usage,
+  margin: Margin,
+  tallies: [Tally],
+  terms: Terms,
+) -> FarmAccount {
   require right == tallies.sum(tally => tally.right)
-  require usage.patches == tallies.sum(tally => tally.patches)
-  require usage.slivers == tallies.sum(tally => tally.slivers)
-  claim result.whole.right == right and result.whole.usage == usage and result.is_settled_at(terms)
+  require usage.patches == tallies.sum(tally => tally.usage.patches)
+  require usage.slivers == tallies.sum(tally => tally.usage.slivers)
+  claim result.whole.right == right
+    and result.whole.usage == usage
+    and result.whole.margin == margin
+  claim result.is_settled_at(terms)
   claim result.parcels.size == tallies.size and every at, account in result.parcels {
     account.right == tallies[at].right
-      and account.usage.patches == tallies[at].patches
-      and account.usage.slivers == tallies[at].slivers
+      and account.usage == tallies[at].usage
       and account.finding.unbilled_acres().units
         <= max(account.usage.patches.units - account.right.units, 0)
   }
 
-  finding = billing.judge(right, usage)
+  finding = billing.judge(right, usage, margin)
   excesses = tallies.map(tally => tally.excess())
   unbilled = share_and_gather(finding.unbilled_acres(), excesses, terms)
   shortfalls = tallies.map(tally => tally.shortfall())
   dry = share_out(finding.dry_acres(), shortfalls)
   parcels =
     List.filled_by(tallies.size, at => tallies[at].account(unbilled[at], dry[at], terms.rate))
+  prove every at, account in parcels {
+    account.right == tallies[at].right and account.usage == tallies[at].usage
+  }
+
   charge = parcels.sum(account => account.charge)
   without_room = gathering.count_without_room(unbilled, terms)
-  farm = FarmAccount { whole: Account { right, usage, finding, charge }, parcels, without_room }
+  whole = Account { right, usage, margin, finding, charge }
+  farm = FarmAccount { whole, parcels, without_room }
   prove farm.excesses() == excesses and farm.unbilled_shares() == unbilled
   prove are_gathered_shares_of(
     finding.unbilled_acres(),
@@ -116,8 +133,8 @@ fn settle(right: Acres, usage: Usage, tallies: [Tally], terms: Terms) -> FarmAcc
   farm
 }
 
-fn Tally.excess(self) -> Acres { max(@patches - @right, 0) }
-fn Tally.shortfall(self) -> Acres { max(@right - @patches - @slivers, 0) }
+fn Tally.excess(self) -> Acres { max(@usage.patches - @right, 0) }
+fn Tally.shortfall(self) -> Acres { max(@right - @usage.patches - @usage.slivers, 0) }
 
 // Each share is rounded down. What's left goes to the largest remainders, and to the first in a
 // tie.
@@ -149,8 +166,8 @@ fn Tally.account(self, unbilled: Acres, dry: Acres, rate: Rate) -> Account {
     :balanced
   }
 
-  usage = Usage { patches: @patches, slivers: @slivers, margin: 0 }
-  Account { right: @right, usage, finding, charge: billing.price(unbilled, rate) }
+  charge = billing.price(unbilled, rate)
+  Account { right: @right, usage: @usage, margin: none, finding, charge }
 }
 
 // The rest of this file defines the words that the claims use.
@@ -158,7 +175,7 @@ fn Tally.account(self, unbilled: Acres, dry: Acres, rate: Rate) -> Account {
 // Whether the accounts come from the members' ground and rights, and from nothing else.
 pub spec fn FarmAssessment.is_of(self, members: [Member], terms: Terms) -> Bool {
   opaque
-  (gauge, grid, whole) = (terms.gauge, terms.grid(), @account.whole)
+  (gauge, grid) = (terms.gauge, terms.grid())
   (any ground: Region {
     is_joined_from(members, ground) and gauge.sifts_to(ground, @sifted)
   })
@@ -168,9 +185,7 @@ pub spec fn FarmAssessment.is_of(self, members: [Member], terms: Terms) -> Bool 
         and is_area_in_both(members[at].ground, @sifted.patch_cells, grid, account.usage.patches)
         and is_area_in_both(members[at].ground, @sifted.sliver_cells, grid, account.usage.slivers)
     })
-    and is_margin_of(
-      @sifted.patch_cells, whole.usage.patches, whole.right, gauge, whole.usage.margin,
-    )
+    and @account.whole.has_margin_of(@sifted, gauge)
     and @account.is_settled_at(terms)
 }
 
@@ -273,6 +288,7 @@ pub spec fn FarmAccount.is_gathered_from(self, plain: FarmAccount, terms: Terms)
   @whole.finding == plain.whole.finding
     and @whole.right == plain.whole.right
     and @whole.usage == plain.whole.usage
+    and @whole.margin == plain.whole.margin
     and @dry_shares() == plain.dry_shares()
     and gathering.gathers_to(plain.unbilled_shares(), plain.excesses(), terms, @unbilled_shares())
     and have_same_ground(plain, self)

@@ -2,16 +2,12 @@ import ./samples { rectangle }
 
 const terms = Terms(side: 1, error: 10, rate: 42.50)
 
-// Each parcel has a right, patches and slivers. The farm has no margin.
+// Each parcel has a right, patches and slivers. The farm's margin is 0.
 fn settled(parcels: [(Acres, Acres, Acres)], given: Terms = terms) -> FarmAccount {
-  tallies = parcels.map(((right, patches, slivers)) => Tally { right, patches, slivers })
-  usage = Usage {
-    patches: parcels.sum(each => each.1),
-    slivers: parcels.sum(each => each.2),
-    margin: 0,
-  }
-
-  settle(parcels.sum(each => each.0), usage, tallies, given)
+  tallies =
+    parcels.map(((right, patches, slivers)) => Tally { right, usage: Usage { patches, slivers } })
+  usage = Usage { patches: parcels.sum(each => each.1), slivers: parcels.sum(each => each.2) }
+  settle(parcels.sum(each => each.0), usage, 0, tallies, given)
 }
 
 fn findings(farm: FarmAccount) -> List<Finding> { farm.parcels.map(account => account.finding) }
@@ -78,7 +74,8 @@ test "a line inside a farm cuts off no sliver and adds no margin" (cut: Cut, rig
   (farm, uncut) =
     (assess(members, terms), billing.assess(rectangle(0, 0, 330, 330), right * 2, terms))
   expect farm.sifted == uncut.sifted
-  expect farm.account.whole.usage.margin == uncut.account.usage.margin
+  expect farm.account.whole.margin == uncut.account.margin
+  expect farm.account.parcels.all(account => account.margin is none)
 }
 
 test "a farm's margin is chosen by the sum of its parcels' rounded figures" {
@@ -86,6 +83,6 @@ test "a farm's margin is chosen by the sum of its parcels' rounded figures" {
   members = [0, 22, 44].map(x => Member { ground: rectangle(x, 0, 22, 100), right: 0 })
   paid = Member { ground: Region.empty(), right: 0.152 }
   whole = assess(members + [paid], terms).account.whole
-  expect whole.usage == Usage { patches: 0.153, slivers: 0, margin: 0.073 }
+  expect whole.usage == Usage { patches: 0.153, slivers: 0 } and whole.margin == 0.073
   expect whole.finding == :thin_excess(0.001)
 }

@@ -6,9 +6,11 @@ import ./slivers { Gauge }
 import ./stencil { fits, is_touching }
 import ./units { Acres }
 
+pub type Margin = Acres where it >= 0
+
 // The margin is the patches' rim if their acreage exceeds the right, and otherwise their halo. With
 // no right, there's no paid field whose edge could be misdrawn, so it's 0.
-pub fn measure(patch_cells: Region, patches: Acres, right: Acres, gauge: Gauge) -> Acres {
+pub fn measure(patch_cells: Region, patches: Acres, right: Acres, gauge: Gauge) -> Margin {
   claim is_margin_of(patch_cells, patches, right, gauge, result)
 
   cells = if right == 0 {
@@ -53,10 +55,11 @@ pub spec fn is_margin_of(
   patches: Acres,
   right: Acres,
   gauge: Gauge,
-  margin: Acres,
+  margin: Margin?,
 ) -> Bool {
+  acres = margin else return false
   any cells: Region {
-    margin.units == gauge.grid.area(cells.size())
+    acres.units == gauge.grid.area(cells.size())
       and if right == 0 {
         cells.is_empty()
       } else if patches > right {

@@ -61,14 +61,15 @@ fn Report.totals(self) -> Text {
 fn Report.farms(self, names: [Text]) -> Text {
   var rows = List<List<Text>>()
   for farm, name in names {
-    Account { right, usage, finding, charge } = @audit.farms[farm].whole
+    whole = @audit.farms[farm].whole
+    Account { right, usage, finding, charge, .. } = whole
     rows.push([
       name,
       acres(right),
       acres(usage.patches),
       acres(usage.slivers),
       signed_acres(over_right(finding)),
-      acres(if finding is :balanced { 0 } else { usage.margin }),
+      acres(if finding is :balanced { 0 } else { margin_of(whole) }),
       dollars(charge),
       finding_name(finding),
     ])
@@ -85,6 +86,10 @@ fn Report.farms(self, names: [Text]) -> Text {
     :finding,
   ]
   section("Farms", columns, rows)
+}
+
+fn margin_of(judged: Account) -> Acres {
+  judged.margin else panic("a lone parcel or a whole farm has a margin")
 }
 
 fn over_right(finding: Finding) -> Acres {
@@ -152,7 +157,7 @@ fn Report.thin_differences(self) -> Text {
   for parcel, account in @audit.accounts {
     if account.finding is not :thin_excess(_) | :thin_shortfall(_) { continue }
     difference = over_right(account.finding)
-    rows.push([@parcel_name(parcel), signed_acres(difference), acres(account.usage.margin)])
+    rows.push([@parcel_name(parcel), signed_acres(difference), acres(margin_of(account))])
   }
 
   section("Differences too thin to trust", [:parcel, :over_right, :margin], rows)

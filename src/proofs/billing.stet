@@ -21,8 +21,7 @@ pub proof fn sliver_costs_nothing(
   region.counts_are_equal(patch_cells, same)
   (was, now) = (of_rest.account, of_ground.account)
   margins.margins_are_equal(
-    patch_cells, same, was.usage.patches, was.right, terms.gauge, was.usage.margin,
-    now.usage.margin,
+    patch_cells, same, was.usage.patches, was.right, terms.gauge, was.margin, now.margin,
   )
 }
 
@@ -44,7 +43,6 @@ pub proof fn ground_decides_account(
   region.counts_are_equal(a.patch_cells, b.patch_cells)
   region.counts_are_equal(a.sliver_cells, b.sliver_cells)
   margins.margins_are_equal(
-    a.patch_cells, b.patch_cells, was.usage.patches, was.right, terms.gauge, was.usage.margin,
-    now.usage.margin,
+    a.patch_cells, b.patch_cells, was.usage.patches, was.right, terms.gauge, was.margin, now.margin,
   )
 }

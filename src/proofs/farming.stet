@@ -32,7 +32,7 @@ pub proof fn sliver_costs_nothing(
     figures_decide_totals(of_was.account, of_now.account, terms)
     (a, b) = (of_was.account.whole, of_now.account.whole)
     margins.margins_are_equal(
-      patch_cells, same, a.usage.patches, a.right, terms.gauge, a.usage.margin, b.usage.margin,
+      patch_cells, same, a.usage.patches, a.right, terms.gauge, a.margin, b.margin,
     )
     figures_decide_charges(of_was.account, of_now.account, terms)
   }
@@ -95,8 +95,8 @@ pub proof fn gathering_moves_only_shares(
   ground_decides_totals(before, after, plain, terms)
   (whole, same) = (before.whole, after.whole)
   margins.margins_are_equal(
-    a.patch_cells, b.patch_cells, whole.usage.patches, whole.right, terms.gauge, whole.usage.margin,
-    same.usage.margin,
+    a.patch_cells, b.patch_cells, whole.usage.patches, whole.right, terms.gauge, whole.margin,
+    same.margin,
   )
   figures_decide_gathering(before, after, plain, terms)
 }
@@ -152,7 +152,7 @@ proof fn figures_decide_totals(a: FarmAccount, b: FarmAccount, terms: Terms) {
 
 proof fn figures_decide_charges(a: FarmAccount, b: FarmAccount, terms: Terms) {
   require a.is_settled_at(terms), b.is_settled_at(terms), have_same_figures(a, b)
-  require a.whole.usage.margin == b.whole.usage.margin
+  require a.whole.margin == b.whole.margin
 
   claim b.is_charged_as(a)
 
@@ -200,6 +200,7 @@ proof fn ground_decides_totals(a: FarmAccount, b: FarmAccount, plain: Terms, ter
 proof fn figures_decide_gathering(a: FarmAccount, b: FarmAccount, plain: Terms, terms: Terms) {
   require a.is_settled_at(plain), b.is_settled_at(terms), have_same_ground(a, b)
   require plain.gather == 0, a.whole.right == b.whole.right, a.whole.usage == b.whole.usage
+  require a.whole.margin == b.whole.margin
 
   claim b.is_gathered_from(a, terms)
 

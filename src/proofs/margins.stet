@@ -8,8 +8,8 @@ pub proof fn margins_are_equal(
   patches: Acres,
   right: Acres,
   gauge: Gauge,
-  margin: Acres,
-  other: Acres,
+  margin: Margin?,
+  other: Margin?,
 ) {
   require patch_cells.is_same_as(same)
   require is_margin_of(patch_cells, patches, right, gauge, margin)
