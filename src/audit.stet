@@ -1,33 +1,26 @@
 // Runs the whole comparison, from the clerk's records to the facts that the report prints.
-part promises, proofs/audit
+part promises, proofs/audit, proofs/tracts
 
 import ./billing { Account, Assessment, Terms }
 import ./connected { share_an_edge }
 import ./farming { FarmAccount, FarmAssessment, Member }
 import ./flaws { Flaws }
 import ./grid { Grid }
-import ./overlay { Piece, is_first_holder, times_counted }
-import ./records { District, Field }
-import ./region { Region, Spot, any_has }
-import ./rights
-import ./slivers { Patch, Sifted }
-import ./units { Acres }
+import ./listing { Listing, Tract, forgiven_in, has_unbilled_patches, unbilled_in, watered_in }
+import ./overlay { Piece, is_first_holder, pieces_in, times_counted }
 import ./proofs/width { Strip }
-
-// What a field waters in one parcel, or outside them all, and the part of that which is forgiven.
-pub data Portion { field: Size, parcel: Size?, cell_count: Int, slivers: Spot? }
-
-// A wide patch outside every parcel, or in a lone parcel or a farm that waters more than its right.
-// A farm's are all listed at its first `parcel`, whichever ones they lie in.
-pub data UnbilledPatch { parcel: Size?, lies_in: List<Size>, fields: List<Size>, spot: Spot }
+import ./records { District, Field }
+import ./region { Region, any_has }
+import ./rights
+import ./slivers { Sifted }
+import ./units { Acres }
 
 // Fields, parcels and farms are named by their positions in the District. Each parcel has one
 // account, and so has each farm.
 pub data Audit {
   accounts: List<Account> = [],
   farms: List<FarmAccount> = [],
-  portions: List<Portion> = [],
-  patches: List<UnbilledPatch> = [],
+  listing: Listing = Listing {},
   parcel_flaws: Flaws = Flaws {},
   field_flaws: Flaws = Flaws {},
 }
@@ -54,92 +47,48 @@ pub fn run(district: District, terms: Terms) -> Audit {
   // Each parcel is billed on its own or as part of its farm. Each watered cell is listed once, and
   // unbilled ground is all listed as patches or slivers.
   claim if succeeds {
-    result.listed_in(none).is_of(none, true, district, terms)
-      and every parcel, account in result.accounts {
-        is_entry_of(parcel, district, terms, result.farms, account, result.listed_in(parcel))
-      }
+    is_listed_rightly(district, terms, result.farms, result.accounts, result.listing)
   }
 
   rights = rights.after_transfers(district.parcels.map(parcel => parcel.paid), district.transfers)
-  parcels = district.parcels.map(parcel => terms.grid().cells_of(parcel.outline))
-  fields = district.fields.map(field => terms.grid().cells_of(field.outline))
-  divided = overlay.divide(fields, parcels)
-  var audit = Audit {
-    parcel_flaws: flaws.find(parcels, divided, piece => piece.parcel),
-    field_flaws: flaws.find(fields, divided, piece => piece.field),
-  }
-
-  spec all_pieces = divided
-  (inside, outside) = group_by_parcel(divided, parcels.size)
-  prove every parcel, pieces in inside {
-    tile_ground_of(parcel, district, terms.grid(), pieces)
-  } by {
-    group_covers_ground(district, terms.grid(), fields, parcels, all_pieces, parcel, pieces)
-  }
-
-  farms = audit_farms(district, inside, rights, terms)
-  audit.farms = farms.map(farm => farm.account)
-  spec farm_accounts = audit.farms
-  for parcel, pieces in inside {
-    invariant audit.accounts.size == parcel and audit.farms == farm_accounts
-    invariant every at, account in audit.accounts { account.right == rights[at] }
-    invariant audit.accounts.sum(account => account.right.units)
-      == rights[..parcel].sum(right => right.units)
-
-    invariant every at, account in audit.accounts {
-      is_entry_of(at, district, terms, farm_accounts, account, audit.listed_in(at))
-    }
-
-    invariant every holder: Size? {
-      (holder is some(at) and at < parcel) or audit.listed_in(holder) == Listed {}
-    }
-
-    if district.farm_of(parcel) is some(farm) {
-      place = farms[farm].parcels.find(parcel) else panic("each parcel is put in its farm")
-      audit.add_member(parcel, pieces, farms[farm], place)
-      proof member_is_entered(
-        parcel,
-        farm,
-        place,
-        district,
-        terms,
-        pieces,
-        farms[farm],
-        farm_accounts,
-        audit.accounts[parcel],
-        audit.listed_in(parcel),
-      )
-      continue
-    }
-
-    ground = ground_of(pieces)
-    prove is_ground_of(parcel, district, terms.grid(), ground)
-    assessment = billing.assess(ground, rights[parcel], terms)
-    Assessment { sifted, account } = assessment
-    audit.accounts.push(account)
-    audit.list(parcel, pieces, sifted, has_unbilled_patches(account))
-    prove audit.listed_in(parcel).is_of(parcel, has_unbilled_patches(account), district, terms)
-    prove is_entry_of(parcel, district, terms, farm_accounts, account, audit.listed_in(parcel))
-  }
-
-  ground = ground_of(outside)
-  proof group_covers_ground(district, terms.grid(), fields, parcels, all_pieces, none, outside)
-  audit.list(none, outside, terms.gauge.sift(ground), is_unbilled: true)
-
-  audit.portions.sort_by(portion => portion.field)
-  audit
+  Survey { inside, outside, parcel_flaws, field_flaws } = lay_out(district, terms.grid())
+  groups = group_by_farm(district)
+  (farms, farm_listings) = audit_farms(district, groups, inside, rights, terms)
+  (accounts, lone_listings) = audit_parcels(district, groups, farms, inside, rights, terms)
+  outside_listing = list_outside(district, outside, rights, terms)
+  spec parts = (farm_listings, lone_listings, outside_listing)
+  listing = Listing.join(farm_listings + lone_listings + [outside_listing], groups, accounts.size)
+  proof listings_join(district, terms, farms, accounts, parts.0, parts.1, parts.2, listing)
+  Audit { accounts, farms, listing, parcel_flaws, field_flaws }
 }
 
-// With no right, even a patch whose area rounds to nothing is unpaid.
-pub fn has_unbilled_patches(account: Account) -> Bool {
-  // `run`'s claim relies on this, so no unbilled patch may be hidden, and no paid one listed.
-  claim if account.finding is :unbilled(_) { result } else { result == (account.right == 0) }
-
-  account.right == 0 or account.finding is :unbilled(_)
+// The pieces of fields that are `inside` each parcel, and `outside` them all.
+data Survey {
+  inside: List<List<Piece>>,
+  outside: List<Piece>,
+  parcel_flaws: Flaws,
+  field_flaws: Flaws,
 }
 
-spec fn pieces_in(holder: Size?, pieces: [Piece]) -> [Piece] {
-  pieces.filter(piece => piece.parcel == holder)
+// Lays both maps on the grid, and divides the fields among the parcels.
+fn lay_out(district: District, grid: Grid) -> Survey {
+  claim are_divided_from(district, grid, result.inside)
+  claim are_pieces_of(none, district, grid, result.outside)
+
+  parcels = district.parcels.map(parcel => grid.cells_of(parcel.outline))
+  fields = district.fields.map(field => grid.cells_of(field.outline))
+  pieces = overlay.divide(fields, parcels)
+  parcel_flaws = flaws.find(parcels, pieces, piece => piece.parcel)
+  field_flaws = flaws.find(fields, pieces, piece => piece.field)
+
+  spec all_pieces = pieces
+  (inside, outside) = group_by_parcel(pieces, parcels.size)
+  prove every parcel, group in inside { are_pieces_of(parcel, district, grid, group) } by {
+    group_covers_ground(district, grid, fields, parcels, all_pieces, parcel, group)
+  }
+
+  proof group_covers_ground(district, grid, fields, parcels, all_pieces, none, outside)
+  Survey { inside, outside, parcel_flaws, field_flaws }
 }
 
 // Returns each parcel's pieces, and then those outside every parcel.
@@ -178,98 +127,94 @@ fn group_by_farm(district: District) -> List<List<Size>> {
   groups
 }
 
-// What's kept of a farm's assessment, so that its parcels can be listed in their turns on the roll.
-data FarmAudit {
-  parcels: List<Size>,
-  account: FarmAccount,
-  sliver_cells: Region,
-  patches: List<UnbilledPatch>,
-}
-
+// Returns each farm's account and its listing.
 fn audit_farms(
   district: District,
+  groups: [List<Size>],
   inside: [List<Piece>],
   rights: [Acres],
   terms: Terms,
-) -> List<FarmAudit> {
-  proved require are_divided_from(district, terms.grid(), inside, rights)
-  claim result.size == district.farm_count()
-  claim every farm, found in result { found.is_of(farm, district, terms) }
+) -> (List<FarmAccount>, List<Listing>) {
+  proved require are_groups_of(district, groups) and are_rights_of(district, rights)
+  proved require are_divided_from(district, terms.grid(), inside)
+  claim result.0.size == groups.size and are_farms_audited(district, terms, result.0, result.1)
 
-  var farms = List<FarmAudit>()
-  for farm, parcels in group_by_farm(district) {
-    invariant farms.size == farm and every at, found in farms { found.is_of(at, district, terms) }
+  var accounts = List<FarmAccount>(), listings = List<Listing>()
+  for farm, parcels in groups {
+    invariant accounts.size == farm and are_farms_audited(district, terms, accounts, listings)
 
     members = parcels.map(at => Member { ground: ground_of(inside[at]), right: rights[at] })
     prove are_members_of(parcels, district, terms.grid(), members)
-    assessment = farming.assess(members, terms)
-    prove is_assessment_of(farm, district, terms, members, assessment)
-    patches = list_farm_patches(assessment, parcels, inside, rights)
-    found = FarmAudit {
-      parcels,
-      account: assessment.account,
-      sliver_cells: assessment.sifted.sliver_cells,
-      patches,
-    }
-
-    prove found.is_of(farm, district, terms)
-    farms.push(found)
+    found = farming.assess(members, terms)
+    pieces = parcels.flat_map(at => inside[at])
+    listing = Listing.of(:farm(farm), found.account.whole, found.sifted, pieces, rights)
+    proof farm_is_audited(farm, district, terms, parcels, inside, members, found, pieces, listing)
+    accounts.push(found.account)
+    listings.push(listing)
   }
 
-  farms
+  (accounts, listings)
 }
 
-fn list_farm_patches(
-  assessment: FarmAssessment,
-  parcels: [Size],
+// Returns each parcel's account and its listing. A parcel in a farm has its part of the farm's
+// account, and lists nothing of its own.
+fn audit_parcels(
+  district: District,
+  groups: [List<Size>],
+  farms: [FarmAccount],
   inside: [List<Piece>],
   rights: [Acres],
-) -> List<UnbilledPatch> {
-  claim every patch in result { patch.parcel == parcels.first() }
-  claim every ground: Region {
-    if assessment.sifted.divides(ground) {
-      lists_rightly(result.sum(patch => patch.spot.cell_count), assessment)
+  terms: Terms,
+) -> (List<Account>, List<Listing>) {
+  proved require are_groups_of(district, groups) and are_rights_of(district, rights)
+  proved require are_divided_from(district, terms.grid(), inside)
+  proved require every farm, account in farms { is_farm_account_of(farm, district, terms, account) }
+  claim result.0.map(account => account.right) == rights
+  claim are_parcels_audited(district, terms, farms, result.0, result.1)
+
+  var accounts = List<Account>(), listings = List<Listing>()
+  for parcel, pieces in inside {
+    invariant accounts.size == parcel
+      and are_parcels_audited(district, terms, farms, accounts, listings)
+    invariant every at, account in accounts { account.right == rights[at] }
+
+    if district.farm_of(parcel) is some(farm) {
+      place = groups[farm].find(parcel) else panic("each parcel is put in its farm")
+      accounts.push(farms[farm].parcels[place])
+      listings.push(Listing {})
+      proof member_is_audited(
+        parcel,
+        farm,
+        place,
+        district,
+        terms,
+        farms,
+        accounts[parcel],
+        listings[parcel],
+      )
+    } else {
+      ground = ground_of(pieces)
+      found = billing.assess(ground, rights[parcel], terms)
+      listing = Listing.of(:lone(parcel), found.account, found.sifted, pieces, rights)
+      proof lone_parcel_is_audited(parcel, district, terms, farms, pieces, ground, found, listing)
+      accounts.push(found.account)
+      listings.push(listing)
     }
-  } by {
-    patches_add_up(ground, assessment.sifted)
   }
 
-  is_unbilled = has_unbilled_patches(assessment.account.whole)
-  if not is_unbilled and assessment.account.whole.finding is not :thin_excess(_) { return [] }
-  pieces = parcels.flat_map(at => inside[at])
-  var patches = List<UnbilledPatch>()
-  for done, patch in assessment.sifted.patches {
-    invariant if is_unbilled {
-      patches.sum(each => each.spot.cell_count)
-        == assessment.sifted.patches[..done].sum(each => each.cells.size())
-    }
-
-    found = locate(patch, parcels.first(), pieces)
-
-    // A large farm's margin could hide a whole field, so one on unpaid parcels is still listed.
-    if is_unbilled or found.lies_in.all(at => rights[at] == 0) { patches.push(found) }
-  }
-
-  patches
+  (accounts, listings)
 }
 
-// `place` is the parcel's among the farm's.
-fn Audit.add_member(edit self, parcel: Size, pieces: [Piece], farm: FarmAudit, place: Size) {
-  proved require if place == 0 {
-    every patch in farm.patches { patch.parcel == parcel }
-  }
+// This ground has no account, so it's reported and charged to nobody.
+fn list_outside(district: District, pieces: [Piece], rights: [Acres], terms: Terms) -> Listing {
+  proved require are_pieces_of(none, district, terms.grid(), pieces)
+  claim is_listing_of(none, true, district, terms, result)
 
-  proved require @listed_in(parcel) == Listed {}
-  claim @farms == old @farms and @accounts == old @accounts + [farm.account.parcels[place]]
-  claim every other: Size? {
-    other == parcel or @listed_in(other) == (old self).listed_in(other)
-  }
-
-  claim @listed_in(parcel).is_part_of(farm, place, pieces)
-
-  @accounts.push(farm.account.parcels[place])
-  @add_portions(parcel, pieces, farm.sliver_cells)
-  if place == 0 { @patches.extend(farm.patches) }
+  ground = ground_of(pieces)
+  sifted = terms.gauge.sift(ground)
+  listing = Listing.of(:outside, none, sifted, pieces, rights)
+  proof holder_is_listed(none, :outside, none, district, terms, pieces, ground, sifted, listing)
+  listing
 }
 
 // Fields are joined before their width is judged, so that narrow ones side by side aren't forgiven.
@@ -277,100 +222,4 @@ fn ground_of(pieces: [Piece]) -> Region {
   claim every x: Int, y: Int { result.has(x, y) == (times_counted(pieces, x, y) > 0) }
 
   Region.union(pieces.map(piece => piece.cells))
-}
-
-fn Audit.list(edit self, parcel: Size?, pieces: [Piece], sifted: Sifted, is_unbilled: Bool) {
-  claim @accounts == old @accounts and @farms == old @farms
-  claim every other: Size? {
-    other == parcel or @listed_in(other) == (old self).listed_in(other)
-  }
-
-  claim every ground: Region {
-    if tile(pieces, ground)
-        and sifted.divides(ground)
-        and (old self).listed_in(parcel) == Listed {} {
-      (watered, forgiven) = (ground.size(), sifted.sliver_cells.size())
-      @listed_in(parcel)
-        == Listed { watered, forgiven, unbilled: if is_unbilled { watered - forgiven } else { 0 } }
-    }
-  } by {
-    sifted_counts_add_up(pieces, ground, sifted)
-    prove is_cover_of(pieces, sifted.sliver_cells, sifted.sliver_cells)
-  }
-
-  @add_portions(parcel, pieces, sifted.sliver_cells)
-  if is_unbilled { @add_patches(parcel, pieces, sifted) }
-}
-
-fn Audit.add_portions(edit self, parcel: Size?, pieces: [Piece], forgiven: Region) {
-  spec was = (old self).listed_in(parcel)
-  claim @accounts == old @accounts and @farms == old @farms and @patches == old @patches
-  claim every other: Size? {
-    other == parcel or @listed_in(other) == (old self).listed_in(other)
-  }
-
-  claim @listed_in(parcel).watered == was.watered + pieces.sum(piece => piece.cells.size())
-  claim every own: Region {
-    if is_cover_of(pieces, forgiven, own) {
-      @listed_in(parcel).forgiven == was.forgiven + own.size()
-    }
-  }
-
-  spec var sliver_parts: [Region] = []
-  for at, Piece { field, cells, .. } in pieces {
-    invariant @listed_in(parcel).watered
-      == was.watered + pieces[..at].sum(piece => piece.cells.size())
-    invariant @listed_in(parcel).forgiven == was.forgiven + sliver_parts.sum(part => part.size())
-    invariant every x: Int, y: Int {
-      sliver_parts.count(part => part.has(x, y))
-        == if forgiven.has(x, y) { times_counted(pieces[..at], x, y) } else { 0 }
-    }
-
-    sliver_cells = cells.intersection(forgiven)
-    spec sliver_parts = sliver_parts + [sliver_cells]
-    @portions.push(Portion {
-      field,
-      parcel,
-      cell_count: cells.cell_count(),
-      slivers: sliver_cells.spot(),
-    })
-  }
-
-  prove every own: Region {
-    if is_cover_of(pieces, forgiven, own) { sliver_parts.sum(part => part.size()) == own.size() }
-  } by {
-    region.counts_of_parts_add_up(own, sliver_parts)
-  }
-}
-
-fn Audit.add_patches(edit self, parcel: Size?, pieces: [Piece], sifted: Sifted) {
-  spec was = (old self).listed_in(parcel).unbilled
-  claim @accounts == old @accounts and @farms == old @farms and @portions == old @portions
-  claim every other: Size? {
-    other == parcel or @listed_in(other) == (old self).listed_in(other)
-  }
-
-  claim @listed_in(parcel).unbilled == was + sifted.patches.sum(each => each.cells.size())
-
-  for patch in sifted.patches { @patches.push(locate(patch, parcel, pieces)) }
-}
-
-fn locate(patch: Patch, parcel: Size?, pieces: [Piece]) -> UnbilledPatch {
-  claim result.parcel == parcel and result.spot.cell_count == patch.cells.size()
-
-  var lies_in = List<Size>(), fields = List<Size>()
-  for piece in pieces {
-    if piece.cells.intersection(patch.cells).is_empty() { continue }
-    if piece.parcel is some(holder) { lies_in.push(holder) }
-    fields.push(piece.field)
-  }
-
-  spot = Spot { cell_count: patch.cells.cell_count(), cell: patch.inner_cell }
-  UnbilledPatch { parcel, lies_in: each_once(lies_in), fields: each_once(fields), spot }
-}
-
-fn each_once(take positions: List<Size>) -> List<Size> {
-  positions.sort()
-  positions.dedup()
-  positions
 }

@@ -1,7 +1,7 @@
 import math { pi }
 import random { Rng }
 import ./districts { district, east_ten, findings, plot, terms, unbilled, west_ten, with_farm }
-import ./region { Cell }
+import ./region { Cell, Spot }
 import ./rights { Transfer }
 import ./samples { Block, set_of }
 import ./shape { Circle, Point, Polygon, Shape }
@@ -10,8 +10,9 @@ import ./units { Acres, Feet, RecordedAcres }
 test "a field that spills a little over a line costs the neighbor nothing" {
   audit = run(district([(10, west_ten), (0, east_ten)], [plot(6, 0, 666, 660)]), terms)
   expect findings(audit) == [:thin_shortfall(0.091), :balanced]
-  expect audit.portions[1].slivers == Spot { cell_count: 6 * 660, cell: Cell { x: 663, y: 330 } }
-  expect audit.patches.is_empty()
+  expect audit.listing.portions[1].slivers
+    == Spot { cell_count: 6 * 660, cell: Cell { x: 663, y: 330 } }
+  expect audit.listing.patches.is_empty()
 }
 
 test "narrow fields side by side make one unbilled patch" {
@@ -20,7 +21,8 @@ test "narrow fields side by side make one unbilled patch" {
     terms,
   )
   expect findings(audit) == [:unbilled(0.182)]
-  expect audit.patches.map(patch => (patch.fields, patch.spot.cell_count)) == [([0, 1], 12 * 660)]
+  expect audit.listing.patches.map(patch => (patch.fields, patch.spot.cell_count))
+    == [([0, 1], 12 * 660)]
 }
 
 test "narrow strips that are more than half an error apart are free on any grid" {
@@ -132,7 +134,7 @@ test "long narrow strips that meet or cross at a right angle are never charged" 
     // They lie in a parcel with no right, or outside every parcel.
     for parcel in [plot(-2000, -2000, 2000, 2000), plot(3000, 3000, 3010, 3010)] {
       audit = run(district([(0, parcel)], strips), Terms(side, error, rate: 100))
-      expect audit.accounts[0].charge == 0 and audit.patches.is_empty()
+      expect audit.accounts[0].charge == 0 and audit.listing.patches.is_empty()
     }
   }
 }
@@ -169,16 +171,17 @@ test "a gap between parcels is forgiven, even where it runs into a patch outside
   parcels: [(RecordedAcres, Shape)] = [(10, west_ten), (10, plot(663, 0, 1323, 660))]
   audit = run(district(parcels, [plot(0, 0, 1323, 760)]), terms)
   expect findings(audit) == [:balanced, :balanced]
-  expect audit.patches.map(patch => (patch.parcel, patch.spot.cell_count))
-    == [(none, 132_300 + 3 * 5)]
-  expect audit.portions[2].slivers?.cell_count == 3 * 655
+  expect audit.listing.patches.map(patch => (patch.tract, patch.spot.cell_count))
+    == [(:outside, 132_300 + 3 * 5)]
+  expect audit.listing.portions[2].slivers?.cell_count == 3 * 655
 }
 
 test "an unpaid patch is listed even if its area rounds to nothing" {
   audit =
     run(district([(0, west_ten)], [plot(10, 10, 14, 14)]), Terms(side: 1, error: 2, rate: 100))
   expect findings(audit) == [:balanced]
-  expect audit.patches.map(patch => (patch.parcel, patch.spot.cell_count)) == [(0, 16)]
+  expect audit.listing.patches.map(patch => (patch.tract, patch.spot.cell_count))
+    == [(:lone(0), 16)]
 }
 
 test "a farm's right covers its patches, wherever in the farm they lie" {
@@ -187,7 +190,7 @@ test "a farm's right covers its patches, wherever in the farm they lie" {
   audit = run(with_farm(swapped, [0, 1]), terms)
   expect findings(audit) == [:balanced, :balanced]
   expect audit.farms[0].whole.finding == :balanced
-  expect audit.patches.is_empty()
+  expect audit.listing.patches.is_empty()
 }
 
 test "a farm may owe more than its parcels did alone" {
@@ -205,8 +208,9 @@ test "a farm's patches are listed at its first parcel, and each portion of a fie
   ]
   fields = [plot(0, 0, 100, 200), plot(0, 0, 1980, 100)]
   audit = run(with_farm(district(parcels, fields), [3, 2, 0]), terms)
-  expect audit.patches.map(patch => (patch.lies_in, patch.fields)) == [([2, 3], [0, 1]), ([1], [1])]
-  expect audit.portions.map(portion => (portion.field, portion.parcel))
+  expect audit.listing.patches.map(patch => (patch.lies_in, patch.fields))
+    == [([2, 3], [0, 1]), ([1], [1])]
+  expect audit.listing.portions.map(portion => (portion.field, portion.parcel))
     == [(0, 3), (1, 1), (1, 2), (1, 3)]
 }
 
@@ -215,7 +219,7 @@ fn doubted(paid: RecordedAcres, lawn: Shape, transfers: List<Transfer> = []) -> 
   plain = District { ..district([(paid, west_ten), (0, east_ten)], [west_ten, lawn]), transfers }
   audit = run(with_farm(plain, [0, 1]), terms)
   expect audit.farms[0].whole.charge == 0
-  audit.patches.map(patch => patch.lies_in)
+  audit.listing.patches.map(patch => patch.lies_in)
 }
 
 test "a patch is doubtful only in a thin excess, and if none of its parcels has a right" {
@@ -246,7 +250,7 @@ test "the accounts hold each watered cell once" (
   )
 
   var uncounted = set_of(fields)
-  expect audit.portions.sum(portion => portion.cell_count) == uncounted.size
+  expect audit.listing.portions.sum(portion => portion.cell_count) == uncounted.size
   for parcel, account in audit.accounts {
     own = uncounted.intersection(set_of([parcels[parcel]]))
     uncounted = uncounted.difference(own)
@@ -266,8 +270,9 @@ fn in_chains(block: Block) -> Shape {
 
 // Counts a parcel's cells that are listed as unbilled or as forgiven.
 fn listed_cells(audit: Audit, parcel: Size?) -> Int {
-  unbilled = audit.patches.filter(patch => patch.parcel == parcel).map(patch => patch.spot)
-  forgiven = audit.portions
+  tract: Tract = if parcel is some(at) { :lone(at) } else { :outside }
+  unbilled = audit.listing.patches.filter(patch => patch.tract == tract).map(patch => patch.spot)
+  forgiven = audit.listing.portions
     .filter(portion => portion.parcel == parcel)
     .filter_map(portion => portion.slivers)
   (unbilled + forgiven).sum(spot => spot.cell_count)

@@ -48,7 +48,7 @@ test "a transfer of a thousandth of an acre can cancel a whole charge" {
   rough = Terms(side: 1, error: 50, rate: 100)
   expect findings(run(before, rough))[0] == :unbilled(3.03)
   after = run(District { ..before, transfers: [transfer] }, rough)
-  expect findings(after)[0] == :thin_excess(3.029) and after.patches.is_empty()
+  expect findings(after)[0] == :thin_excess(3.029) and after.listing.patches.is_empty()
 }
 
 test "a transfer that's entered twice moves twice" {
@@ -92,7 +92,7 @@ test "a large farm's margin can hide a whole field, which is listed only on unpa
     audit =
       run(with_farm(district([(640, section), (paid, forty)], [section, field]), [0, 1]), terms)
     expect audit.farms[0].whole.finding == :thin_excess(5 - paid)
-    expect audit.patches.size == listed
+    expect audit.listing.patches.size == listed
   }
 }
 

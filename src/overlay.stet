@@ -15,6 +15,10 @@ pub spec fn times_counted(pieces: [Piece], x: Int, y: Int) -> Int {
   pieces.count(piece => piece.cells.has(x, y))
 }
 
+pub spec fn pieces_in(holder: Size?, pieces: [Piece]) -> [Piece] {
+  pieces.filter(piece => piece.parcel == holder)
+}
+
 pub fn divide(fields: [Region], parcels: [Region]) -> List<Piece> {
   // Every watered cell is counted once, and no dry cell is counted.
   claim every x: Int, y: Int {

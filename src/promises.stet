@@ -84,6 +84,24 @@ pub spec fn is_farm_account_of(
   }
 }
 
+// Whether the listing is right for the ground outside the parcels, for each parcel, and for each
+// farm's patches.
+pub spec fn is_listed_rightly(
+  district: District,
+  terms: Terms,
+  farms: [FarmAccount],
+  accounts: [Account],
+  listing: Listing,
+) -> Bool {
+  listed_in(none, listing).is_of(none, true, district, terms)
+    and (every parcel, account in accounts {
+      is_entry_of(parcel, district, terms, farms, account, listed_in(parcel, listing))
+    })
+    and every farm, account in farms {
+      lists_farm_patches(farm, district, terms, account, unbilled_in(:farm(farm), listing.patches))
+    }
+}
+
 // Whether a parcel that stands alone has an account and a listing of its own. One in a farm has its
 // part of that farm's.
 pub spec fn is_entry_of(
@@ -118,19 +136,15 @@ pub spec fn right_of(parcel: Int, district: District) -> Int {
 // How many cells an audit lists in one parcel, or outside them all.
 pub spec data Listed { watered: Int = 0, forgiven: Int = 0, unbilled: Int = 0 }
 
-pub spec fn Audit.listed_in(self, holder: Size?) -> Listed {
+// A farm's patches belong to none of its parcels, so they aren't counted here.
+pub spec fn listed_in(holder: Size?, listing: Listing) -> Listed {
   Listed {
-    watered: @portions.sum(portion => if portion.parcel == holder {
-      portion.cell_count
-    } else {
-      0
-    }),
-    forgiven: @portions.sum(portion => if portion.parcel == holder {
-      portion.slivers?.cell_count else 0
-    } else {
-      0
-    }),
-    unbilled: @patches.sum(patch => if patch.parcel == holder { patch.spot.cell_count } else { 0 }),
+    watered: watered_in(holder, listing.portions),
+    forgiven: forgiven_in(holder, listing.portions),
+    unbilled: unbilled_in(
+      if holder is some(parcel) { :lone(parcel) } else { :outside },
+      listing.patches,
+    ),
   }
 }
 
@@ -152,8 +166,7 @@ pub spec fn Listed.is_of(
   }
 }
 
-// Whether these are a member's watered cells, and those of them that are its farm's slivers. The
-// first member has the farm's patches.
+// Whether these are a member's watered cells, and those of them that are its farm's slivers.
 pub spec fn Listed.is_of_member(
   self,
   farm: Size,
@@ -170,18 +183,28 @@ pub spec fn Listed.is_of_member(
       and farming.is_in_both(members[place].ground, assessment.sifted.sliver_cells, sliver_cells)
       and @watered == members[place].ground.size()
       and @forgiven == sliver_cells.size()
-      and if place == 0 { lists_rightly(@unbilled, assessment) } else { @unbilled == 0 }
+      and @unbilled == 0
   }
 }
 
 // Whether a farm lists all of its patches if they're unbilled, and otherwise none, unless its
 // excess is too thin to trust.
-pub spec fn lists_rightly(cell_count: Int, assessment: FarmAssessment) -> Bool {
-  whole = assessment.account.whole
-  if has_unbilled_patches(whole) {
-    cell_count == assessment.sifted.patch_cells.size()
-  } else {
-    cell_count == 0 or whole.finding is :thin_excess(_)
+pub spec fn lists_farm_patches(
+  farm: Size,
+  district: District,
+  terms: Terms,
+  account: FarmAccount,
+  cell_count: Int,
+) -> Bool {
+  opaque
+  any members: List<Member>, assessment: FarmAssessment {
+    is_assessment_of(farm, district, terms, members, assessment)
+      and assessment.account == account
+      and if has_unbilled_patches(account.whole) {
+        cell_count == assessment.sifted.patch_cells.size()
+      } else {
+        cell_count == 0 or account.whole.finding is :thin_excess(_)
+      }
   }
 }
 

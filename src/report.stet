@@ -44,8 +44,8 @@ fn Report.heading(self) -> Text {
 }
 
 fn Report.totals(self) -> Text {
-  (accounts, portions) = (@audit.accounts, @audit.portions)
-  outside = @audit.patches.filter(patch => patch.parcel is none)
+  (accounts, portions) = (@audit.accounts, @audit.listing.portions)
+  outside = @audit.listing.patches.filter(patch => patch.tract is :outside)
   rows: List<List<Text>> = [
     ["Paid for", acres(@district.parcels.sum(parcel => parcel.paid))],
     ["Watered", @area(portions.sum(portion => portion.cell_count))],
@@ -120,8 +120,7 @@ fn Report.charges(self) -> Text {
 
 fn Report.unbilled_patches(self) -> Text {
   var rows = List<List<Text>>()
-  for patch in @audit.patches {
-    extent: Text = if patch.parcel is some(parcel) { billed(@judged_account(parcel)) } else { "no" }
+  for patch in @audit.listing.patches {
     fields = patch.fields.map(field => @district.fields[field].name).join(", ")
     parcels = if patch.lies_in.is_empty() {
       @parcel_name(none)
@@ -129,16 +128,10 @@ fn Report.unbilled_patches(self) -> Text {
       patch.lies_in.map(parcel => @parcel_name(parcel)).join(", ")
     }
 
-    rows.push([parcels] + @spot_cells(patch.spot) + [extent, fields])
+    rows.push([parcels] + @spot_cells(patch.spot) + [Text(patch.billed.name), fields])
   }
 
   section("Unbilled patches", [:parcel, :acres, :east, :north, :billed, :fields], rows)
-}
-
-// How much of a listed patch is paid for.
-fn billed(account: Account) -> Str {
-  if account.right == 0 { return "no" }
-  if account.finding is :thin_excess(_) { "doubtful" } else { "partly" }
 }
 
 fn Report.dry_parcels(self) -> Text {
@@ -165,7 +158,7 @@ fn Report.thin_differences(self) -> Text {
 
 fn Report.slivers(self) -> Text {
   var rows = List<List<Text>>()
-  for portion in @audit.portions {
+  for portion in @audit.listing.portions {
     spot = portion.slivers else continue
     rows.push(
       [@district.fields[portion.field].name, @parcel_name(portion.parcel)] + @spot_cells(spot)
@@ -196,7 +189,7 @@ fn Report.accounts(self) -> Text {
 
 fn Report.portions(self) -> Text {
   var rows = List<List<Text>>()
-  for portion in @audit.portions {
+  for portion in @audit.listing.portions {
     field = @district.fields[portion.field].name
     rows.push([field, @parcel_name(portion.parcel), @area(portion.cell_count)])
   }
@@ -255,12 +248,6 @@ fn section(title: Str, columns: [Column], take rows: List<List<Text>>) -> Text {
 
 fn Report.parcel_name(self, parcel: Size?) -> Text {
   if parcel is some(position) { @district.parcels[position].name } else { "(no parcel)" }
-}
-
-// The account of the parcel's farm, or its own if it stands alone.
-fn Report.judged_account(self, parcel: Size) -> Account {
-  farm = @district.farm_of(parcel) else return @audit.accounts[parcel]
-  @audit.farms[farm].whole
 }
 
 // A table of parcels ends with their farms, if there's a file of them.

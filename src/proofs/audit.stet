@@ -21,7 +21,7 @@ proof fn group_covers_ground(
   require every x: Int, y: Int { times_counted(pieces, x, y) == Int(any_has(fields, x, y)) }
   require every piece in pieces { overlay.is_labeled_rightly(piece, fields, parcels) }
 
-  claim tile_ground_of(holder, district, grid, group)
+  claim are_pieces_of(holder, district, grid, group)
 
   prove every x: Int, y: Int {
     times_counted(group, x, y) == Int(is_watered_in(holder, district, grid, x, y))
@@ -30,85 +30,26 @@ proof fn group_covers_ground(
   }
 }
 
-spec fn tile_ground_of(holder: Size?, district: District, grid: Grid, pieces: [Piece]) -> Bool {
-  every x: Int, y: Int {
+// Whether the pieces are all the holder's, and have each of its watered cells once.
+spec fn are_pieces_of(holder: Size?, district: District, grid: Grid, pieces: [Piece]) -> Bool {
+  (every piece in pieces { piece.parcel == holder }) and every x: Int, y: Int {
     times_counted(pieces, x, y) == Int(is_watered_in(holder, district, grid, x, y))
   }
 }
 
-// Whether these are each parcel's pieces and its right.
-spec fn are_divided_from(
-  district: District,
-  grid: Grid,
-  inside: [List<Piece>],
-  rights: [Acres],
-) -> Bool {
+spec fn are_divided_from(district: District, grid: Grid, inside: [List<Piece>]) -> Bool {
   inside.size == district.parcels.size
-    and rights.size == district.parcels.size
-    and (every parcel, pieces in inside { tile_ground_of(parcel, district, grid, pieces) })
+    and every parcel, pieces in inside { are_pieces_of(parcel, district, grid, pieces) }
+}
+
+spec fn are_rights_of(district: District, rights: [Acres]) -> Bool {
+  rights.size == district.parcels.size
     and every parcel, right in rights { right >= 0 and right.units == right_of(parcel, district) }
 }
 
-spec fn FarmAudit.is_of(self, farm: Size, district: District, terms: Terms) -> Bool {
-  opaque
-  @parcels == parcels_of(farm, district)
-    and (every patch in @patches { patch.parcel == @parcels.first() })
-    and any members: List<Member>, assessment: FarmAssessment {
-      is_assessment_of(farm, district, terms, members, assessment)
-        and assessment.account == @account
-        and assessment.sifted.sliver_cells == @sliver_cells
-        and lists_rightly(@patches.sum(patch => patch.spot.cell_count), assessment)
-    }
-}
-
-spec fn Listed.is_part_of(self, farm: FarmAudit, place: Size, pieces: [Piece]) -> Bool {
-  @watered == pieces.sum(piece => piece.cells.size())
-    and (every own: Region {
-      if is_cover_of(pieces, farm.sliver_cells, own) { @forgiven == own.size() }
-    })
-    and @unbilled == if place == 0 { farm.patches.sum(patch => patch.spot.cell_count) } else { 0 }
-}
-
-proof fn member_is_entered(
-  parcel: Size,
-  farm: Size,
-  place: Size,
-  district: District,
-  terms: Terms,
-  pieces: [Piece],
-  found: FarmAudit,
-  farms: [FarmAccount],
-  account: Account,
-  listed: Listed,
-) {
-  require district.farm_of(parcel) == farm, found.is_of(farm, district, terms)
-  require farms.get(farm) == found.account, found.parcels.get(place) == parcel
-  require found.account.parcels.get(place) == account
-  require tile_ground_of(parcel, district, terms.grid(), pieces),
-    listed.is_part_of(found, place, pieces)
-
-  claim is_entry_of(parcel, district, terms, farms, account, listed)
-  claim parcel < district.parcels.size and account.right.units == right_of(parcel, district)
-
-  prove every members: List<Member>, assessment: FarmAssessment {
-    if is_assessment_of(farm, district, terms, members, assessment)
-        and assessment.account == found.account
-        and assessment.sifted.sliver_cells == found.sliver_cells
-        and lists_rightly(found.patches.sum(patch => patch.spot.cell_count), assessment) {
-      listed.is_of_member(farm, place, district, terms, found.account)
-        and account.right.units == right_of(parcel, district)
-    }
-  } by {
-    ground = members[place].ground
-    prove tile(pieces, ground)
-    region.counts_of_parts_add_up(ground, pieces.map(piece => piece.cells))
-    prove farming.is_area_in_both(
-      ground,
-      assessment.sifted.sliver_cells,
-      terms.grid(),
-      account.usage.slivers,
-    )
-  }
+spec fn are_groups_of(district: District, groups: [List<Size>]) -> Bool {
+  groups.size == district.farm_count()
+    and every farm, group in groups { group == parcels_of(farm, district) }
 }
 
 proof fn cells_follow_outlines(
@@ -212,35 +153,4 @@ proof fn field_adds_only_slivers(
   } by {
     width.disc_overhangs_strip(gauge.width, gauge.error.units, grid, strip, x, y)
   }
-}
-
-// Whether the pieces have each cell of the ground once, and no other cell.
-spec fn tile(pieces: [Piece], ground: Region) -> Bool {
-  every x: Int, y: Int { times_counted(pieces, x, y) == Int(ground.has(x, y)) }
-}
-
-// Whether `covered` is those of the cells that the pieces have, and they have each of them once.
-spec fn is_cover_of(pieces: [Piece], cells: Region, covered: Region) -> Bool {
-  every x: Int, y: Int {
-    Int(covered.has(x, y)) == if cells.has(x, y) { times_counted(pieces, x, y) } else { 0 }
-  }
-}
-
-proof fn sifted_counts_add_up(pieces: [Piece], ground: Region, sifted: Sifted) {
-  require tile(pieces, ground), sifted.divides(ground)
-
-  claim ground.size() == pieces.sum(piece => piece.cells.size())
-  claim ground.size() - sifted.sliver_cells.size() == sifted.patches.sum(each => each.cells.size())
-
-  region.counts_of_parts_add_up(ground, pieces.map(piece => piece.cells))
-  patches_add_up(ground, sifted)
-  region.counts_add_up(ground, sifted.patch_cells, sifted.sliver_cells)
-}
-
-proof fn patches_add_up(ground: Region, sifted: Sifted) {
-  require sifted.divides(ground)
-
-  claim sifted.patch_cells.size() == sifted.patches.sum(each => each.cells.size())
-
-  region.counts_of_parts_add_up(sifted.patch_cells, sifted.patches.map(patch => patch.cells))
 }
