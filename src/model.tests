@@ -261,10 +261,10 @@ fn Model.cells_of(self, outline: Outline) -> Set<Cell> {
   }))
 }
 
-fn Model.all_cells(self) -> List<Cell> { square(extent.ceil_div(@side)) }
+fn Model.all_cells(self) -> List<Cell> { cells_around_origin(extent.ceil_div(@side)) }
 
 // The cells around (0, 0), from south to north and then west to east.
-fn square(reach: Int) -> List<Cell> {
+fn cells_around_origin(reach: Int) -> List<Cell> {
   var cells = List<Cell>()
   for y in -reach..=reach {
     for x in -reach..=reach { cells.push((x, y)) }
@@ -276,7 +276,7 @@ fn square(reach: Int) -> List<Cell> {
 // The corners of each square of cell centers that a circle around (0, 0) enters.
 fn Model.disc(self, diameter: Int) -> Set<Cell> {
   var corners = Set.of([(0, 0)])
-  for (x, y) in square(diameter / @side + 1) {
+  for (x, y) in cells_around_origin(diameter / @side + 1) {
     four = [(x, y), (x + 1, y), (x, y + 1), (x + 1, y + 1)]
     if four.any(((u, v)) => (u * u + v * v) * (2 * @side).pow(2) < diameter.pow(2)) {
       corners.extend(four)
