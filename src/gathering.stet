@@ -22,7 +22,6 @@ pub fn gather(shares: [Acres], excesses: [Acres], terms: Terms) -> List<Acres> {
       i == largest or gathered[i] == share or (gathered[i] == 0 and costs_under_limit(share, terms))
     }
 
-    invariant if terms.gather == 0 { gathered == shares }
     invariant every i in order[..done] {
       if i != largest and costs_under_limit(shares[i], terms) {
         gathered[i] == 0 or gathered[largest].units + shares[i].units > excesses[largest].units

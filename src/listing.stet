@@ -50,6 +50,7 @@ fn list_portions(pieces: [Piece], sliver_cells: Region) -> List<Portion> {
   var portions = List<Portion>()
   spec var forgiven: [Piece] = []
   for at, piece in pieces {
+    // `forgiven` has the cells that each portion only counts.
     invariant are_cut_from(pieces[..at], sliver_cells, forgiven, portions)
 
     Piece { field, parcel, cells } = piece

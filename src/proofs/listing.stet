@@ -30,13 +30,6 @@ proof fn portions_add_up(
 
   claim are_portions_of(pieces, sliver_cells, portions)
 
-  prove every holder: Size? {
-    watered_in(holder, portions) == pieces_in(holder, pieces).sum(piece => piece.cells.size())
-      and if pieces_in(holder, pieces).is_empty() { forgiven_in(holder, portions) == 0 }
-  } by {
-    holder_adds_up(pieces, sliver_cells, forgiven, portions, holder)
-  }
-
   prove every holder: Size?, own: Region {
     if is_cover_of(pieces_in(holder, pieces), sliver_cells, own) {
       forgiven_in(holder, portions) == own.size()

@@ -76,10 +76,7 @@ proof fn alternating_keeps_count(entries: [Cell], exits: [Cell]) {
   if keeps_count {
     prove every at in 0..entries.size { is_in_turn(entries, exits, at) } by {
       (entry, exit) = (entries[at], exits[at])
-      prove not comes_before(exit, entry) by {
-        earlier_rows_cancel(entries, exits, exit.x, exit.y)
-        count_is_place(exits, exit.x, exit.y)
-      }
+      prove not comes_before(exit, entry) by { earlier_rows_cancel(entries, exits, exit.x, exit.y) }
 
       earlier_rows_cancel(entries, exits, entry.x, entry.y)
       count_is_place(entries, entry.x, entry.y)

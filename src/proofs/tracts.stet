@@ -106,8 +106,6 @@ proof fn holder_is_listed(
 
   sifted_counts_add_up(pieces, ground, sifted)
   prove pieces_in(holder, pieces) == pieces
-  prove listing.is_cover_of(pieces_in(holder, pieces), sifted.sliver_cells, sifted.sliver_cells)
-  prove listed_in(holder, listed).is_of(holder, has_unbilled_patches(account), district, terms)
   prove every other: Size? { other == holder or listed_in(other, listed) == Listed {} } by {
     prove other == holder or pieces_in(other, pieces).is_empty()
   }
@@ -143,7 +141,6 @@ proof fn lone_parcel_is_audited(
     found.sifted,
     listed,
   )
-  prove is_account_of(parcel, district, terms, found.account)
 }
 
 proof fn member_is_audited(
@@ -193,13 +190,6 @@ proof fn farm_is_audited(
     patches_add_up(ground, found.sifted)
   }
 
-  prove lists_farm_patches(
-    farm,
-    district,
-    terms,
-    found.account,
-    unbilled_in(:farm(farm), listed.patches),
-  )
   prove every place, parcel in parcels_of(farm, district) {
     listed_in(parcel, listed).is_of_member(farm, place, district, terms, found.account)
   } by {
@@ -210,8 +200,6 @@ proof fn farm_is_audited(
   prove every holder: Size? {
     (holder is some(parcel) and is_in_farm(parcel, farm, district))
       or listed_in(holder, listed) == Listed {}
-  } by {
-    pieces_keep_their_parcels(parcels, inside, holder)
   }
 }
 
@@ -260,7 +248,6 @@ proof fn member_is_listed(
   claim listed_in(parcels[place], listed).is_of_member(farm, place, district, terms, found.account)
 
   (ground, own) = (members[place].ground, pieces_in(parcels[place], pieces))
-  prove tile(own, ground)
   region.counts_of_parts_add_up(ground, own.map(piece => piece.cells))
   prove farming.is_area_in_both(
     ground,
@@ -330,8 +317,6 @@ proof fn one_number_is_sum(numbers: [Int], own: Int) {
   require 0 <= own < numbers.size, every at, number in numbers { at == own or number == 0 }
 
   claim numbers.sum() == numbers[own]
-
-  prove numbers[..own].sum() == 0 and numbers[own + 1..].sum() == 0
 }
 
 // Whether the pieces have each cell of the ground once, and no other cell.
