@@ -51,7 +51,7 @@ pub fn run(district: District, terms: Terms) -> Audit {
   }
 
   rights = rights.after_transfers(district.parcels.map(parcel => parcel.paid), district.transfers)
-  Survey { inside, outside, parcel_flaws, field_flaws } = lay_out(district, terms.grid())
+  Layout { inside, outside, parcel_flaws, field_flaws } = lay_out(district, terms.grid())
   groups = group_by_farm(district)
   (farms, farm_listings) = audit_farms(district, groups, inside, rights, terms)
   (accounts, lone_listings) = audit_parcels(district, groups, farms, inside, rights, terms)
@@ -63,7 +63,7 @@ pub fn run(district: District, terms: Terms) -> Audit {
 }
 
 // The pieces of fields that are `inside` each parcel, and `outside` them all.
-data Survey {
+data Layout {
   inside: List<List<Piece>>,
   outside: List<Piece>,
   parcel_flaws: Flaws,
@@ -71,7 +71,7 @@ data Survey {
 }
 
 // Lays both maps on the grid, and divides the fields among the parcels.
-fn lay_out(district: District, grid: Grid) -> Survey {
+fn lay_out(district: District, grid: Grid) -> Layout {
   claim are_divided_from(district, grid, result.inside)
   claim are_pieces_of(none, district, grid, result.outside)
 
@@ -88,7 +88,7 @@ fn lay_out(district: District, grid: Grid) -> Survey {
   }
 
   proof group_covers_ground(district, grid, fields, parcels, all_pieces, none, outside)
-  Survey { inside, outside, parcel_flaws, field_flaws }
+  Layout { inside, outside, parcel_flaws, field_flaws }
 }
 
 // Returns each parcel's pieces, and then those outside every parcel.
