@@ -34,11 +34,9 @@ Rules 2 and 4 hold for the grid's cells, and not always for the outlines, as REA
 
 **Writing the report**
 - Each area is rounded by itself to a thousandth of an acre, so rows may not add up exactly to a total. A charge is the printed acreage at the rate, with half a cent rounded up, and charges do add up.
-- Watered ground outside every parcel is reported as unbilled, and charged to nobody.
-- A farm or a lone parcel that's charged beyond a partial right has all its patches listed, as "partly" billed. One with no right has them all listed too, even if they round to 0.000 acres.
+- A farm or a lone parcel that's charged beyond a partial right has all its patches listed, though some are paid for. One with no right has them all listed too, even if they round to 0.000 acres.
 - A farm's patches are listed at the place of its first parcel on the roll, even if that one is dry. Each names its parcels in the roll's order, and its fields once each, in the survey's.
 - Slivers are listed together for each field in each parcel.
 - Two parcels that pay for the same dry ground are each called dry, with no sign of the overlap.
-- An outline that holds no cell center is listed at the end of the report, and covers nothing.
 - With `--farms`, the report has the `FARMS` table and the Farm columns, even if the file names no farm.
 - The heading's count of small shares with no room includes one whose charge is $0.00, and has commas from 1,000 up.

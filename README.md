@@ -1,29 +1,67 @@
 # Billed Acres and Watered Ground
 
-`acres` lays an irrigation district's parcels and a survey of its watered fields on a fine grid. It divides each field among the parcels and applies approved transfers. Then it reports unbilled patches, parcels paying for dry land, and differences too thin to trust.
+An irrigation district charges by the acre, but farmers' fields ignore property lines. `acres` is a command for the district's clerk. It compares the parcels that are billed with a survey of the fields that are watered, and reports who waters more than they pay for and who pays for dry land. It forgives the thin slivers that come from mapping error.
+
+## Running it
+Build the command, and give it the parcels, the fields, the mapping error in feet and the charge for an acre. This example has transfers of watering rights too.
 
     stet build -o tmp/acres
     tmp/acres example/parcels.csv example/fields.csv --transfers example/transfers.csv --error 10 --rate 42.50
 
-That prints [example/report.txt](example/report.txt). Patches, slivers and overlaps are each listed with the coordinates of a point inside them.
+[The report](example/report.txt) begins like this:
 
+    BILLED ACRES AND WATERED GROUND
+    Mapping error 10 ft, grid 1 ft, $42.50 an acre.
+    1 of 2 transfers approved. Areas are in acres.
+
+    Paid for                  184.660
+    Watered                   197.858
+    Forgiven as slivers         0.305
+    Paid for but dry            7.500
+    Unbilled outside parcels    2.579
+    Unbilled in parcels        17.460
+    To charge                 $742.05
+
+    CHARGES
+    Parcel   Unbilled   Charge
+    Birch       8.500  $361.25
+    Dogwood     8.960  $380.80
+
+    UNBILLED PATCHES
+    Parcel        Acres    East   North  Billed  Fields
+    Birch        41.000  3300.5   676.5  partly  Alfalfa
+    Dogwood       8.960  4990.5  2000.5  no      New pivot
+    (no parcel)   2.579  5390.5  2000.5  no      New pivot
+
+    PARCELS PAYING FOR DRY LAND
+    Parcel    Dry
+    Cedar   7.500
+
+    DIFFERENCES TOO THIN TO TRUST
+    Parcel  Over right  Margin
+    Alder       +0.354   2.260
+
+- **Charges** are for watering beyond a parcel's right, which is the acreage that it pays for, after transfers. Birch waters 41 acres with a right to 32.5, so it owes for 8.5.
+- **Unbilled patches** show where that ground is, by a point inside each. Billed is `partly` where a right covers some of the watering, and `no` where there's no right. A farm's patch may also be [`doubtful`](#where-the-promises-stop). Ground outside every parcel is charged to nobody.
+- **Dry land** is paid for but not watered. Cedar has a right to 7.5 acres more than it waters.
+- **A difference is too thin to trust** if a misdrawn edge could explain it. Alder is 0.354 acres over its right, which is within its margin of 2.260, so it isn't charged.
+
+The rest of the report lists the slivers that were forgiven, every parcel's figures, each field's acres in each parcel, and any outlines that overlap or hold no grid cell. Slivers and overlaps are given with a point inside them too.
+
+### Options
 | Option | Meaning |
 |-|-|
-| `--error FEET` | The mapping error, from 0 to 1,000. Required. |
-| `--rate DOLLARS` | The charge for an acre, from 0 to 50,000. Required. |
-| `--transfers PATH` | Transfers of watering rights, if there are any. |
-| `--farms PATH` | Which parcels are [judged together](#farms), if any are. |
+| `--error FEET` | This is how far an outline may be misdrawn, from 0 to 1,000. It's required. |
+| `--rate DOLLARS` | This is the charge for an acre, from 0 to 50,000. It's required. |
+| `--transfers PATH` | This file has the transfers of watering rights, if there are any. |
+| `--farms PATH` | This file says which parcels are [judged together](#farms), if any are. |
 | `--gather DOLLARS` | A farm's charges below this are [gathered](#gathering-small-charges) on one parcel, if they fit. It's from 0 to 50,000, with up to two decimal places. It's 0 by default, which gathers none. |
-| `--cell FEET` | The side of a grid cell, from 0.1 to 1,000. It's 1 by default. A larger one may be at most half of the error, unless that's 0. Keep it [below the gaps between fields](#where-the-promises-stop). |
+| `--cell FEET` | This is the side of a grid cell, from 0.1 to 1,000. It's 1 by default. A larger one may be at most half of the error, unless that's 0. Keep it [below the gaps between fields](#where-the-promises-stop). |
 
-It exits with 0 after a report, whatever that finds. It exits with 1 for a mistake in the records, 2 for a wrong or repeated option or an unreadable file, and 3 if the report couldn't be written.
-
-100,000 acres in 2,500 forties took up to 9 seconds and 360 MB, with one-foot cells and a ten-foot error. Larger cells need less of both. They grow with each outline's length from south to north, so **long lots that run north and south cost far more.** The same acreage in lots of 200 by 8,712 feet took about 40 seconds and 1.9 GB, or 3 seconds with `--cell 5`, and up to 150 seconds at an error of 50. One northing that's 6,000,000 feet off takes 1.4 GB.
-
-Outlines are also compared in pairs, and 40,000 small parcels with a field each took 20 to 40 seconds. As one farm, those and the forties took two to three times as long, and up to 3.5 times the memory. An outline with many holes, or in distant pieces, takes about as long as the same ground in plain ones.
+The command exits with 0 after a report, whatever that finds. It exits with 1 for a mistake in the records, 2 for a wrong or repeated option or an unreadable file, and 3 if the report couldn't be written.
 
 ## The files
-They're CSV in UTF-8, with headings. Other columns are ignored.
+The files are CSV in UTF-8, and begin with a row of headings. Any columns besides these are ignored. The list of parcels is called the roll.
 
 | File | Columns |
 |-|-|
@@ -34,17 +72,17 @@ They're CSV in UTF-8, with headings. Other columns are ignored.
 
 An outline is a `POLYGON` or `MULTIPOLYGON` in well-known text, which may have holes, or `CIRCLE (x y, radius)`. The outline's column may be headed `WKT` instead. Coordinates are **feet** east and north on a flat grid such as State Plane, not degrees or meters. They may be up to 100,000,000 feet from 0, and a radius may be up to 1,000,000. An acreage is at most 1,000,000, with up to three decimal places.
 
-These are mistakes in the records, in a parcel or a field. They're judged on the run's own grid, so a ring may touch itself or another, or have a loop that holds no cell center.
-- A ring that crosses itself, as when two corners are swapped. It goes around one cell center clockwise and another counterclockwise, or around any center twice or more.
-- A hole that holds a cell center outside its polygon's boundary. Separate pieces of ground need a `MULTIPOLYGON`.
-- Two holes of one polygon that share a cell center. An island in a hole needs a `MULTIPOLYGON` too.
+Three kinds of outline are refused as mistakes, in a parcel or a field. They're judged on the run's own grid, so a ring may touch itself or another, or have a loop that holds no cell center.
+- A ring may not cross itself, as it does when two corners are swapped. Such a ring goes around one cell center clockwise and another counterclockwise, or around any center twice or more.
+- A hole may not hold a cell center outside its polygon's boundary. Separate pieces of ground need a `MULTIPOLYGON`.
+- Two holes of one polygon may not share a cell center. An island in a hole needs a `MULTIPOLYGON` too.
 
 ## How it decides
 1. A cell belongs to an outline if its center is inside. Where parcels overlap, or fields do, the first in the file gets the cell. The report lists an overlap only on watered ground.
-2. A parcel's **right** is its paid acreage, moved by the approved transfers.
+2. A parcel's **right** is its paid acreage, moved by the approved transfers. If they'd leave any parcel below zero, that's a mistake in the records.
 3. The watered ground in each parcel, and that outside them all, is sorted into **patches**, which have room for a disc as wide as the mapping error, and **slivers**, which are forgiven. A thin tail on a patch is cut off as a sliver. The disc can also fit where a sliver bends, so a patch is a sliver too if it shares a cell's edge with one of that same ground's, and its cells' area is at most five times the square of (error + cell). That's 605 square feet at an error of 10, with one-foot cells.
 4. A cell is **open** if that disc can cover it without covering any of the parcel's patches. So a gap that's narrower than the error is no edge.
-5. Patches beyond the right are **unbilled**, and charged, if the excess is more than its **margin** or the parcel has no right at all. That margin is the area of the patches that's within the mapping error and one cell of an open cell.
+5. Patches beyond the right are **unbilled** if the excess is more than its **margin**, or the parcel has no right at all. Then the whole excess is charged. That margin is the area of the patches that's within the mapping error and one cell of an open cell.
 6. A right beyond the patches and slivers together is **dry**, if the shortfall is more than its margin. That one is the area of all cells outside the patches that are within the mapping error and one cell of them, even in a gap or beyond the parcel.
 7. Any other excess or shortfall is **too thin to trust**, and is listed with the margin that it was judged by. With an error of 0, or with no patches, both margins are 0.
 
@@ -68,45 +106,37 @@ A farm's parcels needn't touch. A parcel that isn't in the farms file, or whose 
 A parcel whose share has moved has no row in `CHARGES`. If the amount is above 0, [the report's heading](test/reports/gathered.txt) gives it, even without `--farms`. If any small shares above 0.000 acres stayed, apart from each farm's largest, [it counts them](test/reports/no_room.txt): "Farm charges under $10.00 are gathered, except 3 with no room."
 
 ## What's proved
-The proofs go from the records and options, once they're read, to the figures that the report is written from. They cover every run that finishes. The main claims are on `run` in [src/audit.stet](src/audit.stet), and in [src/promises.stet](src/promises.stet).
+The program's three promises are proved as follows.
 
-All of them are about the grid's cells and the rounded acreages, which can [differ from the outlines](#where-the-promises-stop).
+1. **Every watered cell is counted once, even where outlines overlap.** An outline gets exactly the cells whose centers it contains. Each watered cell is counted in the first parcel that holds it, or outside them all, as part of one patch or of the slivers. No dry cell is counted.
+2. **A separate patch that's narrower than the mapping error never produces a charge.** Ground with no room for the disc of step 3 is forgiven whole and changes no charge, if it shares no cell's edge with the rest that its lone parcel or farm waters. The disc fits in no straight strip that's narrower than the error, at any angle. On any grid, such a strip is separate if it's more than half the error, and more than a foot, from other fields.
+3. **Transferred acreage leaves one parcel in exactly the amount that it reaches another.** Each right is the paid acreage, plus the approved transfers in, less those out. The audit is refused exactly when a right would be below zero.
 
-**Each watered cell is counted once.**
-- An outline gets exactly the cells whose centers it contains, whether it's a circle or polygons with holes.
-- A ring is found to cross itself exactly when it goes both ways around cell centers, or twice around one. A hole is found to be stray exactly when it holds a cell center outside its polygon, and two are found to overlap exactly when they share one. No outline that's accepted has any of those mistakes.
-- Each watered cell is counted in the first parcel that holds it, or else outside them all. It's in one patch or in the slivers, and never both. No dry cell is counted.
+These are proved too:
+- No parcel is charged for more acres than it waters beyond its right, and a farm whose patches are within its right is charged nothing.
+- Each lone parcel and each farm is judged on its own ground and rights, by steps 3 to 7. Each charge is its acres at the rate, to the nearest cent.
+- A farm's shares add up exactly, and none is more than that parcel's own excess or shortfall. Before gathering, each is within a thousandth of an acre of its proportion.
+- Gathering moves only small unbilled shares, whole, to their farm's largest. One stays only if there's no room, and each farm counts those rightly.
+- The disc fits in any watered circle that's three cells wider than the error, centered on a cell and within one lone parcel or farm. Ground under it is forgiven only as step 3 says.
+- The listed slivers add up to all of the slivers. So do the patches, wherever there are unbilled acres or there's no right.
+- No outline that's accepted has a ring that crosses itself, a stray hole or holes that overlap.
 
-**Transfers are exact, and no parcel pays for more than its excess.** This holds in a farm or not.
-- A parcel's right is exactly what it paid for, plus the approved transfers in, less those out. The district's total doesn't change, and the audit is refused exactly when a parcel would end below zero.
-- A parcel is never charged for more acres than its watered cells have beyond its right.
+The proofs go from the records and options, once they're read, to the figures that the report is written from, in every run that finishes. They're about the grid's cells and the rounded acreages, which can [differ from the outlines](#where-the-promises-stop). The main claims are on `run` in [src/audit.stet](src/audit.stet), and in [src/promises.stet](src/promises.stet).
 
-**A lone parcel is billed on its own ground and its own right.**
-- Its patches, slivers and margin are each the area of their own cells, to the nearest thousandth of an acre.
-- Its finding follows steps 5 to 7 of [How it decides](#how-it-decides), and its charge is the unbilled acres at the rate, to the nearest cent.
-- Putting other parcels in farms changes none of those figures.
+## What's only tested
+- Reading the files and the options is only tested, and so is writing the report, with its totals and its heading.
+- So are each listed patch's own acres, names, point and Billed word, and how a parcel's acres and slivers are divided among its fields.
+- So are the lists of doubtful patches, overlaps and outlines that hold no cell, and that gathering leaves the listed patches alone.
+- So is the choice of which parcels get a farm's leftover thousandths, and of which small shares move if only some fit.
+- The disc is tested to fit in a straight strip that's four cells wider than the error, at every whole degree.
+- A lone parcel's one paid field is tested to be neither charged nor called dry if it's misdrawn by less than the error and is still a patch, apart from the small squares below. That's tried on circles, and on squares at any angle, with the paid acreage rounded toward what's drawn.
+- Two long strips that are narrower than the error are tested to cost nothing where they meet or cross at a right angle, inside one parcel. That's tried at any angle, with errors of 2 to 26 cells.
 
-**Each farm is billed on its own parcels' ground and rights.**
-- Its ground is sorted as a whole, and each parcel's patches and slivers are the areas of its own cells among those. The farm's figures are their sums, its margin is that of all its patches, and its finding follows steps 5 to 7.
-- Its shares add up exactly to its unbilled or dry acres. None is more than that parcel's own excess or shortfall, even after gathering. Before gathering, each is within a thousandth of its proportion.
-- Each share is charged at the rate, to the nearest cent, and the farm's charge is their sum.
-- If its patches' acreage is within its right, none of its parcels is charged, wherever the patches lie.
+Three tests run the whole command on drawn districts, and compare each line of the report with [a plain model](src/model.tests) that looks at one cell at a time.
 
-**Gathering only moves small shares within their farm.** This compares a run with the same one at `--gather 0`.
-- Each small share moves whole to the first parcel with the largest share, unless that parcel would then pay for more than its own excess. So it may be that none moves. No other share moves.
-- A farm's count of shares with no room is exactly its small ones above 0.000 acres that didn't move, leaving out its largest. Adding those up for the heading is only tested.
-- A farm's unbilled acres are the same, and are all still on its own parcels. A parcel that had no share is charged nothing.
-- Each farm's finding and margin, each dry share, and each parcel's right, patches and slivers are the same. So are a lone parcel's margin, finding and charge.
+It isn't proved that a run finishes. Arithmetic is checked for overflow as it runs, and a script runs the built program at the largest values above, with large cells. With small ones, such outlines run out of memory.
 
-**A separate sliver costs nothing.** Ground is separate if none of its cells shares an edge with another watered cell of the lone parcel or the farm. The disc is the one in step 3.
-- Separate ground with no room for the disc is forgiven whole. Each parcel's charge is what it would be without it.
-- The disc fits only where the cells cover a true circle as wide as `--error`. It fits in no **straight** strip that's narrower, at any angle and with any `--cell`. It may fit where one bends.
-- So adding a straight field that's narrower than the error changes no charge, if none of its cells is on or next to another field's. On any grid, it's enough to be more than half the error, and more than a foot, from the other fields.
-
-**Unpaid ground is reported, though it isn't always charged.**
-- Ground under a disc that fits is taken for a sliver exactly when its patch is as small as step 3 says, and shares an edge with a sliver. The disc fits in any circle that's three cells wider than the error and centered on a cell, if it's all watered and all in one lone parcel or one farm.
-- If a lone parcel's or a farm's patches have more acreage than its right, the whole excess is found to be unbilled or too thin to trust. It's never called balanced.
-- The slivers that are listed for a parcel add up to all of its slivers. So do the patches of a lone parcel or a farm, if it has unbilled acres or no right. The same goes for ground outside every parcel.
+To check all of this, run `stet prove --thorough` and then `stet test --thorough --scripts`.
 
 ## Where the promises stop
 Width and area are judged on the grid's cells, and not on the outlines. So in these cases, narrow or dry ground can be charged:
@@ -140,17 +170,7 @@ Acreages are compared after rounding, so a parcel that has a right, and exceeds 
 - At an error of 0, a paid field of 0.152 acres that's printed as 0.051 in each of three parcels is charged for 0.001.
 - At an error of 10, a paid bed that's 4 feet across, where four parcels meet, is charged for 0.011 acres if its edge is drawn 9.99 feet too far out.
 
-## What's only tested
-- Reading the files and the options, and writing the report, including its totals.
-- How the report divides a parcel's watered acres and slivers among its fields. Only their sums are proved.
-- Each listed patch's own acres, the fields and parcels that it names, and the point that's given for it.
-- Which patches are listed as doubtful, and which parcels get a farm's leftover thousandths.
-- Which small shares move if only some of them fit, and that gathering leaves the listed patches as they were.
-- Listing overlaps on watered ground, and outlines that hold no cell.
-- That the disc fits in a straight strip that's four cells wider than the error. It's tried at every whole degree.
-- That a lone parcel's one paid field isn't charged if it's drawn too large by less than the error, or called dry if it's drawn too small by as little and is still a patch, apart from the small squares above. It's tried on circles, and on squares at any angle, with the paid acreage rounded toward what's drawn.
-- That two long strips that are narrower than the error cost nothing where they meet or cross at a right angle, inside one parcel. It's tried at any angle, with errors of 2 to 26 cells.
+## Time and memory
+A district of 100,000 acres in 2,500 forty-acre parcels took up to 9 seconds and 360 MB, with one-foot cells and a ten-foot error. Larger cells need less of both. They grow with each outline's length from south to north, so **long lots that run north and south cost far more.** The same acreage in lots of 200 by 8,712 feet took about 40 seconds and 1.9 GB, or 3 seconds with `--cell 5`, and up to 150 seconds at an error of 50. One northing that's 6,000,000 feet off takes 1.4 GB.
 
-Three tests run the whole command on drawn districts, with paid acreage, transfers, rectangles, holes, circles and overlaps, in two of them farms, and in one gathering. They compare each line of the report with [a plain model](src/model.tests) that looks at one cell at a time.
-
-It isn't proved that a run finishes. Arithmetic is checked for overflow as it runs, and a script runs the built program at the largest values above, with large cells. With small ones, such outlines run out of memory.
+Outlines are also compared in pairs, and 40,000 small parcels with a field each took 20 to 40 seconds. As one farm, those and the forty-acre parcels took two to three times as long, and up to 3.5 times the memory. An outline with many holes, or in distant pieces, takes about as long as the same ground in plain ones.
